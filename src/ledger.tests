@@ -1,0 +1,28 @@
+test "pages can be anywhere, and only take room once they're placed" {
+  var ledger = Ledger(Region(1024))
+  ledger.place_page(2, 0)
+  ledger.place_page(0, 512)
+  ledger.set(15, 7)
+  ledger.set(32, 9)
+  expect ledger.get(15) == 7 and ledger.get(32) == 9 and ledger.get(33) == 0
+  expect ledger.page_address(0) == 512 and ledger.page_address(each(1, 3)) is none
+}
+
+test "a word outlives a stuck bit, and moves with its page" {
+  var ledger = Ledger(Region(1024))
+  ledger.place_page(0, 0)
+  ledger.set(1, 0xff)
+  ledger.region.stick(12, 3, :zero)
+  expect ledger.get(1) == 0xff
+
+  ledger.place_page(0, 256, ledger.read_page(0))
+  ledger.region.write(0, [0; page_bytes])
+  expect ledger.get(1) == 0xff
+}
+
+test "a word with too many stuck bits is refused" {
+  var ledger = Ledger(Region(1024))
+  ledger.place_page(0, 0)
+  for address in 12..15 { ledger.region.stick(address, 0, :one) }
+  expect ledger.get(1) fails Unreadable { address: 12 }
+}
