@@ -1,14 +1,4 @@
-import ./ledger { page_bytes }
-import ./region { Region }
-
-// A map with every cell free. The ledger's region only has room for the map itself.
-pub fn free_space(cell_count: Int) -> (Space, Ledger) {
-  var space = Space(cell_count)
-  var ledger = Ledger(Region(space.pages * page_bytes))
-  for page in 0..space.pages { ledger.place_page(page, page * page_bytes) }
-  space.release(edit ledger, Cells.starting(0, cell_count))
-  (space, ledger)
-}
+import ./samples { free_space }
 
 test "holes split and merge" {
   var (space, ledger) = free_space(300)
