@@ -1,0 +1,143 @@
+// Chooses where a block or a page of bookkeeping goes. Nothing here changes the heap.
+import ./cells { Cells, row_cells }
+import ./flaws
+import ./ledger { Ledger }
+import ./runs
+import ./space { Node, Space, Summary, flawed_bits, free_bits }
+
+// `allowance` is the most bad bytes that the block may be given.
+pub data Request { cell_count: Int, allowance: Int }
+
+// The lowest free place with some flaws but not too many, or else the lowest with none.
+pub fn for_block(space: Space, ledger: Ledger, request: Request) -> Cells? {
+  lowest_flawed(space, ledger, request) else perfect(space, ledger, request.cell_count, :lowest)
+}
+
+// Pages are never freed, so they're kept at the top, where they don't split the blocks' holes.
+pub fn for_page(space: Space, ledger: Ledger, cell_count: Int) -> Cells? {
+  perfect(space, ledger, cell_count, :highest)
+}
+
+type Preference = lowest | highest
+
+fn perfect(space: Space, ledger: Ledger, count: Int, preference: Preference) -> Cells? {
+  var node = space.root()
+  if space.summary(ledger, node).perfect.longest < count { return none }
+
+  while node.level > 0 {
+    (near, far) = match preference {
+      :lowest => (node.left(), node.right())
+      :highest => (node.right(), node.left())
+    }
+
+    near_runs = space.summary(ledger, near).perfect
+    if near_runs.longest >= count {
+      node = near
+      continue
+    }
+
+    far_runs = space.summary(ledger, far).perfect
+    middle = node.right().start()
+    (across, start) = match preference {
+      :lowest => (near_runs.last + far_runs.first, middle - near_runs.last)
+      :highest => (far_runs.last + near_runs.first, middle + near_runs.first - count)
+    }
+
+    if across >= count { return Cells.starting(start, count) }
+    node = far
+  }
+
+  starts = runs.run_starts(free_bits(ledger, node.index) & ~flawed_bits(ledger, node.index), count)
+  offset = match preference {
+    :lowest => starts.trailing_zeros()
+    :highest => starts.bit_width() - 1
+  }
+
+  Cells.starting(node.start() + offset, count)
+}
+
+fn lowest_flawed(space: Space, ledger: Ledger, request: Request) -> Cells? {
+  if request.allowance == 0 { return none }
+
+  var search = Search { request }
+  search.under(space, ledger, space.root(), space.summary(ledger, space.root()), Margins {})
+}
+
+// Tries each free flawed cell in turn as the block's first flaw, and passes over the nodes that
+// have none, or no hole that's large enough. It keeps its last count, since the places tried
+// overlap.
+type Search { request: Request, counted: Cells = Cells { start: 0, end: 0 }, flaw_count: Int = 0 }
+
+// How far a block can reach past the ends of a stretch that has its first flaw.
+data Margins { perfect_before: Int = 0, free_after: Int = 0 }
+
+fn Search.under(
+  edit self,
+  space: Space,
+  ledger: Ledger,
+  node: Node,
+  summary: Summary,
+  margins: Margins,
+) -> Cells? {
+  if not summary.has_free_flaw { return none }
+  if largest_hole(summary.free, node.span(), margins) < @request.cell_count { return none }
+  if node.level == 0 { return @in_row(space, ledger, node.index, margins) }
+
+  (left, right) = (space.summary(ledger, node.left()), space.summary(ledger, node.right()))
+  half = node.left().span()
+  free_after = extended(right.free.first, half, margins.free_after)
+  perfect_before = extended(left.perfect.last, half, margins.perfect_before)
+  @under(space, ledger, node.left(), left, Margins { ..margins, free_after })
+    else @under(space, ledger, node.right(), right, Margins { ..margins, perfect_before })
+}
+
+// A run that fills its whole span goes on into the margin.
+fn extended(run: Int, span: Int, margin: Int) -> Int {
+  if run == span { run + margin } else { run }
+}
+
+fn largest_hole(free: runs.Runs, span: Int, margins: Margins) -> Int {
+  first = margins.perfect_before + extended(free.first, span, margins.free_after)
+  max(max(first, free.longest), free.last + margins.free_after)
+}
+
+fn Search.in_row(edit self, space: Space, ledger: Ledger, row: Int, margins: Margins) -> Cells? {
+  (free, flawed) = (free_bits(ledger, row), flawed_bits(ledger, row))
+  count = @request.cell_count
+  var untried = free & flawed
+  while untried != 0 {
+    at = untried.trailing_zeros()
+    untried &= untried - 1
+
+    // Starting as early as it can, the block meets the fewest of the flaws that follow this one.
+    obstacles_before = (~free | flawed) & ((u64(1) << at) - 1)
+    before = min(extended(at - obstacles_before.bit_width(), at, margins.perfect_before), count - 1)
+    onward = extended((~(free >> at)).trailing_zeros(), row_cells - at, margins.free_after)
+    cell = row * row_cells + at
+    if before + onward >= count
+        and @tolerates(space, ledger, Cells.starting(cell, count - before)) {
+      return Cells.starting(cell - before, count)
+    }
+  }
+
+  none
+}
+
+// Both ends of `cells` only move up from one call to the next.
+fn Search.tolerates(edit self, space: Space, ledger: Ledger, cells: Cells) -> Bool {
+  if cells.start < @counted.end {
+    @flaw_count -= flaws.count(space, ledger, Cells { start: @counted.start, end: cells.start })
+    @counted.start = cells.start
+  } else {
+    @flaw_count = 0
+    @counted = Cells.starting(cells.start, 0)
+  }
+
+  while @counted.end < cells.end and @flaw_count <= @request.allowance {
+    end = min(cells.end, (@counted.end + 1).round_up(row_cells))
+    @flaw_count += flaws.count(space, ledger, Cells { start: @counted.end, end })
+    @counted.end = end
+  }
+
+  @flaw_count <= @request.allowance
+}
