@@ -1,0 +1,141 @@
+// A region with its bookkeeping set up inside it. This is where faults are recorded, and where
+// pages of bookkeeping get their memory. It knows nothing about blocks.
+import ./cells { Cells, cell_bytes }
+import ./flaws { CellFlaws }
+import ./ledger { Ledger, page_bytes }
+import ./march { march }
+import ./placement
+import ./region { Region }
+import ./space { Space, are_free }
+
+const page_cells = page_bytes / cell_bytes
+
+// A page's place is tested before it's used. The search stops once this many have failed, or one
+// small step could go on to test a whole failed bank.
+const max_misses = 8
+
+pub type Arena { pub ledger: Ledger, pub readonly space: Space, unreported: List<Int> = [] }
+
+// Returns none if the region doesn't have enough sound memory for the map of its cells.
+pub fn Arena.set_up(take region: Region, known_bad: [Int]) -> Arena? {
+  size = region.bytes.size
+  if size < page_bytes { return none }
+
+  var arena = Arena { ledger: Ledger(region), space: Space(size.ceil_div(cell_bytes)) }
+  found = try arena.place_map(Cells { start: 0, end: size / cell_bytes }, known_bad)
+  arena.record(known_bad + found)
+  given = Set.of(known_bad)
+  arena.unreported.retain(address => not given.has(address))
+  arena
+}
+
+// There's no map to search yet, so this walks down from the top. It returns the faults that it met.
+fn Arena.place_map(edit self, usable: Cells, known_bad: [Int]) -> List<Int>? {
+  bad_cells = Set.of(known_bad.map(address => address / cell_bytes))
+  var found = List<Int>(), homes = List<Cells>(), sound_run = 0
+  for cell in reverse usable.start..usable.end {
+    faults = march_cells(edit @ledger.region, Cells.starting(cell, 1))
+    found.extend(faults)
+    sound_run = if faults.is_empty() and not bad_cells.has(cell) { sound_run + 1 } else { 0 }
+    if sound_run == page_cells {
+      homes.push(Cells.starting(cell, page_cells))
+      sound_run = 0
+      if homes.size == @space.pages { break }
+    }
+  }
+
+  if homes.size < @space.pages { return none }
+  for page, home in homes { @ledger.place_page(page, home.address()) }
+  @release(usable)
+  for home in homes { @occupy(home) }
+  found
+}
+
+pub fn Arena.occupy(edit self, cells: Cells) { @space.occupy(edit @ledger, cells) }
+pub fn Arena.release(edit self, cells: Cells) { @space.release(edit @ledger, cells) }
+
+pub fn Arena.flaw_count(self, cells: Cells) -> Int { flaws.count(@space, @ledger, cells) }
+
+// The known bad bytes of a stretch, as offsets from its start.
+pub fn Arena.flaws_in(self, address: Int, size: Int) -> List<Int> {
+  addresses = flaws.list(@space, @ledger, Cells.covering(address, size))
+  addresses.map(bad => bad - address).filter(offset => 0 <= offset < size)
+}
+
+// The bytes that have become known as bad since the last call, in order.
+pub fn Arena.take_new_faults(edit self) -> List<Int> {
+  @unreported.sort()
+  replace(edit @unreported, [])
+}
+
+// Returns the addresses that fail a march, which destroys what the cells held.
+fn march_cells(edit region: Region, cells: Cells) -> List<Int> {
+  var wrong = List.filled(cells.byte_count(), u8(0)), failed = List<Int>()
+  march(edit region, cells.address(), edit wrong)
+  if wrong.max() == 0 { return failed }
+  for at, bits in wrong {
+    if bits != 0 { failed.push(cells.address() + at) }
+  }
+
+  failed
+}
+
+fn Arena.march_free(edit self, cells: Cells) -> List<Int> {
+  if not are_free(@ledger, cells) { panic("a march would destroy memory that's in use") }
+  march_cells(edit @ledger.region, cells)
+}
+
+pub fn Arena.test_free(edit self, cells: Cells) { @record(@march_free(cells)) }
+
+// Remembers that these bytes are bad. They may come in any order, and may be known already.
+pub fn Arena.record(edit self, addresses: [Int]) {
+  if addresses.is_empty() { return }
+
+  // All of the cells are marked first, so that no page for their details lands on one of them.
+  var unfiled = @mark(addresses)
+  var misses_left = max_misses * unfiled.chunks_by(found => flaws.page_of(@space, found.cell)).size
+  while unfiled.pop() is some(found) {
+    page = flaws.page_of(@space, found.cell)
+    needs_page = found.bad_bytes != flaws.whole_cell and @ledger.page_address(page) is none
+    while needs_page and misses_left > 0 {
+      home = placement.for_page(@space, @ledger, page_cells) else break
+      faults = @march_free(home)
+      if faults.is_empty() {
+        @occupy(home)
+        @ledger.place_page(page, home.address())
+        break
+      }
+
+      unfiled.extend(@mark(faults))
+      misses_left -= 1
+    }
+
+    @file(found)
+  }
+}
+
+// Marks the cells of these bytes as flawed, and returns the bytes that are new, by cell.
+fn Arena.mark(edit self, addresses: [Int]) -> List<CellFlaws> {
+  in_order = addresses.sorted()
+  var marked = List<CellFlaws>()
+  for group in in_order.chunks_by(address => address / cell_bytes) {
+    cell = group[0] / cell_bytes
+    known = flaws.of_cell(@space, @ledger, cell)
+    var bad_bytes: u16 = 0
+    for address in group { bad_bytes |= (u16(1) << (address % cell_bytes)) & ~known }
+    if known == 0 { @space.mark_flawed(edit @ledger, cell) }
+    if bad_bytes != 0 { marked.push(CellFlaws { cell, bad_bytes }) }
+  }
+
+  marked
+}
+
+// Without a page for the details, the whole cell counts as bad, and is reported as such.
+fn Arena.file(edit self, found: CellFlaws) {
+  if @ledger.page_address(flaws.page_of(@space, found.cell)) is none {
+    CellFlaws { ..found, bad_bytes: flaws.whole_cell }.add_addresses(edit @unreported)
+  } else {
+    flaws.add_detail(@space, edit @ledger, found)
+    found.add_addresses(edit @unreported)
+  }
+}

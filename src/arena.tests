@@ -1,0 +1,59 @@
+fn arena_with(size: Int, stuck: [Int], known_bad: [Int] = []) -> Arena {
+  var region = Region(size)
+  for address in stuck { region.stick(address, 2, :one) }
+  Arena.set_up(region, known_bad) else panic("the region has room")
+}
+
+fn Arena.pages(self) -> List<Int> {
+  List.filled_by(@ledger.page_limit(), page => page).filter_map(page => @ledger.page_address(page))
+}
+
+fn Arena.has_page_on(self, address: Int) -> Bool {
+  @pages().any(start => start <= address < start + page_bytes)
+}
+
+test "bookkeeping avoids the faults that it's told of, and those that it finds" {
+  var arena = arena_with(4096, stuck: [4090, 3500], known_bad: [3900, 7])
+  expect not arena.has_page_on(each(4090, 3900, 3500, 7))
+  expect arena.flaws_in(0, 4096) == [7, 3500, 3900, 4090]
+  expect arena.take_new_faults() == [3500, 4090]
+  expect arena.space.free_cells == 256 - 3 * 12
+}
+
+test "a region with no room for bookkeeping is refused" {
+  expect Arena.set_up(Region(each(0, 191)), []) is none
+  expect Arena.set_up(Region(1000), List.filled_by(10, n => n * 100)) is none
+  expect Arena.set_up(Region(192), []) is not none
+}
+
+test "a fault is only new once" {
+  var arena = arena_with(4096, stuck: [20, 21])
+  arena.record([21, 5, 21])
+  expect arena.take_new_faults() == [5, 21]
+  arena.test_free(Cells.starting(0, 4))
+  expect arena.take_new_faults() == [20]
+}
+
+test "with no room for the details, a fault condemns its whole cell" {
+  var arena = arena_with(256, stuck: [])
+  arena.record([20])
+  whole_cell = List.filled_by(16, at => 16 + at)
+  expect arena.take_new_faults() == whole_cell and arena.flaws_in(0, 256) == whole_cell
+}
+
+test "a dead stretch takes no pages" {
+  var arena = arena_with(4096, stuck: [])
+  arena.record(List.filled_by(2048, address => address))
+  expect arena.flaw_count(Cells.starting(0, 256)) == 2048 and arena.pages().size == 1
+}
+
+test "recording one fault doesn't go on to test a whole failed bank" {
+  var arena = arena_with(32_768, stuck: [])
+  for address in 8192..arena.space.free_cells * 16 by 32 {
+    arena.ledger.region.stick(address, 0, :one)
+  }
+
+  arena.record([100])
+  expect arena.flaw_count(Cells.covering(100, 1)) > 0
+  expect arena.flaw_count(Cells { start: 512, end: arena.space.free_cells - 8 * 13 }) == 0
+}
