@@ -14,7 +14,13 @@ const page_cells = page_bytes / cell_bytes
 // small step could go on to test a whole failed bank.
 const max_misses = 8
 
-pub type Arena { pub ledger: Ledger, pub readonly space: Space, unreported: List<Int> = [] }
+pub type Arena {
+  pub ledger: Ledger,
+  pub readonly space: Space,
+  unreported: List<Int> = [],
+  // Pages whose memory has failed under them, and which are waiting for room to move.
+  pub readonly stranded: Set<Int> = Set(),
+}
 
 // Returns none if the region doesn't have enough sound memory for the map of its cells.
 pub fn Arena.set_up(take region: Region, known_bad: [Int]) -> Arena? {
@@ -137,5 +143,62 @@ fn Arena.file(edit self, found: CellFlaws) {
   } else {
     flaws.add_detail(@space, edit @ledger, found)
     found.add_addresses(edit @unreported)
+  }
+}
+
+// Finds a place for a page, tests it and occupies it. `miss_limit` is how many may fail the test.
+pub fn Arena.claim_page(edit self, miss_limit: Int?) -> Int? {
+  var misses = 0
+  while misses != miss_limit {
+    home = try placement.for_page(@space, @ledger, page_cells)
+    faults = @march_free(home)
+    if faults.is_empty() {
+      @occupy(home)
+      return home.address()
+    }
+
+    @record(faults)
+    misses += 1
+  }
+
+  none
+}
+
+fn Arena.page_home(self, page: Int) -> Cells? {
+  Cells.covering(try @ledger.page_address(page), page_bytes)
+}
+
+// Marches a page's memory, and then puts its words back. Returns false if it has no memory.
+pub fn Arena.test_page(edit self, page: Int) -> Bool {
+  home = @page_home(page) else return false
+  words = @ledger.read_page(page)
+  faults = march_cells(edit @ledger.region, home)
+  @ledger.place_page(page, home.address(), words)
+  @record(faults)
+  @check_page(page)
+  true
+}
+
+fn Arena.check_page(edit self, page: Int) {
+  if @page_home(page) is some(home) and @flaw_count(home) > 0 { @stranded.add(page) }
+}
+
+// Like `record`, for bytes that may be under a page.
+pub fn Arena.record_anywhere(edit self, addresses: [Int]) {
+  @record(addresses)
+  for page in 0..@ledger.page_limit() { @check_page(page) }
+}
+
+// Moves stranded pages to sound memory, for as long as there's room.
+pub fn Arena.rescue_pages(edit self) {
+  if @stranded.is_empty() { return }
+  for page in @stranded.keys() {
+    old_home = @page_home(page) else panic("a stranded page has a place")
+    address = @claim_page(max_misses) else return
+
+    // Claiming the place may have changed this very page, so it's only read now.
+    @ledger.place_page(page, address, @ledger.read_page(page))
+    @release(old_home)
+    @stranded.swap_remove(page)
   }
 }

@@ -57,3 +57,28 @@ test "recording one fault doesn't go on to test a whole failed bank" {
   expect arena.flaw_count(Cells.covering(100, 1)) > 0
   expect arena.flaw_count(Cells { start: 512, end: arena.space.free_cells - 8 * 13 }) == 0
 }
+
+test "a page moves away from a fault in any of its bytes" {
+  var arena = arena_with(2048, stuck: [])
+  address = 2048 - page_bytes + each(0..page_bytes)
+  arena.ledger.region.stick(address, address % 8, each(:zero, :one))
+  expect arena.test_page(0)
+  arena.rescue_pages()
+  expect arena.take_new_faults() == [address] and not arena.has_page_on(address)
+  expect arena.space.free_cells == 128 - 2 * 12
+    and are_free(arena.ledger, Cells.covering(address, 1))
+}
+
+test "a page with nowhere to go waits for room" {
+  var arena = arena_with(2048, stuck: [])
+  rest = Cells.starting(0, arena.space.free_cells)
+  arena.occupy(rest)
+  arena.ledger.region.stick(1860, 0, :one)
+  arena.record_anywhere([1860])
+  arena.rescue_pages()
+  expect arena.stranded.size == 1
+
+  arena.release(rest)
+  arena.rescue_pages()
+  expect arena.stranded.is_empty() and not arena.has_page_on(1860)
+}
