@@ -1,0 +1,25 @@
+test "a checksum is the sum of its pieces" (front: List<u8>, back: List<u8>) {
+  expect Checksum.of(front + back) == Checksum.of(front).plus(Checksum.of(back, front.size))
+}
+
+test "one changed byte is located, however large the block" (offset: u32, before: u8, after: u8) {
+  size = Int(u32.max_value())
+  at = Int(offset) % size
+  expected: Damage = if before == after { :intact } else { :one_byte(at) }
+  expect diagnose(Checksum.of([after], at), Checksum.of([before], at), size) == expected
+}
+
+test "two or three changed bytes aren't taken for one, or for none" {
+  stored = Checksum.of([u8(8); 40])
+  for first in 0..40 {
+    for second in 0..first {
+      for (a, b, between) in [(9, 9, 8), (9, 7, 8), (9, 9, 6), (9, 9, 9)] {
+        var bytes = [u8(8); 40]
+        bytes[(first + second) / 2] = u8(between)
+        bytes[first] = u8(a)
+        bytes[second] = u8(b)
+        expect diagnose(Checksum.of(bytes), stored, 40) == :several_bytes
+      }
+    }
+  }
+}
