@@ -1,0 +1,41 @@
+import ./region { Region }
+
+const sample = Record { address: 32, size: 5, allowance: 0, checksum: Checksum {} }
+
+fn one_page_table() -> (Table, Ledger) {
+  var table = Table(2), ledger = Ledger(Region(192))
+  table.add_page(edit ledger, 0)
+  (table, ledger)
+}
+
+test "a record reads back" (
+  address: u32,
+  size: u32,
+  allowance: Size,
+  checksum: Checksum,
+  is_suspect: Bool,
+) {
+  var (table, ledger) = one_page_table()
+  record = Record { address, size, allowance, checksum, is_suspect }
+  inserted = [sample, record, sample].map(one => (table.insert(edit ledger, one), one))
+  expect table.is_full()
+  for (block, expected) in inserted { expect table.get(ledger, block) == expected }
+}
+
+test "a freed block isn't mistaken for the one that takes its slot" {
+  var (table, ledger) = one_page_table()
+  first = table.insert(edit ledger, sample)
+  table.remove(edit ledger, first)
+  expect table.block_in(ledger, 0) is none
+
+  second = table.insert(edit ledger, sample)
+  expect table.block_in(ledger, 0) == second and table.get(ledger, first) is none
+}
+
+test "a slot is retired before its generation can wrap around" {
+  var (table, ledger) = one_page_table()
+  worn = Block { ..table.insert(edit ledger, sample), generation: last_generation - 1 }
+  table.update(edit ledger, worn, sample)
+  table.remove(edit ledger, worn)
+  expect table.insert(edit ledger, sample).slot == 1
+}
