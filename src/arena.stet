@@ -76,14 +76,22 @@ pub fn Arena.take_new_faults(edit self) -> List<Int> {
 
 // Returns the addresses that fail a march, which destroys what the cells held.
 fn march_cells(edit region: Region, cells: Cells) -> List<Int> {
-  var wrong = List.filled(cells.byte_count(), u8(0)), failed = List<Int>()
+  var wrong = List.filled(cells.byte_count(), u8(0))
   march(edit region, cells.address(), edit wrong)
-  if wrong.max() == 0 { return failed }
-  for at, bits in wrong {
-    if bits != 0 { failed.push(cells.address() + at) }
+  nonzero_addresses(wrong, cells.address())
+}
+
+simd fn nonzero_addresses(bytes: [u8], start: Int) -> List<Int> {
+  // There are usually none, and this first loop is vectorized.
+  var any_bits: u8 = 0, addresses = List<Int>()
+  for byte in bytes { any_bits |= byte }
+  if any_bits == 0 { return addresses }
+
+  for at, byte in bytes {
+    if byte != 0 { addresses.push(start + at) }
   }
 
-  failed
+  addresses
 }
 
 fn Arena.march_free(edit self, cells: Cells) -> List<Int> {
@@ -201,4 +209,29 @@ pub fn Arena.rescue_pages(edit self) {
     @release(old_home)
     @stranded.swap_remove(page)
   }
+}
+
+pub fn Arena.bytes(self, address: Int, size: Int) -> [u8] {
+  @ledger.region.bytes[address..address + size]
+}
+
+// Writes zeros, and records any byte that doesn't read back as one.
+pub fn Arena.clear(edit self, address: Int, size: Int) {
+  @ledger.region.clear(address, size)
+  @record(nonzero_addresses(@bytes(address, size), address))
+}
+
+// Occupies a free place and lets `fill` write there, which may uncover more flaws. If the place
+// then has too many, it's given back. Every block gets its memory through this check.
+pub fn Arena.try_home<E>(
+  edit self,
+  home: Cells,
+  allowance: Int,
+  fill: fn(edit Arena) fails E,
+) -> Bool {
+  @occupy(home)
+  fill(edit self)
+  if @flaw_count(home) <= allowance { return true }
+  @release(home)
+  false
 }

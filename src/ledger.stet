@@ -11,7 +11,13 @@ pub const page_bytes = page_words * codeword.stored_size
 const unplaced = u32.max_value()
 
 // A word is damaged beyond correction.
-pub data Unreadable { address: Int }
+pub data BookkeepingLost { address: Int }
+
+BookkeepingLost is Shown {
+  fn text(self) -> LogLine {
+    "the heap's bookkeeping at address {@address} is beyond repair"
+  }
+}
 
 // The directory has each page's address. It's the root of the bookkeeping, and so it has to be
 // outside the region.
@@ -45,7 +51,7 @@ pub fn Ledger.read_page(self, page: Int) -> PageWords {
 pub fn Ledger.get(self, index: Size) -> u64 {
   address = @word_address(index)
   stored = @region.bytes[address..address + codeword.stored_size]
-  codeword.decode(stored) else fail Unreadable { address }
+  codeword.decode(stored) else fail BookkeepingLost { address }
 }
 
 pub fn Ledger.set(edit self, index: Size, word: u64) {

@@ -24,5 +24,5 @@ test "a word with too many stuck bits is refused" {
   var ledger = Ledger(Region(1024))
   ledger.place_page(0, 0)
   for address in 12..15 { ledger.region.stick(address, 0, :one) }
-  expect ledger.get(1) fails Unreadable { address: 12 }
+  expect ledger.get(1) fails BookkeepingLost { address: 12 }
 }

@@ -45,3 +45,9 @@ pub inline fn Region.write(edit self, address: Size, values: [u8]) {
   stuck = @stuck[address..address + values.size]
   for at, value in values { bytes[at] = written(bytes[at], stuck[at], value) }
 }
+
+pub simd fn Region.clear(edit self, address: Size, size: Size) {
+  require address + size <= @bytes.size
+
+  for at in address..address + size { @write_byte(at, 0) }
+}

@@ -1,0 +1,83 @@
+test "a strict block steps over a known bad byte" {
+  var heap = Heap(Region(4096), known_bad: [40])
+  expect heap.address(heap.allocate(33)) == 48
+  expect heap.address(heap.allocate(32)) == 0
+}
+
+test "a tolerant block passes perfect space to take a flawed hole" {
+  var heap = Heap(Region(8192), known_bad: [3000, 3001])
+  expect heap.address(heap.allocate(100, :tolerates(1))) == 0
+  preview = heap.allocate(112, :tolerates(2))
+  expect heap.address(preview) == 2896 and heap.flaws(preview) == [104, 105]
+}
+
+test "flaws past a block's end, in its last cell, aren't its own" {
+  var heap = Heap(Region(8192), known_bad: [3000, 3001])
+  preview = heap.allocate(100, :tolerates(2))
+  expect heap.address(preview) == 2896 and heap.flaws(preview).is_empty()
+}
+
+test "a block starts as zeros, even in used memory" {
+  var region = Region(1024)
+  region.write(0, [0xff; 64])
+  var heap = Heap(region)
+  block = heap.allocate(40)
+  expect heap.read(block) == [0; 40]
+}
+
+test "a fault that shows as a block is cleared is avoided" {
+  var heap = Heap(Region(4096))
+  heap.simulate_fault(20, 0, :one)
+  expect heap.address(heap.allocate(64)) == 32 and heap.known_faults() == [20]
+}
+
+test "freed neighbors merge" {
+  var heap = Heap(Region(4096))
+  halves = [heap.allocate(1500), heap.allocate(1500)]
+  expect heap.allocate(3000) fails :no_room
+  for half in halves { heap.free(half) }
+  expect heap.address(heap.allocate(heap.free_bytes())) == 0
+}
+
+test "a block with no room for its record takes nothing" {
+  var heap = Heap(Region(1024))
+  free = heap.free_bytes()
+  expect heap.allocate(
+    each(free, free + 1, 1 << 56),
+    each(Need.perfect, :tolerates(1 << 56)),
+  ) fails :no_room
+  expect heap.free_bytes() == free and heap.block_count() == 0
+}
+
+test "empty blocks have addresses of their own" {
+  var heap = Heap(Region(1024))
+  (first, second) = (heap.allocate(0), heap.allocate(0))
+  expect heap.address(first) != heap.address(second) and heap.read(first).is_empty()
+}
+
+test "a freed block is unknown" {
+  var heap = Heap(Region(1024))
+  block = heap.allocate(8)
+  heap.free(block)
+  _ = heap.allocate(8)
+  expect heap.free(block) fails :unknown_block
+  expect heap.read(block) fails :unknown_block
+}
+
+test "a heap needs room for its bookkeeping, and faults that are in its region" {
+  expect Heap(Region(100)) fails :no_room
+  expect Heap(Region(1000), known_bad: [each(-1, 1000)]) fails :out_of_range
+  expect Heap(Region(1000), known_bad: [999]).known_faults() == [999]
+}
+
+test "once bookkeeping is lost, nothing changes, but blocks can still be read" {
+  var heap = Heap(Region(1024))
+  block = heap.allocate(8)
+  for address in 832..844 {
+    for bit in 0..8 { heap.simulate_fault(address, bit, :zero) }
+  }
+
+  expect heap.allocate(8) fails BookkeepingLost { address: 832 }
+  expect heap.free(block) fails BookkeepingLost { address: 832 }
+  expect heap.read(block) == [0; 8]
+}
