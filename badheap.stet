@@ -11,6 +11,7 @@ import ./src/flaws
 import ./src/ledger
 import ./src/placement { Request }
 import ./src/region
+import ./src/report
 
 pub type BitNumber = region.BitNumber
 
@@ -19,6 +20,9 @@ pub type RegionSize = region.RegionSize
 pub type Region = region.Region
 pub type StuckAt = region.StuckAt
 pub type Block = blocks.Block
+pub type Report = report.Report
+pub type Affected = report.Affected
+pub type Advice = report.Advice
 pub type BookkeepingLost = ledger.BookkeepingLost
 
 // `tolerates` has the most known bad bytes that the block may be given.
@@ -106,6 +110,63 @@ pub fn Heap.read(self, block: Block) -> [u8] fails Problem | BookkeepingLost {
   @arena.bytes(record.address, record.size)
 }
 
+// Writes to a block and reads it back. The report lists the block if any byte didn't hold.
+pub fn Heap.write(edit self, block: Block, bytes: [u8], offset: Int = 0) -> Report
+    fails Problem | BookkeepingLost {
+  @change((edit heap) => heap.write_block(block, bytes, offset))
+}
+
+fn Heap.write_block(edit self, block: Block, bytes: [u8], offset: Int) -> Report {
+  var record = @record(block)
+  if not 0 <= offset <= record.size - bytes.size { fail Problem.out_of_range }
+
+  // The checksum is adjusted and not worked out again, which would hide damage elsewhere in the
+  // block.
+  address = record.address + offset
+  rest = if bytes.size == record.size {
+    Checksum {}
+  } else {
+    record.checksum.minus(Checksum.of(@arena.bytes(address, bytes.size), offset))
+  }
+
+  failed = @arena.write(address, bytes)
+  record.checksum = rest.plus(Checksum.of(@arena.bytes(address, bytes.size), offset))
+  @table.update(edit @arena.ledger, block, record)
+  @arena.record(failed)
+  if failed.is_empty() { @report([]) } else { @report([block]) }
+}
+
+// Tells the heap of bad bytes that were found some other way, as by a parity check. It looks
+// through all of the bookkeeping for their owners, so pass many at once.
+pub fn Heap.report_faults(edit self, addresses: [Int]) -> Report fails Problem | BookkeepingLost {
+  check_addresses(@arena.ledger.region, addresses)
+  @change((edit heap) => {
+    earlier = heap.arena.unreported.size
+    heap.arena.record_anywhere(addresses)
+    heap.arena.rescue_pages()
+    new_faults = heap.arena.unreported[earlier..].sorted()
+    heap.report(heap.table.blocks_where(heap.arena.ledger, record => has_any(record, new_faults)))
+  })
+}
+
+fn has_any(record: Record, sorted_addresses: [Int]) -> Bool {
+  next = sorted_addresses.get(sorted_addresses.partition_point(address => address < record.address))
+  next is some(address) and address < record.address + record.size
+}
+
+// Lists every block that should move and hasn't yet, with homes that are free now.
+pub fn Heap.plan_moves(edit self) -> Report fails BookkeepingLost {
+  @change((edit heap) => {
+    heap.report(
+      heap.table.blocks_where(heap.arena.ledger, record => report.is_unfit(heap.arena, record))
+    )
+  })
+}
+
+fn Heap.report(edit self, damaged: [Block]) -> Report {
+  report.prepare(edit @arena, @table, damaged)
+}
+
 pub fn Heap.address(self, block: Block) -> Int fails Problem | BookkeepingLost {
   @record(block).address
 }
@@ -125,6 +186,10 @@ pub fn Heap.known_faults(self) -> List<Int> fails BookkeepingLost {
 pub fn Heap.free_bytes(self) -> Int { @arena.space.free_cells * cell_bytes }
 
 pub fn Heap.block_count(self) -> Int { @table.block_count }
+
+// Whether memory has failed under some bookkeeping that has found nowhere to go. It relies on its
+// error-correcting code until then, and freeing a block of 192 sound bytes makes room for a page.
+pub fn Heap.has_stranded_bookkeeping(self) -> Bool { not @arena.stranded.is_empty() }
 
 fn Heap.record(self, block: Block) -> Record {
   @table.get(@arena.ledger, block) else fail Problem.unknown_block

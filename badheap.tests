@@ -81,3 +81,61 @@ test "once bookkeeping is lost, nothing changes, but blocks can still be read" {
   expect heap.free(block) fails BookkeepingLost { address: 832 }
   expect heap.read(block) == [0; 8]
 }
+
+fn affected(block: Block, flaws: List<Int>, advice: Advice) -> Affected {
+  Affected { block, flaws, is_suspect: false, advice }
+}
+
+test "a write stays inside its block" {
+  var heap = Heap(Region(1024))
+  block = heap.allocate(5)
+  expect heap.write(block, "ridge") == Report {} and heap.write(block, "ng", offset: 2) == Report {}
+  expect heap.write(block, "ab", offset: each(-1, 4, Int.max_value())) fails :out_of_range
+  expect heap.read(block) == "ringe"
+}
+
+test "a write that doesn't hold is reported, with a new home" {
+  var heap = Heap(Region(2048))
+  block = heap.allocate(32)
+  heap.simulate_fault(3, 0, :zero)
+  expected = [affected(block, [3], :move_to(32))].list()
+  expect heap.write(block, [1; 8]) == Report { new_faults: [3], affected: expected }
+  expect heap.write(block, [1; 8]) == Report { affected: expected }
+}
+
+test "reported faults list their blocks, strictest first, with homes that don't overlap" {
+  var heap = Heap(Region(4096))
+  preview = heap.allocate(64, :tolerates(1))
+  (small, _, large) = (heap.allocate(16), heap.allocate(16), heap.allocate(32))
+  expect heap.report_faults([100, 63, 64]) == Report {
+    new_faults: [63, 64, 100],
+    affected: [
+      affected(large, [4], :move_to(128)),
+      affected(small, [0], :move_to(160)),
+      affected(preview, [63], :stay),
+    ],
+  }
+
+  expect heap.report_faults([64]) == Report {}
+  expect heap.report_faults([0]).affected == [affected(preview, [0, 63], :move_to(128))]
+  expect heap.report_faults([1, 4096]) fails :out_of_range
+  expect heap.known_faults() == [0, 63, 64, 100]
+}
+
+test "a block with nowhere to go gets a home once there's room" {
+  var heap = Heap(Region(1024), known_bad: [0])
+  block = heap.allocate(16)
+  filler = heap.allocate(heap.free_bytes() - 16)
+  expect heap.report_faults([20]).affected == [affected(block, [4], :no_room)]
+  heap.free(filler)
+  expect heap.plan_moves().affected == [affected(block, [4], :move_to(32))]
+}
+
+test "stranded bookkeeping has the first claim on freed memory" {
+  var heap = Heap(Region(1024))
+  filler = heap.allocate(640)
+  _ = heap.report_faults([1000])
+  expect heap.has_stranded_bookkeeping()
+  heap.free(filler)
+  expect not heap.has_stranded_bookkeeping()
+}

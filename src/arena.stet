@@ -17,7 +17,7 @@ const max_misses = 8
 pub type Arena {
   pub ledger: Ledger,
   pub readonly space: Space,
-  unreported: List<Int> = [],
+  pub readonly unreported: List<Int> = [],
   // Pages whose memory has failed under them, and which are waiting for room to move.
   pub readonly stranded: Set<Int> = Set(),
 }
@@ -219,6 +219,14 @@ pub fn Arena.bytes(self, address: Int, size: Int) -> [u8] {
 pub fn Arena.clear(edit self, address: Int, size: Int) {
   @ledger.region.clear(address, size)
   @record(nonzero_addresses(@bytes(address, size), address))
+}
+
+// Writes bytes, and returns the addresses of those that don't read back.
+pub fn Arena.write(edit self, address: Int, bytes: [u8]) -> List<Int> {
+  @ledger.region.write(address, bytes)
+  stored = @bytes(address, bytes.size)
+  if stored == bytes { return [] }
+  nonzero_addresses(List.filled_by(bytes.size, at => stored[at] ^ bytes[at]), address)
 }
 
 // Occupies a free place and lets `fill` write there, which may uncover more flaws. If the place

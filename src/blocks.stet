@@ -2,6 +2,7 @@
 import ./cells { Cells }
 import ./checksum { Checksum }
 import ./ledger { Ledger, page_words }
+import ./placement { Request }
 
 // Names a block, wherever it moves, until it's freed. Use it only with the heap that it came from.
 pub type Block { slot: u32, generation: u32 }
@@ -21,6 +22,10 @@ pub data Record {
 pub fn cells_for(address: Int, size: Int) -> Cells { Cells.covering(address, max(size, 1)) }
 
 pub fn Record.cells(self) -> Cells { cells_for(@address, @size) }
+
+pub fn Record.request(self) -> Request {
+  Request { cell_count: @cells().count(), allowance: @allowance }
+}
 
 // A slot's words. Where one has two halves, the low one is named first.
 //
@@ -100,6 +105,26 @@ pub fn Table.get(self, ledger: Ledger, block: Block) -> Record? {
     checksum: Checksum { plain, hashed, weighted: ledger.get(@word(block.slot, :weighted_sum)) },
     is_suspect: state == 1,
   }
+}
+
+pub fn Table.live(self, ledger: Ledger, block: Block) -> Record {
+  @get(ledger, block) else panic("the block was just seen to be live")
+}
+
+// Looks at every slot.
+pub fn Table.blocks_where<E>(
+  self,
+  ledger: Ledger,
+  matches: fn(Record) -> Bool fails E,
+) -> List<Block> {
+  var found = List<Block>()
+  for slot in 0..@slot_limit {
+    if @block_in(ledger, slot) is some(block) and matches(@live(ledger, block)) {
+      found.push(block)
+    }
+  }
+
+  found
 }
 
 pub fn Table.update(self, edit ledger: Ledger, block: Block, record: Record) {
