@@ -6,7 +6,7 @@ pub module
 import ./src/arena { Arena }
 import ./src/blocks { Record, Table }
 import ./src/cells { cell_bytes }
-import ./src/checksum { Checksum }
+import ./src/checksum { Checksum, diagnose }
 import ./src/flaws
 import ./src/ledger
 import ./src/placement { Request }
@@ -75,24 +75,20 @@ pub fn Heap.allocate(edit self, size: Size, need: Need = :perfect) -> Block
 
 fn Heap.add_block(edit self, size: Int, allowance: Int) -> Block {
   request = Request { cell_count: blocks.cells_for(0, size).count(), allowance }
-  loop {
-    // A place is only turned down for a new fault, so this ends.
-    home = placement.for_block(@arena.space, @arena.ledger, request) else fail Problem.no_room
-    address = home.address()
-    if not @arena.try_home(home, allowance, (edit arena) => arena.clear(address, size)) { continue }
+  address = @arena.claim_home(request, none, (edit arena, start) => arena.clear(start, size))
+    else fail Problem.no_room
 
-    if @table.is_full() {
-      page = @arena.claim_page(miss_limit: none) else {
-        @arena.release(home)
-        fail Problem.no_room
-      }
-
-      @table.add_page(edit @arena.ledger, page)
+  record = Record { address, size, allowance, checksum: Checksum.of(@arena.bytes(address, size)) }
+  if @table.is_full() {
+    page = @arena.claim_page(miss_limit: none) else {
+      @arena.release(record.cells())
+      fail Problem.no_room
     }
 
-    checksum = Checksum.of(@arena.bytes(address, size))
-    return @table.insert(edit @arena.ledger, Record { address, size, allowance, checksum })
+    @table.add_page(edit @arena.ledger, page)
   }
+
+  @table.insert(edit @arena.ledger, record)
 }
 
 pub fn Heap.free(edit self, block: Block) fails Problem | BookkeepingLost {
@@ -161,6 +157,43 @@ pub fn Heap.plan_moves(edit self) -> Report fails BookkeepingLost {
       heap.table.blocks_where(heap.arena.ledger, record => report.is_unfit(heap.arena, record))
     )
   })
+}
+
+// Moves a block to the proposed address if that still suits it, and otherwise to wherever a new one
+// would go. Its bytes are copied as they are, and the report lists it if they fail its checksum. If
+// there's no room, it stays where it is.
+pub fn Heap.relocate(edit self, block: Block, proposed: Int? = none) -> Report
+    fails Problem | BookkeepingLost {
+  @change((edit heap) => heap.move_block(block, proposed))
+}
+
+fn Heap.move_block(edit self, block: Block, proposed: Int?) -> Report {
+  record = @record(block)
+  address = @copy_to_new_home(record, proposed)
+  checksum = Checksum.of(@arena.bytes(address, record.size))
+  left_behind = Checksum.of(@arena.bytes(record.address, record.size))
+  @table.update(edit @arena.ledger, block, Record {
+    ..record,
+    address,
+    checksum,
+    is_suspect: false,
+  })
+
+  @arena.release(record.cells())
+
+  // This is the last chance to notice damage that testing hadn't reached.
+  if diagnose(left_behind, record.checksum, record.size) is :one_byte(offset) {
+    @arena.record([record.address + offset])
+  }
+
+  @arena.rescue_pages()
+  if checksum == record.checksum { @report([]) } else { @report([block]) }
+}
+
+fn Heap.copy_to_new_home(edit self, record: Record, proposed: Int?) -> Int {
+  @arena.claim_home(record.request(), proposed, (edit arena, address) => {
+    arena.copy_bytes(record.address, address, record.size)
+  }) else fail Problem.no_room
 }
 
 fn Heap.report(edit self, damaged: [Block]) -> Report {

@@ -139,3 +139,37 @@ test "stranded bookkeeping has the first claim on freed memory" {
   heap.free(filler)
   expect not heap.has_stranded_bookkeeping()
 }
+
+test "a block moves to its proposed home, and keeps its bytes and its handle" {
+  var heap = Heap(Region(4096))
+  text = "wind 40 knots. ".repeat(80)
+  block = heap.allocate(text.size)
+  _ = heap.write(block, text)
+  free = heap.free_bytes()
+  expect heap.relocate(block, 1600) == Report {}
+  expect heap.address(block) == 1600 and heap.read(block) == text and heap.free_bytes() == free
+}
+
+test "a proposed home that doesn't suit is passed over" {
+  var heap = Heap(Region(4096), known_bad: [1000])
+  block = heap.allocate(32)
+  _ = heap.write(block, [0xff; 32])
+  heap.simulate_fault(2000, 4, :zero)
+  _ = heap.relocate(block, each(0, 16, 100, 992, 2000, 4000, 4080, -16, Int.max_value() - 15))
+  expect heap.address(block) == 32 and heap.read(block) == [0xff; 32]
+}
+
+test "a block that can't move stays as it is" {
+  var heap = Heap(Region(1024))
+  block = heap.allocate(400)
+  _ = heap.write(block, [7; 400])
+  expect heap.relocate(block) fails :no_room
+  expect heap.address(block) == 0 and heap.read(block) == [7; 400]
+}
+
+test "a move doesn't hide damage that nobody had noticed" {
+  var heap = Heap(Region(2048))
+  block = heap.allocate(32)
+  heap.simulate_fault(5, 0, :one)
+  expect heap.relocate(block) == Report { new_faults: [5], affected: [affected(block, [], :stay)] }
+}

@@ -229,17 +229,39 @@ pub fn Arena.write(edit self, address: Int, bytes: [u8]) -> List<Int> {
   nonzero_addresses(List.filled_by(bytes.size, at => stored[at] ^ bytes[at]), address)
 }
 
-// Occupies a free place and lets `fill` write there, which may uncover more flaws. If the place
-// then has too many, it's given back. Every block gets its memory through this check.
-pub fn Arena.try_home<E>(
+// Copies between places that don't overlap, and records any byte that doesn't hold.
+pub fn Arena.copy_bytes(edit self, from: Int, to: Int, size: Int) {
+  var buffer = [u8(0); 512]
+  for done in 0..size by 512 {
+    count = min(buffer.size, size - done)
+    buffer[..count].copy_from(@bytes(from + done, count))
+    @record(@write(to + done, buffer[..count]))
+  }
+}
+
+// The cells at an address that a caller gave, if they're free and suit the request.
+fn Arena.home_at(self, address: Int, request: placement.Request) -> Cells? {
+  highest = @ledger.region.bytes.size - request.cell_count * cell_bytes
+  if not 0 <= address <= highest or address % cell_bytes != 0 { return none }
+  home = Cells.starting(address / cell_bytes, request.cell_count)
+  if are_free(@ledger, home) and @flaw_count(home) <= request.allowance { home } else { none }
+}
+
+// Finds and occupies a place for a block, trying the proposed address first. `fill` writes there,
+// which may uncover more flaws, and if the place then has too many, the next one is tried.
+pub fn Arena.claim_home<E>(
   edit self,
-  home: Cells,
-  allowance: Int,
-  fill: fn(edit Arena) fails E,
-) -> Bool {
-  @occupy(home)
-  fill(edit self)
-  if @flaw_count(home) <= allowance { return true }
-  @release(home)
-  false
+  request: placement.Request,
+  proposed: Int?,
+  fill: fn(edit Arena, Int) fails E,
+) -> Int? {
+  var first_choice = if proposed is some(address) { @home_at(address, request) } else { none }
+  loop {
+    // A place is only turned down for a new fault, so this ends.
+    home = first_choice.take() else (try placement.for_block(@space, @ledger, request))
+    @occupy(home)
+    fill(edit self, home.address())
+    if @flaw_count(home) <= request.allowance { return home.address() }
+    @release(home)
+  }
 }
