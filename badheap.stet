@@ -9,6 +9,7 @@ import ./src/cells { cell_bytes }
 import ./src/checksum { Checksum, diagnose }
 import ./src/flaws
 import ./src/ledger
+import ./src/patrol { Patrol }
 import ./src/placement { Request }
 import ./src/region
 import ./src/report
@@ -23,6 +24,7 @@ pub type Block = blocks.Block
 pub type Report = report.Report
 pub type Affected = report.Affected
 pub type Advice = report.Advice
+pub type Budget = patrol.Budget
 pub type BookkeepingLost = ledger.BookkeepingLost
 
 // `tolerates` has the most known bad bytes that the block may be given.
@@ -40,7 +42,12 @@ Problem is Shown {
   }
 }
 
-pub type Heap { arena: Arena, table: Table, lost: BookkeepingLost? = none }
+pub type Heap {
+  arena: Arena,
+  table: Table,
+  patrol: Patrol = Patrol(),
+  lost: BookkeepingLost? = none,
+}
 
 // Sets up a heap, and tests just the memory that its bookkeeping takes. `known_bad` has the
 // addresses of bytes that are already known to be bad, such as an earlier heap's `known_faults`.
@@ -96,6 +103,7 @@ pub fn Heap.free(edit self, block: Block) fails Problem | BookkeepingLost {
     record = heap.record(block)
     heap.table.remove(edit heap.arena.ledger, block)
     heap.arena.release(record.cells())
+    heap.patrol.forget(block)
     heap.arena.rescue_pages()
   })
 }
@@ -116,21 +124,39 @@ fn Heap.write_block(edit self, block: Block, bytes: [u8], offset: Int) -> Report
   var record = @record(block)
   if not 0 <= offset <= record.size - bytes.size { fail Problem.out_of_range }
 
-  // The checksum is adjusted and not worked out again, which would hide damage elsewhere in the
+  // The checksum is adjusted, since working it out again would hide damage in the rest of the
   // block.
   address = record.address + offset
+  replaced = @arena.bytes(address, bytes.size)
+  @patrol.before_write(block, replaced, offset)
   rest = if bytes.size == record.size {
     Checksum {}
   } else {
-    record.checksum.minus(Checksum.of(@arena.bytes(address, bytes.size), offset))
+    record.checksum.minus(Checksum.of(replaced, offset))
   }
 
   failed = @arena.write(address, bytes)
-  record.checksum = rest.plus(Checksum.of(@arena.bytes(address, bytes.size), offset))
+  stored = @arena.bytes(address, bytes.size)
+  @patrol.after_write(block, stored, offset)
+  record.checksum = rest.plus(Checksum.of(stored, offset))
   @table.update(edit @arena.ledger, block, record)
   @arena.record(failed)
   if failed.is_empty() { @report([]) } else { @report([block]) }
 }
+
+// Tests up to `budget` more bytes. It marches free space and bookkeeping, and only reads live
+// blocks. Each pass lists the blocks that have changed by themselves, and those that have yet to
+// move.
+pub fn Heap.test_step(edit self, budget: Budget = 1024) -> Report fails BookkeepingLost {
+  @change((edit heap) => {
+    damaged = heap.patrol.step(edit heap.arena, heap.table, budget)
+    heap.arena.rescue_pages()
+    heap.report(damaged)
+  })
+}
+
+// How many times `test_step` has been through the whole region.
+pub fn Heap.passes(self) -> Int { @patrol.passes }
 
 // Tells the heap of bad bytes that were found some other way, as by a parity check. It looks
 // through all of the bookkeeping for their owners, so pass many at once.
@@ -180,6 +206,7 @@ fn Heap.move_block(edit self, block: Block, proposed: Int?) -> Report {
   })
 
   @arena.release(record.cells())
+  @patrol.forget(block)
 
   // This is the last chance to notice damage that testing hadn't reached.
   if diagnose(left_behind, record.checksum, record.size) is :one_byte(offset) {

@@ -173,3 +173,87 @@ test "a move doesn't hide damage that nobody had noticed" {
   heap.simulate_fault(5, 0, :one)
   expect heap.relocate(block) == Report { new_faults: [5], affected: [affected(block, [], :stay)] }
 }
+
+// Tests to the end of the pass, and joins the reports.
+fn Heap.finish_pass(edit self) -> Report {
+  var joined = Report {}
+  pass = @passes()
+  while @passes() == pass {
+    step = @test_step(192)
+    joined.new_faults += step.new_faults
+    joined.affected += step.affected
+  }
+
+  joined
+}
+
+test "one pass finds a fault in free space, in a block and in the bookkeeping" {
+  var heap = Heap(Region(4096))
+  block = heap.allocate(1000)
+  heap.simulate_fault(1500, 1, :zero)
+  heap.simulate_fault(777, 6, :one)
+  heap.simulate_fault(4000, 3, each(StuckAt.all))
+  expect heap.finish_pass()
+    == Report { new_faults: [1500, 777, 4000], affected: [affected(block, [777], :move_to(1504))] }
+
+  // The reminder comes again until the block has moved.
+  expect heap.finish_pass() == Report { affected: [affected(block, [777], :move_to(1504))] }
+  expect heap.relocate(block, 1504) == Report {} and heap.finish_pass() == Report {}
+}
+
+test "a step marches no more than its budget" {
+  var region = Region(8192)
+  region.write(0, [0x5a; 8192])
+  var heap = Heap(region)
+  budget = each(192, 200, 1024, 3000)
+  _ = heap.test_step(budget)
+  marched = heap.arena.bytes(0, heap.free_bytes()).count(byte => byte != 0x5a)
+  expect marched == budget - budget % 16
+}
+
+test "a step reads only part of a large block" {
+  var heap = Heap(Region(32_768))
+  _ = heap.allocate(28_000)
+  for _ in 0..28 { _ = heap.test_step(1000) }
+  expect heap.passes() == 0
+}
+
+test "a block in which several bytes changed has to move, however tolerant it is" {
+  var heap = Heap(Region(4096))
+  block = heap.allocate(64, :tolerates(9))
+  for address in [3, 50] { heap.simulate_fault(address, 0, :one) }
+  suspect = Affected { block, flaws: [], is_suspect: true, advice: :move_to(64) }
+  expect heap.finish_pass().affected == [suspect] and heap.plan_moves().affected == [suspect]
+
+  _ = heap.relocate(block)
+  expect heap.finish_pass() == Report { new_faults: [3, 50] }
+}
+
+test "a block that's written between every two steps is still tested" {
+  var heap = Heap(Region(4096))
+  block = heap.allocate(2000)
+  heap.simulate_fault(1999, 0, :one)
+  var found = List<Int>()
+  for n in 0..30 {
+    _ = heap.write(block, [u8(n); 1000], offset: n * 10)
+    found += heap.test_step(192).new_faults
+  }
+
+  expect found == [1999]
+}
+
+test "a block may be freed or moved partway through its test" {
+  var heap = Heap(Region(4096))
+  block = heap.allocate(1000)
+  _ = heap.write(block, [1; 1000])
+  heap.simulate_fault(0, 1, :one)
+  for _ in 0..each(0..24) { _ = heap.test_step(192) }
+  if each(true, false) {
+    _ = heap.relocate(block)
+  } else {
+    heap.free(block)
+    _ = heap.allocate(10)
+  }
+
+  expect heap.finish_pass().affected.is_empty() and heap.known_faults() == [0]
+}

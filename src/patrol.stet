@@ -1,0 +1,155 @@
+// Testing in small steps. A pass marches the free cells, then reads each block against its
+// checksum, and then marches the bookkeeping. The heap can be used freely between steps, since no
+// march is left unfinished.
+import ./arena { Arena }
+import ./blocks { Block, Record, Table }
+import ./cells { Cells, cell_bytes, row_cells }
+import ./checksum { Checksum, diagnose }
+import ./ledger { page_bytes }
+import ./report
+import ./space { free_bits }
+
+// The most bytes that a step may test. A page of bookkeeping has to be tested all at once.
+pub type Budget = Int where it >= page_bytes
+
+// What a step is charged for each row, slot or page with nothing to test, so that it stays short.
+const skip_cost = 16
+
+type Stage = free_cells | blocks | pages
+
+// How much of a block has been read, and the checksum of that part.
+data Scan { block: Block, offset: Int = 0, seen: Checksum = Checksum {} }
+
+pub type Patrol {
+  stage: Stage = :free_cells,
+  // The next cell, slot or page.
+  position: Int = 0,
+  scan: Scan? = none,
+  pub readonly passes: Int = 0,
+}
+
+pub fn Patrol.new() -> Patrol { Patrol {} }
+
+// Returns the blocks that it found to be damaged, or still waiting to move. It stops early at the
+// end of a pass.
+pub fn Patrol.step(edit self, edit arena: Arena, table: Table, budget: Budget) -> List<Block> {
+  var left: Int = budget, damaged = List<Block>()
+  this_pass = @passes
+  while left >= page_bytes and @passes == this_pass {
+    tested = match @stage {
+      :free_cells => @test_free_cells(edit arena, left)
+      :blocks => @test_block(edit arena, table, left, edit damaged)
+      :pages => @test_page(edit arena)
+    }
+
+    left -= max(tested, skip_cost)
+  }
+
+  damaged
+}
+
+// These three each test at most `limit` bytes, or one page, and return how many that was.
+
+fn Patrol.test_free_cells(edit self, edit arena: Arena, limit: Int) -> Int {
+  row = @position / row_cells
+  if row == arena.space.rows {
+    (@stage, @position) = (:blocks, 0)
+    return 0
+  }
+
+  ahead = free_bits(arena.ledger, row) >> (@position % row_cells)
+  if ahead == 0 {
+    @position = (row + 1) * row_cells
+    return 0
+  }
+
+  gap = ahead.trailing_zeros()
+  run = (~(ahead >> gap)).trailing_zeros()
+  stretch = Cells.starting(@position + gap, min(run, limit / cell_bytes))
+  arena.test_free(stretch)
+  @position = stretch.end
+  stretch.byte_count()
+}
+
+fn Patrol.test_block(
+  edit self,
+  edit arena: Arena,
+  table: Table,
+  limit: Int,
+  edit damaged: List<Block>,
+) -> Int {
+  if @position == table.slot_limit {
+    (@stage, @position) = (:pages, 0)
+    return 0
+  }
+
+  block = table.block_in(arena.ledger, @position) else {
+    @position += 1
+    return 0
+  }
+
+  record = table.live(arena.ledger, block)
+  var scan = @scan.take() else Scan { block }
+  count = min(record.size - scan.offset, limit)
+  scan.seen =
+    scan.seen.plus(Checksum.of(arena.bytes(record.address + scan.offset, count), scan.offset))
+  scan.offset += count
+  if scan.offset < record.size {
+    @scan = scan
+  } else {
+    if needs_attention(edit arena, table, scan, record) { damaged.push(block) }
+    @position += 1
+  }
+
+  count
+}
+
+fn Patrol.test_page(edit self, edit arena: Arena) -> Int {
+  if @position == arena.ledger.page_limit() {
+    (@stage, @position) = (:free_cells, 0)
+    @passes += 1
+    return 0
+  }
+
+  @position += 1
+  if arena.test_page(@position - 1) { page_bytes } else { 0 }
+}
+
+// Records what a finished scan shows, and says whether the block should be reported.
+fn needs_attention(edit arena: Arena, table: Table, scan: Scan, record: Record) -> Bool {
+  // The checksum starts afresh, so that the next fault can be located too.
+  var updated = Record { ..record, checksum: scan.seen }
+  match diagnose(scan.seen, record.checksum, record.size) {
+    :intact => return report.is_unfit(arena, record)
+    :one_byte(offset) => arena.record([record.address + offset])
+    :several_bytes => updated.is_suspect = true
+  }
+
+  table.update(edit arena.ledger, scan.block, updated)
+  true
+}
+
+// A block that's freed or moved partway through its scan has to be forgotten.
+pub fn Patrol.forget(edit self, block: Block) {
+  if @scan?.block == block { @scan = none }
+}
+
+// A scan keeps up with writes to the part that it has read, since if it started again, a busy block
+// would never be finished. Give these two the bytes at that offset before and after a write.
+
+pub fn Patrol.before_write(edit self, block: Block, bytes: [u8], offset: Int) {
+  if edit @scan is some(scan) {
+    scan.seen = scan.seen.minus(scan.share_of(block, bytes, offset))
+  }
+}
+
+pub fn Patrol.after_write(edit self, block: Block, bytes: [u8], offset: Int) {
+  if edit @scan is some(scan) {
+    scan.seen = scan.seen.plus(scan.share_of(block, bytes, offset))
+  }
+}
+
+fn Scan.share_of(self, block: Block, bytes: [u8], offset: Int) -> Checksum {
+  if block != @block or offset >= @offset { return Checksum {} }
+  Checksum.of(bytes.first_items(@offset - offset), offset)
+}
