@@ -147,7 +147,10 @@ fn Arena.mark(edit self, addresses: [Int]) -> List<CellFlaws> {
 // Without a page for the details, the whole cell counts as bad, and is reported as such.
 fn Arena.file(edit self, found: CellFlaws) {
   if @ledger.page_address(flaws.page_of(@space, found.cell)) is none {
-    CellFlaws { ..found, bad_bytes: flaws.whole_cell }.add_addresses(edit @unreported)
+    start = found.cell * cell_bytes
+    for address in start..min(start + cell_bytes, @ledger.region.bytes.size) {
+      @unreported.push(address)
+    }
   } else {
     flaws.add_detail(@space, edit @ledger, found)
     found.add_addresses(edit @unreported)

@@ -41,6 +41,12 @@ test "with no room for the details, a fault condemns its whole cell" {
   expect arena.take_new_faults() == whole_cell and arena.flaws_in(0, 256) == whole_cell
 }
 
+test "a condemned cell ends where the region does" {
+  var arena = arena_with(259, stuck: [])
+  arena.record([257])
+  expect arena.take_new_faults() == [256, 257, 258]
+}
+
 test "a dead stretch takes no pages" {
   var arena = arena_with(4096, stuck: [])
   arena.record(List.filled_by(2048, address => address))
