@@ -1,3 +1,5 @@
+import random
+
 test "a strict block steps over a known bad byte" {
   var heap = Heap(Region(4096), known_bad: [40])
   expect heap.address(heap.allocate(33)) == 48
@@ -257,3 +259,254 @@ test "a block may be freed or moved partway through its test" {
 
   expect heap.finish_pass().affected.is_empty() and heap.known_faults() == [0]
 }
+
+// A plain account of what the heap's users should see, to be checked after each random action.
+type Model {
+  size: Int,
+  owned: List<Owned> = [],
+  stuck: Map<(Int, Int), StuckAt> = Map(),
+  reported: List<Int> = [],
+}
+
+// `bytes` is what its memory should hold. `is_unwarned` means that a fault has changed them, and no
+// report has said so yet.
+data Owned {
+  block: Block,
+  allowance: Int,
+  address: Int,
+  bytes: List<u8>,
+  is_unwarned: Bool = false,
+}
+
+fn footprint(size: Int) -> Int { max(size, 1).round_up(16) }
+
+fn count_in(addresses: [Int], start: Int, size: Int) -> Int {
+  addresses.count(address => start <= address < start + size)
+}
+
+fn Heap.page_addresses(self) -> List<Int> {
+  pages = List.filled_by(@arena.ledger.page_limit(), page => page)
+  pages.filter_map(page => @arena.ledger.page_address(page))
+}
+
+// What memory holds once these bytes are written to it.
+fn Model.as_stored(self, address: Int, bytes: [u8]) -> List<u8> {
+  var stored = copy bytes
+  for (at, bit), value in @stuck {
+    if edit stored.get(at - address) is some(byte) {
+      byte = if value is :one { byte | (u8(1) << bit) } else { byte & ~(u8(1) << bit) }
+    }
+  }
+
+  stored
+}
+
+// The start and size of every block and page.
+fn Model.taken(self, heap: Heap) -> List<(Int, Int)> {
+  @owned.map(one => (one.address, footprint(one.bytes.size)))
+    + heap.page_addresses().map(address => (address, 192))
+}
+
+// Tries every address, and prefers one with flaws.
+fn Model.best_home(self, taken: [(Int, Int)], known: [Int], size: Int, allowance: Int) -> Int? {
+  var perfect: Int? = none
+  length = footprint(size)
+  for start in 0..=@size - length by 16 {
+    if taken.any(((other, other_size)) => other < start + length and start < other + other_size) {
+      continue
+    }
+
+    flaw_count = count_in(known, start, length)
+    if 1 <= flaw_count <= allowance { return start }
+    if flaw_count == 0 and perfect is none { perfect = start }
+  }
+
+  perfect
+}
+
+fn Model.allocate(edit self, edit heap: Heap, size: Int, allowance: Int) {
+  (taken, known) = (@taken(heap), heap.known_faults())
+  expected = @best_home(taken, known, size, allowance)
+  block = heap.allocate(size, :tolerates(allowance)) catch :no_room {
+    if expected is some(start) and heap.known_faults() == known {
+      expect heap.table.is_full()
+      expect @best_home(taken + [(start, footprint(size))], known, 192, 0) is none
+    }
+
+    return
+  }
+
+  (address, now_known) = (heap.address(block), heap.known_faults())
+  expect count_in(now_known, address, footprint(size)) <= allowance
+
+  // The best place is only given up if it turned out to have too many flaws.
+  start = expected else panic("the heap found room where there's none")
+  expect address == start or count_in(now_known, start, footprint(size)) > allowance
+  @owned.push(Owned {
+    block,
+    allowance,
+    address,
+    bytes: @as_stored(address, List.filled(size, u8(0))),
+  })
+}
+
+fn Model.write(edit self, edit heap: Heap, index: Int, offset: Int, bytes: [u8]) {
+  block = @owned[index].block
+  stored = @as_stored(@owned[index].address + offset, bytes)
+  @owned[index].bytes[offset..offset + bytes.size].copy_from(stored)
+  if bytes.size == @owned[index].bytes.size { @owned[index].is_unwarned = false }
+  outcome = heap.write(block, bytes, offset)
+  expect outcome.affected.is_empty() == (stored == bytes)
+  @check_report(heap, outcome)
+}
+
+fn Model.relocate(edit self, edit heap: Heap, index: Int) {
+  outcome = heap.relocate(@owned[index].block) catch :no_room {
+    (one, known) = (@owned[index], heap.known_faults())
+    expect @best_home(@taken(heap), known, one.bytes.size, one.allowance) is none
+    return
+  }
+
+  (moved_from, address) = (@owned[index].address, heap.address(@owned[index].block))
+  @owned[index] = Owned {
+    ..@owned[index],
+    address,
+    bytes: @as_stored(address, @owned[index].bytes),
+  }
+
+  known = heap.known_faults()
+  expect count_in(known, address, @owned[index].bytes.size) <= @owned[index].allowance
+  @check_report(heap, outcome, moved_from)
+}
+
+fn Model.break_bit(edit self, edit heap: Heap, address: Int, bit: Int, value: StuckAt) {
+  if @stuck.has((address, bit)) { return }
+  heap.simulate_fault(address, bit, value)
+  @stuck[(address, bit)] = value
+  for index in 0..@owned.size {
+    bytes = @as_stored(@owned[index].address, @owned[index].bytes)
+    if bytes != @owned[index].bytes {
+      @owned[index] = Owned { ..@owned[index], bytes, is_unwarned: true }
+    }
+  }
+}
+
+// A block that has just moved may be listed for a fault in the home that it left.
+fn Model.check_report(edit self, heap: Heap, outcome: Report, moved_from: Int? = none) {
+  known = heap.known_faults()
+  @reported += outcome.new_faults
+  expect @reported.sorted() == known
+
+  var taken = @taken(heap)
+  for entry in outcome.affected {
+    index =
+      @owned.find_where(one => one.block == entry.block) else panic("a reported block is live")
+    @owned[index].is_unwarned = false
+    (address, size, allowance) =
+      (@owned[index].address, @owned[index].bytes.size, @owned[index].allowance)
+    homes = [address, moved_from else address]
+    expect @stuck.any((place, _) => homes.any(home => home <= place.0 < home + footprint(size)))
+    expect entry.flaws == known.map(bad => bad - address).filter(offset => 0 <= offset < size)
+    if entry.flaws.size <= allowance and not entry.is_suspect {
+      expect entry.advice == :stay
+    } else if @best_home(taken, known, size, allowance) is some(home) {
+      expect entry.advice == :move_to(home)
+      taken.push((home, footprint(size)))
+    } else {
+      expect entry.advice == :no_room
+    }
+  }
+}
+
+fn Model.check(self, heap: Heap, earlier_pages: [Int]) {
+  known = heap.known_faults()
+  taken = @taken(heap).sorted()
+  for at in 1..taken.size { expect taken[at - 1].0 + taken[at - 1].1 <= taken[at].0 }
+  expect heap.free_bytes() + taken.sum(place => place.1) == @size - @size % 16
+  for one in @owned {
+    bytes = heap.read(one.block)
+    expect bytes == one.bytes
+  }
+
+  flawed_pages = heap.page_addresses().filter(address => count_in(known, address, 192) > 0)
+  expect flawed_pages.all(address => earlier_pages.has(address))
+  expect heap.has_stranded_bookkeeping() == not flawed_pages.is_empty()
+}
+
+fn Model.act(edit self, edit heap: Heap, edit rng: random.Rng) {
+  action = if @owned.is_empty() { 0 } else { rng.below(12) }
+  index = rng.below(max(@owned.size, 1))
+  match action {
+    0..=2 => @allocate(
+      edit heap,
+      rng.below(32 << rng.below(7)),
+      rng.below(2) * rng.below(2 << rng.below(5)),
+    )
+    3 | 4 => heap.free(@owned.remove(index).block)
+    5 | 6 => {
+      size = @owned[index].bytes.size
+      count = if action == 5 { size } else { rng.below(size + 1) }
+      @write(edit heap, index, rng.below(size - count + 1), rng.bytes(count))
+    }
+    7 => @relocate(edit heap, index)
+    8 | 9 => {
+      address = rng.below(@size)
+      @break_bit(edit heap, address, rng.below(8), StuckAt.all[rng.below(2)])
+      if rng.below(3) == 0 { @report_fault(edit heap, address) }
+    }
+    else => @test_step(edit heap, 192 + rng.below(1500))
+  }
+}
+
+fn Model.report_fault(edit self, edit heap: Heap, address: Int) {
+  is_new = not heap.known_faults().has(address)
+  outcome = heap.report_faults([address])
+  known = heap.known_faults()
+  expect known.has(address)
+  for one in @owned {
+    if is_new and count_in([address], one.address, one.bytes.size) == 1 {
+      expect outcome.affected.map(entry => entry.block) == [one.block]
+    }
+  }
+
+  @check_report(heap, outcome)
+}
+
+fn Model.test_step(edit self, edit heap: Heap, budget: Int) {
+  outcome = heap.test_step(budget)
+  @check_report(heap, outcome)
+}
+
+// After a whole quiet pass, every changed block has been reported, and every fault outside the
+// blocks is known. No sound cell is ever blamed.
+fn Model.check_whole_pass(edit self, edit heap: Heap) {
+  goal = heap.passes() + 2
+  while heap.passes() < goal { @test_step(edit heap, 700) }
+  known = heap.known_faults()
+  expect not @owned.any(one => one.is_unwarned)
+  expect known.all(address => @stuck.any((place, _) => place.0 / 16 == address / 16))
+  for (address, _), _ in @stuck {
+    is_in_block =
+      @owned.any(one => count_in([address], one.address, footprint(one.bytes.size)) == 1)
+    expect known.has(address) or is_in_block or address >= @size - @size % 16
+  }
+}
+
+fn run_model(seed: Int) {
+  var rng = random.new(seed)
+  size = rng.between(400, 7000)
+  var heap = Heap(Region(size)), model = Model { size }
+  {
+    for _ in 0..150 {
+      pages = heap.page_addresses()
+      model.act(edit heap, edit rng)
+      model.check(heap, pages)
+    }
+
+    model.check_whole_pass(edit heap)
+  } catch BookkeepingLost(loss) {
+    expect model.stuck.count((place, _) => loss.address <= place.0 < loss.address + 12) >= 3
+  }
+}
+
+test "a heap keeps its rules while its memory fails" (seed: u32) { run_model(seed) }
