@@ -82,10 +82,13 @@ pub fn Heap.allocate(edit self, size: Size, need: Need = :perfect) -> Block
 
 fn Heap.add_block(edit self, size: Int, allowance: Int) -> Block {
   request = Request { cell_count: blocks.cells_for(0, size).count(), allowance }
-  address = @arena.claim_home(request, none, (edit arena, start) => arena.clear(start, size))
-    else fail Problem.no_room
+  var is_all_zeros = true
+  address = @arena.claim_home(request, none, (edit arena, start) => {
+    is_all_zeros = arena.clear(start, size)
+  }) else fail Problem.no_room
 
-  record = Record { address, size, allowance, checksum: Checksum.of(@arena.bytes(address, size)) }
+  checksum = if is_all_zeros { Checksum {} } else { Checksum.of(@arena.bytes(address, size)) }
+  record = Record { address, size, allowance, checksum }
   if @table.is_full() {
     page = @arena.claim_page(miss_limit: none) else {
       @arena.release(record.cells())

@@ -218,10 +218,12 @@ pub fn Arena.bytes(self, address: Int, size: Int) -> [u8] {
   @ledger.region.bytes[address..address + size]
 }
 
-// Writes zeros, and records any byte that doesn't read back as one.
-pub fn Arena.clear(edit self, address: Int, size: Int) {
+// Writes zeros, and records any byte that doesn't read back as zero. Returns whether they all did.
+pub fn Arena.clear(edit self, address: Int, size: Int) -> Bool {
   @ledger.region.clear(address, size)
-  @record(nonzero_addresses(@bytes(address, size), address))
+  failed = nonzero_addresses(@bytes(address, size), address)
+  @record(failed)
+  failed.is_empty()
 }
 
 // Writes bytes, and returns the addresses of those that don't read back.

@@ -8,15 +8,29 @@ pub data Checksum { plain: u32 = 0, weighted: u64 = 0, hashed: u32 = 0 }
 pub simd fn Checksum.of(bytes: [u8], offset: Size = 0) -> Checksum {
   require offset + bytes.size < 1 << 32
 
-  var plain: u32 = 0, weighted: u64 = 0, hashed: u32 = 0
-  for at, byte in bytes {
-    position = u32(offset + at)
-    plain = plain +% u32(byte)
-    weighted = weighted +% (u64(byte) * u64(position))
-    hashed = hashed +% u32(byte) *% scramble(position)
+  var total = Checksum {}
+  for start in 0..bytes.size by piece_size {
+    piece = bytes[start..min(start + piece_size, bytes.size)]
+    total = total.plus(of_piece(piece, u32(offset + start)))
   }
 
-  Checksum { plain, weighted, hashed }
+  total
+}
+
+// Counted from the start of a piece this small, the weighted sum fits in a vector's 32-bit lanes.
+const piece_size = 4096
+
+inline fn of_piece(piece: [u8], offset: u32) -> Checksum {
+  require piece.size <= piece_size
+
+  var plain: u32 = 0, weighted: u32 = 0, hashed: u32 = 0
+  for at, byte in piece {
+    plain = plain +% u32(byte)
+    weighted = weighted +% u32(byte) *% u32(at)
+    hashed = hashed +% u32(byte) *% scramble(offset +% u32(at))
+  }
+
+  Checksum { plain, weighted: u64(weighted) + u64(plain) * u64(offset), hashed }
 }
 
 inline fn scramble(position: u32) -> u32 {

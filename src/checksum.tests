@@ -23,3 +23,7 @@ test "two or three changed bytes aren't taken for one, or for none" {
     }
   }
 }
+
+test "a long run of the largest bytes is weighed exactly" {
+  expect Checksum.of([u8(255); 20_000]).weighted == 255 * (19_999 * 20_000 / 2)
+}

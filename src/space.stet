@@ -178,7 +178,7 @@ fn Space.refresh(self, edit ledger: Ledger, cells: Cells) {
 
 fn Space.refresh_ancestors(self, edit ledger: Ledger, changed: Node) {
   var node = changed, summary = @summary(ledger, changed)
-  while node != @root() {
+  for _ in changed.level..@root().level {
     other = @summary(ledger, node.sibling())
     (left, right) = if node.index % 2 == 0 { (summary, other) } else { (other, summary) }
     summary = left.followed_by(right, node.span())
