@@ -14,11 +14,9 @@ import ./src/placement { Request }
 import ./src/region
 import ./src/report
 
-pub type BitNumber = region.BitNumber
-
-pub type RegionSize = region.RegionSize
-
 pub type Region = region.Region
+pub type RegionSize = region.RegionSize
+pub type BitNumber = region.BitNumber
 pub type StuckAt = region.StuckAt
 pub type Block = blocks.Block
 pub type Report = report.Report
@@ -26,6 +24,8 @@ pub type Affected = report.Affected
 pub type Advice = report.Advice
 pub type Budget = patrol.Budget
 pub type BookkeepingLost = ledger.BookkeepingLost
+
+pub const page_bytes = ledger.page_bytes
 
 // `tolerates` has the most known bad bytes that the block may be given.
 pub type Need = perfect | tolerates(Size)
@@ -36,7 +36,7 @@ Problem is Shown {
   fn text(self) -> LogLine {
     match self {
       :no_room => "the region has no suitable free space"
-      :unknown_block => "the block has been freed, or is from another heap"
+      :unknown_block => "the heap has no such block"
       :out_of_range => "the bytes are outside the block or the region"
     }
   }
@@ -249,6 +249,9 @@ pub fn Heap.known_faults(self) -> List<Int> fails BookkeepingLost {
 pub fn Heap.free_bytes(self) -> Int { @arena.space.free_cells * cell_bytes }
 
 pub fn Heap.block_count(self) -> Int { @table.block_count }
+
+// The address of each page of bookkeeping, which takes `page_bytes`.
+pub fn Heap.page_addresses(self) -> List<Int> { @arena.ledger.page_addresses() }
 
 // Whether memory has failed under some bookkeeping that has found nowhere to go. It relies on its
 // error-correcting code until then, and freeing a block of 192 sound bytes makes room for a page.

@@ -284,11 +284,6 @@ fn count_in(addresses: [Int], start: Int, size: Int) -> Int {
   addresses.count(address => start <= address < start + size)
 }
 
-fn Heap.page_addresses(self) -> List<Int> {
-  pages = List.filled_by(@arena.ledger.page_limit(), page => page)
-  pages.filter_map(page => @arena.ledger.page_address(page))
-}
-
 // What memory holds once these bytes are written to it.
 fn Model.as_stored(self, address: Int, bytes: [u8]) -> List<u8> {
   var stored = copy bytes

@@ -4,12 +4,8 @@ fn arena_with(size: Int, stuck: [Int], known_bad: [Int] = []) -> Arena {
   Arena.set_up(region, known_bad) else panic("the region has room")
 }
 
-fn Arena.pages(self) -> List<Int> {
-  List.filled_by(@ledger.page_limit(), page => page).filter_map(page => @ledger.page_address(page))
-}
-
 fn Arena.has_page_on(self, address: Int) -> Bool {
-  @pages().any(start => start <= address < start + page_bytes)
+  @ledger.page_addresses().any(start => start <= address < start + page_bytes)
 }
 
 test "bookkeeping avoids the faults that it's told of, and those that it finds" {
@@ -50,7 +46,8 @@ test "a condemned cell ends where the region does" {
 test "a dead stretch takes no pages" {
   var arena = arena_with(4096, stuck: [])
   arena.record(List.filled_by(2048, address => address))
-  expect arena.flaw_count(Cells.starting(0, 256)) == 2048 and arena.pages().size == 1
+  expect arena.flaw_count(Cells.starting(0, 256)) == 2048
+    and arena.ledger.page_addresses().size == 1
 }
 
 test "recording one fault doesn't go on to test a whole failed bank" {

@@ -35,6 +35,10 @@ pub fn Ledger.page_address(self, page: Int) -> Int? {
   if address == unplaced { none } else { Int(address) }
 }
 
+pub fn Ledger.page_addresses(self) -> List<Int> {
+  @directory.filter(address => address != unplaced).map(address => Int(address))
+}
+
 // Gives a page an address, and writes its words there.
 pub fn Ledger.place_page(edit self, page: Int, address: Int, words: PageWords = [0; page_words]) {
   if page >= @directory.size { @directory.grow_to(page + 1, unplaced) }
