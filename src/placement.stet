@@ -79,9 +79,11 @@ fn Search.under(
   summary: Summary,
   margins: Margins,
 ) -> Cells? {
+  decreases node.level
+
   if not summary.has_free_flaw { return none }
   if largest_hole(summary.free, node.span(), margins) < @request.cell_count { return none }
-  if node.level == 0 { return @in_row(space, ledger, node.index, margins) }
+  if node.level <= 0 { return @in_row(space, ledger, node.index, margins) }
 
   (left, right) = (space.summary(ledger, node.left()), space.summary(ledger, node.right()))
   half = node.left().span()
