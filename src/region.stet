@@ -48,6 +48,23 @@ pub inline fn Region.write(edit self, address: Size, values: [u8]) {
 
 pub simd fn Region.clear(edit self, address: Size, size: Size) {
   require address + size <= @bytes.size
+  claim @is_filled(old self, address, address + size, 0)
 
-  for at in address..address + size { @write_byte(at, 0) }
+  for at in address..address + size {
+    invariant @is_filled(old self, address, at, 0)
+
+    @write_byte(at, 0)
+  }
+}
+
+// Whether this is `before`, with one value written to every byte in start..end.
+pub spec fn Region.is_filled(self, before: Region, start: Int, end: Int, value: u8) -> Bool {
+  @stuck == before.stuck and every at in 0..@bytes.size {
+    @bytes[at]
+      == if start <= at < end {
+        written(before.bytes[at], @stuck[at], value)
+      } else {
+        before.bytes[at]
+      }
+  }
 }
