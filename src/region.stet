@@ -7,7 +7,9 @@ pub type StuckAt = zero | one
 
 // `bytes` is what a read returns. `stuck` marks the bits that a write can't change. It's the
 // simulation's secret, so the heap has to find faults by writing and reading, as on a real chip.
-pub type Region { pub readonly bytes: List<u8>, stuck: List<u8> }
+//
+// It's unique, so that a caller can't give it to a heap and then break bits in a mere copy.
+pub unique type Region { pub readonly bytes: List<u8>, stuck: List<u8> }
   where stuck.size == bytes.size and bytes.size < 1 << 32
 
 // Makes a region of zeros, with no faults.
