@@ -13,3 +13,18 @@
 5. A newly found fault names the block that it affects, and a proposed home suits that block.
 6. No byte has two owners, and a block isn't refused while there's room for it and its record.
 7. The heap never acts on damaged bookkeeping: it corrects it, or stops and says so.
+
+## Other rules
+- Memory goes out in cells of 16 bytes, and an empty block takes one. Bytes after the region's last whole cell aren't used or tested.
+- A block takes the lowest place that suits it, and a page of bookkeeping the highest.
+- Placement counts the flaws in all of a block's cells. After that, only those inside its size affect it.
+- A byte that's known to be bad stays so, even if it later passes a march.
+- If no page can be found to record which byte of a cell failed, all 16 count as bad and are reported.
+- Each bad byte is in one report's `new_faults`, apart from those in `known_bad`. One that's found by a call that returns no report is in the next.
+- A stuck bit in a live block isn't noticed while it agrees with the data.
+- A stuck bit that disagrees with a write is reported by that write. A later move doesn't report it again.
+- A step that has faults to record, or bookkeeping to move, also marches the places for those pages, beyond its budget. Each search stops after eight bad places a page.
+- Bookkeeping whose memory fails stays there if it has nowhere to go, and tries again at each free, move, step and reported fault.
+- Proposed homes aren't reserved, so those of different reports may overlap. `relocate` takes any proposed address that's aligned, free and within the block's allowance, even if a flawed hole is free too.
+- A new home never overlaps the old one, so a block needs as much room again to move.
+- A `Block` isn't tied to its heap. Used with another, it may name a different block.

@@ -1,2 +1,63 @@
 # badheap
-A heap that works around failing bytes, gives flawed stretches to data that can tolerate them, and tests free space for new faults.
+A heap for a controller that has to keep working while its memory fails. It manages a simulated region with stuck bits, keeps strict data off the bad bytes, gives flawed stretches to data that can tolerate them, and tests for new faults a little at a time.
+
+Add it to a program with `stet add PATH/TO/THIS/FOLDER local/badheap`.
+
+```stet
+import local/badheap { Heap, Region }
+
+fn main() {
+  var heap = Heap(Region(65_536), known_bad: [5000])
+  settings = heap.allocate(13)
+  preview = heap.allocate(4096, :tolerates(3))
+  Console.print("the preview has flaws at {heap.flaws(preview)}")
+
+  // Calls that can find faults return a Report. This one lists the block if a byte didn't hold.
+  if not heap.write(settings, "heat at 04:00").affected.is_empty() { Log.line("bad write") }
+
+  heap.simulate_fault(heap.address(settings) + 2, 7, :one)
+  while heap.passes() == 0 {
+    for affected in heap.test_step().affected {
+      if affected.advice is :move_to(address) {
+        Console.print("flaws at {affected.flaws}, so moving to {address}")
+        _ = heap.relocate(affected.block, address)  // This copies the damage too, so write it again.
+      }
+    }
+  }
+}
+```
+```text
+the preview has flaws at [4088]
+flaws at [2], so moving to 16
+```
+
+demo/main.stet is a fuller program, which draws a weather station's memory as it fails. Build it with `stet build demo/main.stet -o tmp/demo`, and run `tmp/demo`.
+
+## Calls
+| Call | What it does |
+|-|-|
+| `Region(size)`, `stick(address, bit, value)` | Make simulated memory of under 4 GiB, and break a bit before the heap takes it. |
+| `Heap(region, known_bad)` | Sets up a heap. It only tests the memory that its bookkeeping takes. |
+| `allocate(size, need)`, `free(block)` | `need` is `:perfect`, the default, or `:tolerates(n)` for up to n known bad bytes. |
+| `read(block)`, `write(block, bytes, offset)` | A write is read back. A read isn't checked. |
+| `test_step(budget)`, `passes()` | Tests up to `budget` more bytes: 1,024 by default, and at least 192. |
+| `report_faults(addresses)` | Takes bad bytes that you found some other way. |
+| `plan_moves()` | Lists every block that should move and hasn't. |
+| `relocate(block, proposed)` | Moves a block, to somewhere else if the proposal no longer suits. Its handle stays valid. |
+| `simulate_fault(address, bit, value)` | Breaks a bit without telling the heap. |
+| `address(block)`, `flaws(block)`, `known_faults()`, `free_bytes()`, `block_count()`, `page_addresses()`, `has_stranded_bookkeeping()` | Look at the heap. |
+
+A `Report` has the `new_faults` and the `affected` blocks, each with the advice `:stay`, `:move_to(address)` or `:no_room`. The heap never moves a block by itself, and never repairs its contents. A call fails with a `Problem` (`no_room`, `unknown_block` or `out_of_range`), or with `BookkeepingLost`.
+
+## How it works
+- **Testing.** A pass runs March C- over the free space and the bookkeeping. Live blocks are only read, against a checksum that locates one changed byte. If several changed, the block is suspect and is advised to move.
+- **Bookkeeping lives in the failing region,** in movable pages of 192 bytes. It takes 5% of the region, a page for each KiB that has flaws, and 64 bytes a block. Pages are reused but never given back, so the most blocks that were ever live at once sets that last cost. A directory of the pages, 4 bytes each, is outside the region and is assumed to be sound.
+- **Each 12-byte word of it survives** two wrong bits, or any damage to one byte. A call that meets worse fails with `BookkeepingLost`. If that interrupts a change, the heap refuses all further ones, but blocks whose records survive can still be read.
+- **Pages need perfect stretches.** With faults scattered through more than about one byte in 200, those run out before the free space does.
+
+Freeing and allocating a block takes 1 to 2 µs in a region of 1 MiB, and about 9 µs in one of 4 GiB. A default test step takes about 2 µs. A tolerant request may have to try every free flaw, at about 0.25 µs each. To measure these, build bench/main.stet and give it a size in bytes.
+
+## What's proved
+- **Proved:** a march finds exactly the stuck bits in the stretch that it's given, and changes no byte outside it.
+- **Checked on every call:** a stretch that's marched as free is free in the map, no cell is handed out twice, and a block's new place has no more known flaws than it allows.
+- **Only tested:** everything else, including that bookkeeping avoids known bad bytes, that flawed holes are taken first, that steps are small and leave live blocks alone, the reports, and the error correction. Placement is compared with trying every address, and the whole heap with a plain model while bits fail at random.
