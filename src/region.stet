@@ -52,11 +52,7 @@ pub simd fn Region.clear(edit self, address: Size, size: Size) {
   require address + size <= @bytes.size
   claim @is_filled(old self, address, address + size, 0)
 
-  for at in address..address + size {
-    invariant @is_filled(old self, address, at, 0)
-
-    @write_byte(at, 0)
-  }
+  for at in address..address + size { @write_byte(at, 0) }
 }
 
 // Whether this is `before`, with one value written to every byte in start..end.
