@@ -52,10 +52,10 @@ A `Report` has the `new_faults` and the `affected` blocks, each with the advice 
 ## How it works
 - **Testing.** A pass runs March C- over the free space and the bookkeeping. Live blocks are only read, against a checksum that locates one changed byte. If several changed, the block is suspect and is advised to move.
 - **Bookkeeping lives in the failing region,** in movable pages of 192 bytes. It takes 5% of the region, a page for each KiB that has flaws, and 64 bytes a block. Pages are reused but never given back, so the most blocks that were ever live at once sets that last cost. A directory of the pages, 4 bytes each, is outside the region and is assumed to be sound.
-- **Each 12-byte word of it survives** two wrong bits, or any damage to one byte. A call that meets worse fails with `BookkeepingLost`. If that interrupts a change, the heap refuses all further ones, but blocks whose records survive can still be read.
+- **Each 12-byte word of it survives** two wrong bits, or any damage to one byte. A call that meets worse fails with `BookkeepingLost`, though about two scrambled words in a million would pass for correctable ones. If that interrupts a change, the heap refuses all further ones, but blocks whose records survive can still be read.
 - **Pages need perfect stretches.** With faults scattered through more than about one byte in 200, those run out before the free space does.
 
-Freeing and allocating a block takes 1 to 2 µs in a region of 1 MiB, and about 9 µs in one of 4 GiB. A default test step takes about 2 µs. A tolerant request may have to try every free flaw, at about 0.25 µs each. To measure these, build bench/main.stet and give it a size in bytes.
+Freeing and allocating a block takes 1 to 2 µs in a region of 1 MiB, and about 9 µs in one of 4 GiB. A default test step takes about 2 µs. A tolerant request may have to try every free flaw, at up to 0.5 µs each. To measure these, build bench/main.stet and give it a size in bytes.
 
 ## What's proved
 - **Proved:** a march finds exactly the stuck bits in the stretch that it's given, and changes no byte outside it.
