@@ -66,6 +66,12 @@ test "a freed block is unknown" {
   expect heap.read(block) fails :unknown_block
 }
 
+test "an empty heap knows no block" {
+  var heap = Heap(Region(1024))
+  block = heap.allocate(8)
+  expect Heap(Region(1024)).address(block) fails :unknown_block
+}
+
 test "a heap needs room for its bookkeeping, and faults that are in its region" {
   expect Heap(Region(100)) fails :no_room
   expect Heap(Region(1000), known_bad: [each(-1, 1000)]) fails :out_of_range

@@ -85,3 +85,14 @@ test "a page with nowhere to go waits for room" {
   arena.rescue_pages()
   expect arena.stranded.is_empty() and not arena.has_page_on(1860)
 }
+
+test "a stranded page gets past a failed bank a few places at a time" {
+  var arena = arena_with(8192, stuck: [])
+  for address in 2048..arena.space.free_cells * 16 { arena.ledger.region.stick(address, 0, :one) }
+  arena.record_anywhere([8100])
+  arena.rescue_pages()
+  expect arena.stranded.size == 1
+
+  for _ in 0..2 { arena.rescue_pages() }
+  expect arena.stranded.is_empty() and arena.ledger.page_address(0) == 2048 - page_bytes
+}
