@@ -3,7 +3,7 @@
 ## Open questions
 - **How can a fault affect a block, if only free space is marched?** The spec doesn't say. We find such faults in three ways: a write is read back, testing reads each live block against a checksum, and the caller can report an address.
 - **Is a flaw a bit or a byte?** We count bad bytes. Two stuck bits in one byte are one flaw.
-- **What's a suitable flawed hole?** We take it to be any free place that would give the block at least one known flaw, and no more than it allows.
+- **What's a suitable flawed hole?** We take it to be any free place that would give the block at least one known flaw, and no more than it allows. A place that would leave no room for the block's own record doesn't suit it, so the block then takes a perfect one and isn't refused.
 
 ## Rules that must always hold
 1. Bookkeeping and strict blocks are never placed on known bad bytes.
@@ -16,7 +16,7 @@
 
 ## Other rules
 - Memory goes out in cells of 16 bytes, and an empty block takes one. Bytes after the region's last whole cell aren't used or tested.
-- A block takes the lowest place that suits it, and a page of bookkeeping the highest.
+- A block takes the lowest place that suits it and leaves room for its record. A page of bookkeeping takes the highest that's left.
 - Placement counts the flaws in all of a block's cells. After that, only those inside its size affect it.
 - A byte that's known to be bad stays so, even if it later passes a march.
 - If no page can be found to record which byte of a cell failed, all 16 count as bad and are reported.

@@ -82,23 +82,35 @@ pub fn Heap.allocate(edit self, size: Size, need: Need = :perfect) -> Block
 
 fn Heap.add_block(edit self, size: Int, allowance: Int) -> Block {
   request = Request { cell_count: blocks.cells_for(0, size).count(), allowance }
+  var proposed: Int? = none
+  loop {
+    record = @place_zeros(size, request, proposed)
+    if @make_room_for_record() { return @table.insert(edit @arena.ledger, record) }
+
+    // The block may be in the way of its own record. The place that's proposed now is only given
+    // up for a new fault, so this ends.
+    @arena.release(record.cells())
+    home = @arena.home_beside_page(request) else fail Problem.no_room
+    proposed = home.address()
+  }
+}
+
+fn Heap.place_zeros(edit self, size: Int, request: Request, proposed: Int?) -> Record {
   var is_all_zeros = true
-  address = @arena.claim_home(request, none, (edit arena, start) => {
+  address = @arena.claim_home(request, proposed, (edit arena, start) => {
     is_all_zeros = arena.clear(start, size)
   }) else fail Problem.no_room
 
   checksum = if is_all_zeros { Checksum {} } else { Checksum.of(@arena.bytes(address, size)) }
-  record = Record { address, size, allowance, checksum }
-  if @table.is_full() {
-    page = @arena.claim_page(miss_limit: none) else {
-      @arena.release(record.cells())
-      fail Problem.no_room
-    }
+  Record { address, size, allowance: request.allowance, checksum }
+}
 
-    @table.add_page(edit @arena.ledger, page)
-  }
-
-  @table.insert(edit @arena.ledger, record)
+// Returns false if the table is full, and there's no place for another page of it.
+fn Heap.make_room_for_record(edit self) -> Bool {
+  if not @table.is_full() { return true }
+  page = @arena.claim_page(miss_limit: none) else return false
+  @table.add_page(edit @arena.ledger, page)
+  true
 }
 
 pub fn Heap.free(edit self, block: Block) fails Problem | BookkeepingLost {

@@ -51,6 +51,32 @@ test "a block with no room for its record takes nothing" {
   expect heap.free_bytes() == free and heap.block_count() == 0
 }
 
+test "a block gives up the lowest place if only that has room for its record" {
+  var heap = Heap(Region(1024), known_bad: [192, 384, 560])
+  expect heap.address(heap.allocate(16)) == 208 and heap.page_addresses().has(0)
+}
+
+test "a record's page goes low if only that leaves its block a flawed hole" {
+  var heap = Heap(Region(1024), known_bad: [0, 240, 272, 273, 420, 421, 560, 561])
+  expect heap.address(heap.allocate(64, :tolerates(1))) == 208 and heap.page_addresses().has(16)
+}
+
+test "a block that makes way for its record still prefers a flawed hole" {
+  var heap = Heap(Region(1024), known_bad: [192, 384, 560])
+  expect heap.address(heap.allocate(32, :tolerates(1))) == 192
+}
+
+test "a flawed hole that leaves no room for the record doesn't suit" {
+  var heap = Heap(Region(1024), known_bad: [0, 208, 209, 384, 385, 560, 561])
+  expect heap.address(heap.allocate(32, :tolerates(1))) == 224 and heap.page_addresses().has(16)
+}
+
+test "a block makes way for its record when the page's first place fails its test" {
+  var heap = Heap(Region(1024), known_bad: [192, 384])
+  heap.simulate_fault(560, 0, :zero)
+  expect heap.address(heap.allocate(16)) == 208 and heap.known_faults() == [192, 384, 560]
+}
+
 test "empty blocks have addresses of their own" {
   var heap = Heap(Region(1024))
   (first, second) = (heap.allocate(0), heap.allocate(0))
@@ -308,9 +334,9 @@ fn Model.taken(self, heap: Heap) -> List<(Int, Int)> {
     + heap.page_addresses().map(address => (address, 192))
 }
 
-// Tries every address, and prefers one with flaws.
-fn Model.best_home(self, taken: [(Int, Int)], known: [Int], size: Int, allowance: Int) -> Int? {
-  var perfect: Int? = none
+// Tries every address, and lists those that suit a block, with the flawed ones first.
+fn Model.homes(self, taken: [(Int, Int)], known: [Int], size: Int, allowance: Int) -> List<Int> {
+  var flawed = List<Int>(), perfect = List<Int>()
   length = footprint(size)
   for start in 0..=@size - length by 16 {
     if taken.any(((other, other_size)) => other < start + length and start < other + other_size) {
@@ -318,31 +344,50 @@ fn Model.best_home(self, taken: [(Int, Int)], known: [Int], size: Int, allowance
     }
 
     flaw_count = count_in(known, start, length)
-    if 1 <= flaw_count <= allowance { return start }
-    if flaw_count == 0 and perfect is none { perfect = start }
+    if 1 <= flaw_count <= allowance { flawed.push(start) }
+    if flaw_count == 0 { perfect.push(start) }
   }
 
-  perfect
+  flawed + perfect
+}
+
+fn Model.best_home(self, taken: [(Int, Int)], known: [Int], size: Int, allowance: Int) -> Int? {
+  @homes(taken, known, size, allowance).first()
+}
+
+// If a new block's record needs a page, this tries every place for that beside each of its own.
+fn Model.best_new_home(self, heap: Heap, size: Int, allowance: Int) -> Int? {
+  (taken, known) = (@taken(heap), heap.known_faults())
+  (homes, pages) = (@homes(taken, known, size, allowance), @homes(taken, known, 192, 0))
+  homes.first_where(start => {
+    not heap.table.is_full()
+      or pages.any(page => page + 192 <= start or start + footprint(size) <= page)
+  })
 }
 
 fn Model.allocate(edit self, edit heap: Heap, size: Int, allowance: Int) {
-  (taken, known) = (@taken(heap), heap.known_faults())
-  expected = @best_home(taken, known, size, allowance)
+  (known, needs_page) = (heap.known_faults(), heap.table.is_full())
+  first_choice = @best_home(@taken(heap), known, size, allowance)
+  expected = @best_new_home(heap, size, allowance)
   block = heap.allocate(size, :tolerates(allowance)) catch :no_room {
-    if expected is some(start) and heap.known_faults() == known {
-      expect heap.table.is_full()
-      expect @best_home(taken + [(start, footprint(size))], known, 192, 0) is none
-    }
-
+    expect @best_new_home(heap, size, allowance) is none
+    expect expected is none or heap.known_faults() != known
     return
   }
 
   (address, now_known) = (heap.address(block), heap.known_faults())
   expect count_in(now_known, address, footprint(size)) <= allowance
+  if now_known == known { expect address == expected }
 
-  // The best place is only given up if it turned out to have too many flaws.
-  start = expected else panic("the heap found room where there's none")
-  expect address == start or count_in(now_known, start, footprint(size)) > allowance
+  // The best place is only given up if it turned out to have too many flaws, or to leave no room
+  // for the record's page, which is the last one.
+  start = first_choice else panic("the heap found room where there's none")
+  if address != start and count_in(now_known, start, footprint(size)) <= allowance {
+    var taken = @taken(heap)
+    _ = taken.pop()
+    expect needs_page and @best_home(taken + [(start, footprint(size))], now_known, 192, 0) is none
+  }
+
   @owned.push(Owned {
     block,
     allowance,
@@ -511,3 +556,17 @@ fn run_model(seed: Int) {
 }
 
 test "a heap keeps its rules while its memory fails" (seed: u32) { run_model(seed) }
+
+test "a crowded heap only refuses a block that has no room beside its record" (seed: u32) {
+  var rng = random.new(seed)
+  for _ in 0..20 {
+    known_bad = List.filled_by(rng.below(7), _ => rng.below(640))
+    var heap = Heap(Region(1024), known_bad), model = Model { size: 1024 }
+    for _ in 0..rng.below(3) { model.break_bit(edit heap, rng.below(640), 0, :one) }
+    for _ in 0..4 {
+      pages = heap.page_addresses()
+      model.allocate(edit heap, rng.below(32 << rng.below(5)), rng.below(3))
+      model.check(heap, pages)
+    }
+  }
+}

@@ -252,6 +252,26 @@ fn Arena.home_at(self, address: Int, request: placement.Request) -> Cells? {
   if are_free(@ledger, home) and @flaw_count(home) <= request.allowance { home } else { none }
 }
 
+// The best place for a block among those that leave room for a page. If a page fits above a block,
+// it also fits at its highest place, and likewise below, so only those two have to be tried.
+pub fn Arena.home_beside_page(edit self, request: placement.Request) -> Cells? {
+  first = @home_outside(try placement.for_page(@space, @ledger, page_cells), request)
+  second = @home_outside(try placement.lowest_for_page(@space, @ledger, page_cells), request)
+  one = first else return second
+  other = second else return first
+  if @rank(one) <= @rank(other) { one } else { other }
+}
+
+fn Arena.home_outside(edit self, reserved: Cells, request: placement.Request) -> Cells? {
+  @occupy(reserved)
+  home = placement.for_block(@space, @ledger, request)
+  @release(reserved)
+  home
+}
+
+// A flawed place comes before a perfect one, and then a lower before a higher.
+fn Arena.rank(self, home: Cells) -> (Bool, Int) { (@flaw_count(home) == 0, home.start) }
+
 // Finds and occupies a place for a block, trying the proposed address first. `fill` writes there,
 // which may uncover more flaws, and if the place then has too many, the next one is tried.
 pub fn Arena.claim_home<E>(

@@ -18,6 +18,10 @@ pub fn for_page(space: Space, ledger: Ledger, cell_count: Int) -> Cells? {
   perfect(space, ledger, cell_count, :highest)
 }
 
+pub fn lowest_for_page(space: Space, ledger: Ledger, cell_count: Int) -> Cells? {
+  perfect(space, ledger, cell_count, :lowest)
+}
+
 type Preference = lowest | highest
 
 fn perfect(space: Space, ledger: Ledger, count: Int, preference: Preference) -> Cells? {

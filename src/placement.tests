@@ -46,5 +46,6 @@ test "placement agrees with trying every place" (seed: u32) {
     places = plain_places(plain, cell_count, 1, allowance) + flawless
     expect for_block(space, ledger, Request { cell_count, allowance }) == places.first()
     expect for_page(space, ledger, cell_count) == flawless.last()
+    expect lowest_for_page(space, ledger, cell_count) == flawless.first()
   }
 }
