@@ -174,6 +174,33 @@ test "stranded bookkeeping has the first claim on freed memory" {
   expect not heap.has_stranded_bookkeeping()
 }
 
+test "the step that finds a fault under a page moves that page" {
+  var heap = Heap(Region(4096))
+  heap.simulate_fault(4000, 3, each(StuckAt.all))
+  while heap.known_faults().is_empty() { _ = heap.test_step(192) }
+  expect not heap.has_stranded_bookkeeping() and not heap.has_page_on(4000)
+}
+
+test "reporting a fault under a page moves that page" {
+  var heap = Heap(Region(4096))
+  _ = heap.report_faults([4000])
+  expect not heap.has_stranded_bookkeeping() and not heap.has_page_on(4000)
+}
+
+test "stranded bookkeeping takes the room that a move leaves" {
+  var heap = Heap(Region(1024), known_bad: [300])
+  block = heap.allocate(144)
+  _ = heap.report_faults([1000])
+  expect heap.has_stranded_bookkeeping()
+
+  _ = heap.relocate(block, 304)
+  expect not heap.has_stranded_bookkeeping() and not heap.has_page_on(1000)
+}
+
+fn Heap.has_page_on(self, address: Int) -> Bool {
+  @page_addresses().any(start => start <= address < start + 192)
+}
+
 test "a block moves to its proposed home, and keeps its bytes and its handle" {
   var heap = Heap(Region(4096))
   text = "wind 40 knots. ".repeat(80)
@@ -406,7 +433,22 @@ fn Model.write(edit self, edit heap: Heap, index: Int, offset: Int, bytes: [u8])
   @check_report(heap, outcome)
 }
 
+// After a free, a move, a step or a reported fault, a page only stays on a bad byte if it has
+// nowhere to go, or if eight places have just failed their test.
+fn Model.check_rescue(self, heap: Heap, earlier_faults: [Int]) {
+  if not heap.has_stranded_bookkeeping() { return }
+  known = heap.known_faults()
+  expect @best_home(@taken(heap), known, 192, 0) is none or known.size >= earlier_faults.size + 8
+}
+
+fn Model.free(edit self, edit heap: Heap, index: Int) {
+  known = heap.known_faults()
+  heap.free(@owned.remove(index).block)
+  @check_rescue(heap, known)
+}
+
 fn Model.relocate(edit self, edit heap: Heap, index: Int) {
+  earlier_faults = heap.known_faults()
   outcome = heap.relocate(@owned[index].block) catch :no_room {
     (one, known) = (@owned[index], heap.known_faults())
     expect @best_home(@taken(heap), known, one.bytes.size, one.allowance) is none
@@ -423,6 +465,7 @@ fn Model.relocate(edit self, edit heap: Heap, index: Int) {
   known = heap.known_faults()
   expect count_in(known, address, @owned[index].bytes.size) <= @owned[index].allowance
   @check_report(heap, outcome, moved_from)
+  @check_rescue(heap, earlier_faults)
 }
 
 fn Model.break_bit(edit self, edit heap: Heap, address: Int, bit: Int, value: StuckAt) {
@@ -488,7 +531,7 @@ fn Model.act(edit self, edit heap: Heap, edit rng: random.Rng) {
       rng.below(32 << rng.below(7)),
       rng.below(2) * rng.below(2 << rng.below(5)),
     )
-    3 | 4 => heap.free(@owned.remove(index).block)
+    3 | 4 => @free(edit heap, index)
     5 | 6 => {
       size = @owned[index].bytes.size
       count = if action == 5 { size } else { rng.below(size + 1) }
@@ -505,7 +548,8 @@ fn Model.act(edit self, edit heap: Heap, edit rng: random.Rng) {
 }
 
 fn Model.report_fault(edit self, edit heap: Heap, address: Int) {
-  is_new = not heap.known_faults().has(address)
+  earlier_faults = heap.known_faults()
+  is_new = not earlier_faults.has(address)
   outcome = heap.report_faults([address])
   known = heap.known_faults()
   expect known.has(address)
@@ -516,11 +560,14 @@ fn Model.report_fault(edit self, edit heap: Heap, address: Int) {
   }
 
   @check_report(heap, outcome)
+  @check_rescue(heap, earlier_faults)
 }
 
 fn Model.test_step(edit self, edit heap: Heap, budget: Int) {
+  known = heap.known_faults()
   outcome = heap.test_step(budget)
   @check_report(heap, outcome)
+  @check_rescue(heap, known)
 }
 
 // After a whole quiet pass, every changed block has been reported, and every fault outside the
