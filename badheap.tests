@@ -220,6 +220,27 @@ test "a proposed home that doesn't suit is passed over" {
   expect heap.address(block) == 32 and heap.read(block) == [0xff; 32]
 }
 
+test "a proposed home is taken if the block tolerates its flaws, and only then" {
+  var heap = Heap(Region(4096), known_bad: [500, 1000, 1001, 2000, 2001, 2002])
+  block = heap.allocate(32, :tolerates(2))
+  expect heap.address(block) == 480
+  _ = heap.relocate(block, 992)
+  expect heap.address(block) == 992 and heap.flaws(block) == [8, 9]
+  _ = heap.relocate(block, 2000)
+  expect heap.address(block) == 480
+}
+
+test "a proposed home may end where the region does" {
+  var heap = Heap(Region(4096))
+  block = heap.allocate(32, :tolerates(1))
+  _ = heap.report_faults([4090])
+  _ = heap.relocate(block)
+  _ = heap.relocate(block, 0)
+  _ = heap.report_faults([100])
+  _ = heap.relocate(block, 4064)
+  expect heap.address(block) == 4064
+}
+
 test "a block that can't move stays as it is" {
   var heap = Heap(Region(1024))
   block = heap.allocate(400)
@@ -447,11 +468,13 @@ fn Model.free(edit self, edit heap: Heap, index: Int) {
   @check_rescue(heap, known)
 }
 
-fn Model.relocate(edit self, edit heap: Heap, index: Int) {
+fn Model.relocate(edit self, edit heap: Heap, index: Int, proposed: Int?) {
   earlier_faults = heap.known_faults()
-  outcome = heap.relocate(@owned[index].block) catch :no_room {
-    (one, known) = (@owned[index], heap.known_faults())
-    expect @best_home(@taken(heap), known, one.bytes.size, one.allowance) is none
+  (size, allowance) = (@owned[index].bytes.size, @owned[index].allowance)
+  homes = @homes(@taken(heap), earlier_faults, size, allowance)
+  expected = homes.first_where(home => home == proposed) else homes.first()
+  outcome = heap.relocate(@owned[index].block, proposed) catch :no_room {
+    expect @best_home(@taken(heap), heap.known_faults(), size, allowance) is none
     return
   }
 
@@ -463,7 +486,9 @@ fn Model.relocate(edit self, edit heap: Heap, index: Int) {
   }
 
   known = heap.known_faults()
-  expect count_in(known, address, @owned[index].bytes.size) <= @owned[index].allowance
+  start = expected else panic("the heap found room where there's none")
+  expect count_in(known, address, size) <= allowance
+  expect address == start or count_in(known, start, footprint(size)) > allowance
   @check_report(heap, outcome, moved_from)
   @check_rescue(heap, earlier_faults)
 }
@@ -537,13 +562,23 @@ fn Model.act(edit self, edit heap: Heap, edit rng: random.Rng) {
       count = if action == 5 { size } else { rng.below(size + 1) }
       @write(edit heap, index, rng.below(size - count + 1), rng.bytes(count))
     }
-    7 => @relocate(edit heap, index)
+    7 => @relocate(edit heap, index, @propose(heap, edit rng))
     8 | 9 => {
       address = rng.below(@size)
       @break_bit(edit heap, address, rng.below(8), StuckAt.all[rng.below(2)])
       if rng.below(3) == 0 { @report_fault(edit heap, address) }
     }
     else => @test_step(edit heap, 192 + rng.below(1500))
+  }
+}
+
+// No address, any cell's, or one that's on or just before a known fault.
+fn Model.propose(self, heap: Heap, edit rng: random.Rng) -> Int? {
+  known = heap.known_faults()
+  match rng.below(3) {
+    0 => none
+    1 => rng.below(@size / 16) * 16
+    else => ((try rng.choice(known)) / 16 - rng.below(3)) * 16
   }
 }
 
