@@ -22,6 +22,7 @@
 - If no page can be found to record which byte of a cell failed, all 16 count as bad and are reported.
 - Each bad byte is in one report's `new_faults`, apart from those in `known_bad`. One that's found by a call that returns no report is in the next.
 - A stuck bit in a live block isn't noticed while it agrees with the data.
+- A suspect block stays so until it moves, even if all of it is written again.
 - A stuck bit that disagrees with a write is reported by that write. A later move doesn't report it again.
 - A step that has faults to record, or bookkeeping to move, also marches the places for those pages, beyond its budget. Each search stops after eight bad places a page.
 - Bookkeeping whose memory fails stays there if it has nowhere to go, and tries again at each free, move, step and reported fault.

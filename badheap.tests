@@ -311,6 +311,18 @@ test "a block in which several bytes changed has to move, however tolerant it is
   expect heap.finish_pass() == Report { new_faults: [3, 50] }
 }
 
+test "no write clears a block of suspicion, since its faults are still there" {
+  var heap = Heap(Region(4096))
+  block = heap.allocate(64, :tolerates(9))
+  for address in [3, 50] { heap.simulate_fault(address, 0, :one) }
+  _ = heap.finish_pass()
+
+  // These bytes agree with the stuck bits, so the write shows nothing.
+  expect heap.write(block, List.filled(each(0, 1, 63, 64), u8(1))) == Report {}
+  suspect = Affected { block, flaws: [], is_suspect: true, advice: :move_to(64) }
+  expect heap.plan_moves().affected == [suspect] and heap.finish_pass().affected == [suspect]
+}
+
 test "a block that's written between every two steps is still tested" {
   var heap = Heap(Region(4096))
   block = heap.allocate(2000)
@@ -349,13 +361,14 @@ type Model {
 }
 
 // `bytes` is what its memory should hold. `is_unwarned` means that a fault has changed them, and no
-// report has said so yet.
+// report has said so yet. A block `is_suspect` from the report that says so until it moves.
 data Owned {
   block: Block,
   allowance: Int,
   address: Int,
   bytes: List<u8>,
   is_unwarned: Bool = false,
+  is_suspect: Bool = false,
 }
 
 fn footprint(size: Int) -> Int { max(size, 1).round_up(16) }
@@ -483,6 +496,7 @@ fn Model.relocate(edit self, edit heap: Heap, index: Int, proposed: Int?) {
     ..@owned[index],
     address,
     bytes: @as_stored(address, @owned[index].bytes),
+    is_suspect: false,
   }
 
   known = heap.known_faults()
@@ -515,6 +529,8 @@ fn Model.check_report(edit self, heap: Heap, outcome: Report, moved_from: Int? =
   for entry in outcome.affected {
     index =
       @owned.find_where(one => one.block == entry.block) else panic("a reported block is live")
+    expect entry.is_suspect or not @owned[index].is_suspect
+    @owned[index].is_suspect = entry.is_suspect
     @owned[index].is_unwarned = false
     (address, size, allowance) =
       (@owned[index].address, @owned[index].bytes.size, @owned[index].allowance)
@@ -548,7 +564,7 @@ fn Model.check(self, heap: Heap, earlier_pages: [Int]) {
 }
 
 fn Model.act(edit self, edit heap: Heap, edit rng: random.Rng) {
-  action = if @owned.is_empty() { 0 } else { rng.below(12) }
+  action = if @owned.is_empty() { 0 } else { rng.below(13) }
   index = rng.below(max(@owned.size, 1))
   match action {
     0..=2 => @allocate(
@@ -568,6 +584,7 @@ fn Model.act(edit self, edit heap: Heap, edit rng: random.Rng) {
       @break_bit(edit heap, address, rng.below(8), StuckAt.all[rng.below(2)])
       if rng.below(3) == 0 { @report_fault(edit heap, address) }
     }
+    10 => @plan_moves(edit heap)
     else => @test_step(edit heap, 192 + rng.below(1500))
   }
 }
@@ -596,6 +613,17 @@ fn Model.report_fault(edit self, edit heap: Heap, address: Int) {
 
   @check_report(heap, outcome)
   @check_rescue(heap, earlier_faults)
+}
+
+// The plan has just the blocks that are suspect, or have more flaws than they allow.
+fn Model.plan_moves(edit self, edit heap: Heap) {
+  (known, plan) = (heap.known_faults(), heap.plan_moves())
+  for one in @owned {
+    is_unfit = one.is_suspect or count_in(known, one.address, one.bytes.size) > one.allowance
+    expect plan.affected.count(entry => entry.block == one.block) == Int(is_unfit)
+  }
+
+  @check_report(heap, plan)
 }
 
 fn Model.test_step(edit self, edit heap: Heap, budget: Int) {
@@ -632,6 +660,7 @@ fn run_model(seed: Int) {
     }
 
     model.check_whole_pass(edit heap)
+    model.plan_moves(edit heap)
   } catch BookkeepingLost(loss) {
     expect model.stuck.count((place, _) => loss.address <= place.0 < loss.address + 12) >= 3
   }
