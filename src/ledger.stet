@@ -58,8 +58,14 @@ pub fn Ledger.get(self, index: Size) -> u64 {
   codeword.decode(stored) else fail BookkeepingLost { address }
 }
 
+// Fails if stuck bits make the word pass for another, since no later read could tell.
 pub fn Ledger.set(edit self, index: Size, word: u64) {
-  @region.write(@word_address(index), codeword.encode(word))
+  (address, encoded) = (@word_address(index), codeword.encode(word))
+  @region.write(address, encoded)
+  stored = @region.bytes[address..address + codeword.stored_size]
+  if stored != encoded and codeword.decode(stored) is some(other) and other != word {
+    fail BookkeepingLost { address }
+  }
 }
 
 inline fn Ledger.word_address(self, index: Size) -> Int {

@@ -26,3 +26,21 @@ test "a word with too many stuck bits is refused" {
   for address in 12..15 { ledger.region.stick(address, 0, :one) }
   expect ledger.get(1) fails BookkeepingLost { address: 12 }
 }
+
+test "a word that stuck bits would turn into another is refused as it's written" {
+  var ledger = Ledger(Region(1024))
+  ledger.place_page(0, 0)
+
+  // Every bit in which the two differ is stuck as it is in a zero.
+  (zero, one) = (codeword.encode(0), codeword.encode(1))
+  for at in 0..12 {
+    for bit in 0..8 {
+      if (((zero[at] ^ one[at]) >> bit) & 1) == 1 {
+        ledger.region.stick(12 + at, bit, if ((zero[at] >> bit) & 1) == 1 { :one } else { :zero })
+      }
+    }
+  }
+
+  ledger.set(1, 0)
+  expect ledger.set(1, 1) fails BookkeepingLost { address: 12 }
+}
