@@ -6,10 +6,20 @@ const stored_bits = stored_size * 8
 
 pub type Codeword = [u8; stored_size]
 
+pub spec fn can_only_read_as(stored: [u8], word: u64) -> Bool {
+  stored.size == stored_size and (decode(stored) else word) == word
+}
+
 pub inline fn encode(word: u64) -> Codeword {
+  claim decode(result) == word
+
   var stored = [u8(0); stored_size]
   stored.store_le64(0, word)
   stored.store_le32(8, crc.crc32c(0, word.le_bytes()))
+  prove stored[..8] == word.le_bytes()
+  prove stored.load_le64(0) == word
+  prove stored.load_le32(8) == crc.crc32c(0, stored[..8])
+  prove syndrome(stored) == 0
   stored
 }
 

@@ -42,6 +42,10 @@ pub inline fn Region.write_byte(edit self, address: Size, value: u8) {
 
 pub inline fn Region.write(edit self, address: Size, values: [u8]) {
   require address + values.size <= @bytes.size
+  claim @bytes.size == old @bytes.size
+  claim every at in 0..@bytes.size {
+    address <= at < address + values.size or @bytes[at] == (old @bytes)[at]
+  }
 
   edit bytes = @bytes[address..address + values.size]
   stuck = @stuck[address..address + values.size]
