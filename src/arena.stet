@@ -6,7 +6,7 @@ import ./ledger { Ledger, page_bytes }
 import ./march { march }
 import ./placement
 import ./region { Region }
-import ./space { Space, are_free }
+import ./space { Space }
 
 const page_cells = page_bytes / cell_bytes
 
@@ -95,7 +95,7 @@ simd fn nonzero_addresses(bytes: [u8], start: Int) -> List<Int> {
 }
 
 fn Arena.march_free(edit self, cells: Cells) -> List<Int> {
-  if not are_free(@ledger, cells) { panic("a march would destroy memory that's in use") }
+  if not @space.are_free(@ledger, cells) { panic("a march would destroy memory that's in use") }
   march_cells(edit @ledger.region, cells)
 }
 
@@ -249,7 +249,11 @@ fn Arena.home_at(self, address: Int, request: placement.Request) -> Cells? {
   highest = @ledger.region.bytes.size - request.cell_count * cell_bytes
   if not 0 <= address <= highest or address % cell_bytes != 0 { return none }
   home = Cells.starting(address / cell_bytes, request.cell_count)
-  if are_free(@ledger, home) and @flaw_count(home) <= request.allowance { home } else { none }
+  if @space.are_free(@ledger, home) and @flaw_count(home) <= request.allowance {
+    home
+  } else {
+    none
+  }
 }
 
 // The best place for a block among those that leave room for a page. If a page fits above a block,

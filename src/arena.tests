@@ -69,7 +69,7 @@ test "a page moves away from a fault in any of its bytes" {
   arena.rescue_pages()
   expect arena.take_new_faults() == [address] and not arena.has_page_on(address)
   expect arena.space.free_cells == 128 - 2 * 12
-    and are_free(arena.ledger, Cells.covering(address, 1))
+    and arena.space.are_free(arena.ledger, Cells.covering(address, 1))
 }
 
 test "a page with nowhere to go waits for room" {

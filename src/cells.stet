@@ -14,6 +14,8 @@ pub fn Cells.covering(address: Int, size: Int) -> Cells {
 
 pub fn Cells.starting(start: Int, count: Int) -> Cells { Cells { start, end: start + count } }
 
+pub spec fn Cells.has(self, cell: Int) -> Bool { @start <= cell < @end }
+
 pub fn Cells.count(self) -> Int { @end - @start }
 pub fn Cells.address(self) -> Int { @start * cell_bytes }
 pub fn Cells.byte_count(self) -> Int { @count() * cell_bytes }
@@ -22,6 +24,8 @@ pub fn Cells.last_row(self) -> Int { (@end - 1) / row_cells }
 
 // The bits that stand for these cells in one of their rows.
 pub fn Cells.mask_in(self, row: Int) -> u64 {
+  claim every at in 0..64 { has_bit(result, at) == @has(row * 64 + at) }
+
   row_start = row * row_cells
   runs.mask(max(@start - row_start, 0), min(@end - row_start, row_cells))
 }

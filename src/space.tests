@@ -5,7 +5,8 @@ test "holes split and merge" {
   cells = Cells { start: 60, end: 200 }
   space.occupy(edit ledger, cells)
   expect space.summary(ledger, space.root()).free == Runs { first: 60, longest: 100 }
-  expect are_free(ledger, Cells.starting(200, 100)) and not are_free(ledger, Cells.starting(0, 61))
+  expect space.are_free(ledger, Cells.starting(200, 100))
+    and not space.are_free(ledger, Cells.starting(0, 61))
   expect space.free_cells == 160
 
   space.release(edit ledger, cells)

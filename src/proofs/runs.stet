@@ -63,3 +63,12 @@ proof fn runs_join(bits: u64, first: u64, length: Int, second: u64, more: Int) {
   prove marks_runs(first & (second >> length), bits, length + more)
   lowest_bit(first & (second >> length))
 }
+
+pub proof fn covers_mask(bits: u64, wanted: u64) {
+  claim ((~bits & wanted) == 0)
+    == every at in 0..64 { has_bit(bits, at) or not has_bit(wanted, at) }
+
+  lowest_bit(~bits & wanted)
+  bitwise(~bits, wanted)
+  bitwise(bits, wanted)
+}
