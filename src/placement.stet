@@ -1,9 +1,11 @@
 // Chooses where a block or a page of bookkeeping goes. Nothing here changes the heap.
+part proofs/placement
+
 import ./cells { Cells, row_cells }
 import ./flaws
 import ./ledger { Ledger }
 import ./runs
-import ./space { Node, Space, Summary, flawed_bits, free_bits }
+import ./space as spaces { CellMap, Node, Space, Summary, end_of, flawed_bits, free_bits, start_of }
 
 // `allowance` is the most bad bytes that the block may be given.
 pub data Request { cell_count: Int, allowance: Int }
@@ -22,13 +24,50 @@ pub fn lowest_for_page(space: Space, ledger: Ledger, cell_count: Int) -> Cells? 
   perfect(space, ledger, cell_count, :lowest)
 }
 
-type Preference = lowest | highest
+pub type Preference = lowest | highest
+
+// Whether this is the lowest or highest place with `count` perfect cells, or none if there's none.
+pub spec fn is_best_perfect(
+  map: CellMap,
+  found: Cells?,
+  count: Int,
+  preference: Preference,
+) -> Bool {
+  if found is some(cells) {
+    cells.end == cells.start + count and is_best_start(map, cells.start, count, preference)
+  } else {
+    every start: Int { not is_perfect_at(map, start, count) }
+  }
+}
+
+pub spec fn is_perfect_at(map: CellMap, start: Int, count: Int) -> Bool {
+  opaque
+  map.is_run(:perfect, start, start + count)
+}
+
+spec fn is_best_start(map: CellMap, best: Int, count: Int, preference: Preference) -> Bool {
+  is_perfect_at(map, best, count) and every start: Int {
+    if is_perfect_at(map, start, count) {
+      if preference is :lowest { best <= start } else { best >= start }
+    }
+  }
+}
 
 fn perfect(space: Space, ledger: Ledger, count: Int, preference: Preference) -> Cells? {
+  spec map = space.map(ledger)
+  spec applies = space.is_valid(ledger) and count > 0
+  claim if succeeds and applies { is_best_perfect(map, result, count, preference) }
+
   var node = space.root()
+  proof if applies { starts_at_root(map, count, preference) }
   if space.summary(ledger, node).perfect.longest < count { return none }
 
   while node.level > 0 {
+    invariant if applies {
+      is_best_under(map, node.level, node.index, count, preference)
+    }
+
+    proof if applies { goes_down(map, node.level, node.index, count, preference) }
     (near, far) = match preference {
       :lowest => (node.left(), node.right())
       :highest => (node.right(), node.left())
@@ -55,6 +94,10 @@ fn perfect(space: Space, ledger: Ledger, count: Int, preference: Preference) -> 
   offset = match preference {
     :lowest => starts.trailing_zeros()
     :highest => starts.bit_width() - 1
+  }
+
+  proof if applies {
+    ends_in_row(map, node.index, count, preference, starts, offset)
   }
 
   Cells.starting(node.start() + offset, count)

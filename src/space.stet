@@ -3,7 +3,7 @@
 // Each row has two bitmaps. Above the rows is a binary tree that sums up their runs of free cells,
 // so that a search can pass over any part that has no room. Its size is fixed, so freeing a cell or
 // marking one as flawed never needs memory, and neighboring holes merge by themselves.
-part proofs/space
+part proofs/space, proofs/summaries
 
 import ./cells { Cells, row_cells }
 import ./ledger { Ledger, Words, page_words }
@@ -18,7 +18,12 @@ pub fn Node.span(self) -> Int {
   row_cells << @level
 }
 
-pub fn Node.start(self) -> Int { @index * @span() }
+pub fn Node.start(self) -> Int {
+  claim result == start_of(@level, @index)
+
+  @index * @span()
+}
+
 pub fn Node.left(self) -> Node { Node { level: @level - 1, index: @index * 2 } }
 pub fn Node.right(self) -> Node { Node { level: @level - 1, index: @index * 2 + 1 } }
 fn Node.sibling(self) -> Node { Node { level: @level, index: @index ^ 1 } }
@@ -87,6 +92,17 @@ pub spec fn CellMap.is_free(self, cell: Int) -> Bool {
 pub spec fn CellMap.is_flawed(self, cell: Int) -> Bool {
   opaque
   0 <= cell < @rows * 64 and has_bit(@words.at(2 * (cell / 64) + 1), cell % 64)
+}
+
+// A perfect cell is one that's free and isn't flawed.
+pub spec type Kind = free | perfect
+
+pub spec fn CellMap.is_kind(self, kind: Kind, cell: Int) -> Bool {
+  @is_free(cell) and (kind is :free or not @is_flawed(cell))
+}
+
+pub spec fn CellMap.is_run(self, kind: Kind, start: Int, end: Int) -> Bool {
+  every cell in start..end { @is_kind(kind, cell) }
 }
 
 // Whether the tree agrees with the rows.
