@@ -129,3 +129,11 @@ pub proof fn stays_valid_after_placing(before: Ledger, after: Ledger, page: Size
     if other != page { stays_faithful(before, after, other) }
   }
 }
+
+pub proof fn unplaced_is_zero(ledger: Ledger, index: Int) {
+  require ledger.is_valid(), index >= 0
+  claim ledger.is_placed(index / page_words) or ledger.words.at(index) == 0
+
+  unfold ledger.is_valid()
+  if index <= 1 << 56 { prove ledger.is_faithful(index / page_words) }
+}

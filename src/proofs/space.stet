@@ -396,3 +396,31 @@ proof fn ends_fresh(map: CellMap, level: Int, index: Int) {
   unfold map.is_fresh(level + 1, index / 2)
   unfold map.is_valid()
 }
+
+// The map doesn't mind what's written to later pages.
+pub proof fn stays_valid(before: CellMap, after: CellMap) {
+  require before.is_valid(), after.has_layout_of(before)
+  require every at: Int {
+    at >= before.pages * page_words or after.words.at(at) == before.words.at(at)
+  }
+
+  claim after.is_valid(), after.has_cells_of(before)
+
+  unfold before.is_valid()
+  cells_stay(before, after)
+  prove every l: Int {
+    every i: Int { after.summary(l, i) == before.summary(l, i) }
+  } by {
+    node_stays(before, after, l, i)
+  }
+
+  prove every l in 1..after.levels.size {
+    every i in 0..after.levels[l].nodes { after.node_fits(l, i) and after.is_fresh(l, i) }
+  } by {
+    prove before.is_fresh(l, i), before.node_fits(l, i)
+    unfold before.is_fresh(l, i)
+    unfold after.is_fresh(l, i)
+    unfold before.node_fits(l, i)
+    unfold after.node_fits(l, i)
+  }
+}

@@ -1,0 +1,135 @@
+// Facts about counting and listing bad bytes.
+part of flaws
+
+// Whether `bits` has just those cells of start..end that are in this row and are flawed.
+spec fn marks_flawed(map: CellMap, bits: u64, row: Int, start: Int, end: Int) -> Bool {
+  every at in 0..64 {
+    has_bit(bits, at) == (start <= row * 64 + at < end and map.is_flawed(row * 64 + at))
+  }
+}
+
+pub spec fn is_unflawed(map: CellMap, start: Int, end: Int) -> Bool {
+  every cell in start..end { not map.is_flawed(cell) }
+}
+
+proof fn takes_next(map: CellMap, bits: u64, row: Int, start: Int, end: Int) {
+  spec next = row * 64 + bits.trailing_zeros()
+
+  require marks_flawed(map, bits, row, start, end), row * 64 <= start, end <= row * 64 + 64
+
+  claim if bits == 0 {
+    is_unflawed(map, start, end)
+  } else {
+    start <= next < end
+      and map.is_flawed(next)
+      and is_unflawed(map, start, next)
+      and marks_flawed(map, bits & (bits - 1), row, next + 1, end)
+  }
+
+  runs.lowest_bit(bits)
+  prove every cell in start..end { map.is_flawed(cell) == has_bit(bits, cell - row * 64) }
+  if bits != 0 { runs.without_lowest_bit(bits) }
+}
+
+pub proof fn splits(map: CellMap, start: Int, middle: Int, end: Int) {
+  require start <= middle <= end
+  decreases end - middle
+  claim flaws_between(map, start, end)
+    == flaws_between(map, start, middle) + flaws_between(map, middle, end)
+
+  unfold flaws_between(map, middle, end)
+  if middle < end {
+    splits(map, start, middle, end - 1)
+    unfold flaws_between(map, start, end)
+  }
+}
+
+proof fn has_ones(bits: u16) { claim (bits.count_ones() == 0) == (bits == 0) }
+
+pub proof fn is_zero_if_unflawed(map: CellMap, start: Int, end: Int) {
+  decreases end - start
+  claim (flaws_between(map, start, end) == 0) == is_unflawed(map, start, end)
+
+  unfold flaws_between(map, start, end)
+  if start < end {
+    is_zero_if_unflawed(map, start, end - 1)
+    has_ones(bad_bytes(map, end - 1))
+  }
+}
+
+proof fn skips_unflawed(map: CellMap, start: Int, middle: Int, end: Int) {
+  require start <= middle <= end, is_unflawed(map, middle, end)
+  claim flaws_between(map, start, end) == flaws_between(map, start, middle)
+
+  splits(map, start, middle, end)
+  is_zero_if_unflawed(map, middle, end)
+}
+
+proof fn lists_skip(map: CellMap, addresses: [Int], start: Int, middle: Int, end: Int) {
+  require start <= middle <= end,
+    is_unflawed(map, middle, end),
+    lists(map, addresses, start, middle)
+  claim lists(map, addresses, start, end)
+
+  unfold lists(map, addresses, start, middle)
+  runs.lowest_bit(0)
+  prove every address in middle * 16..end * 16 { not is_known_bad(map, address) }
+}
+
+proof fn lists_one_more(map: CellMap, before: [Int], after: [Int], start: Int, cell: Int) {
+  require 0 <= start <= cell, lists(map, before, start, cell)
+  require every address: Int {
+    after.has(address)
+      == (before.has(address) or has_bit(bad_bytes(map, cell), address - cell * 16))
+  }
+
+  claim lists(map, after, start, cell + 1)
+
+  unfold lists(map, before, start, cell)
+  prove every at in 16..64 { not has_bit(bad_bytes(map, cell), at) }
+  prove every address: Int {
+    has_bit(bad_bytes(map, cell), address - cell * 16)
+      == (cell * 16 <= address < cell * 16 + 16 and is_known_bad(map, address))
+  }
+}
+
+proof fn adds_to_lane(word: u64, lane: Int, other: Int, bits: u16) {
+  require 0 <= lane < 4, 0 <= other < 4
+  claim u16.wrap((word | (u64(bits) <<% (lane * 16))) >> (other * 16))
+    == (u16.wrap(word >> (other * 16)) | if lane == other { bits } else { 0 })
+
+  cases lane, other
+}
+
+proof fn adds_to_one_cell(before: CellMap, after: CellMap, cell: Int, bits: u16) {
+  spec word = before.pages * 16 + cell / 4
+
+  require after.has_layout_of(before), 0 <= cell < before.rows * 64
+  require after.words.at(word) == (before.words.at(word) | (u64(bits) <<% (cell % 4 * 16)))
+  require every at: Int { at == word or after.words.at(at) == before.words.at(at) }
+
+  claim every other: Int {
+    detail(after, other)
+      == if other == cell { detail(before, other) | bits } else { detail(before, other) }
+  } by {
+    unfold detail(after, other)
+    unfold detail(before, other)
+    if other >= 0 {
+      adds_to_lane(before.words.at(word), cell % 4, other % 4, bits)
+    }
+  }
+}
+
+pub proof fn details_stay(before: CellMap, after: CellMap) {
+  require after.has_layout_of(before)
+  require every at: Int {
+    if before.pages * 16 <= at < (before.pages + before.rows) * 16 {
+      after.words.at(at) == before.words.at(at)
+    }
+  }
+
+  claim every cell: Int { detail(after, cell) == detail(before, cell) } by {
+    unfold detail(after, cell)
+    unfold detail(before, cell)
+  }
+}
