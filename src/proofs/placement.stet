@@ -1,4 +1,4 @@
-// Why the searches miss no place.
+// Why the search for a perfect place finds the best one.
 part of placement
 
 // The node has a perfect place, and none on the preferred side of it is better.
