@@ -1,12 +1,14 @@
 // A region with its bookkeeping set up inside it. This is where faults are recorded, and where
 // pages of bookkeeping get their memory. It knows nothing about blocks.
+part proofs/arena
+
 import ./cells { Cells, cell_bytes }
 import ./flaws { CellFlaws }
-import ./ledger { Ledger, page_bytes }
+import ./ledger as ledgers { Ledger, page_bytes }
 import ./march { march }
 import ./placement
 import ./region { Region }
-import ./space { Space }
+import ./space as spaces { CellMap, Space }
 
 const page_cells = page_bytes / cell_bytes
 
@@ -21,6 +23,58 @@ pub type Arena {
   // Pages whose memory has failed under them, and which are waiting for room to move.
   pub readonly stranded: Set<Int> = Set(),
 }
+
+pub spec fn Arena.map(self) -> CellMap { @space.map(@ledger) }
+
+pub spec fn Arena.is_paged(self, cell: Int) -> Bool {
+  opaque
+  @ledger.is_on_a_page(cell * cell_bytes)
+}
+
+// A cell that's neither free nor under a page is held by the arena's caller, as for a block.
+pub spec fn Arena.is_held(self, cell: Int) -> Bool {
+  0 <= cell < @space.rows * 64 and not @map().is_free(cell) and not @is_paged(cell)
+}
+
+pub spec fn Arena.holds(self, cells: Cells) -> Bool {
+  @map().has_cells(cells) and every cell in cells.start..cells.end { @is_held(cell) }
+}
+
+// The bookkeeping reads true, and each page has whole cells that aren't free.
+pub spec fn Arena.is_valid(self) -> Bool {
+  @space.is_valid(@ledger)
+    and @ledger.region.bytes.size <= @space.rows * 1024
+    and @has_aligned_pages()
+    and every cell: Int { not (@map().is_free(cell) and @is_paged(cell)) }
+}
+
+// Whether each page is where it was, or else on cells that had no known flaw.
+pub spec fn Arena.has_pages_clear_of_flaws_in(self, before: Arena) -> Bool {
+  every page: Int {
+    @ledger.start(page) == before.ledger.start(page)
+      or (@ledger.is_placed(page) and is_unflawed_page(before.map(), @ledger.start(page)))
+  }
+}
+
+// What every change keeps.
+pub spec fn Arena.follows(self, before: Arena) -> Bool {
+  @is_valid()
+    and @has_shape_of(before)
+    and flaws.knows_all_of(@map(), before.map())
+    and @has_pages_clear_of_flaws_in(before)
+}
+
+// Whether it follows, and has left alone the table, and all that was held outside start..end.
+pub spec fn Arena.spares_all_but(self, before: Arena, start: Int, end: Int) -> Bool {
+  @follows(before)
+    and @has_table_of(before)
+    and (every cell: Int {
+      start <= cell < end or @is_held(cell) == before.is_held(cell)
+    })
+    and @has_held_bytes_of(before, start, end)
+}
+
+pub spec fn Arena.spares(self, before: Arena) -> Bool { @spares_all_but(before, 0, 0) }
 
 // Returns none if the region doesn't have enough sound memory for the map of its cells.
 pub fn Arena.set_up(take region: Region, known_bad: [Int]) -> Arena? {
@@ -57,8 +111,26 @@ fn Arena.place_map(edit self, usable: Cells, known_bad: [Int]) -> List<Int>? {
   found
 }
 
-pub fn Arena.occupy(edit self, cells: Cells) { @space.occupy(edit @ledger, cells) }
-pub fn Arena.release(edit self, cells: Cells) { @space.release(edit @ledger, cells) }
+pub fn Arena.occupy(edit self, cells: Cells) {
+  spec before = old self
+  spec applies = before.is_valid()
+    and cells.start < cells.end
+    and before.map().is_run(:free, cells.start, cells.end)
+  claim if succeeds and applies { @has_only_set(before, cells, false) and @holds(cells) }
+
+  proof if applies { free_cells_are_real(before.map(), cells) }
+  @space.occupy(edit @ledger, cells)
+  proof if applies { only_map_changed(before, self, cells, false) }
+}
+
+pub fn Arena.release(edit self, cells: Cells) {
+  spec before = old self
+  spec applies = before.is_valid() and before.holds(cells)
+  claim if succeeds and applies { @has_only_set(before, cells, true) }
+
+  @space.release(edit @ledger, cells)
+  proof if applies { only_map_changed(before, self, cells, true) }
+}
 
 pub fn Arena.flaw_count(self, cells: Cells) -> Int { flaws.count(@space, @ledger, cells) }
 
@@ -76,12 +148,21 @@ pub fn Arena.take_new_faults(edit self) -> List<Int> {
 
 // Returns the addresses that fail a march, which destroys what the cells held.
 fn march_cells(edit region: Region, cells: Cells) -> List<Int> {
+  claim region.bytes.size == old region.bytes.size
+  claim 0 <= cells.start <= cells.end, cells.end * 16 <= region.bytes.size
+  claim are_in(result, cells.start * 16, cells.end * 16)
+  claim every at in 0..region.bytes.size {
+    cells.start * 16 <= at < cells.end * 16 or region.bytes[at] == (old region).bytes[at]
+  }
+
   var wrong = List.filled(cells.byte_count(), u8(0))
   march(edit region, cells.address(), edit wrong)
   nonzero_addresses(wrong, cells.address())
 }
 
 simd fn nonzero_addresses(bytes: [u8], start: Int) -> List<Int> {
+  claim are_in(result, start, start + bytes.size)
+
   // There are usually none, and this first loop is vectorized.
   var any_bits: u8 = 0, addresses = List<Int>()
   for byte in bytes { any_bits |= byte }
@@ -95,8 +176,21 @@ simd fn nonzero_addresses(bytes: [u8], start: Int) -> List<Int> {
 }
 
 fn Arena.march_free(edit self, cells: Cells) -> List<Int> {
+  spec before = old self
+  spec applies = before.is_valid()
+  claim if succeeds { are_in(result, cells.start * 16, cells.end * 16) }
+  claim if succeeds and applies {
+    before.map().is_run(:free, cells.start, cells.end)
+      and cells.start >= 0
+      and cells.end * 16 <= @ledger.region.bytes.size
+      and @has_only_written(before, cells.start, cells.end)
+      and @spares(before)
+  }
+
   if not @space.are_free(@ledger, cells) { panic("a march would destroy memory that's in use") }
-  march_cells(edit @ledger.region, cells)
+  faults = march_cells(edit @ledger.region, cells)
+  proof if applies { only_bytes_changed(before, self, cells.start, cells.end) }
+  faults
 }
 
 pub fn Arena.test_free(edit self, cells: Cells) { @record(@march_free(cells)) }

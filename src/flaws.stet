@@ -34,7 +34,20 @@ pub spec fn bad_bytes(map: CellMap, cell: Int) -> u16 {
 }
 
 pub spec fn is_known_bad(map: CellMap, address: Int) -> Bool {
+  opaque
   address >= 0 and has_bit(bad_bytes(map, address / 16), address % 16)
+}
+
+pub spec fn knows_all_of(map: CellMap, before: CellMap) -> Bool {
+  (every cell: Int { map.is_flawed(cell) or not before.is_flawed(cell) }) and every address: Int {
+    is_known_bad(map, address) or not is_known_bad(before, address)
+  }
+}
+
+pub spec fn has_flaws_of(map: CellMap, before: CellMap) -> Bool {
+  every cell: Int {
+    map.is_flawed(cell) == before.is_flawed(cell) and detail(map, cell) == detail(before, cell)
+  }
 }
 
 // How many bytes of the cells in start..end are known to be bad.

@@ -99,6 +99,27 @@ pub spec fn Ledger.differs_only_in(self, before: Ledger, from: Int, to: Int) -> 
 
 pub type PageWords = [u64; page_words]
 
+pub spec fn Ledger.has_words(self, page: Int, words: PageWords) -> Bool {
+  every at in 0..page_words { words[at] == @words.at(page * page_words + at) }
+}
+
+// Whether all that has happened since `before` is that this page was written at this address.
+pub spec fn Ledger.has_placed(self, before: Ledger, page: Int, address: Int) -> Bool {
+  identical(@words, before.words)
+    and @is_placed(page)
+    and @is_faithful(page)
+    and @start(page) == address
+    and (every other: Int { other == page or @start(other) == before.start(other) })
+    and @has_bytes_of(before, address, address + page_bytes)
+}
+
+// Whether the region is as it was, outside start..end.
+pub spec fn Ledger.has_bytes_of(self, before: Ledger, start: Int, end: Int) -> Bool {
+  @region.bytes.size == before.region.bytes.size and every at in 0..@region.bytes.size {
+    start <= at < end or @region.bytes[at] == before.region.bytes[at]
+  }
+}
+
 pub fn Ledger.new(take region: Region) -> Ledger {
   claim result.is_valid(), result.directory.size == 0
   claim result.region.bytes.size == region.bytes.size
@@ -122,18 +143,7 @@ pub fn Ledger.page_addresses(self) -> List<Int> {
 // Gives a page an address, and writes its words there.
 pub fn Ledger.place_page(edit self, page: Size, address: Int, words: PageWords = [0; page_words]) {
   spec before = old self
-  claim identical(@words, before.words), @region.bytes.size == before.region.bytes.size
-  claim @is_placed(page) or fails
-  claim @start(page) == address
-  claim every other: Int { other == page or @start(other) == before.start(other) }
-  claim every at in 0..@region.bytes.size {
-    address <= at < address + page_bytes or @region.bytes[at] == before.region.bytes[at]
-  }
-
-  claim if succeeds
-      and every at in 0..page_words { words[at] == @words.at(page * page_words + at) } {
-    @is_faithful(page)
-  }
+  claim if succeeds and @has_words(page, words) { @has_placed(before, page, address) }
 
   if page >= @directory.size { @directory.grow_to(page + 1, unplaced) }
   @directory[page] = u32(address)
@@ -156,9 +166,7 @@ pub fn Ledger.place_page(edit self, page: Size, address: Int, words: PageWords =
 }
 
 pub fn Ledger.read_page(self, page: Int) -> PageWords {
-  claim if succeeds and @is_valid() {
-    every at in 0..page_words { result[at] == @words.at(page * page_words + at) }
-  }
+  claim if succeeds and @is_valid() { @has_words(page, result) }
 
   var words: PageWords = [0; page_words]
   for at in 0..page_words {

@@ -80,6 +80,8 @@ pub type Space {
 // What proofs see of a Space and its ledger.
 pub spec type CellMap { levels: List<Level>, pub rows: Int, pub pages: Int, pub words: Words }
 
+pub spec fn Space.is_laid_out(self) -> Bool { is_layout(@levels, @rows, @pages) }
+
 pub spec fn Space.map(self, ledger: Ledger) -> CellMap {
   CellMap { levels: @levels, rows: @rows, pages: @pages, words: ledger.words }
 }
@@ -124,7 +126,7 @@ pub spec fn Space.only_changed_map(self, before: Ledger, ledger: Ledger) -> Bool
 pub fn Space.new(cell_count: Int) -> Space {
   require 0 < cell_count <= 1 << 28
   claim result.rows == cell_count.ceil_div(64), result.pages > 0
-  claim is_layout(result.levels, result.rows, result.pages)
+  claim result.is_laid_out()
 
   rows = cell_count.ceil_div(row_cells)
   var levels = List<Level>(), words = 0, nodes = rows

@@ -133,3 +133,15 @@ pub proof fn details_stay(before: CellMap, after: CellMap) {
     unfold detail(before, cell)
   }
 }
+
+pub proof fn forgets_nothing(before: CellMap, after: CellMap) {
+  require has_flaws_of(after, before)
+  claim knows_all_of(after, before), knows_all_of(before, after)
+
+  prove every address: Int {
+    is_known_bad(after, address) == is_known_bad(before, address)
+  } by {
+    unfold is_known_bad(after, address)
+    unfold is_known_bad(before, address)
+  }
+}

@@ -108,13 +108,7 @@ pub proof fn stays_valid(before: Ledger, after: Ledger) {
 pub proof fn stays_valid_after_placing(before: Ledger, after: Ledger, page: Size) {
   spec start = after.start(page)
 
-  require before.is_valid(), after.is_faithful(page)
-  require identical(after.words, before.words), after.region.bytes.size == before.region.bytes.size
-  require every other: Int { other == page or after.start(other) == before.start(other) }
-  require every at in 0..after.region.bytes.size {
-    start <= at < start + page_bytes or after.region.bytes[at] == before.region.bytes[at]
-  }
-
+  require before.is_valid(), after.has_placed(before, page, start)
   require every other in 0..before.directory.size {
     if other != page and before.is_placed(other) {
       before.start(other) + page_bytes <= start or start + page_bytes <= before.start(other)
@@ -136,4 +130,17 @@ pub proof fn unplaced_is_zero(ledger: Ledger, index: Int) {
 
   unfold ledger.is_valid()
   if index <= 1 << 56 { prove ledger.is_faithful(index / page_words) }
+}
+
+pub proof fn page_fits(ledger: Ledger, page: Int) {
+  require ledger.is_valid(), ledger.is_placed(page)
+  claim ledger.start(page) + page_bytes <= ledger.region.bytes.size
+
+  unfold ledger.is_valid()
+  prove ledger.is_faithful(page)
+  prove can_only_read_as(
+    ledger.region.bytes,
+    ledger.start(page) + 15 * 12,
+    ledger.words.at(page * page_words + 15),
+  )
 }

@@ -424,3 +424,23 @@ pub proof fn stays_valid(before: CellMap, after: CellMap) {
     unfold after.node_fits(l, i)
   }
 }
+
+// Pages of zeros say that no cell is free.
+pub proof fn starts_valid(map: CellMap) {
+  require map.is_laid_out(), every at: Int { map.words.at(at) == 0 }
+  claim map.is_valid(), every cell: Int { not map.is_free(cell) and not map.is_flawed(cell) }
+
+  prove Runs.of_word(0) == Runs {}
+  prove every l: Int {
+    every i: Int { map.summary(l, i) == Summary {} }
+  } by {
+    unfold map.summary(l, i)
+  }
+
+  prove every l in 1..map.levels.size {
+    every i in 0..map.levels[l].nodes { map.node_fits(l, i) and map.is_fresh(l, i) }
+  } by {
+    unfold map.is_fresh(l, i)
+    unfold map.node_fits(l, i)
+  }
+}

@@ -1,0 +1,187 @@
+// What each kind of write does to an arena.
+part of arena
+
+pub spec fn are_in(addresses: [Int], start: Int, end: Int) -> Bool {
+  every address in addresses { start <= address < end }
+}
+
+spec fn Arena.has_aligned_pages(self) -> Bool {
+  every page: Int { not @ledger.is_placed(page) or @ledger.start(page) % 16 == 0 }
+}
+
+pub spec fn is_unflawed_page(map: CellMap, address: Int) -> Bool {
+  flaws.is_unflawed(map, address / 16, address / 16 + 12)
+}
+
+pub spec fn Arena.has_shape_of(self, before: Arena) -> Bool {
+  @map().has_layout_of(before.map())
+    and @ledger.region.bytes.size == before.ledger.region.bytes.size
+}
+
+// The table's pages come after the map's and the flaws'.
+pub spec fn Arena.first_table_page(self) -> Int { @space.pages + @space.rows }
+
+pub spec fn Arena.has_table_of(self, before: Arena) -> Bool {
+  (every index: Int {
+    index < @first_table_page() * 16 or @ledger.words.at(index) == before.ledger.words.at(index)
+  })
+    and every page: Int {
+      page < @first_table_page() or @ledger.is_placed(page) == before.ledger.is_placed(page)
+    }
+}
+
+pub spec fn Arena.has_held_bytes_of(self, before: Arena, start: Int, end: Int) -> Bool {
+  @ledger.region.bytes.size == before.ledger.region.bytes.size
+    and every at in 0..@ledger.region.bytes.size {
+      start <= at / 16 < end
+        or not before.is_held(at / 16)
+        or @ledger.region.bytes[at] == before.ledger.region.bytes[at]
+    }
+}
+
+pub spec fn Arena.has_pages_of(self, before: Arena) -> Bool {
+  @ledger.directory == before.ledger.directory
+    and every cell: Int { @is_paged(cell) == before.is_paged(cell) }
+}
+
+// Whether all that has changed is that these cells were freed, or else occupied.
+pub spec fn Arena.has_only_set(self, before: Arena, cells: Cells, is_free: Bool) -> Bool {
+  @spares_all_but(before, cells.start, cells.end)
+    and @has_held_bytes_of(before, 0, 0)
+    and @has_pages_of(before)
+    and flaws.has_flaws_of(@map(), before.map())
+    and every cell: Int {
+      @map().is_free(cell) == if cells.has(cell) { is_free } else { before.map().is_free(cell) }
+    }
+}
+
+// Whether all that has changed is what the cells in start..end hold.
+pub spec fn Arena.has_only_written(self, before: Arena, start: Int, end: Int) -> Bool {
+  @spares_all_but(before, start, end) and identical(@map(), before.map()) and @has_pages_of(before)
+}
+
+pub proof fn free_cells_are_real(map: CellMap, cells: Cells) {
+  require cells.start < cells.end, map.is_run(:free, cells.start, cells.end)
+  claim map.has_cells(cells)
+
+  spaces.only_real_cells(map)
+  prove map.is_kind(:free, cells.start), map.is_kind(:free, cells.end - 1)
+}
+
+proof fn same_pages(before: Arena, after: Arena) {
+  require before.has_aligned_pages(), after.ledger.directory == before.ledger.directory
+  claim after.has_pages_of(before), after.has_aligned_pages()
+  claim every at in 0..before.ledger.region.bytes.size {
+    before.ledger.is_on_a_page(at) == before.is_paged(at / 16)
+  }
+
+  prove every cell: Int { after.is_paged(cell) == before.is_paged(cell) } by {
+    unfold after.is_paged(cell)
+    unfold before.is_paged(cell)
+  }
+
+  prove every at in 0..before.ledger.region.bytes.size {
+    before.ledger.is_on_a_page(at) == before.is_paged(at / 16)
+  } by {
+    unfold before.is_paged(at / 16)
+  }
+}
+
+// Words of bookkeeping were written, and no cell of a page was freed.
+pub proof fn only_words_changed(before: Arena, after: Arena) {
+  require before.is_valid(),
+    after.space.is_valid(after.ledger),
+    after.map().has_layout_of(before.map())
+  require after.ledger.is_rewrite_of(before.ledger)
+  require every cell: Int { not (after.map().is_free(cell) and before.is_paged(cell)) }
+  claim after.is_valid(), after.has_shape_of(before), after.has_pages_of(before)
+  claim after.has_held_bytes_of(before, 0, 0)
+
+  same_pages(before, after)
+}
+
+proof fn only_map_changed(before: Arena, after: Arena, cells: Cells, is_free: Bool) {
+  require before.is_valid(), after.map().has_layout_of(before.map())
+  require after.space.only_changed_map(before.ledger, after.ledger),
+    not is_free or before.holds(cells)
+  require every cell: Int {
+    after.map().is_free(cell)
+        == (if cells.has(cell) { is_free } else { before.map().is_free(cell) })
+      and after.map().is_flawed(cell) == before.map().is_flawed(cell)
+  }
+
+  claim after.has_only_set(before, cells, is_free)
+
+  spaces.valid_layout(before.map())
+  only_words_changed(before, after)
+  flaws.details_stay(before.map(), after.map())
+  flaws.forgets_nothing(before.map(), after.map())
+}
+
+proof fn only_bytes_changed(before: Arena, after: Arena, start: Int, end: Int) {
+  require before.is_valid(), identical(after.space, before.space)
+  require identical(after.ledger.words, before.ledger.words),
+    after.ledger.directory == before.ledger.directory
+  require after.ledger.has_bytes_of(before.ledger, start * 16, end * 16)
+  require every cell in start..end { not before.is_paged(cell) }
+  claim after.has_only_written(before, start, end)
+
+  same_pages(before, after)
+  ledgers.stays_valid(before.ledger, after.ledger)
+}
+
+pub spec fn page_has(address: Int, cell: Int) -> Bool { address / 16 <= cell < address / 16 + 12 }
+
+pub proof fn page_is_paged(arena: Arena, page: Int) {
+  spec start = arena.ledger.start(page)
+
+  require arena.is_valid(), arena.ledger.is_placed(page)
+
+  claim start % 16 == 0, 0 <= start, start + page_bytes <= arena.ledger.region.bytes.size
+  claim every cell in start / 16..start / 16 + 12 { arena.is_paged(cell) } by {
+    unfold arena.is_paged(cell)
+  }
+
+  ledgers.page_fits(arena.ledger, page)
+}
+
+// A page was written again where it was, or on cells that were held for it.
+pub proof fn only_page_placed(before: Arena, after: Arena, page: Size, address: Int) {
+  spec was = before.ledger.start(page)
+
+  require before.is_valid(),
+    identical(after.space, before.space),
+    after.ledger.has_placed(before.ledger, page, address)
+  require address % 16 == 0
+  require address == was or every cell in address / 16..address / 16 + 12 { before.is_held(cell) }
+
+  claim after.is_valid(), identical(after.map(), before.map()), after.has_shape_of(before)
+  claim after.has_held_bytes_of(before, address / 16, address / 16 + 12)
+  claim every cell: Int {
+    after.is_paged(cell)
+      == (page_has(address, cell)
+        or (before.is_paged(cell) and not (before.ledger.is_placed(page) and page_has(was, cell))))
+  }
+
+  unfold before.ledger.is_valid()
+  prove every other in 0..before.ledger.directory.size {
+    if other != page and before.ledger.is_placed(other) {
+      before.ledger.start(other) + page_bytes <= address
+        or address + page_bytes <= before.ledger.start(other)
+    }
+  } by {
+    page_is_paged(before, other)
+    prove before.is_paged(max(address, before.ledger.start(other)) / 16)
+  }
+
+  ledgers.stays_valid_after_placing(before.ledger, after.ledger, page)
+  if before.ledger.is_placed(page) { page_is_paged(before, page) }
+  prove every cell: Int {
+    after.is_paged(cell)
+      == (page_has(address, cell)
+        or (before.is_paged(cell) and not (before.ledger.is_placed(page) and page_has(was, cell))))
+  } by {
+    unfold after.is_paged(cell)
+    unfold before.is_paged(cell)
+  }
+}
