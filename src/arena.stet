@@ -1,6 +1,6 @@
 // A region with its bookkeeping set up inside it. This is where faults are recorded, and where
 // pages of bookkeeping get their memory. It knows nothing about blocks.
-part proofs/arena
+part proofs/arena, proofs/recording
 
 import ./cells { Cells, cell_bytes }
 import ./flaws { CellFlaws }
@@ -193,61 +193,164 @@ fn Arena.march_free(edit self, cells: Cells) -> List<Int> {
   faults
 }
 
-pub fn Arena.test_free(edit self, cells: Cells) { @record(@march_free(cells)) }
+pub fn Arena.test_free(edit self, cells: Cells) {
+  claim if succeeds and (old self).is_valid() { @spares(old self) }
+
+  @record(@march_free(cells))
+}
 
 // Remembers that these bytes are bad. They may come in any order, and may be known already.
 pub fn Arena.record(edit self, addresses: [Int]) {
+  spec before = old self
+  spec applies = before.is_valid() and are_in(addresses, 0, before.ledger.region.bytes.size)
+  claim if succeeds and applies {
+    @spares(before)
+      and @has_only_taken(before)
+      and @has_held_flaws_of(before, addresses)
+      and every address in addresses {
+        flaws.is_known_bad(@map(), address)
+          and @is_paged(address / 16) == before.is_paged(address / 16)
+      }
+  }
+
   if addresses.is_empty() { return }
 
   // All of the cells are marked first, so that no page for their details lands on one of them.
   var unfiled = @mark(addresses)
   var misses_left = max_misses * unfiled.chunks_by(found => flaws.page_of(@space, found.cell)).size
+  proof if applies { starts_filing(before, self, addresses, unfiled) }
+  spec var pending = unfiled
   while unfiled.pop() is some(found) {
+    invariant pending == unfiled
+    invariant if applies { @is_filing(before, addresses, unfiled) }
+
+    spec earlier = self
+    spec rest = unfiled
+    prove pending == rest + [found]
+    proof if applies { cell_is_real(earlier, before, addresses, rest, found) }
     page = flaws.page_of(@space, found.cell)
     needs_page = found.bad_bytes != flaws.whole_cell and @ledger.page_address(page) is none
-    while needs_page and misses_left > 0 {
-      home = placement.for_page(@space, @ledger, page_cells) else break
-      faults = @march_free(home)
-      if faults.is_empty() {
-        @occupy(home)
-        @ledger.place_page(page, home.address())
-        break
+    if needs_page {
+      more = @place_detail_page(page, edit misses_left)
+      unfiled.extend(more)
+      proof if applies {
+        finds_more(before, earlier, self, addresses, rest, found, more)
       }
-
-      unfiled.extend(@mark(faults))
-      misses_left -= 1
     }
 
+    spec placed = self
     @file(found)
+    proof if applies { files_one(before, placed, self, addresses, unfiled, found) }
+    spec pending = unfiled
   }
+
+  proof if applies { ends_filing(before, self, addresses) }
+}
+
+// Places this page if it can. It returns the faults that it met, which are marked but not filed.
+fn Arena.place_detail_page(edit self, page: Size, edit misses_left: Int) -> List<CellFlaws> {
+  spec before = old self
+  spec applies = before.is_valid()
+    and page < before.first_table_page()
+    and not before.ledger.is_placed(page)
+    and page >= before.space.pages
+  claim if succeeds and applies { @has_searched_for_page(before, result) }
+
+  var unfiled = List<CellFlaws>()
+  while misses_left > 0 {
+    invariant if applies {
+      @has_searched_for_page(before, unfiled) and not @ledger.is_placed(page)
+    }
+
+    home = placement.for_page(@space, @ledger, page_cells) else break
+    proof if applies { is_sound_place(self, home) }
+    faults = @march_free(home)
+    if faults.is_empty() {
+      @occupy(home)
+      spec occupied = self
+      proof if applies { new_page_is_blank(@ledger, page) }
+      @ledger.place_page(page, home.address())
+      proof if applies { only_page_added(occupied, self, page, home) }
+      break
+    }
+
+    unfiled.extend(@mark(faults))
+    misses_left -= 1
+  }
+
+  unfiled
 }
 
 // Marks the cells of these bytes as flawed, and returns the bytes that are new, by cell.
 fn Arena.mark(edit self, addresses: [Int]) -> List<CellFlaws> {
-  in_order = addresses.sorted()
-  var marked = List<CellFlaws>()
-  for group in in_order.chunks_by(address => address / cell_bytes) {
-    cell = group[0] / cell_bytes
-    known = flaws.of_cell(@space, @ledger, cell)
-    var bad_bytes: u16 = 0
-    for address in group { bad_bytes |= (u16(1) << (address % cell_bytes)) & ~known }
-    if known == 0 { @space.mark_flawed(edit @ledger, cell) }
-    if bad_bytes != 0 { marked.push(CellFlaws { cell, bad_bytes }) }
+  spec before = old self
+  spec applies = before.is_valid() and are_in(addresses, 0, before.ledger.region.bytes.size)
+  claim if succeeds and applies {
+    @has_only_marked(before)
+      and (every cell: Int {
+        @map().is_flawed(cell) == (before.map().is_flawed(cell) or flaws.names(addresses, cell))
+      })
+      and (every item in result { flaws.names(addresses, item.cell) })
+      and every address: Int {
+        if addresses.has(address) or flaws.is_known_bad(before.map(), address) {
+          will_be_bad(@map(), result, address)
+        }
+      }
   }
 
+  grouped = flaws.by_cell(addresses)
+  var marked = List<CellFlaws>()
+  for done, group in grouped {
+    invariant if applies {
+      @has_only_marked(before) and has_marked(before.map(), @map(), grouped[..done], marked)
+    }
+
+    spec earlier = self
+    spec earlier_marked = marked
+    known = flaws.of_cell(@space, @ledger, group.cell)
+    if known == 0 {
+      @space.mark_flawed(edit @ledger, group.cell)
+      proof if applies { only_cell_marked(earlier, self, group.cell) }
+    }
+
+    bad_bytes = group.bad_bytes & ~known
+    if bad_bytes != 0 { marked.push(CellFlaws { cell: group.cell, bad_bytes }) }
+    proof if applies {
+      marks_one_more(
+        before.map(),
+        earlier.map(),
+        @map(),
+        grouped[..done],
+        group,
+        earlier_marked,
+        marked,
+      )
+    }
+
+    prove grouped[..done + 1] == grouped[..done] + [group]
+  }
+
+  proof if applies { marks_all(before.map(), @map(), addresses, grouped, marked) }
   marked
 }
 
 // Without a page for the details, the whole cell counts as bad, and is reported as such.
 fn Arena.file(edit self, found: CellFlaws) {
+  spec before = old self
+  spec applies = before.is_valid() and 0 <= found.cell < before.space.rows * 64
+  claim if succeeds and applies { @has_only_filed(before, found) }
+
   if @ledger.page_address(flaws.page_of(@space, found.cell)) is none {
     start = found.cell * cell_bytes
     for address in start..min(start + cell_bytes, @ledger.region.bytes.size) {
       @unreported.push(address)
     }
+
+    proof if applies { filed_without_page(before, self, found) }
   } else {
     flaws.add_detail(@space, edit @ledger, found)
     found.add_addresses(edit @unreported)
+    proof if applies { only_words_changed(before, self) }
   }
 }
 

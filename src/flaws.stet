@@ -81,6 +81,30 @@ pub fn CellFlaws.add_addresses(self, edit addresses: List<Int>) {
   }
 }
 
+// These bytes by cell, in order. They may come in any order, and more than once.
+pub fn by_cell(addresses: [Int]) -> List<CellFlaws> {
+  claim if every address in addresses { address >= 0 } { groups(result, addresses) }
+
+  spec applies = every address in addresses { address >= 0 }
+  in_order = addresses.sorted()
+  var grouped = List<CellFlaws>()
+  for done, address in in_order {
+    invariant if applies { groups(grouped, in_order[..done]) }
+    invariant if done > 0 {
+      grouped.size > 0 and grouped[grouped.size - 1].cell == in_order[done - 1] / 16
+    }
+
+    spec earlier = grouped
+    cell = address / cell_bytes
+    if grouped.last()?.cell != cell { grouped.push(CellFlaws { cell, bad_bytes: 0 }) }
+    grouped[grouped.size - 1].bad_bytes |= u16(1) << (address % cell_bytes)
+    proof if applies { groups_one_more(earlier, grouped, in_order[..done], address) }
+    prove in_order[..done + 1] == in_order[..done] + [address]
+  }
+
+  grouped
+}
+
 // These pages are numbered after the Space's own.
 pub fn page_of(space: Space, cell: Int) -> Int { space.pages + cell / row_cells }
 pub fn page_limit(space: Space) -> Int { space.pages + space.rows }

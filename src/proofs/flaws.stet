@@ -145,3 +145,56 @@ pub proof fn forgets_nothing(before: CellMap, after: CellMap) {
     unfold is_known_bad(before, address)
   }
 }
+
+pub spec fn names(addresses: [Int], cell: Int) -> Bool {
+  any address in addresses { address / 16 == cell }
+}
+
+pub spec fn CellFlaws.has(self, address: Int) -> Bool {
+  @cell == address / 16 and has_bit(@bad_bytes, address % 16)
+}
+
+// Whether there's one item for each cell of these bytes, and it has them all.
+pub spec fn groups(items: [CellFlaws], addresses: [Int]) -> Bool {
+  (every i in 0..items.size {
+    every j in 0..i { items[j].cell < items[i].cell }
+  })
+    and (every item in items { names(addresses, item.cell) })
+    and every address in addresses {
+      any item in items { item.has(address) }
+    }
+}
+
+proof fn adds_bit(bits: u16, at: Int) {
+  require 0 <= at < 16
+  claim every i in 0..16 {
+    has_bit(bits | (u16(1) <<% at), i) == (has_bit(bits, i) or i == at)
+  }
+}
+
+proof fn groups_one_more(before: [CellFlaws], after: [CellFlaws], addresses: [Int], address: Int) {
+  spec last = after.size - 1
+  spec was = if after.size == before.size and last >= 0 { before[last].bad_bytes } else { u16(0) }
+
+  require groups(before, addresses), address >= 0, every other in addresses { other >= 0 }
+  require after.size > 0, after[last].cell == address / 16
+  require after[last].bad_bytes == (was | (u16(1) <<% (address % 16)))
+  require if after.size == before.size {
+    before[last].cell == address / 16
+  } else {
+    after.size == before.size + 1 and (last == 0 or before[last - 1].cell < address / 16)
+  }
+
+  require every i in 0..last { after[i] == before[i] }
+
+  claim groups(after, addresses + [address])
+
+  adds_bit(was, address % 16)
+  prove after[last].has(address)
+  prove every i in 0..before.size {
+    every other in addresses { not before[i].has(other) or after[i].has(other) }
+  }
+
+  prove names(addresses + [address], address / 16)
+  prove every item in before { names(addresses + [address], item.cell) }
+}

@@ -1,0 +1,383 @@
+// Why recording a fault never loses one, though a cell is marked before its bytes are filed.
+part of arena
+
+// Whether no cell has been freed, and no page has moved.
+pub spec fn Arena.has_only_taken(self, before: Arena) -> Bool {
+  (every cell: Int { before.map().is_free(cell) or not @map().is_free(cell) }) and every page: Int {
+    not before.ledger.is_placed(page) or @ledger.start(page) == before.ledger.start(page)
+  }
+}
+
+// Whether each held cell has the flaws that it had, unless one of these bytes is in it.
+pub spec fn Arena.has_held_flaws_of(self, before: Arena, addresses: [Int]) -> Bool {
+  every cell: Int {
+    not before.is_held(cell)
+      or flaws.names(addresses, cell)
+      or (@map().is_flawed(cell) == before.map().is_flawed(cell)
+        and flaws.detail(@map(), cell) == flaws.detail(before.map(), cell))
+  }
+}
+
+// Like `spares`, except that a cell may count as wholly bad until it's filed.
+spec fn Arena.is_tidy(self, before: Arena) -> Bool {
+  @is_valid()
+    and @has_shape_of(before)
+    and @has_pages_clear_of_flaws_in(before)
+    and @has_table_of(before)
+    and @has_held_bytes_of(before, 0, 0)
+    and @has_only_taken(before)
+    and every cell: Int {
+      @is_held(cell) == before.is_held(cell)
+        and (@map().is_flawed(cell) or not before.map().is_flawed(cell))
+    }
+}
+
+spec fn Arena.has_details_of(self, before: Arena) -> Bool {
+  every cell: Int {
+    flaws.detail(@map(), cell) == flaws.detail(before.map(), cell)
+  }
+}
+
+spec fn Arena.has_only_marked(self, before: Arena) -> Bool {
+  @is_tidy(before) and @has_pages_of(before) and @has_details_of(before)
+}
+
+spec fn Arena.has_only_filed(self, before: Arena, found: CellFlaws) -> Bool {
+  spec now = flaws.detail(@map(), found.cell)
+  spec was = flaws.detail(before.map(), found.cell)
+  @is_tidy(before)
+    and @has_pages_of(before)
+    and @map().has_cells_of(before.map())
+    and (now == (was | found.bad_bytes) or (now == 0 and was == 0))
+    and every cell: Int {
+      cell == found.cell or flaws.detail(@map(), cell) == flaws.detail(before.map(), cell)
+    }
+}
+
+// A search for a page's place only touches cells that were perfect.
+spec fn Arena.has_searched_for_page(self, before: Arena, found: [CellFlaws]) -> Bool {
+  @is_tidy(before)
+    and @has_details_of(before)
+    and (every item in found { before.map().is_kind(:perfect, item.cell) })
+    and every cell: Int {
+      before.map().is_kind(:perfect, cell)
+        or (@map().is_flawed(cell) == before.map().is_flawed(cell)
+          and @is_paged(cell) == before.is_paged(cell))
+    }
+}
+
+// Whether this byte is sure to be known as bad once these items have been filed.
+spec fn will_be_bad(map: CellMap, unfiled: [CellFlaws], address: Int) -> Bool {
+  opaque
+  spec cell = address / 16
+  address >= 0
+    and map.is_flawed(cell)
+    and (flaws.is_known_bad(map, address) or any item in unfiled { item.cell == cell })
+    and every item in unfiled {
+      item.cell != cell
+        or has_bit(flaws.detail(map, cell), address % 16)
+        or has_bit(item.bad_bytes, address % 16)
+    }
+}
+
+spec fn Arena.is_filing(self, before: Arena, addresses: [Int], unfiled: [CellFlaws]) -> Bool {
+  opaque
+  @is_tidy(before)
+    and @has_held_flaws_of(before, addresses)
+    and (every address in addresses {
+      @map().is_flawed(address / 16) and @is_paged(address / 16) == before.is_paged(address / 16)
+    })
+    and (every item in unfiled {
+      0 <= item.cell < @space.rows * 64
+        and (flaws.names(addresses, item.cell) or not before.is_held(item.cell))
+    })
+    and every address: Int {
+      if addresses.has(address) or flaws.is_known_bad(before.map(), address) {
+        will_be_bad(@map(), unfiled, address)
+      }
+    }
+}
+
+spec fn news_of(before: CellMap, group: CellFlaws) -> u16 {
+  group.bad_bytes & ~flaws.bad_bytes(before, group.cell)
+}
+
+// Whether just these groups' cells have been marked, and `marked` has what's new in each.
+spec fn has_marked(
+  before: CellMap,
+  map: CellMap,
+  groups: [CellFlaws],
+  marked: [CellFlaws],
+) -> Bool {
+  (every cell: Int {
+    map.is_flawed(cell) == (before.is_flawed(cell) or any group in groups { group.cell == cell })
+  })
+    and (every item in marked {
+      item.bad_bytes != 0 and any group in groups {
+        group.cell == item.cell and item.bad_bytes == news_of(before, group)
+      }
+    })
+    and every group in groups {
+      news_of(before, group) == 0 or any item in marked { item.cell == group.cell }
+    }
+}
+
+proof fn only_cell_marked(before: Arena, after: Arena, cell: Int) {
+  require before.is_valid(), after.map().has_layout_of(before.map())
+  require after.space.only_changed_map(before.ledger, after.ledger)
+  require every other: Int {
+    after.map().is_free(other) == before.map().is_free(other)
+      and after.map().is_flawed(other) == (before.map().is_flawed(other) or other == cell)
+  }
+
+  claim after.has_only_marked(before)
+
+  spaces.valid_layout(before.map())
+  only_words_changed(before, after)
+  flaws.details_stay(before.map(), after.map())
+}
+
+proof fn marks_one_more(
+  before: CellMap,
+  earlier: CellMap,
+  map: CellMap,
+  groups: [CellFlaws],
+  group: CellFlaws,
+  had: [CellFlaws],
+  marked: [CellFlaws],
+) {
+  spec news = group.bad_bytes & ~flaws.bad_bytes(earlier, group.cell)
+
+  require has_marked(before, earlier, groups, had),
+    every other in groups { other.cell != group.cell }
+  require flaws.detail(earlier, group.cell) == flaws.detail(before, group.cell)
+  require every cell: Int {
+    map.is_flawed(cell) == (earlier.is_flawed(cell) or cell == group.cell)
+  }
+
+  require marked
+    == if news == 0 { had } else { had + [CellFlaws { cell: group.cell, bad_bytes: news }] }
+
+  claim has_marked(before, map, groups + [group], marked)
+
+  prove news == news_of(before, group)
+}
+
+proof fn new_bits(bits: u16, known: u16, at: Int) {
+  require 0 <= at < 16
+  claim has_bit(bits & ~known, at) == (has_bit(bits, at) and not has_bit(known, at))
+  claim (bits & ~u16(0xffff)) == 0, has_bit(u16(0xffff), at), not has_bit(u16(0), at)
+}
+
+proof fn marks_all(
+  before: CellMap,
+  map: CellMap,
+  addresses: [Int],
+  groups: [CellFlaws],
+  marked: [CellFlaws],
+) {
+  require has_marked(before, map, groups, marked), flaws.groups(groups, addresses)
+  require every address in addresses { address >= 0 }
+  require every cell: Int { flaws.detail(map, cell) == flaws.detail(before, cell) }
+  claim every cell: Int {
+    map.is_flawed(cell) == (before.is_flawed(cell) or flaws.names(addresses, cell))
+  }
+
+  claim every item in marked { flaws.names(addresses, item.cell) }
+  claim every address: Int {
+    if addresses.has(address) or flaws.is_known_bad(before, address) {
+      will_be_bad(map, marked, address)
+    }
+  } by {
+    spec cell = address / 16
+    spec known = flaws.bad_bytes(before, cell)
+    unfold flaws.is_known_bad(before, address)
+    unfold flaws.is_known_bad(map, address)
+    new_bits(0, 0, address % 16)
+    prove every group in groups {
+      group.cell != cell or has_bit(known, address % 16) or has_bit(group.bad_bytes, address % 16)
+    }
+
+    prove every group in groups {
+      if group.cell == cell {
+        (known != 0xffff or news_of(before, group) == 0)
+          and (has_bit(known, address % 16) or has_bit(news_of(before, group), address % 16))
+      }
+    } by {
+      new_bits(group.bad_bytes, known, address % 16)
+    }
+
+    unfold will_be_bad(map, marked, address)
+  }
+}
+
+proof fn filed_without_page(before: Arena, after: Arena, found: CellFlaws) {
+  require before.is_valid(), 0 <= found.cell < before.space.rows * 64
+  require identical(after.space, before.space), identical(after.ledger, before.ledger)
+  require not before.ledger.is_placed(before.space.pages + found.cell / 64)
+  claim after.has_only_filed(before, found)
+
+  spaces.valid_layout(before.map())
+  same_pages(before, after)
+  ledgers.unplaced_is_zero(before.ledger, before.space.pages * 16 + found.cell / 4)
+  unfold flaws.detail(before.map(), found.cell)
+}
+
+proof fn is_sound_place(arena: Arena, home: Cells) {
+  require placement.is_perfect_at(arena.map(), home.start, 12), home.end == home.start + 12
+  claim arena.map().is_run(:perfect, home.start, home.end), arena.map().has_cells(home)
+  claim arena.map().is_run(:free, home.start, home.end),
+    flaws.is_unflawed(arena.map(), home.start, home.end)
+
+  unfold placement.is_perfect_at(arena.map(), home.start, 12)
+  prove every cell in home.start..home.end { arena.map().is_kind(:perfect, cell) }
+  free_cells_are_real(arena.map(), home)
+}
+
+pub proof fn new_page_is_blank(ledger: Ledger, page: Size) {
+  require ledger.is_valid(), not ledger.is_placed(page)
+  claim every at in 0..16 { ledger.words.at(page * 16 + at) == 0 } by {
+    ledgers.unplaced_is_zero(ledger, page * 16 + at)
+  }
+}
+
+pub proof fn only_page_added(occupied: Arena, after: Arena, page: Size, home: Cells) {
+  require occupied.is_valid(),
+    occupied.holds(home),
+    home.end == home.start + 12,
+    not occupied.ledger.is_placed(page)
+  require identical(after.space, occupied.space),
+    after.ledger.has_placed(occupied.ledger, page, home.start * 16)
+  claim after.is_valid(), identical(after.map(), occupied.map()), after.has_shape_of(occupied)
+  claim after.has_held_bytes_of(occupied, home.start, home.end)
+  claim every cell: Int {
+    after.is_paged(cell) == (home.has(cell) or occupied.is_paged(cell))
+  }
+
+  only_page_placed(occupied, after, page, home.start * 16)
+}
+
+proof fn starts_filing(before: Arena, after: Arena, addresses: [Int], unfiled: [CellFlaws]) {
+  require before.is_valid(),
+    are_in(addresses, 0, before.ledger.region.bytes.size),
+    after.has_only_marked(before)
+  require every cell: Int {
+    after.map().is_flawed(cell) == (before.map().is_flawed(cell) or flaws.names(addresses, cell))
+  }
+
+  require every item in unfiled { flaws.names(addresses, item.cell) }
+  require every address: Int {
+    if addresses.has(address) or flaws.is_known_bad(before.map(), address) {
+      will_be_bad(after.map(), unfiled, address)
+    }
+  }
+
+  claim after.is_filing(before, addresses, unfiled)
+
+  prove every address in addresses { flaws.names(addresses, address / 16) }
+
+  unfold after.is_filing(before, addresses, unfiled)
+}
+
+proof fn cell_is_real(
+  arena: Arena,
+  before: Arena,
+  addresses: [Int],
+  rest: [CellFlaws],
+  found: CellFlaws,
+) {
+  require arena.is_filing(before, addresses, rest + [found])
+  claim arena.is_valid(), 0 <= found.cell < arena.space.rows * 64, arena.space.pages > 0
+
+  unfold arena.is_filing(before, addresses, rest + [found])
+  spaces.valid_layout(arena.map())
+  prove (rest + [found])[rest.size] == found
+}
+
+proof fn finds_more(
+  before: Arena,
+  earlier: Arena,
+  after: Arena,
+  addresses: [Int],
+  rest: [CellFlaws],
+  found: CellFlaws,
+  more: [CellFlaws],
+) {
+  spec unfiled = rest + more + [found]
+
+  require earlier.is_filing(before, addresses, rest + [found]),
+    after.has_searched_for_page(earlier, more)
+
+  claim after.is_filing(before, addresses, unfiled), after.is_valid()
+
+  unfold earlier.is_filing(before, addresses, rest + [found])
+  spaces.only_real_cells(earlier.map())
+  prove every item: CellFlaws {
+    unfiled.has(item) == ((rest + [found]).has(item) or more.has(item))
+  }
+
+  prove every address: Int {
+    if will_be_bad(earlier.map(), rest + [found], address) {
+      will_be_bad(after.map(), unfiled, address)
+    }
+  } by {
+    unfold will_be_bad(earlier.map(), rest + [found], address)
+    unfold will_be_bad(after.map(), unfiled, address)
+    unfold flaws.is_known_bad(earlier.map(), address)
+    unfold flaws.is_known_bad(after.map(), address)
+  }
+
+  unfold after.is_filing(before, addresses, unfiled)
+}
+
+proof fn joined_bits(a: u16, b: u16, at: Int) {
+  require 0 <= at < 16
+  claim has_bit(a | b, at) == (has_bit(a, at) or has_bit(b, at))
+  claim has_bit(u16(0xffff), at), not has_bit(u16(0), at)
+}
+
+proof fn files_one(
+  before: Arena,
+  earlier: Arena,
+  after: Arena,
+  addresses: [Int],
+  rest: [CellFlaws],
+  found: CellFlaws,
+) {
+  require earlier.is_filing(before, addresses, rest + [found]), after.has_only_filed(earlier, found)
+  claim after.is_filing(before, addresses, rest)
+
+  unfold earlier.is_filing(before, addresses, rest + [found])
+  prove (rest + [found])[rest.size] == found
+  prove every address: Int {
+    if will_be_bad(earlier.map(), rest + [found], address) {
+      will_be_bad(after.map(), rest, address)
+    }
+  } by {
+    unfold will_be_bad(earlier.map(), rest + [found], address)
+    unfold will_be_bad(after.map(), rest, address)
+    unfold flaws.is_known_bad(earlier.map(), address)
+    unfold flaws.is_known_bad(after.map(), address)
+    joined_bits(flaws.detail(earlier.map(), found.cell), found.bad_bytes, address % 16)
+  }
+
+  unfold after.is_filing(before, addresses, rest)
+}
+
+proof fn ends_filing(before: Arena, after: Arena, addresses: [Int]) {
+  require after.is_filing(before, addresses, [])
+  claim after.spares(before),
+    after.has_only_taken(before),
+    after.has_held_flaws_of(before, addresses)
+  claim every address in addresses {
+    flaws.is_known_bad(after.map(), address)
+      and after.is_paged(address / 16) == before.is_paged(address / 16)
+  }
+
+  unfold after.is_filing(before, addresses, [])
+  prove every address: Int {
+    if will_be_bad(after.map(), [], address) { flaws.is_known_bad(after.map(), address) }
+  } by {
+    unfold will_be_bad(after.map(), [], address)
+  }
+}
