@@ -26,10 +26,7 @@ pub type Arena {
 
 pub spec fn Arena.map(self) -> CellMap { @space.map(@ledger) }
 
-pub spec fn Arena.is_paged(self, cell: Int) -> Bool {
-  opaque
-  @ledger.is_on_a_page(cell * cell_bytes)
-}
+pub spec fn Arena.is_paged(self, cell: Int) -> Bool { has_page_on(@ledger, cell) }
 
 // A cell that's neither free nor under a page is held by the arena's caller, as for a block.
 pub spec fn Arena.is_held(self, cell: Int) -> Bool {
@@ -78,37 +75,122 @@ pub spec fn Arena.spares(self, before: Arena) -> Bool { @spares_all_but(before, 
 
 // Returns none if the region doesn't have enough sound memory for the map of its cells.
 pub fn Arena.set_up(take region: Region, known_bad: [Int]) -> Arena? {
+  claim if succeeds and result is some(arena) and are_in(known_bad, 0, region.bytes.size) {
+    arena.is_valid()
+      and arena.has_no_table()
+      and arena.ledger.region.bytes.size == region.bytes.size
+      and every address in known_bad {
+        flaws.is_known_bad(arena.map(), address) and not arena.is_paged(address / 16)
+      }
+  }
+
   size = region.bytes.size
   if size < page_bytes { return none }
 
   var arena = Arena { ledger: Ledger(region), space: Space(size.ceil_div(cell_bytes)) }
-  found = try arena.place_map(Cells { start: 0, end: size / cell_bytes }, known_bad)
+  usable = Cells { start: 0, end: size / cell_bytes }
+  var found = List<Int>()
+  homes = try arena.find_map_homes(usable, known_bad, edit found)
+  arena.place_map(usable, homes)
   arena.record(known_bad + found)
   given = Set.of(known_bad)
   arena.unreported.retain(address => not given.has(address))
   arena
 }
 
-// There's no map to search yet, so this walks down from the top. It returns the faults that it met.
-fn Arena.place_map(edit self, usable: Cells, known_bad: [Int]) -> List<Int>? {
+// There's no map to search yet, so this walks down from the top. It adds the faults that it meets
+// to `found`.
+fn Arena.find_map_homes(
+  edit self,
+  usable: Cells,
+  known_bad: [Int],
+  edit found: List<Int>,
+) -> List<Cells>? {
+  spec size = old @ledger.region.bytes.size
+  claim @ledger.region.bytes.size == size, identical(@space, old @space)
+  claim @ledger.directory == old @ledger.directory, identical(@ledger.words, old @ledger.words)
+  claim if are_in(old found, 0, size) { are_in(found, 0, size) }
+  claim if result is some(homes) {
+    homes.size == @space.pages
+      and are_page_homes(homes, usable.start, usable.end)
+      and every address in known_bad {
+        every home in homes { not home.has(address / 16) }
+      }
+  }
+
   bad_cells = Set.of(known_bad.map(address => address / cell_bytes))
-  var found = List<Int>(), homes = List<Cells>(), sound_run = 0
+  prove every address in known_bad { bad_cells.has(address / 16) }
+  var homes = List<Cells>(), sound_run = 0
   for cell in reverse usable.start..usable.end {
+    invariant @ledger.region.bytes.size == size, identical(@space, old @space)
+    invariant @ledger.directory == old @ledger.directory,
+      identical(@ledger.words, old @ledger.words)
+    invariant if are_in(old found, 0, size) { are_in(found, 0, size) }
+    invariant sound_run >= 0, sound_run == 0 or cell + sound_run <= usable.end
+    invariant are_page_homes(homes, max(usable.start, cell + sound_run), usable.end)
+    invariant every other in cell..cell + sound_run { not bad_cells.has(other) }
+    invariant every home in homes {
+      every other in home.start..home.end { not bad_cells.has(other) }
+    }
+
     faults = march_cells(edit @ledger.region, Cells.starting(cell, 1))
     found.extend(faults)
     sound_run = if faults.is_empty() and not bad_cells.has(cell) { sound_run + 1 } else { 0 }
     if sound_run == page_cells {
       homes.push(Cells.starting(cell, page_cells))
       sound_run = 0
-      if homes.size == @space.pages { break }
+      if homes.size == @space.pages { return homes }
     }
   }
 
-  if homes.size < @space.pages { return none }
-  for page, home in homes { @ledger.place_page(page, home.address()) }
-  @release(usable)
-  for home in homes { @occupy(home) }
-  found
+  none
+}
+
+fn Arena.place_map(edit self, usable: Cells, homes: [Cells]) {
+  spec before = old self
+  spec applies = before.is_blank()
+    and before.ledger.directory.size == 0
+    and usable.start == 0
+    and before.map().has_cells(usable)
+    and homes.size == before.space.pages
+    and are_page_homes(homes, 0, usable.end)
+  claim if succeeds and applies {
+    @is_valid() and @has_no_table() and @has_shape_of(before) and every cell: Int {
+      not @is_paged(cell) or any home in homes { home.has(cell) }
+    }
+  }
+
+  proof if applies { starts_with_no_pages(self) }
+  for page, home in homes {
+    invariant if applies {
+      @is_blank() and @has_shape_of(before) and @ledger.is_valid() and @has_pages_at(homes[..page])
+    }
+
+    spec earlier = @ledger
+    @ledger.place_page(page, home.address())
+    proof if applies { ledgers.stays_valid_after_placing(earlier, @ledger, page) }
+  }
+
+  proof if applies {
+    spaces.starts_valid(@map())
+    spaces.valid_layout(@map())
+  }
+
+  spec placed = self
+  @space.release(edit @ledger, usable)
+  for done, home in homes {
+    invariant if applies {
+      @has_shape_of(before)
+        and @space.only_changed_map(placed.ledger, @ledger)
+        and every earlier in homes[..done] {
+          every cell in earlier.start..earlier.end { not @map().is_free(cell) }
+        }
+    }
+
+    @space.occupy(edit @ledger, home)
+  }
+
+  proof if applies { ends_setting_up(self, homes) }
 }
 
 pub fn Arena.occupy(edit self, cells: Cells) {
@@ -356,9 +438,22 @@ fn Arena.file(edit self, found: CellFlaws) {
 
 // Finds a place for a page, tests it and occupies it. `miss_limit` is how many may fail the test.
 pub fn Arena.claim_page(edit self, miss_limit: Int?) -> Int? {
+  spec before = old self
+  spec applies = before.is_valid()
+  claim if succeeds and applies {
+    @has_only_taken(before)
+      and @has_held_flaws_of(before, [])
+      and if result is some(address) { @has_claimed_page(before, address) } else { @spares(before) }
+  }
+
   var misses = 0
   while misses != miss_limit {
+    invariant if applies {
+      @spares(before) and @has_only_taken(before) and @has_held_flaws_of(before, [])
+    }
+
     home = try placement.for_page(@space, @ledger, page_cells)
+    proof if applies { is_sound_place(self, home) }
     faults = @march_free(home)
     if faults.is_empty() {
       @occupy(home)
@@ -378,37 +473,81 @@ fn Arena.page_home(self, page: Int) -> Cells? {
 
 // Marches a page's memory, and then puts its words back. Returns false if it has no memory.
 pub fn Arena.test_page(edit self, page: Int) -> Bool {
+  spec before = old self
+  spec applies = before.is_valid()
+  claim if succeeds and applies { @spares(before) }
+
   home = @page_home(page) else return false
+  proof if applies { page_is_paged(self, page) }
   words = @ledger.read_page(page)
   faults = march_cells(edit @ledger.region, home)
   @ledger.place_page(page, home.address(), words)
+  proof if applies { only_page_placed(before, self, page, home.start * 16) }
+  prove if applies { @spares(before) }
   @record(faults)
   @check_page(page)
   true
 }
 
 fn Arena.check_page(edit self, page: Int) {
+  claim identical(@space, old @space), identical(@ledger, old @ledger)
+
   if @page_home(page) is some(home) and @flaw_count(home) > 0 { @stranded.add(page) }
 }
 
 // Like `record`, for bytes that may be under a page.
 pub fn Arena.record_anywhere(edit self, addresses: [Int]) {
+  spec before = old self
+  claim if succeeds
+      and before.is_valid()
+      and are_in(addresses, 0, before.ledger.region.bytes.size) {
+    @spares(before) and every address in addresses { flaws.is_known_bad(@map(), address) }
+  }
+
   @record(addresses)
-  for page in 0..@ledger.page_limit() { @check_page(page) }
+  spec recorded = self
+  for page in 0..@ledger.page_limit() {
+    invariant identical(@space, recorded.space), identical(@ledger, recorded.ledger)
+
+    @check_page(page)
+  }
 }
 
 // Moves stranded pages to sound memory, for as long as there's room.
 pub fn Arena.rescue_pages(edit self) {
+  spec before = old self
+  spec applies = before.is_valid()
+  claim if succeeds and applies { @spares(before) and @has_held_flaws_of(before, []) }
+
   if @stranded.is_empty() { return }
   for page in @stranded.keys() {
-    old_home = @page_home(page) else panic("a stranded page has a place")
-    address = @claim_page(max_misses) else return
+    invariant if applies { @spares(before) and @has_held_flaws_of(before, []) }
 
-    // Claiming the place may have changed this very page, so it's only read now.
-    @ledger.place_page(page, address, @ledger.read_page(page))
-    @release(old_home)
+    if not @move_page(page) { return }
     @stranded.swap_remove(page)
   }
+}
+
+// Returns false if it finds no place.
+fn Arena.move_page(edit self, page: Int) -> Bool {
+  spec before = old self
+  spec applies = before.is_valid()
+  claim if succeeds and applies { @spares(before) and @has_held_flaws_of(before, []) }
+
+  old_home = @page_home(page) else panic("a stranded page has a place")
+  address = @claim_page(max_misses) else return false
+
+  // Claiming the place may have changed this very page, so it's only read now.
+  spec claimed = self
+  @ledger.place_page(page, address, @ledger.read_page(page))
+  proof if applies {
+    page_is_paged(before, page)
+    page_is_paged(claimed, page)
+    only_page_placed(claimed, self, page, address)
+  }
+
+  @release(old_home)
+  true
 }
 
 pub fn Arena.bytes(self, address: Int, size: Int) -> [u8] {

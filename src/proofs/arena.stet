@@ -5,6 +5,11 @@ pub spec fn are_in(addresses: [Int], start: Int, end: Int) -> Bool {
   every address in addresses { start <= address < end }
 }
 
+spec fn has_page_on(ledger: Ledger, cell: Int) -> Bool {
+  opaque
+  ledger.is_on_a_page(cell * cell_bytes)
+}
+
 spec fn Arena.has_aligned_pages(self) -> Bool {
   every page: Int { not @ledger.is_placed(page) or @ledger.start(page) % 16 == 0 }
 }
@@ -60,6 +65,16 @@ pub spec fn Arena.has_only_written(self, before: Arena, start: Int, end: Int) ->
   @spares_all_but(before, start, end) and identical(@map(), before.map()) and @has_pages_of(before)
 }
 
+// Whether it now also holds a page's worth of cells there, which were perfect.
+pub spec fn Arena.has_claimed_page(self, before: Arena, address: Int) -> Bool {
+  spec start = address / 16
+  address % 16 == 0
+    and address >= 0
+    and @spares_all_but(before, start, start + 12)
+    and @has_held_bytes_of(before, 0, 0)
+    and every cell in start..start + 12 { @is_held(cell) and before.map().is_kind(:perfect, cell) }
+}
+
 pub proof fn free_cells_are_real(map: CellMap, cells: Cells) {
   require cells.start < cells.end, map.is_run(:free, cells.start, cells.end)
   claim map.has_cells(cells)
@@ -76,14 +91,14 @@ proof fn same_pages(before: Arena, after: Arena) {
   }
 
   prove every cell: Int { after.is_paged(cell) == before.is_paged(cell) } by {
-    unfold after.is_paged(cell)
-    unfold before.is_paged(cell)
+    unfold has_page_on(after.ledger, cell)
+    unfold has_page_on(before.ledger, cell)
   }
 
   prove every at in 0..before.ledger.region.bytes.size {
     before.ledger.is_on_a_page(at) == before.is_paged(at / 16)
   } by {
-    unfold before.is_paged(at / 16)
+    unfold has_page_on(before.ledger, at / 16)
   }
 }
 
@@ -139,7 +154,7 @@ pub proof fn page_is_paged(arena: Arena, page: Int) {
 
   claim start % 16 == 0, 0 <= start, start + page_bytes <= arena.ledger.region.bytes.size
   claim every cell in start / 16..start / 16 + 12 { arena.is_paged(cell) } by {
-    unfold arena.is_paged(cell)
+    unfold has_page_on(arena.ledger, cell)
   }
 
   ledgers.page_fits(arena.ledger, page)
@@ -181,7 +196,59 @@ pub proof fn only_page_placed(before: Arena, after: Arena, page: Size, address: 
       == (page_has(address, cell)
         or (before.is_paged(cell) and not (before.ledger.is_placed(page) and page_has(was, cell))))
   } by {
-    unfold after.is_paged(cell)
-    unfold before.is_paged(cell)
+    unfold has_page_on(after.ledger, cell)
+    unfold has_page_on(before.ledger, cell)
+  }
+}
+
+pub spec fn Arena.has_no_table(self) -> Bool {
+  every page: Int { page < @first_table_page() or not @ledger.is_placed(page) }
+}
+
+// Whether each has room for a page in start..end, below the one before it.
+spec fn are_page_homes(homes: [Cells], start: Int, end: Int) -> Bool {
+  every i in 0..homes.size {
+    start <= homes[i].start
+      and homes[i].end == homes[i].start + 12
+      and homes[i].end <= end
+      and every j in 0..i { homes[i].end <= homes[j].start }
+  }
+}
+
+spec fn Arena.is_blank(self) -> Bool {
+  @space.is_laid_out()
+    and @ledger.region.bytes.size <= @space.rows * 1024
+    and every index: Int { @ledger.words.at(index) == 0 }
+}
+
+spec fn Arena.has_pages_at(self, homes: [Cells]) -> Bool {
+  every page: Int {
+    if 0 <= page < homes.size {
+      @ledger.is_placed(page) and @ledger.start(page) == homes[page].start * 16
+    } else {
+      not @ledger.is_placed(page)
+    }
+  }
+}
+
+proof fn starts_with_no_pages(arena: Arena) {
+  require arena.is_blank(), arena.ledger.directory.size == 0
+  claim arena.ledger.is_valid()
+
+  unfold arena.ledger.is_valid()
+}
+
+proof fn ends_setting_up(arena: Arena, homes: [Cells]) {
+  require arena.has_pages_at(homes), every home in homes { home.end == home.start + 12 }
+  require every home in homes {
+    every cell in home.start..home.end { not arena.map().is_free(cell) }
+  }
+
+  claim arena.has_aligned_pages()
+  claim every cell: Int {
+    not arena.is_paged(cell)
+      or (not arena.map().is_free(cell) and any home in homes { home.has(cell) })
+  } by {
+    unfold has_page_on(arena.ledger, cell)
   }
 }
