@@ -3,7 +3,7 @@
 
 pub module
 
-import ./src/arena { Arena }
+import ./src/arena { Arena, Contents }
 import ./src/blocks { Record, Table }
 import ./src/cells { cell_bytes }
 import ./src/checksum { Checksum, diagnose }
@@ -96,12 +96,9 @@ fn Heap.add_block(edit self, size: Int, allowance: Int) -> Block {
 }
 
 fn Heap.place_zeros(edit self, size: Int, request: Request, proposed: Int?) -> Record {
-  var is_all_zeros = true
-  address = @arena.claim_home(request, proposed, (edit arena, start) => {
-    is_all_zeros = arena.clear(start, size)
-  }) else fail Problem.no_room
-
-  checksum = if is_all_zeros { Checksum {} } else { Checksum.of(@arena.bytes(address, size)) }
+  home = @arena.claim_home(request, proposed, Contents { size }) else fail Problem.no_room
+  address = home.cells.address()
+  checksum = if home.is_intact { Checksum {} } else { Checksum.of(@arena.bytes(address, size)) }
   Record { address, size, allowance: request.allowance, checksum }
 }
 
@@ -233,9 +230,9 @@ fn Heap.move_block(edit self, block: Block, proposed: Int?) -> Report {
 }
 
 fn Heap.copy_to_new_home(edit self, record: Record, proposed: Int?) -> Int {
-  @arena.claim_home(record.request(), proposed, (edit arena, address) => {
-    arena.copy_bytes(record.address, address, record.size)
-  }) else fail Problem.no_room
+  contents = Contents { size: record.size, source: record.address }
+  home = @arena.claim_home(record.request(), proposed, contents) else fail Problem.no_room
+  home.cells.address()
 }
 
 fn Heap.report(edit self, damaged: [Block]) -> Report {

@@ -1,6 +1,6 @@
 // A region with its bookkeeping set up inside it. This is where faults are recorded, and where
 // pages of bookkeeping get their memory. It knows nothing about blocks.
-part proofs/arena, proofs/recording
+part proofs/arena, proofs/recording, proofs/homes
 
 import ./cells { Cells, cell_bytes }
 import ./flaws { CellFlaws }
@@ -555,8 +555,16 @@ pub fn Arena.bytes(self, address: Int, size: Int) -> [u8] {
 }
 
 // Writes zeros, and records any byte that doesn't read back as zero. Returns whether they all did.
-pub fn Arena.clear(edit self, address: Int, size: Int) -> Bool {
+fn Arena.clear(edit self, address: Int, size: Int) -> Bool {
+  spec before = old self
+  spec applies = before.is_valid() and before.holds_bytes(address, size)
+  claim if succeeds and applies { @has_only_filled(before, address, size) }
+
   @ledger.region.clear(address, size)
+  proof if applies {
+    only_bytes_changed(before, self, address / 16, (address + size + 15) / 16)
+  }
+
   failed = nonzero_addresses(@bytes(address, size), address)
   @record(failed)
   failed.is_empty()
@@ -564,24 +572,52 @@ pub fn Arena.clear(edit self, address: Int, size: Int) -> Bool {
 
 // Writes bytes, and returns the addresses of those that don't read back.
 pub fn Arena.write(edit self, address: Int, bytes: [u8]) -> List<Int> {
+  spec before = old self
+  spec applies = before.is_valid() and before.holds_bytes(address, bytes.size)
+  claim are_in(result, 0, @ledger.region.bytes.size)
+  claim if applies {
+    @has_only_written(before, address / 16, (address + bytes.size + 15) / 16)
+  }
+
   @ledger.region.write(address, bytes)
+  proof if applies {
+    only_bytes_changed(before, self, address / 16, (address + bytes.size + 15) / 16)
+  }
+
   stored = @bytes(address, bytes.size)
   if stored == bytes { return [] }
   nonzero_addresses(List.filled_by(bytes.size, at => stored[at] ^ bytes[at]), address)
 }
 
-// Copies between places that don't overlap, and records any byte that doesn't hold.
-pub fn Arena.copy_bytes(edit self, from: Int, to: Int, size: Int) {
-  var buffer = [u8(0); 512]
-  for done in 0..size by 512 {
+// Copies between places that don't overlap, and records any byte that doesn't hold. Returns whether
+// they all did.
+fn Arena.copy_bytes(edit self, from: Int, to: Int, size: Int) -> Bool {
+  spec before = old self
+  spec applies = before.is_valid() and before.holds_bytes(to, size)
+  claim if succeeds and applies { @has_only_filled(before, to, size) }
+
+  var buffer = [u8(0); 512], is_intact = true, done = 0
+  while done < size {
+    invariant done >= 0
+    invariant if applies { @has_only_filled(before, to, size) }
+
     count = min(buffer.size, size - done)
     buffer[..count].copy_from(@bytes(from + done, count))
-    @record(@write(to + done, buffer[..count]))
+    failed = @write(to + done, buffer[..count])
+    @record(failed)
+    is_intact = is_intact and failed.is_empty()
+    done += count
   }
+
+  is_intact
 }
 
 // The cells at an address that a caller gave, if they're free and suit the request.
 fn Arena.home_at(self, address: Int, request: placement.Request) -> Cells? {
+  claim if succeeds and @is_valid() and request.cell_count > 0 and result is some(home) {
+    home.start * 16 == address and placement.suits(@map(), home, request)
+  }
+
   highest = @ledger.region.bytes.size - request.cell_count * cell_bytes
   if not 0 <= address <= highest or address % cell_bytes != 0 { return none }
   home = Cells.starting(address / cell_bytes, request.cell_count)
@@ -595,38 +631,126 @@ fn Arena.home_at(self, address: Int, request: placement.Request) -> Cells? {
 // The best place for a block among those that leave room for a page. If a page fits above a block,
 // it also fits at its highest place, and likewise below, so only those two have to be tried.
 pub fn Arena.home_beside_page(edit self, request: placement.Request) -> Cells? {
-  first = @home_outside(try placement.for_page(@space, @ledger, page_cells), request)
-  second = @home_outside(try placement.lowest_for_page(@space, @ledger, page_cells), request)
+  spec before = old self
+  spec applies = before.is_valid() and request.is_valid()
+  claim if succeeds and applies {
+    @is_as_it_was(before) and is_best_beside_page(@map(), result, request)
+  }
+
+  highest = placement.for_page(@space, @ledger, page_cells) else {
+    proof if applies { no_room_for_page(@map(), request) }
+    return none
+  }
+
+  lowest = placement.lowest_for_page(@space, @ledger, page_cells) else panic("a page has a place")
+  proof if applies {
+    is_sound_place(self, highest)
+    is_sound_place(self, lowest)
+  }
+
+  first = @home_outside(highest, request)
+  spec between = @map()
+  second = @home_outside(lowest, request)
+  proof if applies {
+    two_places_are_enough(before.map(), between, @map(), request, highest, lowest, first, second)
+  }
+
   one = first else return second
   other = second else return first
   if @rank(one) <= @rank(other) { one } else { other }
 }
 
 fn Arena.home_outside(edit self, reserved: Cells, request: placement.Request) -> Cells? {
+  spec before = old self
+  spec applies = before.is_valid()
+    and request.is_valid()
+    and reserved.start < reserved.end
+    and before.map().is_run(:free, reserved.start, reserved.end)
+  claim if succeeds and applies {
+    @is_as_it_was(before) and is_best_outside(before.map(), result, request, reserved)
+  }
+
   @occupy(reserved)
   home = placement.for_block(@space, @ledger, request)
+  proof if applies {
+    best_while_reserved(before.map(), @map(), home, request, reserved)
+  }
+
   @release(reserved)
   home
 }
 
 // A flawed place comes before a perfect one, and then a lower before a higher.
-fn Arena.rank(self, home: Cells) -> (Bool, Int) { (@flaw_count(home) == 0, home.start) }
+fn Arena.rank(self, home: Cells) -> (Bool, Int) {
+  claim if succeeds and @is_valid() and @map().has_cells(home) {
+    result.0 == not placement.has_flaws(@map(), home)
+  }
 
-// Finds and occupies a place for a block, trying the proposed address first. `fill` writes there,
-// which may uncover more flaws, and if the place then has too many, the next one is tried.
-pub fn Arena.claim_home<E>(
+  (@flaw_count(home) == 0, home.start)
+}
+
+// What a block's new place is filled with: `size` bytes from `source`, or else zeros.
+pub data Contents { size: Size, source: Int? = none }
+
+// It `is_intact` if every byte of the contents held.
+pub data Home { cells: Cells, is_intact: Bool }
+
+// Finds, occupies and fills a place for a block, trying the proposed address first. Filling it may
+// uncover more flaws, and if it then has too many, the next one is tried.
+pub fn Arena.claim_home(
   edit self,
   request: placement.Request,
   proposed: Int?,
-  fill: fn(edit Arena, Int) fails E,
-) -> Int? {
+  contents: Contents,
+) -> Home? {
+  spec before = old self
+  spec applies =
+    before.is_valid() and request.is_valid() and contents.size <= request.cell_count * 16
+  claim if succeeds and applies {
+    @has_only_taken(before)
+      and if result is some(home) {
+        @has_claimed(before, home.cells, request)
+          and (proposed == home.cells.start * 16
+            or placement.took_flawed_first(before.map(), @map(), home.cells, request))
+      } else {
+        @spares(before) and placement.is_best(@map(), none, request)
+      }
+  }
+
   var first_choice = if proposed is some(address) { @home_at(address, request) } else { none }
   loop {
+    invariant if applies { @spares(before) and @has_only_taken(before) }
+    invariant if applies and first_choice is some(cells) {
+      proposed == cells.start * 16 and placement.suits(@map(), cells, request)
+    }
+
     // A place is only turned down for a new fault, so this ends.
-    home = first_choice.take() else (try placement.for_block(@space, @ledger, request))
-    @occupy(home)
-    fill(edit self, home.address())
-    if @flaw_count(home) <= request.allowance { return home.address() }
-    @release(home)
+    spec chosen_in = @map()
+    spec is_proposed = first_choice is not none
+    cells = first_choice.take() else (try placement.for_block(@space, @ledger, request))
+    prove if applies {
+      every cell in cells.start..cells.end { chosen_in.is_kind(:free, cell) }
+    }
+
+    @occupy(cells)
+    is_intact = @fill(cells.address(), contents)
+    if @flaw_count(cells) <= request.allowance {
+      proof if applies and not is_proposed {
+        placement.best_is_flawed_first(before.map(), chosen_in, @map(), cells, request)
+      }
+
+      return Home { cells, is_intact }
+    }
+
+    @release(cells)
   }
+}
+
+fn Arena.fill(edit self, address: Int, contents: Contents) -> Bool {
+  claim if succeeds and (old self).is_valid() and (old self).holds_bytes(address, contents.size) {
+    @has_only_filled(old self, address, contents.size)
+  }
+
+  source = contents.source else return @clear(address, contents.size)
+  @copy_bytes(source, address, contents.size)
 }

@@ -10,6 +10,8 @@ import ./space as spaces { CellMap, Node, Space, Summary, end_of, flawed_bits, f
 // `allowance` is the most bad bytes that the block may be given.
 pub data Request { cell_count: Int, allowance: Int }
 
+pub spec fn Request.is_valid(self) -> Bool { @cell_count > 0 and @allowance >= 0 }
+
 // Whether these cells are free and enough for the request, with no more flaws than it allows.
 pub spec fn suits(map: CellMap, cells: Cells, request: Request) -> Bool {
   cells.end == cells.start + request.cell_count
@@ -32,10 +34,35 @@ pub spec fn is_best(map: CellMap, found: Cells?, request: Request) -> Bool {
   }
 }
 
+// Whether a block that's now at `home` could have had this hole instead: it was known to be flawed
+// beforehand, hasn't turned out to have too many flaws, and hasn't been taken for bookkeeping.
+pub spec fn could_have_had(
+  before: CellMap,
+  map: CellMap,
+  home: Cells,
+  hole: Cells,
+  request: Request,
+) -> Bool {
+  hole.end == hole.start + request.cell_count
+    and has_flaws(before, hole)
+    and flaws_between(map, hole.start, hole.end) <= request.allowance
+    and every cell in hole.start..hole.end { map.is_free(cell) or home.has(cell) }
+}
+
+pub spec fn took_flawed_first(
+  before: CellMap,
+  map: CellMap,
+  home: Cells,
+  request: Request,
+) -> Bool {
+  opaque
+  has_flaws(map, home) or every hole: Cells { not could_have_had(before, map, home, hole, request) }
+}
+
 // The lowest free place with some flaws but not too many, or else the lowest with none.
 pub fn for_block(space: Space, ledger: Ledger, request: Request) -> Cells? {
   spec map = space.map(ledger)
-  spec applies = space.is_valid(ledger) and request.cell_count > 0 and request.allowance >= 0
+  spec applies = space.is_valid(ledger) and request.is_valid()
   claim if succeeds and applies { is_best(map, result, request) }
 
   if lowest_flawed(space, ledger, request) is some(home) { return home }

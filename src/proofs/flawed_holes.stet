@@ -312,3 +312,43 @@ proof fn falls_back(map: CellMap, found: Cells?, request: Request) {
     }
   }
 }
+
+// A hole that the block could have had was there to be chosen.
+pub proof fn hole_was_there(
+  before: CellMap,
+  chosen_in: CellMap,
+  after: CellMap,
+  home: Cells,
+  request: Request,
+) {
+  require before.is_valid(), chosen_in.is_valid()
+  require flaws.knows_all_of(chosen_in, before), flaws.knows_all_of(after, chosen_in)
+  require suits(chosen_in, home, request),
+    every cell: Int { chosen_in.is_free(cell) or not after.is_free(cell) }
+  claim has_flaws(after, home) or not has_flaws(chosen_in, home)
+  claim every hole: Cells {
+    if could_have_had(before, after, home, hole, request) {
+      suits(chosen_in, hole, request) and has_flaws(chosen_in, hole)
+    }
+  }
+
+  flaws.counts_grow(before, chosen_in)
+  flaws.counts_grow(chosen_in, after)
+}
+
+pub proof fn best_is_flawed_first(
+  before: CellMap,
+  chosen_in: CellMap,
+  after: CellMap,
+  home: Cells,
+  request: Request,
+) {
+  require before.is_valid(), chosen_in.is_valid()
+  require flaws.knows_all_of(chosen_in, before), flaws.knows_all_of(after, chosen_in)
+  require is_best(chosen_in, home, request),
+    every cell: Int { chosen_in.is_free(cell) or not after.is_free(cell) }
+  claim took_flawed_first(before, after, home, request)
+
+  hole_was_there(before, chosen_in, after, home, request)
+  unfold took_flawed_first(before, after, home, request)
+}

@@ -198,3 +198,64 @@ proof fn groups_one_more(before: [CellFlaws], after: [CellFlaws], addresses: [In
   prove names(addresses + [address], address / 16)
   prove every item in before { names(addresses + [address], item.cell) }
 }
+
+pub proof fn count_stays(before: CellMap, after: CellMap, start: Int, end: Int) {
+  require every cell in start..end {
+    after.is_flawed(cell) == before.is_flawed(cell) and detail(after, cell) == detail(before, cell)
+  }
+
+  decreases end - start
+  claim flaws_between(after, start, end) == flaws_between(before, start, end)
+
+  unfold flaws_between(before, start, end)
+  unfold flaws_between(after, start, end)
+  if start < end { count_stays(before, after, start, end - 1) }
+}
+
+pub proof fn counts_stay(before: CellMap, after: CellMap) {
+  require has_flaws_of(after, before)
+  claim every cells: Cells {
+    flaws_between(after, cells.start, cells.end) == flaws_between(before, cells.start, cells.end)
+  } by {
+    count_stays(before, after, cells.start, cells.end)
+  }
+}
+
+proof fn more_bits_count_more(fewer: u16, more: u16) {
+  require every at in 0..16 { has_bit(more, at) or not has_bit(fewer, at) }
+  claim fewer.count_ones() <= more.count_ones() by bits
+}
+
+proof fn count_grows(before: CellMap, after: CellMap, start: Int, end: Int) {
+  require before.is_valid(), knows_all_of(after, before)
+  decreases end - start
+  claim flaws_between(before, start, end) <= flaws_between(after, start, end)
+
+  unfold flaws_between(before, start, end)
+  unfold flaws_between(after, start, end)
+  if start < end {
+    spec cell = end - 1
+    count_grows(before, after, start, cell)
+    spaces.valid_layout(before)
+    spaces.only_real_cells(before)
+    if before.is_flawed(cell) {
+      prove every at in 0..16 {
+        has_bit(bad_bytes(after, cell), at) or not has_bit(bad_bytes(before, cell), at)
+      } by {
+        unfold is_known_bad(before, cell * 16 + at)
+        unfold is_known_bad(after, cell * 16 + at)
+      }
+
+      more_bits_count_more(bad_bytes(before, cell), bad_bytes(after, cell))
+    }
+  }
+}
+
+pub proof fn counts_grow(before: CellMap, after: CellMap) {
+  require before.is_valid(), knows_all_of(after, before)
+  claim every cells: Cells {
+    flaws_between(before, cells.start, cells.end) <= flaws_between(after, cells.start, cells.end)
+  } by {
+    count_grows(before, after, cells.start, cells.end)
+  }
+}

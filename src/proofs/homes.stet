@@ -1,0 +1,160 @@
+// What claiming a place for a block does, and why two places for its record's page are enough.
+part of arena
+
+pub spec fn Arena.holds_bytes(self, address: Int, size: Int) -> Bool {
+  address >= 0
+    and size >= 0
+    and every cell in address / 16..(address + size + 15) / 16 { @is_held(cell) }
+}
+
+// Whether these bytes have been written, and their faults recorded.
+spec fn Arena.has_only_filled(self, before: Arena, address: Int, size: Int) -> Bool {
+  @spares_all_but(before, address / 16, (address + size + 15) / 16)
+    and @has_only_taken(before)
+    and every cell: Int { @is_held(cell) == before.is_held(cell) }
+}
+
+// Whether it now also holds these cells, which were free and suit the request.
+pub spec fn Arena.has_claimed(
+  self,
+  before: Arena,
+  cells: Cells,
+  request: placement.Request,
+) -> Bool {
+  cells.end == cells.start + request.cell_count
+    and @spares_all_but(before, cells.start, cells.end)
+    and @holds(cells)
+    and (every cell in cells.start..cells.end { before.map().is_free(cell) })
+    and flaws.flaws_between(@map(), cells.start, cells.end) <= request.allowance
+}
+
+pub spec fn is_alike(map: CellMap, other: CellMap) -> Bool {
+  map.has_cells_of(other) and flaws.has_flaws_of(map, other)
+}
+
+pub spec fn Arena.is_as_it_was(self, before: Arena) -> Bool {
+  @spares(before) and @has_pages_of(before) and is_alike(@map(), before.map())
+}
+
+// Whether these cells suit the request, and a page would fit somewhere else.
+pub spec fn suits_beside_page(map: CellMap, cells: Cells, request: placement.Request) -> Bool {
+  placement.suits(map, cells, request) and any page: Int {
+    placement.is_perfect_at(map, page, 12) and (page + 12 <= cells.start or cells.end <= page)
+  }
+}
+
+pub spec fn is_best_beside_page(map: CellMap, found: Cells?, request: placement.Request) -> Bool {
+  if found is some(home) {
+    placement.suits(map, home, request) and every other: Cells {
+      if suits_beside_page(map, other, request) and placement.has_flaws(map, other) {
+        placement.has_flaws(map, home)
+      }
+    }
+  } else {
+    every other: Cells { not suits_beside_page(map, other, request) }
+  }
+}
+
+spec fn suits_outside(
+  map: CellMap,
+  cells: Cells,
+  request: placement.Request,
+  reserved: Cells,
+) -> Bool {
+  placement.suits(map, cells, request)
+    and (reserved.end <= cells.start or cells.end <= reserved.start)
+}
+
+spec fn is_best_outside(
+  map: CellMap,
+  found: Cells?,
+  request: placement.Request,
+  reserved: Cells,
+) -> Bool {
+  if found is some(home) {
+    placement.suits(map, home, request) and every other: Cells {
+      if suits_outside(map, other, request, reserved) and placement.has_flaws(map, other) {
+        placement.has_flaws(map, home)
+      }
+    }
+  } else {
+    every other: Cells { not suits_outside(map, other, request, reserved) }
+  }
+}
+
+proof fn no_room_for_page(map: CellMap, request: placement.Request) {
+  require every start: Int { not placement.is_perfect_at(map, start, 12) }
+  claim is_best_beside_page(map, none, request)
+}
+
+proof fn best_while_reserved(
+  before: CellMap,
+  map: CellMap,
+  found: Cells?,
+  request: placement.Request,
+  reserved: Cells,
+) {
+  require placement.is_best(map, found, request), flaws.has_flaws_of(map, before)
+  require every cell: Int {
+    map.is_free(cell) == (before.is_free(cell) and not reserved.has(cell))
+  }
+
+  claim is_best_outside(before, found, request, reserved)
+
+  flaws.counts_stay(before, map)
+  prove every other: Cells {
+    if placement.suits(map, other, request) { placement.suits(before, other, request) }
+  }
+
+  prove every other: Cells {
+    if suits_outside(before, other, request, reserved) { placement.suits(map, other, request) }
+  }
+}
+
+proof fn alike_maps_agree(a: CellMap, b: CellMap, request: placement.Request) {
+  require is_alike(b, a)
+  claim every other: Cells {
+    placement.suits(b, other, request) == placement.suits(a, other, request)
+      and placement.has_flaws(b, other) == placement.has_flaws(a, other)
+  }
+
+  claim every page: Int {
+    placement.is_perfect_at(b, page, 12) == placement.is_perfect_at(a, page, 12)
+  } by {
+    unfold placement.is_perfect_at(a, page, 12)
+    unfold placement.is_perfect_at(b, page, 12)
+  }
+
+  flaws.counts_stay(a, b)
+}
+
+proof fn two_places_are_enough(
+  before: CellMap,
+  between: CellMap,
+  map: CellMap,
+  request: placement.Request,
+  highest: Cells,
+  lowest: Cells,
+  first: Cells?,
+  second: Cells?,
+) {
+  require request.is_valid(), is_alike(between, before), is_alike(map, between)
+  require placement.is_best_perfect(before, highest, 12, :highest),
+    placement.is_best_perfect(before, lowest, 12, :lowest)
+  require is_best_outside(before, first, request, highest),
+    is_best_outside(between, second, request, lowest)
+  claim is_best_outside(map, first, request, highest), is_best_outside(map, second, request, lowest)
+  claim every other: Cells {
+    if suits_beside_page(map, other, request) {
+      suits_outside(map, other, request, highest) or suits_outside(map, other, request, lowest)
+    }
+  }
+
+  claim if first is some(home) { map.has_cells(home) }
+  claim if second is some(home) { map.has_cells(home) }
+
+  alike_maps_agree(before, map, request)
+  alike_maps_agree(between, map, request)
+  if first is some(home) { free_cells_are_real(map, home) }
+  if second is some(home) { free_cells_are_real(map, home) }
+}
