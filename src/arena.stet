@@ -350,7 +350,7 @@ fn Arena.place_detail_page(edit self, page: Size, edit misses_left: Int) -> List
     if faults.is_empty() {
       @occupy(home)
       spec occupied = self
-      proof if applies { new_page_is_blank(@ledger, page) }
+      proof if applies { ledgers.new_page_is_blank(@ledger, page) }
       @ledger.place_page(page, home.address())
       proof if applies { only_page_added(occupied, self, page, home) }
       break

@@ -1,18 +1,20 @@
 // The table of blocks, which is kept in the ledger's last pages and grows a page at a time.
+part proofs/blocks
+
 import ./cells { Cells }
 import ./checksum { Checksum }
-import ./ledger { Ledger, page_words }
+import ./ledger as ledgers { Ledger, Words, page_words }
 import ./placement { Request }
 
 // Names a block, wherever it moves, until it's freed. Use it only with the heap that it came from.
-pub type Block { slot: u32, generation: u32 }
+pub type Block { slot: u32, generation: u32 } where generation % 2 == 1
 
 Block is Equal
 
 pub data Record {
-  address: Int,
-  size: Int,
-  allowance: Int,
+  address: Size,
+  size: Size,
+  allowance: Size,
   checksum: Checksum,
   // Several of its bytes have changed, so it has flaws that can't be located or counted.
   is_suspect: Bool = false,
@@ -43,7 +45,7 @@ const no_slot = u32.max_value()
 const last_generation = u32.max_value() - 1
 
 pub type Table {
-  first_page: Int,
+  pub readonly first_page: Int,
   capacity: Int = 0,
   first_vacant: u32 = no_slot,
   // Slots from this one on have never been used.
@@ -51,17 +53,80 @@ pub type Table {
   pub readonly block_count: Int = 0,
 }
 
-pub fn Table.new(first_page: Int) -> Table { Table { first_page } }
+// What proofs see of a slot. `link` is zero while it has a block.
+pub spec data Entry { generation: u32, link: u32, address: u32, size: u32, allowance: u64 }
+
+pub spec fn Entry.is_live(self) -> Bool { @generation % 2 == 1 }
+pub spec fn Entry.start(self) -> Int { @address / 16 }
+pub spec fn Entry.end(self) -> Int { (Int(@address) + max(Int(@size), 1) + 15) / 16 }
+
+pub spec fn Entry.is_for(self, record: Record) -> Bool {
+  @address == record.address and @size == record.size and @allowance == record.allowance
+}
+
+pub spec fn Table.entry(self, ledger: Ledger, slot: Int) -> Entry {
+  entry_at(ledger.words, @first_page, slot)
+}
+
+pub spec fn Table.is_live(self, ledger: Ledger, slot: Int) -> Bool {
+  0 <= slot < @slot_limit and @entry(ledger, slot).is_live()
+}
+
+pub spec fn slot_of(block: Block) -> Int { Int(block.slot) }
+
+pub spec fn Table.has(self, ledger: Ledger, block: Block) -> Bool {
+  block.slot < @slot_limit and @entry(ledger, block.slot).generation == block.generation
+}
+
+// The pages that it has yet to add have no place, and each link is to a slot that has been used.
+pub spec fn Table.is_valid(self, ledger: Ledger) -> Bool {
+  @first_page >= 0
+    and @capacity >= 0
+    and @capacity % slots_per_page == 0
+    and @slot_limit >= 0
+    and (every page: Int { page < @next_page() or not ledger.is_placed(page) })
+    and @is_link(@first_vacant)
+    and every slot in 0..@slot_limit { @is_link(@entry(ledger, slot).link) }
+}
+
+pub fn Table.new(first_page: Int) -> Table {
+  claim result.first_page == first_page, result.slot_limit == 0
+  claim result.is_unused()
+
+  Table { first_page }
+}
 
 pub fn Table.is_full(self) -> Bool { @first_vacant == no_slot and @slot_limit == @capacity }
 
 pub fn Table.add_page(edit self, edit ledger: Ledger, address: Int) {
+  spec before = old self
+  claim if succeeds and (old ledger).is_valid() and before.is_valid(old ledger) {
+    ledger.has_placed(old ledger, before.next_page(), address)
+      and not (old ledger).is_placed(before.next_page())
+      and before.next_page() >= @first_page
+      and @is_valid(ledger)
+  }
+
+  proof if ledger.is_valid() and @is_valid(ledger) {
+    ledgers.new_page_is_blank(ledger, @next_page())
+  }
+
   ledger.place_page(@first_page + @capacity / slots_per_page, address)
   @capacity += slots_per_page
 }
 
 pub fn Table.insert(edit self, edit ledger: Ledger, record: Record) -> Block {
+  spec before = old self
   require not @is_full()
+  claim if succeeds and (old ledger).is_valid() and before.is_valid(old ledger) {
+    @is_valid(ledger)
+      and @has_only_changed(old ledger, ledger, slot_of(result))
+      and @has(ledger, result)
+      and @entry(ledger, slot_of(result)).is_for(record)
+      and not before.is_live(old ledger, slot_of(result))
+      and @slot_limit == max(before.slot_limit, slot_of(result) + 1)
+      and slot_of(result) <= before.slot_limit
+  }
 
   var block = Block { slot: @first_vacant, generation: 1 }
   if block.slot == no_slot {
@@ -69,6 +134,7 @@ pub fn Table.insert(edit self, edit ledger: Ledger, record: Record) -> Block {
     @slot_limit += 1
   } else {
     (generation, next) = split(ledger.get(@word(block.slot, :generation_and_state)))
+    proof unfold entry_at(ledger.words, @first_page, block.slot)
     block.generation = generation + 1
     @first_vacant = next
   }
@@ -80,8 +146,23 @@ pub fn Table.insert(edit self, edit ledger: Ledger, record: Record) -> Block {
 
 // The block has to be live.
 pub fn Table.remove(edit self, edit ledger: Ledger, block: Block) {
+  spec before = old self
+  spec applies =
+    (old ledger).is_valid() and before.is_valid(old ledger) and before.has(old ledger, block)
+  claim if succeeds and applies {
+    @is_valid(ledger)
+      and @has_only_changed(old ledger, ledger, slot_of(block))
+      and not @is_live(ledger, slot_of(block))
+  }
+
+  spec earlier = ledger.words
   generation = block.generation + 1
   ledger.set(@word(block.slot, :generation_and_state), join(generation, @first_vacant))
+  proof if applies {
+    other_entries_stay(earlier, ledger.words, @first_page, block.slot)
+    unfold entry_at(ledger.words, @first_page, block.slot)
+  }
+
   if generation < last_generation { @first_vacant = block.slot }
   @block_count -= 1
 }
@@ -92,6 +173,15 @@ pub fn Table.block_in(self, ledger: Ledger, slot: Int) -> Block? {
 }
 
 pub fn Table.get(self, ledger: Ledger, block: Block) -> Record? {
+  claim if succeeds and ledger.is_valid() {
+    if result is some(record) {
+      @has(ledger, block) and @entry(ledger, slot_of(block)).is_for(record)
+    } else {
+      not @has(ledger, block)
+    }
+  }
+
+  proof unfold entry_at(ledger.words, @first_page, block.slot)
   if block.slot >= @slot_limit { return none }
   (generation, state) = split(ledger.get(@word(block.slot, :generation_and_state)))
   if generation != block.generation { return none }
@@ -128,12 +218,25 @@ pub fn Table.blocks_where<E>(
 }
 
 pub fn Table.update(self, edit ledger: Ledger, block: Block, record: Record) {
+  spec applies = (old ledger).is_valid()
+  claim if succeeds and applies {
+    @has_only_changed(old ledger, ledger, slot_of(block))
+      and @entry(ledger, slot_of(block)).is_for(record)
+      and @entry(ledger, slot_of(block)).generation == block.generation
+      and @entry(ledger, slot_of(block)).link == 0
+  }
+
+  spec earlier = ledger.words
   (slot, checksum) = (block.slot, record.checksum)
   ledger.set(@word(slot, :generation_and_state), join(block.generation, u32(record.is_suspect)))
   ledger.set(@word(slot, :address_and_size), join(u32(record.address), u32(record.size)))
   ledger.set(@word(slot, :allowance), u64(record.allowance))
   ledger.set(@word(slot, :weighted_sum), checksum.weighted)
   ledger.set(@word(slot, :plain_and_hashed), join(checksum.plain, checksum.hashed))
+  proof if applies {
+    other_entries_stay(earlier, ledger.words, @first_page, slot)
+    unfold entry_at(ledger.words, @first_page, slot)
+  }
 }
 
 inline fn Table.word(self, slot: Size, field: Field) -> Int {

@@ -144,3 +144,10 @@ pub proof fn page_fits(ledger: Ledger, page: Int) {
     ledger.words.at(page * page_words + 15),
   )
 }
+
+pub proof fn new_page_is_blank(ledger: Ledger, page: Int) {
+  require ledger.is_valid(), page >= 0, not ledger.is_placed(page)
+  claim every at in 0..16 { ledger.words.at(page * 16 + at) == 0 } by {
+    unplaced_is_zero(ledger, page * 16 + at)
+  }
+}

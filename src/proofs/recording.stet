@@ -234,13 +234,6 @@ proof fn is_sound_place(arena: Arena, home: Cells) {
   free_cells_are_real(arena.map(), home)
 }
 
-pub proof fn new_page_is_blank(ledger: Ledger, page: Size) {
-  require ledger.is_valid(), not ledger.is_placed(page)
-  claim every at in 0..16 { ledger.words.at(page * 16 + at) == 0 } by {
-    ledgers.unplaced_is_zero(ledger, page * 16 + at)
-  }
-}
-
 pub proof fn only_page_added(occupied: Arena, after: Arena, page: Size, home: Cells) {
   require occupied.is_valid(),
     occupied.holds(home),
