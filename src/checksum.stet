@@ -58,6 +58,8 @@ pub type Damage = intact | one_byte(Int) | several_bytes
 
 // Compares what a block of this size holds with what was stored in it.
 pub fn diagnose(found: Checksum, stored: Checksum, size: Int) -> Damage {
+  claim if result is :one_byte(offset) { 0 <= offset < size }
+
   if found == stored { return :intact }
 
   // If just one byte changed, `plain` is its change, and `weighted` is that times its offset.

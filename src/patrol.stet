@@ -1,7 +1,7 @@
 // Testing in small steps. A pass marches the free cells, then reads each block against its
 // checksum, and then marches the bookkeeping. The heap can be used freely between steps, since no
 // march is left unfinished.
-import ./arena { Arena }
+import ./arena as arenas { Arena }
 import ./blocks { Block, Record, Table }
 import ./cells { Cells, cell_bytes, row_cells }
 import ./checksum { Checksum, diagnose }
@@ -30,16 +30,35 @@ pub type Patrol {
 
 pub fn Patrol.new() -> Patrol { Patrol {} }
 
+spec fn can_test(arena: Arena, table: Table) -> Bool {
+  arena.is_valid() and table.first_page == arena.first_table_page()
+}
+
+// Whether every block is where it was, and no byte that's held for one has changed.
+pub spec fn has_only_tested(before: Arena, arena: Arena, table: Table) -> Bool {
+  arena.spares_cells(before) and table.has_entries_but(before.ledger, arena.ledger, -1)
+}
+
 // Returns the blocks that it found to be damaged, or still waiting to move. It stops early at the
 // end of a pass.
 pub fn Patrol.step(edit self, edit arena: Arena, table: Table, budget: Budget) -> List<Block> {
+  claim if succeeds and can_test(old arena, table) { has_only_tested(old arena, arena, table) }
+
   var left: Int = budget, damaged = List<Block>()
   this_pass = @passes
   while left >= page_bytes and @passes == this_pass {
+    invariant if can_test(old arena, table) { has_only_tested(old arena, arena, table) }
+
+    spec earlier = arena.ledger
+    spec is_on_blocks = @stage is :blocks
     tested = match @stage {
       :free_cells => @test_free_cells(edit arena, left)
       :blocks => @test_block(edit arena, table, left, edit damaged)
       :pages => @test_page(edit arena)
+    }
+
+    proof if can_test(old arena, table) and not is_on_blocks {
+      blocks.entries_stay(table, earlier, arena.ledger)
     }
 
     left -= max(tested, skip_cost)
@@ -51,6 +70,8 @@ pub fn Patrol.step(edit self, edit arena: Arena, table: Table, budget: Budget) -
 // These three each test at most `limit` bytes, or one page, and return how many that was.
 
 fn Patrol.test_free_cells(edit self, edit arena: Arena, limit: Int) -> Int {
+  claim if succeeds and (old arena).is_valid() { arena.spares(old arena) }
+
   row = @position / row_cells
   if row == arena.space.rows {
     (@stage, @position) = (:blocks, 0)
@@ -78,6 +99,8 @@ fn Patrol.test_block(
   limit: Int,
   edit damaged: List<Block>,
 ) -> Int {
+  claim if succeeds and can_test(old arena, table) { has_only_tested(old arena, arena, table) }
+
   if @position == table.slot_limit {
     (@stage, @position) = (:pages, 0)
     return 0
@@ -97,7 +120,7 @@ fn Patrol.test_block(
   if scan.offset < record.size {
     @scan = scan
   } else {
-    if needs_attention(edit arena, table, scan, record) { damaged.push(block) }
+    if needs_attention(edit arena, table, block, record, scan.seen) { damaged.push(block) }
     @position += 1
   }
 
@@ -105,6 +128,8 @@ fn Patrol.test_block(
 }
 
 fn Patrol.test_page(edit self, edit arena: Arena) -> Int {
+  claim if succeeds and (old arena).is_valid() { arena.spares(old arena) }
+
   if @position == arena.ledger.page_limit() {
     (@stage, @position) = (:free_cells, 0)
     @passes += 1
@@ -116,16 +141,35 @@ fn Patrol.test_page(edit self, edit arena: Arena) -> Int {
 }
 
 // Records what a finished scan shows, and says whether the block should be reported.
-fn needs_attention(edit arena: Arena, table: Table, scan: Scan, record: Record) -> Bool {
+fn needs_attention(
+  edit arena: Arena,
+  table: Table,
+  block: Block,
+  record: Record,
+  seen: Checksum,
+) -> Bool {
+  spec before = old arena
+  spec applies = can_test(before, table)
+    and record.address + record.size <= before.ledger.region.bytes.size
+    and table.has(before.ledger, block)
+    and table.entry(before.ledger, blocks.slot_of(block)).is_for(record)
+  claim if succeeds and applies { has_only_tested(before, arena, table) }
+
   // The checksum starts afresh, so that the next fault can be located too.
-  var updated = Record { ..record, checksum: scan.seen }
-  match diagnose(scan.seen, record.checksum, record.size) {
+  var updated = Record { ..record, checksum: seen }
+  match diagnose(seen, record.checksum, record.size) {
     :intact => return report.is_unfit(arena, record)
     :one_byte(offset) => arena.record([record.address + offset])
     :several_bytes => updated.is_suspect = true
   }
 
-  table.update(edit arena.ledger, scan.block, updated)
+  spec recorded = arena
+  table.update(edit arena.ledger, block, updated)
+  proof if applies {
+    blocks.entries_stay(table, before.ledger, recorded.ledger)
+    arenas.only_table_changed(recorded, arena)
+  }
+
   true
 }
 

@@ -252,3 +252,25 @@ proof fn ends_setting_up(arena: Arena, homes: [Cells]) {
     unfold has_page_on(arena.ledger, cell)
   }
 }
+
+// Like `spares`, except that the table's words may have changed.
+pub spec fn Arena.spares_cells(self, before: Arena) -> Bool {
+  @follows(before)
+    and @has_held_bytes_of(before, 0, 0)
+    and (every cell: Int { @is_held(cell) == before.is_held(cell) })
+    and every page: Int {
+      page < @first_table_page() or @ledger.is_placed(page) == before.ledger.is_placed(page)
+    }
+}
+
+pub proof fn only_table_changed(before: Arena, after: Arena) {
+  require before.is_valid(), identical(after.space, before.space)
+  require after.ledger.differs_only_in(before.ledger, before.first_table_page() * 16, 1 << 60)
+  claim after.spares_cells(before), after.has_pages_of(before), is_alike(after.map(), before.map())
+
+  spaces.valid_layout(before.map())
+  spaces.stays_valid(before.map(), after.map())
+  only_words_changed(before, after)
+  flaws.details_stay(before.map(), after.map())
+  flaws.forgets_nothing(before.map(), after.map())
+}
