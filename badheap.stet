@@ -3,9 +3,11 @@
 
 pub module
 
-import ./src/arena { Arena, Contents }
+part src/proofs/heap
+
+import ./src/arena as arenas { Arena, Contents }
 import ./src/blocks { Record, Table }
-import ./src/cells { cell_bytes }
+import ./src/cells { Cells, cell_bytes }
 import ./src/checksum { Checksum, diagnose }
 import ./src/flaws
 import ./src/ledger
@@ -13,6 +15,7 @@ import ./src/patrol { Patrol }
 import ./src/placement { Request }
 import ./src/region
 import ./src/report
+import ./src/space as spaces
 
 pub type Region = region.Region
 pub type RegionSize = region.RegionSize
@@ -48,14 +51,85 @@ pub type Heap {
   patrol: Patrol = Patrol(),
   lost: BookkeepingLost? = none,
 }
+  // Every call leaves a sound heap sound, unless it says that the bookkeeping is lost. It forgets
+  // no bad byte, and places no page on a byte that was known to be bad.
+  claim every pub method except [simulate_fault] {
+    if (old self).is_sound() and not fails BookkeepingLost {
+      @is_sound() and @knows_all_of(old self) and @places_no_page_on_faults_of(old self)
+    }
+  }
+
+// The claims are about a sound heap. Its bookkeeping reads true, and no two of its blocks and pages
+// share a byte with each other or with its free space.
+pub spec fn Heap.is_sound(self) -> Bool { @lost is none and @is_valid() }
+
+pub spec fn Heap.is_known_bad(self, address: Int) -> Bool {
+  flaws.is_known_bad(@arena.map(), address)
+}
+
+pub spec fn Heap.knows_all_of(self, before: Heap) -> Bool {
+  every address: Int { @is_known_bad(address) or not before.is_known_bad(address) }
+}
+
+pub spec fn Heap.places_no_page_on_faults_of(self, before: Heap) -> Bool {
+  spec pages = @arena.ledger
+  every page: Int {
+    pages.start(page) == before.arena.ledger.start(page)
+      or every address in pages.start(page)..pages.start(page) + 192 {
+        not before.is_known_bad(address)
+      }
+  }
+}
+
+pub spec fn Heap.has(self, block: Block) -> Bool { @table.has(@arena.ledger, block) }
+
+pub spec fn Heap.address_of(self, block: Block) -> Int {
+  Int(@entry(blocks.slot_of(block)).address)
+}
+
+pub spec fn Heap.size_of(self, block: Block) -> Int { Int(@entry(blocks.slot_of(block)).size) }
+
+pub spec fn Heap.allowance_of(self, block: Block) -> Int {
+  Int(@entry(blocks.slot_of(block)).allowance)
+}
+
+// Whether each of the blocks that `before` had is still where it was, with the same bytes.
+pub spec fn Heap.keeps_blocks_of(self, before: Heap, but: Block?) -> Bool {
+  every block: Block {
+    if before.has(block) and block != but {
+      @has(block)
+        and @address_of(block) == before.address_of(block)
+        and @size_of(block) == before.size_of(block)
+        and @allowance_of(block) == before.allowance_of(block)
+        and @has_bytes_of(before, before.address_of(block), before.size_of(block))
+    }
+  }
+}
+
+spec fn Heap.has_bytes_of(self, before: Heap, address: Int, size: Int) -> Bool {
+  every at in address..address + size {
+    @arena.ledger.region.bytes.get(at) == before.arena.ledger.region.bytes.get(at)
+  }
+}
 
 // Sets up a heap, and tests just the memory that its bookkeeping takes. `known_bad` has the
 // addresses of bytes that are already known to be bad, such as an earlier heap's `known_faults`.
 pub fn Heap.new(take region: Region, known_bad: [Int] = []) -> Heap
     fails Problem | BookkeepingLost {
+  claim if succeeds {
+    result.is_sound() and every address in known_bad {
+      result.is_known_bad(address) and not result.arena.ledger.is_on_a_page(address)
+    }
+  }
+
   check_addresses(region, known_bad)
   arena = Arena.set_up(region, known_bad) else fail Problem.no_room
   table = Table(flaws.page_limit(arena.space))
+  proof {
+    spaces.valid_layout(arena.map())
+    arenas.paged_bytes(arena)
+  }
+
   Heap { arena, table }
 }
 
@@ -65,13 +139,24 @@ fn check_addresses(region: Region, addresses: [Int]) {
 
 // Makes a bit of the simulated region fail. The heap isn't told, and has to find out.
 pub fn Heap.simulate_fault(edit self, address: Int, bit: BitNumber, value: StuckAt) fails Problem {
+  // The heap stays sound unless a word of its bookkeeping now passes for another.
+  claim if (old self).is_sound()
+      and (@arena.ledger.is_valid() or not @arena.ledger.is_on_a_page(address)) {
+    @is_sound()
+  }
+
   check_addresses(@arena.ledger.region, [address])
+  spec before = self
   @arena.ledger.region.stick(address, bit, value)
+  proof if before.is_sound() { only_bit_stuck(before, self, address) }
 }
 
 // Returns a block of zeros, apart from any flaws that it tolerates. It starts at a multiple of 16.
 pub fn Heap.allocate(edit self, size: Size, need: Need = :perfect) -> Block
     fails Problem | BookkeepingLost {
+  spec before = old self
+  claim if before.is_sound() and not fails BookkeepingLost { @keeps_blocks_of(before, none) }
+
   allowance = match need {
     :perfect => 0
     :tolerates(count) => count
@@ -80,22 +165,49 @@ pub fn Heap.allocate(edit self, size: Size, need: Need = :perfect) -> Block
   @change((edit heap) => heap.add_block(size, allowance))
 }
 
-fn Heap.add_block(edit self, size: Int, allowance: Int) -> Block {
+fn Heap.add_block(edit self, size: Size, allowance: Size) -> Block {
+  spec before = old self
+  spec applies = before.is_valid()
+  claim if applies and not fails BookkeepingLost { @follows(before, none) }
+
   request = Request { cell_count: blocks.cells_for(0, size).count(), allowance }
   var proposed: Int? = none
+  proof if applies { stays_itself(self) }
   loop {
-    record = @place_zeros(size, request, proposed)
-    if @make_room_for_record() { return @table.insert(edit @arena.ledger, record) }
+    invariant identical(@table, before.table)
+    invariant if applies { @arena.spares(before.arena) and @follows(before, none) }
+
+    record = @place_zeros(size, request, proposed) catch Problem(problem) {
+      proof if applies { only_spared(before, self) }
+      fail problem
+    }
+
+    spec placed = self
+    proof if applies {
+      blocks.entries_stay(@table, before.arena.ledger, @arena.ledger)
+    }
+
+    if @make_room_for_record() {
+      spec ready = self
+      block = @table.insert(edit @arena.ledger, record)
+      proof if applies {
+        arenas.only_table_changed(ready.arena, @arena)
+        only_block_added(before, placed, ready, self, block)
+      }
+
+      return block
+    }
 
     // The block may be in the way of its own record. The place that's proposed now is only given
     // up for a new fault, so this ends.
     @arena.release(record.cells())
-    home = @arena.home_beside_page(request) else fail Problem.no_room
-    proposed = home.address()
+    home = @arena.home_beside_page(request)
+    proof if applies { only_spared(before, self) }
+    proposed = (home else fail Problem.no_room).address()
   }
 }
 
-fn Heap.place_zeros(edit self, size: Int, request: Request, proposed: Int?) -> Record {
+fn Heap.place_zeros(edit self, size: Size, request: Request, proposed: Int?) -> Record {
   home = @arena.claim_home(request, proposed, Contents { size }) else fail Problem.no_room
   address = home.cells.address()
   checksum = if home.is_intact { Checksum {} } else { Checksum.of(@arena.bytes(address, size)) }
@@ -104,20 +216,54 @@ fn Heap.place_zeros(edit self, size: Int, request: Request, proposed: Int?) -> R
 
 // Returns false if the table is full, and there's no place for another page of it.
 fn Heap.make_room_for_record(edit self) -> Bool {
+  spec before = old self
+  spec applies = before.has_valid_parts()
+  claim if succeeds and applies {
+    @arena.has_only_taken(before.arena)
+      and @arena.has_held_flaws_of(before.arena, [])
+      and if result {
+        @has_only_grown_table(before)
+      } else {
+        identical(@table, before.table) and @arena.spares(before.arena)
+      }
+  }
+
   if not @table.is_full() { return true }
   page = @arena.claim_page(miss_limit: none) else return false
+  spec claimed = self
+  proof if applies {
+    blocks.entries_stay(@table, before.arena.ledger, @arena.ledger)
+  }
+
   @table.add_page(edit @arena.ledger, page)
+  proof if applies {
+    arenas.only_page_placed(claimed.arena, @arena, claimed.table.next_page(), page)
+  }
+
   true
 }
 
 pub fn Heap.free(edit self, block: Block) fails Problem | BookkeepingLost {
-  @change((edit heap) => {
-    record = heap.record(block)
-    heap.table.remove(edit heap.arena.ledger, block)
-    heap.arena.release(record.cells())
-    heap.patrol.forget(block)
-    heap.arena.rescue_pages()
-  })
+  spec before = old self
+  claim if before.is_sound() and not fails BookkeepingLost { @keeps_blocks_of(before, block) }
+
+  @change((edit heap) => heap.remove_block(block))
+}
+
+fn Heap.remove_block(edit self, block: Block) {
+  spec before = old self
+  spec applies = before.is_valid()
+  claim if applies and not fails BookkeepingLost { @follows(before, block) }
+
+  proof if applies { stays_itself(self) }
+  record = @record(block)
+  @table.remove(edit @arena.ledger, block)
+  spec removed = self
+  proof if applies { arenas.only_table_changed(before.arena, @arena) }
+  @arena.release(record.cells())
+  @patrol.forget(block)
+  @arena.rescue_pages()
+  proof if applies { only_block_removed(before, removed, self, block) }
 }
 
 // The block's bytes as the memory holds them now. They aren't copied or checked.
@@ -129,10 +275,18 @@ pub fn Heap.read(self, block: Block) -> [u8] fails Problem | BookkeepingLost {
 // Writes to a block and reads it back. The report lists the block if any byte didn't hold.
 pub fn Heap.write(edit self, block: Block, bytes: [u8], offset: Int = 0) -> Report
     fails Problem | BookkeepingLost {
+  spec before = old self
+  claim if before.is_sound() and not fails BookkeepingLost { @keeps_blocks_of(before, block) }
+
   @change((edit heap) => heap.write_block(block, bytes, offset))
 }
 
 fn Heap.write_block(edit self, block: Block, bytes: [u8], offset: Int) -> Report {
+  spec before = old self
+  spec applies = before.is_valid()
+  claim if applies and not fails BookkeepingLost { @follows(before, block) }
+
+  proof if applies { stays_itself(self) }
   var record = @record(block)
   if not 0 <= offset <= record.size - bytes.size { fail Problem.out_of_range }
 
@@ -151,19 +305,35 @@ fn Heap.write_block(edit self, block: Block, bytes: [u8], offset: Int) -> Report
   stored = @arena.bytes(address, bytes.size)
   @patrol.after_write(block, stored, offset)
   record.checksum = rest.plus(Checksum.of(stored, offset))
+  spec written = self
   @table.update(edit @arena.ledger, block, record)
+  spec updated = self
+  proof if applies { arenas.only_table_changed(written.arena, @arena) }
   @arena.record(failed)
-  if failed.is_empty() { @report([]) } else { @report([block]) }
+  outcome = if failed.is_empty() { @report([]) } else { @report([block]) }
+  proof if applies { only_block_written(before, written, updated, self, block) }
+  outcome
 }
 
 // Tests up to `budget` more bytes. It marches free space and bookkeeping, and only reads live
 // blocks. Each pass lists the blocks that have changed by themselves, and those that have yet to
 // move.
 pub fn Heap.test_step(edit self, budget: Budget = 1024) -> Report fails BookkeepingLost {
+  // Testing leaves every byte of every live block as it was.
+  claim if (old self).is_sound() and succeeds { @keeps_blocks_of(old self, none) }
+
+  spec before = self
   @change((edit heap) => {
     damaged = heap.patrol.step(edit heap.arena, heap.table, budget)
+    spec tested = heap.arena.ledger
     heap.arena.rescue_pages()
-    heap.report(damaged)
+    outcome = heap.report(damaged)
+    proof if before.is_sound() {
+      blocks.entries_stay(heap.table, tested, heap.arena.ledger)
+      only_tested(before, heap)
+    }
+
+    outcome
   })
 }
 
@@ -173,13 +343,23 @@ pub fn Heap.passes(self) -> Int { @patrol.passes }
 // Tells the heap of bad bytes that were found some other way, as by a parity check. It looks
 // through all of the bookkeeping for their owners, so pass many at once.
 pub fn Heap.report_faults(edit self, addresses: [Int]) -> Report fails Problem | BookkeepingLost {
+  spec before = old self
+  claim if before.is_sound() and not fails BookkeepingLost { @keeps_blocks_of(before, none) }
+
+  claim if before.is_sound() and succeeds {
+    every address in addresses { @is_known_bad(address) }
+  }
+
   check_addresses(@arena.ledger.region, addresses)
   @change((edit heap) => {
     earlier = heap.arena.unreported.size
     heap.arena.record_anywhere(addresses)
     heap.arena.rescue_pages()
     new_faults = heap.arena.unreported[earlier..].sorted()
-    heap.report(heap.table.blocks_where(heap.arena.ledger, record => has_any(record, new_faults)))
+    owners = heap.table.blocks_where(heap.arena.ledger, record => has_any(record, new_faults))
+    outcome = heap.report(owners)
+    proof if before.is_sound() { only_spared(before, heap) }
+    outcome
   })
 }
 
@@ -190,10 +370,15 @@ fn has_any(record: Record, sorted_addresses: [Int]) -> Bool {
 
 // Lists every block that should move and hasn't yet, with homes that are free now.
 pub fn Heap.plan_moves(edit self) -> Report fails BookkeepingLost {
+  spec before = old self
+  claim if before.is_sound() and not fails BookkeepingLost { @keeps_blocks_of(before, none) }
+
   @change((edit heap) => {
-    heap.report(
+    unfit =
       heap.table.blocks_where(heap.arena.ledger, record => report.is_unfit(heap.arena, record))
-    )
+    outcome = heap.report(unfit)
+    proof if before.is_sound() { only_spared(before, heap) }
+    outcome
   })
 }
 
@@ -202,12 +387,27 @@ pub fn Heap.plan_moves(edit self) -> Report fails BookkeepingLost {
 // there's no room, it stays where it is.
 pub fn Heap.relocate(edit self, block: Block, proposed: Int? = none) -> Report
     fails Problem | BookkeepingLost {
+  spec before = old self
+  claim if before.is_sound() and not fails BookkeepingLost { @keeps_blocks_of(before, block) }
+
   @change((edit heap) => heap.move_block(block, proposed))
 }
 
 fn Heap.move_block(edit self, block: Block, proposed: Int?) -> Report {
+  spec before = old self
+  spec applies = before.is_valid()
+  claim if applies and not fails BookkeepingLost { @follows(before, block) }
+
+  proof if applies { stays_itself(self) }
   record = @record(block)
-  address = @copy_to_new_home(record, proposed)
+  contents = Contents { size: record.size, source: record.address }
+  home = @arena.claim_home(record.request(), proposed, contents) else {
+    proof if applies { only_spared(before, self) }
+    fail Problem.no_room
+  }
+
+  spec copied = self
+  address = home.cells.address()
   checksum = Checksum.of(@arena.bytes(address, record.size))
   left_behind = Checksum.of(@arena.bytes(record.address, record.size))
   @table.update(edit @arena.ledger, block, Record {
@@ -217,25 +417,47 @@ fn Heap.move_block(edit self, block: Block, proposed: Int?) -> Report {
     is_suspect: false,
   })
 
-  @arena.release(record.cells())
-  @patrol.forget(block)
-
-  // This is the last chance to notice damage that testing hadn't reached.
-  if diagnose(left_behind, record.checksum, record.size) is :one_byte(offset) {
-    @arena.record([record.address + offset])
+  spec updated = self
+  proof if applies { arenas.only_table_changed(copied.arena, @arena) }
+  prove if applies {
+    before.is_live(blocks.slot_of(block)) and @arena.holds(record.cells())
   }
 
-  @arena.rescue_pages()
-  if checksum == record.checksum { @report([]) } else { @report([block]) }
+  leave_home(edit @arena, record, left_behind)
+  @patrol.forget(block)
+  outcome = if checksum == record.checksum { @report([]) } else { @report([block]) }
+  proof if applies {
+    only_block_moved(before, copied, updated, self, block, home.cells)
+  }
+
+  outcome
 }
 
-fn Heap.copy_to_new_home(edit self, record: Record, proposed: Int?) -> Int {
-  contents = Contents { size: record.size, source: record.address }
-  home = @arena.claim_home(record.request(), proposed, contents) else fail Problem.no_room
-  home.cells.address()
+// Frees the place that a block has moved from, whose bytes have this checksum.
+fn leave_home(edit arena: Arena, record: Record, found: Checksum) {
+  spec before = old arena
+  spec cells = record.cells()
+  spec applies = before.is_valid()
+    and before.holds(cells)
+    and record.address + record.size <= before.ledger.region.bytes.size
+  claim if succeeds and applies {
+    arena.spares_all_but(before, cells.start, cells.end)
+      and arena.has_held_flaws_outside(before, cells)
+  }
+
+  arena.release(record.cells())
+
+  // This is the last chance to notice damage that testing hadn't reached.
+  if diagnose(found, record.checksum, record.size) is :one_byte(offset) {
+    arena.record([record.address + offset])
+  }
+
+  arena.rescue_pages()
 }
 
 fn Heap.report(edit self, damaged: [Block]) -> Report {
+  claim if succeeds and (old self).arena.is_valid() { @arena.is_as_it_was(old @arena) }
+
   report.prepare(edit @arena, @table, damaged)
 }
 

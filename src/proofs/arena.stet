@@ -274,3 +274,23 @@ pub proof fn only_table_changed(before: Arena, after: Arena) {
   flaws.details_stay(before.map(), after.map())
   flaws.forgets_nothing(before.map(), after.map())
 }
+
+pub proof fn paged_bytes(arena: Arena) {
+  require arena.is_valid()
+  claim every at in 0..arena.ledger.region.bytes.size {
+    arena.ledger.is_on_a_page(at) == arena.is_paged(at / 16)
+  }
+
+  same_pages(arena, arena)
+}
+
+// A bit got stuck, and the bookkeeping still reads true.
+pub proof fn only_region_changed(before: Arena, after: Arena) {
+  require before.is_valid(), after.ledger.is_valid(), identical(after.space, before.space)
+  require identical(after.ledger.words, before.ledger.words),
+    after.ledger.directory == before.ledger.directory
+  require after.ledger.region.bytes.size == before.ledger.region.bytes.size
+  claim after.is_valid(), after.has_pages_of(before)
+
+  same_pages(before, after)
+}

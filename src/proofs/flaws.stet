@@ -259,3 +259,9 @@ pub proof fn counts_grow(before: CellMap, after: CellMap) {
     count_grows(before, after, cells.start, cells.end)
   }
 }
+
+pub proof fn bad_is_flawed(map: CellMap, address: Int) {
+  claim not is_known_bad(map, address) or map.is_flawed(address / 16)
+
+  unfold is_known_bad(map, address)
+}

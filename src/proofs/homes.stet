@@ -158,3 +158,12 @@ proof fn two_places_are_enough(
   if first is some(home) { free_cells_are_real(map, home) }
   if second is some(home) { free_cells_are_real(map, home) }
 }
+
+pub spec fn Arena.has_held_flaws_outside(self, before: Arena, cells: Cells) -> Bool {
+  every cell: Int {
+    not before.is_held(cell)
+      or cells.has(cell)
+      or (@map().is_flawed(cell) == before.map().is_flawed(cell)
+        and flaws.detail(@map(), cell) == flaws.detail(before.map(), cell))
+  }
+}

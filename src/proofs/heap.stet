@@ -1,0 +1,255 @@
+// Why each call leaves the heap valid, and its other blocks alone.
+part of badheap
+
+spec fn Heap.entry(self, slot: Int) -> blocks.Entry { @table.entry(@arena.ledger, slot) }
+spec fn Heap.is_live(self, slot: Int) -> Bool { @table.is_live(@arena.ledger, slot) }
+
+spec fn Heap.has_valid_parts(self) -> Bool {
+  @arena.is_valid()
+    and @table.first_page == @arena.first_table_page()
+    and @table.is_valid(@arena.ledger)
+}
+
+spec fn Heap.holds_blocks(self) -> Bool {
+  every slot in 0..@table.slot_limit {
+    if @is_live(slot) {
+      @entry(slot).address % 16 == 0
+        and @entry(slot).end() <= @arena.space.rows * 64
+        and every cell in @entry(slot).start()..@entry(slot).end() { @arena.is_held(cell) }
+    }
+  }
+}
+
+spec fn Heap.has_separate_blocks(self) -> Bool {
+  every slot in 0..@table.slot_limit {
+    every other in 0..@table.slot_limit {
+      if slot != other and @is_live(slot) and @is_live(other) {
+        @entry(slot).end() <= @entry(other).start() or @entry(other).end() <= @entry(slot).start()
+      }
+    }
+  }
+}
+
+spec fn Heap.is_valid(self) -> Bool {
+  @has_valid_parts() and @holds_blocks() and @has_separate_blocks()
+}
+
+spec fn Heap.follows(self, before: Heap, but: Block?) -> Bool {
+  @is_valid()
+    and @knows_all_of(before)
+    and @places_no_page_on_faults_of(before)
+    and @keeps_blocks_of(before, but)
+}
+
+spec fn Heap.has_entries_but(self, before: Heap, slot: Int) -> Bool {
+  @table.first_page == before.table.first_page
+    and @table.has_entries_but(before.arena.ledger, @arena.ledger, slot)
+}
+
+spec fn Heap.has_only_grown_table(self, before: Heap) -> Bool {
+  @has_valid_parts()
+    and @arena.follows(before.arena)
+    and @arena.has_held_bytes_of(before.arena, 0, 0)
+    and (every cell: Int { @arena.is_held(cell) == before.arena.is_held(cell) })
+    and @table.slot_limit == before.table.slot_limit
+    and @has_entries_but(before, -1)
+}
+
+proof fn stays_itself(heap: Heap) {
+  require heap.is_valid()
+  claim every but: Block? { heap.follows(heap, but) }
+}
+
+proof fn pages_avoid_faults(before: Heap, after: Heap) {
+  require after.arena.follows(before.arena)
+  claim after.places_no_page_on_faults_of(before)
+
+  prove every address: Int {
+    not before.is_known_bad(address) or before.arena.map().is_flawed(address / 16)
+  } by {
+    flaws.bad_is_flawed(before.arena.map(), address)
+  }
+
+  prove every page: Int {
+    not after.arena.ledger.is_placed(page) or after.arena.ledger.start(page) % 16 == 0
+  }
+}
+
+// Only the cells in start..end, and one slot, have been touched. They're no other block's.
+proof fn others_stay(before: Heap, after: Heap, slot: Int, but: Block?, start: Int, end: Int) {
+  require before.is_valid(), after.arena.follows(before.arena), after.has_entries_but(before, slot)
+  require after.table.slot_limit >= before.table.slot_limit
+  require after.arena.has_held_bytes_of(before.arena, start, end)
+  require not before.is_live(slot)
+    or (but is some(block) and before.has(block) and blocks.slot_of(block) == slot)
+  require start == end
+    or (before.is_live(slot)
+      and before.entry(slot).start() == start
+      and before.entry(slot).end() == end)
+  claim after.keeps_blocks_of(before, but), after.places_no_page_on_faults_of(before)
+
+  pages_avoid_faults(before, after)
+  prove every block: Block {
+    if before.has(block) and block != but {
+      blocks.slot_of(block) != slot
+        and after.has_bytes_of(before, before.address_of(block), before.size_of(block))
+    }
+  } by {
+    spec entry = before.entry(blocks.slot_of(block))
+    prove before.is_live(blocks.slot_of(block)), blocks.slot_of(block) != slot
+    prove every cell in entry.start()..entry.end() {
+      before.arena.is_held(cell) and not start <= cell < end
+    }
+  }
+}
+
+proof fn only_tested(before: Heap, after: Heap) {
+  require before.is_valid(), identical(after.table, before.table)
+  require patrol.has_only_tested(before.arena, after.arena, before.table)
+  claim every but: Block? { after.follows(before, but) }
+
+  others_stay(before, after, -1, none, 0, 0)
+  prove after.is_valid()
+}
+
+proof fn only_spared(before: Heap, after: Heap) {
+  require before.is_valid(), identical(after.table, before.table), after.arena.spares(before.arena)
+  claim every but: Block? { after.follows(before, but) }
+
+  blocks.entries_stay(before.table, before.arena.ledger, after.arena.ledger)
+  only_tested(before, after)
+}
+
+proof fn only_bit_stuck(before: Heap, after: Heap, address: Int) {
+  spec (was, now) = (before.arena.ledger, after.arena.ledger)
+
+  require before.is_valid(),
+    identical(after.table, before.table),
+    identical(after.arena.space, before.arena.space)
+  require identical(now.words, was.words),
+    now.directory == was.directory,
+    now.has_bytes_of(was, address, address + 1)
+
+  claim if now.is_valid() or not now.is_on_a_page(address) { after.is_valid() }
+
+  if not now.is_on_a_page(address) { ledger.stays_valid(was, now) }
+  if now.is_valid() { arenas.only_region_changed(before.arena, after.arena) }
+}
+
+proof fn only_block_added(before: Heap, placed: Heap, ready: Heap, after: Heap, block: Block) {
+  spec slot = blocks.slot_of(block)
+  spec start = after.entry(slot).start()
+  spec end = after.entry(slot).end()
+
+  require before.is_valid(),
+    identical(placed.table, before.table),
+    placed.has_entries_but(before, -1)
+  require placed.arena.spares_all_but(before.arena, start, end), after.entry(slot).address % 16 == 0
+  require every cell in start..end {
+    placed.arena.is_held(cell) and not before.arena.is_held(cell)
+  }
+
+  require ready.has_only_grown_table(placed), after.arena.spares_cells(ready.arena)
+  require after.table.is_valid(after.arena.ledger), after.has_entries_but(ready, slot)
+  require not ready.is_live(slot), slot <= ready.table.slot_limit
+  require after.table.slot_limit == max(ready.table.slot_limit, slot + 1)
+
+  claim after.follows(before, none)
+
+  prove after.has_entries_but(before, slot)
+  others_stay(before, after, slot, none, 0, 0)
+  prove after.arena.is_held(end - 1)
+  prove every other in 0..before.table.slot_limit {
+    if before.is_live(other) {
+      before.entry(other).end() <= start or end <= before.entry(other).start()
+    }
+  } by {
+    prove before.arena.is_held(max(start, before.entry(other).start()))
+  }
+
+  prove after.holds_blocks()
+  prove after.has_separate_blocks()
+}
+
+proof fn only_block_removed(before: Heap, removed: Heap, after: Heap, block: Block) {
+  spec slot = blocks.slot_of(block)
+  spec start = before.entry(slot).start()
+  spec end = before.entry(slot).end()
+
+  require before.is_valid(), before.has(block), removed.arena.spares_cells(before.arena)
+  require removed.table.is_valid(removed.arena.ledger),
+    removed.has_entries_but(before, slot),
+    not removed.is_live(slot)
+  require removed.table.slot_limit == before.table.slot_limit
+  require identical(after.table, removed.table),
+    after.arena.spares_all_but(removed.arena, start, end)
+
+  claim after.follows(before, block)
+
+  blocks.entries_stay(after.table, removed.arena.ledger, after.arena.ledger)
+  others_stay(before, after, slot, block, start, end)
+  prove after.holds_blocks()
+  prove after.has_separate_blocks()
+}
+
+proof fn only_block_written(before: Heap, written: Heap, updated: Heap, after: Heap, block: Block) {
+  spec slot = blocks.slot_of(block)
+  spec start = before.entry(slot).start()
+  spec end = before.entry(slot).end()
+
+  require before.is_valid(), before.has(block), identical(after.table, before.table)
+  require identical(written.table, before.table), identical(updated.table, before.table)
+  require written.arena.spares_all_but(before.arena, start, end)
+  require every cell: Int { written.arena.is_held(cell) == before.arena.is_held(cell) }
+  require updated.arena.spares_cells(written.arena), updated.has_entries_but(written, slot)
+  require updated.entry(slot) == before.entry(slot), after.arena.spares(updated.arena)
+
+  claim after.follows(before, block)
+
+  blocks.entries_stay(after.table, before.arena.ledger, written.arena.ledger)
+  blocks.entries_stay(after.table, updated.arena.ledger, after.arena.ledger)
+  prove after.has_entries_but(before, -1)
+  others_stay(before, after, slot, block, start, end)
+  prove after.holds_blocks()
+  prove after.has_separate_blocks()
+}
+
+proof fn only_block_moved(
+  before: Heap,
+  copied: Heap,
+  updated: Heap,
+  after: Heap,
+  block: Block,
+  home: Cells,
+) {
+  spec slot = blocks.slot_of(block)
+  spec start = before.entry(slot).start()
+  spec end = before.entry(slot).end()
+  spec moved = updated.entry(slot)
+
+  require before.is_valid(), before.has(block), identical(after.table, before.table)
+  require identical(copied.table, before.table), identical(updated.table, before.table)
+  require copied.arena.spares_all_but(before.arena, home.start, home.end), copied.arena.holds(home)
+  require every cell in home.start..home.end { not before.arena.is_held(cell) }
+  require updated.arena.spares_cells(copied.arena), updated.has_entries_but(copied, slot)
+  require moved.address == home.start * 16, moved.end() == home.end, moved.link == 0
+  require after.arena.spares_all_but(updated.arena, start, end)
+
+  claim after.follows(before, block), after.entry(slot) == moved
+
+  blocks.entries_stay(after.table, before.arena.ledger, copied.arena.ledger)
+  blocks.entries_stay(after.table, updated.arena.ledger, after.arena.ledger)
+  prove after.has_entries_but(before, slot)
+  others_stay(before, after, slot, block, start, end)
+  prove every other in 0..before.table.slot_limit {
+    if before.is_live(other) {
+      before.entry(other).end() <= home.start or home.end <= before.entry(other).start()
+    }
+  } by {
+    prove before.arena.is_held(max(home.start, before.entry(other).start()))
+  }
+
+  prove before.is_live(slot)
+  prove after.holds_blocks()
+  prove after.has_separate_blocks()
+}
