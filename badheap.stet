@@ -93,6 +93,37 @@ pub spec fn Heap.allowance_of(self, block: Block) -> Int {
   Int(@entry(blocks.slot_of(block)).allowance)
 }
 
+// A block has whole cells of 16 bytes, and its flaws are counted over all of them.
+spec fn Heap.cells_of(self, block: Block) -> Cells {
+  Cells { start: @entry(blocks.slot_of(block)).start(), end: @entry(blocks.slot_of(block)).end() }
+}
+
+pub spec fn Heap.flaw_count(self, block: Block) -> Int {
+  flaws.flaws_between(@arena.map(), @cells_of(block).start, @cells_of(block).end)
+}
+
+// Whether it has no more known bad bytes than it allowed, and so none at all if it's strict.
+pub spec fn Heap.is_within_allowance(self, block: Block) -> Bool {
+  @flaw_count(block) <= @allowance_of(block)
+    and every address in @address_of(block)..@address_of(block) + @size_of(block) {
+      @allowance_of(block) > 0 or not @is_known_bad(address)
+    }
+}
+
+spec fn request_for(size: Size, allowance: Size) -> Request {
+  Request { cell_count: (max(size, 1) + 15) / 16, allowance }
+}
+
+spec fn allowance_for(need: Need) -> Size {
+  if need is :tolerates(count) { count } else { 0 }
+}
+
+// Whether no free place suits, or each that does leaves no room for a page that the table needs.
+spec fn Heap.has_no_room_for(self, request: Request) -> Bool {
+  placement.is_best(@arena.map(), none, request)
+    or (@table.is_full() and arenas.is_best_beside_page(@arena.map(), none, request))
+}
+
 // Whether each of the blocks that `before` had is still where it was, with the same bytes.
 pub spec fn Heap.keeps_blocks_of(self, before: Heap, but: Block?) -> Bool {
   every block: Block {
@@ -157,6 +188,30 @@ pub fn Heap.allocate(edit self, size: Size, need: Need = :perfect) -> Block
   spec before = old self
   claim if before.is_sound() and not fails BookkeepingLost { @keeps_blocks_of(before, none) }
 
+  // The block is new, and has no more known flaws than it allowed.
+  claim if before.is_sound() and succeeds {
+    @has(result)
+      and not before.has(result)
+      and @size_of(result) == size
+      and @allowance_of(result) == allowance_for(need)
+      and @is_within_allowance(result)
+  }
+
+  // It only gets a perfect place if there's no flawed hole that it could have had.
+  claim if before.is_sound() and succeeds {
+    placement.took_flawed_first(
+      before.arena.map(),
+      @arena.map(),
+      @cells_of(result),
+      request_for(size, allowance_for(need)),
+    )
+  }
+
+  // It isn't refused while there's room for it and its record.
+  claim if before.is_sound() and fails Problem {
+    @has_no_room_for(request_for(size, allowance_for(need)))
+  }
+
   allowance = match need {
     :perfect => 0
     :tolerates(count) => count
@@ -169,15 +224,34 @@ fn Heap.add_block(edit self, size: Size, allowance: Size) -> Block {
   spec before = old self
   spec applies = before.is_valid()
   claim if applies and not fails BookkeepingLost { @follows(before, none) }
+  claim if applies and fails Problem { @has_no_room_for(request_for(size, allowance)) }
+  claim if applies and succeeds {
+    @has(result)
+      and not before.has(result)
+      and @size_of(result) == size
+      and @allowance_of(result) == allowance
+      and @is_within_allowance(result)
+      and placement.took_flawed_first(
+        before.arena.map(),
+        @arena.map(),
+        @cells_of(result),
+        request_for(size, allowance),
+      )
+  }
 
   request = Request { cell_count: blocks.cells_for(0, size).count(), allowance }
-  var proposed: Int? = none
+  prove request == request_for(size, allowance)
+  var proposed: Cells? = none
   proof if applies { stays_itself(self) }
   loop {
     invariant identical(@table, before.table)
     invariant if applies { @arena.spares(before.arena) and @follows(before, none) }
+    invariant if applies and proposed is not none {
+      @table.is_full() and arenas.is_best_beside_page(@arena.map(), proposed, request)
+    }
 
-    record = @place_zeros(size, request, proposed) catch Problem(problem) {
+    spec chosen_in = @arena
+    record = @place_zeros(size, request, proposed?.address()) catch Problem(problem) {
       proof if applies { only_spared(before, self) }
       fail problem
     }
@@ -193,6 +267,17 @@ fn Heap.add_block(edit self, size: Size, allowance: Size) -> Block {
       proof if applies {
         arenas.only_table_changed(ready.arena, @arena)
         only_block_added(before, placed, ready, self, block)
+        stays_within_allowance(placed.arena.map(), self, block)
+        arenas.keeps_page(placed.arena.map(), ready.arena.map(), @arena.map())
+        arenas.stays_flawed_first(
+          before.arena.map(),
+          chosen_in.map(),
+          placed.arena.map(),
+          @arena.map(),
+          @cells_of(block),
+          request,
+          proposed,
+        )
       }
 
       return block
@@ -200,14 +285,39 @@ fn Heap.add_block(edit self, size: Size, allowance: Size) -> Block {
 
     // The block may be in the way of its own record. The place that's proposed now is only given
     // up for a new fault, so this ends.
+    spec refused = @arena
     @arena.release(record.cells())
-    home = @arena.home_beside_page(request)
-    proof if applies { only_spared(before, self) }
-    proposed = (home else fail Problem.no_room).address()
+    spec released = @arena
+    proposed = @arena.home_beside_page(request)
+    proof if applies {
+      arenas.gives_back(chosen_in, placed.arena, refused, released, record.cells(), request)
+      arenas.spares_in_turn(before.arena, chosen_in, released)
+      arenas.spares_in_turn(before.arena, released, @arena)
+      only_spared(before, self)
+    }
+
+    if proposed is none { fail Problem.no_room }
   }
 }
 
 fn Heap.place_zeros(edit self, size: Size, request: Request, proposed: Int?) -> Record {
+  spec before = old @arena
+  spec applies =
+    before.is_valid() and request.cell_count == (max(size, 1) + 15) / 16 and request.allowance >= 0
+  claim if applies and fails Problem {
+    @arena.spares(before) and placement.is_best(@arena.map(), none, request)
+  }
+
+  claim if applies and succeeds {
+    result.address == result.cells().start * 16
+      and result.size == size
+      and result.allowance == request.allowance
+      and @arena.has_only_taken(before)
+      and @arena.has_claimed(before, result.cells(), request)
+      and (proposed == result.address
+        or placement.took_flawed_first(before.map(), @arena.map(), result.cells(), request))
+  }
+
   home = @arena.claim_home(request, proposed, Contents { size }) else fail Problem.no_room
   address = home.cells.address()
   checksum = if home.is_intact { Checksum {} } else { Checksum.of(@arena.bytes(address, size)) }
@@ -228,6 +338,14 @@ fn Heap.make_room_for_record(edit self) -> Bool {
       }
   }
 
+  claim if succeeds and applies {
+    if result {
+      not before.table.is_full() or arenas.took_a_page(before.arena.map(), @arena.map())
+    } else {
+      @table.is_full()
+    }
+  }
+
   if not @table.is_full() { return true }
   page = @arena.claim_page(miss_limit: none) else return false
   spec claimed = self
@@ -238,6 +356,7 @@ fn Heap.make_room_for_record(edit self) -> Bool {
   @table.add_page(edit @arena.ledger, page)
   proof if applies {
     arenas.only_page_placed(claimed.arena, @arena, claimed.table.next_page(), page)
+    arenas.took_this_page(before.arena.map(), @arena.map(), page / 16)
   }
 
   true
@@ -389,6 +508,11 @@ pub fn Heap.relocate(edit self, block: Block, proposed: Int? = none) -> Report
     fails Problem | BookkeepingLost {
   spec before = old self
   claim if before.is_sound() and not fails BookkeepingLost { @keeps_blocks_of(before, block) }
+  claim if before.is_sound() and succeeds {
+    @has(block)
+      and @allowance_of(block) == before.allowance_of(block)
+      and @is_within_allowance(block)
+  }
 
   @change((edit heap) => heap.move_block(block, proposed))
 }
@@ -397,6 +521,11 @@ fn Heap.move_block(edit self, block: Block, proposed: Int?) -> Report {
   spec before = old self
   spec applies = before.is_valid()
   claim if applies and not fails BookkeepingLost { @follows(before, block) }
+  claim if applies and succeeds {
+    @has(block)
+      and @allowance_of(block) == before.allowance_of(block)
+      and @is_within_allowance(block)
+  }
 
   proof if applies { stays_itself(self) }
   record = @record(block)
@@ -428,6 +557,7 @@ fn Heap.move_block(edit self, block: Block, proposed: Int?) -> Report {
   outcome = if checksum == record.checksum { @report([]) } else { @report([block]) }
   proof if applies {
     only_block_moved(before, copied, updated, self, block, home.cells)
+    stays_within_allowance(copied.arena.map(), self, block)
   }
 
   outcome

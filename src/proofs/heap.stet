@@ -253,3 +253,24 @@ proof fn only_block_moved(
   prove after.holds_blocks()
   prove after.has_separate_blocks()
 }
+
+proof fn stays_within_allowance(placed_in: spaces.CellMap, heap: Heap, block: Block) {
+  spec cells = heap.cells_of(block)
+  spec map = heap.arena.map()
+
+  require flaws.flaws_between(placed_in, cells.start, cells.end) <= heap.allowance_of(block)
+  require every cell in cells.start..cells.end {
+    map.is_flawed(cell) == placed_in.is_flawed(cell)
+      and flaws.detail(map, cell) == flaws.detail(placed_in, cell)
+  }
+
+  claim heap.is_within_allowance(block)
+
+  flaws.count_stays(placed_in, map, cells.start, cells.end)
+  flaws.is_zero_if_unflawed(map, cells.start, cells.end)
+  prove every address: Int {
+    not heap.is_known_bad(address) or map.is_flawed(address / 16)
+  } by {
+    flaws.bad_is_flawed(map, address)
+  }
+}

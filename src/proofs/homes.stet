@@ -167,3 +167,113 @@ pub spec fn Arena.has_held_flaws_outside(self, before: Arena, cells: Cells) -> B
         and flaws.detail(@map(), cell) == flaws.detail(before.map(), cell))
   }
 }
+
+spec fn has_taken_page(before: CellMap, map: CellMap, page: Int) -> Bool {
+  every cell in page..page + 12 { before.is_kind(:perfect, cell) and not map.is_free(cell) }
+}
+
+pub spec fn took_a_page(before: CellMap, map: CellMap) -> Bool {
+  opaque
+  any page: Int { has_taken_page(before, map, page) }
+}
+
+pub proof fn took_this_page(before: CellMap, map: CellMap, page: Size) {
+  require has_taken_page(before, map, page)
+  claim took_a_page(before, map)
+
+  unfold took_a_page(before, map)
+}
+
+spec fn only_fills_up(before: CellMap, after: CellMap) -> Bool {
+  flaws.knows_all_of(after, before)
+    and every cell: Int { before.is_free(cell) or not after.is_free(cell) }
+}
+
+// The block was placed by the usual search, or else beside the page that its record then took.
+pub proof fn stays_flawed_first(
+  before: CellMap,
+  chosen_in: CellMap,
+  placed: CellMap,
+  after: CellMap,
+  home: Cells,
+  request: placement.Request,
+  proposed: Cells?,
+) {
+  require before.is_valid(), chosen_in.is_valid(), placed.is_valid(), request.is_valid()
+  require flaws.knows_all_of(chosen_in, before),
+    only_fills_up(chosen_in, placed),
+    only_fills_up(placed, after)
+  require every cell in home.start..home.end { not placed.is_free(cell) }
+  require placement.took_flawed_first(chosen_in, placed, home, request)
+    or (proposed == home
+      and is_best_beside_page(chosen_in, proposed, request)
+      and took_a_page(placed, after))
+  claim placement.took_flawed_first(before, after, home, request)
+
+  if placement.took_flawed_first(chosen_in, placed, home, request) {
+    unfold placement.took_flawed_first(chosen_in, placed, home, request)
+    flaws.counts_grow(before, chosen_in)
+    flaws.counts_grow(placed, after)
+    prove every hole: Cells {
+      if placement.could_have_had(before, after, home, hole, request) {
+        placement.could_have_had(chosen_in, placed, home, hole, request)
+      }
+    }
+  } else {
+    unfold took_a_page(placed, after)
+    placement.hole_was_there(before, chosen_in, after, home, request)
+    prove every page: Int {
+      if has_taken_page(placed, after, page) {
+        every hole: Cells {
+          not placement.could_have_had(before, after, home, hole, request)
+            or suits_beside_page(chosen_in, hole, request)
+        }
+      }
+    } by {
+      unfold placement.is_perfect_at(chosen_in, page, 12)
+      prove placement.is_perfect_at(chosen_in, page, 12)
+      prove every hole: Cells {
+        not placement.could_have_had(before, after, home, hole, request)
+          or page + 12 <= hole.start
+          or hole.end <= page
+      } by {
+        prove not placed.is_kind(:perfect, max(page, hole.start))
+          or after.is_free(max(page, hole.start))
+      }
+    }
+  }
+
+  unfold placement.took_flawed_first(before, after, home, request)
+}
+
+pub proof fn keeps_page(before: CellMap, taken: CellMap, after: CellMap) {
+  require after.has_cells_of(taken)
+  claim not took_a_page(before, taken) or took_a_page(before, after)
+
+  unfold took_a_page(before, taken)
+  prove every page: Int {
+    not has_taken_page(before, taken, page) or has_taken_page(before, after, page)
+  }
+
+  unfold took_a_page(before, after)
+}
+
+pub proof fn spares_in_turn(first: Arena, second: Arena, third: Arena) {
+  require second.spares(first), third.spares(second)
+  claim third.spares(first)
+}
+
+pub proof fn gives_back(
+  before: Arena,
+  claimed: Arena,
+  later: Arena,
+  after: Arena,
+  cells: Cells,
+  request: placement.Request,
+) {
+  require before.is_valid(), claimed.has_claimed(before, cells, request), later.spares(claimed)
+  require after.has_only_set(later, cells, true)
+  claim after.spares(before)
+
+  prove later.spares_all_but(before, cells.start, cells.end)
+}
