@@ -387,6 +387,12 @@ fn Heap.remove_block(edit self, block: Block) {
 
 // The block's bytes as the memory holds them now. They aren't copied or checked.
 pub fn Heap.read(self, block: Block) -> [u8] fails Problem | BookkeepingLost {
+  claim if @is_sound() and succeeds {
+    @has(block)
+      and result
+        == @arena.ledger.region.bytes[@address_of(block)..@address_of(block) + @size_of(block)]
+  }
+
   record = @record(block)
   @arena.bytes(record.address, record.size)
 }
@@ -592,17 +598,42 @@ fn Heap.report(edit self, damaged: [Block]) -> Report {
 }
 
 pub fn Heap.address(self, block: Block) -> Int fails Problem | BookkeepingLost {
+  claim if @is_sound() and succeeds { @has(block) and result == @address_of(block) }
+  claim if @is_sound() and fails Problem(_) { not @has(block) }
+
   @record(block).address
 }
 
 // The offsets of the block's known bad bytes, in order.
 pub fn Heap.flaws(self, block: Block) -> List<Int> fails Problem | BookkeepingLost {
+  claim if @is_sound() and succeeds {
+    result.size <= @flaw_count(block) and every offset in 0..@size_of(block) {
+      result.has(offset) == @is_known_bad(@address_of(block) + offset)
+    }
+  }
+
   record = @record(block)
+  proof if @is_sound() {
+    prove @is_live(blocks.slot_of(block))
+    flaws.splits(
+      @arena.map(),
+      @cells_of(block).start,
+      (record.address + record.size + 15) / 16,
+      @cells_of(block).end,
+    )
+  }
+
   @arena.flaws_in(record.address, record.size)
 }
 
 // The addresses of all the known bad bytes, in order.
 pub fn Heap.known_faults(self) -> List<Int> fails BookkeepingLost {
+  claim if @is_sound() and succeeds {
+    every address in 0..@arena.ledger.region.bytes.size {
+      result.has(address) == @is_known_bad(address)
+    }
+  }
+
   @arena.flaws_in(0, @arena.ledger.region.bytes.size)
 }
 

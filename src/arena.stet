@@ -218,7 +218,22 @@ pub fn Arena.flaw_count(self, cells: Cells) -> Int { flaws.count(@space, @ledger
 
 // The known bad bytes of a stretch, as offsets from its start.
 pub fn Arena.flaws_in(self, address: Int, size: Int) -> List<Int> {
+  spec end = (address + size + 15) / 16
+  spec applies = @is_valid() and address >= 0 and size >= 0 and end <= @space.rows * 64
+  claim if succeeds and applies {
+    result.size <= flaws.flaws_between(@map(), address / 16, end) and every offset in 0..size {
+      result.has(offset) == flaws.is_known_bad(@map(), address + offset)
+    }
+  }
+
   addresses = flaws.list(@space, @ledger, Cells.covering(address, size))
+  proof unfold flaws.lists(@map(), addresses, address / 16, end)
+  prove if applies {
+    every offset in 0..size {
+      addresses.has(address + offset) == flaws.is_known_bad(@map(), address + offset)
+    }
+  }
+
   addresses.map(bad => bad - address).filter(offset => 0 <= offset < size)
 }
 

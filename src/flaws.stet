@@ -66,11 +66,13 @@ pub spec fn flaws_between(map: CellMap, start: Int, end: Int) -> Int {
 
 pub fn CellFlaws.add_addresses(self, edit addresses: List<Int>) {
   spec before = old addresses
+  claim addresses.size == before.size + @bad_bytes.count_ones()
   claim every address: Int {
     addresses.has(address) == (before.has(address) or has_bit(@bad_bytes, address - @cell * 16))
   }
 
   for at in 0..cell_bytes {
+    invariant addresses.size == before.size + count_ones(@bad_bytes, at)
     invariant every address: Int {
       addresses.has(address)
         == (before.has(address)
@@ -230,6 +232,7 @@ pub fn list(space: Space, ledger: Ledger, cells: Cells) -> List<Int> {
   spec applies = space.is_valid(ledger) and 0 <= cells.start <= cells.end <= space.rows * 64
   claim if succeeds and applies { lists(map, result, cells.start, cells.end) }
 
+  proof is_zero_if_unflawed(map, cells.start, cells.start)
   var addresses = List<Int>()
   if cells.count() == 0 { return addresses }
 
@@ -275,7 +278,7 @@ pub fn list(space: Space, ledger: Ledger, cells: Cells) -> List<Int> {
 // Whether these are just the known bad bytes of the cells in start..end.
 pub spec fn lists(map: CellMap, addresses: [Int], start: Int, end: Int) -> Bool {
   opaque
-  every address: Int {
+  addresses.size == flaws_between(map, start, end) and every address: Int {
     addresses.has(address) == (start * 16 <= address < end * 16 and is_known_bad(map, address))
   }
 }

@@ -137,6 +137,11 @@ pub fn Ledger.page_address(self, page: Int) -> Int? {
 }
 
 pub fn Ledger.page_addresses(self) -> List<Int> {
+  claim every page in 0..@directory.size { not @is_placed(page) or result.has(@start(page)) }
+  claim every address in result {
+    any page in 0..@directory.size { @is_placed(page) and @start(page) == address }
+  }
+
   @directory.filter(address => address != unplaced).map(address => Int(address))
 }
 

@@ -72,6 +72,7 @@ proof fn lists_skip(map: CellMap, addresses: [Int], start: Int, middle: Int, end
   claim lists(map, addresses, start, end)
 
   unfold lists(map, addresses, start, middle)
+  skips_unflawed(map, start, middle, end)
   runs.lowest_bit(0)
   prove every address in middle * 16..end * 16 { not is_known_bad(map, address) }
 }
@@ -83,8 +84,10 @@ proof fn lists_one_more(map: CellMap, before: [Int], after: [Int], start: Int, c
       == (before.has(address) or has_bit(bad_bytes(map, cell), address - cell * 16))
   }
 
+  require after.size == before.size + bad_bytes(map, cell).count_ones()
   claim lists(map, after, start, cell + 1)
 
+  unfold flaws_between(map, start, cell + 1)
   unfold lists(map, before, start, cell)
   prove every at in 16..64 { not has_bit(bad_bytes(map, cell), at) }
   prove every address: Int {
