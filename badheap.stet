@@ -156,11 +156,6 @@ pub fn Heap.new(take region: Region, known_bad: [Int] = []) -> Heap
   check_addresses(region, known_bad)
   arena = Arena.set_up(region, known_bad) else fail Problem.no_room
   table = Table(flaws.page_limit(arena.space))
-  proof {
-    spaces.valid_layout(arena.map())
-    arenas.paged_bytes(arena)
-  }
-
   Heap { arena, table }
 }
 
@@ -242,7 +237,6 @@ fn Heap.add_block(edit self, size: Size, allowance: Size) -> Block {
   request = Request { cell_count: blocks.cells_for(0, size).count(), allowance }
   prove request == request_for(size, allowance)
   var proposed: Cells? = none
-  proof if applies { stays_itself(self) }
   loop {
     invariant identical(@table, before.table)
     invariant if applies { @arena.spares(before.arena) and @follows(before, none) }
@@ -292,7 +286,6 @@ fn Heap.add_block(edit self, size: Size, allowance: Size) -> Block {
     proof if applies {
       arenas.gives_back(chosen_in, placed.arena, refused, released, record.cells(), request)
       arenas.spares_in_turn(before.arena, chosen_in, released)
-      arenas.spares_in_turn(before.arena, released, @arena)
       only_spared(before, self)
     }
 
@@ -374,7 +367,6 @@ fn Heap.remove_block(edit self, block: Block) {
   spec applies = before.is_valid()
   claim if applies and not fails BookkeepingLost { @follows(before, block) }
 
-  proof if applies { stays_itself(self) }
   record = @record(block)
   @table.remove(edit @arena.ledger, block)
   spec removed = self
@@ -411,7 +403,6 @@ fn Heap.write_block(edit self, block: Block, bytes: [u8], offset: Int) -> Report
   spec applies = before.is_valid()
   claim if applies and not fails BookkeepingLost { @follows(before, block) }
 
-  proof if applies { stays_itself(self) }
   var record = @record(block)
   if not 0 <= offset <= record.size - bytes.size { fail Problem.out_of_range }
 
@@ -533,7 +524,6 @@ fn Heap.move_block(edit self, block: Block, proposed: Int?) -> Report {
       and @is_within_allowance(block)
   }
 
-  proof if applies { stays_itself(self) }
   record = @record(block)
   contents = Contents { size: record.size, source: record.address }
   home = @arena.claim_home(record.request(), proposed, contents) else {
@@ -613,16 +603,6 @@ pub fn Heap.flaws(self, block: Block) -> List<Int> fails Problem | BookkeepingLo
   }
 
   record = @record(block)
-  proof if @is_sound() {
-    prove @is_live(blocks.slot_of(block))
-    flaws.splits(
-      @arena.map(),
-      @cells_of(block).start,
-      (record.address + record.size + 15) / 16,
-      @cells_of(block).end,
-    )
-  }
-
   @arena.flaws_in(record.address, record.size)
 }
 

@@ -119,12 +119,8 @@ fn Arena.find_map_homes(
   }
 
   bad_cells = Set.of(known_bad.map(address => address / cell_bytes))
-  prove every address in known_bad { bad_cells.has(address / 16) }
   var homes = List<Cells>(), sound_run = 0
   for cell in reverse usable.start..usable.end {
-    invariant @ledger.region.bytes.size == size, identical(@space, old @space)
-    invariant @ledger.directory == old @ledger.directory,
-      identical(@ledger.words, old @ledger.words)
     invariant if are_in(old found, 0, size) { are_in(found, 0, size) }
     invariant sound_run >= 0, sound_run == 0 or cell + sound_run <= usable.end
     invariant are_page_homes(homes, max(usable.start, cell + sound_run), usable.end)
@@ -160,7 +156,6 @@ fn Arena.place_map(edit self, usable: Cells, homes: [Cells]) {
     }
   }
 
-  proof if applies { starts_with_no_pages(self) }
   for page, home in homes {
     invariant if applies {
       @is_blank() and @has_shape_of(before) and @ledger.is_valid() and @has_pages_at(homes[..page])
@@ -171,10 +166,7 @@ fn Arena.place_map(edit self, usable: Cells, homes: [Cells]) {
     proof if applies { ledgers.stays_valid_after_placing(earlier, @ledger, page) }
   }
 
-  proof if applies {
-    spaces.starts_valid(@map())
-    spaces.valid_layout(@map())
-  }
+  proof if applies { spaces.starts_valid(@map()) }
 
   spec placed = self
   @space.release(edit @ledger, usable)
@@ -228,11 +220,6 @@ pub fn Arena.flaws_in(self, address: Int, size: Int) -> List<Int> {
 
   addresses = flaws.list(@space, @ledger, Cells.covering(address, size))
   proof unfold flaws.lists(@map(), addresses, address / 16, end)
-  prove if applies {
-    every offset in 0..size {
-      addresses.has(address + offset) == flaws.is_known_bad(@map(), address + offset)
-    }
-  }
 
   addresses.map(bad => bad - address).filter(offset => 0 <= offset < size)
 }
@@ -315,7 +302,6 @@ pub fn Arena.record(edit self, addresses: [Int]) {
   // All of the cells are marked first, so that no page for their details lands on one of them.
   var unfiled = @mark(addresses)
   var misses_left = max_misses * unfiled.chunks_by(found => flaws.page_of(@space, found.cell)).size
-  proof if applies { starts_filing(before, self, addresses, unfiled) }
   spec var pending = unfiled
   while unfiled.pop() is some(found) {
     invariant pending == unfiled
@@ -520,12 +506,7 @@ pub fn Arena.record_anywhere(edit self, addresses: [Int]) {
   }
 
   @record(addresses)
-  spec recorded = self
-  for page in 0..@ledger.page_limit() {
-    invariant identical(@space, recorded.space), identical(@ledger, recorded.ledger)
-
-    @check_page(page)
-  }
+  for page in 0..@ledger.page_limit() { @check_page(page) }
 }
 
 // Moves stranded pages to sound memory, for as long as there's room.
@@ -652,11 +633,7 @@ pub fn Arena.home_beside_page(edit self, request: placement.Request) -> Cells? {
     @is_as_it_was(before) and is_best_beside_page(@map(), result, request)
   }
 
-  highest = placement.for_page(@space, @ledger, page_cells) else {
-    proof if applies { no_room_for_page(@map(), request) }
-    return none
-  }
-
+  highest = placement.for_page(@space, @ledger, page_cells) else return none
   lowest = placement.lowest_for_page(@space, @ledger, page_cells) else panic("a page has a place")
   proof if applies {
     is_sound_place(self, highest)

@@ -181,7 +181,6 @@ pub fn Table.get(self, ledger: Ledger, block: Block) -> Record? {
     }
   }
 
-  proof unfold entry_at(ledger.words, @first_page, block.slot)
   if block.slot >= @slot_limit { return none }
   (generation, state) = split(ledger.get(@word(block.slot, :generation_and_state)))
   if generation != block.generation { return none }
@@ -233,10 +232,7 @@ pub fn Table.update(self, edit ledger: Ledger, block: Block, record: Record) {
   ledger.set(@word(slot, :allowance), u64(record.allowance))
   ledger.set(@word(slot, :weighted_sum), checksum.weighted)
   ledger.set(@word(slot, :plain_and_hashed), join(checksum.plain, checksum.hashed))
-  proof if applies {
-    other_entries_stay(earlier, ledger.words, @first_page, slot)
-    unfold entry_at(ledger.words, @first_page, slot)
-  }
+  proof if applies { other_entries_stay(earlier, ledger.words, @first_page, slot) }
 }
 
 inline fn Table.word(self, slot: Size, field: Field) -> Int {

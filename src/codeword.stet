@@ -16,8 +16,6 @@ pub inline fn encode(word: u64) -> Codeword {
   var stored = [u8(0); stored_size]
   stored.store_le64(0, word)
   stored.store_le32(8, crc.crc32c(0, word.le_bytes()))
-  prove stored[..8] == word.le_bytes()
-  prove stored.load_le64(0) == word
   prove stored.load_le32(8) == crc.crc32c(0, stored[..8])
   prove syndrome(stored) == 0
   stored

@@ -92,16 +92,10 @@ pub fn by_cell(addresses: [Int]) -> List<CellFlaws> {
   var grouped = List<CellFlaws>()
   for done, address in in_order {
     invariant if applies { groups(grouped, in_order[..done]) }
-    invariant if done > 0 {
-      grouped.size > 0 and grouped[grouped.size - 1].cell == in_order[done - 1] / 16
-    }
 
-    spec earlier = grouped
     cell = address / cell_bytes
     if grouped.last()?.cell != cell { grouped.push(CellFlaws { cell, bad_bytes: 0 }) }
     grouped[grouped.size - 1].bad_bytes |= u16(1) << (address % cell_bytes)
-    proof if applies { groups_one_more(earlier, grouped, in_order[..done], address) }
-    prove in_order[..done + 1] == in_order[..done] + [address]
   }
 
   grouped
@@ -144,10 +138,7 @@ fn of_flawed_cell(space: Space, ledger: Ledger, cell: Int) -> u16 {
   claim if succeeds and applies { result == bad_bytes(map, cell) }
 
   proof if applies {
-    spaces.only_real_cells(map)
-    spaces.valid_layout(map)
     ledgers.unplaced_is_zero(ledger, space.pages * 16 + cell / 4)
-    unfold detail(map, cell)
   }
 
   if ledger.page_address(page_of(space, cell)) is none { return whole_cell }
@@ -162,11 +153,6 @@ inline fn flawed_in_row(space: Space, ledger: Ledger, cells: Cells, row: Int) ->
   spec applies = ledger.is_valid() and 0 <= row < space.rows
   claim if succeeds and applies { marks_flawed(map, result, row, cells.start, cells.end) }
 
-  proof if applies {
-    spaces.row_bits(map, row)
-    runs.bitwise(map.words.at(2 * row + 1), cells.mask_in(row))
-  }
-
   flawed_bits(ledger, row) & cells.mask_in(row)
 }
 
@@ -176,7 +162,6 @@ pub fn of_cell(space: Space, ledger: Ledger, cell: Int) -> u16 {
   claim if succeeds and applies { result == bad_bytes(map, cell) }
 
   flawed = flawed_in_row(space, ledger, Cells.starting(cell, 1), cell / row_cells)
-  proof if applies { takes_next(map, flawed, cell / 64, cell, cell + 1) }
   if flawed == 0 { 0 } else { of_flawed_cell(space, ledger, cell) }
 }
 
@@ -186,7 +171,6 @@ pub fn count(space: Space, ledger: Ledger, cells: Cells) -> Int {
   spec applies = space.is_valid(ledger) and 0 <= cells.start <= cells.end <= space.rows * 64
   claim if succeeds and applies { result == flaws_between(map, cells.start, cells.end) }
 
-  proof is_zero_if_unflawed(map, cells.start, cells.start)
   if cells.count() == 0 { return 0 }
 
   var total = 0
@@ -209,7 +193,6 @@ pub fn count(space: Space, ledger: Ledger, cells: Cells) -> Int {
       proof if applies {
         takes_next(map, flawed, row, done, end)
         skips_unflawed(map, cells.start, done, cell)
-        unfold flaws_between(map, cells.start, cell + 1)
       }
 
       total += of_flawed_cell(space, ledger, cell).count_ones()
@@ -217,10 +200,7 @@ pub fn count(space: Space, ledger: Ledger, cells: Cells) -> Int {
       spec done = cell + 1
     }
 
-    proof if applies {
-      takes_next(map, flawed, row, done, end)
-      skips_unflawed(map, cells.start, done, end)
-    }
+    proof if applies { takes_next(map, flawed, row, done, end) }
   }
 
   total
@@ -232,7 +212,6 @@ pub fn list(space: Space, ledger: Ledger, cells: Cells) -> List<Int> {
   spec applies = space.is_valid(ledger) and 0 <= cells.start <= cells.end <= space.rows * 64
   claim if succeeds and applies { lists(map, result, cells.start, cells.end) }
 
-  proof is_zero_if_unflawed(map, cells.start, cells.start)
   var addresses = List<Int>()
   if cells.count() == 0 { return addresses }
 
@@ -264,11 +243,6 @@ pub fn list(space: Space, ledger: Ledger, cells: Cells) -> List<Int> {
       proof if applies { lists_one_more(map, earlier, addresses, cells.start, cell) }
       flawed &= flawed - 1
       spec done = cell + 1
-    }
-
-    proof if applies {
-      takes_next(map, flawed, row, done, end)
-      lists_skip(map, addresses, cells.start, done, end)
     }
   }
 

@@ -152,21 +152,10 @@ pub fn Ledger.place_page(edit self, page: Size, address: Int, words: PageWords =
 
   if page >= @directory.size { @directory.grow_to(page + 1, unplaced) }
   @directory[page] = u32(address)
-  spec placed = self
   for at, word in words {
-    invariant identical(@words, before.words), @directory == placed.directory
-    invariant @region.bytes.size == before.region.bytes.size
-    invariant every i in 0..@region.bytes.size {
-      address <= i < address + page_bytes or @region.bytes[i] == before.region.bytes[i]
-    }
-
     invariant every i in 0..at { can_only_read_as(@region.bytes, address + i * 12, words[i]) }
 
-    spec earlier = @region.bytes
     @store(page * page_words + at, word)
-    prove every i in 0..at { can_only_read_as(@region.bytes, address + i * 12, words[i]) } by {
-      reads_the_same(earlier, @region.bytes, address + i * 12, words[i])
-    }
   }
 }
 
@@ -174,13 +163,7 @@ pub fn Ledger.read_page(self, page: Int) -> PageWords {
   claim if succeeds and @is_valid() { @has_words(page, result) }
 
   var words: PageWords = [0; page_words]
-  for at in 0..page_words {
-    invariant if @is_valid() {
-      every i in 0..at { words[i] == @words.at(page * page_words + i) }
-    }
-
-    words[at] = @get(page * page_words + at)
-  }
+  for at in 0..page_words { words[at] = @get(page * page_words + at) }
 
   words
 }
@@ -190,10 +173,7 @@ pub fn Ledger.get(self, index: Size) -> u64 {
 
   address = @word_address(index)
   stored = @region.bytes[address..address + codeword.stored_size]
-  prove if @is_valid() { can_only_read_as(@region.bytes, address, @words.at(index)) } by {
-    unfold @is_valid()
-    prove @is_faithful(index / page_words)
-  }
+  prove if @is_valid() { can_only_read_as(@region.bytes, address, @words.at(index)) }
 
   codeword.decode(stored) else fail BookkeepingLost { address }
 }

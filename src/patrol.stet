@@ -47,6 +47,7 @@ pub fn Patrol.step(edit self, edit arena: Arena, table: Table, budget: Budget) -
   var left: Int = budget, damaged = List<Block>()
   this_pass = @passes
   while left >= page_bytes and @passes == this_pass {
+    // Each stage leaves the blocks alone, so any number of them do.
     invariant if can_test(old arena, table) { has_only_tested(old arena, arena, table) }
 
     spec earlier = arena.ledger

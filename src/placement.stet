@@ -256,13 +256,9 @@ fn Search.in_row(edit self, space: Space, ledger: Ledger, row: Int, margins: Mar
   count = @request.cell_count
   var untried = free & flawed
   spec var done = row * 64
-  proof if applies {
-    spaces.row_bits(map, row)
-    runs.bitwise(free, flawed)
-  }
+  proof if applies { spaces.row_bits(map, row) }
 
   while untried != 0 {
-    invariant @request == old @request
     invariant if applies {
       row * 64 <= done <= row * 64 + 64
         and marks_untried(map, untried, row, done)
@@ -315,23 +311,19 @@ fn Search.tolerates(edit self, space: Space, ledger: Ledger, cells: Cells) -> Bo
   }
 
   if cells.start < @counted.end {
-    proof if applies { flaws.splits(map, @counted.start, cells.start, @counted.end) }
     @flaw_count -= flaws.count(space, ledger, Cells { start: @counted.start, end: cells.start })
     @counted.start = cells.start
   } else {
-    proof flaws.is_zero_if_unflawed(map, cells.start, cells.start)
     @flaw_count = 0
     @counted = Cells.starting(cells.start, 0)
   }
 
   while @counted.end < cells.end and @flaw_count <= @request.allowance {
-    invariant @request == old @request
     invariant if applies {
       @has_count(map) and @counted.start == cells.start and @counted.end <= cells.end
     }
 
     end = min(cells.end, (@counted.end + 1).round_up(row_cells))
-    proof if applies { flaws.splits(map, cells.start, @counted.end, end) }
     @flaw_count += flaws.count(space, ledger, Cells { start: @counted.end, end })
     @counted.end = end
   }

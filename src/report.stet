@@ -62,12 +62,9 @@ pub fn prepare(edit arena: Arena, table: Table, damaged: [Block]) -> Report {
     invariant if applies { has_only_held(before, arena, held[done..]) }
 
     spec earlier = arena
-    proof if applies { holds_first(before, arena, held[done..]) }
     arena.release(home)
     proof if applies { holds_one_less(before, earlier, arena, held[done..]) }
-    prove held[done..][1..] == held[done + 1..]
   }
 
-  proof if applies { holds_none(before, arena) }
   Report { new_faults: arena.take_new_faults(), affected }
 }

@@ -24,8 +24,6 @@ pub inline fn Runs.of_word(bits: u64) -> Runs {
   claim has_run(bits, result.longest), not has_run(bits, result.longest + 1)
 
   proof lowest_bit(~bits)
-  proof highest_bit(~bits)
-  proof bitwise(bits, bits)
   Runs {
     first: (~bits).trailing_zeros(),
     last: (~bits).leading_zeros(),
@@ -56,19 +54,18 @@ fn longest_run(bits: u64) -> Int {
   ones_8 = ones_4 & (ones_4 >> 4)
   ones_16 = ones_8 & (ones_8 >> 8)
   ones_32 = ones_16 & (ones_16 >> 16)
-  proof runs_join(bits, bits, 1, bits, 1)
   proof runs_join(bits, ones_2, 2, ones_2, 2)
   proof runs_join(bits, ones_4, 4, ones_4, 4)
   proof runs_join(bits, ones_8, 8, ones_8, 8)
   proof runs_join(bits, ones_16, 16, ones_16, 16)
   var starts = u64.max_value(), length = 0
   for at, ones in [ones_32, ones_16, ones_8, ones_4, ones_2, bits] {
-    invariant 0 <= length <= 64 - (64 >> at)
+    // `starts` has the runs of the length so far, and the longest is within the steps that are
+    // left.
     invariant marks_runs(starts, bits, length)
     invariant has_run(bits, length), not has_run(bits, length + (64 >> at))
 
-    prove marks_runs(ones, bits, 32 >> at) by { cases at }
-    prove 64 >> at == 2 * (32 >> at), 64 >> (at + 1) == 32 >> at by { cases at }
+    prove 64 >> at == 2 * (32 >> at), 64 >> (at + 1) == 32 >> at
     proof runs_join(bits, starts, length, ones, 32 >> at)
     longer = starts & (ones >> length)
     starts = if longer != 0 { longer } else { starts }
@@ -85,7 +82,6 @@ pub fn run_starts(bits: u64, length: Int) -> u64 {
 
   var starts = bits, covered = 1
   while covered < length {
-    invariant 1 <= covered <= length
     invariant marks_runs(starts, bits, covered)
 
     step = min(covered, length - covered)

@@ -174,10 +174,7 @@ pub fn Space.are_free(self, ledger: Ledger, cells: Cells) -> Bool {
       every cell in cells.start..cells.end { cell >= row * 64 or map.is_free(cell) }
     }
 
-    proof if applies {
-      row_bits(map, row)
-      runs.covers_mask(map.words.at(2 * row), cells.mask_in(row))
-    }
+    proof if applies { row_bits(map, row) }
 
     if (~free_bits(ledger, row) & cells.mask_in(row)) != 0 { return false }
   }
@@ -191,7 +188,6 @@ pub fn Space.summary(self, ledger: Ledger, node: Node) -> Summary {
     result == map.summary(node.level, node.index)
   }
 
-  proof unfold map.summary(node.level, node.index)
   if node.index >= @levels[node.level].nodes { return Summary {} }
   if node.level == 0 {
     return row_summary(free_bits(ledger, node.index), flawed_bits(ledger, node.index))
@@ -242,10 +238,8 @@ fn Space.store(self, edit ledger: Ledger, node: Node, summary: Summary) {
   store_runs(edit ledger, node, at, summary.perfect, flag)
   if summary.has_free_flaw { store_runs(edit ledger, node, at + 1, summary.free, 0) }
   proof if applies {
-    span_limits(node.level)
     unpacks(summary.perfect, flag, node.level)
     unpacks(summary.free, 0, node.level)
-    unfold @map(ledger).summary(node.level, node.index)
     prove @map(ledger).summary(node.level, node.index) == summary
     other_nodes_stay(before, @map(ledger), node.level, node.index)
   }
@@ -406,7 +400,6 @@ fn Space.refresh_ancestors(self, edit ledger: Ledger, changed: Node) {
     }
 
     proof if applies {
-      moves_up(earlier, level, node.index, node.index)
       children_fit(earlier, level + 1, parent, parent, parent + 1, parent)
     }
 
@@ -425,6 +418,4 @@ fn Space.refresh_ancestors(self, edit ledger: Ledger, changed: Node) {
       one_more_is_fresh(earlier, @map(ledger), level + 1, parent, parent, parent + 1)
     }
   }
-
-  proof if applies { ends_fresh(@map(ledger), node.level, node.index) }
 }

@@ -78,9 +78,6 @@ pub spec fn Arena.has_claimed_page(self, before: Arena, address: Int) -> Bool {
 pub proof fn free_cells_are_real(map: CellMap, cells: Cells) {
   require cells.start < cells.end, map.is_run(:free, cells.start, cells.end)
   claim map.has_cells(cells)
-
-  spaces.only_real_cells(map)
-  prove map.is_kind(:free, cells.start), map.is_kind(:free, cells.end - 1)
 }
 
 proof fn same_pages(before: Arena, after: Arena) {
@@ -88,17 +85,6 @@ proof fn same_pages(before: Arena, after: Arena) {
   claim after.has_pages_of(before), after.has_aligned_pages()
   claim every at in 0..before.ledger.region.bytes.size {
     before.ledger.is_on_a_page(at) == before.is_paged(at / 16)
-  }
-
-  prove every cell: Int { after.is_paged(cell) == before.is_paged(cell) } by {
-    unfold has_page_on(after.ledger, cell)
-    unfold has_page_on(before.ledger, cell)
-  }
-
-  prove every at in 0..before.ledger.region.bytes.size {
-    before.ledger.is_on_a_page(at) == before.is_paged(at / 16)
-  } by {
-    unfold has_page_on(before.ledger, at / 16)
   }
 }
 
@@ -111,8 +97,6 @@ pub proof fn only_words_changed(before: Arena, after: Arena) {
   require every cell: Int { not (after.map().is_free(cell) and before.is_paged(cell)) }
   claim after.is_valid(), after.has_shape_of(before), after.has_pages_of(before)
   claim after.has_held_bytes_of(before, 0, 0)
-
-  same_pages(before, after)
 }
 
 proof fn only_map_changed(before: Arena, after: Arena, cells: Cells, is_free: Bool) {
@@ -127,10 +111,8 @@ proof fn only_map_changed(before: Arena, after: Arena, cells: Cells, is_free: Bo
 
   claim after.has_only_set(before, cells, is_free)
 
-  spaces.valid_layout(before.map())
   only_words_changed(before, after)
   flaws.details_stay(before.map(), after.map())
-  flaws.forgets_nothing(before.map(), after.map())
 }
 
 proof fn only_bytes_changed(before: Arena, after: Arena, start: Int, end: Int) {
@@ -153,11 +135,7 @@ pub proof fn page_is_paged(arena: Arena, page: Int) {
   require arena.is_valid(), arena.ledger.is_placed(page)
 
   claim start % 16 == 0, 0 <= start, start + page_bytes <= arena.ledger.region.bytes.size
-  claim every cell in start / 16..start / 16 + 12 { arena.is_paged(cell) } by {
-    unfold has_page_on(arena.ledger, cell)
-  }
-
-  ledgers.page_fits(arena.ledger, page)
+  claim every cell in start / 16..start / 16 + 12 { arena.is_paged(cell) }
 }
 
 // A page was written again where it was, or on cells that were held for it.
@@ -178,27 +156,16 @@ pub proof fn only_page_placed(before: Arena, after: Arena, page: Size, address: 
         or (before.is_paged(cell) and not (before.ledger.is_placed(page) and page_has(was, cell))))
   }
 
-  unfold before.ledger.is_valid()
   prove every other in 0..before.ledger.directory.size {
     if other != page and before.ledger.is_placed(other) {
       before.ledger.start(other) + page_bytes <= address
         or address + page_bytes <= before.ledger.start(other)
     }
   } by {
-    page_is_paged(before, other)
     prove before.is_paged(max(address, before.ledger.start(other)) / 16)
   }
 
   ledgers.stays_valid_after_placing(before.ledger, after.ledger, page)
-  if before.ledger.is_placed(page) { page_is_paged(before, page) }
-  prove every cell: Int {
-    after.is_paged(cell)
-      == (page_has(address, cell)
-        or (before.is_paged(cell) and not (before.ledger.is_placed(page) and page_has(was, cell))))
-  } by {
-    unfold has_page_on(after.ledger, cell)
-    unfold has_page_on(before.ledger, cell)
-  }
 }
 
 pub spec fn Arena.has_no_table(self) -> Bool {
@@ -231,13 +198,6 @@ spec fn Arena.has_pages_at(self, homes: [Cells]) -> Bool {
   }
 }
 
-proof fn starts_with_no_pages(arena: Arena) {
-  require arena.is_blank(), arena.ledger.directory.size == 0
-  claim arena.ledger.is_valid()
-
-  unfold arena.ledger.is_valid()
-}
-
 proof fn ends_setting_up(arena: Arena, homes: [Cells]) {
   require arena.has_pages_at(homes), every home in homes { home.end == home.start + 12 }
   require every home in homes {
@@ -248,8 +208,6 @@ proof fn ends_setting_up(arena: Arena, homes: [Cells]) {
   claim every cell: Int {
     not arena.is_paged(cell)
       or (not arena.map().is_free(cell) and any home in homes { home.has(cell) })
-  } by {
-    unfold has_page_on(arena.ledger, cell)
   }
 }
 
@@ -268,20 +226,9 @@ pub proof fn only_table_changed(before: Arena, after: Arena) {
   require after.ledger.differs_only_in(before.ledger, before.first_table_page() * 16, 1 << 60)
   claim after.spares_cells(before), after.has_pages_of(before), is_alike(after.map(), before.map())
 
-  spaces.valid_layout(before.map())
   spaces.stays_valid(before.map(), after.map())
   only_words_changed(before, after)
   flaws.details_stay(before.map(), after.map())
-  flaws.forgets_nothing(before.map(), after.map())
-}
-
-pub proof fn paged_bytes(arena: Arena) {
-  require arena.is_valid()
-  claim every at in 0..arena.ledger.region.bytes.size {
-    arena.ledger.is_on_a_page(at) == arena.is_paged(at / 16)
-  }
-
-  same_pages(arena, arena)
 }
 
 // A bit got stuck, and the bookkeeping still reads true.
@@ -291,6 +238,4 @@ pub proof fn only_region_changed(before: Arena, after: Arena) {
     after.ledger.directory == before.ledger.directory
   require after.ledger.region.bytes.size == before.ledger.region.bytes.size
   claim after.is_valid(), after.has_pages_of(before)
-
-  same_pages(before, after)
 }

@@ -47,9 +47,6 @@ proof fn other_entries_stay(before: Words, after: Words, first_page: Int, slot: 
     other < 0
       or other == slot
       or entry_at(after, first_page, other) == entry_at(before, first_page, other)
-  } by {
-    unfold entry_at(before, first_page, other)
-    unfold entry_at(after, first_page, other)
   }
 }
 
@@ -59,11 +56,4 @@ pub proof fn entries_stay(table: Table, before: Ledger, after: Ledger) {
   }
 
   claim table.has_entries_but(before, after, -1)
-
-  prove every other: Int {
-    other < 0 or table.entry(after, other) == table.entry(before, other)
-  } by {
-    unfold entry_at(before.words, table.first_page, other)
-    unfold entry_at(after.words, table.first_page, other)
-  }
 }

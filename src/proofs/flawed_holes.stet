@@ -70,11 +70,7 @@ proof fn first_flaw(map: CellMap, start: Int, end: Int) {
   decreases end - start
   claim any flaw in start..end { map.is_flawed(flaw) and flaws.is_unflawed(map, start, flaw) }
 
-  if flaws.is_unflawed(map, start, end - 1) {
-    prove map.is_flawed(end - 1)
-  } else {
-    first_flaw(map, start, end - 1)
-  }
+  if flaws.is_unflawed(map, start, end - 1) {} else { first_flaw(map, start, end - 1) }
 }
 
 proof fn searches_from_root(map: CellMap, request: Request) {
@@ -88,10 +84,7 @@ proof fn searches_from_root(map: CellMap, request: Request) {
     every other: Cells { not (suits(map, other, request) and has_flaws(map, other)) }
   }
 
-  spaces.valid_layout(map)
   spaces.root_has_all(map)
-  flaws.is_zero_if_unflawed(map, 0, 0)
-  unfold map.is_free(end_of(root, 0))
   if has_no_hole(map, request, 0, end_of(root, 0)) {
     prove every other: Cells { not (suits(map, other, request) and has_flaws(map, other)) } by {
       flaws.is_zero_if_unflawed(map, other.start, other.end)
@@ -99,7 +92,6 @@ proof fn searches_from_root(map: CellMap, request: Request) {
       prove every flaw in other.start..other.end {
         not (map.is_flawed(flaw) and flaws.is_unflawed(map, other.start, flaw))
       } by {
-        prove map.is_kind(:free, flaw)
         prove is_hole(map, request, other.start, flaw)
       }
     }
@@ -128,9 +120,6 @@ proof fn may_pass_over(map: CellMap, request: Request, level: Int, index: Int, m
     index < map.rows and from == index * 64 and to == from + 64
   }
 
-  spaces.valid_layout(map)
-  spaces.node_is(map, :free, level, index)
-  spaces.halves(level, index)
   spaces.ends_are(map, :free, level, index)
   prove every start: Int {
     every flaw: Int {
@@ -139,10 +128,6 @@ proof fn may_pass_over(map: CellMap, request: Request, level: Int, index: Int, m
       }
     }
   } by {
-    unfold is_hole(map, request, start, flaw)
-    prove map.is_kind(:free, flaw)
-    prove start >= from - margins.perfect_before
-    prove start + request.cell_count <= to + margins.free_after
     spaces.free_flaw_shows(map, level, index, flaw)
     spaces.longest_is(map, :free, level, index, start, start + request.cell_count)
   }
@@ -171,7 +156,6 @@ proof fn margins_of_halves(
     end_of(level - 1, 2 * index) == middle
   claim end_of(level - 1, 2 * index + 1) == end_of(level, index)
 
-  spaces.valid_layout(map)
   spaces.halves(level, index)
   spaces.ends_are(map, :perfect, level - 1, 2 * index)
   spaces.ends_are(map, :free, level - 1, 2 * index + 1)
@@ -194,15 +178,6 @@ proof fn tries_next(map: CellMap, request: Request, bits: u64, row: Int, from: I
 
   runs.lowest_bit(bits)
   if bits != 0 { runs.without_lowest_bit(bits) }
-  prove every start: Int {
-    every flaw: Int {
-      not (from <= flaw < next and is_hole(map, request, start, flaw))
-    }
-  } by {
-    unfold is_hole(map, request, start, flaw)
-    prove map.is_kind(:free, flaw)
-    prove has_bit(bits, flaw - row * 64)
-  }
 }
 
 proof fn reaches_back(
@@ -224,16 +199,11 @@ proof fn reaches_back(
 
   claim ends_with_perfect(map, row * 64 + at, reach)
 
-  spaces.row_bits(map, row)
   runs.highest_bit(obstacles)
   prove every i in 0..64 {
     has_bit(obstacles, i)
       == (i < at
         and (not has_bit(map.words.at(2 * row), i) or has_bit(map.words.at(2 * row + 1), i)))
-  }
-
-  prove every cell in row * 64..row * 64 + at {
-    map.is_kind(:perfect, cell) == not has_bit(obstacles, cell - row * 64)
   }
 }
 
@@ -246,15 +216,8 @@ proof fn reaches_on(map: CellMap, row: Int, at: Int, margins: Margins, run: Int,
   claim starts_with_free(map, row * 64 + at, onward)
 
   spec ahead = map.words.at(2 * row) >> at
-  spaces.row_bits(map, row)
-  runs.shifted(map.words.at(2 * row), at)
-  runs.bitwise(ahead, 0)
   runs.lowest_bit(~ahead)
   prove at == 0 or has_bit(~ahead, 64 - at)
-  prove run <= 64 - at
-  prove every cell in row * 64 + at..row * 64 + 64 {
-    map.is_kind(:free, cell) == not has_bit(~ahead, cell - row * 64 - at)
-  }
 }
 
 // Of the holes that have this first flaw, the earliest suits if any does.
@@ -276,18 +239,11 @@ proof fn earliest_is_best(map: CellMap, request: Request, flaw: Int, reach: Int,
     has_no_hole(map, request, flaw, flaw + 1)
   }
 
-  flaws.splits(map, earliest, flaw, end)
   flaws.is_zero_if_unflawed(map, earliest, flaw)
-  flaws.is_zero_if_unflawed(map, flaw, end)
   prove every start: Int {
     if is_hole(map, request, start, flaw) {
       end <= flaw + onward and flaws_between(map, flaw, end) <= request.allowance
     }
-  } by {
-    unfold is_hole(map, request, start, flaw)
-    prove start >= earliest
-    flaws.splits(map, start, flaw, start + request.cell_count)
-    flaws.splits(map, flaw, end, start + request.cell_count)
   }
 }
 
@@ -295,7 +251,6 @@ pub proof fn perfect_means(map: CellMap, start: Int, count: Int) {
   claim is_perfect_at(map, start, count)
     == (map.is_run(:free, start, start + count) and flaws_between(map, start, start + count) == 0)
 
-  unfold is_perfect_at(map, start, count)
   flaws.is_zero_if_unflawed(map, start, start + count)
 }
 
@@ -304,9 +259,7 @@ proof fn falls_back(map: CellMap, found: Cells?, request: Request) {
   require every other: Cells { not (suits(map, other, request) and has_flaws(map, other)) }
   claim is_best(map, found, request)
 
-  if found is some(home) {
-    perfect_means(map, home.start, request.cell_count)
-  } else {
+  if found is some(home) {} else {
     prove every other: Cells { not suits(map, other, request) } by {
       perfect_means(map, other.start, request.cell_count)
     }
@@ -333,7 +286,6 @@ pub proof fn hole_was_there(
   }
 
   flaws.counts_grow(before, chosen_in)
-  flaws.counts_grow(chosen_in, after)
 }
 
 pub proof fn best_is_flawed_first(
@@ -350,5 +302,4 @@ pub proof fn best_is_flawed_first(
   claim took_flawed_first(before, after, home, request)
 
   hole_was_there(before, chosen_in, after, home, request)
-  unfold took_flawed_first(before, after, home, request)
 }

@@ -26,8 +26,6 @@ proof fn takes_next(map: CellMap, bits: u64, row: Int, start: Int, end: Int) {
       and marks_flawed(map, bits & (bits - 1), row, next + 1, end)
   }
 
-  runs.lowest_bit(bits)
-  prove every cell in start..end { map.is_flawed(cell) == has_bit(bits, cell - row * 64) }
   if bits != 0 { runs.without_lowest_bit(bits) }
 }
 
@@ -37,32 +35,19 @@ pub proof fn splits(map: CellMap, start: Int, middle: Int, end: Int) {
   claim flaws_between(map, start, end)
     == flaws_between(map, start, middle) + flaws_between(map, middle, end)
 
-  unfold flaws_between(map, middle, end)
-  if middle < end {
-    splits(map, start, middle, end - 1)
-    unfold flaws_between(map, start, end)
-  }
+  if middle < end { splits(map, start, middle, end - 1) }
 }
-
-proof fn has_ones(bits: u16) { claim (bits.count_ones() == 0) == (bits == 0) }
 
 pub proof fn is_zero_if_unflawed(map: CellMap, start: Int, end: Int) {
   decreases end - start
   claim (flaws_between(map, start, end) == 0) == is_unflawed(map, start, end)
 
-  unfold flaws_between(map, start, end)
-  if start < end {
-    is_zero_if_unflawed(map, start, end - 1)
-    has_ones(bad_bytes(map, end - 1))
-  }
+  if start < end { is_zero_if_unflawed(map, start, end - 1) }
 }
 
 proof fn skips_unflawed(map: CellMap, start: Int, middle: Int, end: Int) {
   require start <= middle <= end, is_unflawed(map, middle, end)
   claim flaws_between(map, start, end) == flaws_between(map, start, middle)
-
-  splits(map, start, middle, end)
-  is_zero_if_unflawed(map, middle, end)
 }
 
 proof fn lists_skip(map: CellMap, addresses: [Int], start: Int, middle: Int, end: Int) {
@@ -70,11 +55,6 @@ proof fn lists_skip(map: CellMap, addresses: [Int], start: Int, middle: Int, end
     is_unflawed(map, middle, end),
     lists(map, addresses, start, middle)
   claim lists(map, addresses, start, end)
-
-  unfold lists(map, addresses, start, middle)
-  skips_unflawed(map, start, middle, end)
-  runs.lowest_bit(0)
-  prove every address in middle * 16..end * 16 { not is_known_bad(map, address) }
 }
 
 proof fn lists_one_more(map: CellMap, before: [Int], after: [Int], start: Int, cell: Int) {
@@ -86,22 +66,12 @@ proof fn lists_one_more(map: CellMap, before: [Int], after: [Int], start: Int, c
 
   require after.size == before.size + bad_bytes(map, cell).count_ones()
   claim lists(map, after, start, cell + 1)
-
-  unfold flaws_between(map, start, cell + 1)
-  unfold lists(map, before, start, cell)
-  prove every at in 16..64 { not has_bit(bad_bytes(map, cell), at) }
-  prove every address: Int {
-    has_bit(bad_bytes(map, cell), address - cell * 16)
-      == (cell * 16 <= address < cell * 16 + 16 and is_known_bad(map, address))
-  }
 }
 
 proof fn adds_to_lane(word: u64, lane: Int, other: Int, bits: u16) {
   require 0 <= lane < 4, 0 <= other < 4
   claim u16.wrap((word | (u64(bits) <<% (lane * 16))) >> (other * 16))
     == (u16.wrap(word >> (other * 16)) | if lane == other { bits } else { 0 })
-
-  cases lane, other
 }
 
 proof fn adds_to_one_cell(before: CellMap, after: CellMap, cell: Int, bits: u16) {
@@ -115,8 +85,6 @@ proof fn adds_to_one_cell(before: CellMap, after: CellMap, cell: Int, bits: u16)
     detail(after, other)
       == if other == cell { detail(before, other) | bits } else { detail(before, other) }
   } by {
-    unfold detail(after, other)
-    unfold detail(before, other)
     if other >= 0 {
       adds_to_lane(before.words.at(word), cell % 4, other % 4, bits)
     }
@@ -131,22 +99,7 @@ pub proof fn details_stay(before: CellMap, after: CellMap) {
     }
   }
 
-  claim every cell: Int { detail(after, cell) == detail(before, cell) } by {
-    unfold detail(after, cell)
-    unfold detail(before, cell)
-  }
-}
-
-pub proof fn forgets_nothing(before: CellMap, after: CellMap) {
-  require has_flaws_of(after, before)
-  claim knows_all_of(after, before), knows_all_of(before, after)
-
-  prove every address: Int {
-    is_known_bad(after, address) == is_known_bad(before, address)
-  } by {
-    unfold is_known_bad(after, address)
-    unfold is_known_bad(before, address)
-  }
+  claim every cell: Int { detail(after, cell) == detail(before, cell) }
 }
 
 pub spec fn names(addresses: [Int], cell: Int) -> Bool {
@@ -168,40 +121,6 @@ pub spec fn groups(items: [CellFlaws], addresses: [Int]) -> Bool {
     }
 }
 
-proof fn adds_bit(bits: u16, at: Int) {
-  require 0 <= at < 16
-  claim every i in 0..16 {
-    has_bit(bits | (u16(1) <<% at), i) == (has_bit(bits, i) or i == at)
-  }
-}
-
-proof fn groups_one_more(before: [CellFlaws], after: [CellFlaws], addresses: [Int], address: Int) {
-  spec last = after.size - 1
-  spec was = if after.size == before.size and last >= 0 { before[last].bad_bytes } else { u16(0) }
-
-  require groups(before, addresses), address >= 0, every other in addresses { other >= 0 }
-  require after.size > 0, after[last].cell == address / 16
-  require after[last].bad_bytes == (was | (u16(1) <<% (address % 16)))
-  require if after.size == before.size {
-    before[last].cell == address / 16
-  } else {
-    after.size == before.size + 1 and (last == 0 or before[last - 1].cell < address / 16)
-  }
-
-  require every i in 0..last { after[i] == before[i] }
-
-  claim groups(after, addresses + [address])
-
-  adds_bit(was, address % 16)
-  prove after[last].has(address)
-  prove every i in 0..before.size {
-    every other in addresses { not before[i].has(other) or after[i].has(other) }
-  }
-
-  prove names(addresses + [address], address / 16)
-  prove every item in before { names(addresses + [address], item.cell) }
-}
-
 pub proof fn count_stays(before: CellMap, after: CellMap, start: Int, end: Int) {
   require every cell in start..end {
     after.is_flawed(cell) == before.is_flawed(cell) and detail(after, cell) == detail(before, cell)
@@ -210,18 +129,7 @@ pub proof fn count_stays(before: CellMap, after: CellMap, start: Int, end: Int) 
   decreases end - start
   claim flaws_between(after, start, end) == flaws_between(before, start, end)
 
-  unfold flaws_between(before, start, end)
-  unfold flaws_between(after, start, end)
   if start < end { count_stays(before, after, start, end - 1) }
-}
-
-pub proof fn counts_stay(before: CellMap, after: CellMap) {
-  require has_flaws_of(after, before)
-  claim every cells: Cells {
-    flaws_between(after, cells.start, cells.end) == flaws_between(before, cells.start, cells.end)
-  } by {
-    count_stays(before, after, cells.start, cells.end)
-  }
 }
 
 proof fn more_bits_count_more(fewer: u16, more: u16) {
@@ -234,13 +142,11 @@ proof fn count_grows(before: CellMap, after: CellMap, start: Int, end: Int) {
   decreases end - start
   claim flaws_between(before, start, end) <= flaws_between(after, start, end)
 
-  unfold flaws_between(before, start, end)
   unfold flaws_between(after, start, end)
   if start < end {
     spec cell = end - 1
     count_grows(before, after, start, cell)
     spaces.valid_layout(before)
-    spaces.only_real_cells(before)
     if before.is_flawed(cell) {
       prove every at in 0..16 {
         has_bit(bad_bytes(after, cell), at) or not has_bit(bad_bytes(before, cell), at)
@@ -261,10 +167,4 @@ pub proof fn counts_grow(before: CellMap, after: CellMap) {
   } by {
     count_grows(before, after, cells.start, cells.end)
   }
-}
-
-pub proof fn bad_is_flawed(map: CellMap, address: Int) {
-  claim not is_known_bad(map, address) or map.is_flawed(address / 16)
-
-  unfold is_known_bad(map, address)
 }

@@ -55,26 +55,6 @@ spec fn Heap.has_only_grown_table(self, before: Heap) -> Bool {
     and @has_entries_but(before, -1)
 }
 
-proof fn stays_itself(heap: Heap) {
-  require heap.is_valid()
-  claim every but: Block? { heap.follows(heap, but) }
-}
-
-proof fn pages_avoid_faults(before: Heap, after: Heap) {
-  require after.arena.follows(before.arena)
-  claim after.places_no_page_on_faults_of(before)
-
-  prove every address: Int {
-    not before.is_known_bad(address) or before.arena.map().is_flawed(address / 16)
-  } by {
-    flaws.bad_is_flawed(before.arena.map(), address)
-  }
-
-  prove every page: Int {
-    not after.arena.ledger.is_placed(page) or after.arena.ledger.start(page) % 16 == 0
-  }
-}
-
 // Only the cells in start..end, and one slot, have been touched. They're no other block's.
 proof fn others_stay(before: Heap, after: Heap, slot: Int, but: Block?, start: Int, end: Int) {
   require before.is_valid(), after.arena.follows(before.arena), after.has_entries_but(before, slot)
@@ -87,20 +67,6 @@ proof fn others_stay(before: Heap, after: Heap, slot: Int, but: Block?, start: I
       and before.entry(slot).start() == start
       and before.entry(slot).end() == end)
   claim after.keeps_blocks_of(before, but), after.places_no_page_on_faults_of(before)
-
-  pages_avoid_faults(before, after)
-  prove every block: Block {
-    if before.has(block) and block != but {
-      blocks.slot_of(block) != slot
-        and after.has_bytes_of(before, before.address_of(block), before.size_of(block))
-    }
-  } by {
-    spec entry = before.entry(blocks.slot_of(block))
-    prove before.is_live(blocks.slot_of(block)), blocks.slot_of(block) != slot
-    prove every cell in entry.start()..entry.end() {
-      before.arena.is_held(cell) and not start <= cell < end
-    }
-  }
 }
 
 proof fn only_tested(before: Heap, after: Heap) {
@@ -116,7 +82,6 @@ proof fn only_spared(before: Heap, after: Heap) {
   require before.is_valid(), identical(after.table, before.table), after.arena.spares(before.arena)
   claim every but: Block? { after.follows(before, but) }
 
-  blocks.entries_stay(before.table, before.arena.ledger, after.arena.ledger)
   only_tested(before, after)
 }
 
@@ -156,7 +121,6 @@ proof fn only_block_added(before: Heap, placed: Heap, ready: Heap, after: Heap, 
 
   claim after.follows(before, none)
 
-  prove after.has_entries_but(before, slot)
   others_stay(before, after, slot, none, 0, 0)
   prove after.arena.is_held(end - 1)
   prove every other in 0..before.table.slot_limit {
@@ -266,11 +230,5 @@ proof fn stays_within_allowance(placed_in: spaces.CellMap, heap: Heap, block: Bl
 
   claim heap.is_within_allowance(block)
 
-  flaws.count_stays(placed_in, map, cells.start, cells.end)
   flaws.is_zero_if_unflawed(map, cells.start, cells.end)
-  prove every address: Int {
-    not heap.is_known_bad(address) or map.is_flawed(address / 16)
-  } by {
-    flaws.bad_is_flawed(map, address)
-  }
 }

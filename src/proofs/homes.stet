@@ -82,11 +82,6 @@ spec fn is_best_outside(
   }
 }
 
-proof fn no_room_for_page(map: CellMap, request: placement.Request) {
-  require every start: Int { not placement.is_perfect_at(map, start, 12) }
-  claim is_best_beside_page(map, none, request)
-}
-
 proof fn best_while_reserved(
   before: CellMap,
   map: CellMap,
@@ -100,15 +95,6 @@ proof fn best_while_reserved(
   }
 
   claim is_best_outside(before, found, request, reserved)
-
-  flaws.counts_stay(before, map)
-  prove every other: Cells {
-    if placement.suits(map, other, request) { placement.suits(before, other, request) }
-  }
-
-  prove every other: Cells {
-    if suits_outside(before, other, request, reserved) { placement.suits(map, other, request) }
-  }
 }
 
 proof fn alike_maps_agree(a: CellMap, b: CellMap, request: placement.Request) {
@@ -120,12 +106,7 @@ proof fn alike_maps_agree(a: CellMap, b: CellMap, request: placement.Request) {
 
   claim every page: Int {
     placement.is_perfect_at(b, page, 12) == placement.is_perfect_at(a, page, 12)
-  } by {
-    unfold placement.is_perfect_at(a, page, 12)
-    unfold placement.is_perfect_at(b, page, 12)
   }
-
-  flaws.counts_stay(a, b)
 }
 
 proof fn two_places_are_enough(
@@ -156,7 +137,6 @@ proof fn two_places_are_enough(
   alike_maps_agree(before, map, request)
   alike_maps_agree(between, map, request)
   if first is some(home) { free_cells_are_real(map, home) }
-  if second is some(home) { free_cells_are_real(map, home) }
 }
 
 pub spec fn Arena.has_held_flaws_outside(self, before: Arena, cells: Cells) -> Bool {
@@ -180,8 +160,6 @@ pub spec fn took_a_page(before: CellMap, map: CellMap) -> Bool {
 pub proof fn took_this_page(before: CellMap, map: CellMap, page: Size) {
   require has_taken_page(before, map, page)
   claim took_a_page(before, map)
-
-  unfold took_a_page(before, map)
 }
 
 spec fn only_fills_up(before: CellMap, after: CellMap) -> Bool {
@@ -211,16 +189,8 @@ pub proof fn stays_flawed_first(
   claim placement.took_flawed_first(before, after, home, request)
 
   if placement.took_flawed_first(chosen_in, placed, home, request) {
-    unfold placement.took_flawed_first(chosen_in, placed, home, request)
     flaws.counts_grow(before, chosen_in)
-    flaws.counts_grow(placed, after)
-    prove every hole: Cells {
-      if placement.could_have_had(before, after, home, hole, request) {
-        placement.could_have_had(chosen_in, placed, home, hole, request)
-      }
-    }
   } else {
-    unfold took_a_page(placed, after)
     placement.hole_was_there(before, chosen_in, after, home, request)
     prove every page: Int {
       if has_taken_page(placed, after, page) {
@@ -230,7 +200,6 @@ pub proof fn stays_flawed_first(
         }
       }
     } by {
-      unfold placement.is_perfect_at(chosen_in, page, 12)
       prove placement.is_perfect_at(chosen_in, page, 12)
       prove every hole: Cells {
         not placement.could_have_had(before, after, home, hole, request)
@@ -242,20 +211,11 @@ pub proof fn stays_flawed_first(
       }
     }
   }
-
-  unfold placement.took_flawed_first(before, after, home, request)
 }
 
 pub proof fn keeps_page(before: CellMap, taken: CellMap, after: CellMap) {
   require after.has_cells_of(taken)
   claim not took_a_page(before, taken) or took_a_page(before, after)
-
-  unfold took_a_page(before, taken)
-  prove every page: Int {
-    not has_taken_page(before, taken, page) or has_taken_page(before, after, page)
-  }
-
-  unfold took_a_page(before, after)
 }
 
 pub proof fn spares_in_turn(first: Arena, second: Arena, third: Arena) {
@@ -274,6 +234,4 @@ pub proof fn gives_back(
   require before.is_valid(), claimed.has_claimed(before, cells, request), later.spares(claimed)
   require after.has_only_set(later, cells, true)
   claim after.spares(before)
-
-  prove later.spares_all_but(before, cells.start, cells.end)
 }

@@ -43,8 +43,6 @@ proof fn starts_at_root(map: CellMap, count: Int, preference: Preference) {
         and count <= map.summary(root, 0).perfect.longest
     }
   } by {
-    unfold is_perfect_at(map, start, count)
-    prove map.is_kind(:perfect, start), map.is_kind(:perfect, start + count - 1)
     spaces.longest_is(map, :perfect, root, 0, start, start + count)
   }
 }
@@ -87,13 +85,8 @@ proof fn goes_down(map: CellMap, level: Int, index: Int, count: Int, preference:
           })
       }
     } by {
-      unfold is_perfect_at(map, start, count)
       spaces.longest_is(map, :perfect, level - 1, near, start, start + count)
     }
-
-    unfold is_perfect_at(map, across, count)
-    spaces.longest_is(map, :perfect, level - 1, 2 * index, middle - left.last, middle)
-    spaces.longest_is(map, :perfect, level - 1, 2 * index + 1, middle, middle + right.first)
   }
 }
 
@@ -114,17 +107,13 @@ proof fn ends_in_row(
   spec bits = map.bits(:perfect, row)
   spaces.node_is(map, :perfect, 0, row)
   spaces.halves(0, row)
-  prove runs.has_run(bits, map.summary(0, row).perfect.longest)
-  prove runs.has_run(bits, count)
   prove starts != 0
   runs.lowest_bit(starts)
   runs.highest_bit(starts)
-  prove runs.is_run(bits, offset, offset + count)
   prove has_bit(bits, offset + count - 1)
   prove every start in row * 64..row * 64 + 65 - count {
     is_perfect_at(map, start, count) == has_bit(starts, start - row * 64)
   } by {
-    unfold is_perfect_at(map, start, count)
     spaces.row_run(map, :perfect, row, start - row * 64, start - row * 64 + count)
   }
 }

@@ -132,9 +132,7 @@ proof fn only_cell_marked(before: Arena, after: Arena, cell: Int) {
 
   claim after.has_only_marked(before)
 
-  spaces.valid_layout(before.map())
   only_words_changed(before, after)
-  flaws.details_stay(before.map(), after.map())
 }
 
 proof fn marks_one_more(
@@ -159,8 +157,6 @@ proof fn marks_one_more(
     == if news == 0 { had } else { had + [CellFlaws { cell: group.cell, bad_bytes: news }] }
 
   claim has_marked(before, map, groups + [group], marked)
-
-  prove news == news_of(before, group)
 }
 
 proof fn new_bits(bits: u16, known: u16, at: Int) {
@@ -192,11 +188,7 @@ proof fn marks_all(
     spec cell = address / 16
     spec known = flaws.bad_bytes(before, cell)
     unfold flaws.is_known_bad(before, address)
-    unfold flaws.is_known_bad(map, address)
     new_bits(0, 0, address % 16)
-    prove every group in groups {
-      group.cell != cell or has_bit(known, address % 16) or has_bit(group.bad_bytes, address % 16)
-    }
 
     prove every group in groups {
       if group.cell == cell {
@@ -206,8 +198,6 @@ proof fn marks_all(
     } by {
       new_bits(group.bad_bytes, known, address % 16)
     }
-
-    unfold will_be_bad(map, marked, address)
   }
 }
 
@@ -216,11 +206,6 @@ proof fn filed_without_page(before: Arena, after: Arena, found: CellFlaws) {
   require identical(after.space, before.space), identical(after.ledger, before.ledger)
   require not before.ledger.is_placed(before.space.pages + found.cell / 64)
   claim after.has_only_filed(before, found)
-
-  spaces.valid_layout(before.map())
-  same_pages(before, after)
-  ledgers.unplaced_is_zero(before.ledger, before.space.pages * 16 + found.cell / 4)
-  unfold flaws.detail(before.map(), found.cell)
 }
 
 proof fn is_sound_place(arena: Arena, home: Cells) {
@@ -228,10 +213,6 @@ proof fn is_sound_place(arena: Arena, home: Cells) {
   claim arena.map().is_run(:perfect, home.start, home.end), arena.map().has_cells(home)
   claim arena.map().is_run(:free, home.start, home.end),
     flaws.is_unflawed(arena.map(), home.start, home.end)
-
-  unfold placement.is_perfect_at(arena.map(), home.start, 12)
-  prove every cell in home.start..home.end { arena.map().is_kind(:perfect, cell) }
-  free_cells_are_real(arena.map(), home)
 }
 
 pub proof fn only_page_added(occupied: Arena, after: Arena, page: Size, home: Cells) {
@@ -250,28 +231,6 @@ pub proof fn only_page_added(occupied: Arena, after: Arena, page: Size, home: Ce
   only_page_placed(occupied, after, page, home.start * 16)
 }
 
-proof fn starts_filing(before: Arena, after: Arena, addresses: [Int], unfiled: [CellFlaws]) {
-  require before.is_valid(),
-    are_in(addresses, 0, before.ledger.region.bytes.size),
-    after.has_only_marked(before)
-  require every cell: Int {
-    after.map().is_flawed(cell) == (before.map().is_flawed(cell) or flaws.names(addresses, cell))
-  }
-
-  require every item in unfiled { flaws.names(addresses, item.cell) }
-  require every address: Int {
-    if addresses.has(address) or flaws.is_known_bad(before.map(), address) {
-      will_be_bad(after.map(), unfiled, address)
-    }
-  }
-
-  claim after.is_filing(before, addresses, unfiled)
-
-  prove every address in addresses { flaws.names(addresses, address / 16) }
-
-  unfold after.is_filing(before, addresses, unfiled)
-}
-
 proof fn cell_is_real(
   arena: Arena,
   before: Arena,
@@ -281,10 +240,6 @@ proof fn cell_is_real(
 ) {
   require arena.is_filing(before, addresses, rest + [found])
   claim arena.is_valid(), 0 <= found.cell < arena.space.rows * 64, arena.space.pages > 0
-
-  unfold arena.is_filing(before, addresses, rest + [found])
-  spaces.valid_layout(arena.map())
-  prove (rest + [found])[rest.size] == found
 }
 
 proof fn finds_more(
@@ -303,24 +258,13 @@ proof fn finds_more(
 
   claim after.is_filing(before, addresses, unfiled), after.is_valid()
 
-  unfold earlier.is_filing(before, addresses, rest + [found])
   spaces.only_real_cells(earlier.map())
-  prove every item: CellFlaws {
-    unfiled.has(item) == ((rest + [found]).has(item) or more.has(item))
-  }
 
   prove every address: Int {
     if will_be_bad(earlier.map(), rest + [found], address) {
       will_be_bad(after.map(), unfiled, address)
     }
-  } by {
-    unfold will_be_bad(earlier.map(), rest + [found], address)
-    unfold will_be_bad(after.map(), unfiled, address)
-    unfold flaws.is_known_bad(earlier.map(), address)
-    unfold flaws.is_known_bad(after.map(), address)
   }
-
-  unfold after.is_filing(before, addresses, unfiled)
 }
 
 proof fn joined_bits(a: u16, b: u16, at: Int) {
@@ -340,21 +284,14 @@ proof fn files_one(
   require earlier.is_filing(before, addresses, rest + [found]), after.has_only_filed(earlier, found)
   claim after.is_filing(before, addresses, rest)
 
-  unfold earlier.is_filing(before, addresses, rest + [found])
-  prove (rest + [found])[rest.size] == found
   prove every address: Int {
     if will_be_bad(earlier.map(), rest + [found], address) {
       will_be_bad(after.map(), rest, address)
     }
   } by {
-    unfold will_be_bad(earlier.map(), rest + [found], address)
-    unfold will_be_bad(after.map(), rest, address)
     unfold flaws.is_known_bad(earlier.map(), address)
-    unfold flaws.is_known_bad(after.map(), address)
     joined_bits(flaws.detail(earlier.map(), found.cell), found.bad_bytes, address % 16)
   }
-
-  unfold after.is_filing(before, addresses, rest)
 }
 
 proof fn ends_filing(before: Arena, after: Arena, addresses: [Int]) {
@@ -370,7 +307,5 @@ proof fn ends_filing(before: Arena, after: Arena, addresses: [Int]) {
   unfold after.is_filing(before, addresses, [])
   prove every address: Int {
     if will_be_bad(after.map(), [], address) { flaws.is_known_bad(after.map(), address) }
-  } by {
-    unfold will_be_bad(after.map(), [], address)
   }
 }

@@ -31,25 +31,8 @@ proof fn holds_one_more(before: Arena, earlier: Arena, arena: Arena, homes: [Cel
   require earlier.map().has_cells(home), earlier.map().is_run(:free, home.start, home.end)
   claim has_only_held(before, arena, homes + [home])
 
-  unfold has_only_held(before, earlier, homes)
   prove every other in homes { other.end <= home.start or home.end <= other.start } by {
     prove earlier.map().is_kind(:free, max(home.start, other.start))
-  }
-
-  prove every cell: Int {
-    is_in(homes + [home], cell) == (is_in(homes, cell) or home.has(cell))
-  }
-
-  unfold has_only_held(before, arena, homes + [home])
-}
-
-proof fn holds_first(before: Arena, arena: Arena, homes: [Cells]) {
-  require has_only_held(before, arena, homes), homes.size > 0
-  claim arena.is_valid(), arena.holds(homes[0])
-
-  unfold has_only_held(before, arena, homes)
-  prove every cell in homes[0].start..homes[0].end {
-    before.map().is_kind(:free, cell) and is_in(homes, cell)
   }
 }
 
@@ -58,19 +41,4 @@ proof fn holds_one_less(before: Arena, earlier: Arena, arena: Arena, homes: [Cel
     homes.size > 0,
     arena.has_only_set(earlier, homes[0], true)
   claim has_only_held(before, arena, homes[1..])
-
-  unfold has_only_held(before, earlier, homes)
-  prove every cell: Int {
-    is_in(homes[1..], cell) == (is_in(homes, cell) and not homes[0].has(cell))
-  }
-
-  prove every cell in homes[0].start..homes[0].end { before.map().is_kind(:free, cell) }
-  unfold has_only_held(before, arena, homes[1..])
-}
-
-proof fn holds_none(before: Arena, arena: Arena) {
-  require has_only_held(before, arena, [])
-  claim arena.is_as_it_was(before)
-
-  unfold has_only_held(before, arena, [])
 }

@@ -12,17 +12,6 @@ pub proof fn highest_bit(bits: u64) {
   claim bits.leading_zeros() == 64 - bits.bit_width()
 }
 
-pub proof fn bitwise(a: u64, b: u64) {
-  claim every at in 0..64 { has_bit(a & b, at) == (has_bit(a, at) and has_bit(b, at)) }
-  claim every at in 0..64 { has_bit(a | b, at) == (has_bit(a, at) or has_bit(b, at)) }
-  claim every at in 0..64 { has_bit(~a, at) == not has_bit(a, at) }
-}
-
-pub proof fn shifted(bits: u64, count: Int) {
-  require 0 <= count < 64
-  claim every at in 0..64 { has_bit(bits >> count, at) == has_bit(bits, at + count) }
-}
-
 pub proof fn without_lowest_bit(bits: u64) {
   require bits != 0
   claim every at in 0..64 {
@@ -37,19 +26,10 @@ proof fn shortest_runs(bits: u64) {
   claim has_run(bits, 64) == (bits == u64.max_value())
 
   lowest_bit(bits)
-  lowest_bit(~bits)
-  bitwise(bits, bits)
-  prove is_run(bits, 0, 0)
-  prove if bits != 0 {
-    is_run(bits, bits.trailing_zeros(), bits.trailing_zeros() + 1)
-  }
 
-  prove if bits == u64.max_value() { is_run(bits, 0, 64) }
   prove every at in 0..64 {
     if is_run(bits, at, at + 64) { has_bit(bits, at + 63) }
   }
-
-  prove every at in 0..64 { not has_bit(bits, at + 64) and not is_run(bits, at, at + 65) }
 }
 
 proof fn runs_join(bits: u64, first: u64, length: Int, second: u64, more: Int) {
@@ -57,18 +37,4 @@ proof fn runs_join(bits: u64, first: u64, length: Int, second: u64, more: Int) {
   require marks_runs(first, bits, length), marks_runs(second, bits, more)
   claim marks_runs(first & (second >> length), bits, length + more)
   claim ((first & (second >> length)) != 0) == has_run(bits, length + more)
-
-  shifted(second, length)
-  bitwise(first, second >> length)
-  prove marks_runs(first & (second >> length), bits, length + more)
-  lowest_bit(first & (second >> length))
-}
-
-pub proof fn covers_mask(bits: u64, wanted: u64) {
-  claim ((~bits & wanted) == 0)
-    == every at in 0..64 { has_bit(bits, at) or not has_bit(wanted, at) }
-
-  lowest_bit(~bits & wanted)
-  bitwise(~bits, wanted)
-  bitwise(bits, wanted)
 }

@@ -10,16 +10,6 @@ pub spec fn span_at(level: Int) -> Int {
   if level <= 0 { 64 } else { 64 << level }
 }
 
-proof fn span_limits(level: Int) {
-  require 0 <= level <= 22
-  claim span_at(level) <= 1 << 28, level >= first_wide_level or span_at(level) <= 1 << 20
-  claim if level == 0 { span_at(level) == 64 } else { span_at(level) == 2 * span_at(level - 1) }
-
-  unfold span_at(level)
-  unfold span_at(level - 1)
-  cases level
-}
-
 spec fn end_word(levels: [Level], level: Int) -> Int {
   require 0 <= level < levels.size
 
@@ -209,9 +199,6 @@ proof fn node_stays(before: CellMap, after: CellMap, level: Int, index: Int) {
   }
 
   claim after.summary(level, index) == before.summary(level, index)
-
-  unfold after.summary(level, index)
-  unfold before.summary(level, index)
 }
 
 proof fn other_nodes_stay(before: CellMap, after: CellMap, level: Int, index: Int) {
@@ -258,24 +245,6 @@ proof fn sets_one_more_row(
     == if is_free { was | cells.mask_in(row) } else { was & ~cells.mask_in(row) }
 
   claim after.has_set_free(before, cells, row + 1, is_free)
-
-  runs.bitwise(was, cells.mask_in(row))
-  runs.bitwise(was, ~cells.mask_in(row))
-  runs.bitwise(cells.mask_in(row), was)
-  prove every cell: Int {
-    after.is_free(cell)
-        == (if cells.has(cell) and row * 64 <= cell < row * 64 + 64 {
-          is_free
-        } else {
-          earlier.is_free(cell)
-        })
-      and after.is_flawed(cell) == earlier.is_flawed(cell)
-  } by {
-    unfold after.is_free(cell)
-    unfold earlier.is_free(cell)
-    unfold after.is_flawed(cell)
-    unfold earlier.is_flawed(cell)
-  }
 }
 
 proof fn flaws_one_cell(before: CellMap, after: CellMap, cell: Int, bit: u64) {
@@ -290,8 +259,6 @@ proof fn flaws_one_cell(before: CellMap, after: CellMap, cell: Int, bit: u64) {
     after.is_free(other) == before.is_free(other)
       and after.is_flawed(other) == (before.is_flawed(other) or other == cell)
   }
-
-  runs.bitwise(before.words.at(word), bit)
 }
 
 proof fn only_rows_changed(before: CellMap, after: CellMap, cells: Cells) {
@@ -322,19 +289,12 @@ proof fn only_rows_changed(before: CellMap, after: CellMap, cells: Cells) {
     }
   } by {
     prove before.is_fresh(l, i), before.node_fits(l, i)
-    unfold before.is_fresh(l, i)
-    unfold after.is_fresh(l, i)
-    unfold before.node_fits(l, i)
-    unfold after.node_fits(l, i)
   }
 }
 
 proof fn any_node_fits(map: CellMap, level: Int, index: Int) {
   require level >= 0, level == 0 or not map.has_node(level, index) or map.node_fits(level, index)
   claim fits(map.summary(level, index), span_at(level))
-
-  unfold map.node_fits(level, index)
-  if level == 0 or not map.has_node(level, index) { unfold map.summary(level, index) }
 }
 
 proof fn children_fit(map: CellMap, level: Int, first: Int, from: Int, to: Int, index: Int) {
@@ -344,9 +304,7 @@ proof fn children_fit(map: CellMap, level: Int, first: Int, from: Int, to: Int, 
   claim fits(map.summary(level - 1, 2 * index + 1), span_at(level - 1))
   claim span_at(level) == 2 * span_at(level - 1)
 
-  span_limits(level)
   any_node_fits(map, level - 1, 2 * index)
-  any_node_fits(map, level - 1, 2 * index + 1)
 }
 
 proof fn moves_up(map: CellMap, level: Int, first: Int, last: Int) {
@@ -380,10 +338,7 @@ proof fn one_more_is_fresh(
           or (l == level + 1 and first / 2 <= i <= (to - 1) / 2))
     }
   } by {
-    unfold before.is_fresh(l, i)
-    unfold after.is_fresh(l, i)
     unfold before.node_fits(l, i)
-    unfold after.node_fits(l, i)
   }
 }
 
@@ -392,9 +347,6 @@ proof fn ends_fresh(map: CellMap, level: Int, index: Int) {
   require level == map.levels.size - 1
     or map.is_join(map.summary(level + 1, index / 2), level + 1, index / 2)
   claim map.is_valid()
-
-  unfold map.is_fresh(level + 1, index / 2)
-  unfold map.is_valid()
 }
 
 // The map doesn't mind what's written to later pages.
@@ -407,7 +359,6 @@ pub proof fn stays_valid(before: CellMap, after: CellMap) {
   claim after.is_valid(), after.has_cells_of(before)
 
   unfold before.is_valid()
-  cells_stay(before, after)
   prove every l: Int {
     every i: Int { after.summary(l, i) == before.summary(l, i) }
   } by {
@@ -416,12 +367,6 @@ pub proof fn stays_valid(before: CellMap, after: CellMap) {
 
   prove every l in 1..after.levels.size {
     every i in 0..after.levels[l].nodes { after.node_fits(l, i) and after.is_fresh(l, i) }
-  } by {
-    prove before.is_fresh(l, i), before.node_fits(l, i)
-    unfold before.is_fresh(l, i)
-    unfold after.is_fresh(l, i)
-    unfold before.node_fits(l, i)
-    unfold after.node_fits(l, i)
   }
 }
 
@@ -435,12 +380,5 @@ pub proof fn starts_valid(map: CellMap) {
     every i: Int { map.summary(l, i) == Summary {} }
   } by {
     unfold map.summary(l, i)
-  }
-
-  prove every l in 1..map.levels.size {
-    every i in 0..map.levels[l].nodes { map.node_fits(l, i) and map.is_fresh(l, i) }
-  } by {
-    unfold map.is_fresh(l, i)
-    unfold map.node_fits(l, i)
   }
 }

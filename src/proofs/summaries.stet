@@ -31,19 +31,12 @@ pub proof fn halves(level: Int, index: Int) {
       and start_of(level - 1, 2 * index) == start_of(level, index)
       and start_of(level - 1, 2 * index + 1) == start_of(level, index) + span_at(level - 1)
   }
-
-  span_limits(level)
-  unfold start_of(level, index)
-  unfold start_of(level - 1, 2 * index)
-  unfold start_of(level - 1, 2 * index + 1)
 }
 
 pub proof fn valid_layout(map: CellMap) {
   require map.is_valid()
   claim map.is_laid_out(), 1 <= map.height() <= 23, map.has_node(map.height() - 1, 0)
   claim 1 <= map.rows <= 1 << 22, 2 * map.rows <= map.pages * page_words
-
-  unfold map.is_valid()
 }
 
 proof fn past_the_end(map: CellMap, level: Int, index: Int) {
@@ -51,8 +44,6 @@ proof fn past_the_end(map: CellMap, level: Int, index: Int) {
   decreases level
   claim start_of(level, index) >= map.rows * 64
 
-  valid_layout(map)
-  halves(level, index)
   if level > 0 { past_the_end(map, level - 1, 2 * index) }
 }
 
@@ -66,11 +57,7 @@ pub proof fn root_has_all(map: CellMap) {
     if map.is_free(cell) { 0 <= cell < end_of(root, 0) }
   }
 
-  valid_layout(map)
   past_the_end(map, root, 1)
-  only_real_cells(map)
-  unfold start_of(root, 0)
-  unfold start_of(root, 1)
 }
 
 // A node is empty, or a row, or the sum of its children.
@@ -91,20 +78,14 @@ pub proof fn node_is(map: CellMap, kind: Kind, level: Int, index: Int) {
     map.is_join(summary, level, index)
   }
 
-  valid_layout(map)
   if not map.has_node(level, index) {
     past_the_end(map, level, index)
-    only_real_cells(map)
-    unfold map.summary(level, index)
   } else if level == 0 {
     spec free = map.words.at(2 * index)
     spec flawed = map.words.at(2 * index + 1)
     prove (free & flawed) != 0 or (free & ~flawed) == free
-    unfold map.summary(level, index)
   } else {
-    unfold map.is_valid()
     prove map.is_fresh(level, index)
-    unfold map.is_fresh(level, index)
   }
 }
 
@@ -113,10 +94,6 @@ pub proof fn row_kinds(map: CellMap, kind: Kind, row: Int) {
   claim every cell in row * 64..row * 64 + 64 {
     map.is_kind(kind, cell) == has_bit(map.bits(kind, row), cell - row * 64)
   }
-
-  row_bits(map, row)
-  runs.bitwise(map.words.at(2 * row), ~map.words.at(2 * row + 1))
-  runs.bitwise(map.words.at(2 * row + 1), 0)
 }
 
 pub proof fn row_run(map: CellMap, kind: Kind, row: Int, from: Int, to: Int) {
@@ -125,9 +102,6 @@ pub proof fn row_run(map: CellMap, kind: Kind, row: Int, from: Int, to: Int) {
     == runs.is_run(map.bits(kind, row), from, to)
 
   row_kinds(map, kind, row)
-  prove every at in from..to {
-    map.is_kind(kind, row * 64 + at) == has_bit(map.bits(kind, row), at)
-  }
 }
 
 // `first` and `last` are exact.
@@ -150,8 +124,6 @@ pub proof fn ends_are(map: CellMap, kind: Kind, level: Int, index: Int) {
   if map.has_node(level, index) {
     if level == 0 {
       row_kinds(map, kind, index)
-      row_run(map, kind, index, 0, lengths.first)
-      row_run(map, kind, index, 64 - lengths.last, 64)
     } else {
       ends_are(map, kind, level - 1, 2 * index)
       ends_are(map, kind, level - 1, 2 * index + 1)
@@ -171,12 +143,10 @@ pub proof fn longest_is(map: CellMap, kind: Kind, level: Int, index: Int, from: 
   node_is(map, kind, level, index)
   halves(level, index)
   if start_of(level, index) <= from < to <= end_of(level, index) and map.is_run(kind, from, to) {
-    prove map.is_kind(kind, from)
     if level == 0 {
       spec longest = map.runs(kind, 0, index).longest
       if to - from > longest {
         row_run(map, kind, index, from - index * 64, from - index * 64 + longest + 1)
-        prove runs.has_run(map.bits(kind, index), longest + 1)
       }
     } else {
       longest_is(map, kind, level - 1, 2 * index, from, to)
@@ -197,12 +167,7 @@ pub proof fn free_flaw_shows(map: CellMap, level: Int, index: Int, cell: Int) {
   claim map.summary(level, index).has_free_flaw
 
   node_is(map, :free, level, index)
-  halves(level, index)
-  if level == 0 {
-    row_bits(map, index)
-    runs.bitwise(map.words.at(2 * index), map.words.at(2 * index + 1))
-    prove has_bit(map.words.at(2 * index) & map.words.at(2 * index + 1), cell - index * 64)
-  } else if cell < end_of(level - 1, 2 * index) {
+  if level == 0 {} else if cell < end_of(level - 1, 2 * index) {
     free_flaw_shows(map, level - 1, 2 * index, cell)
   } else {
     free_flaw_shows(map, level - 1, 2 * index + 1, cell)
