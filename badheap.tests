@@ -156,6 +156,13 @@ test "reported faults list their blocks, strictest first, with homes that don't 
   expect heap.known_faults() == [0, 63, 64, 100]
 }
 
+test "a fault just outside a block doesn't list it" {
+  var heap = Heap(Region(4096), known_bad: [0])
+  block = heap.allocate(each(20, 32))
+  outside = [15, 16 + heap.read(block).size].list()
+  expect heap.report_faults(outside) == Report { new_faults: outside }
+}
+
 test "a block with nowhere to go gets a home once there's room" {
   var heap = Heap(Region(1024), known_bad: [0])
   block = heap.allocate(16)
@@ -233,10 +240,9 @@ test "a proposed home is taken if the block tolerates its flaws, and only then" 
 test "a proposed home may end where the region does" {
   var heap = Heap(Region(4096))
   block = heap.allocate(32, :tolerates(1))
-  _ = heap.report_faults([4090])
-  _ = heap.relocate(block)
-  _ = heap.relocate(block, 0)
-  _ = heap.report_faults([100])
+
+  // The first of these moves the top page away, and the second makes a lower flawed hole.
+  _ = heap.report_faults([4090, 100])
   _ = heap.relocate(block, 4064)
   expect heap.address(block) == 4064
 }
@@ -323,6 +329,16 @@ test "no write clears a block of suspicion, since its faults are still there" {
   expect heap.plan_moves().affected == [suspect] and heap.finish_pass().affected == [suspect]
 }
 
+test "a suspect block stays so when a later fault in it is located" {
+  var heap = Heap(Region(4096))
+  block = heap.allocate(64, :tolerates(9))
+  for address in [3, 50] { heap.simulate_fault(address, 0, :one) }
+  _ = heap.finish_pass()
+  heap.simulate_fault(20, 0, :one)
+  expect heap.finish_pass().affected
+    == [Affected { block, flaws: [20], is_suspect: true, advice: :move_to(64) }]
+}
+
 test "a block that's written between every two steps is still tested" {
   var heap = Heap(Region(4096))
   block = heap.allocate(2000)
@@ -334,6 +350,33 @@ test "a block that's written between every two steps is still tested" {
   }
 
   expect found == [1999]
+}
+
+test "a block is still tested while others are freed between every two steps" {
+  var heap = Heap(Region(4096))
+  _ = heap.allocate(2000)
+  heap.simulate_fault(1999, 0, :one)
+  var found = List<Int>()
+  for _ in 0..30 {
+    heap.free(heap.allocate(16))
+    found += heap.test_step(192).new_faults
+  }
+
+  expect found == [1999]
+}
+
+test "a flaw that a block was given isn't later taken for damage" {
+  var heap = Heap(Region(4096))
+  for address in [3, 9] { heap.simulate_fault(address, 0, :one) }
+  block = heap.allocate(16, :tolerates(2))
+  expect heap.flaws(block) == [3, 9] and heap.finish_pass() == Report { new_faults: [3, 9] }
+}
+
+test "a block that's wholly written again isn't blamed for what it held before" {
+  var heap = Heap(Region(4096))
+  block = heap.allocate(16)
+  heap.simulate_fault(3, 0, :one)
+  expect heap.write(block, [1; 16]) == Report {} and heap.finish_pass() == Report {}
 }
 
 test "a block may be freed or moved partway through its test" {
