@@ -204,7 +204,11 @@ fn Ledger.store(edit self, index: Size, word: u64) {
   (address, encoded) = (@word_address(index), codeword.encode(word))
   @region.write(address, encoded)
   stored = @region.bytes[address..address + codeword.stored_size]
-  if stored != encoded and codeword.decode(stored) is some(other) and other != word {
+
+  // Comparing the parts as they were stored is faster than one load that straddles them.
+  is_intact = stored[..8] == encoded[..8] and stored[8..] == encoded[8..]
+  prove if is_intact { stored == encoded }
+  if not is_intact and codeword.decode(stored) is some(other) and other != word {
     fail BookkeepingLost { address }
   }
 }
