@@ -52,12 +52,30 @@ A `Report` has the `new_faults` and the `affected` blocks, each with the advice 
 ## How it works
 - **Testing.** A pass runs March C- over the free space and the bookkeeping. Live blocks are only read, against a checksum that locates one changed byte. If several changed, the block is suspect and is advised to move.
 - **Bookkeeping lives in the failing region,** in movable pages of 192 bytes. It takes 5% of the region, a page for each KiB that has flaws, and 64 bytes a block. Pages are reused but never given back, so the most blocks that were ever live at once sets that last cost. A directory of the pages, 4 bytes each, is outside the region and is assumed to be sound.
-- **Each 12-byte word of it survives** two wrong bits, or any damage to one byte. A call that meets worse fails with `BookkeepingLost`, though about two scrambled words in a million would pass for correctable ones. If that interrupts a change, the heap refuses all further ones, but blocks whose records survive can still be read.
+- **Each 12-byte word of it survives** two wrong bits, or any damage to one byte. A call that meets worse fails with `BookkeepingLost`, though about two scrambled words in a million would pass for correctable ones. Each word is read back as it's written, so that can only fool the heap if a word is damaged afterward. If a loss interrupts a change, the heap refuses all further ones, but blocks whose records survive can still be read.
 - **Pages need perfect stretches.** With faults scattered through more than about one byte in 200, those run out before the free space does.
 
 Freeing and allocating a block takes 1 to 2 µs in a region of 1 MiB, and about 9 µs in one of 4 GiB. A default test step takes about 2 µs. A tolerant request may have to try every free flaw, at up to 0.5 µs each. To measure these, build bench/main.stet and give it a size in bytes.
 
 ## What's proved
-- **Proved:** a march finds exactly the stuck bits in the stretch that it's given, and changes no byte outside it.
-- **Checked on every call:** a stretch that's marched as free is free in the map, no cell is handed out twice, and a block's new place has no more known flaws than it allows.
-- **Only tested:** everything else, including that bookkeeping avoids known bad bytes, that flawed holes are taken first, that steps are small and leave live blocks alone, the reports, and the error correction. Placement is compared with trying every address, and the whole heap with a plain model while bits fail at random.
+The claims are in badheap.stet, and their lemmas are in src/proofs/. They're about a *sound* heap: its bookkeeping reads as it was written or not at all, and no byte has two owners. A new heap is sound, and every call keeps it so, with two exceptions. One is a call that fails with `BookkeepingLost`. The other is a new fault that makes a word of bookkeeping pass for another. Nothing is proved after either, or about a call that panics or never ends.
+
+**Proved:**
+- **Bookkeeping avoids known bad bytes.** No page is placed on a byte in `known_bad`, or on one that was known to be bad when the call began. That it also avoids those found during the same call is only tested.
+- **A block gets no more known flaws than it allowed,** and a strict one gets none, when it's allocated and when it's moved.
+- **A flawed hole comes before a perfect one.** `allocate` only gives a perfect place if each free hole that was known to be flawed has too many flaws, or is needed for bookkeeping. Moves and proposals use the same search, which is proved, but that they use it is only tested.
+- **Testing leaves every byte of every live block as it was.** Nor does any other call, apart from `simulate_fault`, change or move a block that it wasn't given.
+- **A block isn't refused while the free space has room** for it and its record. That no space goes missing is only tested.
+- **A bad byte isn't forgotten.** Those in `known_bad` or given to `report_faults` become known, a known one stays so, and `known_faults` and `flaws` list them.
+- **A march finds exactly the stuck bits** in the stretch that it's given, and changes no byte outside it.
+
+**Checked on every call,** even in a heap that isn't sound: a stretch that's marched as free is free in the map, no cell is handed out twice, a block's new place has no more flaws on record than it allows, and a word of bookkeeping doesn't read back as another.
+
+**Only tested:**
+- That steps are small, that a pass covers the region, and that the faults which a march, a write or a checksum finds are recorded, and no sound cell is blamed.
+- The reports, their proposed homes, and that `relocate` takes a proposal that suits.
+- That a block takes the lowest place, and that stranded bookkeeping moves once there's room.
+- What a block holds after it's allocated, written or moved.
+- How much damage the error correction survives, and that `BookkeepingLost` only comes after worse.
+
+Placement is compared with trying every address, and the whole heap with a plain model while bits fail at random.
