@@ -365,6 +365,18 @@ test "a block is still tested while others are freed between every two steps" {
   expect found == [1999]
 }
 
+test "testing gets past a frame that's allocated afresh for each step" {
+  var heap = Heap(Region(8192))
+  heap.simulate_fault(8000, 0, :one)
+  for _ in 0..100 {
+    frame = heap.allocate(2000)
+    _ = heap.test_step()
+    heap.free(frame)
+  }
+
+  expect heap.passes() > 0 and heap.known_faults() == [8000]
+}
+
 test "a flaw that a block was given isn't later taken for damage" {
   var heap = Heap(Region(4096))
   for address in [3, 9] { heap.simulate_fault(address, 0, :one) }
