@@ -736,3 +736,29 @@ test "a crowded heap only refuses a block that has no room beside its record" (s
     }
   }
 }
+
+type Habit = keep | write | move | replace
+
+test "a pass ends in time, whatever is done to each block between steps" (users: [(Habit, u8); 4]) {
+  var heap = Heap(Region(8192))
+  var owned = users.map(((_, size)) => heap.allocate(1024 - 4 * Int(size)))
+
+  // This is twice the steps that the region's bytes would need.
+  for _ in 0..2 * 8192 / 192 {
+    _ = heap.test_step(192)
+    for at, (habit, _) in users {
+      bytes = copy heap.read(owned[at])
+      match habit {
+        :keep => {}
+        :write => _ = heap.write(owned[at], bytes)
+        :move => _ = heap.relocate(owned[at])
+        :replace => {
+          heap.free(owned[at])
+          owned[at] = heap.allocate(bytes.size)
+        }
+      }
+    }
+  }
+
+  expect heap.passes() > 0
+}
