@@ -9,7 +9,7 @@
 1. Bookkeeping and strict blocks are never placed on known bad bytes.
 2. A tolerant block receives no more known flaws than it allowed.
 3. A tolerant block takes a suitable flawed hole before a perfect one.
-4. Testing never writes into a live block, and goes in small steps.
+4. Testing never writes into a live block, and goes in small steps. A pass ends, however the heap is used between them.
 5. A newly found fault names the block that it affects, and a proposed home suits that block.
 6. No byte has two owners, and a block isn't refused while there's room for it and its record.
 7. The heap never acts on damaged bookkeeping: it corrects it, or stops and says so.

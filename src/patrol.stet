@@ -174,9 +174,10 @@ fn needs_attention(
   true
 }
 
-// A block that's freed or moved partway through its scan has to be forgotten.
+// A block that's freed or moved partway through its scan is done with for this pass, since a move
+// checks it too. If its slot were started again, a busy one would hold up the pass for good.
 pub fn Patrol.forget(edit self, block: Block) {
-  if @scan?.block == block { @scan = none }
+  if @scan?.block == block { (@scan, @position) = (none, @position + 1) }
 }
 
 // A scan keeps up with writes to the part that it has read, since if it started again, a busy block
