@@ -391,6 +391,15 @@ test "a block that's wholly written again isn't blamed for what it held before" 
   expect heap.write(block, [1; 16]) == Report {} and heap.finish_pass() == Report {}
 }
 
+test "a block that's wholly written partway through its test doesn't become suspect" {
+  var heap = Heap(Region(4096))
+  block = heap.allocate(3000, :tolerates(5))
+  for _ in 0..12 { _ = heap.test_step(192) }
+  for address in [3, 50] { heap.simulate_fault(address, 0, :one) }
+  expect heap.write(block, [2; 3000]).affected == [affected(block, [3, 50], :stay)]
+  expect heap.finish_pass() == Report {}
+}
+
 test "a block may be freed or moved partway through its test" {
   var heap = Heap(Region(4096))
   block = heap.allocate(1000)
