@@ -771,3 +771,18 @@ test "a pass ends in time, whatever is done to each block between steps" (users:
 
   expect heap.passes() > 0
 }
+
+test "wherever testing has got to, it has nothing to add to a whole write" (seed: u32) {
+  for steps in 0..30 {
+    var heap = Heap(Region(4096)), rng = random.new(seed)
+    size = rng.between(1, 2000)
+    block = heap.allocate(size, :tolerates(3))
+    for _ in 0..steps { _ = heap.test_step(192) }
+    for _ in 0..rng.below(4) {
+      heap.simulate_fault(rng.below(size), rng.below(8), StuckAt.all[rng.below(2)])
+    }
+
+    _ = heap.write(block, rng.bytes(size))
+    for _ in 0..2 { expect heap.finish_pass() == Report {} }
+  }
+}
