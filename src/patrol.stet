@@ -185,7 +185,13 @@ pub fn Patrol.forget(edit self, block: Block) {
 
 pub fn Patrol.before_write(edit self, block: Block, bytes: [u8], offset: Int) {
   if edit @scan is some(scan) {
-    scan.seen = scan.seen.minus(scan.share_of(block, bytes, offset))
+    // Bits may have stuck since it read them, and that damage goes when all of them are replaced.
+    replaces_all = block == scan.block and offset == 0 and bytes.size >= scan.offset
+    scan.seen = if replaces_all {
+      Checksum {}
+    } else {
+      scan.seen.minus(scan.share_of(block, bytes, offset))
+    }
   }
 }
 
