@@ -317,6 +317,23 @@ test "a block in which several bytes changed has to move, however tolerant it is
   expect heap.finish_pass() == Report { new_faults: [3, 50] }
 }
 
+test "two failed bytes don't get the sound one between them blamed" {
+  var heap = Heap(Region(4096))
+  block = heap.allocate(64, :tolerates(1))
+  for address in [0, 62] { heap.simulate_fault(address, 0, :one) }
+  suspect = Affected { block, flaws: [], is_suspect: true, advice: :move_to(64) }
+  expect heap.finish_pass() == Report { affected: [suspect] }
+}
+
+test "three failed bytes don't hide each other" {
+  var heap = Heap(Region(4096))
+  block = heap.allocate(64)
+  _ = heap.write(block, [2; 64])
+  for address in [0, 62] { heap.simulate_fault(address, 0, :one) }
+  heap.simulate_fault(31, 1, :zero)
+  expect heap.finish_pass().affected.map(entry => entry.block) == [block]
+}
+
 test "no write clears a block of suspicion, since its faults are still there" {
   var heap = Heap(Region(4096))
   block = heap.allocate(64, :tolerates(9))
