@@ -24,6 +24,27 @@ test "two or three changed bytes aren't taken for one, or for none" {
   }
 }
 
+test "no two stuck bits in different bytes are taken for one byte" {
+  shares = List.filled_by(8 * 80, bit => Checksum.of([u8(1) << (bit % 8)], bit / 8))
+  for bit, share in shares {
+    for other in shares[..bit - bit % 8] {
+      expect diagnose(share.plus(other), Checksum {}, 1 << 20) == :several_bytes
+      expect diagnose(share, other, 1 << 20) == :several_bytes
+    }
+  }
+}
+
+// A chip fails by rows and columns, so its faults come at even distances.
+test "changes that cancel in the other two sums still show in the hashed one" (base: u16) {
+  for start in Int(base)..Int(base) + 64 {
+    for stride in 1..=64 {
+      ones = [0, 1, 2, 3].map(n => Checksum.of([1], start + n * stride))
+      expect ones[0].plus(ones[2]) != ones[1].plus(ones[1])
+      expect ones[0].plus(ones[3]) != ones[1].plus(ones[2])
+    }
+  }
+}
+
 test "a long run of the largest bytes is weighed exactly" {
   expect Checksum.of([u8(255); 20_000]).weighted == 255 * (19_999 * 20_000 / 2)
 }
