@@ -33,9 +33,13 @@ inline fn of_piece(piece: [u8], offset: u32) -> Checksum {
   Checksum { plain, weighted: u64(weighted) + u64(plain) * u64(offset), hashed }
 }
 
+// This has to be far from linear, or changes that fool the weighted sum would fool the hashed one
+// too. It ends with MurmurHash3's mixer.
 inline fn scramble(position: u32) -> u32 {
-  spread = position *% 0x9e37_79b1
-  ((spread ^ (spread >> 15)) *% 0x85eb_ca6b) | 1
+  var mixed = position *% 0x9e37_79b1 +% 0x7f4a_7c15
+  mixed = (mixed ^ (mixed >> 16)) *% 0x85eb_ca6b
+  mixed = (mixed ^ (mixed >> 13)) *% 0xc2b2_ae35
+  (mixed ^ (mixed >> 16)) | 1
 }
 
 pub fn Checksum.plus(self, other: Checksum) -> Checksum {
