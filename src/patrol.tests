@@ -71,3 +71,24 @@ test "small blocks share one budget" {
   _ = patrol.step(edit arena, table, 1024)
   expect patrol.position == 2 and patrol.scan?.offset == 1024 - 800
 }
+
+// Scans a block at address 0 from `offset` on, with the map wiped for each of its rows that the
+// step doesn't test. So a step that looks at one of those fails.
+fn step_with_other_rows_wiped(size: Int, offset: Int) -> List<Block> {
+  var (arena, table) = empty_heap(131_072)
+  table.add_page(edit arena.ledger, arena.claim_page(none) else panic("the region has room"))
+  record = Record { address: 0, size, allowance: 0, checksum: Checksum {} }
+  block = table.insert(edit arena.ledger, record)
+  for row in 0..size.ceil_div(1024) {
+    if offset / 1024 <= row <= (offset + 191) / 1024 { continue }
+    page = arena.ledger.page_address(row / 8) else panic("the map has all its pages")
+    arena.ledger.region.clear(page + (row % 8) * 24, 24)
+  }
+
+  var patrol = Patrol { stage: :blocks, scan: Scan { block, offset } }
+  patrol.step(edit arena, table, 192)
+}
+
+test "the last step on a large block doesn't go over all of it" {
+  expect step_with_other_rows_wiped(60_000, 59_900) == []
+}
