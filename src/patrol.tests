@@ -92,3 +92,7 @@ fn step_with_other_rows_wiped(size: Int, offset: Int) -> List<Block> {
 test "the last step on a large block doesn't go over all of it" {
   expect step_with_other_rows_wiped(60_000, 59_900) == []
 }
+
+test "a step on a healthy block only looks at the rows that it tests" (done: u16, left: u8) {
+  expect step_with_other_rows_wiped(Int(done) + left + each(0, 30_000), done) == []
+}
