@@ -289,6 +289,15 @@ test "one pass finds a fault in free space, in a block and in the bookkeeping" {
   expect heap.relocate(block, 1504) == Report {} and heap.finish_pass() == Report {}
 }
 
+test "a pass adds up the flaws that a block has in different steps" {
+  var heap = Heap(Region(4096))
+  block = heap.allocate(1000, :tolerates(2))
+  _ = heap.report_faults([191, 192])
+  expect heap.finish_pass() == Report {}
+  _ = heap.report_faults([999])
+  expect heap.finish_pass().affected == [affected(block, [191, 192, 999], :move_to(1008))]
+}
+
 test "a step marches no more than its budget" {
   var region = Region(8192)
   region.write(0, [0x5a; 8192])

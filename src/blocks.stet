@@ -25,6 +25,8 @@ pub fn cells_for(address: Int, size: Int) -> Cells { Cells.covering(address, max
 
 pub fn Record.cells(self) -> Cells { cells_for(@address, @size) }
 
+pub fn Record.has_to_move(self, flaw_count: Int) -> Bool { @is_suspect or flaw_count > @allowance }
+
 pub fn Record.request(self) -> Request {
   Request { cell_count: @cells().count(), allowance: @allowance }
 }

@@ -6,7 +6,6 @@ import ./blocks { Block, Record, Table }
 import ./cells { Cells, cell_bytes, row_cells }
 import ./checksum { Checksum, diagnose }
 import ./ledger { page_bytes }
-import ./report
 import ./space { free_bits }
 
 // The most bytes that a step may test. A page of bookkeeping has to be tested all at once.
@@ -17,8 +16,8 @@ const skip_cost = 16
 
 type Stage = free_cells | blocks | pages
 
-// How much of a block has been read, and the checksum of that part.
-data Scan { block: Block, offset: Int = 0, seen: Checksum = Checksum {} }
+// How much of a block has been read, and the checksum and known flaws of that part.
+data Scan { block: Block, offset: Int = 0, seen: Checksum = Checksum {}, flaw_count: Int = 0 }
 
 pub type Patrol {
   stage: Stage = :free_cells,
@@ -114,14 +113,14 @@ fn Patrol.test_block(
 
   record = table.live(arena.ledger, block)
   var scan = @scan.take() else Scan { block }
-  count = min(record.size - scan.offset, limit)
-  scan.seen =
-    scan.seen.plus(Checksum.of(arena.bytes(record.address + scan.offset, count), scan.offset))
+  (address, count) = (record.address + scan.offset, min(record.size - scan.offset, limit))
+  scan.seen = scan.seen.plus(Checksum.of(arena.bytes(address, count), scan.offset))
+  scan.flaw_count += arena.flaws_in(address, count).size
   scan.offset += count
   if scan.offset < record.size {
     @scan = scan
   } else {
-    if needs_attention(edit arena, table, block, record, scan.seen) { damaged.push(block) }
+    if needs_attention(edit arena, table, block, record, scan) { damaged.push(block) }
     @position += 1
   }
 
@@ -147,7 +146,7 @@ fn needs_attention(
   table: Table,
   block: Block,
   record: Record,
-  seen: Checksum,
+  scan: Scan,
 ) -> Bool {
   spec before = old arena
   spec applies = can_test(before, table)
@@ -157,9 +156,9 @@ fn needs_attention(
   claim if succeeds and applies { has_only_tested(before, arena, table) }
 
   // The checksum starts afresh, so that the next fault can be located too.
-  var updated = Record { ..record, checksum: seen }
-  match diagnose(seen, record.checksum, record.size) {
-    :intact => return report.is_unfit(arena, record)
+  var updated = Record { ..record, checksum: scan.seen }
+  match diagnose(scan.seen, record.checksum, record.size) {
+    :intact => return record.has_to_move(scan.flaw_count)
     :one_byte(offset) => arena.record([record.address + offset])
     :several_bytes => updated.is_suspect = true
   }

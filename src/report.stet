@@ -23,7 +23,7 @@ pub data Report {
 }
 
 pub fn is_unfit(arena: Arena, record: Record) -> Bool {
-  record.is_suspect or arena.flaws_in(record.address, record.size).size > record.allowance
+  record.has_to_move(arena.flaws_in(record.address, record.size).size)
 }
 
 // The blocks have to be live, and each may be given only once.
