@@ -237,6 +237,16 @@ test "a proposed home is taken if the block tolerates its flaws, and only then" 
   expect heap.address(block) == 480
 }
 
+test "a perfect proposal gives way to a flawed hole that has opened since" {
+  var heap = Heap(Region(4096))
+  (_, preview) = (heap.allocate(64), heap.allocate(64, :tolerates(1)))
+  for entry in heap.report_faults([5, 70, 100]).affected {
+    if entry.advice is :move_to(address) { _ = heap.relocate(entry.block, address) }
+  }
+
+  expect heap.address(preview) == 0
+}
+
 test "a proposed home may end where the region does" {
   var heap = Heap(Region(4096))
   block = heap.allocate(32, :tolerates(1))
