@@ -124,6 +124,22 @@ spec fn Heap.has_no_room_for(self, request: Request) -> Bool {
     or (@table.is_full() and arenas.is_best_beside_page(@arena.map(), none, request))
 }
 
+// Whether the block's new place is flawed, or there was no free flawed hole that it could have had.
+// This leaves out a heap with stranded pages, since those may move and free cells afterward.
+spec fn Heap.moved_to_flawed_first(self, before: Heap, block: Block) -> Bool {
+  spec request = request_for(before.size_of(block), before.allowance_of(block))
+  @flaw_count(block) > 0 or before.has_stranded_bookkeeping() or every hole: Cells {
+    not before.arena.map().is_run(:free, hole.start, hole.end)
+      or not placement.could_have_had(
+        before.arena.map(),
+        @arena.map(),
+        @cells_of(block),
+        hole,
+        request,
+      )
+  }
+}
+
 // Whether each of the blocks that `before` had is still where it was, with the same bytes.
 pub spec fn Heap.keeps_blocks_of(self, before: Heap, but: Block?) -> Bool {
   every block: Block {
@@ -510,6 +526,9 @@ pub fn Heap.relocate(edit self, block: Block, proposed: Int? = none) -> Report
       and @allowance_of(block) == before.allowance_of(block)
       and @is_within_allowance(block)
   }
+
+  // Whatever was proposed, it only gets a perfect place if no flawed hole suits it.
+  claim if before.is_sound() and succeeds { @moved_to_flawed_first(before, block) }
 
   @change((edit heap) => heap.move_block(block, proposed))
 }

@@ -585,7 +585,9 @@ fn Model.relocate(edit self, edit heap: Heap, index: Int, proposed: Int?) {
   earlier_faults = heap.known_faults()
   (size, allowance) = (@owned[index].bytes.size, @owned[index].allowance)
   homes = @homes(@taken(heap), earlier_faults, size, allowance)
-  expected = homes.first_where(home => home == proposed) else homes.first()
+  flawed = homes.filter(home => count_in(earlier_faults, home, footprint(size)) > 0)
+  best = if flawed.is_empty() { homes } else { flawed }
+  expected = best.first_where(home => home == proposed) else best.first()
   outcome = heap.relocate(@owned[index].block, proposed) catch :no_room {
     expect @best_home(@taken(heap), heap.known_faults(), size, allowance) is none
     return
