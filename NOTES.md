@@ -26,6 +26,6 @@
 - A stuck bit that disagrees with a write is reported by that write. A later move doesn't report it again.
 - A step that has faults to record, or bookkeeping to move, also marches the places for those pages, beyond its budget. Each search stops after eight bad places a page.
 - Bookkeeping whose memory fails stays there if it has nowhere to go, and tries again at each free, move, step and reported fault.
-- Proposed homes aren't reserved, so those of different reports may overlap. `relocate` takes any proposed address that's aligned, free and within the block's allowance, even if a flawed hole is free too.
+- Proposed homes aren't reserved, so those of different reports may overlap. `relocate` takes any proposed address that's aligned, free and within the block's allowance, unless it's perfect and a flawed hole suits the block.
 - A new home never overlaps the old one, so a block needs as much room again to move.
 - A `Block` isn't tied to its heap. Used with another, it may name a different block.

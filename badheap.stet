@@ -515,8 +515,9 @@ pub fn Heap.plan_moves(edit self) -> Report fails BookkeepingLost {
 }
 
 // Moves a block to the proposed address if that still suits it, and otherwise to wherever a new one
-// would go. Its bytes are copied as they are, and the report lists it if they fail its checksum. If
-// there's no room, it stays where it is.
+// would go. A tolerant block takes a flawed hole before a proposed place that's perfect. Its bytes
+// are copied as they are, and the report lists it if they fail its checksum. If there's no room, it
+// stays where it is.
 pub fn Heap.relocate(edit self, block: Block, proposed: Int? = none) -> Report
     fails Problem | BookkeepingLost {
   spec before = old self
@@ -541,11 +542,13 @@ fn Heap.move_block(edit self, block: Block, proposed: Int?) -> Report {
     @has(block)
       and @allowance_of(block) == before.allowance_of(block)
       and @is_within_allowance(block)
+      and @moved_to_flawed_first(before, block)
   }
 
   record = @record(block)
   contents = Contents { size: record.size, source: record.address }
-  home = @arena.claim_home(record.request(), proposed, contents) else {
+  first_choice = @arena.weigh_proposal(proposed, record.request())
+  home = @arena.claim_home(record.request(), first_choice?.address(), contents) else {
     proof if applies { only_spared(before, self) }
     fail Problem.no_room
   }
@@ -573,6 +576,17 @@ fn Heap.move_block(edit self, block: Block, proposed: Int?) -> Report {
   proof if applies {
     only_block_moved(before, copied, updated, self, block, home.cells)
     stays_within_allowance(copied.arena.map(), self, block)
+    prove record.request() == request_for(before.size_of(block), before.allowance_of(block))
+    if not before.has_stranded_bookkeeping() {
+      arenas.moves_flawed_first(
+        before.arena.map(),
+        copied.arena.map(),
+        @arena.map(),
+        home.cells,
+        record.request(),
+        first_choice,
+      )
+    }
   }
 
   outcome
@@ -588,6 +602,12 @@ fn leave_home(edit arena: Arena, record: Record, found: Checksum) {
   claim if succeeds and applies {
     arena.spares_all_but(before, cells.start, cells.end)
       and arena.has_held_flaws_outside(before, cells)
+  }
+
+  claim if succeeds and applies and before.stranded.is_empty() {
+    every cell: Int {
+      before.map().is_free(cell) or cells.has(cell) or not arena.map().is_free(cell)
+    }
   }
 
   arena.release(record.cells())

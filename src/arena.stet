@@ -514,6 +514,7 @@ pub fn Arena.rescue_pages(edit self) {
   spec before = old self
   spec applies = before.is_valid()
   claim if succeeds and applies { @spares(before) and @has_held_flaws_of(before, []) }
+  claim if before.stranded.is_empty() { identical(self, before) }
 
   if @stranded.is_empty() { return }
   for page in @stranded.keys() {
@@ -622,6 +623,17 @@ fn Arena.home_at(self, address: Int, request: placement.Request) -> Cells? {
   } else {
     none
   }
+}
+
+// The proposed place if it suits the request, except that a perfect one gives way to a flawed hole.
+pub fn Arena.weigh_proposal(self, proposed: Int?, request: placement.Request) -> Cells? {
+  claim if succeeds and @is_valid() and request.is_valid() and result is not none {
+    placement.is_best(@map(), result, request)
+  }
+
+  home = try @home_at(try proposed, request)
+  if @flaw_count(home) > 0 { return home }
+  placement.lowest_flawed(@space, @ledger, request) else home
 }
 
 // The best place for a block among those that leave room for a page. If a page fits above a block,

@@ -167,7 +167,7 @@ fn perfect(space: Space, ledger: Ledger, count: Int, preference: Preference) -> 
   Cells.starting(node.start() + offset, count)
 }
 
-fn lowest_flawed(space: Space, ledger: Ledger, request: Request) -> Cells? {
+pub fn lowest_flawed(space: Space, ledger: Ledger, request: Request) -> Cells? {
   spec map = space.map(ledger)
   spec applies = space.is_valid(ledger) and request.cell_count > 0
   claim if succeeds and applies {

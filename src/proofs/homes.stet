@@ -213,6 +213,42 @@ pub proof fn stays_flawed_first(
   }
 }
 
+// The block was copied to the best place there was, and then only its old one was freed.
+pub proof fn moves_flawed_first(
+  before: CellMap,
+  copied: CellMap,
+  after: CellMap,
+  home: Cells,
+  request: placement.Request,
+  proposed: Cells?,
+) {
+  require before.is_valid(), copied.is_valid(), only_fills_up(before, copied)
+  require flaws.knows_all_of(after, copied)
+  require every cell: Int {
+    copied.is_free(cell) or not (before.is_free(cell) and after.is_free(cell))
+  }
+
+  require placement.took_flawed_first(before, copied, home, request)
+    or (proposed == home and placement.is_best(before, proposed, request))
+  claim placement.has_flaws(after, home) or every hole: Cells {
+    not before.is_run(:free, hole.start, hole.end)
+      or not placement.could_have_had(before, after, home, hole, request)
+  }
+
+  if not placement.took_flawed_first(before, copied, home, request) {
+    placement.best_is_flawed_first(before, before, copied, home, request)
+  }
+
+  unfold placement.took_flawed_first(before, copied, home, request)
+  flaws.counts_grow(copied, after)
+  prove every hole: Cells {
+    if before.is_run(:free, hole.start, hole.end)
+        and placement.could_have_had(before, after, home, hole, request) {
+      placement.could_have_had(before, copied, home, hole, request)
+    }
+  }
+}
+
 pub proof fn keeps_page(before: CellMap, taken: CellMap, after: CellMap) {
   require after.has_cells_of(taken)
   claim not took_a_page(before, taken) or took_a_page(before, after)
