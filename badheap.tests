@@ -1,4 +1,5 @@
 import random
+import ./src/codeword
 
 test "a strict block steps over a known bad byte" {
   var heap = Heap(Region(4096), known_bad: [40])
@@ -114,6 +115,38 @@ test "once bookkeeping is lost, nothing changes, but blocks can still be read" {
   expect heap.allocate(8) fails BookkeepingLost { address: 832 }
   expect heap.free(block) fails BookkeepingLost { address: 832 }
   expect heap.read(block) == [0; 8]
+}
+
+test "a block isn't handed out if its record didn't hold" {
+  var heap = Heap(Region(4096))
+  _ = heap.allocate(16)
+
+  // This is the next record's address and size. Its stuck bits agree with the zero that it holds.
+  word = heap.page_addresses()[1] + 6 * 12
+  for (at, bit) in [(0, 4), (4, 0), (5, 0)] { heap.simulate_fault(word + at, bit, :zero) }
+  expect heap.allocate(257) fails BookkeepingLost { .. }
+}
+
+test "a record that failed as it was written doesn't lead to another block's bytes" {
+  var heap = Heap(Region(4096))
+  (block, other) = (heap.allocate(5), heap.allocate(5))
+  _ = heap.write(other, "other")
+
+  // These stuck bits leave the address 0 readable, but turn 496 into 16.
+  word = heap.page_addresses()[1] + 12
+  (meant, misread) = (codeword.encode((5 << 32) | 496), codeword.encode((5 << 32) | 16))
+  for at in 0..12 {
+    for bit in 0..8 {
+      if (((meant[at] ^ misread[at]) >> bit) & 1) == 1 {
+        heap.simulate_fault(word + at, bit, StuckAt.all[(misread[at] >> bit) & 1])
+      }
+    }
+  }
+
+  expect heap.address(block) == 0
+  expect heap.relocate(block, 496) fails BookkeepingLost { .. }
+  expect heap.read(block) fails BookkeepingLost { .. }
+  expect heap.read(other) == "other"
 }
 
 fn affected(block: Block, flaws: List<Int>, advice: Advice) -> Affected {
