@@ -44,3 +44,29 @@ test "a word that stuck bits would turn into another is refused as it's written"
   ledger.set(1, 0)
   expect ledger.set(1, 1) fails BookkeepingLost { address: 12 }
 }
+
+test "a write succeeds just if its word can be read, and no other word ever is" (
+  word: u64,
+  other: u64,
+  stuck: List<u8>,
+) {
+  var ledger = Ledger(Region(1024))
+  ledger.place_page(0, 0)
+
+  // Some of its bits, or all but those, are stuck as they are in the other word.
+  (pattern, sticks_listed) = (codeword.encode(other), each(true, false))
+  for bit in 0..96 {
+    if stuck.any(listed => listed % 96 == bit) == sticks_listed {
+      is_one = ((pattern[bit / 8] >> (bit % 8)) & 1) == 1
+      ledger.region.stick(12 + bit / 8, bit % 8, if is_one { :one } else { :zero })
+    }
+  }
+
+  ledger.set(1, word) catch _ {
+    expect codeword.decode(ledger.region.bytes[12..24]) != word
+    expect ledger.get(1) fails BookkeepingLost { address: 12 }
+    return
+  }
+
+  expect ledger.get(1) == word
+}
