@@ -27,6 +27,9 @@ pub type Ledger {
   pub region: Region,
   pub readonly directory: List<u32>,
   pub readonly words: ProofOnly<Words>,
+  // The address of a word that didn't hold what was written to it, and so may pass for another. The
+  // heap writes nothing after that, so there's only one.
+  spoiled: Int? = none,
 }
 
 pub spec type Words { written: SpecMap<Int, u64> }
@@ -172,6 +175,7 @@ pub fn Ledger.get(self, index: Size) -> u64 {
   claim if succeeds and @is_valid() { result == @words.at(index) }
 
   address = @word_address(index)
+  if address == @spoiled { fail BookkeepingLost { address } }
   stored = @region.bytes[address..address + codeword.stored_size]
   prove if @is_valid() { can_only_read_as(@region.bytes, address, @words.at(index)) }
 
@@ -189,7 +193,7 @@ pub fn Ledger.set(edit self, index: Size, word: u64) {
   proof if before.is_valid() { stays_valid_after_set(before, self, index) }
 }
 
-// Fails if stuck bits make the word pass for another, since no later read could tell.
+// Fails if the word doesn't read back, even with correction.
 fn Ledger.store(edit self, index: Size, word: u64) {
   spec start = (old self).start(index / page_words) + (index % page_words) * 12
   claim @is_placed(index / page_words)
@@ -208,7 +212,8 @@ fn Ledger.store(edit self, index: Size, word: u64) {
   // Comparing the parts as they were stored is faster than one load that straddles them.
   is_intact = stored[..8] == encoded[..8] and stored[8..] == encoded[8..]
   prove if is_intact { stored == encoded }
-  if not is_intact and codeword.decode(stored) is some(other) and other != word {
+  if not is_intact and codeword.decode(stored) != word {
+    @spoiled = address
     fail BookkeepingLost { address }
   }
 }
