@@ -6,26 +6,49 @@ const size = 16 << 20
 const spacing = 4096
 
 // The limit leaves a wide margin for a noisy machine.
-const most_passes = 60
+const most_passes = 20
 
-fn failing_heap() -> Heap {
-  var heap = Heap(Region(size))
-  for address in 0..size * 3 / 4 by spacing { heap.simulate_fault(address, 0, :one) }
-  heap
+fn break_bits(edit heap: Heap) {
+  for address in size / 8..size * 3 / 4 by spacing { heap.simulate_fault(address, 0, :one) }
+}
+
+fn time_of<E>(work: fn() fails E) -> Duration {
+  start = Clock.monotonic()
+  work()
+  Clock.monotonic() - start
 }
 
 fn time_of_pass() -> Duration {
-  var heap = failing_heap()
-  start = Clock.monotonic()
-  while heap.passes() == 0 { _ = heap.test_step() }
-  Clock.monotonic() - start
+  var heap = Heap(Region(size))
+  break_bits(edit heap)
+  time_of(() => {
+    while heap.passes() == 0 { _ = heap.test_step() }
+  })
+}
+
+type Call = allocate | relocate
+
+// The sound memory below the faults is taken, so the block has to get past all of them.
+fn time_of_placing(call: Call, block_size: Int, allowance: Int) -> Duration {
+  var heap = Heap(Region(size))
+  block = heap.allocate(block_size, :tolerates(allowance))
+  _ = heap.allocate(size / 8 - block_size)
+  break_bits(edit heap)
+  time_of(() => match call {
+    :allocate => _ = heap.allocate(block_size, :tolerates(allowance))
+    :relocate => _ = heap.relocate(block)
+  })
 }
 
 fn main() {
   limit = time_of_pass() * most_passes
-  var heap = failing_heap()
-  start = Clock.monotonic()
-  _ = heap.allocate(512 * spacing, :tolerates(511))
-  taken = Clock.monotonic() - start
-  if taken > limit { panic("it took {taken}, and the limit is {limit}") }
+  for call in Call.all {
+    for flaws in [512, 32, 4] {
+      for allowance in [0, 1, flaws - 1] {
+        taken = time_of_placing(call, flaws * spacing, allowance)
+        Console.print("{call}, allowing {allowance} of {flaws} flaws: {taken}")
+        if taken > limit { panic("that's more than {limit}") }
+      }
+    }
+  }
 }
