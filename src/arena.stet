@@ -2,7 +2,7 @@
 // pages of bookkeeping get their memory. It knows nothing about blocks.
 part proofs/arena, proofs/recording, proofs/homes
 
-import ./cells { Cells, cell_bytes }
+import ./cells { Cells, cell_bytes, row_cells }
 import ./flaws { CellFlaws }
 import ./ledger as ledgers { Ledger, page_bytes }
 import ./march { march }
@@ -278,9 +278,28 @@ fn Arena.march_free(edit self, cells: Cells) -> List<Int> {
 }
 
 pub fn Arena.test_free(edit self, cells: Cells) {
-  claim if succeeds and (old self).is_valid() { @spares(old self) }
+  claim if succeeds and (old self).is_valid() { @spares(old self) and @has_only_taken(old self) }
 
   @record(@march_free(cells))
+}
+
+// Tests the free cells among these, and those within `reach` of them.
+fn Arena.test_around(edit self, cells: Cells, reach: Int) {
+  spec before = old self
+  claim if succeeds and before.is_valid() { @spares(before) and @has_only_taken(before) }
+
+  var cell = max(cells.start - reach, 0)
+  end = min(cells.end + reach, @space.rows * row_cells)
+  while cell < end {
+    invariant if before.is_valid() { @spares(before) and @has_only_taken(before) }
+
+    if spaces.next_free_in_row(@ledger, cell) is some(run) and run.start < end {
+      @test_free(Cells { start: run.start, end: min(run.end, end) })
+      cell = run.end
+    } else {
+      cell = (cell + 1).round_up(row_cells)
+    }
+  }
 }
 
 // Remembers that these bytes are bad. They may come in any order, and may be known already.
@@ -722,6 +741,7 @@ pub fn Arena.claim_home(
   }
 
   var first_choice = if proposed is some(address) { @home_at(address, request) } else { none }
+  var misses = 0
   loop {
     invariant if applies { @spares(before) and @has_only_taken(before) }
     invariant if applies and first_choice is some(cells) {
@@ -747,6 +767,11 @@ pub fn Arena.claim_home(
     }
 
     @release(cells)
+
+    // A tolerant block's next place may be just one flaw further on, so it would creep through a
+    // failed bank. Testing further around each miss keeps the work in proportion to the bank.
+    if request.allowance > 0 and misses > 0 { @test_around(cells, misses * cells.count()) }
+    misses += 1
   }
 }
 

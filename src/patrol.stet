@@ -6,7 +6,7 @@ import ./blocks { Block, Record, Table }
 import ./cells { Cells, cell_bytes, row_cells }
 import ./checksum { Checksum, diagnose }
 import ./ledger { page_bytes }
-import ./space { free_bits }
+import ./space { next_free_in_row }
 
 // The most bytes that a step may test. A page of bookkeeping has to be tested all at once.
 pub type Budget = Int where it >= page_bytes
@@ -78,15 +78,12 @@ fn Patrol.test_free_cells(edit self, edit arena: Arena, limit: Int) -> Int {
     return 0
   }
 
-  ahead = free_bits(arena.ledger, row) >> (@position % row_cells)
-  if ahead == 0 {
+  run = next_free_in_row(arena.ledger, @position) else {
     @position = (row + 1) * row_cells
     return 0
   }
 
-  gap = ahead.trailing_zeros()
-  run = (~(ahead >> gap)).trailing_zeros()
-  stretch = Cells.starting(@position + gap, min(run, limit / cell_bytes))
+  stretch = Cells.starting(run.start, min(run.count(), limit / cell_bytes))
   arena.test_free(stretch)
   @position = stretch.end
   stretch.byte_count()

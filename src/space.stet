@@ -162,6 +162,14 @@ pub fn Space.root(self) -> Node { Node { level: @levels.size - 1, index: 0 } }
 pub fn free_bits(ledger: Ledger, row: Int) -> u64 { ledger.get(2 * row) }
 pub fn flawed_bits(ledger: Ledger, row: Int) -> u64 { ledger.get(2 * row + 1) }
 
+// The first run of free cells from this one on, as far as its row goes.
+pub fn next_free_in_row(ledger: Ledger, cell: Int) -> Cells? {
+  ahead = free_bits(ledger, cell / row_cells) >> (cell % row_cells)
+  if ahead == 0 { return none }
+  gap = ahead.trailing_zeros()
+  Cells.starting(cell + gap, (~(ahead >> gap)).trailing_zeros())
+}
+
 pub fn Space.are_free(self, ledger: Ledger, cells: Cells) -> Bool {
   spec map = @map(ledger)
   spec applies = ledger.is_valid() and 0 <= cells.start < cells.end <= @rows * 64
