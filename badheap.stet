@@ -144,13 +144,17 @@ spec fn Heap.moved_to_flawed_first(self, before: Heap, block: Block) -> Bool {
 pub spec fn Heap.keeps_blocks_of(self, before: Heap, but: Block?) -> Bool {
   every block: Block {
     if before.has(block) and block != but {
-      @has(block)
-        and @address_of(block) == before.address_of(block)
-        and @size_of(block) == before.size_of(block)
-        and @allowance_of(block) == before.allowance_of(block)
+      @keeps_place_of(before, block)
         and @has_bytes_of(before, before.address_of(block), before.size_of(block))
     }
   }
+}
+
+spec fn Heap.keeps_place_of(self, before: Heap, block: Block) -> Bool {
+  @has(block)
+    and @address_of(block) == before.address_of(block)
+    and @size_of(block) == before.size_of(block)
+    and @allowance_of(block) == before.allowance_of(block)
 }
 
 spec fn Heap.has_bytes_of(self, before: Heap, address: Int, size: Int) -> Bool {
@@ -374,6 +378,8 @@ fn Heap.make_room_for_record(edit self) -> Bool {
 pub fn Heap.free(edit self, block: Block) fails Problem | BookkeepingLost {
   spec before = old self
   claim if before.is_sound() and not fails BookkeepingLost { @keeps_blocks_of(before, block) }
+  claim if before.is_sound() and fails Problem { @keeps_blocks_of(before, none) }
+  claim if before.is_sound() and succeeds { not @has(block) }
 
   @change((edit heap) => heap.remove_block(block))
 }
@@ -382,6 +388,8 @@ fn Heap.remove_block(edit self, block: Block) {
   spec before = old self
   spec applies = before.is_valid()
   claim if applies and not fails BookkeepingLost { @follows(before, block) }
+  claim if applies and fails Problem { @keeps_blocks_of(before, none) }
+  claim if applies and succeeds { not @has(block) }
 
   record = @record(block)
   @table.remove(edit @arena.ledger, block)
@@ -410,6 +418,8 @@ pub fn Heap.write(edit self, block: Block, bytes: [u8], offset: Int = 0) -> Repo
     fails Problem | BookkeepingLost {
   spec before = old self
   claim if before.is_sound() and not fails BookkeepingLost { @keeps_blocks_of(before, block) }
+  claim if before.is_sound() and fails Problem { @keeps_blocks_of(before, none) }
+  claim if before.is_sound() and succeeds { @keeps_place_of(before, block) }
 
   @change((edit heap) => heap.write_block(block, bytes, offset))
 }
@@ -418,6 +428,8 @@ fn Heap.write_block(edit self, block: Block, bytes: [u8], offset: Int) -> Report
   spec before = old self
   spec applies = before.is_valid()
   claim if applies and not fails BookkeepingLost { @follows(before, block) }
+  claim if applies and fails Problem { @keeps_blocks_of(before, none) }
+  claim if applies and succeeds { @keeps_place_of(before, block) }
 
   var record = @record(block)
   if not 0 <= offset <= record.size - bytes.size { fail Problem.out_of_range }
@@ -522,8 +534,10 @@ pub fn Heap.relocate(edit self, block: Block, proposed: Int? = none) -> Report
     fails Problem | BookkeepingLost {
   spec before = old self
   claim if before.is_sound() and not fails BookkeepingLost { @keeps_blocks_of(before, block) }
+  claim if before.is_sound() and fails Problem { @keeps_blocks_of(before, none) }
   claim if before.is_sound() and succeeds {
     @has(block)
+      and @size_of(block) == before.size_of(block)
       and @allowance_of(block) == before.allowance_of(block)
       and @is_within_allowance(block)
   }
@@ -538,8 +552,10 @@ fn Heap.move_block(edit self, block: Block, proposed: Int?) -> Report {
   spec before = old self
   spec applies = before.is_valid()
   claim if applies and not fails BookkeepingLost { @follows(before, block) }
+  claim if applies and fails Problem { @keeps_blocks_of(before, none) }
   claim if applies and succeeds {
     @has(block)
+      and @size_of(block) == before.size_of(block)
       and @allowance_of(block) == before.allowance_of(block)
       and @is_within_allowance(block)
       and @moved_to_flawed_first(before, block)
