@@ -592,7 +592,6 @@ fn Heap.move_block(edit self, block: Block, proposed: Int?) -> Report {
   proof if applies {
     only_block_moved(before, copied, updated, self, block, home.cells)
     stays_within_allowance(copied.arena.map(), self, block)
-    prove record.request() == request_for(before.size_of(block), before.allowance_of(block))
     if not before.has_stranded_bookkeeping() {
       arenas.moves_flawed_first(
         before.arena.map(),

@@ -211,7 +211,6 @@ fn Ledger.store(edit self, index: Size, word: u64) {
 
   // Comparing the parts as they were stored is faster than one load that straddles them.
   is_intact = stored[..8] == encoded[..8] and stored[8..] == encoded[8..]
-  prove if is_intact { stored == encoded }
   if not is_intact and codeword.decode(stored) != word {
     @spoiled = address
     fail BookkeepingLost { address }

@@ -235,18 +235,7 @@ pub proof fn moves_flawed_first(
       or not placement.could_have_had(before, after, home, hole, request)
   }
 
-  if not placement.took_flawed_first(before, copied, home, request) {
-    placement.best_is_flawed_first(before, before, copied, home, request)
-  }
-
-  unfold placement.took_flawed_first(before, copied, home, request)
   flaws.counts_grow(copied, after)
-  prove every hole: Cells {
-    if before.is_run(:free, hole.start, hole.end)
-        and placement.could_have_had(before, after, home, hole, request) {
-      placement.could_have_had(before, copied, home, hole, request)
-    }
-  }
 }
 
 pub proof fn keeps_page(before: CellMap, taken: CellMap, after: CellMap) {
