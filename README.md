@@ -43,14 +43,14 @@ demo/main.stet is a fuller program, which draws a weather station's memory as it
 | `test_step(budget)`, `passes()` | Tests up to `budget` more bytes: 1,024 by default, and at least 192. |
 | `report_faults(addresses)` | Takes bad bytes that you found some other way. |
 | `plan_moves()` | Lists every block that should move and hasn't. |
-| `relocate(block, proposed)` | Moves a block, to somewhere else if the proposal no longer suits. Its handle stays valid. |
+| `relocate(block, proposed)` | Moves a block, to somewhere else if the proposal no longer suits, or is perfect while a flawed hole suits. Its handle stays valid. |
 | `simulate_fault(address, bit, value)` | Breaks a bit without telling the heap. |
 | `address(block)`, `flaws(block)`, `known_faults()`, `free_bytes()`, `block_count()`, `page_addresses()`, `has_stranded_bookkeeping()` | Look at the heap. |
 
 A `Report` has the `new_faults` and the `affected` blocks, each with the advice `:stay`, `:move_to(address)` or `:no_room`. The heap never moves a block by itself, and never repairs its contents. A call fails with a `Problem` (`no_room`, `unknown_block` or `out_of_range`), or with `BookkeepingLost`.
 
 ## How it works
-- **Testing.** A pass runs March C- over the free space and the bookkeeping. Live blocks are only read, against a checksum that locates one changed byte. If several changed, the block is suspect and is advised to move.
+- **Testing.** A pass runs March C- over the free space and the bookkeeping. Live blocks are only read, against a checksum that locates one changed byte. If several changed, the block is suspect and is advised to move. Telling those apart rests on a 32-bit hash, so it can be fooled by chance.
 - **Bookkeeping lives in the failing region,** in movable pages of 192 bytes. It takes 5% of the region, a page for each KiB that has flaws, and 64 bytes a block. Pages are reused but never given back, so the most blocks that were ever live at once sets that last cost. A directory of the pages, 4 bytes each, is outside the region and is assumed to be sound.
 - **Each 12-byte word of it survives** two wrong bits, or any damage to one byte. A call that meets worse fails with `BookkeepingLost`, though about two scrambled words in a million would pass for correctable ones. Each word is read back as it's written, so that can only fool the heap if a word is damaged afterward. If a loss interrupts a change, the heap refuses all further ones, but blocks whose records survive can still be read.
 - **Pages need perfect stretches.** With faults scattered through more than about one byte in 200, those run out before the free space does.
@@ -63,18 +63,19 @@ The claims are in badheap.stet, and their lemmas are in src/proofs/. They're abo
 **Proved:**
 - **Bookkeeping avoids known bad bytes.** No page is placed on a byte in `known_bad`, or on one that was known to be bad when the call began. That it also avoids those found during the same call is only tested.
 - **A block gets no more known flaws than it allowed,** and a strict one gets none, when it's allocated and when it's moved.
-- **A flawed hole comes before a perfect one.** `allocate` only gives a perfect place if each free hole that was known to be flawed has too many flaws, or is needed for bookkeeping. Moves and proposals use the same search, which is proved, but that they use it is only tested.
+- **A flawed hole comes before a perfect one.** `allocate` only gives a perfect place if each free hole that was known to be flawed has too many flaws, or is needed for bookkeeping. The same goes for `relocate`, whatever was proposed. That's only tested while bookkeeping is stranded, and for the homes that a report proposes.
 - **Testing leaves every byte of every live block as it was.** Nor does any other call, apart from `simulate_fault`, change or move a block that it wasn't given.
-- **A block isn't refused while the free space has room** for it and its record. That no space goes missing is only tested.
+- **A call that's refused leaves every block as it was.** A freed block is gone, a written one stays where it is, and a moved one keeps its size and its allowance.
+- **`allocate` doesn't refuse a block while the free space has room** for it and its record. That no space goes missing, that records are reused, and when the other calls refuse are only tested.
 - **A bad byte isn't forgotten.** Those in `known_bad` or given to `report_faults` become known, a known one stays so, and `known_faults` and `flaws` list them.
 - **A march finds exactly the stuck bits** in the stretch that it's given, and changes no byte outside it.
 
-**Checked on every call,** even in a heap that isn't sound: a stretch that's marched as free is free in the map, no cell is handed out twice, a block's new place has no more flaws on record than it allows, and a word of bookkeeping doesn't read back as another.
+**Checked on every call,** even in a heap that isn't sound: a stretch that's marched as free is free in the map, no cell is handed out twice, a block's new place has no more flaws on record than it allows, and a word of bookkeeping reads back as it was written.
 
 **Only tested:**
-- That steps are small, that a pass covers the region, and that the faults which a march, a write or a checksum finds are recorded, and no sound cell is blamed.
+- That steps are small, that a pass ends and covers the region, and that the faults which a march, a write or a checksum finds are recorded, and no sound cell is blamed.
 - The reports, their proposed homes, and that `relocate` takes a proposal that suits.
-- That a block takes the lowest place, and that stranded bookkeeping moves once there's room.
+- That a block takes the lowest place, how long finding it takes, and that stranded bookkeeping moves once there's room.
 - What a block holds after it's allocated, written or moved.
 - How much damage the error correction survives, and that `BookkeepingLost` only comes after worse.
 

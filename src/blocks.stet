@@ -16,7 +16,7 @@ pub data Record {
   size: Size,
   allowance: Size,
   checksum: Checksum,
-  // Several of its bytes have changed, so it has flaws that can't be located or counted.
+  // Several of its bytes have changed, so it may have flaws that can't be located or counted.
   is_suspect: Bool = false,
 }
 

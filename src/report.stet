@@ -12,7 +12,7 @@ import ./placement
 pub type Advice = stay | move_to(Int) | no_room
 
 // A block that may not hold what was written to it. `flaws` has the offsets of all its known bad
-// bytes. If it `is_suspect`, it has others too, which couldn't be located.
+// bytes. If it `is_suspect`, several of its bytes changed at once, so it may have others too.
 pub data Affected { block: Block, flaws: List<Int>, is_suspect: Bool, advice: Advice }
 
 pub data Report {
