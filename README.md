@@ -57,6 +57,14 @@ A `Report` has the `new_faults` and the `affected` blocks, each with the advice 
 
 Freeing and allocating a block takes 1 to 2 µs in a region of 1 MiB, and about 9 µs in one of 4 GiB. A default test step takes about 2 µs. A tolerant request may have to try every free flaw, at up to 0.5 µs each. To measure these, build bench/main.stet and give it a size in bytes.
 
+## Limits
+- **A handle is only for the heap that it came from.** With another heap, it may name a different block.
+- **Proposed homes aren't reserved.** A page of fault details may take the room that a block could have moved to.
+- **A step that lists a block finds its home too,** beyond its budget, and again each pass until the block moves. That took 7 ms for a tolerant block among 16,000 free flaws.
+- **A dead word of bookkeeping stops the heap** when it's met, even if it's a spare one. Two dead bytes can be enough.
+- **Two changed bytes between scans make a block suspect,** even if both are known flaws that it tolerates.
+- **A suspect block's old place is free at once.** Until testing marches it, a strict block may land on its unlocated faults.
+
 ## What's proved
 The claims are in badheap.stet, and their lemmas are in src/proofs/. They're about a *sound* heap: its bookkeeping reads as it was written or not at all, and no byte has two owners. A new heap is sound, and every call keeps it so, with two exceptions. One is a call that fails with `BookkeepingLost`. The other is a new fault that makes a word of bookkeeping pass for another. Nothing is proved after either, or about a call that panics or never ends.
 
