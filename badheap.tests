@@ -485,6 +485,86 @@ test "a block may be freed or moved partway through its test" {
   expect heap.finish_pass().affected.is_empty() and heap.known_faults() == [0]
 }
 
+fn Heap.allocate_burst(edit self) -> List<Block> { List.filled_by(780, _ => @allocate(1)) }
+
+type Order = first_to_last | last_to_first | shuffled
+
+test "a burst of small blocks costs nothing once they're freed" {
+  var heap = Heap(Region(65_536)), rng = random.new(1)
+  var burst = heap.allocate_burst()
+  match each(Order.all) {
+    :first_to_last => {}
+    :last_to_first => burst.reverse()
+    :shuffled => rng.shuffle(edit burst)
+  }
+
+  for block in burst { heap.free(block) }
+  expect heap.free_bytes() == 62_464 and heap.page_addresses().size == 16
+  expect heap.address(heap.allocate(62_272)) == 0 and heap.free_bytes() == 0
+}
+
+test "the blocks that outlive a burst keep just their own pages" {
+  var heap = Heap(Region(65_536))
+  burst = heap.allocate_burst()
+  _ = heap.write(burst[0], "a")
+  _ = heap.write(burst[779], "z")
+  for block in burst[1..779] { heap.free(block) }
+  expect heap.free_bytes() == 62_048 and heap.page_addresses().size == 18
+  expect heap.finish_pass() == Report {}
+  expect heap.read(burst[0]) == "a" and heap.read(burst[779]) == "z"
+}
+
+test "a freed block stays unknown, however often its page has gone and come back" {
+  var heap = Heap(Region(2048)), freed = List<Block>()
+  for _ in 0..1000 {
+    block = heap.allocate(16)
+    heap.free(block)
+    freed.push(block)
+    expect heap.page_addresses() == [1856] and heap.free_bytes() == 1856
+  }
+
+  kept = heap.allocate(16)
+  for block in freed {
+    expect heap.read(block) fails :unknown_block
+    expect heap.write(block, "stale") fails :unknown_block
+    expect heap.free(block) fails :unknown_block
+    expect heap.relocate(block) fails :unknown_block
+    expect heap.address(block) fails :unknown_block
+    expect heap.flaws(block) fails :unknown_block
+  }
+
+  expect heap.address(kept) == 0 and heap.read(kept) == [0; 16]
+}
+
+fn whole_cell(start: Int) -> List<Int> { List.filled_by(16, at => start + at) }
+
+// A heap with nothing free, and the block that has the page at 1472 to itself.
+fn full_heap() -> (Heap, Block) {
+  var heap = Heap(Region(2048))
+  for size in [1424, 16, 16] { _ = heap.allocate(size) }
+  last = heap.allocate(16)
+  expect heap.free_bytes() == 0 and heap.page_addresses() == [1856, 1664, 1472]
+  (heap, last)
+}
+
+test "stranded bookkeeping moves to a page that's given back" {
+  var (heap, last) = full_heap()
+  expect heap.report_faults([2000]).new_faults == whole_cell(2000)
+  expect heap.has_stranded_bookkeeping()
+  heap.free(last)
+  expect not heap.has_stranded_bookkeeping()
+  expect heap.page_addresses() == [1472, 1664] and heap.free_bytes() == 208
+}
+
+test "a stranded page is given back once it's empty, and its faults stay known" {
+  var (heap, last) = full_heap()
+  expect heap.report_faults([1500]).new_faults == whole_cell(1488)
+  expect heap.has_stranded_bookkeeping()
+  heap.free(last)
+  expect not heap.has_stranded_bookkeeping() and heap.known_faults() == whole_cell(1488)
+  expect heap.page_addresses() == [1856, 1664] and heap.free_bytes() == 208
+}
+
 // A plain account of what the heap's users should see, to be checked after each random action.
 type Model {
   size: Int,
