@@ -629,18 +629,28 @@ fn Model.best_home(self, taken: [(Int, Int)], known: [Int], size: Int, allowance
   @homes(taken, known, size, allowance).first()
 }
 
+fn Heap.record_pages(self) -> List<Int> {
+  count = max(@arena.ledger.page_limit() - @table.first_page, 0)
+  List
+    .filled_by(count, n => @table.first_page + n)
+    .filter_map(page => @arena.ledger.page_address(page))
+}
+
+// A page holds three records, and no new one is due until they're all in use.
+fn Model.needs_page(self, heap: Heap) -> Bool { @owned.size == 3 * heap.record_pages().size }
+
 // If a new block's record needs a page, this tries every place for that beside each of its own.
 fn Model.best_new_home(self, heap: Heap, size: Int, allowance: Int) -> Int? {
   (taken, known) = (@taken(heap), heap.known_faults())
   (homes, pages) = (@homes(taken, known, size, allowance), @homes(taken, known, 192, 0))
   homes.first_where(start => {
-    not heap.table.is_full()
+    not @needs_page(heap)
       or pages.any(page => page + 192 <= start or start + footprint(size) <= page)
   })
 }
 
 fn Model.allocate(edit self, edit heap: Heap, size: Int, allowance: Int) {
-  (known, needs_page) = (heap.known_faults(), heap.table.is_full())
+  (known, needs_page, pages) = (heap.known_faults(), @needs_page(heap), heap.record_pages())
   first_choice = @best_home(@taken(heap), known, size, allowance)
   expected = @best_new_home(heap, size, allowance)
   block = heap.allocate(size, :tolerates(allowance)) catch :no_room {
@@ -651,14 +661,15 @@ fn Model.allocate(edit self, edit heap: Heap, size: Int, allowance: Int) {
 
   (address, now_known) = (heap.address(block), heap.known_faults())
   expect count_in(now_known, address, footprint(size)) <= allowance
+  expect heap.record_pages().size == pages.size + Int(needs_page)
   if now_known == known { expect address == expected }
 
   // The best place is only given up if it turned out to have too many flaws, or to leave no room
-  // for the record's page, which is the last one.
+  // for the record's page.
   start = first_choice else panic("the heap found room where there's none")
   if address != start and count_in(now_known, start, footprint(size)) <= allowance {
-    var taken = @taken(heap)
-    _ = taken.pop()
+    new_page = heap.record_pages().filter(page => not pages.has(page)).first()
+    taken = @taken(heap).filter(place => place.0 != new_page)
     expect needs_page and @best_home(taken + [(start, footprint(size))], now_known, 192, 0) is none
   }
 
@@ -768,6 +779,7 @@ fn Model.check(self, heap: Heap, earlier_pages: [Int]) {
   taken = @taken(heap).sorted()
   for at in 1..taken.size { expect taken[at - 1].0 + taken[at - 1].1 <= taken[at].0 }
   expect heap.free_bytes() + taken.sum(place => place.1) == @size - @size % 16
+  expect heap.record_pages().size <= @owned.size
   for one in @owned {
     bytes = heap.read(one.block)
     expect bytes == one.bytes
@@ -895,6 +907,26 @@ test "a crowded heap only refuses a block that has no room beside its record" (s
       model.check(heap, pages)
     }
   }
+}
+
+test "pages of records come and go with their blocks, in any order" (seed: u32) {
+  var rng = random.new(seed), heap = Heap(Region(4096)), model = Model { size: 4096 }
+  free = heap.free_bytes()
+  for goal in List.filled_by(6, _ => rng.below(40)) + [0] {
+    while model.owned.size != goal {
+      pages = heap.page_addresses()
+      if model.owned.size < goal {
+        model.allocate(edit heap, rng.below(17), 0)
+      } else {
+        model.free(edit heap, rng.below(model.owned.size))
+      }
+
+      expect heap.test_step(192) == Report {}
+      model.check(heap, pages)
+    }
+  }
+
+  expect heap.free_bytes() == free
 }
 
 type Habit = keep | write | move | replace

@@ -80,6 +80,17 @@ pub spec fn Table.has(self, ledger: Ledger, block: Block) -> Bool {
   block.slot < @slot_limit and @entry(ledger, block.slot).generation == block.generation
 }
 
+// Whether a live block has its record on this page, counting from the table's first.
+pub spec fn Table.uses_page(self, ledger: Ledger, page: Int) -> Bool {
+  @is_live(ledger, page * 3) or @is_live(ledger, page * 3 + 1) or @is_live(ledger, page * 3 + 2)
+}
+
+pub spec fn Table.has_no_empty_page(self, ledger: Ledger) -> Bool {
+  every page: Int {
+    page < @first_page or not ledger.is_placed(page) or @uses_page(ledger, page - @first_page)
+  }
+}
+
 // The pages that it has yet to add have no place, and each link is to a slot that has been used.
 pub spec fn Table.is_valid(self, ledger: Ledger) -> Bool {
   @first_page >= 0

@@ -30,8 +30,24 @@ spec fn Heap.has_separate_blocks(self) -> Bool {
   }
 }
 
+spec fn Heap.has_block_on(self, cell: Int) -> Bool {
+  opaque
+  any slot in 0..@table.slot_limit {
+    @is_live(slot) and @entry(slot).start() <= cell < @entry(slot).end()
+  }
+}
+
+// Whether each whole cell is free, a page's or a block's, and no page of records is empty.
+spec fn Heap.wastes_nothing(self) -> Bool {
+  opaque
+  @table.has_no_empty_page(@arena.ledger)
+    and every cell in 0..@arena.ledger.region.bytes.size / 16 {
+      not @arena.is_held(cell) or @has_block_on(cell)
+    }
+}
+
 spec fn Heap.is_valid(self) -> Bool {
-  @has_valid_parts() and @holds_blocks() and @has_separate_blocks()
+  @has_valid_parts() and @holds_blocks() and @has_separate_blocks() and @wastes_nothing()
 }
 
 spec fn Heap.follows(self, before: Heap, but: Block?) -> Bool {
