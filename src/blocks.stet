@@ -7,7 +7,7 @@ import ./ledger as ledgers { Ledger, Words, page_words }
 import ./placement { Request }
 
 // Names a block, wherever it moves, until it's freed. Use it only with the heap that it came from.
-pub type Block { slot: u32, generation: u32 } where generation % 2 == 1
+pub type Block { slot: u32, serial: Int } where serial > 0
 
 Block is Equal
 
@@ -33,18 +33,15 @@ pub fn Record.request(self) -> Request {
 
 // A slot's words. Where one has two halves, the low one is named first.
 //
-// The generation goes up when the slot is filled and when it's emptied, so it's odd while there's a
-// block. `state` is `is_suspect` then, and otherwise the link to the next vacant slot.
-type Field = generation_and_state | address_and_size | allowance | weighted_sum | plain_and_hashed
+// The `tag` is twice the block's serial number, plus one if it's suspect. A vacant slot's is zero,
+// and its next word is the link to another.
+type Field = tag | address_and_size | allowance | weighted_sum | plain_and_hashed
 
 const slot_words = 5
 const slots_per_page = page_words / slot_words
 
 // Ends the list of vacant slots.
 const no_slot = u32.max_value()
-
-// A slot that gets this far is never used again, since starting over would revive old handles.
-const last_generation = u32.max_value() - 1
 
 pub type Table {
   pub readonly first_page: Int,
@@ -53,12 +50,15 @@ pub type Table {
   // Slots from this one on have never been used.
   pub readonly slot_limit: Int = 0,
   pub readonly block_count: Int = 0,
+  // Each block gets the next number, so a slot needn't remember its old handles. At a block every
+  // microsecond, the numbers last for 290,000 years.
+  pub readonly last_serial: Int = 0,
 }
 
 // What proofs see of a slot. `link` is zero while it has a block.
-pub spec data Entry { generation: u32, link: u32, address: u32, size: u32, allowance: u64 }
+pub spec data Entry { serial: Int, link: u32, address: u32, size: u32, allowance: u64 }
 
-pub spec fn Entry.is_live(self) -> Bool { @generation % 2 == 1 }
+pub spec fn Entry.is_live(self) -> Bool { @serial > 0 }
 pub spec fn Entry.start(self) -> Int { @address / 16 }
 pub spec fn Entry.end(self) -> Int { (Int(@address) + max(Int(@size), 1) + 15) / 16 }
 
@@ -77,7 +77,7 @@ pub spec fn Table.is_live(self, ledger: Ledger, slot: Int) -> Bool {
 pub spec fn slot_of(block: Block) -> Int { Int(block.slot) }
 
 pub spec fn Table.has(self, ledger: Ledger, block: Block) -> Bool {
-  block.slot < @slot_limit and @entry(ledger, block.slot).generation == block.generation
+  block.slot < @slot_limit and @entry(ledger, block.slot).serial == block.serial
 }
 
 // Whether a live block has its record on this page, counting from the table's first.
@@ -141,14 +141,14 @@ pub fn Table.insert(edit self, edit ledger: Ledger, record: Record) -> Block {
       and slot_of(result) <= before.slot_limit
   }
 
-  var block = Block { slot: @first_vacant, generation: 1 }
+  @last_serial += 1
+  var block = Block { slot: @first_vacant, serial: @last_serial }
   if block.slot == no_slot {
     block.slot = u32(@slot_limit)
     @slot_limit += 1
   } else {
-    (generation, next) = split(ledger.get(@word(block.slot, :generation_and_state)))
+    (next, _) = split(ledger.get(@word(block.slot, :address_and_size)))
     proof unfold entry_at(ledger.words, @first_page, block.slot)
-    block.generation = generation + 1
     @first_vacant = next
   }
 
@@ -169,20 +169,20 @@ pub fn Table.remove(edit self, edit ledger: Ledger, block: Block) {
   }
 
   spec earlier = ledger.words
-  generation = block.generation + 1
-  ledger.set(@word(block.slot, :generation_and_state), join(generation, @first_vacant))
+  ledger.set(@word(block.slot, :tag), 0)
+  ledger.set(@word(block.slot, :address_and_size), join(@first_vacant, 0))
   proof if applies {
     other_entries_stay(earlier, ledger.words, @first_page, block.slot)
     unfold entry_at(ledger.words, @first_page, block.slot)
   }
 
-  if generation < last_generation { @first_vacant = block.slot }
+  @first_vacant = block.slot
   @block_count -= 1
 }
 
 pub fn Table.block_in(self, ledger: Ledger, slot: Int) -> Block? {
-  (generation, _) = split(ledger.get(@word(slot, :generation_and_state)))
-  if generation % 2 == 1 { Block { slot: u32(slot), generation } } else { none }
+  serial = Int(ledger.get(@word(slot, :tag)) / 2)
+  if serial > 0 { Block { slot: u32(slot), serial } } else { none }
 }
 
 pub fn Table.get(self, ledger: Ledger, block: Block) -> Record? {
@@ -195,8 +195,8 @@ pub fn Table.get(self, ledger: Ledger, block: Block) -> Record? {
   }
 
   if block.slot >= @slot_limit { return none }
-  (generation, state) = split(ledger.get(@word(block.slot, :generation_and_state)))
-  if generation != block.generation { return none }
+  tag = ledger.get(@word(block.slot, :tag))
+  if Int(tag / 2) != block.serial { return none }
 
   (address, size) = split(ledger.get(@word(block.slot, :address_and_size)))
   (plain, hashed) = split(ledger.get(@word(block.slot, :plain_and_hashed)))
@@ -205,7 +205,7 @@ pub fn Table.get(self, ledger: Ledger, block: Block) -> Record? {
     size,
     allowance: Int(ledger.get(@word(block.slot, :allowance))),
     checksum: Checksum { plain, hashed, weighted: ledger.get(@word(block.slot, :weighted_sum)) },
-    is_suspect: state == 1,
+    is_suspect: tag % 2 == 1,
   }
 }
 
@@ -234,13 +234,13 @@ pub fn Table.update(self, edit ledger: Ledger, block: Block, record: Record) {
   claim if succeeds and applies {
     @has_only_changed(old ledger, ledger, slot_of(block))
       and @entry(ledger, slot_of(block)).is_for(record)
-      and @entry(ledger, slot_of(block)).generation == block.generation
+      and @entry(ledger, slot_of(block)).serial == block.serial
       and @entry(ledger, slot_of(block)).link == 0
   }
 
   spec earlier = ledger.words
   (slot, checksum) = (block.slot, record.checksum)
-  ledger.set(@word(slot, :generation_and_state), join(block.generation, u32(record.is_suspect)))
+  ledger.set(@word(slot, :tag), u64(block.serial) * 2 + u64(record.is_suspect))
   ledger.set(@word(slot, :address_and_size), join(u32(record.address), u32(record.size)))
   ledger.set(@word(slot, :allowance), u64(record.allowance))
   ledger.set(@word(slot, :weighted_sum), checksum.weighted)

@@ -32,10 +32,14 @@ test "a freed block isn't mistaken for the one that takes its slot" {
   expect table.block_in(ledger, 0) == second and table.get(ledger, first) is none
 }
 
-test "a slot is retired before its generation can wrap around" {
+test "however many blocks there have been, a slot is reused and its old handles stay unknown" {
   var (table, ledger) = one_page_table()
-  worn = Block { ..table.insert(edit ledger, sample), generation: last_generation - 1 }
-  table.update(edit ledger, worn, sample)
-  table.remove(edit ledger, worn)
-  expect table.insert(edit ledger, sample).slot == 1
+  first = table.insert(edit ledger, sample)
+  table.remove(edit ledger, first)
+
+  // The next number is the same as the first in all its bits but one.
+  table.last_serial = 1 << each(1..63)
+  late = table.insert(edit ledger, sample)
+  expect table.block_in(ledger, 0) == late and table.get(ledger, late) == sample
+  expect table.get(ledger, first) is none
 }

@@ -8,11 +8,11 @@ spec fn first_word(first_page: Int, slot: Int) -> Int {
 spec fn entry_at(words: Words, first_page: Int, slot: Int) -> Entry {
   opaque
   at = first_word(first_page, max(slot, 0))
-  (generation, state) = split(words.at(at))
+  serial = Int(words.at(at) / 2)
   (address, size) = split(words.at(at + 1))
   Entry {
-    generation,
-    link: if generation % 2 == 1 { 0 } else { state },
+    serial,
+    link: if serial > 0 { 0 } else { address },
     address,
     size,
     allowance: words.at(at + 2),
