@@ -51,13 +51,14 @@ A `Report` has the `new_faults` and the `affected` blocks, each with the advice 
 
 ## How it works
 - **Testing.** A pass runs March C- over the free space and the bookkeeping. Live blocks are only read, against a checksum that locates one changed byte. If several changed, the block is suspect and is advised to move. Telling those apart rests on a 32-bit hash, so it can be fooled by chance.
-- **Bookkeeping lives in the failing region,** in movable pages of 192 bytes. It takes 5% of the region, a page for each KiB that has flaws, and 64 bytes a block. Pages are reused but never given back, so the most blocks that were ever live at once sets that last cost. A directory of the pages, 4 bytes each, is outside the region and is assumed to be sound.
+- **Bookkeeping lives in the failing region,** in movable pages of 192 bytes. It takes 5% of the region, a page for each KiB that has flaws, and a page for every three blocks' records. `free` gives a page of records back as soon as it's empty. A directory of the pages is outside the region and is assumed to be sound. It takes 4 bytes a page and doesn't shrink, with 4 more for each that's been given back and not yet taken again.
 - **Each 12-byte word of it survives** two wrong bits, or any damage to one byte. A call that meets worse fails with `BookkeepingLost`, though about two scrambled words in a million would pass for correctable ones. Each word is read back as it's written, so that can only fool the heap if a word is damaged afterward. If a loss interrupts a change, the heap refuses all further ones, but blocks whose records survive can still be read.
 - **Pages need perfect stretches.** With faults scattered through more than about one byte in 200, those run out before the free space does.
 
 Freeing and allocating a block takes 1 to 2 µs in a region of 1 MiB, and about 9 µs in one of 4 GiB. A default test step takes about 2 µs. A tolerant request may have to try every free flaw, at up to 0.5 µs each. To measure these, build bench/main.stet and give it a size in bytes.
 
 ## Limits
+- **One live block may keep a whole page of records,** since records don't move between pages. So a block's bookkeeping costs 64 bytes at best, and 192 at worst.
 - **A handle is only for the heap that it came from.** With another heap, it may name a different block.
 - **Proposed homes aren't reserved.** A page of fault details may take the room that a block could have moved to.
 - **A step that lists a block finds its home too,** beyond its budget, and again each pass until the block moves. That took 7 ms for a tolerant block among 16,000 free flaws.
@@ -66,7 +67,7 @@ Freeing and allocating a block takes 1 to 2 µs in a region of 1 MiB, and about 
 - **A suspect block's old place is free at once.** Until testing marches it, a strict block may land on its unlocated faults.
 
 ## What's proved
-The claims are in badheap.stet, and their lemmas are in src/proofs/. They're about a *sound* heap: its bookkeeping reads as it was written or not at all, and no byte has two owners. A new heap is sound, and every call keeps it so, with two exceptions. One is a call that fails with `BookkeepingLost`. The other is a new fault that makes a word of bookkeeping pass for another. Nothing is proved after either, or about a call that panics or never ends.
+The claims are in badheap.stet, and their lemmas are in src/proofs/. They're about a *sound* heap: its bookkeeping reads as it was written or not at all, no byte has two owners, and none is wasted. A new heap is sound, and every call keeps it so, with two exceptions. One is a call that fails with `BookkeepingLost`. The other is a new fault that makes a word of bookkeeping pass for another. Nothing is proved after either, or about a call that panics or never ends.
 
 **Proved:**
 - **Bookkeeping avoids known bad bytes.** No page is placed on a byte in `known_bad`, or on one that was known to be bad when the call began. That it also avoids those found during the same call is only tested.
@@ -74,7 +75,8 @@ The claims are in badheap.stet, and their lemmas are in src/proofs/. They're abo
 - **A flawed hole comes before a perfect one.** `allocate` only gives a perfect place if each free hole that was known to be flawed has too many flaws, or is needed for bookkeeping. The same goes for `relocate`, whatever was proposed. That's only tested while bookkeeping is stranded, and for the homes that a report proposes.
 - **Testing leaves every byte of every live block as it was.** Nor does any other call, apart from `simulate_fault`, change or move a block that it wasn't given.
 - **A call that's refused leaves every block as it was.** A freed block is gone, a written one stays where it is, and a moved one keeps its size and its allowance.
-- **`allocate` doesn't refuse a block while the free space has room** for it and its record. That no space goes missing, that records are reused, and when the other calls refuse are only tested.
+- **`allocate` doesn't refuse a block while the free space has room** for it and its record. That a new page of records waits until the others are full, and when the other calls refuse are only tested.
+- **No memory goes missing.** Every byte of a whole cell is free, a block's or a page's, and every page of records holds a live block's record. That `free_bytes` counts them rightly is only tested.
 - **A bad byte isn't forgotten.** Those in `known_bad` or given to `report_faults` become known, a known one stays so, and `known_faults` and `flaws` list them.
 - **A march finds exactly the stuck bits** in the stretch that it's given, and changes no byte outside it.
 

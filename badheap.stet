@@ -76,6 +76,7 @@ pub spec fn Heap.places_no_page_on_faults_of(self, before: Heap) -> Bool {
   spec pages = @arena.ledger
   every page: Int {
     pages.start(page) == before.arena.ledger.start(page)
+      or not pages.is_placed(page)
       or every address in pages.start(page)..pages.start(page) + 192 {
         not before.is_known_bad(address)
       }
@@ -177,6 +178,7 @@ pub fn Heap.new(take region: Region, known_bad: [Int] = []) -> Heap
   check_addresses(region, known_bad)
   arena = Arena.set_up(region, known_bad) else fail Problem.no_room
   table = Table(flaws.page_limit(arena.space))
+  proof blocks.starts_valid(table, arena.ledger)
   Heap { arena, table }
 }
 
@@ -365,17 +367,19 @@ fn Heap.make_room_for_record(edit self) -> Bool {
   spec claimed = self
   proof if applies {
     blocks.entries_stay(@table, before.arena.ledger, @arena.ledger)
+    arenas.held_cells_are_clear(@arena, page)
   }
 
   @table.add_page(edit @arena.ledger, page)
   proof if applies {
-    arenas.only_page_placed(claimed.arena, @arena, claimed.table.next_page(), page)
+    arenas.only_table_grew(claimed.arena, @arena, @table.open_page(), page)
     arenas.took_this_page(before.arena.map(), @arena.map(), page / 16)
   }
 
   true
 }
 
+// Frees the block, and its page of records if no other block uses that.
 pub fn Heap.free(edit self, block: Block) fails Problem | BookkeepingLost {
   spec before = old self
   claim if before.is_sound() and not fails BookkeepingLost { @keeps_blocks_of(before, block) }
@@ -393,13 +397,32 @@ fn Heap.remove_block(edit self, block: Block) {
   claim if applies and succeeds { not @has(block) }
 
   record = @record(block)
-  @table.remove(edit @arena.ledger, block)
-  spec removed = self
+  emptied = @table.remove(edit @arena.ledger, block)
   proof if applies { arenas.only_table_changed(before.arena, @arena) }
+  spec vacated = self
+  if emptied is some(page) { @give_back(page) }
+  spec removed = self
   @arena.release(record.cells())
   @patrol.forget(block)
   @arena.rescue_pages()
-  proof if applies { only_block_removed(before, removed, self, block) }
+  proof if applies { only_block_removed(before, vacated, removed, self, block) }
+}
+
+fn Heap.give_back(edit self, empty_page: u32) {
+  spec before = old self
+  spec gone = before.table.first_page + empty_page
+  spec applies = before.has_valid_parts()
+    and before.arena.ledger.is_placed(gone)
+    and not before.table.uses_page(before.arena.ledger, empty_page)
+  claim if succeeds and applies { @has_only_shrunk_table(before, gone) }
+
+  page = @table.drop_page(edit @arena.ledger, empty_page)
+  spec dropped = @arena
+  proof if applies { arenas.only_table_changed(before.arena, dropped) }
+  @arena.free_page(page)
+  proof if applies {
+    blocks.entries_outlast_empty_page(@table, dropped.ledger, @arena.ledger, empty_page)
+  }
 }
 
 // The block's bytes as the memory holds them now. They aren't copied or checked.
@@ -617,6 +640,7 @@ fn leave_home(edit arena: Arena, record: Record, found: Checksum) {
     and record.address + record.size <= before.ledger.region.bytes.size
   claim if succeeds and applies {
     arena.spares_all_but(before, cells.start, cells.end)
+      and arena.holds_none_of(cells.start, cells.end)
       and arena.has_held_flaws_outside(before, cells)
   }
 

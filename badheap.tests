@@ -39,7 +39,7 @@ test "freed neighbors merge" {
   halves = [heap.allocate(1500), heap.allocate(1500)]
   expect heap.allocate(3000) fails :no_room
   for half in halves { heap.free(half) }
-  expect heap.address(heap.allocate(heap.free_bytes())) == 0
+  expect heap.address(heap.allocate(heap.free_bytes() - page_bytes)) == 0
 }
 
 test "a block with no room for its record takes nothing" {

@@ -45,11 +45,12 @@ pub spec fn Arena.is_valid(self) -> Bool {
     and every cell: Int { not (@map().is_free(cell) and @is_paged(cell)) }
 }
 
-// Whether each page is where it was, or else on cells that had no known flaw.
+// Whether each page is where it was, or gone, or else on cells that had no known flaw.
 pub spec fn Arena.has_pages_clear_of_flaws_in(self, before: Arena) -> Bool {
   every page: Int {
     @ledger.start(page) == before.ledger.start(page)
-      or (@ledger.is_placed(page) and is_unflawed_page(before.map(), @ledger.start(page)))
+      or not @ledger.is_placed(page)
+      or is_unflawed_page(before.map(), @ledger.start(page))
   }
 }
 
@@ -78,6 +79,7 @@ pub fn Arena.set_up(take region: Region, known_bad: [Int]) -> Arena? {
   claim if succeeds and result is some(arena) and are_in(known_bad, 0, region.bytes.size) {
     arena.is_valid()
       and arena.has_no_table()
+      and arena.holds_none_of(0, region.bytes.size / 16)
       and arena.ledger.region.bytes.size == region.bytes.size
       and every address in known_bad {
         flaws.is_known_bad(arena.map(), address) and not arena.is_paged(address / 16)
@@ -151,9 +153,13 @@ fn Arena.place_map(edit self, usable: Cells, homes: [Cells]) {
     and homes.size == before.space.pages
     and are_page_homes(homes, 0, usable.end)
   claim if succeeds and applies {
-    @is_valid() and @has_no_table() and @has_shape_of(before) and every cell: Int {
-      not @is_paged(cell) or any home in homes { home.has(cell) }
-    }
+    @is_valid()
+      and @has_no_table()
+      and @has_shape_of(before)
+      and @holds_none_of(0, usable.end)
+      and every cell: Int {
+        not @is_paged(cell) or any home in homes { home.has(cell) }
+      }
   }
 
   for page, home in homes {
@@ -174,6 +180,7 @@ fn Arena.place_map(edit self, usable: Cells, homes: [Cells]) {
     invariant if applies {
       @has_shape_of(before)
         and @space.only_changed_map(placed.ledger, @ledger)
+        and (every cell in 0..usable.end { @map().is_free(cell) or placed.is_paged(cell) })
         and every earlier in homes[..done] {
           every cell in earlier.start..earlier.end { not @map().is_free(cell) }
         }
@@ -485,6 +492,22 @@ pub fn Arena.claim_page(edit self, miss_limit: Int?) -> Int? {
   }
 
   none
+}
+
+// Makes a page's memory free space, even if the page was stranded.
+pub fn Arena.free_page(edit self, page: Size) {
+  spec before = old self
+  spec applies = before.is_valid() and page >= before.first_table_page()
+  claim if succeeds and applies {
+    @keeps_held_cells(before) and @has_table_without(before, page)
+  }
+
+  home = @page_home(page) else panic("a page that's freed has a place")
+  proof if applies { page_is_paged(before, page) }
+  @ledger.remove_page(page)
+  @stranded.swap_remove(page)
+  proof if applies { only_page_removed(before, self, page) }
+  @release(home)
 }
 
 fn Arena.page_home(self, page: Int) -> Cells? {

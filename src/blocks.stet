@@ -1,4 +1,5 @@
-// The table of blocks, which is kept in the ledger's last pages and grows a page at a time.
+// The table of blocks, which is kept in the ledger's last pages. Pages come and go one at a time,
+// and are counted here from the table's first. One that has a vacant slot is open.
 part proofs/blocks
 
 import ./cells { Cells }
@@ -33,20 +34,23 @@ pub fn Record.request(self) -> Request {
 
 // A slot's words. Where one has two halves, the low one is named first.
 //
-// The `tag` is twice the block's serial number, plus one if it's suspect. A vacant slot's is zero,
-// and its next word is the link to another.
+// The `tag` is twice the block's serial number, plus one if it's suspect. A vacant slot's is zero.
 type Field = tag | address_and_size | allowance | weighted_sum | plain_and_hashed
 
 const slot_words = 5
 const slots_per_page = page_words / slot_words
 
-// Ends the list of vacant slots.
-const no_slot = u32.max_value()
+// The open pages are in a list that's linked both ways, so that any of them can leave it at once. A
+// page's links are in the word after its slots.
+data Links { previous: u32, next: u32 }
+
+const no_page = u32.max_value()
 
 pub type Table {
-  pub readonly first_page: Int,
-  capacity: Int = 0,
-  first_vacant: u32 = no_slot,
+  pub readonly first_page: Size,
+  first_open: u32 = no_page,
+  // The numbers of the pages that were given back. Reusing them keeps the ledger's directory short.
+  dropped: List<u32> = [],
   // Slots from this one on have never been used.
   pub readonly slot_limit: Int = 0,
   pub readonly block_count: Int = 0,
@@ -55,8 +59,8 @@ pub type Table {
   pub readonly last_serial: Int = 0,
 }
 
-// What proofs see of a slot. `link` is zero while it has a block.
-pub spec data Entry { serial: Int, link: u32, address: u32, size: u32, allowance: u64 }
+// What proofs see of a slot.
+pub spec data Entry { serial: Int, address: u32, size: u32, allowance: u64 }
 
 pub spec fn Entry.is_live(self) -> Bool { @serial > 0 }
 pub spec fn Entry.start(self) -> Int { @address / 16 }
@@ -91,41 +95,69 @@ pub spec fn Table.has_no_empty_page(self, ledger: Ledger) -> Bool {
   }
 }
 
-// The pages that it has yet to add have no place, and each link is to a slot that has been used.
+// No dropped page has a place, and no entry is beyond the slots and serial numbers given so far.
 pub spec fn Table.is_valid(self, ledger: Ledger) -> Bool {
-  @first_page >= 0
-    and @capacity >= 0
-    and @capacity % slots_per_page == 0
-    and @slot_limit >= 0
-    and (every page: Int { page < @next_page() or not ledger.is_placed(page) })
-    and @is_link(@first_vacant)
-    and every slot in 0..@slot_limit { @is_link(@entry(ledger, slot).link) }
+  @slot_limit >= 0
+    and @last_serial >= 0
+    and @has_dropped_each_once()
+    and (every page: Int { not (@has_dropped(page) and ledger.is_placed(page)) })
+    and every slot: Int {
+      slot < 0 or @entry(ledger, slot).serial <= if slot < @slot_limit { @last_serial } else { 0 }
+    }
 }
 
-pub fn Table.new(first_page: Int) -> Table {
+pub fn Table.new(first_page: Size) -> Table {
   claim result.first_page == first_page, result.slot_limit == 0
   claim result.is_unused()
 
   Table { first_page }
 }
 
-pub fn Table.is_full(self) -> Bool { @first_vacant == no_slot and @slot_limit == @capacity }
+pub fn Table.is_full(self) -> Bool { @first_open == no_page }
 
 pub fn Table.add_page(edit self, edit ledger: Ledger, address: Int) {
-  spec before = old self
-  claim if succeeds and (old ledger).is_valid() and before.is_valid(old ledger) {
-    ledger.has_placed(old ledger, before.next_page(), address)
-      and not (old ledger).is_placed(before.next_page())
-      and before.next_page() >= @first_page
+  spec added = (old self).next_page(old ledger)
+  spec applies = (old ledger).is_valid()
+    and (old self).is_valid(old ledger)
+    and (old ledger).is_clear_for_page(address)
+  claim if succeeds and applies {
+    not (old ledger).is_placed(added)
+      and added == @open_page()
       and @is_valid(ledger)
+      and @has_entries_but(old ledger, ledger, -1)
+      and ledger.has_placed_and_written(old ledger, added, address, @first_page * 16)
   }
 
-  proof if ledger.is_valid() and @is_valid(ledger) {
-    ledgers.new_page_is_blank(ledger, @next_page())
+  page = @dropped.pop() else u32(max(ledger.page_limit() - @first_page, 0))
+  proof if applies { ledgers.new_page_is_blank(ledger, added) }
+  ledger.place_page(@first_page + page, address)
+  spec placed = ledger
+  proof if applies { ledgers.stays_valid_after_placing(old ledger, ledger, added) }
+  @link(edit ledger, page)
+  proof if applies {
+    ledgers.writes_after_placing(old ledger, placed, ledger, added, @first_page * 16)
+  }
+}
+
+// Forgets a page that's empty, and returns its number in the ledger. The caller has to free its
+// memory.
+pub fn Table.drop_page(edit self, edit ledger: Ledger, page: u32) -> Int {
+  spec before = old self
+  spec applies = (old ledger).is_valid()
+    and before.is_valid(old ledger)
+    and (old ledger).is_placed(before.first_page + page)
+  claim if succeeds and applies {
+    result == @first_page + page
+      and @has_only_changed(old ledger, ledger, -1)
+      and @has_dropped_each_once()
+      and every other: Int {
+        not @has_dropped(other) or other == result or before.has_dropped(other)
+      }
   }
 
-  ledger.place_page(@first_page + @capacity / slots_per_page, address)
-  @capacity += slots_per_page
+  @unlink(edit ledger, page)
+  @dropped.push(page)
+  @first_page + page
 }
 
 pub fn Table.insert(edit self, edit ledger: Ledger, record: Record) -> Block {
@@ -138,27 +170,25 @@ pub fn Table.insert(edit self, edit ledger: Ledger, record: Record) -> Block {
       and @entry(ledger, slot_of(result)).is_for(record)
       and not before.is_live(old ledger, slot_of(result))
       and @slot_limit == max(before.slot_limit, slot_of(result) + 1)
-      and slot_of(result) <= before.slot_limit
+      and @first_page + slot_of(result) / 3 == before.open_page()
   }
+
+  page = @first_open
+  vacant = @vacancies(ledger, page)
+  slot =
+    Int(page) * slots_per_page + (vacant.find(true) else panic("an open page has a vacant slot"))
+  if vacant.count(is_vacant => is_vacant) == 1 { @unlink(edit ledger, page) }
 
   @last_serial += 1
-  var block = Block { slot: @first_vacant, serial: @last_serial }
-  if block.slot == no_slot {
-    block.slot = u32(@slot_limit)
-    @slot_limit += 1
-  } else {
-    (next, _) = split(ledger.get(@word(block.slot, :address_and_size)))
-    proof unfold entry_at(ledger.words, @first_page, block.slot)
-    @first_vacant = next
-  }
-
+  block = Block { slot: u32(slot), serial: @last_serial }
   @update(edit ledger, block, record)
+  @slot_limit = max(@slot_limit, slot + 1)
   @block_count += 1
   block
 }
 
-// The block has to be live.
-pub fn Table.remove(edit self, edit ledger: Ledger, block: Block) {
+// The block has to be live. Returns its page if that's now empty.
+pub fn Table.remove(edit self, edit ledger: Ledger, block: Block) -> u32? {
   spec before = old self
   spec applies =
     (old ledger).is_valid() and before.is_valid(old ledger) and before.has(old ledger, block)
@@ -166,22 +196,97 @@ pub fn Table.remove(edit self, edit ledger: Ledger, block: Block) {
     @is_valid(ledger)
       and @has_only_changed(old ledger, ledger, slot_of(block))
       and not @is_live(ledger, slot_of(block))
+      and ledger.is_placed(@first_page + slot_of(block) / 3)
+      and result == if @uses_page(ledger, slot_of(block) / 3) { none } else { block.slot / 3 }
   }
 
   spec earlier = ledger.words
+  page = block.slot / slots_per_page
   ledger.set(@word(block.slot, :tag), 0)
-  ledger.set(@word(block.slot, :address_and_size), join(@first_vacant, 0))
   proof if applies {
     other_entries_stay(earlier, ledger.words, @first_page, block.slot)
     unfold entry_at(ledger.words, @first_page, block.slot)
   }
 
-  @first_vacant = block.slot
   @block_count -= 1
+
+  vacant = @vacancies(ledger, page)
+  if vacant.count(is_vacant => is_vacant) == 1 { @link(edit ledger, page) }
+  if vacant.has(false) { none } else { page }
+}
+
+// Whether each of a page's slots is vacant.
+fn Table.vacancies(self, ledger: Ledger, page: u32) -> [Bool; slots_per_page] {
+  claim if succeeds and ledger.is_valid() {
+    every at in 0..3 { result[at] != @entry(ledger, Int(page) * 3 + at).is_live() }
+  }
+
+  var vacant = [false; slots_per_page]
+  for at in 0..slots_per_page {
+    vacant[at] = @block_in(ledger, Int(page) * slots_per_page + at) is none
+  }
+
+  vacant
+}
+
+// Puts a page at the front of the open ones.
+fn Table.link(edit self, edit ledger: Ledger, page: u32) {
+  claim if succeeds and (old ledger).is_valid() { @has_only_changed(old ledger, ledger, -1) }
+
+  next = @first_open
+  @set_links(edit ledger, page, Links { previous: no_page, next })
+  if next != no_page {
+    @set_links(edit ledger, next, Links { ..@links(ledger, next), previous: page })
+  }
+
+  @first_open = page
+}
+
+fn Table.unlink(edit self, edit ledger: Ledger, page: u32) {
+  claim if succeeds and (old ledger).is_valid() { @has_only_changed(old ledger, ledger, -1) }
+
+  Links { previous, next } = @links(ledger, page)
+  if next != no_page {
+    @set_links(edit ledger, next, Links { ..@links(ledger, next), previous })
+  }
+
+  if previous == no_page {
+    @first_open = next
+  } else {
+    @set_links(edit ledger, previous, Links { ..@links(ledger, previous), next })
+  }
+}
+
+fn Table.links(self, ledger: Ledger, page: u32) -> Links {
+  (previous, next) = split(ledger.get(@links_word(page)))
+  Links { previous, next }
+}
+
+fn Table.set_links(self, edit ledger: Ledger, page: u32, links: Links) {
+  claim if succeeds and (old ledger).is_valid() { @has_only_changed(old ledger, ledger, -1) }
+
+  ledger.set(@links_word(page), join(links.previous, links.next))
+}
+
+fn Table.links_word(self, page: u32) -> Int {
+  (@first_page + page) * page_words + slots_per_page * slot_words
+}
+
+// The slots of a page that was given back are vacant.
+fn Table.tag(self, ledger: Ledger, slot: Size) -> u64 {
+  spec applies = ledger.is_valid()
+  claim if succeeds and applies { Int(result / 2) == @entry(ledger, slot).serial }
+
+  proof if applies {
+    ledgers.unplaced_is_zero(ledger, first_word(@first_page, slot))
+  }
+
+  if ledger.page_address(@first_page + slot / slots_per_page) is none { return 0 }
+  ledger.get(@word(slot, :tag))
 }
 
 pub fn Table.block_in(self, ledger: Ledger, slot: Int) -> Block? {
-  serial = Int(ledger.get(@word(slot, :tag)) / 2)
+  serial = Int(@tag(ledger, slot) / 2)
   if serial > 0 { Block { slot: u32(slot), serial } } else { none }
 }
 
@@ -195,7 +300,7 @@ pub fn Table.get(self, ledger: Ledger, block: Block) -> Record? {
   }
 
   if block.slot >= @slot_limit { return none }
-  tag = ledger.get(@word(block.slot, :tag))
+  tag = @tag(ledger, block.slot)
   if Int(tag / 2) != block.serial { return none }
 
   (address, size) = split(ledger.get(@word(block.slot, :address_and_size)))
@@ -235,7 +340,6 @@ pub fn Table.update(self, edit ledger: Ledger, block: Block, record: Record) {
     @has_only_changed(old ledger, ledger, slot_of(block))
       and @entry(ledger, slot_of(block)).is_for(record)
       and @entry(ledger, slot_of(block)).serial == block.serial
-      and @entry(ledger, slot_of(block)).link == 0
   }
 
   spec earlier = ledger.words

@@ -116,6 +116,16 @@ pub spec fn Ledger.has_placed(self, before: Ledger, page: Int, address: Int) -> 
     and @has_bytes_of(before, address, address + page_bytes)
 }
 
+// Whether all that has happened since `before` is that this page was removed.
+pub spec fn Ledger.has_removed(self, before: Ledger, page: Int) -> Bool {
+  identical(@region, before.region)
+    and not @is_placed(page)
+    and (every other: Int { other == page or @start(other) == before.start(other) })
+    and every index: Int {
+      @words.at(index) == if index / page_words == page { 0 } else { before.words.at(index) }
+    }
+}
+
 // Whether the region is as it was, outside start..end.
 pub spec fn Ledger.has_bytes_of(self, before: Ledger, start: Int, end: Int) -> Bool {
   @region.bytes.size == before.region.bytes.size and every at in 0..@region.bytes.size {
@@ -160,6 +170,15 @@ pub fn Ledger.place_page(edit self, page: Size, address: Int, words: PageWords =
 
     @store(page * page_words + at, word)
   }
+}
+
+// Takes a page's address away, and forgets its words.
+pub fn Ledger.remove_page(edit self, page: Size) {
+  claim if (old self).is_valid() { @is_valid() and @has_removed(old self, page) }
+
+  @directory[page] = unplaced
+  @words =
+    proof_only(Words { written: @words.written.filter((index, _) => index / page_words != page) })
 }
 
 pub fn Ledger.read_page(self, page: Int) -> PageWords {

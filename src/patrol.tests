@@ -43,7 +43,7 @@ test "a step passes over only a few vacant slots or empty blocks" {
   }
 
   if each(true, false) {
-    for block in filled { table.remove(edit arena.ledger, block) }
+    for block in filled { _ = table.remove(edit arena.ledger, block) }
   }
 
   budget = each(budgets)

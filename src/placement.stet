@@ -71,7 +71,7 @@ pub fn for_block(space: Space, ledger: Ledger, request: Request) -> Cells? {
   home
 }
 
-// Pages are never freed, so they're kept at the top, where they don't split the blocks' holes.
+// Pages are kept at the top, where they don't split the blocks' holes.
 pub fn for_page(space: Space, ledger: Ledger, cell_count: Int) -> Cells? {
   claim if succeeds and space.is_valid(ledger) and cell_count > 0 {
     is_best_perfect(space.map(ledger), result, cell_count, :highest)

@@ -168,6 +168,10 @@ pub proof fn only_page_placed(before: Arena, after: Arena, page: Size, address: 
   ledgers.stays_valid_after_placing(before.ledger, after.ledger, page)
 }
 
+pub spec fn Arena.holds_none_of(self, start: Int, end: Int) -> Bool {
+  every cell in start..end { not @is_held(cell) }
+}
+
 pub spec fn Arena.has_no_table(self) -> Bool {
   every page: Int { page < @first_table_page() or not @ledger.is_placed(page) }
 }
@@ -211,14 +215,44 @@ proof fn ends_setting_up(arena: Arena, homes: [Cells]) {
   }
 }
 
-// Like `spares`, except that the table's words may have changed.
-pub spec fn Arena.spares_cells(self, before: Arena) -> Bool {
+// Like `spares`, except that it says nothing of the table.
+pub spec fn Arena.keeps_held_cells(self, before: Arena) -> Bool {
   @follows(before)
     and @has_held_bytes_of(before, 0, 0)
-    and (every cell: Int { @is_held(cell) == before.is_held(cell) })
+    and every cell: Int { @is_held(cell) == before.is_held(cell) }
+}
+
+// Like `spares`, except that the table's words may have changed.
+pub spec fn Arena.spares_cells(self, before: Arena) -> Bool {
+  @keeps_held_cells(before) and every page: Int {
+    page < @first_table_page() or @ledger.is_placed(page) == before.ledger.is_placed(page)
+  }
+}
+
+// Whether the table is as it was, except that this page is gone.
+pub spec fn Arena.has_table_without(self, before: Arena, gone: Int) -> Bool {
+  (every index: Int {
+    index < @first_table_page() * 16
+      or @ledger.words.at(index)
+        == if index / 16 == gone { 0 } else { before.ledger.words.at(index) }
+  })
     and every page: Int {
-      page < @first_table_page() or @ledger.is_placed(page) == before.ledger.is_placed(page)
+      @ledger.is_placed(page) == (before.ledger.is_placed(page) and page != gone)
     }
+}
+
+proof fn only_page_removed(before: Arena, after: Arena, page: Size) {
+  require before.is_valid(), page >= before.first_table_page(), before.ledger.is_placed(page)
+  require identical(after.space, before.space)
+  require after.ledger.is_valid(), after.ledger.has_removed(before.ledger, page)
+  claim after.follows(before), is_alike(after.map(), before.map())
+  claim every cell: Int {
+    after.is_paged(cell)
+      == (before.is_paged(cell) and not page_has(before.ledger.start(page), cell))
+  }
+
+  spaces.stays_valid(before.map(), after.map())
+  flaws.details_stay(before.map(), after.map())
 }
 
 pub proof fn only_table_changed(before: Arena, after: Arena) {
@@ -229,6 +263,62 @@ pub proof fn only_table_changed(before: Arena, after: Arena) {
   spaces.stays_valid(before.map(), after.map())
   only_words_changed(before, after)
   flaws.details_stay(before.map(), after.map())
+}
+
+pub proof fn held_cells_are_clear(arena: Arena, address: Int) {
+  require arena.is_valid(), address % 16 == 0
+  require every cell in address / 16..address / 16 + 12 { arena.is_held(cell) }
+  claim arena.ledger.is_clear_for_page(address)
+
+  prove every page in 0..arena.ledger.directory.size {
+    if arena.ledger.is_placed(page) {
+      arena.ledger.start(page) + page_bytes <= address
+        or address + page_bytes <= arena.ledger.start(page)
+    }
+  } by {
+    page_is_paged(arena, page)
+    prove not arena.is_held(max(address, arena.ledger.start(page)) / 16)
+      or not page_has(arena.ledger.start(page), max(address, arena.ledger.start(page)) / 16)
+  }
+}
+
+// A page of the table was placed on cells that were held for it, and then the table was written.
+pub proof fn only_table_grew(before: Arena, after: Arena, page: Size, address: Int) {
+  spec start = address / 16
+  spec has_grown = after.is_valid()
+    and after.has_shape_of(before)
+    and is_alike(after.map(), before.map())
+    and flaws.knows_all_of(after.map(), before.map())
+    and after.has_held_bytes_of(before, start, start + 12)
+    and after.ledger.start(page) == address
+    and (every other: Int {
+      other == page or after.ledger.start(other) == before.ledger.start(other)
+    })
+    and every cell: Int {
+      after.is_paged(cell) == (page_has(address, cell) or before.is_paged(cell))
+    }
+
+  require before.is_valid(), identical(after.space, before.space), not before.ledger.is_placed(page)
+  require after.ledger.has_placed_and_written(
+    before.ledger,
+    page,
+    address,
+    before.first_table_page() * 16,
+  )
+  require address % 16 == 0, every cell in start..start + 12 { before.is_held(cell) }
+
+  claim has_grown
+
+  prove every ledger: Ledger {
+    if ledger.has_placed(before.ledger, page, address)
+        and after.ledger.differs_only_in(ledger, before.first_table_page() * 16, 1 << 60) {
+      has_grown
+    }
+  } by {
+    spec placed = Arena { ..before, ledger }
+    only_page_placed(before, placed, page, address)
+    only_table_changed(placed, after)
+  }
 }
 
 // A bit got stuck, and the bookkeeping still reads true.

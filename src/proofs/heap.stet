@@ -32,9 +32,7 @@ spec fn Heap.has_separate_blocks(self) -> Bool {
 
 spec fn Heap.has_block_on(self, cell: Int) -> Bool {
   opaque
-  any slot in 0..@table.slot_limit {
-    @is_live(slot) and @entry(slot).start() <= cell < @entry(slot).end()
-  }
+  any slot in 0..@table.slot_limit { @slot_has(slot, cell) }
 }
 
 // Whether each whole cell is free, a page's or a block's, and no page of records is empty.
@@ -62,13 +60,56 @@ spec fn Heap.has_entries_but(self, before: Heap, slot: Int) -> Bool {
     and @table.has_entries_but(before.arena.ledger, @arena.ledger, slot)
 }
 
-spec fn Heap.has_only_grown_table(self, before: Heap) -> Bool {
+spec fn Heap.has_blocks_of(self, before: Heap) -> Bool {
   @has_valid_parts()
-    and @arena.follows(before.arena)
-    and @arena.has_held_bytes_of(before.arena, 0, 0)
-    and (every cell: Int { @arena.is_held(cell) == before.arena.is_held(cell) })
+    and @arena.keeps_held_cells(before.arena)
     and @table.slot_limit == before.table.slot_limit
     and @has_entries_but(before, -1)
+}
+
+// Whether the table has no new page, apart from the one that its next record goes on.
+spec fn Heap.has_only_grown_table(self, before: Heap) -> Bool {
+  @has_blocks_of(before) and every page: Int {
+    page < @table.first_page
+      or page == @table.open_page()
+      or @arena.ledger.is_placed(page) == before.arena.ledger.is_placed(page)
+  }
+}
+
+spec fn Heap.has_only_shrunk_table(self, before: Heap, gone: Int) -> Bool {
+  @has_blocks_of(before) and every page: Int {
+    @arena.ledger.is_placed(page) == (before.arena.ledger.is_placed(page) and page != gone)
+  }
+}
+
+spec fn Heap.slot_has(self, slot: Int, cell: Int) -> Bool {
+  @is_live(slot) and @entry(slot).start() <= cell < @entry(slot).end()
+}
+
+// Only one slot has changed, and both its page and its cells have kept up with it.
+proof fn still_wastes_nothing(before: Heap, after: Heap, slot: Int) {
+  spec first = before.table.first_page
+
+  require before.wastes_nothing(), after.has_entries_but(before, slot)
+  require after.table.slot_limit >= before.table.slot_limit
+  require after.arena.ledger.region.bytes.size == before.arena.ledger.region.bytes.size
+  require every cell: Int {
+    if after.arena.is_held(cell) {
+      after.slot_has(slot, cell) or (before.arena.is_held(cell) and not before.slot_has(slot, cell))
+    }
+  }
+
+  require every page: Int {
+    if page >= first and after.arena.ledger.is_placed(page) {
+      if slot >= 0 and page == first + slot / 3 {
+        after.table.uses_page(after.arena.ledger, slot / 3)
+      } else {
+        before.arena.ledger.is_placed(page)
+      }
+    }
+  }
+
+  claim after.wastes_nothing()
 }
 
 // Only the cells in start..end, and one slot, have been touched. They're no other block's.
@@ -91,6 +132,7 @@ proof fn only_tested(before: Heap, after: Heap) {
   claim every but: Block? { after.follows(before, but) }
 
   others_stay(before, after, -1, none, 0, 0)
+  still_wastes_nothing(before, after, -1)
   prove after.is_valid()
 }
 
@@ -132,12 +174,14 @@ proof fn only_block_added(before: Heap, placed: Heap, ready: Heap, after: Heap, 
 
   require ready.has_only_grown_table(placed), after.arena.spares_cells(ready.arena)
   require after.table.is_valid(after.arena.ledger), after.has_entries_but(ready, slot)
-  require not ready.is_live(slot), slot <= ready.table.slot_limit
+  require not ready.is_live(slot), after.is_live(slot)
+  require ready.table.first_page + slot / 3 == ready.table.open_page()
   require after.table.slot_limit == max(ready.table.slot_limit, slot + 1)
 
   claim after.follows(before, none)
 
   others_stay(before, after, slot, none, 0, 0)
+  still_wastes_nothing(before, after, slot)
   prove after.arena.is_held(end - 1)
   prove every other in 0..before.table.slot_limit {
     if before.is_live(other) {
@@ -151,23 +195,29 @@ proof fn only_block_added(before: Heap, placed: Heap, ready: Heap, after: Heap, 
   prove after.has_separate_blocks()
 }
 
-proof fn only_block_removed(before: Heap, removed: Heap, after: Heap, block: Block) {
+proof fn only_block_removed(before: Heap, vacated: Heap, removed: Heap, after: Heap, block: Block) {
   spec slot = blocks.slot_of(block)
   spec start = before.entry(slot).start()
   spec end = before.entry(slot).end()
 
-  require before.is_valid(), before.has(block), removed.arena.spares_cells(before.arena)
-  require removed.table.is_valid(removed.arena.ledger),
-    removed.has_entries_but(before, slot),
-    not removed.is_live(slot)
-  require removed.table.slot_limit == before.table.slot_limit
+  require before.is_valid(), before.has(block), vacated.arena.spares_cells(before.arena)
+  require vacated.has_entries_but(before, slot), not vacated.is_live(slot)
+  require vacated.table.slot_limit == before.table.slot_limit, vacated.has_valid_parts()
+  require if vacated.table.uses_page(vacated.arena.ledger, slot / 3) {
+    identical(removed, vacated)
+  } else {
+    removed.has_only_shrunk_table(vacated, before.table.first_page + slot / 3)
+  }
+
   require identical(after.table, removed.table),
     after.arena.spares_all_but(removed.arena, start, end)
+  require after.arena.holds_none_of(start, end)
 
-  claim after.follows(before, block)
+  claim after.follows(before, block), not after.has(block)
 
   blocks.entries_stay(after.table, removed.arena.ledger, after.arena.ledger)
   others_stay(before, after, slot, block, start, end)
+  still_wastes_nothing(before, after, slot)
   prove after.holds_blocks()
   prove after.has_separate_blocks()
 }
@@ -190,6 +240,7 @@ proof fn only_block_written(before: Heap, written: Heap, updated: Heap, after: H
   blocks.entries_stay(after.table, updated.arena.ledger, after.arena.ledger)
   prove after.has_entries_but(before, -1)
   others_stay(before, after, slot, block, start, end)
+  still_wastes_nothing(before, after, slot)
   prove after.holds_blocks()
   prove after.has_separate_blocks()
 }
@@ -212,8 +263,11 @@ proof fn only_block_moved(
   require copied.arena.spares_all_but(before.arena, home.start, home.end), copied.arena.holds(home)
   require every cell in home.start..home.end { not before.arena.is_held(cell) }
   require updated.arena.spares_cells(copied.arena), updated.has_entries_but(copied, slot)
-  require moved.address == home.start * 16, moved.end() == home.end, moved.link == 0
-  require after.arena.spares_all_but(updated.arena, start, end)
+  require moved.address == home.start * 16,
+    moved.end() == home.end,
+    moved.serial == before.entry(slot).serial
+  require after.arena.spares_all_but(updated.arena, start, end),
+    after.arena.holds_none_of(start, end)
 
   claim after.follows(before, block), after.entry(slot) == moved
 
@@ -221,6 +275,7 @@ proof fn only_block_moved(
   blocks.entries_stay(after.table, updated.arena.ledger, after.arena.ledger)
   prove after.has_entries_but(before, slot)
   others_stay(before, after, slot, block, start, end)
+  still_wastes_nothing(before, after, slot)
   prove every other in 0..before.table.slot_limit {
     if before.is_live(other) {
       before.entry(other).end() <= home.start or home.end <= before.entry(other).start()

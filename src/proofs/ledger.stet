@@ -54,3 +54,37 @@ pub proof fn new_page_is_blank(ledger: Ledger, page: Int) {
   require ledger.is_valid(), page >= 0, not ledger.is_placed(page)
   claim every at in 0..16 { ledger.words.at(page * 16 + at) == 0 }
 }
+
+pub spec fn Ledger.is_clear_for_page(self, address: Int) -> Bool {
+  every page in 0..@directory.size {
+    if @is_placed(page) {
+      @start(page) + page_bytes <= address or address + page_bytes <= @start(page)
+    }
+  }
+}
+
+// Whether this page was placed, and then only the words from `from` on were written.
+pub spec fn Ledger.has_placed_and_written(
+  self,
+  before: Ledger,
+  page: Int,
+  address: Int,
+  from: Int,
+) -> Bool {
+  opaque
+  any placed: Ledger {
+    placed.has_placed(before, page, address) and @differs_only_in(placed, from, 1 << 60)
+  }
+}
+
+pub proof fn writes_after_placing(
+  before: Ledger,
+  placed: Ledger,
+  after: Ledger,
+  page: Int,
+  from: Int,
+) {
+  require placed.has_placed(before, page, placed.start(page)),
+    after.differs_only_in(placed, from, 1 << 60)
+  claim after.has_placed_and_written(before, page, placed.start(page), from)
+}
