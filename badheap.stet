@@ -58,6 +58,10 @@ pub type Heap {
       @is_sound() and @knows_all_of(old self) and @places_no_page_on_faults_of(old self)
     }
   }
+  // A freed block's handle never names a block again.
+  claim every pub method except [simulate_fault] {
+    if (old self).is_sound() and not fails BookkeepingLost { @revives_none_of(old self) }
+  }
 
 // The claims are about a sound heap. Its bookkeeping reads true, and no two of its blocks and pages
 // share a byte with each other or with its free space. Nothing is wasted: every usable byte is one
@@ -84,6 +88,15 @@ pub spec fn Heap.places_no_page_on_faults_of(self, before: Heap) -> Bool {
 }
 
 pub spec fn Heap.has(self, block: Block) -> Bool { @table.has(@arena.ledger, block) }
+
+// Whether its serial number has been given out, and the heap doesn't have it.
+pub spec fn Heap.has_freed(self, block: Block) -> Bool {
+  @table.has_numbered(block) and not @has(block)
+}
+
+pub spec fn Heap.revives_none_of(self, before: Heap) -> Bool {
+  every block: Block { @has_freed(block) or not before.has_freed(block) }
+}
 
 pub spec fn Heap.address_of(self, block: Block) -> Int {
   Int(@entry(blocks.slot_of(block)).address)
@@ -193,6 +206,8 @@ pub fn Heap.simulate_fault(edit self, address: Int, bit: BitNumber, value: Stuck
       and (@arena.ledger.is_valid() or not @arena.ledger.is_on_a_page(address)) {
     @is_sound()
   }
+
+  claim @revives_none_of(old self)
 
   check_addresses(@arena.ledger.region, [address])
   spec before = self
@@ -384,7 +399,7 @@ pub fn Heap.free(edit self, block: Block) fails Problem | BookkeepingLost {
   spec before = old self
   claim if before.is_sound() and not fails BookkeepingLost { @keeps_blocks_of(before, block) }
   claim if before.is_sound() and fails Problem { @keeps_blocks_of(before, none) }
-  claim if before.is_sound() and succeeds { not @has(block) }
+  claim if before.is_sound() and succeeds { before.has(block) and @has_freed(block) }
 
   @change((edit heap) => heap.remove_block(block))
 }
@@ -394,7 +409,7 @@ fn Heap.remove_block(edit self, block: Block) {
   spec applies = before.is_valid()
   claim if applies and not fails BookkeepingLost { @follows(before, block) }
   claim if applies and fails Problem { @keeps_blocks_of(before, none) }
-  claim if applies and succeeds { not @has(block) }
+  claim if applies and succeeds { before.has(block) and @has_freed(block) }
 
   record = @record(block)
   emptied = @table.remove(edit @arena.ledger, block)
@@ -443,7 +458,7 @@ pub fn Heap.write(edit self, block: Block, bytes: [u8], offset: Int = 0) -> Repo
   spec before = old self
   claim if before.is_sound() and not fails BookkeepingLost { @keeps_blocks_of(before, block) }
   claim if before.is_sound() and fails Problem { @keeps_blocks_of(before, none) }
-  claim if before.is_sound() and succeeds { @keeps_place_of(before, block) }
+  claim if before.is_sound() and succeeds { before.has(block) and @keeps_place_of(before, block) }
 
   @change((edit heap) => heap.write_block(block, bytes, offset))
 }
@@ -453,7 +468,7 @@ fn Heap.write_block(edit self, block: Block, bytes: [u8], offset: Int) -> Report
   spec applies = before.is_valid()
   claim if applies and not fails BookkeepingLost { @follows(before, block) }
   claim if applies and fails Problem { @keeps_blocks_of(before, none) }
-  claim if applies and succeeds { @keeps_place_of(before, block) }
+  claim if applies and succeeds { before.has(block) and @keeps_place_of(before, block) }
 
   var record = @record(block)
   if not 0 <= offset <= record.size - bytes.size { fail Problem.out_of_range }
@@ -560,7 +575,8 @@ pub fn Heap.relocate(edit self, block: Block, proposed: Int? = none) -> Report
   claim if before.is_sound() and not fails BookkeepingLost { @keeps_blocks_of(before, block) }
   claim if before.is_sound() and fails Problem { @keeps_blocks_of(before, none) }
   claim if before.is_sound() and succeeds {
-    @has(block)
+    before.has(block)
+      and @has(block)
       and @size_of(block) == before.size_of(block)
       and @allowance_of(block) == before.allowance_of(block)
       and @is_within_allowance(block)
@@ -578,7 +594,8 @@ fn Heap.move_block(edit self, block: Block, proposed: Int?) -> Report {
   claim if applies and not fails BookkeepingLost { @follows(before, block) }
   claim if applies and fails Problem { @keeps_blocks_of(before, none) }
   claim if applies and succeeds {
-    @has(block)
+    before.has(block)
+      and @has(block)
       and @size_of(block) == before.size_of(block)
       and @allowance_of(block) == before.allowance_of(block)
       and @is_within_allowance(block)
@@ -676,7 +693,7 @@ pub fn Heap.address(self, block: Block) -> Int fails Problem | BookkeepingLost {
 // The offsets of the block's known bad bytes, in order.
 pub fn Heap.flaws(self, block: Block) -> List<Int> fails Problem | BookkeepingLost {
   claim if @is_sound() and succeeds {
-    result.size <= @flaw_count(block) and every offset in 0..@size_of(block) {
+    @has(block) and result.size <= @flaw_count(block) and every offset in 0..@size_of(block) {
       result.has(offset) == @is_known_bad(@address_of(block) + offset)
     }
   }

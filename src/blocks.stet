@@ -84,6 +84,8 @@ pub spec fn Table.has(self, ledger: Ledger, block: Block) -> Bool {
   block.slot < @slot_limit and @entry(ledger, block.slot).serial == block.serial
 }
 
+pub spec fn Table.has_numbered(self, block: Block) -> Bool { block.serial <= @last_serial }
+
 // Whether a live block has its record on this page, counting from the table's first.
 pub spec fn Table.uses_page(self, ledger: Ledger, page: Int) -> Bool {
   @is_live(ledger, page * 3) or @is_live(ledger, page * 3 + 1) or @is_live(ledger, page * 3 + 2)
@@ -169,6 +171,7 @@ pub fn Table.insert(edit self, edit ledger: Ledger, record: Record) -> Block {
       and @has(ledger, result)
       and @entry(ledger, slot_of(result)).is_for(record)
       and not before.is_live(old ledger, slot_of(result))
+      and not before.has_numbered(result)
       and @slot_limit == max(before.slot_limit, slot_of(result) + 1)
       and @first_page + slot_of(result) / 3 == before.open_page()
   }

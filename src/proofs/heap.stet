@@ -53,6 +53,7 @@ spec fn Heap.follows(self, before: Heap, but: Block?) -> Bool {
     and @knows_all_of(before)
     and @places_no_page_on_faults_of(before)
     and @keeps_blocks_of(before, but)
+    and @revives_none_of(before)
 }
 
 spec fn Heap.has_entries_but(self, before: Heap, slot: Int) -> Bool {
@@ -123,7 +124,12 @@ proof fn others_stay(before: Heap, after: Heap, slot: Int, but: Block?, start: I
     or (before.is_live(slot)
       and before.entry(slot).start() == start
       and before.entry(slot).end() == end)
+  require after.table.last_serial >= before.table.last_serial
+  require not after.is_live(slot)
+    or after.entry(slot).serial == before.entry(slot).serial
+    or after.entry(slot).serial > before.table.last_serial
   claim after.keeps_blocks_of(before, but), after.places_no_page_on_faults_of(before)
+  claim after.revives_none_of(before)
 }
 
 proof fn only_tested(before: Heap, after: Heap) {
@@ -174,7 +180,7 @@ proof fn only_block_added(before: Heap, placed: Heap, ready: Heap, after: Heap, 
 
   require ready.has_only_grown_table(placed), after.arena.spares_cells(ready.arena)
   require after.table.is_valid(after.arena.ledger), after.has_entries_but(ready, slot)
-  require not ready.is_live(slot), after.is_live(slot)
+  require not ready.is_live(slot), after.has(block), not before.table.has_numbered(block)
   require ready.table.first_page + slot / 3 == ready.table.open_page()
   require after.table.slot_limit == max(ready.table.slot_limit, slot + 1)
 
@@ -211,9 +217,9 @@ proof fn only_block_removed(before: Heap, vacated: Heap, removed: Heap, after: H
 
   require identical(after.table, removed.table),
     after.arena.spares_all_but(removed.arena, start, end)
-  require after.arena.holds_none_of(start, end)
+  require after.arena.holds_none_of(start, end), after.table.last_serial == before.table.last_serial
 
-  claim after.follows(before, block), not after.has(block)
+  claim after.follows(before, block), after.has_freed(block)
 
   blocks.entries_stay(after.table, removed.arena.ledger, after.arena.ledger)
   others_stay(before, after, slot, block, start, end)
