@@ -565,6 +565,92 @@ test "a stranded page is given back once it's empty, and its faults stay known" 
   expect heap.page_addresses() == [1856, 1664] and heap.free_bytes() == 208
 }
 
+test "a failing page gets the last room, ahead of the details of its fault" {
+  var heap = Heap(Region(2048))
+  _ = heap.allocate(1472)
+  outcome = if each(true, false) {
+    heap.report_faults([2000])
+  } else {
+    heap.simulate_fault(2000, 0, :one)
+    heap.finish_pass()
+  }
+
+  expect outcome.new_faults == whole_cell(2000) and not heap.has_stranded_bookkeeping()
+  expect heap.page_addresses() == [1472, 1664] and heap.free_bytes() == 192
+}
+
+test "with room for a failing page and the details, only the bad byte counts" {
+  var heap = Heap(Region(2048))
+  _ = heap.allocate(1280)
+  expect heap.report_faults([2000]).new_faults == [2000] and not heap.has_stranded_bookkeeping()
+  expect heap.page_addresses().size == 3 and heap.free_bytes() == 192
+}
+
+test "two pages that fail at once both get room ahead of the details" {
+  var heap = Heap(Region(2048))
+  _ = heap.allocate(1280)
+  expect heap.report_faults([1800, 1950]).new_faults == whole_cell(1792) + whole_cell(1936)
+  expect not heap.has_stranded_bookkeeping()
+  expect heap.page_addresses().sorted() == [1280, 1472] and heap.free_bytes() == 384
+}
+
+test "the details may have the room that a failing page leaves" {
+  var heap = Heap(Region(2048))
+  (gap, _) = (heap.allocate(192), heap.allocate(1456))
+  heap.free(gap)
+  expect heap.report_faults([1850]).new_faults == [1850] and not heap.has_stranded_bookkeeping()
+  expect heap.page_addresses().sorted() == [0, 1648, 1856]
+}
+
+test "a step doesn't give the last room away before it finds that a page has failed" {
+  var heap = Heap(Region(2048))
+  _ = heap.allocate(1456)
+
+  // One is in the block, and the other is in the free space.
+  earlier = each(32, 1456)
+  for address in [earlier, 2000] { heap.simulate_fault(address, 0, :one) }
+  expect heap.test_step(4096).new_faults == whole_cell(earlier) + whole_cell(2000)
+  expect not heap.has_stranded_bookkeeping()
+}
+
+test "a fault that's met on the way to a rescue doesn't take its room" {
+  var heap = Heap(Region(2048))
+  _ = heap.allocate(1456)
+  heap.simulate_fault(1650, 0, :one)
+  expect heap.report_faults(whole_cell(2000)).new_faults == whole_cell(1648) + whole_cell(2000)
+  expect heap.page_addresses() == [1456, 1664]
+}
+
+test "the room that a move leaves goes to a stranded page, and not to a fault that's found there" {
+  var heap = Heap(Region(2048))
+  (preview, _) = (heap.allocate(208, :tolerates(16)), heap.allocate(1248))
+  _ = heap.report_faults([1560, 2000])
+  expect heap.has_stranded_bookkeeping()
+
+  heap.simulate_fault(3, 0, :one)
+  expect heap.relocate(preview).new_faults == whole_cell(0)
+  expect heap.page_addresses() == [16, 1664]
+}
+
+// Kills ten places for a page below `top`, which is more than one search gets past.
+fn Heap.fail_bank_below(edit self, top: Int) {
+  for address in top - 1920..top { @simulate_fault(address, 0, :one) }
+}
+
+test "a write's fault doesn't take the room that a stranded page has yet to reach" {
+  var heap = Heap(Region(4096))
+  room = each(192, 384)
+  block = heap.allocate(1792 - room)
+  heap.fail_bank_below(3712)
+  _ = heap.report_faults(whole_cell(4000))
+  expect heap.has_stranded_bookkeeping()
+
+  heap.simulate_fault(3, 0, :zero)
+  in_block = heap.write(block, [1; 8]).new_faults.filter(address => address < 1792)
+  expect in_block == if room == 192 { whole_cell(0) } else { [3] }
+  expect not heap.has_stranded_bookkeeping()
+}
+
 // A plain account of what the heap's users should see, to be checked after each random action.
 type Model {
   size: Int,
