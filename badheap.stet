@@ -62,6 +62,12 @@ pub type Heap {
   claim every pub method except [simulate_fault] {
     if (old self).is_sound() and not fails BookkeepingLost { @revives_none_of(old self) }
   }
+  // A call that leaves a page stranded has given no room to fault details.
+  claim every pub method except [simulate_fault] {
+    if (old self).is_sound() and not fails BookkeepingLost and @has_stranded_bookkeeping() {
+      @arena.has_no_new_detail_page(old @arena)
+    }
+  }
 
 // The claims are about a sound heap. Its bookkeeping reads true, and no two of its blocks and pages
 // share a byte with each other or with its free space. Nothing is wasted: every usable byte is one

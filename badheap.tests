@@ -715,12 +715,15 @@ fn Model.best_home(self, taken: [(Int, Int)], known: [Int], size: Int, allowance
   @homes(taken, known, size, allowance).first()
 }
 
-fn Heap.record_pages(self) -> List<Int> {
-  count = max(@arena.ledger.page_limit() - @table.first_page, 0)
+// The addresses of the pages that the ledger numbers first..end.
+fn Heap.pages_in(self, first: Int, end: Int) -> List<Int> {
   List
-    .filled_by(count, n => @table.first_page + n)
+    .filled_by(max(end - first, 0), n => first + n)
     .filter_map(page => @arena.ledger.page_address(page))
 }
+
+fn Heap.detail_pages(self) -> List<Int> { @pages_in(@arena.space.pages, @table.first_page) }
+fn Heap.record_pages(self) -> List<Int> { @pages_in(@table.first_page, @arena.ledger.page_limit()) }
 
 // A page holds three records, and no new one is due until they're all in use.
 fn Model.needs_page(self, heap: Heap) -> Bool { @owned.size == 3 * heap.record_pages().size }
@@ -961,6 +964,10 @@ fn Model.check_whole_pass(edit self, edit heap: Heap) {
   }
 }
 
+fn Model.check_loss(self, loss: BookkeepingLost) {
+  expect @stuck.count((place, _) => loss.address <= place.0 < loss.address + 12) >= 3
+}
+
 fn run_model(seed: Int) {
   var rng = random.new(seed)
   size = rng.between(400, 7000)
@@ -975,7 +982,7 @@ fn run_model(seed: Int) {
     model.check_whole_pass(edit heap)
     model.plan_moves(edit heap)
   } catch BookkeepingLost(loss) {
-    expect model.stuck.count((place, _) => loss.address <= place.0 < loss.address + 12) >= 3
+    model.check_loss(loss)
   }
 }
 
@@ -1013,6 +1020,72 @@ test "pages of records come and go with their blocks, in any order" (seed: u32) 
   }
 
   expect heap.free_bytes() == free
+}
+
+// A heap with room for three pages at most. That may be below a bank of places that fail their
+// test.
+fn crowded_model(edit rng: random.Rng) -> (Heap, Model) {
+  var heap = Heap(Region(6144)), model = Model { size: 6144 }
+  for _ in 0..4 {
+    model.allocate(edit heap, rng.below(260), rng.below(2) * rng.below(40))
+  }
+
+  (top, bad_places) = (6144 - heap.page_addresses().size * 192, rng.below(2) * rng.below(20))
+  model.allocate(edit heap, heap.free_bytes() - bad_places * 192 - rng.below(600), 0)
+  dead_bytes = if rng.below(2) == 0 { 1 } else { 16 }
+  for place in 1..=bad_places {
+    for at in 0..dead_bytes { model.break_bit(edit heap, top - place * 192 + at, 0, :one) }
+  }
+
+  (heap, model)
+}
+
+// Breaks bits under a page, in a block and anywhere, and has them found in one call or left for
+// later.
+fn Model.break_several(edit self, edit heap: Heap, edit rng: random.Rng) {
+  var addresses = List<Int>()
+  for (start, size) in @taken(heap) + [(0, @size)] {
+    if rng.below(5) == 0 { addresses.push(start + rng.below(size)) }
+  }
+
+  for address in addresses { @break_bit(edit heap, address, rng.below(8), :one) }
+  earlier_faults = heap.known_faults()
+  outcome = match rng.below(3) {
+    0 => heap.report_faults(addresses)
+    1 => heap.test_step(8192)
+    else => return
+  }
+
+  @check_report(heap, outcome)
+  @check_rescue(heap, earlier_faults)
+
+  // A sound byte is only blamed if the details have no place, or eight have failed their test.
+  known = heap.known_faults()
+  found = known.filter(address => not earlier_faults.has(address))
+  if found.any(address => not @stuck.any((place, _) => place.0 == address)) {
+    expect @best_home(@taken(heap), known, 192, 0) is none
+      or Set.of(found.map(address => address / 16)).size >= 8
+  }
+}
+
+test "however a fault is found, its details get no room while a page is stranded" (seed: u32) {
+  var rng = random.new(seed)
+  var (heap, model) = crowded_model(edit rng)
+  {
+    for turn in 0..16 {
+      (pages, details) = (heap.page_addresses(), heap.detail_pages().size)
+      if turn % 4 == 0 {
+        model.break_several(edit heap, edit rng)
+      } else {
+        model.act(edit heap, edit rng)
+      }
+
+      model.check(heap, pages)
+      expect heap.detail_pages().size == details or not heap.has_stranded_bookkeeping()
+    }
+  } catch BookkeepingLost(loss) {
+    model.check_loss(loss)
+  }
 }
 
 type Habit = keep | write | move | replace

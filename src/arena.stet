@@ -54,6 +54,12 @@ pub spec fn Arena.has_pages_clear_of_flaws_in(self, before: Arena) -> Bool {
   }
 }
 
+pub spec fn Arena.has_no_new_detail_page(self, before: Arena) -> Bool {
+  every page in @space.pages..@first_table_page() {
+    before.ledger.is_placed(page) or not @ledger.is_placed(page)
+  }
+}
+
 // What every change keeps.
 pub spec fn Arena.follows(self, before: Arena) -> Bool {
   @is_valid()
