@@ -7,7 +7,7 @@ part src/proofs/heap
 
 import ./src/arena as arenas { Arena, Contents }
 import ./src/blocks { Record, Table }
-import ./src/cells { Cells, cell_bytes }
+import ./src/cells { Cells, cell_bytes, has_any }
 import ./src/checksum { Checksum, diagnose }
 import ./src/flaws
 import ./src/ledger
@@ -321,8 +321,8 @@ fn Heap.add_block(edit self, size: Size, allowance: Size) -> Block {
       return block
     }
 
-    // The block may be in the way of its own record. The place that's proposed now is only given
-    // up for a new fault, so this ends.
+    // The block may be in the way of its own record, or a page that moved may have left it a flawed
+    // hole. The place that's proposed now is only given up for a new fault, so this ends.
     spec refused = @arena
     @arena.release(record.cells())
     spec released = @arena
@@ -361,7 +361,7 @@ fn Heap.place_zeros(edit self, size: Size, request: Request, proposed: Int?) -> 
   Record { address, size, allowance: request.allowance, checksum }
 }
 
-// Returns false if the table is full, and there's no place for another page of it.
+// Returns false if the table is full, and it got no place for another page.
 fn Heap.make_room_for_record(edit self) -> Bool {
   spec before = old self
   spec applies = before.has_valid_parts()
@@ -384,7 +384,7 @@ fn Heap.make_room_for_record(edit self) -> Bool {
   }
 
   if not @table.is_full() { return true }
-  page = @arena.claim_page(miss_limit: none) else return false
+  page = @arena.claim_page() else return false
   spec claimed = self
   proof if applies {
     blocks.entries_stay(@table, before.arena.ledger, @arena.ledger)
@@ -545,16 +545,14 @@ pub fn Heap.report_faults(edit self, addresses: [Int]) -> Report fails Problem |
     heap.arena.record_anywhere(addresses)
     heap.arena.rescue_pages()
     new_faults = heap.arena.unreported[earlier..].sorted()
-    owners = heap.table.blocks_where(heap.arena.ledger, record => has_any(record, new_faults))
+    owners = heap.table.blocks_where(
+      heap.arena.ledger,
+      record => has_any(record.address, record.size, new_faults),
+    )
     outcome = heap.report(owners)
     proof if before.is_sound() { only_spared(before, heap) }
     outcome
   })
-}
-
-fn has_any(record: Record, sorted_addresses: [Int]) -> Bool {
-  next = sorted_addresses.get(sorted_addresses.partition_point(address => address < record.address))
-  next is some(address) and address < record.address + record.size
 }
 
 // Lists every block that should move and hasn't yet, with homes that are free now.

@@ -651,6 +651,19 @@ test "a write's fault doesn't take the room that a stranded page has yet to reac
   expect not heap.has_stranded_bookkeeping()
 }
 
+test "a new block takes the flawed hole that's left by a page that moves to make way for details" {
+  // The known faults give the top row its details, and are too many for the block.
+  var heap = Heap(Region(4096), known_bad: [4080, 4081])
+  heap.fail_bank_below(3696)
+  _ = heap.report_faults([4000])
+  expect heap.has_stranded_bookkeeping()
+
+  // The search for the record's page meets these.
+  for address in [1770, 1771] { heap.simulate_fault(address, 0, :one) }
+  preview = heap.allocate(16, :tolerates(1))
+  expect heap.address(preview) == 4000 and not heap.has_stranded_bookkeeping()
+}
+
 // A plain account of what the heap's users should see, to be checked after each random action.
 type Model {
   size: Int,

@@ -2,7 +2,7 @@
 // pages of bookkeeping get their memory. It knows nothing about blocks.
 part proofs/arena, proofs/recording, proofs/homes
 
-import ./cells { Cells, cell_bytes, row_cells }
+import ./cells { Cells, cell_bytes, has_any, row_cells }
 import ./flaws { CellFlaws }
 import ./ledger as ledgers { Ledger, page_bytes }
 import ./march { march }
@@ -315,7 +315,8 @@ fn Arena.test_around(edit self, cells: Cells, reach: Int) {
   }
 }
 
-// Remembers that these bytes are bad. They may come in any order, and may be known already.
+// Remembers that these bytes are bad. They may come in any order, and may be known already. A page
+// that's on one has to be stranded first, so that it gets room ahead of their details.
 pub fn Arena.record(edit self, addresses: [Int]) {
   spec before = old self
   spec applies = before.is_valid() and are_in(addresses, 0, before.ledger.region.bytes.size)
@@ -362,7 +363,8 @@ pub fn Arena.record(edit self, addresses: [Int]) {
   proof if applies { ends_filing(before, self, addresses) }
 }
 
-// Places this page if it can. It returns the faults that it met, which are marked but not filed.
+// Places this page if it can, once each stranded page has had one of the places that it finds. It
+// returns the faults that it met, which are marked but not filed.
 fn Arena.place_detail_page(edit self, page: Size, edit misses_left: Int) -> List<CellFlaws> {
   spec before = old self
   spec applies = before.is_valid()
@@ -380,7 +382,13 @@ fn Arena.place_detail_page(edit self, page: Size, edit misses_left: Int) -> List
     home = placement.for_page(@space, @ledger, page_cells) else break
     proof if applies { is_sound_place(self, home) }
     faults = @march_free(home)
-    if faults.is_empty() {
+    if not faults.is_empty() {
+      unfiled.extend(@mark(faults))
+      misses_left -= 1
+    } else if not @stranded.is_empty() {
+      @move_page(@stranded.key_at(0), home)
+      misses_left += max_misses
+    } else {
       @occupy(home)
       spec occupied = self
       proof if applies { ledgers.new_page_is_blank(@ledger, page) }
@@ -388,9 +396,6 @@ fn Arena.place_detail_page(edit self, page: Size, edit misses_left: Int) -> List
       proof if applies { only_page_added(occupied, self, page, home) }
       break
     }
-
-    unfiled.extend(@mark(faults))
-    misses_left -= 1
   }
 
   unfiled
@@ -469,8 +474,9 @@ fn Arena.file(edit self, found: CellFlaws) {
   }
 }
 
-// Finds a place for a page, tests it and occupies it. `miss_limit` is how many may fail the test.
-pub fn Arena.claim_page(edit self, miss_limit: Int?) -> Int? {
+// Finds a place for a page, tests it and occupies it. It gives up if a stranded page moves
+// meanwhile, so that the caller can take account of the hole that this leaves.
+pub fn Arena.claim_page(edit self) -> Int? {
   spec before = old self
   spec applies = before.is_valid()
   claim if succeeds and applies {
@@ -479,8 +485,8 @@ pub fn Arena.claim_page(edit self, miss_limit: Int?) -> Int? {
       and if result is some(address) { @has_claimed_page(before, address) } else { @spares(before) }
   }
 
-  var misses = 0
-  while misses != miss_limit {
+  waiting = @stranded.size
+  while @stranded.size == waiting {
     invariant if applies {
       @spares(before) and @has_only_taken(before) and @has_held_flaws_of(before, [])
     }
@@ -494,7 +500,6 @@ pub fn Arena.claim_page(edit self, miss_limit: Int?) -> Int? {
     }
 
     @record(faults)
-    misses += 1
   }
 
   none
@@ -533,15 +538,9 @@ pub fn Arena.test_page(edit self, page: Int) -> Bool {
   @ledger.place_page(page, home.address(), words)
   proof if applies { only_page_placed(before, self, page, home.start * 16) }
   prove if applies { @spares(before) }
+  if not faults.is_empty() { @stranded.add(page) }
   @record(faults)
-  @check_page(page)
   true
-}
-
-fn Arena.check_page(edit self, page: Int) {
-  claim identical(@space, old @space), identical(@ledger, old @ledger)
-
-  if @page_home(page) is some(home) and @flaw_count(home) > 0 { @stranded.add(page) }
 }
 
 // Like `record`, for bytes that may be under a page.
@@ -553,8 +552,14 @@ pub fn Arena.record_anywhere(edit self, addresses: [Int]) {
     @spares(before) and every address in addresses { flaws.is_known_bad(@map(), address) }
   }
 
+  in_order = addresses.sorted()
+  for page in 0..@ledger.page_limit() {
+    if @ledger.page_address(page) is some(start) and has_any(start, page_bytes, in_order) {
+      @stranded.add(page)
+    }
+  }
+
   @record(addresses)
-  for page in 0..@ledger.page_limit() { @check_page(page) }
 }
 
 // Moves stranded pages to sound memory, for as long as there's room.
@@ -568,31 +573,46 @@ pub fn Arena.rescue_pages(edit self) {
   for page in @stranded.keys() {
     invariant if applies { @spares(before) and @has_held_flaws_of(before, []) }
 
-    if not @move_page(page) { return }
-    @stranded.swap_remove(page)
+    // Recording a place's faults may move the page too.
+    var misses = 0
+    while @stranded.has(page) {
+      invariant if applies { @spares(before) and @has_held_flaws_of(before, []) }
+
+      if misses == max_misses { return }
+      home = placement.for_page(@space, @ledger, page_cells) else return
+      proof if applies { is_sound_place(self, home) }
+      faults = @march_free(home)
+      if faults.is_empty() {
+        @move_page(page, home)
+      } else {
+        @record(faults)
+        misses += 1
+      }
+    }
   }
 }
 
-// Returns false if it finds no place.
-fn Arena.move_page(edit self, page: Int) -> Bool {
+// Moves a stranded page to a free place that has passed its test.
+fn Arena.move_page(edit self, page: Int, home: Cells) {
   spec before = old self
   spec applies = before.is_valid()
-  claim if succeeds and applies { @spares(before) and @has_held_flaws_of(before, []) }
+    and home.end == home.start + 12
+    and before.map().is_run(:perfect, home.start, home.end)
+  claim if succeeds and applies { @has_only_moved_page(before, home) }
 
   old_home = @page_home(page) else panic("a stranded page has a place")
-  address = @claim_page(max_misses) else return false
+  @occupy(home)
 
-  // Claiming the place may have changed this very page, so it's only read now.
+  // Occupying the place may have changed this very page, so it's only read now.
   spec claimed = self
-  @ledger.place_page(page, address, @ledger.read_page(page))
+  @ledger.place_page(page, home.address(), @ledger.read_page(page))
   proof if applies {
-    page_is_paged(before, page)
     page_is_paged(claimed, page)
-    only_page_placed(claimed, self, page, address)
+    only_page_placed(claimed, self, page, home.start * 16)
   }
 
   @release(old_home)
-  true
+  @stranded.swap_remove(page)
 }
 
 pub fn Arena.bytes(self, address: Int, size: Int) -> [u8] {

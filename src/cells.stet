@@ -29,3 +29,9 @@ pub fn Cells.mask_in(self, row: Int) -> u64 {
   row_start = row * row_cells
   runs.mask(max(@start - row_start, 0), min(@end - row_start, row_cells))
 }
+
+// Whether the `size` bytes from `start` on include any of these.
+pub fn has_any(start: Int, size: Int, sorted_addresses: [Int]) -> Bool {
+  next = sorted_addresses.get(sorted_addresses.partition_point(address => address < start))
+  next is some(address) and address < start + size
+}

@@ -35,7 +35,7 @@ test "a step passes over only a few vacant slots or empty blocks" {
   var filled = List<Block>()
   for _ in 0..100 {
     if table.is_full() {
-      table.add_page(edit arena.ledger, arena.claim_page(none) else panic("the region has room"))
+      table.add_page(edit arena.ledger, arena.claim_page() else panic("the region has room"))
     }
 
     record = Record { address: 0, size: 0, allowance: 0, checksum: Checksum {} }
@@ -53,7 +53,7 @@ test "a step passes over only a few vacant slots or empty blocks" {
 
 test "a step passes over only a few pages that have no place" {
   var (arena, table) = empty_heap(131_072)
-  table.add_page(edit arena.ledger, arena.claim_page(none) else panic("the region has room"))
+  table.add_page(edit arena.ledger, arena.claim_page() else panic("the region has room"))
   var patrol = Patrol { stage: :pages, position: arena.space.pages }
   budget = each(budgets)
   _ = patrol.step(edit arena, table, budget)
@@ -62,7 +62,7 @@ test "a step passes over only a few pages that have no place" {
 
 test "small blocks share one budget" {
   var (arena, table) = empty_heap(65_536), patrol = Patrol { stage: :blocks }
-  table.add_page(edit arena.ledger, arena.claim_page(none) else panic("the region has room"))
+  table.add_page(edit arena.ledger, arena.claim_page() else panic("the region has room"))
   for address in [0, 400, 800] {
     record = Record { address, size: 400, allowance: 0, checksum: Checksum {} }
     _ = table.insert(edit arena.ledger, record)
@@ -76,7 +76,7 @@ test "small blocks share one budget" {
 // step doesn't test. So a step that looks at one of those fails.
 fn step_with_other_rows_wiped(size: Int, offset: Int) -> List<Block> {
   var (arena, table) = empty_heap(131_072)
-  table.add_page(edit arena.ledger, arena.claim_page(none) else panic("the region has room"))
+  table.add_page(edit arena.ledger, arena.claim_page() else panic("the region has room"))
   record = Record { address: 0, size, allowance: 0, checksum: Checksum {} }
   block = table.insert(edit arena.ledger, record)
   for row in 0..size.ceil_div(1024) {

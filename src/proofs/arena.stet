@@ -75,6 +75,16 @@ pub spec fn Arena.has_claimed_page(self, before: Arena, address: Int) -> Bool {
     and every cell in start..start + 12 { @is_held(cell) and before.map().is_kind(:perfect, cell) }
 }
 
+// Whether all that has changed is that a page has moved to these cells.
+spec fn Arena.has_only_moved_page(self, before: Arena, home: Cells) -> Bool {
+  @spares(before)
+    and flaws.has_flaws_of(@map(), before.map())
+    and (every page: Int { @ledger.is_placed(page) == before.ledger.is_placed(page) })
+    and every cell: Int {
+      home.has(cell) or before.is_paged(cell) or not @is_paged(cell)
+    }
+}
+
 pub proof fn free_cells_are_real(map: CellMap, cells: Cells) {
   require cells.start < cells.end, map.is_run(:free, cells.start, cells.end)
   claim map.has_cells(cells)
