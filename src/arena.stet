@@ -60,6 +60,10 @@ pub spec fn Arena.has_no_new_detail_page(self, before: Arena) -> Bool {
   }
 }
 
+pub spec fn Arena.puts_stranded_first(self, before: Arena) -> Bool {
+  @stranded.is_empty() or @has_no_new_detail_page(before)
+}
+
 // What every change keeps.
 pub spec fn Arena.follows(self, before: Arena) -> Bool {
   @is_valid()
@@ -272,7 +276,8 @@ simd fn nonzero_addresses(bytes: [u8], start: Int) -> List<Int> {
   addresses
 }
 
-fn Arena.march_free(edit self, cells: Cells) -> List<Int> {
+// Returns the faults, which the caller has to record.
+pub fn Arena.march_free(edit self, cells: Cells) -> List<Int> {
   spec before = old self
   spec applies = before.is_valid()
   claim if succeeds { are_in(result, cells.start * 16, cells.end * 16) }
@@ -290,7 +295,7 @@ fn Arena.march_free(edit self, cells: Cells) -> List<Int> {
   faults
 }
 
-pub fn Arena.test_free(edit self, cells: Cells) {
+fn Arena.test_free(edit self, cells: Cells) {
   claim if succeeds and (old self).is_valid() { @spares(old self) and @has_only_taken(old self) }
 
   @record(@march_free(cells))
@@ -525,13 +530,15 @@ fn Arena.page_home(self, page: Int) -> Cells? {
   Cells.covering(try @ledger.page_address(page), page_bytes)
 }
 
-// Marches a page's memory, and then puts its words back. Returns false if it has no memory.
-pub fn Arena.test_page(edit self, page: Int) -> Bool {
+// Marches a page's memory, and then puts its words back. A page that fails is stranded. Returns the
+// faults, which the caller has to record, or none if the page has no memory.
+pub fn Arena.march_page(edit self, page: Int) -> List<Int>? {
   spec before = old self
   spec applies = before.is_valid()
-  claim if succeeds and applies { @spares(before) }
+  claim if succeeds and applies { @spares(before) and @has_no_new_detail_page(before) }
+  claim if succeeds and result is some(found) { are_in(found, 0, @ledger.region.bytes.size) }
 
-  home = @page_home(page) else return false
+  home = try @page_home(page)
   proof if applies { page_is_paged(self, page) }
   words = @ledger.read_page(page)
   faults = march_cells(edit @ledger.region, home)
@@ -539,8 +546,7 @@ pub fn Arena.test_page(edit self, page: Int) -> Bool {
   proof if applies { only_page_placed(before, self, page, home.start * 16) }
   prove if applies { @spares(before) }
   if not faults.is_empty() { @stranded.add(page) }
-  @record(faults)
-  true
+  faults
 }
 
 // Like `record`, for bytes that may be under a page.

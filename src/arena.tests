@@ -65,7 +65,7 @@ test "a page moves away from a fault in any of its bytes" {
   var arena = arena_with(2048, stuck: [])
   address = 2048 - page_bytes + each(0..page_bytes)
   arena.ledger.region.stick(address, address % 8, each(:zero, :one))
-  expect arena.test_page(0)
+  arena.record(arena.march_page(0) else panic("the map has a page"))
   arena.rescue_pages()
   expect arena.take_new_faults() == [address] and not arena.has_page_on(address)
   expect arena.space.free_cells == 128 - 2 * 12

@@ -19,6 +19,9 @@ type Stage = free_cells | blocks | pages
 // How much of a block has been read, and the checksum and known flaws of that part.
 data Scan { block: Block, offset: Int = 0, seen: Checksum = Checksum {}, flaw_count: Int = 0 }
 
+// The bad bytes that a step has met, and the blocks that it should list.
+data Findings { faults: List<Int> = [], damaged: List<Block> = [] }
+
 pub type Patrol {
   stage: Stage = :free_cells,
   // The next cell, slot or page.
@@ -38,23 +41,35 @@ pub spec fn has_only_tested(before: Arena, arena: Arena, table: Table) -> Bool {
   arena.spares_cells(before) and table.has_entries_but(before.ledger, arena.ledger, -1)
 }
 
+// Whether each new fault is in the region, and no room has gone to its details yet.
+spec fn Findings.has_only_noted(self, earlier: Findings, before: Arena, arena: Arena) -> Bool {
+  arena.has_no_new_detail_page(before) and every address in @faults {
+    earlier.faults.has(address) or 0 <= address < arena.ledger.region.bytes.size
+  }
+}
+
 // Returns the blocks that it found to be damaged, or still waiting to move. It stops early at the
 // end of a pass.
 pub fn Patrol.step(edit self, edit arena: Arena, table: Table, budget: Budget) -> List<Block> {
-  claim if succeeds and can_test(old arena, table) { has_only_tested(old arena, arena, table) }
+  claim if succeeds and can_test(old arena, table) {
+    has_only_tested(old arena, arena, table) and arena.puts_stranded_first(old arena)
+  }
 
-  var left: Int = budget, damaged = List<Block>()
+  var left: Int = budget, found = Findings {}
   this_pass = @passes
   while left >= page_bytes and @passes == this_pass {
     // Each stage leaves the blocks alone, so any number of them do.
-    invariant if can_test(old arena, table) { has_only_tested(old arena, arena, table) }
+    invariant if can_test(old arena, table) {
+      has_only_tested(old arena, arena, table)
+        and found.has_only_noted(Findings {}, old arena, arena)
+    }
 
     spec earlier = arena.ledger
     spec is_on_blocks = @stage is :blocks
     tested = match @stage {
-      :free_cells => @test_free_cells(edit arena, left)
-      :blocks => @test_block(edit arena, table, left, edit damaged)
-      :pages => @test_page(edit arena)
+      :free_cells => @test_free_cells(edit arena, left, edit found)
+      :blocks => @test_block(edit arena, table, left, edit found)
+      :pages => @test_page(edit arena, edit found)
     }
 
     proof if can_test(old arena, table) and not is_on_blocks {
@@ -64,13 +79,19 @@ pub fn Patrol.step(edit self, edit arena: Arena, table: Table, budget: Budget) -
     left -= max(tested, skip_cost)
   }
 
-  damaged
+  // Only now is it known which pages have failed, and need room ahead of these faults' details.
+  spec marched = arena.ledger
+  arena.record(found.faults)
+  proof if can_test(old arena, table) { blocks.entries_stay(table, marched, arena.ledger) }
+  found.damaged
 }
 
 // These three each test at most `limit` bytes, or one page, and return how many that was.
 
-fn Patrol.test_free_cells(edit self, edit arena: Arena, limit: Int) -> Int {
-  claim if succeeds and (old arena).is_valid() { arena.spares(old arena) }
+fn Patrol.test_free_cells(edit self, edit arena: Arena, limit: Int, edit found: Findings) -> Int {
+  claim if succeeds and (old arena).is_valid() {
+    arena.spares(old arena) and found.has_only_noted(old found, old arena, arena)
+  }
 
   row = @position / row_cells
   if row == arena.space.rows {
@@ -84,7 +105,7 @@ fn Patrol.test_free_cells(edit self, edit arena: Arena, limit: Int) -> Int {
   }
 
   stretch = Cells.starting(run.start, min(run.count(), limit / cell_bytes))
-  arena.test_free(stretch)
+  found.faults.extend(arena.march_free(stretch))
   @position = stretch.end
   stretch.byte_count()
 }
@@ -94,9 +115,11 @@ fn Patrol.test_block(
   edit arena: Arena,
   table: Table,
   limit: Int,
-  edit damaged: List<Block>,
+  edit found: Findings,
 ) -> Int {
-  claim if succeeds and can_test(old arena, table) { has_only_tested(old arena, arena, table) }
+  claim if succeeds and can_test(old arena, table) {
+    has_only_tested(old arena, arena, table) and found.has_only_noted(old found, old arena, arena)
+  }
 
   if @position == table.slot_limit {
     (@stage, @position) = (:pages, 0)
@@ -117,15 +140,20 @@ fn Patrol.test_block(
   if scan.offset < record.size {
     @scan = scan
   } else {
-    if needs_attention(edit arena, table, block, record, scan) { damaged.push(block) }
+    if needs_attention(edit arena, table, block, record, scan, edit found) {
+      found.damaged.push(block)
+    }
+
     @position += 1
   }
 
   count
 }
 
-fn Patrol.test_page(edit self, edit arena: Arena) -> Int {
-  claim if succeeds and (old arena).is_valid() { arena.spares(old arena) }
+fn Patrol.test_page(edit self, edit arena: Arena, edit found: Findings) -> Int {
+  claim if succeeds and (old arena).is_valid() {
+    arena.spares(old arena) and found.has_only_noted(old found, old arena, arena)
+  }
 
   if @position == arena.ledger.page_limit() {
     (@stage, @position) = (:free_cells, 0)
@@ -134,38 +162,39 @@ fn Patrol.test_page(edit self, edit arena: Arena) -> Int {
   }
 
   @position += 1
-  if arena.test_page(@position - 1) { page_bytes } else { 0 }
+  faults = arena.march_page(@position - 1) else return 0
+  found.faults.extend(faults)
+  page_bytes
 }
 
-// Records what a finished scan shows, and says whether the block should be reported.
+// Notes what a finished scan shows, and says whether the block should be reported.
 fn needs_attention(
   edit arena: Arena,
   table: Table,
   block: Block,
   record: Record,
   scan: Scan,
+  edit found: Findings,
 ) -> Bool {
   spec before = old arena
   spec applies = can_test(before, table)
     and record.address + record.size <= before.ledger.region.bytes.size
     and table.has(before.ledger, block)
     and table.entry(before.ledger, blocks.slot_of(block)).is_for(record)
-  claim if succeeds and applies { has_only_tested(before, arena, table) }
+  claim if succeeds and applies {
+    has_only_tested(before, arena, table) and found.has_only_noted(old found, old arena, arena)
+  }
 
   // The checksum starts afresh, so that the next fault can be located too.
   var updated = Record { ..record, checksum: scan.seen }
   match diagnose(scan.seen, record.checksum, record.size) {
     :intact => return record.has_to_move(scan.flaw_count)
-    :one_byte(offset) => arena.record([record.address + offset])
+    :one_byte(offset) => found.faults.push(record.address + offset)
     :several_bytes => updated.is_suspect = true
   }
 
-  spec recorded = arena
   table.update(edit arena.ledger, block, updated)
-  proof if applies {
-    blocks.entries_stay(table, before.ledger, recorded.ledger)
-    arenas.only_table_changed(recorded, arena)
-  }
+  proof if applies { arenas.only_table_changed(before, arena) }
 
   true
 }
