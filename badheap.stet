@@ -262,7 +262,10 @@ pub fn Heap.allocate(edit self, size: Size, need: Need = :perfect) -> Block
 fn Heap.add_block(edit self, size: Size, allowance: Size) -> Block {
   spec before = old self
   spec applies = before.is_valid()
-  claim if applies and not fails BookkeepingLost { @follows(before, none) }
+  claim if applies and not fails BookkeepingLost {
+    @follows(before, none) and @arena.puts_stranded_first(before.arena)
+  }
+
   claim if applies and fails Problem { @has_no_room_for(request_for(size, allowance)) }
   claim if applies and succeeds {
     @has(result)
@@ -284,6 +287,7 @@ fn Heap.add_block(edit self, size: Size, allowance: Size) -> Block {
   loop {
     invariant identical(@table, before.table)
     invariant if applies { @arena.spares(before.arena) and @follows(before, none) }
+    invariant if applies { @arena.serves_stranded(before.arena) }
     invariant if applies and proposed is not none {
       @table.is_full() and arenas.is_best_beside_page(@arena.map(), proposed, request)
     }
@@ -349,9 +353,9 @@ fn Heap.place_zeros(edit self, size: Size, request: Request, proposed: Int?) -> 
     result.address == result.cells().start * 16
       and result.size == size
       and result.allowance == request.allowance
-      and @arena.has_only_taken(before)
+      and @arena.has_taken_or_rescued(before)
       and @arena.has_claimed(before, result.cells(), request)
-      and (proposed == result.address
+      and ((proposed == result.address and @arena.has_freed_nothing(before))
         or placement.took_flawed_first(before.map(), @arena.map(), result.cells(), request))
   }
 
@@ -366,10 +370,10 @@ fn Heap.make_room_for_record(edit self) -> Bool {
   spec before = old self
   spec applies = before.has_valid_parts()
   claim if succeeds and applies {
-    @arena.has_only_taken(before.arena)
+    @arena.has_taken_or_rescued(before.arena)
       and @arena.has_held_flaws_of(before.arena, [])
       and if result {
-        @has_only_grown_table(before)
+        @has_only_grown_table(before) and @arena.has_freed_nothing(before.arena)
       } else {
         identical(@table, before.table) and @arena.spares(before.arena)
       }
@@ -413,7 +417,10 @@ pub fn Heap.free(edit self, block: Block) fails Problem | BookkeepingLost {
 fn Heap.remove_block(edit self, block: Block) {
   spec before = old self
   spec applies = before.is_valid()
-  claim if applies and not fails BookkeepingLost { @follows(before, block) }
+  claim if applies and not fails BookkeepingLost {
+    @follows(before, block) and @arena.puts_stranded_first(before.arena)
+  }
+
   claim if applies and fails Problem { @keeps_blocks_of(before, none) }
   claim if applies and succeeds { before.has(block) and @has_freed(block) }
 
@@ -472,7 +479,10 @@ pub fn Heap.write(edit self, block: Block, bytes: [u8], offset: Int = 0) -> Repo
 fn Heap.write_block(edit self, block: Block, bytes: [u8], offset: Int) -> Report {
   spec before = old self
   spec applies = before.is_valid()
-  claim if applies and not fails BookkeepingLost { @follows(before, block) }
+  claim if applies and not fails BookkeepingLost {
+    @follows(before, block) and @arena.puts_stranded_first(before.arena)
+  }
+
   claim if applies and fails Problem { @keeps_blocks_of(before, none) }
   claim if applies and succeeds { before.has(block) and @keeps_place_of(before, block) }
 
@@ -595,7 +605,10 @@ pub fn Heap.relocate(edit self, block: Block, proposed: Int? = none) -> Report
 fn Heap.move_block(edit self, block: Block, proposed: Int?) -> Report {
   spec before = old self
   spec applies = before.is_valid()
-  claim if applies and not fails BookkeepingLost { @follows(before, block) }
+  claim if applies and not fails BookkeepingLost {
+    @follows(before, block) and @arena.puts_stranded_first(before.arena)
+  }
+
   claim if applies and fails Problem { @keeps_blocks_of(before, none) }
   claim if applies and succeeds {
     before.has(block)
@@ -661,6 +674,7 @@ fn leave_home(edit arena: Arena, record: Record, found: Checksum) {
     and record.address + record.size <= before.ledger.region.bytes.size
   claim if succeeds and applies {
     arena.spares_all_but(before, cells.start, cells.end)
+      and arena.serves_stranded(before)
       and arena.holds_none_of(cells.start, cells.end)
       and arena.has_held_flaws_outside(before, cells)
   }

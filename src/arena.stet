@@ -296,7 +296,9 @@ pub fn Arena.march_free(edit self, cells: Cells) -> List<Int> {
 }
 
 fn Arena.test_free(edit self, cells: Cells) {
-  claim if succeeds and (old self).is_valid() { @spares(old self) and @has_only_taken(old self) }
+  claim if succeeds and (old self).is_valid() {
+    @spares(old self) and @has_taken_or_rescued(old self)
+  }
 
   @record(@march_free(cells))
 }
@@ -304,12 +306,12 @@ fn Arena.test_free(edit self, cells: Cells) {
 // Tests the free cells among these, and those within `reach` of them.
 fn Arena.test_around(edit self, cells: Cells, reach: Int) {
   spec before = old self
-  claim if succeeds and before.is_valid() { @spares(before) and @has_only_taken(before) }
+  claim if succeeds and before.is_valid() { @spares(before) and @has_taken_or_rescued(before) }
 
   var cell = max(cells.start - reach, 0)
   end = min(cells.end + reach, @space.rows * row_cells)
   while cell < end {
-    invariant if before.is_valid() { @spares(before) and @has_only_taken(before) }
+    invariant if before.is_valid() { @spares(before) and @has_taken_or_rescued(before) }
 
     if spaces.next_free_in_row(@ledger, cell) is some(run) and run.start < end {
       @test_free(Cells { start: run.start, end: min(run.end, end) })
@@ -327,13 +329,15 @@ pub fn Arena.record(edit self, addresses: [Int]) {
   spec applies = before.is_valid() and are_in(addresses, 0, before.ledger.region.bytes.size)
   claim if succeeds and applies {
     @spares(before)
-      and @has_only_taken(before)
+      and @has_taken_or_rescued(before)
       and @has_held_flaws_of(before, addresses)
       and every address in addresses {
         flaws.is_known_bad(@map(), address)
-          and @is_paged(address / 16) == before.is_paged(address / 16)
+          and (before.is_paged(address / 16) or not @is_paged(address / 16))
       }
   }
+
+  claim if addresses.is_empty() { identical(self, before) }
 
   if addresses.is_empty() { return }
 
@@ -485,7 +489,7 @@ pub fn Arena.claim_page(edit self) -> Int? {
   spec before = old self
   spec applies = before.is_valid()
   claim if succeeds and applies {
-    @has_only_taken(before)
+    @has_taken_or_rescued(before)
       and @has_held_flaws_of(before, [])
       and if result is some(address) { @has_claimed_page(before, address) } else { @spares(before) }
   }
@@ -493,7 +497,7 @@ pub fn Arena.claim_page(edit self) -> Int? {
   waiting = @stranded.size
   while @stranded.size == waiting {
     invariant if applies {
-      @spares(before) and @has_only_taken(before) and @has_held_flaws_of(before, [])
+      @spares(before) and @has_taken_or_rescued(before) and @has_held_flaws_of(before, [])
     }
 
     home = try placement.for_page(@space, @ledger, page_cells)
@@ -555,7 +559,9 @@ pub fn Arena.record_anywhere(edit self, addresses: [Int]) {
   claim if succeeds
       and before.is_valid()
       and are_in(addresses, 0, before.ledger.region.bytes.size) {
-    @spares(before) and every address in addresses { flaws.is_known_bad(@map(), address) }
+    @spares(before)
+      and @puts_stranded_first(before)
+      and every address in addresses { flaws.is_known_bad(@map(), address) }
   }
 
   in_order = addresses.sorted()
@@ -572,17 +578,24 @@ pub fn Arena.record_anywhere(edit self, addresses: [Int]) {
 pub fn Arena.rescue_pages(edit self) {
   spec before = old self
   spec applies = before.is_valid()
-  claim if succeeds and applies { @spares(before) and @has_held_flaws_of(before, []) }
+  claim if succeeds and applies {
+    @spares(before) and @has_held_flaws_of(before, []) and @serves_stranded(before)
+  }
+
   claim if before.stranded.is_empty() { identical(self, before) }
 
   if @stranded.is_empty() { return }
   for page in @stranded.keys() {
-    invariant if applies { @spares(before) and @has_held_flaws_of(before, []) }
+    invariant if applies {
+      @spares(before) and @has_held_flaws_of(before, []) and @serves_stranded(before)
+    }
 
     // Recording a place's faults may move the page too.
     var misses = 0
     while @stranded.has(page) {
-      invariant if applies { @spares(before) and @has_held_flaws_of(before, []) }
+      invariant if applies {
+        @spares(before) and @has_held_flaws_of(before, []) and @serves_stranded(before)
+      }
 
       if misses == max_misses { return }
       home = placement.for_page(@space, @ledger, page_cells) else return
@@ -602,6 +615,7 @@ pub fn Arena.rescue_pages(edit self) {
 fn Arena.move_page(edit self, page: Int, home: Cells) {
   spec before = old self
   spec applies = before.is_valid()
+    and before.stranded.has(page)
     and home.end == home.start + 12
     and before.map().is_run(:perfect, home.start, home.end)
   claim if succeeds and applies { @has_only_moved_page(before, home) }
@@ -638,6 +652,7 @@ fn Arena.clear(edit self, address: Int, size: Int) -> Bool {
 
   failed = nonzero_addresses(@bytes(address, size), address)
   @record(failed)
+  prove if applies and failed.first() is some(bad) { @map().is_flawed(bad / 16) }
   failed.is_empty()
 }
 
@@ -645,7 +660,7 @@ fn Arena.clear(edit self, address: Int, size: Int) -> Bool {
 pub fn Arena.write(edit self, address: Int, bytes: [u8]) -> List<Int> {
   spec before = old self
   spec applies = before.is_valid() and before.holds_bytes(address, bytes.size)
-  claim are_in(result, 0, @ledger.region.bytes.size)
+  claim are_in(result, 0, @ledger.region.bytes.size), are_in(result, address, address + bytes.size)
   claim if applies {
     @has_only_written(before, address / 16, (address + bytes.size + 15) / 16)
   }
@@ -676,6 +691,7 @@ fn Arena.copy_bytes(edit self, from: Int, to: Int, size: Int) -> Bool {
     buffer[..count].copy_from(@bytes(from + done, count))
     failed = @write(to + done, buffer[..count])
     @record(failed)
+    prove if applies and failed.first() is some(bad) { @map().is_flawed(bad / 16) }
     is_intact = is_intact and failed.is_empty()
     done += count
   }
@@ -785,10 +801,10 @@ pub fn Arena.claim_home(
   spec applies =
     before.is_valid() and request.is_valid() and contents.size <= request.cell_count * 16
   claim if succeeds and applies {
-    @has_only_taken(before)
+    @has_taken_or_rescued(before)
       and if result is some(home) {
         @has_claimed(before, home.cells, request)
-          and (proposed == home.cells.start * 16
+          and ((proposed == home.cells.start * 16 and @has_freed_nothing(before))
             or placement.took_flawed_first(before.map(), @map(), home.cells, request))
       } else {
         @spares(before) and placement.is_best(@map(), none, request)
@@ -798,9 +814,11 @@ pub fn Arena.claim_home(
   var first_choice = if proposed is some(address) { @home_at(address, request) } else { none }
   var misses = 0
   loop {
-    invariant if applies { @spares(before) and @has_only_taken(before) }
+    invariant if applies { @spares(before) and @has_taken_or_rescued(before) }
     invariant if applies and first_choice is some(cells) {
-      proposed == cells.start * 16 and placement.suits(@map(), cells, request)
+      proposed == cells.start * 16
+        and @has_freed_nothing(before)
+        and placement.suits(@map(), cells, request)
     }
 
     // A place is only turned down for a new fault, so this ends.
@@ -814,8 +832,12 @@ pub fn Arena.claim_home(
     @occupy(cells)
     is_intact = @fill(cells.address(), contents)
     if @flaw_count(cells) <= request.allowance {
-      proof if applies and not is_proposed {
-        placement.best_is_flawed_first(before.map(), chosen_in, @map(), cells, request)
+      proof if applies {
+        flaws.is_zero_if_unflawed(@map(), cells.start, cells.end)
+        unfold placement.took_flawed_first(before.map(), @map(), cells, request)
+        if not is_proposed and not placement.has_flaws(@map(), cells) {
+          placement.best_is_flawed_first(before.map(), chosen_in, @map(), cells, request)
+        }
       }
 
       return Home { cells, is_intact }

@@ -71,6 +71,7 @@ pub spec fn Arena.has_claimed_page(self, before: Arena, address: Int) -> Bool {
   address % 16 == 0
     and address >= 0
     and @spares_all_but(before, start, start + 12)
+    and @has_freed_nothing(before)
     and @has_held_bytes_of(before, 0, 0)
     and every cell in start..start + 12 { @is_held(cell) and before.map().is_kind(:perfect, cell) }
 }
@@ -78,6 +79,7 @@ pub spec fn Arena.has_claimed_page(self, before: Arena, address: Int) -> Bool {
 // Whether all that has changed is that a page has moved to these cells.
 spec fn Arena.has_only_moved_page(self, before: Arena, home: Cells) -> Bool {
   @spares(before)
+    and @stranded.size < before.stranded.size
     and flaws.has_flaws_of(@map(), before.map())
     and (every page: Int { @ledger.is_placed(page) == before.ledger.is_placed(page) })
     and every cell: Int {

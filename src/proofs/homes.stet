@@ -7,14 +7,16 @@ pub spec fn Arena.holds_bytes(self, address: Int, size: Int) -> Bool {
     and every cell in address / 16..(address + size + 15) / 16 { @is_held(cell) }
 }
 
-// Whether these bytes have been written, and their faults recorded.
+// Whether these bytes have been written, and their faults recorded. Only a fault can move a page.
 spec fn Arena.has_only_filled(self, before: Arena, address: Int, size: Int) -> Bool {
   @spares_all_but(before, address / 16, (address + size + 15) / 16)
-    and @has_only_taken(before)
+    and @has_taken_or_rescued(before)
+    and (@has_freed_nothing(before)
+      or not flaws.is_unflawed(@map(), address / 16, (address + size + 15) / 16))
     and every cell: Int { @is_held(cell) == before.is_held(cell) }
 }
 
-// Whether it now also holds these cells, which were free and suit the request.
+// Whether it now also holds these cells, which it didn't before, and which suit the request.
 pub spec fn Arena.has_claimed(
   self,
   before: Arena,
@@ -24,7 +26,7 @@ pub spec fn Arena.has_claimed(
   cells.end == cells.start + request.cell_count
     and @spares_all_but(before, cells.start, cells.end)
     and @holds(cells)
-    and (every cell in cells.start..cells.end { before.map().is_free(cell) })
+    and (every cell in cells.start..cells.end { not before.is_held(cell) })
     and flaws.flaws_between(@map(), cells.start, cells.end) <= request.allowance
 }
 
@@ -179,11 +181,12 @@ pub proof fn stays_flawed_first(
 ) {
   require before.is_valid(), chosen_in.is_valid(), placed.is_valid(), request.is_valid()
   require flaws.knows_all_of(chosen_in, before),
-    only_fills_up(chosen_in, placed),
+    flaws.knows_all_of(placed, chosen_in),
     only_fills_up(placed, after)
   require every cell in home.start..home.end { not placed.is_free(cell) }
   require placement.took_flawed_first(chosen_in, placed, home, request)
     or (proposed == home
+      and only_fills_up(chosen_in, placed)
       and is_best_beside_page(chosen_in, proposed, request)
       and took_a_page(placed, after))
   claim placement.took_flawed_first(before, after, home, request)

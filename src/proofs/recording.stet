@@ -1,11 +1,18 @@
 // Why recording a fault never loses one, though a cell is marked before its bytes are filed.
 part of arena
 
-// Whether no cell has been freed, and no page has moved.
-pub spec fn Arena.has_only_taken(self, before: Arena) -> Bool {
-  (every cell: Int { before.map().is_free(cell) or not @map().is_free(cell) }) and every page: Int {
-    not before.ledger.is_placed(page) or @ledger.start(page) == before.ledger.start(page)
-  }
+pub spec fn Arena.has_freed_nothing(self, before: Arena) -> Bool {
+  every cell: Int { before.map().is_free(cell) or not @map().is_free(cell) }
+}
+
+// Unlike `puts_stranded_first` alone, this holds of two changes in turn if it holds of each.
+pub spec fn Arena.serves_stranded(self, before: Arena) -> Bool {
+  @stranded.size <= before.stranded.size and @puts_stranded_first(before)
+}
+
+// Whether it has also freed no cell, unless a stranded page has moved.
+pub spec fn Arena.has_taken_or_rescued(self, before: Arena) -> Bool {
+  @serves_stranded(before) and (@stranded.size < before.stranded.size or @has_freed_nothing(before))
 }
 
 // Whether each held cell has the flaws that it had, unless one of these bytes is in it.
@@ -25,7 +32,7 @@ spec fn Arena.is_tidy(self, before: Arena) -> Bool {
     and @has_pages_clear_of_flaws_in(before)
     and @has_table_of(before)
     and @has_held_bytes_of(before, 0, 0)
-    and @has_only_taken(before)
+    and @has_taken_or_rescued(before)
     and every cell: Int {
       @is_held(cell) == before.is_held(cell)
         and (@map().is_flawed(cell) or not before.map().is_flawed(cell))
@@ -54,16 +61,20 @@ spec fn Arena.has_only_filed(self, before: Arena, found: CellFlaws) -> Bool {
     }
 }
 
-// A search for a page's place only touches cells that were perfect.
+// A search for a page's place only touches cells that had no flaw and weren't held.
 spec fn Arena.has_searched_for_page(self, before: Arena, found: [CellFlaws]) -> Bool {
   @is_tidy(before)
     and @has_details_of(before)
-    and (every item in found { before.map().is_kind(:perfect, item.cell) })
+    and (every item in found { before.could_take_page(item.cell) })
     and every cell: Int {
-      before.map().is_kind(:perfect, cell)
+      before.could_take_page(cell)
         or (@map().is_flawed(cell) == before.map().is_flawed(cell)
-          and @is_paged(cell) == before.is_paged(cell))
+          and (before.is_paged(cell) or not @is_paged(cell)))
     }
+}
+
+spec fn Arena.could_take_page(self, cell: Int) -> Bool {
+  0 <= cell < @space.rows * 64 and not @map().is_flawed(cell) and not @is_held(cell)
 }
 
 // Whether this byte is sure to be known as bad once these items have been filed.
@@ -85,7 +96,8 @@ spec fn Arena.is_filing(self, before: Arena, addresses: [Int], unfiled: [CellFla
   @is_tidy(before)
     and @has_held_flaws_of(before, addresses)
     and (every address in addresses {
-      @map().is_flawed(address / 16) and @is_paged(address / 16) == before.is_paged(address / 16)
+      @map().is_flawed(address / 16)
+        and (before.is_paged(address / 16) or not @is_paged(address / 16))
     })
     and (every item in unfiled {
       0 <= item.cell < @space.rows * 64
@@ -125,6 +137,7 @@ spec fn has_marked(
 proof fn only_cell_marked(before: Arena, after: Arena, cell: Int) {
   require before.is_valid(), after.map().has_layout_of(before.map())
   require after.space.only_changed_map(before.ledger, after.ledger)
+  require identical(after.stranded, before.stranded)
   require every other: Int {
     after.map().is_free(other) == before.map().is_free(other)
       and after.map().is_flawed(other) == (before.map().is_flawed(other) or other == cell)
@@ -204,6 +217,7 @@ proof fn marks_all(
 proof fn filed_without_page(before: Arena, after: Arena, found: CellFlaws) {
   require before.is_valid(), 0 <= found.cell < before.space.rows * 64
   require identical(after.space, before.space), identical(after.ledger, before.ledger)
+  require identical(after.stranded, before.stranded)
   require not before.ledger.is_placed(before.space.pages + found.cell / 64)
   claim after.has_only_filed(before, found)
 }
@@ -297,11 +311,11 @@ proof fn files_one(
 proof fn ends_filing(before: Arena, after: Arena, addresses: [Int]) {
   require after.is_filing(before, addresses, [])
   claim after.spares(before),
-    after.has_only_taken(before),
+    after.has_taken_or_rescued(before),
     after.has_held_flaws_of(before, addresses)
   claim every address in addresses {
     flaws.is_known_bad(after.map(), address)
-      and after.is_paged(address / 16) == before.is_paged(address / 16)
+      and (before.is_paged(address / 16) or not after.is_paged(address / 16))
   }
 
   unfold after.is_filing(before, addresses, [])
