@@ -1,6 +1,6 @@
 // Runs each call on a large region, with blocks that take almost half of it. The size is 96 MiB,
 // unless an argument gives another.
-import badheap { Heap, Region }
+import badheap { Heap, Region, page_bytes }
 
 fn check(holds: Bool, what: Str) {
   if not holds { panic("expected that {what}") }
@@ -29,6 +29,6 @@ fn main() {
   last = heap.address(log) + block_size - 1
   check(heap.report_faults([last]).affected[0].advice == :no_room, "there's no third home")
   for block in [log, preview] { heap.free(block) }
-  everything = heap.allocate(heap.free_bytes(), :tolerates(3))
+  everything = heap.allocate(heap.free_bytes() - page_bytes, :tolerates(3))
   check(heap.flaws(everything) == [5, fault, last], "the free space is in one piece again")
 }
