@@ -29,9 +29,10 @@
 - A stuck bit in a live block isn't noticed while it agrees with the data.
 - A suspect block stays so until it moves, even if all of it is written again.
 - A stuck bit that disagrees with a write is reported by that write. A later move doesn't report it again.
+- A step records its faults as it ends, so one that fails with `BookkeepingLost` may not have recorded them.
 - A step that has faults to record, or bookkeeping to move, also marches the places for those pages, beyond its budget. Each search stops after eight bad places a page.
 - Filling a block's new place may uncover faults. If that makes a tolerant block turn down two places or more, the call also marches the free space around them, which can cost as much as a few passes.
 - A flaw that's found as a block is allocated is in the next report's `new_faults`, but doesn't list the block. `flaws` shows it.
-- Bookkeeping whose memory fails stays there if it has nowhere to go, and tries again at each free, move, step and reported fault.
+- Bookkeeping whose memory fails stays there if it has nowhere to go, and tries again at each free, move, step and reported fault. It also gets any place that's found for fault details, so a write or an allocation that meets a fault may move it.
 - Proposed homes aren't reserved, so those of different reports may overlap. `relocate` takes any proposed address that's aligned, free and within the block's allowance, unless it's perfect and a flawed hole suits the block.
 - A new home never overlaps the old one, so a block needs as much room again to move.

@@ -53,13 +53,15 @@ A `Report` has the `new_faults` and the `affected` blocks, each with the advice 
 - **Testing.** A pass runs March C- over the free space and the bookkeeping. Live blocks are only read, against a checksum that locates one changed byte. If several changed, the block is suspect and is advised to move. Telling those apart rests on a 32-bit hash, so it can be fooled by chance.
 - **Bookkeeping lives in the failing region,** in movable pages of 192 bytes. It takes 5% of the region, a page for each KiB that has flaws, and a page for every three blocks' records. `free` gives a page of records back as soon as it's empty. A directory of the pages is outside the region and is assumed to be sound. It takes 4 bytes a page and doesn't shrink, with 4 more for each that's been given back and not yet taken again.
 - **Each 12-byte word of it survives** two wrong bits, or any damage to one byte. A call that meets worse fails with `BookkeepingLost`, though about two scrambled words in a million would pass for correctable ones. Each word is read back as it's written, so that can only fool the heap if a word is damaged afterward. If a loss interrupts a change, the heap refuses all further ones, but blocks whose records survive can still be read.
+- **A failing page gets room first,** ahead of a new page of fault details. If the details then have no place, all 16 bytes of the cell count as bad.
 - **Pages need perfect stretches.** With faults scattered through more than about one byte in 200, those run out before the free space does.
 
 Freeing and allocating a block takes 1 to 2 µs in a region of 1 MiB, and about 9 µs in one of 4 GiB. A default test step takes about 2 µs. A tolerant request may have to try every free flaw, at up to 0.5 µs each. To measure these, build bench/main.stet and give it a size in bytes.
 
 ## Limits
 - **One live block may keep a whole page of records,** since records don't move between pages. So a block's bookkeeping costs 64 bytes at best, and 192 at worst.
-- **A handle is only for the heap that it came from.** With another heap, it may name a different block.
+- **A handle is only for the heap that it came from.** With another heap, it may name a different block. A heap has 2^63 handles, which is 290,000 years of one every microsecond.
+- **`report_faults` and `plan_moves` read every record,** so report many faults at once.
 - **Proposed homes aren't reserved.** A page of fault details may take the room that a block could have moved to.
 - **A step that lists a block finds its home too,** beyond its budget, and again each pass until the block moves. That took 7 ms for a tolerant block among 16,000 free flaws.
 - **A dead word of bookkeeping stops the heap** when it's met, even if it's a spare one. Two dead bytes can be enough.
@@ -78,6 +80,7 @@ The claims are in badheap.stet, and their lemmas are in src/proofs/. They're abo
 - **`allocate` doesn't refuse a block while the free space has room** for it and its record. That a new page of records waits until the others are full, and when the other calls refuse are only tested.
 - **A freed block's handle never names a block again,** and no call succeeds with it. That they fail with `unknown_block` in particular is only tested.
 - **No memory goes missing.** Every byte of a whole cell is free, a block's or a page's, and every page of records holds a live block's record. That `free_bytes` counts them rightly is only tested.
+- **A call that leaves a page stranded has taken no new page for fault details.** That each failing page counts as stranded until it moves, and that details are kept where there's room for both, are only tested.
 - **A bad byte isn't forgotten.** Those in `known_bad` or given to `report_faults` become known, a known one stays so, and `known_faults` and `flaws` list them.
 - **A march finds exactly the stuck bits** in the stretch that it's given, and changes no byte outside it.
 

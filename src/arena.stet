@@ -60,6 +60,7 @@ pub spec fn Arena.has_no_new_detail_page(self, before: Arena) -> Bool {
   }
 }
 
+// Whether fault details have had no new room, if a page is still waiting for some.
 pub spec fn Arena.puts_stranded_first(self, before: Arena) -> Bool {
   @stranded.is_empty() or @has_no_new_detail_page(before)
 }
