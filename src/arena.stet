@@ -549,7 +549,6 @@ pub fn Arena.march_page(edit self, page: Int) -> List<Int>? {
   faults = march_cells(edit @ledger.region, home)
   @ledger.place_page(page, home.address(), words)
   proof if applies { only_page_placed(before, self, page, home.start * 16) }
-  prove if applies { @spares(before) }
   if not faults.is_empty() { @stranded.add(page) }
   faults
 }
@@ -594,10 +593,6 @@ pub fn Arena.rescue_pages(edit self) {
     // Recording a place's faults may move the page too.
     var misses = 0
     while @stranded.has(page) {
-      invariant if applies {
-        @spares(before) and @has_held_flaws_of(before, []) and @serves_stranded(before)
-      }
-
       if misses == max_misses { return }
       home = placement.for_page(@space, @ledger, page_cells) else return
       proof if applies { is_sound_place(self, home) }
@@ -835,7 +830,6 @@ pub fn Arena.claim_home(
     if @flaw_count(cells) <= request.allowance {
       proof if applies {
         flaws.is_zero_if_unflawed(@map(), cells.start, cells.end)
-        unfold placement.took_flawed_first(before.map(), @map(), cells, request)
         if not is_proposed and not placement.has_flaws(@map(), cells) {
           placement.best_is_flawed_first(before.map(), chosen_in, @map(), cells, request)
         }

@@ -133,12 +133,8 @@ pub fn Table.add_page(edit self, edit ledger: Ledger, address: Int) {
   page = @dropped.pop() else u32(max(ledger.page_limit() - @first_page, 0))
   proof if applies { ledgers.new_page_is_blank(ledger, added) }
   ledger.place_page(@first_page + page, address)
-  spec placed = ledger
   proof if applies { ledgers.stays_valid_after_placing(old ledger, ledger, added) }
   @link(edit ledger, page)
-  proof if applies {
-    ledgers.writes_after_placing(old ledger, placed, ledger, added, @first_page * 16)
-  }
 }
 
 // Forgets a page that's empty, and returns its number in the ledger. The caller has to free its

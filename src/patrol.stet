@@ -64,16 +64,10 @@ pub fn Patrol.step(edit self, edit arena: Arena, table: Table, budget: Budget) -
         and found.has_only_noted(Findings {}, old arena, arena)
     }
 
-    spec earlier = arena.ledger
-    spec is_on_blocks = @stage is :blocks
     tested = match @stage {
       :free_cells => @test_free_cells(edit arena, left, edit found)
       :blocks => @test_block(edit arena, table, left, edit found)
       :pages => @test_page(edit arena, edit found)
-    }
-
-    proof if can_test(old arena, table) and not is_on_blocks {
-      blocks.entries_stay(table, earlier, arena.ledger)
     }
 
     left -= max(tested, skip_cost)

@@ -288,9 +288,8 @@ pub proof fn held_cells_are_clear(arena: Arena, address: Int) {
         or address + page_bytes <= arena.ledger.start(page)
     }
   } by {
-    page_is_paged(arena, page)
-    prove not arena.is_held(max(address, arena.ledger.start(page)) / 16)
-      or not page_has(arena.ledger.start(page), max(address, arena.ledger.start(page)) / 16)
+    spec cell = max(address, arena.ledger.start(page)) / 16
+    prove not (arena.is_held(cell) and page_has(arena.ledger.start(page), cell))
   }
 }
 

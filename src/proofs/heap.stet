@@ -279,7 +279,6 @@ proof fn only_block_moved(
 
   blocks.entries_stay(after.table, before.arena.ledger, copied.arena.ledger)
   blocks.entries_stay(after.table, updated.arena.ledger, after.arena.ledger)
-  prove after.has_entries_but(before, slot)
   others_stay(before, after, slot, block, start, end)
   still_wastes_nothing(before, after, slot)
   prove every other in 0..before.table.slot_limit {

@@ -76,15 +76,3 @@ pub spec fn Ledger.has_placed_and_written(
     placed.has_placed(before, page, address) and @differs_only_in(placed, from, 1 << 60)
   }
 }
-
-pub proof fn writes_after_placing(
-  before: Ledger,
-  placed: Ledger,
-  after: Ledger,
-  page: Int,
-  from: Int,
-) {
-  require placed.has_placed(before, page, placed.start(page)),
-    after.differs_only_in(placed, from, 1 << 60)
-  claim after.has_placed_and_written(before, page, placed.start(page), from)
-}

@@ -272,8 +272,6 @@ proof fn finds_more(
 
   claim after.is_filing(before, addresses, unfiled), after.is_valid()
 
-  spaces.only_real_cells(earlier.map())
-
   prove every address: Int {
     if will_be_bad(earlier.map(), rest + [found], address) {
       will_be_bad(after.map(), unfiled, address)
@@ -303,7 +301,6 @@ proof fn files_one(
       will_be_bad(after.map(), rest, address)
     }
   } by {
-    unfold flaws.is_known_bad(earlier.map(), address)
     joined_bits(flaws.detail(earlier.map(), found.cell), found.bad_bytes, address % 16)
   }
 }
