@@ -1,7 +1,8 @@
 # Notes
 
 ## Open questions
-- **Does "none may have to look through all the records" cover `report_faults` and `plan_moves`?** We take it to be about taking and giving back pages. Those two calls still read every record to find their blocks. Sparing them would take an index by address, and more bookkeeping for each block.
+- **What if a stranded page gets room partway through a plan for bookkeeping?** We let it take that room, as it really would, and still clear the rest of the site. The later moves count the room that the page took and left, and the site works, since a page has moved. Ending the plan early would save moves, but each block that overlaps a site is to move.
+- **Is the "larger" of two blocks in a site the one with more bytes, or more cells?** We go by bytes, as a report does. It only matters for blocks that have the same allowance and as many cells.
 
 ## Rules that must always hold
 1. Bookkeeping and strict blocks are never placed on known bad bytes.
@@ -14,6 +15,9 @@
 8. Every page of records holds a live block's record, and every usable byte is free, a block's or a page's.
 9. A freed block's handle never names a block again.
 10. No call leaves a page stranded for want of room that it gave to fault details.
+11. A plan that's carried out at once and in order, and meets no new fault, works: each block lands at its planned address, and then the new block is accepted, or a stranded page has moved if the plan cleared a site for one.
+12. No plan moves a block that must stay, or moves one twice.
+13. Planning changes nothing that a caller can see, including later reports and the progress of testing.
 
 ## Other rules
 - A fault in a live block is found in three ways: a write is read back, testing reads the block against a checksum, and the caller can report an address.
@@ -36,3 +40,9 @@
 - Bookkeeping whose memory fails stays there if it has nowhere to go, and tries again at each free, move, step and reported fault. It also gets any place that's found for fault details, so a write or an allocation that meets a fault may move it.
 - Proposed homes aren't reserved, so those of different reports may overlap. `relocate` takes any proposed address that's aligned, free and within the block's allowance, unless it's perfect and a flawed hole suits the block.
 - A new home never overlaps the old one, so a block needs as much room again to move.
+- A plan's site has as many cells as are wanted, and no more known flaws than are allowed. It starts at 0, or right after a block's cells, a page or a flawed cell. It's within the usable region, and overlaps no page, no suspect block, no block that must stay, and not the block that the room is for.
+- If a new block's record needs a page, each site is also tried with the next 192 bytes, if they have no known flaw and overlap none of those.
+- A site's blocks move once each: the least tolerant first, then the larger, then the lower. Each goes where a new block would if none of the site were free, counting room that earlier moves left. It needs no room for a record.
+- A site works if each of its blocks has such a place, `relocate` would take that place, and there's then room for what was asked, with its record if it's new. In a plan for a block, no move that clears the site may leave room for a stranded page, even room that was there before.
+- Of the sites that work, a plan takes the one that moves the fewest cells, then the lowest, then the shorter.
+- A request for a plan fails with `unknown_block` if it has a freed handle, then with `BookkeepingLost` if the heap has stopped, and only then with `no_room`. A dead word that planning meets fails that call, but doesn't stop the heap.
