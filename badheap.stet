@@ -13,6 +13,7 @@ import ./src/flaws
 import ./src/ledger
 import ./src/patrol { Patrol }
 import ./src/placement { Request }
+import ./src/planner
 import ./src/region
 import ./src/report
 import ./src/space as spaces
@@ -25,6 +26,7 @@ pub type Block = blocks.Block
 pub type Report = report.Report
 pub type Affected = report.Affected
 pub type Advice = report.Advice
+pub type Move = planner.Move
 pub type Budget = patrol.Budget
 pub type BookkeepingLost = ledger.BookkeepingLost
 
@@ -32,6 +34,16 @@ pub const page_bytes = ledger.page_bytes
 
 // `tolerates` has the most known bad bytes that the block may be given.
 pub type Need = perfect | tolerates(Size)
+
+fn Need.allowance(self) -> Size {
+  match self {
+    :perfect => 0
+    :tolerates(count) => count
+  }
+}
+
+// What a plan makes room for. `new_block` has the size and need that `allocate` will be given.
+pub type Goal = new_block(Size, Need) | live_block(Block)
 
 pub type Problem = no_room | unknown_block | out_of_range
 
@@ -251,12 +263,7 @@ pub fn Heap.allocate(edit self, size: Size, need: Need = :perfect) -> Block
     @has_no_room_for(request_for(size, allowance_for(need)))
   }
 
-  allowance = match need {
-    :perfect => 0
-    :tolerates(count) => count
-  }
-
-  @change((edit heap) => heap.add_block(size, allowance))
+  @change((edit heap) => heap.add_block(size, need.allowance()))
 }
 
 fn Heap.add_block(edit self, size: Size, allowance: Size) -> Block {
@@ -577,6 +584,30 @@ pub fn Heap.plan_moves(edit self) -> Report fails BookkeepingLost {
     proof if before.is_sound() { only_spared(before, heap) }
     outcome
   })
+}
+
+// Lists the moves that make room, without moving any of the `staying` blocks. A live block's plan
+// ends with its own move. Nothing is reserved, so relocate the blocks in order and at once, and
+// plan again after a new fault or any other change.
+pub fn Heap.plan_room(self, goal: Goal, staying: [Block] = []) -> List<Move>
+    fails Problem | BookkeepingLost {
+  for block in staying { _ = @record(block) }
+  if goal is :live_block(block) { _ = @record(block) }
+  if @lost is some(loss) { fail loss }
+
+  plan = match goal {
+    :new_block(size, need) => {
+      request = Request {
+        cell_count: blocks.cells_for(0, size).count(),
+        allowance: need.allowance(),
+      }
+
+      planner.for_new_block(@arena, @table, request, staying)
+    }
+    :live_block(block) => planner.for_live_block(@arena, @table, block, staying)
+  }
+
+  plan else fail Problem.no_room
 }
 
 // Moves a block to the proposed address if that still suits it, and otherwise to wherever a new one

@@ -10,7 +10,7 @@ import ./placement
 import ./region { Region }
 import ./space as spaces { CellMap, Space }
 
-const page_cells = page_bytes / cell_bytes
+pub const page_cells = page_bytes / cell_bytes
 
 // A page's place is tested before it's used. The search stops once this many have failed, or one
 // small step could go on to test a whole failed bank.
