@@ -42,8 +42,9 @@ fn Need.allowance(self) -> Size {
   }
 }
 
-// What a plan makes room for. `new_block` has the size and need that `allocate` will be given.
-pub type Goal = new_block(Size, Need) | live_block(Block)
+// What a plan makes room for. `new_block` has the size and need that `allocate` will be given, and
+// `bookkeeping` means one stranded page.
+pub type Goal = new_block(Size, Need) | live_block(Block) | bookkeeping
 
 pub type Problem = no_room | unknown_block | out_of_range
 
@@ -605,6 +606,7 @@ pub fn Heap.plan_room(self, goal: Goal, staying: [Block] = []) -> List<Move>
       planner.for_new_block(@arena, @table, request, staying)
     }
     :live_block(block) => planner.for_live_block(@arena, @table, block, staying)
+    :bookkeeping => planner.for_stranded_page(@arena, @table, staying)
   }
 
   plan else fail Problem.no_room

@@ -709,7 +709,7 @@ test "a plan can gather all of the free space, and no more" {
 
 test "if there's room already, no other block moves" {
   var (heap, _, b, _, _) = fragmented_heap()
-  expect heap.plan_room(strict(each(0, 320))).is_empty()
+  expect heap.plan_room(each(strict(0), strict(320), :bookkeeping)).is_empty()
   heap.follow(:live_block(b), [(b, 0)])
 }
 
@@ -724,7 +724,7 @@ test "a plan leaves alone the blocks that must stay" {
 
 test "a freed handle in a request for a plan comes before any other answer" {
   (heap, a, b, _, _) = fragmented_heap()
-  goal = each(strict(320), strict(600), strict(961), :live_block(b))
+  goal = each(strict(320), strict(600), strict(961), :live_block(b), :bookkeeping)
   expect heap.plan_room(goal, staying: [a]) fails :unknown_block
   expect heap.plan_room(goal, staying: [b, a]) fails :unknown_block
   expect heap.plan_room(:live_block(a)) fails :unknown_block
@@ -796,6 +796,33 @@ test "a block's plan doesn't open room that a stranded page would take" {
   expect heap.plan_room(strict(176)) fails :no_room
 }
 
+test "a plan for bookkeeping rescues a stranded page" {
+  var (heap, b) = stranded_heap()
+  expect heap.plan_room(:bookkeeping, staying: [b]) fails :no_room
+  heap.follow(:bookkeeping, [(b, 1600)])
+  expect not heap.has_stranded_bookkeeping() and heap.page_addresses() == [0, 1664]
+}
+
+test "no block moves for a stranded page that has yet to reach the room that there is" {
+  var heap = Heap(Region(4096))
+  _ = heap.allocate(16)
+  heap.fail_bank_below(3712)
+  _ = heap.report_faults(whole_cell(4000))
+  expect heap.has_stranded_bookkeeping() and heap.plan_room(:bookkeeping).is_empty()
+}
+
+test "a plan for bookkeeping allows for a page that moves before the site is clear" {
+  var heap = Heap(Region(2048))
+  (gap, preview) = (heap.allocate(368), heap.allocate(288, :tolerates(32)))
+  (icon, _) = (heap.allocate(32, :tolerates(48)), heap.allocate(784))
+  _ = heap.report_faults([128, 256, 480, 2000])
+  heap.free(gap)
+
+  // The site is at 496. The first move opens 288 to the page, and the icon takes what that leaves.
+  heap.follow(:bookkeeping, [(preview, 0), (icon, 1984)])
+  expect not heap.has_stranded_bookkeeping() and heap.page_addresses()[0] == 288
+}
+
 test "planning doesn't stop a heap with a dead word, and one that has stopped gets no plan" {
   var heap = Heap(Region(4096))
   (block, other) = (heap.allocate(16), heap.allocate(16))
@@ -809,7 +836,7 @@ test "planning doesn't stop a heap with a dead word, and one that has stopped ge
   expect heap.plan_room(:live_block(other)) fails BookkeepingLost { .. }
   heap.follow(:live_block(block), [(block, 32)])
   expect heap.free(other) fails BookkeepingLost { .. }
-  expect heap.plan_room(each(strict(16), :live_block(block))) fails BookkeepingLost { .. }
+  expect heap.plan_room(each(strict(16), :bookkeeping)) fails BookkeepingLost { .. }
 }
 
 // A plain account of what the heap's users should see, to be checked after each random action.

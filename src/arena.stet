@@ -531,7 +531,7 @@ pub fn Arena.free_page(edit self, page: Size) {
   @release(home)
 }
 
-fn Arena.page_home(self, page: Int) -> Cells? {
+pub fn Arena.page_home(self, page: Int) -> Cells? {
   Cells.covering(try @ledger.page_address(page), page_bytes)
 }
 
@@ -574,7 +574,8 @@ pub fn Arena.record_anywhere(edit self, addresses: [Int]) {
   @record(addresses)
 }
 
-// Moves stranded pages to sound memory, for as long as there's room.
+// Moves stranded pages to sound memory, for as long as there's room. Planner.rescue_pages has to
+// foresee what this does.
 pub fn Arena.rescue_pages(edit self) {
   spec before = old self
   spec applies = before.is_valid()

@@ -34,14 +34,22 @@ pub fn for_live_block(arena: Arena, table: Table, block: Block, staying: [Block]
   moves
 }
 
+pub fn for_stranded_page(arena: Arena, table: Table, staying: [Block]) -> List<Move>? {
+  if arena.stranded.is_empty() { return [] }
+
+  var planner = Planner(arena, Request { cell_count: page_cells, allowance: 0 }, :stranded_page)
+  planner.make_room(arena, table, Set.of(staying))
+}
+
 // What the room is for. A new block may need a page for its record too.
-type Purpose = block | block_and_page
+type Purpose = block | block_and_page | stranded_page
 
 // Both sketches have the moves that have been tried so far.
 type Planner {
   request: Request,
   purpose: Purpose,
-  is_page_stranded: Bool,
+  // Where the stranded pages are before any move, in the arena's order.
+  stranded: Set<Cells>,
   // The free space as the heap would have it.
   actual: Sketch,
   // The same, but with none of the site free.
@@ -50,8 +58,9 @@ type Planner {
 
 fn Planner.new(arena: Arena, request: Request, purpose: Purpose) -> Planner {
   actual = Sketch(arena.space, arena.ledger)
-  is_page_stranded = not arena.stranded.is_empty()
-  Planner { request, purpose, is_page_stranded, actual, outside: actual }
+  homes =
+    arena.stranded.map(page => arena.page_home(page) else panic("a stranded page has a place"))
+  Planner { request, purpose, stranded: Set.of(homes), actual, outside: actual }
 }
 
 fn Planner.make_room(edit self, arena: Arena, table: Table, staying: Set<Block>) -> List<Move>? {
@@ -89,15 +98,29 @@ fn Planner.has_room_beside(edit self, page: Cells) -> Bool {
 // Returns the moves, or none if the site doesn't work.
 fn Planner.clear(edit self, site: Cells, tenants: [Tenant]) -> List<Move>? {
   @outside.occupy(site)
-  var moves = List<Move>()
+  var moves = List<Move>(), waiting = copy @stranded
   for tenant in tenants {
     home = try @home_for(tenant.request())
     @shift(tenant.cells, home, site)
     moves.push(Move { block: tenant.block, address: home.address() })
-    if @is_page_stranded and @actual.lowest_perfect(page_cells) is not none { return none }
+    if not waiting.is_empty() and @actual.lowest_perfect(page_cells) is not none {
+      if @purpose is not :stranded_page { return none }
+      @rescue_pages(edit waiting, site)
+    }
   }
 
-  if @has_room() { moves } else { none }
+  is_page_rescued = waiting.size < @stranded.size
+  if is_page_rescued or @has_room() { moves } else { none }
+}
+
+// A page may get room before the site is clear, and later moves have to allow for where it goes and
+// what it leaves. So this takes the pages in just the order that Arena.rescue_pages does.
+fn Planner.rescue_pages(edit self, edit waiting: Set<Cells>, site: Cells) {
+  for page in waiting.keys() {
+    home = @actual.for_page(page_cells) else return
+    @shift(page, home, site)
+    waiting.swap_remove(page)
+  }
 }
 
 // The best place outside the site, unless it's perfect and relocating would pass it over for a
