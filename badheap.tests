@@ -780,6 +780,11 @@ test "a plan makes room for a new block's page of records too" {
   expect heap.address(heap.allocate(16)) == 16 and heap.page_addresses().has(32)
 }
 
+test "no block moves if a new one fits on either side of its record's page" {
+  heap = Heap(Region(1024), known_bad: [each(192, 432)])
+  expect heap.plan_room(strict(432)).is_empty()
+}
+
 // A heap with a stranded page and 160 bytes free at 0, and the small block that's after those.
 fn stranded_heap() -> (Heap, Block) {
   var heap = Heap(Region(2048))
@@ -821,6 +826,17 @@ test "a plan for bookkeeping allows for a page that moves before the site is cle
   // The site is at 496. The first move opens 288 to the page, and the icon takes what that leaves.
   heap.follow(:bookkeeping, [(preview, 0), (icon, 1984)])
   expect not heap.has_stranded_bookkeeping() and heap.page_addresses()[0] == 288
+}
+
+test "a plan knows which of two stranded pages moves first, and to which end of its room" {
+  var heap = Heap(Region(2048))
+  (gap, preview) = (heap.allocate(400), heap.allocate(288, :tolerates(32)))
+  (icon, _) = (heap.allocate(32, :tolerates(48)), heap.allocate(752))
+  (first, second) = each((2000, 1792), (1792, 2000))
+  for address in [128, 256, 512, first, second] { _ = heap.report_faults([address]) }
+  heap.free(gap)
+  heap.follow(:bookkeeping, [(preview, 0), (icon, first - 16)])
+  expect heap.page_addresses().sorted() == [320, 528, 1472]
 }
 
 test "planning doesn't stop a heap with a dead word, and one that has stopped gets no plan" {
@@ -982,13 +998,18 @@ fn Model.free(edit self, edit heap: Heap, index: Int) {
   @check_rescue(heap, known)
 }
 
+// Where relocating should put a block.
+fn Model.landing(self, taken: [(Int, Int)], known: [Int], one: Owned, proposed: Int?) -> Int? {
+  homes = @homes(taken, known, one.bytes.size, one.allowance)
+  flawed = homes.filter(home => count_in(known, home, footprint(one.bytes.size)) > 0)
+  best = if flawed.is_empty() { homes } else { flawed }
+  best.first_where(home => home == proposed) else best.first()
+}
+
 fn Model.relocate(edit self, edit heap: Heap, index: Int, proposed: Int?) {
   earlier_faults = heap.known_faults()
   (size, allowance) = (@owned[index].bytes.size, @owned[index].allowance)
-  homes = @homes(@taken(heap), earlier_faults, size, allowance)
-  flawed = homes.filter(home => count_in(earlier_faults, home, footprint(size)) > 0)
-  best = if flawed.is_empty() { homes } else { flawed }
-  expected = best.first_where(home => home == proposed) else best.first()
+  expected = @landing(@taken(heap), earlier_faults, @owned[index], proposed)
   outcome = heap.relocate(@owned[index].block, proposed) catch :no_room {
     expect @best_home(@taken(heap), heap.known_faults(), size, allowance) is none
     return
@@ -1270,6 +1291,190 @@ test "however a fault is found, its details get no room while a page is stranded
 
       model.check(heap, pages)
       expect heap.detail_pages().size == details or not heap.has_stranded_bookkeeping()
+    }
+  } catch BookkeepingLost(loss) {
+    model.check_loss(loss)
+  }
+}
+
+// What a plan has to make room for, in bytes.
+data Wanted { size: Int, allowance: Int = 0, needs_page: Bool = false, is_page: Bool = false }
+
+// The heap as it would be after some moves. `stranded` has the addresses of the pages that still
+// wait for room.
+data Outlook { taken: List<(Int, Int)>, stranded: Set<Int>, moves: List<Move> = [] }
+
+fn overlap(a: (Int, Int), b: (Int, Int)) -> Bool { a.0 < b.0 + b.1 and b.0 < a.0 + a.1 }
+
+fn Owned.place(self) -> (Int, Int) { (@address, footprint(@bytes.size)) }
+
+// The plain version of planning, which tries every site, and every address for each move.
+fn Model.plan_room(self, heap: Heap, goal: Goal, staying: [Block]) -> List<Move>? {
+  match goal {
+    :new_block(size, need) => {
+      allowance = if need is :tolerates(count) { count } else { 0 }
+      @make_room(heap, Wanted { size, allowance, needs_page: @needs_page(heap) }, staying)?.moves
+    }
+    :live_block(block) => {
+      if staying.has(block) { return none }
+      one = @owned[@index_of(block)]
+      (size, allowance) = (one.bytes.size, one.allowance)
+      after = try @make_room(heap, Wanted { size, allowance }, staying + [block])
+      address = try @best_home(after.taken, heap.known_faults(), size, allowance)
+      after.moves + [Move { block, address }]
+    }
+    :bookkeeping => {
+      if not heap.has_stranded_bookkeeping() { return [] }
+      @make_room(heap, Wanted { size: 192, is_page: true }, staying)?.moves
+    }
+  }
+}
+
+fn Model.index_of(self, block: Block) -> Int {
+  @owned.find_where(one => one.block == block) else panic("the block is live")
+}
+
+fn Model.make_room(self, heap: Heap, wanted: Wanted, staying: [Block]) -> Outlook? {
+  known = heap.known_faults()
+  stranded = heap.arena.stranded.filter_map(page => heap.arena.ledger.page_address(page))
+  now = Outlook { taken: @taken(heap), stranded: Set.of(stranded) }
+  if @has_room(now.taken, known, wanted) { return now }
+
+  working =
+    @sites(heap, wanted, staying).filter(site => @clear(now, known, wanted, site) is not none)
+  best = try working.min_by(site => {
+    (@owned.filter(one => overlap(one.place(), site)).sum(one => one.place().1), site.0, site.1)
+  })
+
+  @clear(now, known, wanted, best)
+}
+
+fn Model.has_room(self, taken: [(Int, Int)], known: [Int], wanted: Wanted) -> Bool {
+  pages = @homes(taken, known, 192, 0)
+  @homes(taken, known, wanted.size, wanted.allowance).any(home => {
+    not wanted.needs_page
+      or pages.any(page => not overlap((page, 192), (home, footprint(wanted.size))))
+  })
+}
+
+fn Model.sites(self, heap: Heap, wanted: Wanted, staying: [Block]) -> List<(Int, Int)> {
+  (known, length) = (heap.known_faults(), footprint(wanted.size))
+  starts = @taken(heap).map(place => place.0 + place.1) + known.map(bad => bad / 16 * 16 + 16) + [0]
+  var sites = List<(Int, Int)>()
+  for start in Set.of(starts) {
+    if count_in(known, start, length) > wanted.allowance { continue }
+    sites.push((start, length))
+    if wanted.needs_page and count_in(known, start + length, 192) == 0 {
+      sites.push((start, length + 192))
+    }
+  }
+
+  fixed = @owned.filter(one => one.is_suspect or staying.has(one.block)).map(one => one.place())
+    + heap.page_addresses().map(address => (address, 192))
+  sites.filter(site => site.0 + site.1 <= @size and not fixed.any(place => overlap(place, site)))
+}
+
+fn Model.clear(self, now: Outlook, known: [Int], wanted: Wanted, site: (Int, Int)) -> Outlook? {
+  var after = now
+  leaving = @owned.filter(one => overlap(one.place(), site))
+  for one in leaving.sorted_by(one => (one.allowance, -one.bytes.size, one.address)) {
+    address = try @best_home(after.taken + [site], known, one.bytes.size, one.allowance)
+    if @landing(after.taken, known, one, address) != address { return none }
+    after.shift(one.address, address)
+    after.moves.push(Move { block: one.block, address })
+    for page in after.stranded.keys() {
+      home = @homes(after.taken, known, 192, 0).last() else break
+      if not wanted.is_page { return none }
+      after.shift(page, home)
+      after.stranded.swap_remove(page)
+    }
+  }
+
+  works = if wanted.is_page {
+    after.stranded != now.stranded
+  } else {
+    @has_room(after.taken, known, wanted)
+  }
+
+  if works { after } else { none }
+}
+
+fn Outlook.shift(edit self, from: Int, to: Int) {
+  @taken = @taken.map(((start, size)) => (if start == from { to } else { start }, size))
+}
+
+// Compares the plan with the plain one, and then carries it out.
+fn Model.check_plan(edit self, edit heap: Heap, goal: Goal, staying: [Block]) {
+  expected = @plan_room(heap, goal, staying)
+  plan = heap.plan_room(goal, staying) catch :no_room {
+    expect expected is none
+    return
+  }
+
+  expect plan == expected
+  moved = Set.of(plan.map(move => move.block))
+  expect moved.size == plan.size and not staying.any(block => moved.has(block))
+
+  (known, pages) = (heap.known_faults(), heap.page_addresses())
+  for move in plan {
+    @relocate(edit heap, @index_of(move.block), move.address)
+    if heap.known_faults() != known { return }
+    expect heap.address(move.block) == move.address
+  }
+
+  if goal is :bookkeeping { expect plan.is_empty() or heap.page_addresses() != pages }
+  if goal is :new_block(size, :tolerates(allowance)) {
+    count = heap.block_count()
+    @allocate(edit heap, size, allowance)
+    expect heap.block_count() == count + 1 or heap.known_faults() != known
+    if heap.block_count() > count { @free(edit heap, count) }
+  }
+}
+
+// Fills the heap, with faults before and after it's full, and then frees some of its blocks.
+fn Model.fragment(edit self, edit heap: Heap, edit rng: random.Rng) {
+  (largest, tolerance) = (64 << rng.below(4), rng.below(4))
+  for turn in 0..50 {
+    allowance = if rng.below(3) < tolerance { rng.below(2 << rng.below(6)) } else { 0 }
+    @allocate(edit heap, rng.below(largest), allowance)
+    if turn is 2 | 49 and rng.below(3) > 0 {
+      for _ in 0..rng.below(12) {
+        address = rng.below(@size)
+        @break_bit(edit heap, address, 0, :zero)
+        @report_fault(edit heap, address)
+      }
+    }
+  }
+
+  for _ in 0..rng.below(@owned.size / 2 + 1) { @free(edit heap, rng.below(@owned.size)) }
+
+  // This fills the table, so that a new block needs a page.
+  if rng.below(3) == 0 {
+    for _ in @owned.size..3 * heap.record_pages().size { @allocate(edit heap, 1, 0) }
+  }
+}
+
+fn Model.any_goal(self, heap: Heap, edit rng: random.Rng) -> Goal {
+  if rng.below(8) == 0 { return :bookkeeping }
+  if rng.below(3) == 0 and rng.choice(@owned) is some(one) { return :live_block(one.block) }
+  :new_block(
+    rng.below(heap.free_bytes() + 1),
+    :tolerates(rng.below(2) * rng.below(2 << rng.below(6))),
+  )
+}
+
+test "a plan is the one that trying every site gives, and it works" (seed: u32) {
+  var rng = random.new(seed)
+  size = rng.between(1500, 5000)
+  var heap = Heap(Region(size)), model = Model { size }
+  {
+    model.fragment(edit heap, edit rng)
+    for _ in 0..12 {
+      pages = heap.page_addresses()
+      staying = model.owned.filter(_ => rng.below(12) == 0).map(one => one.block)
+      model.check_plan(edit heap, model.any_goal(heap, edit rng), staying)
+      model.check(heap, pages)
+      if rng.below(3) == 0 { model.act(edit heap, edit rng) }
     }
   } catch BookkeepingLost(loss) {
     model.check_loss(loss)
