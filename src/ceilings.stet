@@ -30,25 +30,44 @@ pub type Attempt = found(Cells) | missed(Miss)
 // The spots in start..end.
 data Spots { start: Int = Int.max_value(), end: Int = 0 }
 
+// A group of fewer spots is as quick to search as to look up.
+const large_group = 8
+
 pub type Ceilings {
+  spot_count: Int,
   // Node 1 is the root, and the children of node n are 2n and 2n + 1. The second half is the spots.
   nodes: List<Ceiling>,
   // For each row, the spots that may have a wall in it.
   walled: List<Spots>,
+  // The ceilings that groups would have if every cell were free, by node and allowance. Without
+  // them, a failed bank would be searched again each time that the allowance rose.
+  best_cases: Map<(Int, Int), Ceiling> = Map(),
+  // The last request and the node where it was met, unless a spot has opened since.
+  last_found: (Request, Int)? = none,
 }
 
 pub fn Ceilings.new(spot_count: Size, rows: Size) -> Ceilings {
   leaves = 1 << max(spot_count - 1, 0).bit_width()
   var nodes = List.filled(2 * leaves, unknown)
   nodes[leaves + spot_count..].fill(Ceiling { cell_count: 0 })
-  Ceilings { nodes, walled: List.filled(rows, Spots {}) }
+  Ceilings { spot_count, nodes, walled: List.filled(rows, Spots {}) }
 }
 
-// Tries the spots that aren't ruled out, from the lowest up, until one has a place.
-pub inline fn Ceilings.search(edit self, request: Request, attempt: fn(Int) -> Attempt) -> Cells? {
+// Tries the spots that aren't ruled out, from the lowest up, until one has a place. `best_case`
+// gives a ceiling that would hold for a spot even if every cell were free.
+pub inline fn Ceilings.search(
+  edit self,
+  request: Request,
+  attempt: fn(Int) -> Attempt,
+  best_case: fn(Int) -> Ceiling,
+) -> Cells? {
   leaves = @nodes.size / 2
-  var node = 1
+  var node = if @last_found is some((last, found_at)) and last == request { found_at } else { 1 }
   loop {
+    if node < @nodes.size / large_group and 0 < @nodes[node].until_allowance <= request.allowance {
+      @renew(node, request, best_case)
+    }
+
     if not @nodes[node].rules_out(request) {
       if node < leaves {
         node *= 2
@@ -56,7 +75,10 @@ pub inline fn Ceilings.search(edit self, request: Request, attempt: fn(Int) -> A
       }
 
       match attempt(node - leaves) {
-        :found(home) => return home
+        :found(home) => {
+          @last_found = (request, node)
+          return home
+        }
         :missed(miss) => @note(node - leaves, miss)
       }
     }
@@ -71,6 +93,20 @@ pub inline fn Ceilings.search(edit self, request: Request, attempt: fn(Int) -> A
   }
 }
 
+// Replaces a ceiling that the allowance has outgrown, if the group's best case rules out the
+// request.
+fn Ceilings.renew(edit self, node: Int, request: Request, best_case: fn(Int) -> Ceiling) {
+  (leaves, count) = (@nodes.size / 2, @nodes.size >> node.bit_width())
+  ceiling = @best_cases.get_or_insert_by((node, request.allowance), () => {
+    var highest = Ceiling { cell_count: 0 }
+    first = node * count - leaves
+    for spot in first..min(first + count, @spot_count) { highest = highest.joined(best_case(spot)) }
+    highest
+  })
+
+  if ceiling.rules_out(request) { @nodes[node] = ceiling }
+}
+
 fn Ceilings.note(edit self, spot: Int, miss: Miss) {
   @nodes[@nodes.size / 2 + spot] = miss.ceiling
   for wall in miss.walls {
@@ -83,6 +119,7 @@ fn Ceilings.note(edit self, spot: Int, miss: Miss) {
 pub fn Ceilings.open_row(edit self, row: Int) {
   spots = replace(edit @walled[row], Spots {})
   for spot in spots.start..spots.end {
+    @last_found = none
     var node = @nodes.size / 2 + spot
     while node > 0 and @nodes[node] != unknown {
       @nodes[node] = unknown

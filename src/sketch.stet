@@ -88,6 +88,7 @@ pub fn Sketch.lowest_perfect(edit self, cell_count: Int) -> Cells? {
   @perfect_ceilings.search(
     Request { cell_count, allowance: 0 },
     row => try_row(@rows, row, cell_count, edit reached),
+    _ => Ceiling { cell_count: Int.max_value() },
   )
 }
 
@@ -116,7 +117,11 @@ pub fn Sketch.lowest_flawed(edit self, request: Request) -> Cells? {
   if request.allowance == 0 { return none }
 
   var reached = 0
-  @flawed_ceilings.search(request, at => try_flaw(@rows, @flawed, at, request, edit reached))
+  @flawed_ceilings.search(
+    request,
+    at => try_flaw(@rows, @flawed, at, request, edit reached),
+    at => best_case(@flawed, at, request.allowance),
+  )
 }
 
 // Looks for a place whose first flawed cell is this one. Starting as early as it can, the block
@@ -129,13 +134,10 @@ fn try_flaw(
   edit reached: Int,
 ) -> Attempt {
   first = flawed[at]
-  after_previous = if at == 0 { 0 } else { flawed[at - 1].cell + 1 }
-  start = free_start(rows, first.cell, max(after_previous, first.cell + 1 - request.cell_count))
+  earliest = max(after_previous(flawed, at), first.cell + 1 - request.cell_count)
+  start = free_start(rows, first.cell, earliest)
   place = Cells.starting(start, request.cell_count)
-
-  // The cell that would take the block past its allowance.
-  onward = flawed[at..].first_items(min(request.allowance + 1, request.cell_count))
-  excess = onward.get(onward.partition_point(one => one.through - first.below <= request.allowance))
+  excess = first_excess(flawed[at..], request.allowance)
   limit = min(place.end, excess?.cell else place.end)
   reached = run_end(rows, max(first.cell, reached), limit, one => one.free)
   if reached == place.end { return :found(place) }
@@ -146,6 +148,25 @@ fn try_flaw(
   }
 
   :missed(Miss { ceiling, walls: [max(start - 1, 0), reached] })
+}
+
+// What could fit with this as its first flawed cell, if every cell were free.
+fn best_case(flawed: [FlawedCell], at: Int, allowance: Int) -> Ceiling {
+  excess = first_excess(flawed[at..], allowance) else return Ceiling { cell_count: Int.max_value() }
+  Ceiling {
+    cell_count: if excess == flawed[at] { 0 } else { excess.cell - after_previous(flawed, at) },
+    until_allowance: excess.through - flawed[at].below,
+  }
+}
+
+fn after_previous(flawed: [FlawedCell], at: Int) -> Int {
+  if at == 0 { 0 } else { flawed[at - 1].cell + 1 }
+}
+
+// The cell that takes the count of these cells' bad bytes past the allowance.
+inline fn first_excess(flawed: [FlawedCell], allowance: Int) -> FlawedCell? {
+  near = flawed.first_items(allowance + 1)
+  near.get(near.partition_point(one => one.through - near[0].below <= allowance))
 }
 
 // Where the run of cells from `start` on ends, or `limit` if that comes first.
