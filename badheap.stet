@@ -592,6 +592,21 @@ pub fn Heap.plan_moves(edit self) -> Report fails BookkeepingLost {
 // plan again after a new fault or any other change.
 pub fn Heap.plan_room(self, goal: Goal, staying: [Block] = []) -> List<Move>
     fails Problem | BookkeepingLost {
+  // No plan moves a block that must stay, or moves one twice.
+  claim if succeeds {
+    result.all_distinct(move => move.block) and every move in result { not staying.has(move.block) }
+  }
+
+  claim if succeeds and goal is :live_block(block) { result.last()?.block == block }
+  claim if succeeds and goal is :bookkeeping and not @has_stranded_bookkeeping() {
+    result.is_empty()
+  }
+
+  // Every block in the request and in the plan is live.
+  claim if @is_sound() and succeeds {
+    (every block in staying { @has(block) }) and every move in result { @has(move.block) }
+  }
+
   for block in staying { _ = @record(block) }
   if goal is :live_block(block) { _ = @record(block) }
   if @lost is some(loss) { fail loss }

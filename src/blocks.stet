@@ -323,8 +323,18 @@ pub fn Table.blocks_where<E>(
   ledger: Ledger,
   matches: fn(Record) -> Bool fails E,
 ) -> List<Block> {
+  claim if succeeds { result.all_distinct(block => block) }
+  claim if succeeds and ledger.is_valid() {
+    every block in result { @has(ledger, block) }
+  }
+
   var found = List<Block>()
   for slot in 0..@slot_limit {
+    invariant found.all_distinct(block => block)
+    invariant every block in found {
+      block.slot < slot and (@has(ledger, block) or not ledger.is_valid())
+    }
+
     if @block_in(ledger, slot) is some(block) and matches(@live(ledger, block)) {
       found.push(block)
     }

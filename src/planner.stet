@@ -10,6 +10,12 @@ import ./sketch { Sketch }
 // To carry it out, relocate the block to the address.
 pub data Move { block: Block, address: Int }
 
+// Whether it only moves live blocks that needn't stay, and each of them once.
+pub spec fn is_permitted(moves: [Move], arena: Arena, table: Table, staying: [Block]) -> Bool {
+  moves.all_distinct(move => move.block)
+    and every move in moves { sites.may_move(move.block, arena, table, staying) }
+}
+
 // These return none if no site works.
 
 pub fn for_new_block(
@@ -18,27 +24,34 @@ pub fn for_new_block(
   request: Request,
   staying: [Block],
 ) -> List<Move>? {
+  claim if succeeds and result is some(plan) { is_permitted(plan, arena, table, staying) }
+
   var planner = Planner(arena, request, if table.is_full() { :block_and_page } else { :block })
-  planner.make_room(arena, table, Set.of(staying))
+  planner.make_room(arena, table, staying)
 }
 
 // The block has to be live.
 pub fn for_live_block(arena: Arena, table: Table, block: Block, staying: [Block]) -> List<Move>? {
+  claim if succeeds and result is some(plan) { is_permitted(plan, arena, table, staying) }
+  claim if succeeds and result is some(plan) { plan.last()?.block == block }
+
   if staying.has(block) { return none }
 
   request = table.live(arena.ledger, block).request()
   var planner = Planner(arena, request, :block)
-  var moves = try planner.make_room(arena, table, Set.of(staying + [block]))
+  var moves = try planner.make_room(arena, table, staying + [block])
   home = planner.actual.for_block(request) else panic("the moves have made room")
   moves.push(Move { block, address: home.address() })
   moves
 }
 
 pub fn for_stranded_page(arena: Arena, table: Table, staying: [Block]) -> List<Move>? {
+  claim if succeeds and result is some(plan) { is_permitted(plan, arena, table, staying) }
+
   if arena.stranded.is_empty() { return [] }
 
   var planner = Planner(arena, Request { cell_count: page_cells, allowance: 0 }, :stranded_page)
-  planner.make_room(arena, table, Set.of(staying))
+  planner.make_room(arena, table, staying)
 }
 
 // What the room is for. A new block may need a page for its record too.
@@ -63,7 +76,9 @@ fn Planner.new(arena: Arena, request: Request, purpose: Purpose) -> Planner {
   Planner { request, purpose, stranded: Set.of(homes), actual, outside: actual }
 }
 
-fn Planner.make_room(edit self, arena: Arena, table: Table, staying: Set<Block>) -> List<Move>? {
+fn Planner.make_room(edit self, arena: Arena, table: Table, staying: [Block]) -> List<Move>? {
+  claim if succeeds and result is some(plan) { is_permitted(plan, arena, table, staying) }
+
   if @has_room() { return [] }
 
   extra_cells = if @purpose is :block_and_page { page_cells } else { 0 }
@@ -97,9 +112,15 @@ fn Planner.has_room_beside(edit self, page: Cells) -> Bool {
 
 // Returns the moves, or none if the site doesn't work.
 fn Planner.clear(edit self, site: Cells, tenants: [Tenant]) -> List<Move>? {
+  claim if result is some(plan) {
+    plan.size == tenants.size and every at in 0..plan.size { plan[at].block == tenants[at].block }
+  }
+
   @outside.occupy(site)
   var moves = List<Move>(), waiting = copy @stranded
-  for tenant in tenants {
+  for done, tenant in tenants {
+    invariant moves.size == done and every at in 0..done { moves[at].block == tenants[at].block }
+
     home = try @home_for(tenant.request())
     @shift(tenant.cells, home, site)
     moves.push(Move { block: tenant.block, address: home.address() })

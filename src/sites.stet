@@ -1,6 +1,6 @@
 // The stretches that a plan could clear, and the blocks that would have to leave each.
 import ./arena { Arena }
-import ./blocks { Block, Table }
+import ./blocks { Block, Record, Table }
 import ./cells { Cells, cell_bytes }
 import ./ledger { page_bytes }
 import ./placement { Request }
@@ -15,22 +15,39 @@ pub fn Tenant.request(self) -> Request {
 
 pub type Survey {
   // These two are in order of address.
-  tenants: List<Tenant>,
+  pub readonly tenants: List<Tenant>,
   // The pages, the suspect blocks and those that must stay.
   obstacles: List<Cells>,
   usable_cells: Int,
 }
 
-// Reads every record.
-pub fn Survey.new(arena: Arena, table: Table, staying: Set<Block>) -> Survey {
-  live = table.blocks_where(arena.ledger, _ => true)
-  var records = live.map(block => (block, table.live(arena.ledger, block)))
-  records.sort_by(((_, record)) => (record.allowance, -record.size, record.address))
+pub spec fn may_move(block: Block, arena: Arena, table: Table, staying: [Block]) -> Bool {
+  not staying.has(block) and (table.has(arena.ledger, block) or not arena.ledger.is_valid())
+}
 
+pub spec fn has_each_once(tenants: [Tenant]) -> Bool {
+  tenants.all_distinct(tenant => tenant.block)
+}
+
+// Reads every record.
+pub fn Survey.new(arena: Arena, table: Table, staying: [Block]) -> Survey {
+  claim if succeeds {
+    has_each_once(result.tenants)
+      and every tenant in result.tenants { may_move(tenant.block, arena, table, staying) }
+  }
+
+  (records, pinned) = (records_in_turn(arena, table), Set.of(staying))
   var tenants = List<Tenant>()
   var obstacles = arena.ledger.page_addresses().map(address => Cells.covering(address, page_bytes))
   for turn, (block, record) in records {
-    if record.is_suspect or staying.has(block) {
+    invariant has_each_once(tenants)
+    invariant every tenant in tenants {
+      0 <= tenant.turn < turn
+        and tenant.block == records[tenant.turn].0
+        and may_move(tenant.block, arena, table, staying)
+    }
+
+    if record.is_suspect or pinned.has(block) {
       obstacles.push(record.cells())
     } else {
       tenants.push(Tenant { block, cells: record.cells(), allowance: record.allowance, turn })
@@ -40,6 +57,19 @@ pub fn Survey.new(arena: Arena, table: Table, staying: Set<Block>) -> Survey {
   tenants.sort_by_int(tenant => tenant.cells.start)
   obstacles.sort_by_int(cells => cells.start)
   Survey { tenants, obstacles, usable_cells: arena.ledger.region.bytes.size / cell_bytes }
+}
+
+// The least tolerant first, then the larger, then the lower.
+fn records_in_turn(arena: Arena, table: Table) -> List<(Block, Record)> {
+  claim if succeeds { result.all_distinct(pair => pair.0) }
+  claim if succeeds and arena.ledger.is_valid() {
+    every pair in result { table.has(arena.ledger, pair.0) }
+  }
+
+  live = table.blocks_where(arena.ledger, _ => true)
+  var records = live.map(block => (block, table.live(arena.ledger, block)))
+  records.sort_by(((_, record)) => (record.allowance, -record.size, record.address))
+  records
 }
 
 // Every site for this request: those that move the fewest cells first, then the lowest, then the
@@ -89,6 +119,9 @@ fn Survey.cheapest_first(self, found: [Cells]) -> List<Cells> {
 
 // The blocks that overlap a site, in the order in which they leave it.
 pub fn Survey.tenants_of(self, site: Cells) -> List<Tenant> {
+  claim if has_each_once(@tenants) { has_each_once(result) }
+  claim every tenant in result { @tenants.has(tenant) }
+
   (first, end) = @tenant_range(site)
   var leaving = copy @tenants[first..end]
   leaving.sort_by_int(tenant => tenant.turn)

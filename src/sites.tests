@@ -1,4 +1,3 @@
-import ./blocks { Record }
 import ./checksum { Checksum }
 import ./flaws
 import ./region { Region }
@@ -15,7 +14,7 @@ fn survey_of(placed: [(Size, Size, Size)], staying: [Int] = []) -> Survey {
     handles.push(table.insert(edit arena.ledger, record))
   }
 
-  Survey(arena, table, Set.of(staying.map(at => handles[at])))
+  Survey(arena, table, staying.map(at => handles[at]))
 }
 
 fn Survey.spans(self, cell_count: Int, allowance: Int, extra_cells: Int = 0) -> List<(Int, Int)> {
