@@ -33,6 +33,45 @@ flaws at [2], so moving to 16
 
 demo/main.stet is a fuller program, which draws a weather station's memory as it fails. Build it with `stet build demo/main.stet -o tmp/demo`, and run `tmp/demo`.
 
+## Making room
+A `no_room` may only mean that the free space is in pieces. `plan_room` lists the moves that would make room, and you carry them out, in order.
+
+```stet
+import local/badheap { Heap, Problem, Region }
+
+fn main() {
+  var heap = Heap(Region(2048))
+  blocks = [320, 160, 320, 64, 320, 288].map(size => heap.allocate(size))
+  for at in [0, 2, 4] { heap.free(blocks[at]) }
+  radio_buffer = blocks[3]
+
+  log = heap.allocate(600) catch Problem.no_room {
+    Console.print("no room, with {heap.free_bytes()} bytes free")
+    for move in heap.plan_room(:new_block(600, :perfect), staying: [radio_buffer]) {
+      Console.print("moving from {heap.address(move.block)} to {move.address}")
+      if not heap.relocate(move.block, move.address).affected.is_empty() { Log.line("bad move") }
+    }
+
+    heap.allocate(600)
+  }
+
+  Console.print("the log is at {heap.address(log)}")
+}
+```
+```text
+no room, with 960 bytes free
+moving from 320 to 608
+the log is at 0
+```
+
+| Goal | Its plan |
+|-|-|
+| `:new_block(size, need)` | Makes room for the block and its record. Allocate it afterward. |
+| `:live_block(block)` | Ends with the block's own move. Ask for this when a report's advice is `:no_room`. |
+| `:bookkeeping` | Makes room for one stranded page, which then moves by itself. It's empty if nothing is stranded. |
+
+If there's room already, no other block moves. Otherwise the plan clears one stretch, the one that moves the fewest cells, and leaves suspect blocks and the `staying` ones where they are. If no stretch works, it fails with `no_room`. NOTES.md has the exact rules.
+
 ## Calls
 | Call | What it does |
 |-|-|
@@ -43,6 +82,7 @@ demo/main.stet is a fuller program, which draws a weather station's memory as it
 | `test_step(budget)`, `passes()` | Tests up to `budget` more bytes: 1,024 by default, and at least 192. |
 | `report_faults(addresses)` | Takes bad bytes that you found some other way. |
 | `plan_moves()` | Lists every block that should move and hasn't. |
+| `plan_room(goal, staying)` | Lists the moves that make room, each a `block` and an `address`. It changes nothing. |
 | `relocate(block, proposed)` | Moves a block, to somewhere else if the proposal no longer suits, or is perfect while a flawed hole suits. Its handle stays valid. |
 | `simulate_fault(address, bit, value)` | Breaks a bit without telling the heap. |
 | `address(block)`, `flaws(block)`, `known_faults()`, `free_bytes()`, `block_count()`, `page_addresses()`, `has_stranded_bookkeeping()` | Look at the heap. |
@@ -58,10 +98,15 @@ A `Report` has the `new_faults` and the `affected` blocks, each with the advice 
 
 Freeing and allocating a block takes 1 to 2 µs in a region of 1 MiB, and about 9 µs in one of 4 GiB. A default test step takes about 2 µs. A tolerant request may have to try every free flaw, at up to 0.5 µs each. To measure these, build bench/main.stet and give it a size in bytes.
 
+With 2,000 blocks and 500 known faults in 1 MiB, a plan takes a few milliseconds if one of the first stretches works. In heaps that were built to make thousands of them fail late, it took up to 0.5 s. test/planning_time.stet measures that.
+
 ## Limits
 - **One live block may keep a whole page of records,** since records don't move between pages. So a block's bookkeeping costs 64 bytes at best, and 192 at worst.
 - **A handle is only for the heap that it came from.** With another heap, it may name a different block. A heap has 2^63 handles, which is 290,000 years of one every microsecond.
-- **`report_faults` and `plan_moves` read every record,** so report many faults at once.
+- **`report_faults`, `plan_moves` and `plan_room` read every record,** so report many faults at once.
+- **A cleverer shuffle may exist where there's no plan.** A plan only moves the blocks of one stretch, once each, and never moves a sound page.
+- **A new fault or any other change calls for a new plan,** since a plan reserves nothing. That includes a fault that one of its own moves finds.
+- **Planning is one call, and not small steps.** It may try every stretch, so when those are long, its time can grow with the square of the number of blocks. While it runs, it needs sound memory outside the region, for copies of the free space and a list of the blocks, pages and flaws.
 - **Proposed homes aren't reserved.** A page of fault details may take the room that a block could have moved to.
 - **A step that lists a block finds its home too,** beyond its budget, and again each pass until the block moves. That took 7 ms for a tolerant block among 16,000 free flaws.
 - **A dead word of bookkeeping stops the heap** when it's met, even if it's a spare one. Two dead bytes can be enough.
@@ -81,6 +126,8 @@ The claims are in badheap.stet, and their lemmas are in src/proofs/. They're abo
 - **A freed block's handle never names a block again,** and no call succeeds with it. That they fail with `unknown_block` in particular is only tested.
 - **No memory goes missing.** Every byte of a whole cell is free, a block's or a page's, and every page of records holds a live block's record. That `free_bytes` counts them rightly is only tested.
 - **A call that leaves a page stranded has taken no new page for fault details.** That each failing page counts as stranded until it moves, and that details are kept where there's room for both, are only tested.
+- **No plan moves a block that must stay, or moves one twice.** It only moves live blocks, and a live block's plan ends with a move of that block.
+- **Planning changes nothing.** `plan_room` is only given the heap to read, which the compiler enforces.
 - **A bad byte isn't forgotten.** Those in `known_bad` or given to `report_faults` become known, a known one stays so, and `known_faults` and `flaws` list them.
 - **A march finds exactly the stuck bits** in the stretch that it's given, and changes no byte outside it.
 
@@ -90,7 +137,8 @@ The claims are in badheap.stet, and their lemmas are in src/proofs/. They're abo
 - That steps are small, that a pass ends and covers the region, and that the faults which a march, a write or a checksum finds are recorded, and no sound cell is blamed.
 - The reports, their proposed homes, and that `relocate` takes a proposal that suits.
 - That a block takes the lowest place, how long finding it takes, and that stranded bookkeeping moves once there's room.
+- That a plan works when it's carried out, that it's the one that the rules choose, and that there's only `no_room` if no stretch works.
 - What a block holds after it's allocated, written or moved.
 - How much damage the error correction survives, and that `BookkeepingLost` only comes after worse.
 
-Placement is compared with trying every address, and the whole heap with a plain model while bits fail at random.
+Placement is compared with trying every address, planning with trying every stretch, and the whole heap with a plain model while bits fail at random.
