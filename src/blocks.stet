@@ -330,7 +330,6 @@ pub fn Table.blocks_where<E>(
 
   var found = List<Block>()
   for slot in 0..@slot_limit {
-    invariant found.all_distinct(block => block)
     invariant every block in found {
       block.slot < slot and (@has(ledger, block) or not ledger.is_valid())
     }

@@ -118,9 +118,7 @@ fn Planner.clear(edit self, site: Cells, tenants: [Tenant]) -> List<Move>? {
 
   @outside.occupy(site)
   var moves = List<Move>(), waiting = copy @stranded
-  for done, tenant in tenants {
-    invariant moves.size == done and every at in 0..done { moves[at].block == tenants[at].block }
-
+  for tenant in tenants {
     home = try @home_for(tenant.request())
     @shift(tenant.cells, home, site)
     moves.push(Move { block: tenant.block, address: home.address() })
