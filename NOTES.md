@@ -46,3 +46,4 @@
 - A site works if each of its blocks has such a place, `relocate` would take that place, and there's then room for what was asked, with its record if it's new. In a plan for a block, no move that clears the site may leave room for a stranded page, even room that was there before.
 - Of the sites that work, a plan takes the one that moves the fewest cells, then the lowest, then the shorter.
 - A request for a plan fails with `unknown_block` if it has a freed handle, then with `BookkeepingLost` if the heap has stopped, and only then with `no_room`. A dead word that planning meets fails that call, but doesn't stop the heap.
+- A page may be stranded while there's room, if its last search gave up. The plan for bookkeeping is then empty, and the page tries again as usual.
