@@ -1,8 +1,8 @@
 # Notes
 
 ## Open questions
-- **What if a stranded page gets room partway through a plan for bookkeeping?** We let it take that room, as it really would, and still clear the rest of the site. The later moves count the room that the page took and left, and the site works, since a page has moved. Ending the plan early would save moves, but each block that overlaps a site is to move.
-- **Is the "larger" of two blocks in a site the one with more bytes, or more cells?** We go by bytes, as a report does. It only matters for blocks that have the same allowance and as many cells.
+- **May a block grow over known bad bytes?** The ticket has it grow whenever the cells are free, but rules 1 and 2 come first. So it's `no_room` if the added bytes have a known flaw, and the block would then have more than it allows. That includes a flaw that shows as they're zeroed. Nothing else is refused: a block that already has too many flaws can grow over sound bytes, and a flaw past the new size doesn't count, even in a further cell.
+- **What if several bytes of a block changed unnoticed before it shrinks?** Its checksum can't say which, so they may be among those that are kept. We don't risk hiding that, and the next pass makes the block suspect, even if they were all cut off. A block that shrinks to nothing is spared.
 
 ## Rules that must always hold
 1. Bookkeeping and strict blocks are never placed on known bad bytes.
@@ -18,6 +18,8 @@
 11. A plan that's carried out at once and in order, and meets no new fault, works: each block lands at its planned address, and then the new block is accepted, or a stranded page has moved if the plan cleared a site for one.
 12. No plan moves a block that must stay, or moves one twice.
 13. Planning changes nothing that a caller can see, including later reports and the progress of testing.
+14. A resize never moves the block, and changes neither the bytes that it keeps nor any other block.
+15. A refused resize leaves the block's size and contents as they were.
 
 ## Other rules
 - A fault in a live block is found in three ways: a write is read back, testing reads the block against a checksum, and the caller can report an address.
@@ -31,19 +33,22 @@
 - If no page can be found to record which byte of a cell failed, all 16 count as bad and are reported. A failing page gets room first, and where there's room for both, only the bad byte counts.
 - Each bad byte is in one report's `new_faults`, apart from those in `known_bad`. One that's found by a call that returns no report is in the next.
 - A stuck bit in a live block isn't noticed while it agrees with the data.
-- A suspect block stays so until it moves, even if all of it is written again.
+- A suspect block stays so until it moves, even if it's resized or all of it is written again.
 - A stuck bit that disagrees with a write is reported by that write. A later move doesn't report it again.
 - A step records its faults as it ends, so one that fails with `BookkeepingLost` may not have recorded them.
 - A step that has faults to record, or bookkeeping to move, also marches the places for those pages, beyond its budget. Each search stops after eight bad places a page.
 - Filling a block's new place may uncover faults. If that makes a tolerant block turn down two places or more, the call also marches the free space around them, which can cost as much as a few passes.
-- A flaw that's found as a block is allocated is in the next report's `new_faults`, but doesn't list the block. `flaws` shows it.
-- Bookkeeping whose memory fails stays there if it has nowhere to go, and tries again at each free, move, step and reported fault. It also gets any place that's found for fault details, so a write or an allocation that meets a fault may move it.
+- A flaw that's found as a block is allocated or resized is in the next report's `new_faults`, but doesn't list the block. `flaws` shows it.
+- Bookkeeping whose memory fails stays there if it has nowhere to go, and tries again at each free, shrink, move, step and reported fault. It also gets any place that's found for fault details, so a write, an allocation or a growth that meets a fault may move it.
 - Proposed homes aren't reserved, so those of different reports may overlap. `relocate` takes any proposed address that's aligned, free and within the block's allowance, unless it's perfect and a flawed hole suits the block.
 - A new home never overlaps the old one, so a block needs as much room again to move.
+- A resize isn't damage, and hides none in the bytes that are kept, which testing reports as usual. If just one byte had changed and a shrink cuts it off, it becomes a known fault, and the block isn't listed for it.
+- A block that's resized partway through its test is still tested in that pass.
 - A plan's site has as many cells as are wanted, and no more known flaws than are allowed. It starts at 0, or right after a block's cells, a page or a flawed cell. It's within the usable region, and overlaps no page, no suspect block, no block that must stay, and not the block that the room is for.
 - If a new block's record needs a page, each site is also tried with the next 192 bytes, if they have no known flaw and overlap none of those.
-- A site's blocks move once each: the least tolerant first, then the larger, then the lower. Each goes where a new block would if none of the site were free, counting room that earlier moves left. It needs no room for a record.
+- A site's blocks move once each: the least tolerant first, then the one with more bytes, then the lower. Each goes where a new block would if none of the site were free, counting room that earlier moves left. It needs no room for a record.
 - A site works if each of its blocks has such a place, `relocate` would take that place, and there's then room for what was asked, with its record if it's new. In a plan for a block, no move that clears the site may leave room for a stranded page, even room that was there before.
+- A stranded page may take room partway through a plan for bookkeeping. The rest of the site is still cleared, counting the room that the page took and left.
 - Of the sites that work, a plan takes the one that moves the fewest cells, then the lowest, then the shorter.
 - A request for a plan fails with `unknown_block` if it has a freed handle, then with `BookkeepingLost` if the heap has stopped, and only then with `no_room`. A dead word that planning meets fails that call, but doesn't stop the heap.
 - A page may be stranded while there's room, if its last search gave up. The plan for bookkeeping is then empty, and the page tries again as usual.
