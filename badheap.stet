@@ -522,6 +522,37 @@ fn Heap.write_block(edit self, block: Block, bytes: [u8], offset: Int) -> Report
   outcome
 }
 
+// Gives a block a new size where it is.
+pub fn Heap.resize(edit self, block: Block, size: Size) fails Problem | BookkeepingLost {
+  @change((edit heap) => {
+    record = heap.record(block)
+    if size < record.size { heap.shrink(block, record, size) }
+    if size > record.size { fail Problem.no_room }
+  })
+}
+
+fn Heap.shrink(edit self, block: Block, record: Record, size: Size) {
+  bytes = @arena.bytes(record.address, record.size)
+  (kept, cut) = (Checksum.of(bytes[..size]), Checksum.of(bytes[size..], size))
+
+  // Damage that testing hasn't reached stays in the checksum, unless it's sure to be cut off.
+  var shrunk = Record { ..record, size, checksum: record.checksum.minus(cut) }
+  var cut_faults = List<Int>()
+  if diagnose(kept.plus(cut), record.checksum, record.size) is :one_byte(offset)
+      and offset >= size {
+    cut_faults.push(record.address + offset)
+  }
+
+  if size == 0 or not cut_faults.is_empty() { shrunk.checksum = kept }
+  @table.update(edit @arena.ledger, block, shrunk)
+
+  spare = record.cells_beyond(shrunk)
+  if spare.count() > 0 { @arena.release(spare) }
+  @arena.record(cut_faults)
+  @arena.rescue_pages()
+  @patrol.after_resize(@arena, block, shrunk)
+}
+
 // Tests up to `budget` more bytes. It marches free space and bookkeeping, and only reads live
 // blocks. Each pass lists the blocks that have changed by themselves, and those that have yet to
 // move.

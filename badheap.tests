@@ -855,6 +855,90 @@ test "planning doesn't stop a heap with a dead word, and one that has stopped ge
   expect heap.plan_room(each(strict(16), :bookkeeping)) fails BookkeepingLost { .. }
 }
 
+fn sevens(count: Size, zeros: Size = 0) -> List<u8> {
+  List.filled(count, u8(7)) + List.filled(zeros, u8(0))
+}
+
+// A heap with A at 0, B at 112 and C at 320, which are full of sevens.
+fn heap_of_sevens() -> (Heap, Block, Block, Block) {
+  var heap = Heap(Region(2048))
+  (a, b, c) = (heap.allocate(100), heap.allocate(200), heap.allocate(50))
+  for block in [a, b, c] { _ = heap.write(block, sevens(heap.read(block).size)) }
+  expect [a, b, c].map(block => heap.address(block)) == [0, 112, 320]
+  expect heap.page_addresses() == [1856, 1664] and heap.free_bytes() == 1280
+  (heap, a, b, c)
+}
+
+test "a block that shrinks frees its spare cells, and keeps one at least" {
+  var (heap, _, b, _) = heap_of_sevens()
+  heap.resize(b, 20)
+  expect heap.read(b) == sevens(20) and heap.free_bytes() == 1456
+  heap.resize(b, 0)
+  expect heap.read(b).is_empty() and heap.address(b) == 112 and heap.free_bytes() == 1472
+  expect heap.write(b, [1]) fails :out_of_range
+  expect heap.finish_pass() == Report {}
+}
+
+test "a block that has shrunk moves at its new size" {
+  var (heap, _, b, _) = heap_of_sevens()
+  heap.resize(b, 20)
+  expect heap.relocate(b) == Report {} and heap.address(b) == 144 and heap.read(b) == sevens(20)
+}
+
+test "stranded bookkeeping takes the room that a shrink frees" {
+  var heap = Heap(Region(2048))
+  block = heap.allocate(1664)
+  _ = heap.report_faults([2000])
+  expect heap.has_stranded_bookkeeping()
+  heap.resize(block, 1472)
+  expect not heap.has_stranded_bookkeeping()
+  expect heap.page_addresses() == [1472, 1664] and heap.free_bytes() == 192
+}
+
+test "a shrink doesn't hide damage in the bytes that are kept" {
+  var (heap, a, _, _) = heap_of_sevens()
+  heap.simulate_fault(5, 3, :one)
+  heap.resize(a, 50)
+  expect heap.finish_pass()
+    == Report { new_faults: [5], affected: [affected(a, [5], :move_to(384))] }
+}
+
+test "a changed byte that's cut off is a known fault, and isn't held against the block" {
+  var (heap, a, _, _) = heap_of_sevens()
+  fault = each(50, 63, 64, 99)
+  heap.simulate_fault(fault, 0, :zero)
+  heap.resize(a, 50)
+  expect heap.known_faults() == [fault] and heap.finish_pass() == Report { new_faults: [fault] }
+}
+
+test "several changed bytes make a block suspect after a shrink, unless nothing is kept" {
+  var (heap, a, _, _) = heap_of_sevens()
+  for address in [5, 70] { heap.simulate_fault(address, 3, :one) }
+  size = each(0, 5, 6, 71)
+  heap.resize(a, size)
+  expect heap.finish_pass().affected.map(entry => entry.is_suspect).has(true) == (size > 0)
+}
+
+test "the room that a shrink frees goes to a stranded page, and not to a fault that's cut off" {
+  var heap = Heap(Region(2048))
+  block = heap.allocate(1664)
+  _ = heap.report_faults([2000])
+  heap.simulate_fault(1460, 0, :one)
+  heap.resize(block, 1456)
+  expect heap.page_addresses() == [1472, 1664]
+  expect heap.finish_pass() == Report { new_faults: whole_cell(1456) }
+}
+
+test "a block that shrinks partway through its test is judged by what it keeps" {
+  var heap = Heap(Region(4096))
+  block = heap.allocate(1000)
+  _ = heap.write(block, sevens(1000))
+  _ = heap.report_faults([300])
+  for _ in 0..each(0..24) { _ = heap.test_step(192) }
+  heap.resize(block, each(0, 100, 192, 300))
+  for _ in 0..2 { expect heap.finish_pass() == Report {} }
+}
+
 // A plain account of what the heap's users should see, to be checked after each random action.
 type Model {
   size: Int,

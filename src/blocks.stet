@@ -26,6 +26,11 @@ pub fn cells_for(address: Int, size: Int) -> Cells { Cells.covering(address, max
 
 pub fn Record.cells(self) -> Cells { cells_for(@address, @size) }
 
+// The cells that a block has at this size, and not at a smaller one. There may be none.
+pub fn Record.cells_beyond(self, smaller: Record) -> Cells {
+  Cells { start: smaller.cells().end, end: @cells().end }
+}
+
 pub fn Record.has_to_move(self, flaw_count: Int) -> Bool { @is_suspect or flaw_count > @allowance }
 
 pub fn Record.request(self) -> Request {

@@ -127,10 +127,8 @@ fn Patrol.test_block(
 
   record = table.live(arena.ledger, block)
   var scan = @scan.take() else Scan { block }
-  (address, count) = (record.address + scan.offset, min(record.size - scan.offset, limit))
-  scan.seen = scan.seen.plus(Checksum.of(arena.bytes(address, count), scan.offset))
-  scan.flaw_count += arena.flaws_in(address, count).size
-  scan.offset += count
+  count = min(record.size - scan.offset, limit)
+  scan.read(arena, record, count)
   if scan.offset < record.size {
     @scan = scan
   } else {
@@ -142,6 +140,13 @@ fn Patrol.test_block(
   }
 
   count
+}
+
+fn Scan.read(edit self, arena: Arena, record: Record, count: Int) {
+  address = record.address + @offset
+  @seen = @seen.plus(Checksum.of(arena.bytes(address, count), @offset))
+  @flaw_count += arena.flaws_in(address, count).size
+  @offset += count
 }
 
 fn Patrol.test_page(edit self, edit arena: Arena, edit found: Findings) -> Int {
@@ -197,6 +202,15 @@ fn needs_attention(
 // checks it too. If its slot were started again, a busy one would hold up the pass for good.
 pub fn Patrol.forget(edit self, block: Block) {
   if @scan?.block == block { (@scan, @position) = (none, @position + 1) }
+}
+
+// A scan that has gone past the block's new end reads what's left of it at once, so that the next
+// step gives its verdict.
+pub fn Patrol.after_resize(edit self, arena: Arena, block: Block, record: Record) {
+  if edit @scan is some(scan) and scan.block == block and scan.offset > record.size {
+    scan = Scan { block }
+    scan.read(arena, record, record.size)
+  }
 }
 
 // A scan keeps up with writes to the part that it has read, since if it started again, a busy block
