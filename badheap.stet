@@ -522,13 +522,41 @@ fn Heap.write_block(edit self, block: Block, bytes: [u8], offset: Int) -> Report
   outcome
 }
 
-// Gives a block a new size where it is.
+// Gives a block a new size where it is. Added bytes are zeros, apart from any flaws that it
+// tolerates. It can always shrink. It can't grow if the cells after it aren't free, or if the added
+// bytes have a flaw and it would then have more than it allows.
 pub fn Heap.resize(edit self, block: Block, size: Size) fails Problem | BookkeepingLost {
   @change((edit heap) => {
     record = heap.record(block)
     if size < record.size { heap.shrink(block, record, size) }
-    if size > record.size { fail Problem.no_room }
+    if size > record.size { heap.grow(block, record, size) }
   })
+}
+
+fn Heap.grow(edit self, block: Block, record: Record, size: Size) {
+  var grown = Record { ..record, size }
+  further = grown.cells_beyond(record)
+  if not @arena.has_room_at(further) or @gains_too_many_flaws(record, size) { fail Problem.no_room }
+  if further.count() > 0 { @arena.occupy(further) }
+
+  (end, added) = (record.address + record.size, size - record.size)
+  if not @arena.clear(end, added) {
+    if @gains_too_many_flaws(record, size) {
+      if further.count() > 0 { @arena.release(further) }
+      fail Problem.no_room
+    }
+
+    grown.checksum = record.checksum.plus(Checksum.of(@arena.bytes(end, added), record.size))
+  }
+
+  @table.update(edit @arena.ledger, block, grown)
+  @patrol.after_resize(@arena, block, grown, record.size)
+}
+
+// Whether growing to this size would give a block a known flaw, and leave it more than it allows.
+fn Heap.gains_too_many_flaws(self, record: Record, size: Size) -> Bool {
+  gained = @arena.flaws_in(record.address + record.size, size - record.size).size
+  gained > 0 and gained + @arena.flaws_in(record.address, record.size).size > record.allowance
 }
 
 fn Heap.shrink(edit self, block: Block, record: Record, size: Size) {
@@ -550,7 +578,7 @@ fn Heap.shrink(edit self, block: Block, record: Record, size: Size) {
   if spare.count() > 0 { @arena.release(spare) }
   @arena.record(cut_faults)
   @arena.rescue_pages()
-  @patrol.after_resize(@arena, block, shrunk)
+  @patrol.after_resize(@arena, block, shrunk, size)
 }
 
 // Tests up to `budget` more bytes. It marches free space and bookkeeping, and only reads live

@@ -224,6 +224,12 @@ pub fn Arena.release(edit self, cells: Cells) {
   proof if applies { only_map_changed(before, self, cells, true) }
 }
 
+// Whether each of these cells is in the region and is free. There may be none.
+pub fn Arena.has_room_at(self, cells: Cells) -> Bool {
+  cells.count() == 0
+    or (cells.end <= @ledger.region.bytes.size / cell_bytes and @space.are_free(@ledger, cells))
+}
+
 pub fn Arena.flaw_count(self, cells: Cells) -> Int { flaws.count(@space, @ledger, cells) }
 
 // The known bad bytes of a stretch, as offsets from its start.
@@ -637,7 +643,7 @@ pub fn Arena.bytes(self, address: Int, size: Int) -> [u8] {
 }
 
 // Writes zeros, and records any byte that doesn't read back as zero. Returns whether they all did.
-fn Arena.clear(edit self, address: Int, size: Int) -> Bool {
+pub fn Arena.clear(edit self, address: Int, size: Int) -> Bool {
   spec before = old self
   spec applies = before.is_valid() and before.holds_bytes(address, size)
   claim if succeeds and applies { @has_only_filled(before, address, size) }

@@ -204,12 +204,13 @@ pub fn Patrol.forget(edit self, block: Block) {
   if @scan?.block == block { (@scan, @position) = (none, @position + 1) }
 }
 
-// A scan that has gone past the block's new end reads what's left of it at once, so that the next
-// step gives its verdict.
-pub fn Patrol.after_resize(edit self, arena: Arena, block: Block, record: Record) {
-  if edit @scan is some(scan) and scan.block == block and scan.offset > record.size {
-    scan = Scan { block }
-    scan.read(arena, record, record.size)
+// A scan that has read all of the `kept` bytes is brought to the block's new end, so that the next
+// step gives its verdict. Otherwise a block that's cut and regrown between steps would hold up the
+// pass for good.
+pub fn Patrol.after_resize(edit self, arena: Arena, block: Block, record: Record, kept: Int) {
+  if edit @scan is some(scan) and scan.block == block and scan.offset >= kept {
+    if scan.offset > kept { scan = Scan { block } }
+    scan.read(arena, record, record.size - scan.offset)
   }
 }
 
