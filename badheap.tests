@@ -1086,15 +1086,17 @@ type Model {
   reported: List<Int> = [],
 }
 
-// `bytes` is what its memory should hold. `is_unwarned` means that a fault has changed them, and no
-// report has said so yet. A block `is_suspect` from the report that says so until it moves.
+// `bytes` is what its memory should hold. `unwarned` has the offsets that a fault has changed, if
+// no report has said so yet. A block `is_suspect` from the report that says so until it moves. It
+// `is_in_doubt` from a shrink that cuts off any of its several stuck bytes until it moves.
 data Owned {
   block: Block,
   allowance: Int,
   address: Int,
   bytes: List<u8>,
-  is_unwarned: Bool = false,
+  unwarned: List<Int> = [],
   is_suspect: Bool = false,
+  is_in_doubt: Bool = false,
 }
 
 fn footprint(size: Int) -> Int { max(size, 1).round_up(16) }
@@ -1201,14 +1203,14 @@ fn Model.write(edit self, edit heap: Heap, index: Int, offset: Int, bytes: [u8])
   block = @owned[index].block
   stored = @as_stored(@owned[index].address + offset, bytes)
   @owned[index].bytes[offset..offset + bytes.size].copy_from(stored)
-  if bytes.size == @owned[index].bytes.size { @owned[index].is_unwarned = false }
+  if bytes.size == @owned[index].bytes.size { @owned[index].unwarned.clear() }
   outcome = heap.write(block, bytes, offset)
   expect outcome.affected.is_empty() == (stored == bytes)
   @check_report(heap, outcome)
 }
 
-// After a free, a move, a step or a reported fault, a page only stays on a bad byte if it has
-// nowhere to go, or if eight places have just failed their test.
+// After a free, a shrink, a move, a step or a reported fault, a page only stays on a bad byte if it
+// has nowhere to go, or if eight places have just failed their test.
 fn Model.check_rescue(self, heap: Heap, earlier_faults: [Int]) {
   if not heap.has_stranded_bookkeeping() { return }
   known = heap.known_faults()
@@ -1219,6 +1221,41 @@ fn Model.free(edit self, edit heap: Heap, index: Int) {
   known = heap.known_faults()
   heap.free(@owned.remove(index).block)
   @check_rescue(heap, known)
+}
+
+// Whether a block of this size would have a flaw that it hasn't now, and more than it allows.
+fn Owned.is_too_flawed_at(self, size: Int, known: [Int]) -> Bool {
+  count_in(known, @address, size) > max(@allowance, count_in(known, @address, @bytes.size))
+}
+
+fn Model.resize(edit self, edit heap: Heap, index: Int, size: Int) {
+  (one, known) = (@owned[index], heap.known_faults())
+  fits = one.address + footprint(size) <= @size
+    and @taken(heap).count(place => overlap(place, (one.address, footprint(size)))) == 1
+  heap.resize(one.block, size) catch :no_room {
+    expect not fits or one.is_too_flawed_at(size, heap.known_faults())
+    return
+  }
+
+  expect fits and not one.is_too_flawed_at(size, heap.known_faults())
+  expect heap.address(one.block) == one.address
+  if size == one.bytes.size { expect heap.known_faults() == known }
+
+  added = List.filled(max(size - one.bytes.size, 0), u8(0))
+  @owned[index].bytes = @as_stored(one.address, one.bytes.first_items(size) + added)
+  @owned[index].unwarned.retain(offset => offset < size)
+  if size < one.bytes.size {
+    stuck = Set.of(@stuck.keys().map(place => place.0)).keys()
+    (had, has) = (count_in(stuck, one.address, one.bytes.size), count_in(stuck, one.address, size))
+    if had > 1 and has < had { @owned[index].is_in_doubt = true }
+
+    @check_rescue(heap, known)
+  }
+}
+
+// A size that's within two cells of this one, or any up to three times it.
+fn other_size(size: Int, edit rng: random.Rng) -> Int {
+  if rng.below(2) == 0 { max(size + rng.below(65) - 32, 0) } else { rng.below(3 * size + 1) }
 }
 
 // Where relocating should put a block.
@@ -1251,6 +1288,7 @@ fn Model.relocate(edit self, edit heap: Heap, index: Int, proposed: Int?) {
   expect count_in(known, address, size) <= allowance
   expect address == start or count_in(known, start, footprint(size)) > allowance
   @check_report(heap, outcome, moved_from)
+  @owned[index].is_in_doubt = false
   @check_rescue(heap, earlier_faults)
 }
 
@@ -1261,7 +1299,8 @@ fn Model.break_bit(edit self, edit heap: Heap, address: Int, bit: Int, value: St
   for index in 0..@owned.size {
     bytes = @as_stored(@owned[index].address, @owned[index].bytes)
     if bytes != @owned[index].bytes {
-      @owned[index] = Owned { ..@owned[index], bytes, is_unwarned: true }
+      @owned[index].bytes = bytes
+      @owned[index].unwarned.push(address - @owned[index].address)
     }
   }
 }
@@ -1278,11 +1317,12 @@ fn Model.check_report(edit self, heap: Heap, outcome: Report, moved_from: Int? =
       @owned.find_where(one => one.block == entry.block) else panic("a reported block is live")
     expect entry.is_suspect or not @owned[index].is_suspect
     @owned[index].is_suspect = entry.is_suspect
-    @owned[index].is_unwarned = false
+    @owned[index].unwarned.clear()
     (address, size, allowance) =
       (@owned[index].address, @owned[index].bytes.size, @owned[index].allowance)
     homes = [address, moved_from else address]
     expect @stuck.any((place, _) => homes.any(home => home <= place.0 < home + footprint(size)))
+      or (@owned[index].is_in_doubt and (entry.is_suspect or moved_from is not none))
     expect entry.flaws == known.map(bad => bad - address).filter(offset => 0 <= offset < size)
     if entry.flaws.size <= allowance and not entry.is_suspect {
       expect entry.advice == :stay
@@ -1312,7 +1352,7 @@ fn Model.check(self, heap: Heap, earlier_pages: [Int]) {
 }
 
 fn Model.act(edit self, edit heap: Heap, edit rng: random.Rng) {
-  action = if @owned.is_empty() { 0 } else { rng.below(13) }
+  action = if @owned.is_empty() { 0 } else { rng.below(15) }
   index = rng.below(max(@owned.size, 1))
   match action {
     0..=2 => @allocate(
@@ -1333,6 +1373,7 @@ fn Model.act(edit self, edit heap: Heap, edit rng: random.Rng) {
       if rng.below(3) == 0 { @report_fault(edit heap, address) }
     }
     10 => @plan_moves(edit heap)
+    11 | 12 => @resize(edit heap, index, other_size(@owned[index].bytes.size, edit rng))
     else => @test_step(edit heap, 192 + rng.below(1500))
   }
 }
@@ -1387,7 +1428,7 @@ fn Model.check_whole_pass(edit self, edit heap: Heap) {
   goal = heap.passes() + 2
   while heap.passes() < goal { @test_step(edit heap, 700) }
   known = heap.known_faults()
-  expect not @owned.any(one => one.is_unwarned)
+  expect @owned.all(one => one.unwarned.is_empty())
   expect known.all(address => @stuck.any((place, _) => place.0 / 16 == address / 16))
   for (address, _), _ in @stuck {
     is_in_block =
@@ -1419,6 +1460,51 @@ fn run_model(seed: Int) {
 }
 
 test "a heap keeps its rules while its memory fails" (seed: u32) { run_model(seed) }
+
+test "blocks keep their rules when they're resized among faults, and between steps" (seed: u32) {
+  var rng = random.new(seed), heap = Heap(Region(4096)), model = Model { size: 4096 }
+  for allowance in [0, 2, 20] { model.allocate(edit heap, 600, allowance) }
+
+  {
+    for _ in 0..100 {
+      (pages, index) = (heap.page_addresses(), rng.below(3))
+      one = model.owned[index]
+      match rng.below(12) {
+        0 => model.break_bit(edit heap, rng.below(2400), rng.below(8), StuckAt.all[rng.below(2)])
+        1 | 2 => model.write(edit heap, index, 0, rng.bytes(rng.below(one.bytes.size + 1)))
+        3..=6 => model.resize(edit heap, index, rng.below(700))
+        else => model.test_step(edit heap, 192)
+      }
+
+      model.check(heap, pages)
+    }
+
+    model.check_whole_pass(edit heap)
+    model.plan_moves(edit heap)
+  } catch BookkeepingLost(loss) {
+    model.check_loss(loss)
+  }
+}
+
+test "wherever testing has got to, resizing neither hides nor invents a changed byte" (seed: u32) {
+  for steps in 0..30 {
+    var heap = Heap(Region(4096)), rng = random.new(seed)
+    size = rng.between(1, 2000)
+    block = heap.allocate(size, :tolerates(1))
+    _ = heap.write(block, sevens(size))
+    for _ in 0..steps { _ = heap.test_step(192) }
+
+    fault = rng.below(size)
+    heap.simulate_fault(fault, 0, :zero)
+    sizes = List.filled_by(3, _ => rng.below(2000))
+    for next in sizes { heap.resize(block, next) }
+    (first, second) = (heap.finish_pass(), heap.finish_pass())
+    is_kept = sizes.all(next => fault < next)
+    expect first.new_faults + second.new_faults == [fault]
+    expect first.affected + second.affected
+      == if is_kept { [affected(block, [fault], :stay)].list() } else { [] }
+  }
+}
 
 test "a crowded heap only refuses a block that has no room beside its record" (seed: u32) {
   var rng = random.new(seed)
@@ -1704,7 +1790,7 @@ test "a plan is the one that trying every site gives, and it works" (seed: u32) 
   }
 }
 
-type Habit = keep | write | move | replace
+type Habit = keep | write | move | replace | regrow
 
 test "a pass ends in time, whatever is done to each block between steps" (users: [(Habit, u8); 4]) {
   var heap = Heap(Region(8192))
@@ -1719,6 +1805,7 @@ test "a pass ends in time, whatever is done to each block between steps" (users:
         :keep => {}
         :write => _ = heap.write(owned[at], bytes)
         :move => _ = heap.relocate(owned[at])
+        :regrow => for size in [bytes.size / 8, bytes.size] { heap.resize(owned[at], size) }
         :replace => {
           heap.free(owned[at])
           owned[at] = heap.allocate(bytes.size)
