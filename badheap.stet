@@ -191,6 +191,15 @@ spec fn Heap.keeps_place_of(self, before: Heap, block: Block) -> Bool {
     and @allowance_of(block) == before.allowance_of(block)
 }
 
+// Whether the block has this size, and is otherwise as it was, as are the bytes that it kept.
+spec fn Heap.has_resized(self, before: Heap, block: Block, size: Int) -> Bool {
+  @has(block)
+    and @size_of(block) == size
+    and @address_of(block) == before.address_of(block)
+    and @allowance_of(block) == before.allowance_of(block)
+    and @has_bytes_of(before, before.address_of(block), min(size, before.size_of(block)))
+}
+
 spec fn Heap.has_bytes_of(self, before: Heap, address: Int, size: Int) -> Bool {
   every at in address..address + size {
     @arena.ledger.region.bytes.get(at) == before.arena.ledger.region.bytes.get(at)
@@ -526,6 +535,22 @@ fn Heap.write_block(edit self, block: Block, bytes: [u8], offset: Int) -> Report
 // tolerates. It can always shrink. It can't grow if the cells after it aren't free, or if the added
 // bytes have a flaw and it would then have more than it allows.
 pub fn Heap.resize(edit self, block: Block, size: Size) fails Problem | BookkeepingLost {
+  spec before = old self
+  claim if before.is_sound() and not fails BookkeepingLost { @keeps_blocks_of(before, block) }
+  claim if before.is_sound() and fails Problem { @keeps_blocks_of(before, none) }
+  claim if before.is_sound() and succeeds {
+    before.has(block) and @has_resized(before, block, size)
+  }
+
+  // A block can always shrink, and asking for the size that it has changes nothing.
+  claim if before.is_sound() and fails Problem(_) {
+    not before.has(block) or size > before.size_of(block)
+  }
+
+  claim if before.is_sound() and succeeds and size == before.size_of(block) {
+    identical(self, before)
+  }
+
   @change((edit heap) => {
     record = heap.record(block)
     if size < record.size { heap.shrink(block, record, size) }
@@ -534,8 +559,21 @@ pub fn Heap.resize(edit self, block: Block, size: Size) fails Problem | Bookkeep
 }
 
 fn Heap.grow(edit self, block: Block, record: Record, size: Size) {
+  spec before = old self
+  spec applies = before.is_valid() and before.has_record(block, record) and size > record.size
+  claim if applies and not fails BookkeepingLost {
+    @follows(before, block) and @arena.puts_stranded_first(before.arena)
+  }
+
+  claim if applies and fails Problem { @keeps_blocks_of(before, none) }
+  claim if applies and succeeds { @has_resized(before, block, size) }
+
   var grown = Record { ..record, size }
   further = grown.cells_beyond(record)
+  prove if applies {
+    before.is_live(blocks.slot_of(block)) and @arena.holds(record.cells())
+  }
+
   if not @arena.has_room_at(further) or @gains_too_many_flaws(record, size) { fail Problem.no_room }
   if further.count() > 0 { @arena.occupy(further) }
 
@@ -543,13 +581,21 @@ fn Heap.grow(edit self, block: Block, record: Record, size: Size) {
   if not @arena.clear(end, added) {
     if @gains_too_many_flaws(record, size) {
       if further.count() > 0 { @arena.release(further) }
+      proof if applies { only_tail_written(before, self, block) }
       fail Problem.no_room
     }
 
     grown.checksum = record.checksum.plus(Checksum.of(@arena.bytes(end, added), record.size))
   }
 
+  spec cleared = self
   @table.update(edit @arena.ledger, block, grown)
+  proof if applies {
+    arenas.only_table_changed(cleared.arena, @arena)
+    blocks.entries_stay(@table, before.arena.ledger, cleared.arena.ledger)
+    only_block_resized(before, self, block, size)
+  }
+
   @patrol.after_resize(@arena, block, grown, record.size)
 }
 
@@ -560,6 +606,14 @@ fn Heap.gains_too_many_flaws(self, record: Record, size: Size) -> Bool {
 }
 
 fn Heap.shrink(edit self, block: Block, record: Record, size: Size) {
+  spec before = old self
+  spec applies = before.is_valid() and before.has_record(block, record) and size < record.size
+  claim if applies and succeeds {
+    @follows(before, block)
+      and @arena.puts_stranded_first(before.arena)
+      and @has_resized(before, block, size)
+  }
+
   bytes = @arena.bytes(record.address, record.size)
   (kept, cut) = (Checksum.of(bytes[..size]), Checksum.of(bytes[size..], size))
 
@@ -573,11 +627,21 @@ fn Heap.shrink(edit self, block: Block, record: Record, size: Size) {
 
   if size == 0 or not cut_faults.is_empty() { shrunk.checksum = kept }
   @table.update(edit @arena.ledger, block, shrunk)
+  spec updated = self
+  proof if applies { arenas.only_table_changed(before.arena, @arena) }
+  prove if applies {
+    before.is_live(blocks.slot_of(block)) and @arena.holds(record.cells())
+  }
 
   spare = record.cells_beyond(shrunk)
   if spare.count() > 0 { @arena.release(spare) }
   @arena.record(cut_faults)
   @arena.rescue_pages()
+  proof if applies {
+    blocks.entries_stay(@table, updated.arena.ledger, @arena.ledger)
+    only_block_resized(before, self, block, size)
+  }
+
   @patrol.after_resize(@arena, block, shrunk, size)
 }
 

@@ -226,6 +226,10 @@ pub fn Arena.release(edit self, cells: Cells) {
 
 // Whether each of these cells is in the region and is free. There may be none.
 pub fn Arena.has_room_at(self, cells: Cells) -> Bool {
+  claim if succeeds and @is_valid() and cells.start >= 0 and result {
+    @map().is_run(:free, cells.start, cells.end)
+  }
+
   cells.count() == 0
     or (cells.end <= @ledger.region.bytes.size / cell_bytes and @space.are_free(@ledger, cells))
 }
@@ -647,6 +651,11 @@ pub fn Arena.clear(edit self, address: Int, size: Int) -> Bool {
   spec before = old self
   spec applies = before.is_valid() and before.holds_bytes(address, size)
   claim if succeeds and applies { @has_only_filled(before, address, size) }
+  claim if succeeds and applies {
+    every at in 0..address {
+      not before.is_held(at / 16) or @ledger.region.bytes[at] == before.ledger.region.bytes[at]
+    }
+  }
 
   @ledger.region.clear(address, size)
   proof if applies {

@@ -4,6 +4,10 @@ part of badheap
 spec fn Heap.entry(self, slot: Int) -> blocks.Entry { @table.entry(@arena.ledger, slot) }
 spec fn Heap.is_live(self, slot: Int) -> Bool { @table.is_live(@arena.ledger, slot) }
 
+spec fn Heap.has_record(self, block: Block, record: Record) -> Bool {
+  @has(block) and @entry(blocks.slot_of(block)).is_for(record)
+}
+
 spec fn Heap.has_valid_parts(self) -> Bool {
   @arena.is_valid()
     and @table.first_page == @arena.first_table_page()
@@ -292,6 +296,62 @@ proof fn only_block_moved(
   prove before.is_live(slot)
   prove after.holds_blocks()
   prove after.has_separate_blocks()
+}
+
+// The block's entry has a new size, and just the cells that it gained or lost have changed hands.
+proof fn only_block_resized(before: Heap, after: Heap, block: Block, size: Int) {
+  spec slot = blocks.slot_of(block)
+  spec (was, now) = (before.entry(slot), after.entry(slot))
+
+  require before.is_valid(), before.has(block), identical(after.table, before.table)
+  require after.arena.follows(before.arena), after.has_entries_but(before, slot)
+  require now.serial == was.serial, now.address == was.address, now.allowance == was.allowance
+  require now.size == size
+  require every page: Int {
+    page < before.table.first_page
+      or after.arena.ledger.is_placed(page) == before.arena.ledger.is_placed(page)
+  }
+
+  require every cell in was.end()..now.end() { not before.arena.is_held(cell) }
+  require every cell: Int {
+    after.arena.is_held(cell)
+      == (after.slot_has(slot, cell)
+        or (before.arena.is_held(cell) and not before.slot_has(slot, cell)))
+  }
+
+  require after.arena.has_held_bytes_of(before.arena, was.start(), was.end())
+
+  claim after.follows(before, block)
+
+  others_stay(before, after, slot, block, was.start(), was.end())
+  still_wastes_nothing(before, after, slot)
+  prove after.arena.is_held(now.end() - 1)
+  prove every other in 0..before.table.slot_limit {
+    if other != slot and before.is_live(other) {
+      before.entry(other).end() <= now.start() or now.end() <= before.entry(other).start()
+    }
+  } by {
+    prove before.is_live(slot), before.arena.is_held(before.entry(other).start())
+  }
+
+  prove after.holds_blocks()
+  prove after.has_separate_blocks()
+}
+
+// A block that was refused a larger size only had the rest of its last cell written.
+proof fn only_tail_written(before: Heap, after: Heap, block: Block) {
+  spec slot = blocks.slot_of(block)
+  spec was = before.entry(slot)
+
+  require before.is_valid(), before.has(block), identical(after.table, before.table)
+  require after.arena.spares_all_but(before.arena, was.start(), was.end())
+  require after.arena.holds(before.cells_of(block))
+  require after.has_bytes_of(before, was.address, was.size)
+
+  claim after.follows(before, block), after.keeps_blocks_of(before, none)
+
+  blocks.entries_stay(after.table, before.arena.ledger, after.arena.ledger)
+  only_block_resized(before, after, block, was.size)
 }
 
 proof fn stays_within_allowance(placed_in: spaces.CellMap, heap: Heap, block: Block) {

@@ -8,7 +8,7 @@ pub spec fn Arena.holds_bytes(self, address: Int, size: Int) -> Bool {
 }
 
 // Whether these bytes have been written, and their faults recorded. Only a fault can move a page.
-spec fn Arena.has_only_filled(self, before: Arena, address: Int, size: Int) -> Bool {
+pub spec fn Arena.has_only_filled(self, before: Arena, address: Int, size: Int) -> Bool {
   @spares_all_but(before, address / 16, (address + size + 15) / 16)
     and @has_taken_or_rescued(before)
     and (@has_freed_nothing(before)
