@@ -200,6 +200,23 @@ spec fn Heap.has_resized(self, before: Heap, block: Block, size: Int) -> Bool {
     and @has_bytes_of(before, before.address_of(block), min(size, before.size_of(block)))
 }
 
+// Whether the further cells that the block needs at this size are in the region, and are free.
+spec fn Heap.has_cells_for(self, block: Block, size: Int) -> Bool {
+  every cell in @cells_of(block).end..(@address_of(block) + size + 15) / 16 {
+    cell < @arena.ledger.region.bytes.size / 16 and @arena.map().is_free(cell)
+  }
+}
+
+// Whether any of the bytes that this size adds to the block is now known to be bad.
+spec fn Heap.gains_flaw(self, before: Heap, block: Block, size: Int) -> Bool {
+  spec start = before.address_of(block)
+  flaws.bad_between(@arena.map(), start + before.size_of(block), start + size) > 0
+}
+
+spec fn Heap.flaws_within(self, block: Block, size: Int) -> Int {
+  flaws.bad_between(@arena.map(), @address_of(block), @address_of(block) + size)
+}
+
 spec fn Heap.has_bytes_of(self, before: Heap, address: Int, size: Int) -> Bool {
   every at in address..address + size {
     @arena.ledger.region.bytes.get(at) == before.arena.ledger.region.bytes.get(at)
@@ -542,9 +559,15 @@ pub fn Heap.resize(edit self, block: Block, size: Size) fails Problem | Bookkeep
     before.has(block) and @has_resized(before, block, size)
   }
 
-  // A block can always shrink, and asking for the size that it has changes nothing.
-  claim if before.is_sound() and fails Problem(_) {
-    not before.has(block) or size > before.size_of(block)
+  // It only gains a known flaw if it then has no more than it allowed.
+  claim if before.is_sound() and succeeds {
+    not @gains_flaw(before, block, size) or @flaws_within(block, size) <= @allowance_of(block)
+  }
+
+  // It can always shrink, and can grow over free cells if the added bytes have no flaw.
+  claim if before.is_sound() and fails Problem(_) and before.has(block) {
+    size > before.size_of(block)
+      and (not before.has_cells_for(block, size) or @gains_flaw(before, block, size))
   }
 
   claim if before.is_sound() and succeeds and size == before.size_of(block) {
@@ -565,8 +588,15 @@ fn Heap.grow(edit self, block: Block, record: Record, size: Size) {
     @follows(before, block) and @arena.puts_stranded_first(before.arena)
   }
 
-  claim if applies and fails Problem { @keeps_blocks_of(before, none) }
-  claim if applies and succeeds { @has_resized(before, block, size) }
+  claim if applies and fails Problem {
+    @keeps_blocks_of(before, none)
+      and (not before.has_cells_for(block, size) or @gains_flaw(before, block, size))
+  }
+
+  claim if applies and succeeds {
+    @has_resized(before, block, size)
+      and (not @gains_flaw(before, block, size) or @flaws_within(block, size) <= record.allowance)
+  }
 
   var grown = Record { ..record, size }
   further = grown.cells_beyond(record)
@@ -576,12 +606,18 @@ fn Heap.grow(edit self, block: Block, record: Record, size: Size) {
 
   if not @arena.has_room_at(further) or @gains_too_many_flaws(record, size) { fail Problem.no_room }
   if further.count() > 0 { @arena.occupy(further) }
+  proof if applies { flaws.bad_counts_stay(before.arena.map(), @arena.map()) }
 
   (end, added) = (record.address + record.size, size - record.size)
   if not @arena.clear(end, added) {
     if @gains_too_many_flaws(record, size) {
+      spec refused = @arena.map()
       if further.count() > 0 { @arena.release(further) }
-      proof if applies { only_tail_written(before, self, block) }
+      proof if applies {
+        only_tail_written(before, self, block)
+        flaws.bad_counts_stay(refused, @arena.map())
+      }
+
       fail Problem.no_room
     }
 
@@ -593,6 +629,7 @@ fn Heap.grow(edit self, block: Block, record: Record, size: Size) {
   proof if applies {
     arenas.only_table_changed(cleared.arena, @arena)
     blocks.entries_stay(@table, before.arena.ledger, cleared.arena.ledger)
+    flaws.bad_counts_stay(cleared.arena.map(), @arena.map())
     only_block_resized(before, self, block, size)
   }
 
@@ -601,8 +638,30 @@ fn Heap.grow(edit self, block: Block, record: Record, size: Size) {
 
 // Whether growing to this size would give a block a known flaw, and leave it more than it allows.
 fn Heap.gains_too_many_flaws(self, record: Record, size: Size) -> Bool {
-  gained = @arena.flaws_in(record.address + record.size, size - record.size).size
-  gained > 0 and gained + @arena.flaws_in(record.address, record.size).size > record.allowance
+  spec map = @arena.map()
+  spec start = record.address
+  spec end = record.address + record.size
+  spec applies = @arena.is_valid() and size >= record.size and start + size <= map.rows * 1024
+  claim if succeeds and applies {
+    if flaws.bad_between(map, end, start + size) > 0 {
+      result or flaws.bad_between(map, start, start + size) <= record.allowance
+    } else {
+      not result
+    }
+  }
+
+  gained = @arena.flaws_in(record.address + record.size, size - record.size)
+  proof if applies { flaws.counts_listed(map, end, size - record.size, gained) }
+  if gained.is_empty() { return false }
+
+  kept = @arena.flaws_in(record.address, record.size)
+  proof if applies {
+    flaws.counts_listed(map, start, record.size, kept)
+    flaws.bad_splits(map, start, end, start + size)
+    prove gained.has(gained[0])
+  }
+
+  kept.size + gained.size > record.allowance
 }
 
 fn Heap.shrink(edit self, block: Block, record: Record, size: Size) {

@@ -226,8 +226,10 @@ pub fn Arena.release(edit self, cells: Cells) {
 
 // Whether each of these cells is in the region and is free. There may be none.
 pub fn Arena.has_room_at(self, cells: Cells) -> Bool {
-  claim if succeeds and @is_valid() and cells.start >= 0 and result {
-    @map().is_run(:free, cells.start, cells.end)
+  claim if succeeds and @is_valid() and 0 <= cells.start <= cells.end {
+    result == every cell in cells.start..cells.end {
+      cell < @ledger.region.bytes.size / 16 and @map().is_free(cell)
+    }
   }
 
   cells.count() == 0
@@ -245,6 +247,8 @@ pub fn Arena.flaws_in(self, address: Int, size: Int) -> List<Int> {
       result.has(offset) == flaws.is_known_bad(@map(), address + offset)
     }
   }
+
+  claim if succeeds { are_in(result, 0, size) }
 
   addresses = flaws.list(@space, @ledger, Cells.covering(address, size))
   proof unfold flaws.lists(@map(), addresses, address / 16, end)
@@ -651,6 +655,7 @@ pub fn Arena.clear(edit self, address: Int, size: Int) -> Bool {
   spec before = old self
   spec applies = before.is_valid() and before.holds_bytes(address, size)
   claim if succeeds and applies { @has_only_filled(before, address, size) }
+  claim if succeeds and applies and result { identical(@map(), before.map()) }
   claim if succeeds and applies {
     every at in 0..address {
       not before.is_held(at / 16) or @ledger.region.bytes[at] == before.ledger.region.bytes[at]

@@ -64,6 +64,20 @@ pub spec fn flaws_between(map: CellMap, start: Int, end: Int) -> Int {
   }
 }
 
+// The same, for the bytes at the addresses start..end.
+pub spec fn bad_between(map: CellMap, start: Int, end: Int) -> Int {
+  opaque
+
+  decreases end - start
+  claim result >= 0, end > start or result == 0
+
+  if end <= start {
+    0
+  } else {
+    bad_between(map, start, end - 1) + Int(is_known_bad(map, end - 1))
+  }
+}
+
 pub fn CellFlaws.add_addresses(self, edit addresses: List<Int>) {
   spec before = old addresses
   claim addresses.size == before.size + @bad_bytes.count_ones()

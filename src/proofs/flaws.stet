@@ -168,3 +168,53 @@ pub proof fn counts_grow(before: CellMap, after: CellMap) {
     count_grows(before, after, cells.start, cells.end)
   }
 }
+
+pub proof fn bad_splits(map: CellMap, start: Int, middle: Int, end: Int) {
+  require start <= middle <= end
+  decreases end - middle
+  claim bad_between(map, start, end)
+    == bad_between(map, start, middle) + bad_between(map, middle, end)
+
+  if middle < end { bad_splits(map, start, middle, end - 1) }
+}
+
+// A list that has the offset of each bad byte is at least as long as their count.
+pub proof fn counts_listed(map: CellMap, start: Int, size: Int, offsets: [Int]) {
+  require every offset in 0..size { offsets.has(offset) == is_known_bad(map, start + offset) }
+  decreases size
+  claim bad_between(map, start, start + size) <= offsets.count(offset => offset < size)
+  claim every offset in 0..size {
+    not offsets.has(offset) or bad_between(map, start, start + size) > 0
+  }
+
+  if size > 0 {
+    counts_listed(map, start, size - 1, offsets)
+    unfold bad_between(map, start, start + size)
+    counts_one_more(offsets, size - 1)
+  }
+}
+
+proof fn counts_one_more(offsets: [Int], last: Int) {
+  decreases offsets.size
+  claim offsets.count(offset => offset < last + 1)
+    >= offsets.count(offset => offset < last) + Int(offsets.has(last))
+
+  if offsets.size > 0 { counts_one_more(offsets[..offsets.size - 1], last) }
+}
+
+proof fn bad_count_stays(before: CellMap, after: CellMap, start: Int, end: Int) {
+  require has_flaws_of(after, before)
+  decreases end - start
+  claim bad_between(after, start, end) == bad_between(before, start, end)
+
+  if start < end { bad_count_stays(before, after, start, end - 1) }
+}
+
+pub proof fn bad_counts_stay(before: CellMap, after: CellMap) {
+  require has_flaws_of(after, before)
+  claim every start: Int, end: Int {
+    bad_between(after, start, end) == bad_between(before, start, end)
+  } by {
+    bad_count_stays(before, after, start, end)
+  }
+}
