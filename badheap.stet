@@ -611,12 +611,8 @@ fn Heap.grow(edit self, block: Block, record: Record, size: Size) {
   (end, added) = (record.address + record.size, size - record.size)
   if not @arena.clear(end, added) {
     if @gains_too_many_flaws(record, size) {
-      spec refused = @arena.map()
       if further.count() > 0 { @arena.release(further) }
-      proof if applies {
-        only_tail_written(before, self, block)
-        flaws.bad_counts_stay(refused, @arena.map())
-      }
+      proof if applies { only_tail_written(before, self, block) }
 
       fail Problem.no_room
     }

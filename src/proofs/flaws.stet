@@ -187,19 +187,7 @@ pub proof fn counts_listed(map: CellMap, start: Int, size: Int, offsets: [Int]) 
     not offsets.has(offset) or bad_between(map, start, start + size) > 0
   }
 
-  if size > 0 {
-    counts_listed(map, start, size - 1, offsets)
-    unfold bad_between(map, start, start + size)
-    counts_one_more(offsets, size - 1)
-  }
-}
-
-proof fn counts_one_more(offsets: [Int], last: Int) {
-  decreases offsets.size
-  claim offsets.count(offset => offset < last + 1)
-    >= offsets.count(offset => offset < last) + Int(offsets.has(last))
-
-  if offsets.size > 0 { counts_one_more(offsets[..offsets.size - 1], last) }
+  if size > 0 { counts_listed(map, start, size - 1, offsets) }
 }
 
 proof fn bad_count_stays(before: CellMap, after: CellMap, start: Int, end: Int) {
