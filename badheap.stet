@@ -600,15 +600,30 @@ fn Heap.grow(edit self, block: Block, record: Record, size: Size) {
 
   var grown = Record { ..record, size }
   further = grown.cells_beyond(record)
+  (end, added) = (record.address + record.size, size - record.size)
   prove if applies {
     before.is_live(blocks.slot_of(block)) and @arena.holds(record.cells())
   }
 
-  if not @arena.has_room_at(further) or @gains_too_many_flaws(record, size) { fail Problem.no_room }
-  if further.count() > 0 { @arena.occupy(further) }
-  proof if applies { flaws.bad_counts_stay(before.arena.map(), @arena.map()) }
+  // The rest of its last cell goes first, while there's room for a fault's details. Without those,
+  // the whole cell would count as bad, and so would bytes that the block keeps.
+  if further.count() > 0 and @arena.has_room_at(further) {
+    _ = @arena.clear(end, further.address() - end)
+  }
 
-  (end, added) = (record.address + record.size, size - record.size)
+  spec checked = @arena.map()
+  if not @arena.has_room_at(further) or @gains_too_many_flaws(record, size) {
+    proof if applies {
+      only_tail_written(before, self, block)
+      flaws.counts_each_bad(checked, end, end + added)
+    }
+
+    fail Problem.no_room
+  }
+
+  if further.count() > 0 { @arena.occupy(further) }
+  proof if applies { flaws.bad_counts_stay(checked, @arena.map()) }
+
   if not @arena.clear(end, added) {
     if @gains_too_many_flaws(record, size) {
       if further.count() > 0 { @arena.release(further) }

@@ -1021,7 +1021,7 @@ test "a block with too many flaws can grow over sound bytes, and is fit once the
 
 test "a fault that shows as the added bytes are cleared refuses a strict block" {
   var (heap, _, _, c) = heap_of_sevens()
-  (fault, size) = each((375, 60), (375, 600), (800, 600))
+  (fault, size) = each((375, 60), (375, 600), (375, 1344), (800, 600))
   heap.simulate_fault(fault, 0, :one)
   expect heap.resize(c, size) fails :no_room
   expect heap.read(c) == sevens(50) and heap.free_bytes() == 1280 - page_bytes

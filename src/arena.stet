@@ -655,7 +655,14 @@ pub fn Arena.clear(edit self, address: Int, size: Int) -> Bool {
   spec before = old self
   spec applies = before.is_valid() and before.holds_bytes(address, size)
   claim if succeeds and applies { @has_only_filled(before, address, size) }
-  claim if succeeds and applies and result { identical(@map(), before.map()) }
+  claim if succeeds and applies {
+    if result {
+      identical(@map(), before.map())
+    } else {
+      any bad in address..address + size { flaws.is_known_bad(@map(), bad) }
+    }
+  }
+
   claim if succeeds and applies {
     every at in 0..address {
       not before.is_held(at / 16) or @ledger.region.bytes[at] == before.ledger.region.bytes[at]

@@ -178,6 +178,15 @@ pub proof fn bad_splits(map: CellMap, start: Int, middle: Int, end: Int) {
   if middle < end { bad_splits(map, start, middle, end - 1) }
 }
 
+pub proof fn counts_each_bad(map: CellMap, start: Int, end: Int) {
+  decreases end - start
+  claim every address in start..end {
+    not is_known_bad(map, address) or bad_between(map, start, end) > 0
+  }
+
+  if start < end { counts_each_bad(map, start, end - 1) }
+}
+
 // A list that has the offset of each bad byte is at least as long as their count.
 pub proof fn counts_listed(map: CellMap, start: Int, size: Int, offsets: [Int]) {
   require every offset in 0..size { offsets.has(offset) == is_known_bad(map, start + offset) }
