@@ -43,6 +43,8 @@
 - Proposed homes aren't reserved, so those of different reports may overlap. `relocate` takes any proposed address that's aligned, free and within the block's allowance, unless it's perfect and a flawed hole suits the block.
 - A new home never overlaps the old one, so a block needs as much room again to move.
 - A resize isn't damage, and hides none in the bytes that are kept, which testing reports as usual. If just one byte had changed and a shrink cuts it off, it becomes a known fault, and the block isn't listed for it.
+- If a resize finds a fault in the block's last cell and there's no page for its details, the bytes that it keeps there count as bad too. Testing then lists the block if it has to move.
+- The details of a fault that a growing block finds in its own last cell may take the further cells. The resize is then `no_room`.
 - A block that's resized partway through its test is still tested in that pass.
 - A plan's site has as many cells as are wanted, and no more known flaws than are allowed. It starts at 0, or right after a block's cells, a page or a flawed cell. It's within the usable region, and overlaps no page, no suspect block, no block that must stay, and not the block that the room is for.
 - If a new block's record needs a page, each site is also tried with the next 192 bytes, if they have no known flaw and overlap none of those.

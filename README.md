@@ -33,6 +33,27 @@ flaws at [2], so moving to 16
 
 demo/main.stet is a fuller program, which draws a weather station's memory as it fails. Build it with `stet build demo/main.stet -o tmp/demo`, and run `tmp/demo`.
 
+## Resizing
+`resize` gives a block a new size where it is. It keeps its handle, its address and its need.
+
+```stet
+import local/badheap { Heap, Problem, Region }
+
+fn main() {
+  var heap = Heap(Region(65_536), known_bad: [50_000])
+  log = heap.allocate(40_000)
+  heap.resize(log, 41_000)
+  heap.resize(log, 51_000) catch Problem.no_room { Console.print("a bad byte is in the way") }
+  Console.print("the log has {heap.read(log).size} bytes, at {heap.address(log)}")
+}
+```
+```text
+a bad byte is in the way
+the log has 41000 bytes, at 0
+```
+
+A block grows if the further cells that it needs are free, and the added bytes are zeros, as in a new block. It's `no_room` if they aren't free, or if the added bytes have a flaw and the block would then have more than it allows. A block can always shrink, and the cells that it gives up are free at once. There's no report, so any fault that a resize finds is in the next one.
+
 ## Making room
 A `no_room` may only mean that the free space is in pieces. `plan_room` lists the moves that would make room, and you carry them out, in order.
 
@@ -78,6 +99,7 @@ If there's room already, no other block moves. Otherwise the plan clears one str
 | `Region(size)`, `stick(address, bit, value)` | Make simulated memory of under 4 GiB, and break a bit before the heap takes it. |
 | `Heap(region, known_bad)` | Sets up a heap. It only tests the memory that its bookkeeping takes. |
 | `allocate(size, need)`, `free(block)` | `need` is `:perfect`, the default, or `:tolerates(n)` for up to n known bad bytes. |
+| `resize(block, size)` | Grows or shrinks a block where it is. No block moves. |
 | `read(block)`, `write(block, bytes, offset)` | A write is read back. A read isn't checked. |
 | `test_step(budget)`, `passes()` | Tests up to `budget` more bytes: 1,024 by default, and at least 192. |
 | `report_faults(addresses)` | Takes bad bytes that you found some other way. |
@@ -111,6 +133,7 @@ With 2,000 blocks and 500 known faults in 1 MiB, a plan takes a few milliseconds
 - **A step that lists a block finds its home too,** beyond its budget, and again each pass until the block moves. That took 7 ms for a tolerant block among 16,000 free flaws.
 - **A dead word of bookkeeping stops the heap** when it's met, even if it's a spare one. Two dead bytes can be enough.
 - **Two changed bytes between scans make a block suspect,** even if both are known flaws that it tolerates.
+- **A shrink reads the whole block,** to tell whether any damage is in the part that's cut off. If several bytes had changed, it can't tell, and the block becomes suspect unless it keeps none. Growing only writes the added bytes.
 - **A suspect block's old place is free at once.** Until testing marches it, a strict block may land on its unlocated faults.
 
 ## What's proved
@@ -118,10 +141,12 @@ The claims are in badheap.stet, and their lemmas are in src/proofs/. They're abo
 
 **Proved:**
 - **Bookkeeping avoids known bad bytes.** No page is placed on a byte in `known_bad`, or on one that was known to be bad when the call began. That it also avoids those found during the same call is only tested.
-- **A block gets no more known flaws than it allowed,** and a strict one gets none, when it's allocated and when it's moved.
+- **A block gets no more known flaws than it allowed,** and a strict one gets none, when it's allocated and when it's moved. It only grows over a known flaw if it then has no more than it allowed.
 - **A flawed hole comes before a perfect one.** `allocate` only gives a perfect place if each free hole that was known to be flawed has too many flaws, or is needed for bookkeeping. The same goes for `relocate`, whatever was proposed. That's only tested while bookkeeping is stranded, and for the homes that a report proposes.
 - **Testing leaves every byte of every live block as it was.** Nor does any other call, apart from `simulate_fault`, change or move a block that it wasn't given.
 - **A call that's refused leaves every block as it was.** A freed block is gone, a written one stays where it is, and a moved one keeps its size and its allowance.
+- **A resized block has the size that was asked for,** and keeps its address, its allowance and the bytes that fit. Asking for the size that it has changes nothing.
+- **A live block can always shrink,** and is only refused a larger size if a further cell isn't free or an added byte is known to be bad. That a tolerant block does grow over the flaws that it allows is only tested.
 - **`allocate` doesn't refuse a block while the free space has room** for it and its record. That a new page of records waits until the others are full, and when the other calls refuse are only tested.
 - **A freed block's handle never names a block again,** and no call succeeds with it. That they fail with `unknown_block` in particular is only tested.
 - **No memory goes missing.** Every byte of a whole cell is free, a block's or a page's, and every page of records holds a live block's record. That `free_bytes` counts them rightly is only tested.
@@ -138,7 +163,8 @@ The claims are in badheap.stet, and their lemmas are in src/proofs/. They're abo
 - The reports, their proposed homes, and that `relocate` takes a proposal that suits.
 - That a block takes the lowest place, how long finding it takes, and that stranded bookkeeping moves once there's room.
 - That a plan works when it's carried out, that it's the one that the rules choose, and that there's only `no_room` if no stretch works.
-- What a block holds after it's allocated, written or moved.
+- What a block holds after it's allocated, written or moved, and in the bytes that a resize adds.
+- That a resize doesn't count as damage or hide any, and that a suspect block stays so.
 - How much damage the error correction survives, and that `BookkeepingLost` only comes after worse.
 
 Placement is compared with trying every address, planning with trying every stretch, and the whole heap with a plain model while bits fail at random.
