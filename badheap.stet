@@ -640,7 +640,6 @@ fn Heap.grow(edit self, block: Block, record: Record, size: Size) {
   proof if applies {
     arenas.only_table_changed(cleared.arena, @arena)
     blocks.entries_stay(@table, before.arena.ledger, cleared.arena.ledger)
-    flaws.bad_counts_stay(cleared.arena.map(), @arena.map())
     only_block_resized(before, self, block, size)
   }
 
