@@ -133,7 +133,7 @@ With 2,000 blocks and 500 known faults in 1 MiB, a plan takes a few milliseconds
 - **A step that lists a block finds its home too,** beyond its budget, and again each pass until the block moves. That took 7 ms for a tolerant block among 16,000 free flaws.
 - **A dead word of bookkeeping stops the heap** when it's met, even if it's a spare one. Two dead bytes can be enough.
 - **Two changed bytes between scans make a block suspect,** even if both are known flaws that it tolerates.
-- **A shrink reads the whole block,** to tell whether any damage is in the part that's cut off. If several bytes had changed, it can't tell, and the block becomes suspect unless it keeps none. Growing only writes the added bytes.
+- **A shrink reads the whole block,** to tell whether any damage is in the part that's cut off. If several bytes had changed, it can't tell, and the block becomes suspect unless it keeps none. Growing doesn't read the bytes that it keeps.
 - **A suspect block's old place is free at once.** Until testing marches it, a strict block may land on its unlocated faults.
 
 ## What's proved
@@ -147,7 +147,7 @@ The claims are in badheap.stet, and their lemmas are in src/proofs/. They're abo
 - **A call that's refused leaves every block as it was.** A freed block is gone, a written one stays where it is, and a moved one keeps its size and its allowance.
 - **A resized block has the size that was asked for,** and keeps its address, its allowance and the bytes that fit. Asking for the size that it has changes nothing.
 - **A live block can always shrink,** and is only refused a larger size if a further cell isn't free or an added byte is known to be bad. That a tolerant block does grow over the flaws that it allows is only tested.
-- **`allocate` doesn't refuse a block while the free space has room** for it and its record. That a new page of records waits until the others are full, and when the other calls refuse are only tested.
+- **`allocate` doesn't refuse a block while the free space has room** for it and its record. That a new page of records waits until the others are full, and when the other calls refuse, apart from `resize`, are only tested.
 - **A freed block's handle never names a block again,** and no call succeeds with it. That they fail with `unknown_block` in particular is only tested.
 - **No memory goes missing.** Every byte of a whole cell is free, a block's or a page's, and every page of records holds a live block's record. That `free_bytes` counts them rightly is only tested.
 - **A call that leaves a page stranded has taken no new page for fault details.** That each failing page counts as stranded until it moves, and that details are kept where there's room for both, are only tested.
