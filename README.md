@@ -139,15 +139,18 @@ With 2,000 blocks and 500 known faults in 1 MiB, a plan takes a few milliseconds
 ## What's proved
 The claims are in badheap.stet, and their lemmas are in src/proofs/. They're about a *sound* heap: its bookkeeping reads as it was written or not at all, no byte has two owners, and none is wasted. A new heap is sound, and every call keeps it so, with two exceptions. One is a call that fails with `BookkeepingLost`. The other is a new fault that makes a word of bookkeeping pass for another. Nothing is proved after either, or about a call that panics or never ends.
 
+A call is *refused* if it fails with a `Problem`. One that fails with `BookkeepingLost` may be half done, so a block may already have its new size. A byte is *known* to be bad if the heap has it on record. That it really is bad isn't proved, and the record can take in the other 15 bytes of a bad byte's cell. A page is *stranded* if its memory has failed and it has yet to move.
+
 **Proved:**
 - **Bookkeeping avoids known bad bytes.** No page is placed on a byte in `known_bad`, or on one that was known to be bad when the call began. That it also avoids those found during the same call is only tested.
 - **A block gets no more known flaws than it allowed,** and a strict one gets none, when it's allocated and when it's moved. It only grows over a known flaw if it then has no more than it allowed.
-- **A flawed hole comes before a perfect one.** `allocate` only gives a perfect place if each free hole that was known to be flawed has too many flaws, or is needed for bookkeeping. The same goes for `relocate`, whatever was proposed. That's only tested while bookkeeping is stranded, and for the homes that a report proposes.
+- **A flawed hole comes before a perfect one.** `allocate` only gives a perfect place if each free hole that was known to be flawed has too many flaws, or went to bookkeeping in that call. The same goes for `relocate`, whatever was proposed. The rule is only tested for a move that's made while a page is stranded, and for the homes that a report proposes.
 - **Testing leaves every byte of every live block as it was.** Nor does any other call, apart from `simulate_fault`, change or move a block that it wasn't given.
-- **A call that's refused leaves every block as it was.** A freed block is gone, a written one stays where it is, and a moved one keeps its size and its allowance.
+- **A refused call leaves every block's address, size, allowance and bytes as they were.** It may still add known faults, even in the block that it was given, and use free space to record them.
+- **A freed block is gone,** a written one stays where it is, and a moved one keeps its size and its allowance.
 - **A resized block has the size that was asked for,** and keeps its address, its allowance and the bytes that fit. Asking for the size that it has changes nothing.
-- **A live block can always shrink,** and is only refused a larger size if a further cell isn't free or an added byte is known to be bad. That a tolerant block does grow over the flaws that it allows is only tested.
-- **`allocate` doesn't refuse a block while the free space has room** for it and its record. That a new page of records waits until the others are full, and when the other calls refuse, apart from `resize`, are only tested.
+- **A live block can always shrink,** and is only refused a larger size if a further cell isn't free, or an added byte is known to be bad by the end of the call. That a tolerant block does grow over the flaws that it allows is only tested.
+- **`allocate` doesn't refuse a block while the free space has room** for it and its record, counting the faults that the call itself finds. That a new page of records waits until the others are full is only tested.
 - **A freed block's handle never names a block again,** and no call succeeds with it. That they fail with `unknown_block` in particular is only tested.
 - **No memory goes missing.** Every byte of a whole cell is free, a block's or a page's, and every page of records holds a live block's record. That `free_bytes` counts them rightly is only tested.
 - **A call that leaves a page stranded has taken no new page for fault details.** That each failing page counts as stranded until it moves, and that details are kept where there's room for both, are only tested.
@@ -160,6 +163,7 @@ The claims are in badheap.stet, and their lemmas are in src/proofs/. They're abo
 
 **Only tested:**
 - That steps are small, that a pass ends and covers the region, and that the faults which a march, a write or a checksum finds are recorded, and no sound cell is blamed.
+- That `free`, `read`, `write`, `relocate` and `report_faults` only refuse what they should.
 - The reports, their proposed homes, and that `relocate` takes a proposal that suits.
 - That a block takes the lowest place, how long finding it takes, and that stranded bookkeeping moves once there's room.
 - That a plan works when it's carried out, that it's the one that the rules choose, and that there's only `no_room` if no stretch works.
