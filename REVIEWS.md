@@ -50,3 +50,46 @@ README.md or NOTES.md allows each of these, but each could hurt a user. Regions 
 9. **A word of bookkeeping that passes for another gives wrong data with no warning.** With all 96 bits of a record's address word stuck to a valid pattern, `read` returned another block's bytes. README.md puts the chance at two scrambled words in a million.
 
 These still happen, and the owner has already accepted them: a strict block lands on a suspect block's old place, a dead spare word stops the heap, and another heap's handle reads a different block.
+
+## 2027-01-08, at f30f7a3
+Two more bugs, both of time. The code is the same as above, so that review's findings still stand.
+
+**Tried,** where that review didn't look, from a separate program that added the package. None of these showed a bug but the last:
+- README.md's examples and the demo, handles as keys of a map, and writing a block or the known faults back into the heap.
+- 200,000 random heaps of up to 70 KB whose caller follows each report. Each fault was reported once, and none of 421,550 advised moves was refused without a new fault.
+- Saving the blocks of the 93,942 of those that stopped with `BookkeepingLost`, and starting new heaps from `known_faults`. No read gave another block's bytes, and no fault was forgotten.
+- 17,220 plans for a live block in 16 to 127 KiB, with up to 40 allowances. Each matched a separate model of NOTES.md's rules, and worked.
+- A copy of the error-correcting code, with every error of three or four bits, of two bytes, or of one bit position in a word. None passes for a correctable one.
+- Times for small blocks in a failed bank, for writing in pieces, and with many stranded pages, in up to 1 GiB.
+
+### Bugs
+**1. One small tolerant allocation takes minutes to get past a failed bank that hasn't been tested.** Here a data line is stuck in the lower of two chips.
+```stet
+size = 256 << 20
+var heap = Heap(Region(size))
+for address in 0..size / 2 by 4 { heap.simulate_fault(address, 0, :one) }
+_ = heap.allocate(64, :tolerates(3))
+```
+- **Right:** seconds. NOTES.md says that this costs "as much as a few passes". A whole pass and then the same call take 9.6 s together, and a strict block takes 9.5 s. Both end at the same address.
+- **Seen:** 202 s, or about 21 passes. It grows faster than the region: 7.6 s in 32 MiB, and 58 s in 128 MiB. Smaller blocks are worse, and 16 bytes took 99 s in 128 MiB.
+
+**2. Every test step slows down with the number of stranded pages, so a pass that finds nothing new takes minutes.** Here the heap is full when the bank under its bookkeeping starts to fail.
+```stet
+var heap = Heap(Region(1 << 30))
+_ = heap.allocate(heap.free_bytes() - 192)
+for page in heap.page_addresses() { heap.simulate_fault(page, 0, :one) }
+while heap.passes() < 2 { _ = heap.test_step() }
+```
+- **Right:** about a second for the second pass, as before the faults (0.9 s), or when the pages had room to move (0.8 s). SPEC.md asks for small steps, and README.md gives 2 µs. These have no fault to record, no block to list and no free byte to try.
+- **Seen:** 266 s for that pass, or 240 µs a step, and 9 s in 256 MiB. With 256 MiB full of 16-byte blocks, and a bit stuck in every 128th byte, a pass took 351 s in place of 0.4 s.
+
+### For the owner to decide
+README.md or NOTES.md allows each of these, but each could hurt a user. The numbers go on from the list above.
+
+10. **Each move can add to a tolerant block's damage, past what it allows.** In 4,096 bytes, stick bit 0 of bytes 100 to 102 and 1100 to 1102 at zero, and run a pass. Fill 208 bytes that tolerate 3 with sevens, and relocate them. Six bytes are wrong, `flaws` has three, and the advice is `:stay`. A plan may move any such block to make room for another.
+11. **A failed write or move can make a readable block unreadable,** so it can't be saved. In 2,048 bytes, allocate 100, and stick bits 0 to 2 of bytes 1712 and 1713 at zero. It reads well. Writing 99 thirteens fails with `BookkeepingLost`, and then so do `read` and `address`, though only its checksum's word failed.
+12. **A known dead bank slows every tolerant allocation for good.** With the lowest 4 MiB of 16 dead and tested, 30,000 blocks of 256 bytes took 183 s with `:tolerates(3)`, and 0.03 s if strict.
+13. **Writing a flawed block in pieces takes time by the square of its size,** and README.md doesn't give that limit. A tolerant block of 64 MiB, with a flaw in each KiB, took 221 s in writes of 256 bytes, and 0.3 s in one.
+14. **Gap 7 doesn't need a failed bank.** In 1 MiB with one random byte in 250 stuck, which is within README.md's limit, a pass blamed 253 to 1,228 sound bytes, with 800 KB free. Nor does it need eight bad places for one page. In 65,536 bytes, stick a bit at 61050, 61200, 61350, 61500, 61800, 61950, 62100 and 62300, and report byte 100. Two pages meet four bad places each, and 120 sound bytes are blamed.
+15. **A few small blocks can keep any large one out, even with a plan.** In 65,536 bytes, allocate 780 of one byte, and keep every 60th. With 13 bytes in use and 59,760 free, a plan for 13,000 is `no_room`, since pages of records don't move.
+16. **Planning can take minutes on an ordinary heap.** With 190,000 random blocks of up to 200 bytes, 5,000 faults and 3 MB free in 41 MB, a plan for a tolerant block of 827 KB took 154 s to fail with `no_room`.
