@@ -1078,6 +1078,41 @@ test "a heap that has stopped resizes nothing" {
   expect heap.read(a) == sevens(100)
 }
 
+// Sticks the lowest bits of this byte and the next at zero.
+fn Heap.fail_two_bytes(edit self, address: Int, bit_count: Int) {
+  for at in [address, address + 1] {
+    for bit in 0..bit_count { @simulate_fault(at, bit, :zero) }
+  }
+}
+
+test "a write that stops the heap leaves its block readable" {
+  var heap = Heap(Region(2048))
+  block = heap.allocate(100)
+  heap.fail_two_bytes(1712, 3)
+  expect heap.read(block) == [0; 100]
+  expect heap.write(block, [13; 99]) fails BookkeepingLost { .. }
+  expect heap.address(block) == 0 and heap.read(block).size == 100 and heap.read(block)[99] == 0
+  expect heap.free(block) fails BookkeepingLost { .. }
+}
+
+test "a move that stops the heap leaves its block readable" {
+  var heap = Heap(Region(2048))
+  (block, _) = (heap.allocate(100), heap.allocate(768))
+  _ = heap.write(block, sevens(100))
+  heap.fail_two_bytes(1676, 8)
+  expect heap.relocate(block) fails BookkeepingLost { .. }
+  expect heap.read(block) == sevens(100)
+}
+
+test "a growth that stops the heap leaves its block readable" {
+  var heap = Heap(Region(2048))
+  block = heap.allocate(100)
+  _ = heap.write(block, sevens(100))
+  heap.fail_two_bytes(1680, 2)
+  expect heap.resize(block, 771) fails BookkeepingLost { .. }
+  expect heap.read(block).starts_with(sevens(100))
+}
+
 // A plain account of what the heap's users should see, to be checked after each random action.
 type Model {
   size: Int,
