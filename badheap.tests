@@ -1641,6 +1641,68 @@ test "however a fault is found, its details get no room while a page is stranded
   }
 }
 
+// Sticks a few bytes of a page as they are, so their word reads well until it has to change.
+fn Model.freeze_bytes(edit self, edit heap: Heap, edit rng: random.Rng) {
+  pages = heap.page_addresses()
+  word = pages[rng.below(pages.size)] + rng.below(16) * 12
+  for _ in 0..rng.between(1, 12) {
+    address = word + rng.below(12)
+    byte = heap.arena.bytes(address, 1)[0]
+    for bit in 0..8 {
+      @break_bit(edit heap, address, bit, StuckAt.all[(byte >> bit) & 1])
+    }
+  }
+}
+
+// The block that the failed call was given may have its new place or size.
+fn Model.check_saved(self, heap: Heap, given: Block) {
+  places = @owned.map(one => (heap.address(one.block), footprint(heap.read(one.block).size)))
+  for one in @owned {
+    (address, bytes) = (heap.address(one.block), heap.read(one.block))
+    expect places.count(place => overlap(place, (address, footprint(bytes.size)))) == 1
+    expect one.block == given or (address == one.address and bytes.size == one.bytes.size)
+    expect bytes.starts_with(@as_stored(address, one.bytes.first_items(bytes.size)))
+  }
+}
+
+test "whichever call stops the heap, each block that it wasn't freeing can be saved" (seed: u32) {
+  var rng = random.new(seed)
+  for _ in 0..10 {
+    var heap = Heap(Region(4096)), model = Model { size: 4096 }
+    for _ in 0..5 { model.allocate(edit heap, rng.between(1, 300), rng.below(3)) }
+    for index in 0..5 {
+      model.write(edit heap, index, 0, rng.bytes(model.owned[index].bytes.size))
+    }
+
+    while not model.owned.is_empty() {
+      model.freeze_bytes(edit heap, edit rng)
+      index = rng.below(model.owned.size)
+      one = model.owned[index]
+      fault = one.address + rng.below(footprint(one.bytes.size))
+      if rng.below(3) == 0 { model.break_bit(edit heap, fault, rng.below(8), :one) }
+      model.check(heap, heap.page_addresses())
+
+      {
+        match rng.below(8) {
+          0 => model.allocate(edit heap, rng.below(300), rng.below(3))
+          1 => model.free(edit heap, index)
+          2 => model.write(edit heap, index, 0, rng.bytes(rng.below(one.bytes.size + 1)))
+          3 => model.resize(edit heap, index, other_size(one.bytes.size, edit rng))
+          4 => model.relocate(edit heap, index, model.propose(heap, edit rng))
+          5 => model.report_fault(edit heap, model.stuck.keys()[rng.below(model.stuck.size)].0)
+          6 => model.plan_moves(edit heap)
+          else => model.test_step(edit heap, 2048)
+        }
+      } catch BookkeepingLost(loss) {
+        model.check_loss(loss)
+        model.check_saved(heap, one.block)
+        expect heap.plan_moves() fails BookkeepingLost { .. }
+        break
+      }
+    }
+  }
+}
+
 // What a plan has to make room for, in bytes.
 data Wanted { size: Int, allowance: Int = 0, needs_page: Bool = false, is_page: Bool = false }
 

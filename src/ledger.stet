@@ -206,6 +206,9 @@ pub fn Ledger.set(edit self, index: Size, word: u64) {
     @words.at(index) == word and @differs_only_in(old self, index, index + 1)
   }
 
+  // A write that doesn't hold changes nothing, so whatever could be read before it still can be.
+  claim if fails { identical(self, old self) }
+
   spec before = self
   @store(index, word)
   @words = proof_only(Words { written: @words.written.with_entry(index, word) })
