@@ -20,6 +20,7 @@
 13. Planning changes nothing that a caller can see, including later reports and the progress of testing.
 14. A resize never moves the block, and changes neither the bytes that it keeps nor any other block.
 15. A refused resize leaves the block's size and contents as they were.
+16. A call that stops the heap leaves every readable block readable, apart from one that it was freeing. A read never gives another block's bytes.
 
 ## Other rules
 - A fault in a live block is found in three ways: a write is read back, testing reads the block against a checksum, and the caller can report an address.

@@ -114,7 +114,8 @@ A `Report` has the `new_faults` and the `affected` blocks, each with the advice 
 ## How it works
 - **Testing.** A pass runs March C- over the free space and the bookkeeping. Live blocks are only read, against a checksum that locates one changed byte. If several changed, the block is suspect and is advised to move. Telling those apart rests on a 32-bit hash, so it can be fooled by chance.
 - **Bookkeeping lives in the failing region,** in movable pages of 192 bytes. It takes 5% of the region, a page for each KiB that has flaws, and a page for every three blocks' records. `free` gives a page of records back as soon as it's empty. A directory of the pages is outside the region and is assumed to be sound. It takes 4 bytes a page and doesn't shrink, with 4 more for each that's been given back and not yet taken again.
-- **Each 12-byte word of it survives** two wrong bits, or any damage to one byte. A call that meets worse fails with `BookkeepingLost`, though about two scrambled words in a million would pass for correctable ones. Each word is read back as it's written, so that can only fool the heap if a word is damaged afterward. If a loss interrupts a change, the heap refuses all further ones, but blocks whose records survive can still be read.
+- **Each 12-byte word of it survives** two wrong bits, or any damage to one byte. A call that meets worse fails with `BookkeepingLost`, though about two scrambled words in a million would pass for correctable ones. Each word is read back as it's written, and put back as it was if it didn't hold, so that can only fool the heap if a word is damaged afterward.
+- **If a loss interrupts a change, the heap stops** and refuses all further ones. Every block that could be read before that call still gives its address and its bytes, unless the call was freeing it. The block that the call was given may have its old or its new place, size and contents.
 - **A failing page gets room first,** ahead of a new page of fault details. If the details then have no place, all 16 bytes of the cell count as bad.
 - **Pages need perfect stretches.** With faults scattered through more than about one byte in 200, those run out before the free space does.
 

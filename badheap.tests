@@ -145,7 +145,7 @@ test "a record that failed as it was written doesn't lead to another block's byt
 
   expect heap.address(block) == 0
   expect heap.relocate(block, 496) fails BookkeepingLost { .. }
-  expect heap.read(block) fails BookkeepingLost { .. }
+  expect heap.address(block) == 0 and heap.read(block) == [0; 5]
   expect heap.read(other) == "other"
 }
 

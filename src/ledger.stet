@@ -27,9 +27,6 @@ pub type Ledger {
   pub region: Region,
   pub readonly directory: List<u32>,
   pub readonly words: ProofOnly<Words>,
-  // The address of a word that didn't hold what was written to it, and so may pass for another. The
-  // heap writes nothing after that, so there's only one.
-  spoiled: Int? = none,
 }
 
 pub spec type Words { written: SpecMap<Int, u64> }
@@ -194,7 +191,6 @@ pub fn Ledger.get(self, index: Size) -> u64 {
   claim if succeeds and @is_valid() { result == @words.at(index) }
 
   address = @word_address(index)
-  if address == @spoiled { fail BookkeepingLost { address } }
   stored = @region.bytes[address..address + codeword.stored_size]
   prove if @is_valid() { can_only_read_as(@region.bytes, address, @words.at(index)) }
 
@@ -215,7 +211,8 @@ pub fn Ledger.set(edit self, index: Size, word: u64) {
   proof if before.is_valid() { stays_valid_after_set(before, self, index) }
 }
 
-// Fails if the word doesn't read back, even with correction.
+// Fails if the word doesn't read back, even with correction. It then puts back the old bytes, which
+// the stuck bits agree with, since what's there might be unreadable or pass for another word.
 fn Ledger.store(edit self, index: Size, word: u64) {
   spec start = (old self).start(index / page_words) + (index % page_words) * 12
   claim @is_placed(index / page_words)
@@ -226,15 +223,19 @@ fn Ledger.store(edit self, index: Size, word: u64) {
   }
 
   claim if succeeds { can_only_read_as(@region.bytes, start, word) }
+  claim if fails { identical(self, old self) }
 
   (address, encoded) = (@word_address(index), codeword.encode(word))
+  var replaced = [u8(0); codeword.stored_size]
+  replaced.copy_from(@region.bytes[address..address + codeword.stored_size])
   @region.write(address, encoded)
   stored = @region.bytes[address..address + codeword.stored_size]
 
   // Comparing the parts as they were stored is faster than one load that straddles them.
   is_intact = stored[..8] == encoded[..8] and stored[8..] == encoded[8..]
   if not is_intact and codeword.decode(stored) != word {
-    @spoiled = address
+    @region.write(address, replaced)
+    prove every at in 0..@region.bytes.size { @region.bytes[at] == (old @region.bytes)[at] }
     fail BookkeepingLost { address }
   }
 }

@@ -43,9 +43,10 @@ test "a word that stuck bits would turn into another is refused as it's written"
 
   ledger.set(1, 0)
   expect ledger.set(1, 1) fails BookkeepingLost { address: 12 }
+  expect ledger.get(1) == 0
 }
 
-test "a write succeeds just if its word can be read, and no other word ever is" (
+test "a write succeeds just if its word can be read, and otherwise changes nothing" (
   word: u64,
   other: u64,
   stuck: List<u8>,
@@ -62,9 +63,11 @@ test "a write succeeds just if its word can be read, and no other word ever is" 
     }
   }
 
+  before = copy ledger.region.bytes
   ledger.set(1, word) catch _ {
+    expect ledger.region.bytes == before
+    ledger.region.write(12, codeword.encode(word))
     expect codeword.decode(ledger.region.bytes[12..24]) != word
-    expect ledger.get(1) fails BookkeepingLost { address: 12 }
     return
   }
 

@@ -42,9 +42,14 @@ pub inline fn Region.write_byte(edit self, address: Size, value: u8) {
 
 pub inline fn Region.write(edit self, address: Size, values: [u8]) {
   require address + values.size <= @bytes.size
-  claim @bytes.size == old @bytes.size
+  claim @bytes.size == old @bytes.size, @stuck == old @stuck
   claim every at in 0..@bytes.size {
-    address <= at < address + values.size or @bytes[at] == (old @bytes)[at]
+    @bytes[at]
+      == if address <= at < address + values.size {
+        written((old @bytes)[at], @stuck[at], values[at - address])
+      } else {
+        (old @bytes)[at]
+      }
   }
 
   edit bytes = @bytes[address..address + values.size]
