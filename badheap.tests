@@ -1113,6 +1113,35 @@ test "a growth that stops the heap leaves its block readable" {
   expect heap.read(block).starts_with(sevens(100))
 }
 
+test "a refused growth leaves the room that it tried to its fault's details" {
+  var heap = Heap(Region(65_536))
+  log = heap.allocate(40_000, :tolerates(3))
+  heap.simulate_fault(40_500, 0, :one)
+  expect heap.resize(log, 62_272) fails :no_room
+  expect heap.known_faults() == [40_500] and heap.free_bytes() == 22_080
+  expect heap.plan_moves() == Report { new_faults: [40_500] }
+  heap.resize(log, 41_000)
+  expect heap.flaws(log) == [40_500]
+}
+
+test "a refused allocation leaves the room that it tried to its fault's details" {
+  var heap = Heap(Region(65_536))
+  heap.simulate_fault(40_500, 0, :one)
+
+  // The last of these would put up with the whole cell, and is only refused for its record.
+  expect heap.allocate(62_464, :tolerates(each(3, 0, 16))) fails :no_room
+  expect heap.known_faults() == [40_500] and heap.free_bytes() == 62_272
+  expect heap.plan_moves() == Report { new_faults: [40_500] }
+}
+
+test "a refused move leaves the room that it tried to its fault's details" {
+  var heap = Heap(Region(65_536))
+  heap.simulate_fault(40_500, 0, :one)
+  block = heap.allocate(31_136)
+  expect heap.relocate(block) fails :no_room
+  expect heap.known_faults() == [40_500] and heap.free_bytes() == 30_944
+}
+
 // A plain account of what the heap's users should see, to be checked after each random action.
 type Model {
   size: Int,
