@@ -1231,6 +1231,16 @@ fn Model.best_new_home(self, heap: Heap, size: Int, allowance: Int) -> Int? {
   })
 }
 
+// A sound byte is only blamed if its details have no place, or if eight have failed their test.
+// `vacated` is room that was in use until after the faults were found.
+fn Model.check_blame(self, heap: Heap, earlier_faults: [Int], vacated: [(Int, Int)] = []) {
+  known = heap.known_faults()
+  found = known.filter(address => not earlier_faults.has(address))
+  blamed = found.filter(address => not @stuck.any((place, _) => place.0 == address))
+  if blamed.is_empty() or Set.of(found.map(address => address / 16)).size >= 8 { return }
+  expect @best_home(@taken(heap) + vacated, known, 192, 0) is none
+}
+
 fn Model.allocate(edit self, edit heap: Heap, size: Int, allowance: Int) {
   (known, needs_page, pages) = (heap.known_faults(), @needs_page(heap), heap.record_pages())
   first_choice = @best_home(@taken(heap), known, size, allowance)
@@ -1238,6 +1248,7 @@ fn Model.allocate(edit self, edit heap: Heap, size: Int, allowance: Int) {
   block = heap.allocate(size, :tolerates(allowance)) catch :no_room {
     expect @best_new_home(heap, size, allowance) is none
     expect expected is none or heap.known_faults() != known
+    @check_blame(heap, known)
     return
   }
 
@@ -1261,6 +1272,8 @@ fn Model.allocate(edit self, edit heap: Heap, size: Int, allowance: Int) {
     address,
     bytes: @as_stored(address, List.filled(size, u8(0))),
   })
+
+  @check_blame(heap, known)
 }
 
 fn Model.write(edit self, edit heap: Heap, index: Int, offset: Int, bytes: [u8]) {
@@ -1298,6 +1311,7 @@ fn Model.resize(edit self, edit heap: Heap, index: Int, size: Int) {
     and @taken(heap).count(place => overlap(place, (one.address, footprint(size)))) == 1
   heap.resize(one.block, size) catch :no_room {
     expect not fits or one.is_too_flawed_at(size, heap.known_faults())
+    @check_blame(heap, known)
     return
   }
 
@@ -1308,6 +1322,7 @@ fn Model.resize(edit self, edit heap: Heap, index: Int, size: Int) {
   added = List.filled(max(size - one.bytes.size, 0), u8(0))
   @owned[index].bytes = @as_stored(one.address, one.bytes.first_items(size) + added)
   @owned[index].unwarned.retain(offset => offset < size)
+  @check_blame(heap, known)
   if size < one.bytes.size {
     stuck = Set.of(@stuck.keys().map(place => place.0)).keys()
     (had, has) = (count_in(stuck, one.address, one.bytes.size), count_in(stuck, one.address, size))
@@ -1331,11 +1346,12 @@ fn Model.landing(self, taken: [(Int, Int)], known: [Int], one: Owned, proposed: 
 }
 
 fn Model.relocate(edit self, edit heap: Heap, index: Int, proposed: Int?) {
-  earlier_faults = heap.known_faults()
+  (earlier_faults, taken) = (heap.known_faults(), @taken(heap))
   (size, allowance) = (@owned[index].bytes.size, @owned[index].allowance)
-  expected = @landing(@taken(heap), earlier_faults, @owned[index], proposed)
+  expected = @landing(taken, earlier_faults, @owned[index], proposed)
   outcome = heap.relocate(@owned[index].block, proposed) catch :no_room {
     expect @best_home(@taken(heap), heap.known_faults(), size, allowance) is none
+    @check_blame(heap, earlier_faults)
     return
   }
 
@@ -1354,6 +1370,7 @@ fn Model.relocate(edit self, edit heap: Heap, index: Int, proposed: Int?) {
   @check_report(heap, outcome, moved_from)
   @owned[index].is_in_doubt = false
   @check_rescue(heap, earlier_faults)
+  @check_blame(heap, earlier_faults, vacated: taken)
 }
 
 fn Model.break_bit(edit self, edit heap: Heap, address: Int, bit: Int, value: StuckAt) {
@@ -1640,14 +1657,7 @@ fn Model.break_several(edit self, edit heap: Heap, edit rng: random.Rng) {
 
   @check_report(heap, outcome)
   @check_rescue(heap, earlier_faults)
-
-  // A sound byte is only blamed if the details have no place, or eight have failed their test.
-  known = heap.known_faults()
-  found = known.filter(address => not earlier_faults.has(address))
-  if found.any(address => not @stuck.any((place, _) => place.0 == address)) {
-    expect @best_home(@taken(heap), known, 192, 0) is none
-      or Set.of(found.map(address => address / 16)).size >= 8
-  }
+  @check_blame(heap, earlier_faults)
 }
 
 test "however a fault is found, its details get no room while a page is stranded" (seed: u32) {
@@ -1667,6 +1677,48 @@ test "however a fault is found, its details get no room while a page is stranded
     }
   } catch BookkeepingLost(loss) {
     model.check_loss(loss)
+  }
+}
+
+// A heap with two holes, which may be too small for a page, and a few faults that nobody has found.
+fn model_with_holes(edit rng: random.Rng) -> (Heap, Model) {
+  var heap = Heap(Region(4096)), model = Model { size: 4096 }
+  for largest in [1000, 250, 500, 700] {
+    model.allocate(edit heap, rng.below(largest), [0, 3, 20][rng.below(3)])
+  }
+
+  for _ in 0..rng.below(2) { model.allocate(edit heap, 16, 0) }
+  model.allocate(edit heap, heap.free_bytes(), 0)
+  for index in [3, 1] {
+    (start, size) = model.owned[index].place()
+    model.free(edit heap, index)
+    for _ in 0..rng.below(4) {
+      model.break_bit(edit heap, start + rng.below(size), rng.below(8), StuckAt.all[rng.below(2)])
+    }
+  }
+
+  // With two of these, the table may be full.
+  for _ in 0..rng.below(3) { model.allocate(edit heap, 16, rng.below(3)) }
+  (heap, model)
+}
+
+test "no sound byte is blamed for want of room that a call only tried" (seed: u32) {
+  var rng = random.new(seed)
+  for _ in 0..20 {
+    var (heap, model) = model_with_holes(edit rng)
+    for _ in 0..4 {
+      (pages, index) = (heap.page_addresses(), rng.below(model.owned.size))
+      room = max(heap.free_bytes() - rng.below(500), 0)
+      match rng.below(3) {
+        0 => model.allocate(edit heap, room, [0, 3, 20][rng.below(3)])
+        1 => model.resize(edit heap, index, model.owned[index].bytes.size + room)
+        else => model.relocate(edit heap, index, model.propose(heap, edit rng))
+      }
+
+      model.check(heap, pages)
+    }
+
+    model.plan_moves(edit heap)
   }
 }
 
