@@ -21,6 +21,7 @@
 14. A resize never moves the block, and changes neither the bytes that it keeps nor any other block.
 15. A refused resize leaves the block's size and contents as they were.
 16. A call that stops the heap leaves every readable block readable, apart from one that it was freeing. A read never gives another block's bytes.
+17. No sound byte counts as bad for want of room that the call tried and then gave back.
 
 ## Other rules
 - A fault in a live block is found in three ways: a write is read back, testing reads the block against a checksum, and the caller can report an address.
@@ -32,6 +33,7 @@
 - Placement counts the flaws in all of a block's cells. After that, only those inside its size affect it.
 - A byte that's known to be bad stays so, even if it later passes a march.
 - If no page can be found to record which byte of a cell failed, all 16 count as bad and are reported. A failing page gets room first, and where there's room for both, only the bad byte counts.
+- Room that an allocation, a growth or a move only tried is room for details, once the block and its record have what they keep. If details get some, a new or moving block's place is chosen again. A search for a page that gave up is only made again if that room is above the last place that it tried.
 - Each bad byte is in one report's `new_faults`, apart from those in `known_bad`. One that's found by a call that returns no report is in the next.
 - A stuck bit in a live block isn't noticed while it agrees with the data.
 - A suspect block stays so until it moves, even if it's resized or all of it is written again.
@@ -45,7 +47,7 @@
 - A new home never overlaps the old one, so a block needs as much room again to move.
 - A resize isn't damage, and hides none in the bytes that are kept, which testing reports as usual. If just one byte had changed and a shrink cuts it off, it becomes a known fault, and the block isn't listed for it.
 - If a resize finds a fault in the block's last cell and there's no page for its details, the bytes that it keeps there count as bad too. Testing then lists the block if it has to move.
-- The details of a fault that a growing block finds in its own last cell may take the further cells. The resize is then `no_room`.
+- The details of a fault that a growing block finds may take the further cells, if it's in the block's own last cell, or if the block can't put up with the whole cell. The resize is then `no_room`.
 - A block that's resized partway through its test is still tested in that pass.
 - A plan's site has as many cells as are wanted, and no more known flaws than are allowed. It starts at 0, or right after a block's cells, a page or a flawed cell. It's within the usable region, and overlaps no page, no suspect block, no block that must stay, and not the block that the room is for.
 - If a new block's record needs a page, each site is also tried with the next 192 bytes, if they have no known flaw and overlap none of those.

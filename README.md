@@ -116,7 +116,7 @@ A `Report` has the `new_faults` and the `affected` blocks, each with the advice 
 - **Bookkeeping lives in the failing region,** in movable pages of 192 bytes. It takes 5% of the region, a page for each KiB that has flaws, and a page for every three blocks' records. `free` gives a page of records back as soon as it's empty. A directory of the pages is outside the region and is assumed to be sound. It takes 4 bytes a page and doesn't shrink, with 4 more for each that's been given back and not yet taken again.
 - **Each 12-byte word of it survives** two wrong bits, or any damage to one byte. A call that meets worse fails with `BookkeepingLost`, though about two scrambled words in a million would pass for correctable ones. Each word is read back as it's written, and put back as it was if it didn't hold, so that can only fool the heap if a word is damaged afterward.
 - **If a loss interrupts a change, the heap stops** and refuses all further ones. Every block that could be read before that call still gives its address and its bytes, unless the call was freeing it. The block that the call was given may have its old or its new place, size and contents.
-- **A failing page gets room first,** ahead of a new page of fault details. If the details then have no place, all 16 bytes of the cell count as bad.
+- **A failing page gets room first,** ahead of a new page of fault details. If the details then have no place, or the search for one gives up on bad places, all 16 bytes of the cell count as bad. Room that a call only tried, and doesn't keep, is room for details.
 - **Pages need perfect stretches.** With faults scattered through more than about one byte in 200, those run out before the free space does.
 
 Freeing and allocating a block takes 1 to 2 µs in a region of 1 MiB, and about 9 µs in one of 4 GiB. A default test step takes about 2 µs. A tolerant request may have to try every free flaw, at up to 0.5 µs each. To measure these, build bench/main.stet and give it a size in bytes.

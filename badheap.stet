@@ -315,6 +315,66 @@ fn Heap.add_block(edit self, size: Size, allowance: Size) -> Block {
       )
   }
 
+  // Fault details only get the room that's left once the block and its record have theirs. They may
+  // show that a place suits after all, so the block is then placed again.
+  @arena.confirm_blame()
+  spec start = self
+  proof if applies { only_spared(before, self) }
+  loop {
+    invariant if applies { @is_trying_room(before, start.arena) }
+
+    spec earlier = self
+    block = @place_block(size, allowance) catch Problem(problem) {
+      spec refused = self
+      proof if applies { follows_in_turn(before, start.arena, earlier, self, none) }
+      if not @arena.lift_blame() { fail problem }
+      proof if applies { only_blame_lifted(before, start.arena, refused, self) }
+      continue
+    }
+
+    spec placed = self
+    proof if applies {
+      follows_in_turn(before, start.arena, earlier, self, none)
+      arenas.was_flawed_first(
+        before.arena.map(),
+        earlier.arena.map(),
+        @arena.map(),
+        @cells_of(block),
+        request_for(size, allowance),
+        none,
+      )
+    }
+
+    if not @arena.lift_blame() { return block }
+    proof if applies { only_blame_lifted(before, start.arena, placed, self) }
+    spec lifted = self
+    @remove_block(block)
+    proof if applies { follows_in_turn(before, start.arena, lifted, self, block) }
+  }
+}
+
+fn Heap.place_block(edit self, size: Size, allowance: Size) -> Block {
+  spec before = old self
+  spec applies = before.is_valid()
+  claim if applies and not fails BookkeepingLost {
+    @follows(before, none) and @arena.follows(before.arena) and @arena.serves_stranded(before.arena)
+  }
+
+  claim if applies and fails Problem { @has_no_room_for(request_for(size, allowance)) }
+  claim if applies and succeeds {
+    @has(result)
+      and not before.has(result)
+      and @size_of(result) == size
+      and @allowance_of(result) == allowance
+      and @is_within_allowance(result)
+      and placement.took_flawed_first(
+        before.arena.map(),
+        @arena.map(),
+        @cells_of(result),
+        request_for(size, allowance),
+      )
+  }
+
   request = Request { cell_count: blocks.cells_for(0, size).count(), allowance }
   prove request == request_for(size, allowance)
   var proposed: Cells? = none
@@ -452,10 +512,12 @@ fn Heap.remove_block(edit self, block: Block) {
   spec before = old self
   spec applies = before.is_valid()
   claim if applies and not fails BookkeepingLost {
-    @follows(before, block) and @arena.puts_stranded_first(before.arena)
+    @follows(before, block)
+      and @arena.follows(before.arena)
+      and @arena.serves_stranded(before.arena)
   }
 
-  claim if applies and fails Problem { @keeps_blocks_of(before, none) }
+  claim if applies and fails Problem(_) { not before.has(block) and @keeps_blocks_of(before, none) }
   claim if applies and succeeds { before.has(block) and @has_freed(block) }
 
   record = @record(block)
@@ -476,7 +538,9 @@ fn Heap.give_back(edit self, empty_page: u32) {
   spec applies = before.has_valid_parts()
     and before.arena.ledger.is_placed(gone)
     and not before.table.uses_page(before.arena.ledger, empty_page)
-  claim if succeeds and applies { @has_only_shrunk_table(before, gone) }
+  claim if succeeds and applies {
+    @has_only_shrunk_table(before, gone) and @arena.serves_stranded(before.arena)
+  }
 
   page = @table.drop_page(edit @arena.ledger, empty_page)
   spec dropped = @arena
@@ -605,6 +669,9 @@ fn Heap.grow(edit self, block: Block, record: Record, size: Size) {
     before.is_live(blocks.slot_of(block)) and @arena.holds(record.cells())
   }
 
+  @arena.confirm_blame()
+  spec start = @arena
+
   // The rest of its last cell goes first, while there's room for a fault's details. Without those,
   // the whole cell would count as bad, and so would bytes that the block keeps.
   if further.count() > 0 and @arena.has_room_at(further) {
@@ -627,7 +694,17 @@ fn Heap.grow(edit self, block: Block, record: Record, size: Size) {
   if not @arena.clear(end, added) {
     if @gains_too_many_flaws(record, size) {
       if further.count() > 0 { @arena.release(further) }
-      proof if applies { only_tail_written(before, self, block) }
+      spec tried = @arena
+      prove if applies {
+        tried.spares_all_but(start, record.cells().start, record.cells().end)
+      }
+
+      _ = @arena.lift_blame()
+      proof if applies {
+        arenas.still_follows(start, tried, @arena)
+        only_tail_written(before, self, block)
+        flaws.counts_each_bad(@arena.map(), end, end + added)
+      }
 
       fail Problem.no_room
     }
@@ -861,8 +938,7 @@ fn Heap.move_block(edit self, block: Block, proposed: Int?) -> Report {
 
   record = @record(block)
   contents = Contents { size: record.size, source: record.address }
-  first_choice = @arena.weigh_proposal(proposed, record.request())
-  home = @arena.claim_home(record.request(), first_choice?.address(), contents) else {
+  home = @arena.claim_next_home(record.request(), proposed, contents) else {
     proof if applies { only_spared(before, self) }
     fail Problem.no_room
   }
@@ -897,7 +973,6 @@ fn Heap.move_block(edit self, block: Block, proposed: Int?) -> Report {
         @arena.map(),
         home.cells,
         record.request(),
-        first_choice,
       )
     }
   }

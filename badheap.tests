@@ -1142,6 +1142,93 @@ test "a refused move leaves the room that it tried to its fault's details" {
   expect heap.known_faults() == [40_500] and heap.free_bytes() == 30_944
 }
 
+test "room that a call keeps isn't room for details" {
+  var heap = Heap(Region(2048))
+  log = heap.allocate(16, :tolerates(16))
+  heap.simulate_fault(20, 0, :one)
+  if each(true, false) {
+    heap.resize(log, 1664)
+  } else {
+    expect heap.address(heap.allocate(1600)) == 32
+  }
+
+  expect heap.known_faults() == whole_cell(16)
+}
+
+test "a cell that an earlier call blamed stays wholly bad when there's room again" {
+  var heap = Heap(Region(2048))
+  log = heap.allocate(16)
+  heap.simulate_fault(1000, 0, :one)
+  heap.free(heap.allocate(1648, :tolerates(16)))
+  heap.simulate_fault(20, 0, :one)
+  match each(0..3) {
+    0 => _ = heap.allocate(16)
+    1 => _ = heap.relocate(log)
+    else => expect heap.resize(log, 32) fails :no_room
+  }
+
+  expect heap.known_faults() == [20] + whole_cell(992)
+}
+
+test "room that a block gives up goes to its record ahead of any details" {
+  var heap = Heap(Region(1024), known_bad: whole_cell(192) + whole_cell(384) + whole_cell(576))
+  heap.simulate_fault(700, 0, :zero)
+  expect heap.address(heap.allocate(16)) == 208 and heap.page_addresses() == [832, 0]
+}
+
+test "a fault that's met on the way to a record's page gets the room that the block gives back" {
+  var heap = Heap(Region(2048))
+  heap.simulate_fault(1800, 0, :zero)
+  expect heap.allocate(1664) fails :no_room
+  expect heap.known_faults() == [1800]
+}
+
+test "a place that was turned down for a whole cell is taken once only its bad byte counts" {
+  var heap = Heap(Region(2048))
+  (gap, icon) = (heap.allocate(320), heap.allocate(32, :tolerates(1)))
+  _ = heap.allocate(heap.free_bytes())
+  heap.free(gap)
+  heap.simulate_fault(120, 0, :one)
+  expect heap.relocate(icon, 112).new_faults == [120]
+  expect heap.address(icon) == 96 and heap.page_addresses().has(128)
+}
+
+test "a refused call doesn't take up a search that gave up on bad places" {
+  var heap = Heap(Region(8192))
+  log = heap.allocate(16)
+  heap.fail_bank_below(16 + heap.free_bytes())
+  heap.simulate_fault(20, 0, :one)
+  expect heap.resize(log, 1000) fails :no_room
+  expect heap.known_faults().starts_with(whole_cell(16))
+}
+
+test "a search that gave up is made again if the room that was tried comes before its bad places" {
+  var heap = Heap(Region(8192))
+  (gap, log) = (heap.allocate(1920), heap.allocate(16))
+  size = 16 + heap.free_bytes()
+  heap.free(gap)
+  heap.fail_bank_below(1920)
+  heap.simulate_fault(3000, 0, :one)
+  expect heap.resize(log, size) fails :no_room
+  expect heap.known_faults().filter(address => address >= 1920) == [3000]
+}
+
+test "the room that a refused call tried goes to a stranded page first" {
+  var heap = Heap(Region(4096))
+  room = each(208, 400)
+  block = heap.allocate(1792 - room)
+  heap.fail_bank_below(3712)
+  _ = heap.report_faults(whole_cell(4000))
+  expect heap.has_stranded_bookkeeping()
+
+  fault = 1792 - room
+  heap.simulate_fault(fault, 0, :one)
+  expect heap.resize(block, 1792) fails :no_room
+  expect not heap.has_stranded_bookkeeping()
+  expect heap.known_faults().filter(address => address < 1792)
+    == if room == 208 { whole_cell(fault) } else { [fault] }
+}
+
 // A plain account of what the heap's users should see, to be checked after each random action.
 type Model {
   size: Int,
@@ -1258,9 +1345,12 @@ fn Model.allocate(edit self, edit heap: Heap, size: Int, allowance: Int) {
   if now_known == known { expect address == expected }
 
   // The best place is only given up if it turned out to have too many flaws, or to leave no room
-  // for the record's page.
+  // for the record's page, or if it has gone to their details.
   start = first_choice else panic("the heap found room where there's none")
-  if address != start and count_in(now_known, start, footprint(size)) <= allowance {
+  has_details = heap.detail_pages().any(page => overlap((page, 192), (start, footprint(size))))
+  if address != start
+      and not has_details
+      and count_in(now_known, start, footprint(size)) <= allowance {
     new_page = heap.record_pages().filter(page => not pages.has(page)).first()
     taken = @taken(heap).filter(place => place.0 != new_page)
     expect needs_page and @best_home(taken + [(start, footprint(size))], now_known, 192, 0) is none
@@ -1305,12 +1395,22 @@ fn Owned.is_too_flawed_at(self, size: Int, known: [Int]) -> Bool {
   count_in(known, @address, size) > max(@allowance, count_in(known, @address, @bytes.size))
 }
 
+fn Model.has_cells_for(self, heap: Heap, one: Owned, size: Int) -> Bool {
+  one.address + footprint(size) <= @size
+    and @taken(heap).count(place => overlap(place, (one.address, footprint(size)))) == 1
+}
+
 fn Model.resize(edit self, edit heap: Heap, index: Int, size: Int) {
   (one, known) = (@owned[index], heap.known_faults())
-  fits = one.address + footprint(size) <= @size
-    and @taken(heap).count(place => overlap(place, (one.address, footprint(size)))) == 1
+  fits = @has_cells_for(heap, one, size)
   heap.resize(one.block, size) catch :no_room {
-    expect not fits or one.is_too_flawed_at(size, heap.known_faults())
+    // The details of a fault that it has just met may have taken the cells.
+    now_known = heap.known_faults()
+    met_fault = count_in(now_known, one.address, footprint(size))
+      > count_in(known, one.address, footprint(size))
+    expect not fits
+      or one.is_too_flawed_at(size, now_known)
+      or (met_fault and not @has_cells_for(heap, one, size))
     @check_blame(heap, known)
     return
   }

@@ -22,6 +22,11 @@ pub type Arena {
   pub readonly unreported: List<Int> = [],
   // Pages whose memory has failed under them, and which are waiting for room to move.
   pub readonly stranded: Set<Int> = Set(),
+  // The cells that count as wholly bad for want of a page, each with the bytes that really failed.
+  // They only matter until the call ends, since it may yet give back room that it has tried.
+  pub readonly blamed: Map<Int, u16> = Map(),
+  // Where the last failed search for such a page gave up, or none if it ran out of room.
+  gave_up_at: Int? = none,
 }
 
 pub spec fn Arena.map(self) -> CellMap { @space.map(@ledger) }
@@ -42,6 +47,7 @@ pub spec fn Arena.is_valid(self) -> Bool {
   @space.is_valid(@ledger)
     and @ledger.region.bytes.size <= @space.rows * 1024
     and @has_aligned_pages()
+    and (every cell: Int { not @blamed.has(cell) or 0 <= cell < @space.rows * 64 })
     and every cell: Int { not (@map().is_free(cell) and @is_paged(cell)) }
 }
 
@@ -65,11 +71,23 @@ pub spec fn Arena.puts_stranded_first(self, before: Arena) -> Bool {
   @stranded.is_empty() or @has_no_new_detail_page(before)
 }
 
-// What every change keeps.
+// Whether this byte is known to be bad, and isn't just blamed along with its cell.
+pub spec fn Arena.is_bad_for_good(self, address: Int) -> Bool {
+  flaws.is_known_bad(@map(), address) and not is_only_blamed(@blamed, address)
+}
+
+pub spec fn Arena.keeps_faults_of(self, before: Arena) -> Bool {
+  every address: Int {
+    @is_bad_for_good(address) or not before.is_bad_for_good(address)
+  }
+}
+
+// What every change keeps, apart from `lift_blame`.
 pub spec fn Arena.follows(self, before: Arena) -> Bool {
   @is_valid()
     and @has_shape_of(before)
     and flaws.knows_all_of(@map(), before.map())
+    and @keeps_faults_of(before)
     and @has_pages_clear_of_flaws_in(before)
 }
 
@@ -258,6 +276,8 @@ pub fn Arena.flaws_in(self, address: Int, size: Int) -> List<Int> {
 
 // The bytes that have become known as bad since the last call, in order.
 pub fn Arena.take_new_faults(edit self) -> List<Int> {
+  // A byte that has been reported as bad can't be taken back.
+  @confirm_blame()
   @unreported.sort()
   replace(edit @unreported, [])
 }
@@ -347,8 +367,7 @@ pub fn Arena.record(edit self, addresses: [Int]) {
       and @has_taken_or_rescued(before)
       and @has_held_flaws_of(before, addresses)
       and every address in addresses {
-        flaws.is_known_bad(@map(), address)
-          and (before.is_paged(address / 16) or not @is_paged(address / 16))
+        @is_bad_for_good(address) and (before.is_paged(address / 16) or not @is_paged(address / 16))
       }
   }
 
@@ -357,34 +376,82 @@ pub fn Arena.record(edit self, addresses: [Int]) {
   if addresses.is_empty() { return }
 
   // All of the cells are marked first, so that no page for their details lands on one of them.
-  var unfiled = @mark(addresses)
+  @file_all(@mark(addresses))
+}
+
+// Files the bad bytes of these cells, which are marked already, and finds pages for them if it can.
+fn Arena.file_all(edit self, take unfiled: List<CellFlaws>) {
+  spec before = old self
+  spec items = old unfiled
+  spec applies = before.is_valid()
+    and every item in items { 0 <= item.cell < before.space.rows * 64 }
+  claim if succeeds and applies { @has_filed(before, items) }
+
   var misses_left = max_misses * unfiled.chunks_by(found => flaws.page_of(@space, found.cell)).size
   spec var pending = unfiled
   while unfiled.pop() is some(found) {
     invariant pending == unfiled
-    invariant if applies { @is_filing(before, addresses, unfiled) }
+    invariant if applies { @is_filing(before, items, unfiled) }
 
     spec earlier = self
     spec rest = unfiled
     prove pending == rest + [found]
-    proof if applies { cell_is_real(earlier, before, addresses, rest, found) }
+    proof if applies { cell_is_real(earlier, before, items, rest, found) }
     page = flaws.page_of(@space, found.cell)
     needs_page = found.bad_bytes != flaws.whole_cell and @ledger.page_address(page) is none
     if needs_page {
       more = @place_detail_page(page, edit misses_left)
       unfiled.extend(more)
-      proof if applies {
-        finds_more(before, earlier, self, addresses, rest, found, more)
-      }
+      proof if applies { finds_more(before, earlier, self, items, rest, found, more) }
     }
 
     spec placed = self
     @file(found)
-    proof if applies { files_one(before, placed, self, addresses, unfiled, found) }
+    proof if applies { files_one(before, placed, self, items, unfiled, found) }
     spec pending = unfiled
   }
 
-  proof if applies { ends_filing(before, self, addresses) }
+  proof if applies { ends_filing(before, self, items) }
+}
+
+// The cells that have been blamed so far stay wholly bad. A call that tries room starts with this.
+pub fn Arena.confirm_blame(edit self) {
+  claim @blamed.is_empty()
+  claim if (old self).is_valid() {
+    @is_as_it_was(old self) and identical(@map(), (old self).map())
+  }
+
+  if not @blamed.is_empty() { @blamed = Map() }
+}
+
+// If room has been given back since cells were blamed, this files their details, so that only their
+// bad bytes count. It then returns true, and a place that was chosen may no longer be the best.
+pub fn Arena.lift_blame(edit self) -> Bool {
+  spec before = old self
+  claim if succeeds and before.is_valid() {
+    if result { @has_only_lifted_blame(before) } else { identical(self, before) }
+  }
+
+  if @blamed.is_empty() or not @has_new_room_for_details() { return false }
+
+  blamed = replace(edit @blamed, Map())
+  @unreported.retain(address => not blamed.has(address / cell_bytes))
+  found = blamed.keys().sorted().map(cell => CellFlaws { cell, bad_bytes: blamed[cell] })
+  prove every item in found { blamed.get(item.cell) == item.bad_bytes }
+  prove every address: Int {
+    will_be_bad(@map(), found, address) or not before.is_bad_for_good(address)
+  }
+
+  @file_all(found)
+  true
+}
+
+// A search that gave up is only made again for a place that it would have come to first.
+fn Arena.has_new_room_for_details(self) -> Bool {
+  place = placement.for_page(@space, @ledger, page_cells)
+  if @gave_up_at is some(last_tried) { return place is some(home) and home.start > last_tried }
+  place is not none
+    or @blamed.any((cell, _) => @ledger.page_address(flaws.page_of(@space, cell)) is not none)
 }
 
 // Places this page if it can, once each stranded page has had one of the places that it finds. It
@@ -403,12 +470,17 @@ fn Arena.place_detail_page(edit self, page: Size, edit misses_left: Int) -> List
       @has_searched_for_page(before, unfiled) and not @ledger.is_placed(page)
     }
 
-    home = placement.for_page(@space, @ledger, page_cells) else break
+    home = placement.for_page(@space, @ledger, page_cells) else {
+      @gave_up_at = none
+      break
+    }
+
     proof if applies { is_sound_place(self, home) }
     faults = @march_free(home)
     if not faults.is_empty() {
       unfiled.extend(@mark(faults))
       misses_left -= 1
+      if misses_left == 0 { @gave_up_at = home.start }
     } else if not @stranded.is_empty() {
       @move_page(@stranded.key_at(0), home)
       misses_left += max_misses
@@ -435,6 +507,7 @@ fn Arena.mark(edit self, addresses: [Int]) -> List<CellFlaws> {
         @map().is_flawed(cell) == (before.map().is_flawed(cell) or flaws.names(addresses, cell))
       })
       and (every item in result { flaws.names(addresses, item.cell) })
+      and (every address in addresses { not is_only_blamed(@blamed, address) })
       and every address: Int {
         if addresses.has(address) or flaws.is_known_bad(before.map(), address) {
           will_be_bad(@map(), result, address)
@@ -449,6 +522,11 @@ fn Arena.mark(edit self, addresses: [Int]) -> List<CellFlaws> {
       @has_only_marked(before) and has_marked(before.map(), @map(), grouped[..done], marked)
     }
 
+    invariant every address: Int {
+      not is_only_blamed(@blamed, address)
+        or every other in grouped[..done] { not other.has(address) }
+    }
+
     spec earlier = self
     spec earlier_marked = marked
     known = flaws.of_cell(@space, @ledger, group.cell)
@@ -457,6 +535,7 @@ fn Arena.mark(edit self, addresses: [Int]) -> List<CellFlaws> {
       proof if applies { only_cell_marked(earlier, self, group.cell) }
     }
 
+    add_if_blamed(edit @blamed, group)
     bad_bytes = group.bad_bytes & ~known
     if bad_bytes != 0 { marked.push(CellFlaws { cell: group.cell, bad_bytes }) }
     proof if applies {
@@ -478,6 +557,17 @@ fn Arena.mark(edit self, addresses: [Int]) -> List<CellFlaws> {
   marked
 }
 
+// A fault in a blamed cell isn't new, but has to stay known if the blame is lifted.
+fn add_if_blamed(edit blamed: Map<Int, u16>, found: CellFlaws) {
+  claim every cell: Int { blamed.has(cell) == (old blamed).has(cell) }
+  claim every address: Int {
+    is_only_blamed(blamed, address)
+      == (is_only_blamed(old blamed, address) and not found.has(address))
+  }
+
+  if edit blamed.get(found.cell) is some(bad_bytes) { bad_bytes |= found.bad_bytes }
+}
+
 // Without a page for the details, the whole cell counts as bad, and is reported as such.
 fn Arena.file(edit self, found: CellFlaws) {
   spec before = old self
@@ -490,6 +580,7 @@ fn Arena.file(edit self, found: CellFlaws) {
       @unreported.push(address)
     }
 
+    if found.bad_bytes != flaws.whole_cell { @blamed[found.cell] = found.bad_bytes }
     proof if applies { filed_without_page(before, self, found) }
   } else {
     flaws.add_detail(@space, edit @ledger, found)
@@ -534,7 +625,7 @@ pub fn Arena.free_page(edit self, page: Size) {
   spec before = old self
   spec applies = before.is_valid() and page >= before.first_table_page()
   claim if succeeds and applies {
-    @keeps_held_cells(before) and @has_table_without(before, page)
+    @keeps_held_cells(before) and @has_table_without(before, page) and @serves_stranded(before)
   }
 
   home = @page_home(page) else panic("a page that's freed has a place")
@@ -659,7 +750,7 @@ pub fn Arena.clear(edit self, address: Int, size: Int) -> Bool {
     if result {
       identical(@map(), before.map())
     } else {
-      any bad in address..address + size { flaws.is_known_bad(@map(), bad) }
+      any bad in address..address + size { @is_bad_for_good(bad) }
     }
   }
 
@@ -740,7 +831,7 @@ fn Arena.home_at(self, address: Int, request: placement.Request) -> Cells? {
 }
 
 // The proposed place if it suits the request, except that a perfect one gives way to a flawed hole.
-pub fn Arena.weigh_proposal(self, proposed: Int?, request: placement.Request) -> Cells? {
+fn Arena.weigh_proposal(self, proposed: Int?, request: placement.Request) -> Cells? {
   claim if succeeds and @is_valid() and request.is_valid() and result is not none {
     placement.is_best(@map(), result, request)
   }
@@ -828,6 +919,8 @@ pub fn Arena.claim_home(
     @has_taken_or_rescued(before)
       and if result is some(home) {
         @has_claimed(before, home.cells, request)
+          and (@stranded.size < before.stranded.size
+            or before.map().is_run(:free, home.cells.start, home.cells.end))
           and ((proposed == home.cells.start * 16 and @has_freed_nothing(before))
             or placement.took_flawed_first(before.map(), @map(), home.cells, request))
       } else {
@@ -872,6 +965,56 @@ pub fn Arena.claim_home(
     // failed bank. Testing further around each miss keeps the work in proportion to the bank.
     if request.allowance > 0 and misses > 0 { @test_around(cells, misses * cells.count()) }
     misses += 1
+  }
+}
+
+// Claims a home for a block that's moving. Fault details can have the room that it tried and
+// doesn't keep. They may show that a place suits after all, so the home is then chosen again.
+pub fn Arena.claim_next_home(
+  edit self,
+  request: placement.Request,
+  proposed: Int?,
+  contents: Contents,
+) -> Home? {
+  spec before = old self
+  spec applies =
+    before.is_valid() and request.is_valid() and contents.size <= request.cell_count * 16
+  claim if succeeds and applies {
+    @has_taken_or_rescued(before)
+      and if result is some(home) {
+        @has_claimed(before, home.cells, request)
+          and placement.took_flawed_first(before.map(), @map(), home.cells, request)
+      } else {
+        @spares(before)
+      }
+  }
+
+  @confirm_blame()
+  spec start = self
+  loop {
+    invariant if applies { @spares(start) and @has_taken_or_rescued(start) }
+
+    spec chosen_in = self
+    first_choice = @weigh_proposal(proposed, request)
+    home = @claim_home(request, first_choice?.address(), contents)
+    spec tried = self
+    prove if applies { tried.follows(start) }
+    if not @lift_blame() {
+      proof if applies and home is some(kept) {
+        was_flawed_first(start.map(), chosen_in.map(), @map(), kept.cells, request, first_choice)
+      }
+
+      return home
+    }
+
+    proof if applies { still_follows(start, tried, self) }
+    spec lifted = self
+    if home is some(kept) {
+      @release(kept.cells)
+      proof if applies {
+        starts_again(start, chosen_in, tried, lifted, self, kept.cells, request)
+      }
+    }
   }
 }
 

@@ -102,6 +102,7 @@ proof fn same_pages(before: Arena, after: Arena) {
 
 // Words of bookkeeping were written, and no cell of a page was freed.
 pub proof fn only_words_changed(before: Arena, after: Arena) {
+  require identical(after.blamed, before.blamed)
   require before.is_valid(),
     after.space.is_valid(after.ledger),
     after.map().has_layout_of(before.map())
@@ -112,6 +113,7 @@ pub proof fn only_words_changed(before: Arena, after: Arena) {
 }
 
 proof fn only_map_changed(before: Arena, after: Arena, cells: Cells, is_free: Bool) {
+  require identical(after.blamed, before.blamed)
   require before.is_valid(), after.map().has_layout_of(before.map())
   require after.space.only_changed_map(before.ledger, after.ledger),
     not is_free or before.holds(cells)
@@ -128,6 +130,7 @@ proof fn only_map_changed(before: Arena, after: Arena, cells: Cells, is_free: Bo
 }
 
 proof fn only_bytes_changed(before: Arena, after: Arena, start: Int, end: Int) {
+  require identical(after.blamed, before.blamed)
   require before.is_valid(), identical(after.space, before.space)
   require identical(after.ledger.words, before.ledger.words),
     after.ledger.directory == before.ledger.directory
@@ -154,6 +157,7 @@ pub proof fn page_is_paged(arena: Arena, page: Int) {
 pub proof fn only_page_placed(before: Arena, after: Arena, page: Size, address: Int) {
   spec was = before.ledger.start(page)
 
+  require identical(after.blamed, before.blamed)
   require before.is_valid(),
     identical(after.space, before.space),
     after.ledger.has_placed(before.ledger, page, address)
@@ -200,6 +204,7 @@ spec fn are_page_homes(homes: [Cells], start: Int, end: Int) -> Bool {
 
 spec fn Arena.is_blank(self) -> Bool {
   @space.is_laid_out()
+    and @blamed.is_empty()
     and @ledger.region.bytes.size <= @space.rows * 1024
     and every index: Int { @ledger.words.at(index) == 0 }
 }
@@ -254,6 +259,7 @@ pub spec fn Arena.has_table_without(self, before: Arena, gone: Int) -> Bool {
 }
 
 proof fn only_page_removed(before: Arena, after: Arena, page: Size) {
+  require identical(after.blamed, before.blamed)
   require before.is_valid(), page >= before.first_table_page(), before.ledger.is_placed(page)
   require identical(after.space, before.space)
   require after.ledger.is_valid(), after.ledger.has_removed(before.ledger, page)
@@ -268,6 +274,7 @@ proof fn only_page_removed(before: Arena, after: Arena, page: Size) {
 }
 
 pub proof fn only_table_changed(before: Arena, after: Arena) {
+  require identical(after.blamed, before.blamed)
   require before.is_valid(), identical(after.space, before.space)
   require after.ledger.differs_only_in(before.ledger, before.first_table_page() * 16, 1 << 60)
   claim after.spares_cells(before), after.has_pages_of(before), is_alike(after.map(), before.map())
@@ -309,6 +316,7 @@ pub proof fn only_table_grew(before: Arena, after: Arena, page: Size, address: I
       after.is_paged(cell) == (page_has(address, cell) or before.is_paged(cell))
     }
 
+  require identical(after.blamed, before.blamed)
   require before.is_valid(), identical(after.space, before.space), not before.ledger.is_placed(page)
   require after.ledger.has_placed_and_written(
     before.ledger,
@@ -334,6 +342,7 @@ pub proof fn only_table_grew(before: Arena, after: Arena, page: Size, address: I
 
 // A bit got stuck, and the bookkeeping still reads true.
 pub proof fn only_region_changed(before: Arena, after: Arena) {
+  require identical(after.blamed, before.blamed)
   require before.is_valid(), after.ledger.is_valid(), identical(after.space, before.space)
   require identical(after.ledger.words, before.ledger.words),
     after.ledger.directory == before.ledger.directory

@@ -119,7 +119,8 @@ proof fn still_wastes_nothing(before: Heap, after: Heap, slot: Int) {
 
 // Only the cells in start..end, and one slot, have been touched. They're no other block's.
 proof fn others_stay(before: Heap, after: Heap, slot: Int, but: Block?, start: Int, end: Int) {
-  require before.is_valid(), after.arena.follows(before.arena), after.has_entries_but(before, slot)
+  require before.is_valid(), after.has_entries_but(before, slot)
+  require after.arena.is_valid(), after.arena.has_pages_clear_of_flaws_in(before.arena)
   require after.table.slot_limit >= before.table.slot_limit
   require after.arena.has_held_bytes_of(before.arena, start, end)
   require not before.is_live(slot)
@@ -153,12 +154,41 @@ proof fn only_spared(before: Heap, after: Heap) {
   only_tested(before, after)
 }
 
+// Whether it follows, and has been trying room since `start`, when no cell was blamed.
+spec fn Heap.is_trying_room(self, before: Heap, start: Arena) -> Bool {
+  start.blamed.is_empty()
+    and start.is_as_it_was(before.arena)
+    and @follows(before, none)
+    and @arena.follows(start)
+    and @arena.serves_stranded(before.arena)
+}
+
+proof fn follows_in_turn(before: Heap, start: Arena, earlier: Heap, after: Heap, but: Block?) {
+  require earlier.is_trying_room(before, start), after.follows(earlier, but)
+  require after.arena.follows(earlier.arena), after.arena.serves_stranded(earlier.arena)
+  require not (but is some(block) and before.has(block))
+  claim after.is_trying_room(before, start)
+}
+
+proof fn only_blame_lifted(before: Heap, start: Arena, tried: Heap, after: Heap) {
+  require tried.is_trying_room(before, start), identical(after.table, tried.table)
+  require after.arena.has_only_lifted_blame(tried.arena)
+  claim after.is_trying_room(before, start), after.keeps_blocks_of(tried, none)
+
+  arenas.still_follows(start, tried.arena, after.arena)
+  blocks.entries_stay(after.table, tried.arena.ledger, after.arena.ledger)
+  others_stay(tried, after, -1, none, 0, 0)
+  still_wastes_nothing(tried, after, -1)
+  prove after.is_valid()
+}
+
 proof fn only_bit_stuck(before: Heap, after: Heap, address: Int) {
   spec (was, now) = (before.arena.ledger, after.arena.ledger)
 
   require before.is_valid(),
     identical(after.table, before.table),
     identical(after.arena.space, before.arena.space)
+  require identical(after.arena.blamed, before.arena.blamed)
   require identical(now.words, was.words),
     now.directory == was.directory,
     now.has_bytes_of(was, address, address + 1)

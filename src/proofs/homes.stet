@@ -223,7 +223,6 @@ pub proof fn moves_flawed_first(
   after: CellMap,
   home: Cells,
   request: placement.Request,
-  proposed: Cells?,
 ) {
   require before.is_valid(), copied.is_valid(), only_fills_up(before, copied)
   require flaws.knows_all_of(after, copied)
@@ -232,7 +231,6 @@ pub proof fn moves_flawed_first(
   }
 
   require placement.took_flawed_first(before, copied, home, request)
-    or (proposed == home and placement.is_best(before, proposed, request))
   claim placement.has_flaws(after, home) or every hole: Cells {
     not before.is_run(:free, hole.start, hole.end)
       or not placement.could_have_had(before, after, home, hole, request)
@@ -262,4 +260,42 @@ pub proof fn gives_back(
   require before.is_valid(), claimed.has_claimed(before, cells, request), later.spares(claimed)
   require after.has_only_set(later, cells, true)
   claim after.spares(before)
+}
+
+pub proof fn was_flawed_first(
+  before: CellMap,
+  chosen_in: CellMap,
+  after: CellMap,
+  home: Cells,
+  request: placement.Request,
+  proposed: Cells?,
+) {
+  require before.is_valid(), chosen_in.is_valid(), flaws.knows_all_of(chosen_in, before)
+  require placement.took_flawed_first(chosen_in, after, home, request)
+    or (proposed == home
+      and placement.is_best(chosen_in, proposed, request)
+      and only_fills_up(chosen_in, after))
+  claim placement.took_flawed_first(before, after, home, request)
+
+  if placement.took_flawed_first(chosen_in, after, home, request) {
+    flaws.counts_grow(before, chosen_in)
+  } else {
+    placement.best_is_flawed_first(before, chosen_in, after, home, request)
+  }
+}
+
+proof fn starts_again(
+  start: Arena,
+  chosen_in: Arena,
+  claimed: Arena,
+  lifted: Arena,
+  after: Arena,
+  cells: Cells,
+  request: placement.Request,
+) {
+  require chosen_in.spares(start), claimed.has_claimed(chosen_in, cells, request)
+  require lifted.has_only_lifted_blame(claimed),
+    lifted.follows(start),
+    after.has_only_set(lifted, cells, true)
+  claim after.spares(start)
 }

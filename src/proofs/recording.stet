@@ -39,6 +39,21 @@ spec fn Arena.is_tidy(self, before: Arena) -> Bool {
     }
 }
 
+pub spec fn Arena.has_only_lifted_blame(self, before: Arena) -> Bool {
+  @is_tidy(before) and @keeps_faults_of(before)
+}
+
+spec fn is_only_blamed(blamed: Map<Int, u16>, address: Int) -> Bool {
+  opaque
+  address >= 0 and blamed.get(address / 16) is some(failed) and not has_bit(failed, address % 16)
+}
+
+spec fn Arena.blames_no_more_than(self, before: Arena) -> Bool {
+  every address: Int {
+    is_only_blamed(before.blamed, address) or not is_only_blamed(@blamed, address)
+  }
+}
+
 spec fn Arena.has_details_of(self, before: Arena) -> Bool {
   every cell: Int {
     flaws.detail(@map(), cell) == flaws.detail(before.map(), cell)
@@ -46,7 +61,10 @@ spec fn Arena.has_details_of(self, before: Arena) -> Bool {
 }
 
 spec fn Arena.has_only_marked(self, before: Arena) -> Bool {
-  @is_tidy(before) and @has_pages_of(before) and @has_details_of(before)
+  @is_tidy(before)
+    and @has_pages_of(before)
+    and @has_details_of(before)
+    and @blames_no_more_than(before)
 }
 
 spec fn Arena.has_only_filed(self, before: Arena, found: CellFlaws) -> Bool {
@@ -56,6 +74,11 @@ spec fn Arena.has_only_filed(self, before: Arena, found: CellFlaws) -> Bool {
     and @has_pages_of(before)
     and @map().has_cells_of(before.map())
     and (now == (was | found.bad_bytes) or (now == 0 and was == 0))
+    and (every address: Int {
+      is_only_blamed(before.blamed, address)
+        or not is_only_blamed(@blamed, address)
+        or (address / 16 == found.cell and was == 0 and not found.has(address))
+    })
     and every cell: Int {
       cell == found.cell or flaws.detail(@map(), cell) == flaws.detail(before.map(), cell)
     }
@@ -65,6 +88,7 @@ spec fn Arena.has_only_filed(self, before: Arena, found: CellFlaws) -> Bool {
 spec fn Arena.has_searched_for_page(self, before: Arena, found: [CellFlaws]) -> Bool {
   @is_tidy(before)
     and @has_details_of(before)
+    and @blames_no_more_than(before)
     and (every item in found { before.could_take_page(item.cell) })
     and every cell: Int {
       before.could_take_page(cell)
@@ -91,23 +115,41 @@ spec fn will_be_bad(map: CellMap, unfiled: [CellFlaws], address: Int) -> Bool {
     }
 }
 
-spec fn Arena.is_filing(self, before: Arena, addresses: [Int], unfiled: [CellFlaws]) -> Bool {
-  opaque
+// Whether no page has landed on a flawed cell, and no held cell but these items' has new flaws.
+spec fn Arena.has_only_touched(self, before: Arena, items: [CellFlaws]) -> Bool {
   @is_tidy(before)
-    and @has_held_flaws_of(before, addresses)
-    and (every address in addresses {
-      @map().is_flawed(address / 16)
-        and (before.is_paged(address / 16) or not @is_paged(address / 16))
+    and (every cell: Int {
+      not before.map().is_flawed(cell) or before.is_paged(cell) or not @is_paged(cell)
     })
+    and every cell: Int {
+      not before.is_held(cell)
+        or (any item in items { item.cell == cell })
+        or (@map().is_flawed(cell) == before.map().is_flawed(cell)
+          and flaws.detail(@map(), cell) == flaws.detail(before.map(), cell))
+    }
+}
+
+spec fn Arena.is_filing(self, before: Arena, items: [CellFlaws], unfiled: [CellFlaws]) -> Bool {
+  opaque
+  @has_only_touched(before, items)
     and (every item in unfiled {
-      0 <= item.cell < @space.rows * 64
-        and (flaws.names(addresses, item.cell) or not before.is_held(item.cell))
+      0 <= item.cell < @space.rows * 64 and (items.has(item) or not before.is_held(item.cell))
     })
     and every address: Int {
-      if addresses.has(address) or flaws.is_known_bad(before.map(), address) {
+      if will_be_bad(before.map(), items, address) {
         will_be_bad(@map(), unfiled, address)
+          and (is_only_blamed(before.blamed, address) or not is_only_blamed(@blamed, address))
       }
     }
+}
+
+spec fn Arena.has_filed(self, before: Arena, items: [CellFlaws]) -> Bool {
+  @has_only_touched(before, items) and every address: Int {
+    if will_be_bad(before.map(), items, address) {
+      flaws.is_known_bad(@map(), address)
+        and (is_only_blamed(before.blamed, address) or not is_only_blamed(@blamed, address))
+    }
+  }
 }
 
 spec fn news_of(before: CellMap, group: CellFlaws) -> u16 {
@@ -137,7 +179,7 @@ spec fn has_marked(
 proof fn only_cell_marked(before: Arena, after: Arena, cell: Int) {
   require before.is_valid(), after.map().has_layout_of(before.map())
   require after.space.only_changed_map(before.ledger, after.ledger)
-  require identical(after.stranded, before.stranded)
+  require identical(after.stranded, before.stranded), identical(after.blamed, before.blamed)
   require every other: Int {
     after.map().is_free(other) == before.map().is_free(other)
       and after.map().is_flawed(other) == (before.map().is_flawed(other) or other == cell)
@@ -218,6 +260,11 @@ proof fn filed_without_page(before: Arena, after: Arena, found: CellFlaws) {
   require before.is_valid(), 0 <= found.cell < before.space.rows * 64
   require identical(after.space, before.space), identical(after.ledger, before.ledger)
   require identical(after.stranded, before.stranded)
+  require every cell: Int {
+    after.blamed.get(cell) == before.blamed.get(cell)
+      or (cell == found.cell and after.blamed.get(cell) == found.bad_bytes)
+  }
+
   require not before.ledger.is_placed(before.space.pages + found.cell / 64)
   claim after.has_only_filed(before, found)
 }
@@ -230,6 +277,7 @@ proof fn is_sound_place(arena: Arena, home: Cells) {
 }
 
 pub proof fn only_page_added(occupied: Arena, after: Arena, page: Size, home: Cells) {
+  require identical(after.blamed, occupied.blamed)
   require occupied.is_valid(),
     occupied.holds(home),
     home.end == home.start + 12,
@@ -248,11 +296,11 @@ pub proof fn only_page_added(occupied: Arena, after: Arena, page: Size, home: Ce
 proof fn cell_is_real(
   arena: Arena,
   before: Arena,
-  addresses: [Int],
+  items: [CellFlaws],
   rest: [CellFlaws],
   found: CellFlaws,
 ) {
-  require arena.is_filing(before, addresses, rest + [found])
+  require arena.is_filing(before, items, rest + [found])
   claim arena.is_valid(), 0 <= found.cell < arena.space.rows * 64, arena.space.pages > 0
 }
 
@@ -260,17 +308,17 @@ proof fn finds_more(
   before: Arena,
   earlier: Arena,
   after: Arena,
-  addresses: [Int],
+  items: [CellFlaws],
   rest: [CellFlaws],
   found: CellFlaws,
   more: [CellFlaws],
 ) {
   spec unfiled = rest + more + [found]
 
-  require earlier.is_filing(before, addresses, rest + [found]),
+  require earlier.is_filing(before, items, rest + [found]),
     after.has_searched_for_page(earlier, more)
 
-  claim after.is_filing(before, addresses, unfiled), after.is_valid()
+  claim after.is_filing(before, items, unfiled), after.is_valid()
 
   prove every address: Int {
     if will_be_bad(earlier.map(), rest + [found], address) {
@@ -289,12 +337,12 @@ proof fn files_one(
   before: Arena,
   earlier: Arena,
   after: Arena,
-  addresses: [Int],
+  items: [CellFlaws],
   rest: [CellFlaws],
   found: CellFlaws,
 ) {
-  require earlier.is_filing(before, addresses, rest + [found]), after.has_only_filed(earlier, found)
-  claim after.is_filing(before, addresses, rest)
+  require earlier.is_filing(before, items, rest + [found]), after.has_only_filed(earlier, found)
+  claim after.is_filing(before, items, rest)
 
   prove every address: Int {
     if will_be_bad(earlier.map(), rest + [found], address) {
@@ -305,18 +353,18 @@ proof fn files_one(
   }
 }
 
-proof fn ends_filing(before: Arena, after: Arena, addresses: [Int]) {
-  require after.is_filing(before, addresses, [])
-  claim after.spares(before),
-    after.has_taken_or_rescued(before),
-    after.has_held_flaws_of(before, addresses)
-  claim every address in addresses {
-    flaws.is_known_bad(after.map(), address)
-      and (before.is_paged(address / 16) or not after.is_paged(address / 16))
-  }
+proof fn ends_filing(before: Arena, after: Arena, items: [CellFlaws]) {
+  require after.is_filing(before, items, [])
+  claim after.has_filed(before, items)
 
-  unfold after.is_filing(before, addresses, [])
+  unfold after.is_filing(before, items, [])
   prove every address: Int {
     if will_be_bad(after.map(), [], address) { flaws.is_known_bad(after.map(), address) }
   }
+}
+
+// Nothing was blamed at the start, so lifting blame forgets nothing that was known then.
+pub proof fn still_follows(start: Arena, tried: Arena, after: Arena) {
+  require start.blamed.is_empty(), tried.follows(start), after.has_only_lifted_blame(tried)
+  claim after.follows(start)
 }
