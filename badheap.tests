@@ -1229,6 +1229,28 @@ test "the room that a refused call tried goes to a stranded page first" {
     == if room == 208 { whole_cell(fault) } else { [fault] }
 }
 
+test "a move doesn't list a block for damage that a partial write has reported" {
+  var heap = Heap(Region(2048))
+  block = heap.allocate(100)
+  heap.simulate_fault(5, 3, :one)
+  has_other_damage = each(false, true)
+  if has_other_damage { heap.simulate_fault(99, 3, :one) }
+  expect heap.write(block, sevens(99))
+    == Report { new_faults: [5], affected: [affected(block, [5], :move_to(112))] }
+  expect heap.relocate(block)
+    == if has_other_damage { Report { affected: [affected(block, [], :stay)] } } else { Report {} }
+}
+
+test "damage that a partial write has reported doesn't help to make a block suspect" {
+  var heap = Heap(Region(2048))
+  block = heap.allocate(100, :tolerates(3))
+  heap.simulate_fault(5, 3, :one)
+  expect heap.write(block, sevens(99)).new_faults == [5]
+  heap.simulate_fault(50, 3, :one)
+  expect heap.finish_pass()
+    == Report { new_faults: [50], affected: [affected(block, [5, 50], :stay)] }
+}
+
 // A plain account of what the heap's users should see, to be checked after each random action.
 type Model {
   size: Int,
