@@ -2131,3 +2131,72 @@ test "wherever testing has got to, it has nothing to add to a whole write" (seed
     for _ in 0..2 { expect heap.finish_pass() == Report {} }
   }
 }
+
+// A write of `bytes` at `offset`, in a block of zeros. The byte at `fault` won't hold what it's
+// given.
+data FailingWrite { size: Int, offset: Int, bytes: List<u8>, fault: Int }
+
+fn FailingWrite.new(edit rng: random.Rng) -> FailingWrite {
+  size = rng.between(2, 1500)
+  var bytes = rng.bytes(1 + rng.below(size - 1))
+  (offset, at) = (rng.below(size - bytes.size + 1), rng.below(bytes.size))
+  bytes[at] &= 0xfe
+  FailingWrite { size, offset, bytes, fault: offset + at }
+}
+
+// Makes the write after some steps of testing, and returns its report and those of the later calls.
+fn FailingWrite.reports(self, steps: Int, seed: Int) -> List<Report> {
+  var heap = Heap(Region(8192)), rng = random.new(seed)
+  block = heap.allocate(@size, :tolerates(rng.below(4)))
+  for _ in 0..steps { _ = heap.test_step(192) }
+  heap.simulate_fault(@fault, 0, :one)
+
+  var reports: List<Report> = [heap.write(block, @bytes, @offset)]
+  expect reports[0].new_faults == [@fault]
+  for _ in 0..4 {
+    match rng.below(4) {
+      0 => heap.simulate_fault(heap.address(block) + rng.below(@size), 3, :one)
+      1 => heap.resize(block, rng.below(heap.read(block).size + 1))
+      2 => reports.push(heap.relocate(block))
+      else => reports.push(heap.finish_pass())
+    }
+  }
+
+  reports + [heap.finish_pass(), heap.finish_pass()]
+}
+
+test "after a partial write reports the one changed byte, calls answer as after a whole one" (
+  seed: u32,
+) {
+  var rng = random.new(seed)
+  partial = FailingWrite(edit rng)
+  var bytes = List.filled(partial.size, u8(0))
+  bytes[partial.offset..][..partial.bytes.size].copy_from(partial.bytes)
+  whole = FailingWrite { ..partial, offset: 0, bytes }
+
+  // These run from before the block's scan to after it.
+  for steps in 44..58 {
+    expect partial.reports(steps, seed) == whole.reports(steps, seed)
+  }
+}
+
+test "a write that finds a fault hides no damage in the bytes that it doesn't write" (seed: u32) {
+  var rng = random.new(seed)
+  for steps in 0..30 {
+    var heap = Heap(Region(4096)), write = FailingWrite(edit rng)
+    block = heap.allocate(write.size, :tolerates(3))
+    for _ in 0..steps { _ = heap.test_step(192) }
+
+    // A bit that's stuck at zero hasn't changed its byte, and only shows if a one is written.
+    stuck_at = rng.below(2)
+    write.bytes[write.fault - write.offset] |= u8(1 - stuck_at)
+    heap.simulate_fault(write.fault, 0, StuckAt.all[stuck_at])
+    unwritten =
+      (write.offset + write.bytes.size + rng.below(write.size - write.bytes.size)) % write.size
+    heap.simulate_fault(unwritten, rng.below(8), :one)
+
+    expect heap.write(block, write.bytes, write.offset).new_faults == [write.fault]
+    listed = heap.finish_pass().affected + heap.finish_pass().affected
+    expect listed.any(entry => entry.is_suspect or entry.flaws.has(unwritten))
+  }
+}
