@@ -22,6 +22,7 @@
 15. A refused resize leaves the block's size and contents as they were.
 16. A call that stops the heap leaves every readable block readable, apart from one that it was freeing. A read never gives another block's bytes.
 17. No sound byte counts as bad for want of room that the call tried and then gave back.
+18. A write never hides damage in the bytes that it doesn't write.
 
 ## Other rules
 - A fault in a live block is found in three ways: a write is read back, testing reads the block against a checksum, and the caller can report an address.
@@ -37,7 +38,7 @@
 - Each bad byte is in one report's `new_faults`, apart from those in `known_bad`. One that's found by a call that returns no report is in the next.
 - A stuck bit in a live block isn't noticed while it agrees with the data.
 - A suspect block stays so until it moves, even if it's resized or all of it is written again.
-- A stuck bit that disagrees with a write is reported by that write. A later move doesn't report it again.
+- A stuck bit that disagrees with a write is reported by that write. Later calls don't count that damage again if the write was of the whole block, or if it found a new fault and no other byte had changed unnoticed.
 - A step records its faults as it ends, so one that fails with `BookkeepingLost` may not have recorded them.
 - A step that has faults to record, or bookkeeping to move, also marches the places for those pages, beyond its budget. Each search stops after eight bad places a page.
 - Filling a block's new place may uncover faults. If that makes a tolerant block turn down two places or more, the call also marches the free space around them, which can cost as much as a few passes.

@@ -134,6 +134,7 @@ With 2,000 blocks and 500 known faults in 1 MiB, a plan takes a few milliseconds
 - **A step that lists a block finds its home too,** beyond its budget, and again each pass until the block moves. That took 7 ms for a tolerant block among 16,000 free flaws.
 - **A dead word of bookkeeping stops the heap** when it's met, even if it's a spare one. Two dead bytes can be enough.
 - **Two changed bytes between scans make a block suspect,** even if both are known flaws that it tolerates.
+- **A block may be listed later for damage that a partial write has replaced.** If just one byte had changed unnoticed, and the write finds it as a new fault, later calls answer as after a write of the whole block. To tell, a partial write that finds a new fault reads the whole block. Other writes don't, so the change still counts later if that byte held what was written, if it was already known to be bad, or if several had changed.
 - **A shrink reads the whole block,** to tell whether any damage is in the part that's cut off. If several bytes had changed, it can't tell, and the block becomes suspect unless it keeps none. Growing doesn't read the bytes that it keeps.
 - **A suspect block's old place is free at once.** Until testing marches it, a strict block may land on its unlocated faults.
 

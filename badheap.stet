@@ -602,6 +602,12 @@ fn Heap.write_block(edit self, block: Block, bytes: [u8], offset: Int) -> Report
   stored = @arena.bytes(address, bytes.size)
   @patrol.after_write(block, stored, offset)
   record.checksum = rest.plus(Checksum.of(stored, offset))
+  if bytes.size < record.size and @is_damage_among(failed, record) {
+    whole = @arena.bytes(record.address, record.size)
+    record.checksum = Checksum.of(whole)
+    @patrol.reread(block, whole)
+  }
+
   spec written = self
   @table.update(edit @arena.ledger, block, record)
   spec updated = self
@@ -610,6 +616,16 @@ fn Heap.write_block(edit self, block: Block, bytes: [u8], offset: Int) -> Report
   outcome = if failed.is_empty() { @report([]) } else { @report([block]) }
   proof if applies { only_block_written(before, written, updated, self, block) }
   outcome
+}
+
+// Whether just one of the block's bytes has changed unnoticed, and it's among those that a write is
+// about to report. That takes a read of the whole block, so it only looks if one of them is new.
+fn Heap.is_damage_among(self, failed: [Int], record: Record) -> Bool {
+  if failed.all(address => @arena.is_known_bad(address)) { return false }
+
+  found = Checksum.of(@arena.bytes(record.address, record.size))
+  diagnose(found, record.checksum, record.size) is :one_byte(offset)
+    and failed.has(record.address + offset)
 }
 
 // Gives a block a new size where it is. Added bytes are zeros, apart from any flaws that it

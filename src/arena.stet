@@ -256,6 +256,11 @@ pub fn Arena.has_room_at(self, cells: Cells) -> Bool {
 
 pub fn Arena.flaw_count(self, cells: Cells) -> Int { flaws.count(@space, @ledger, cells) }
 
+pub fn Arena.is_known_bad(self, address: Int) -> Bool {
+  bad_bytes = flaws.of_cell(@space, @ledger, address / cell_bytes)
+  ((bad_bytes >> (address % cell_bytes)) & 1) == 1
+}
+
 // The known bad bytes of a stretch, as offsets from its start.
 pub fn Arena.flaws_in(self, address: Int, size: Int) -> List<Int> {
   spec end = (address + size + 15) / 16

@@ -235,6 +235,13 @@ pub fn Patrol.after_write(edit self, block: Block, bytes: [u8], offset: Int) {
   }
 }
 
+// When a block's checksum starts afresh from these bytes, so does the part that a scan has read.
+pub fn Patrol.reread(edit self, block: Block, bytes: [u8]) {
+  if edit @scan is some(scan) and scan.block == block {
+    scan.seen = Checksum.of(bytes[..scan.offset])
+  }
+}
+
 fn Scan.share_of(self, block: Block, bytes: [u8], offset: Int) -> Checksum {
   if block != @block or offset >= @offset { return Checksum {} }
   Checksum.of(bytes.first_items(@offset - offset), offset)
