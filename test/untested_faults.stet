@@ -1,6 +1,7 @@
 // Placing a block among faults that nobody has found yet should cost a few passes of testing at
 // most.
 import badheap { Heap, Region }
+import ./timing { time_of }
 
 const size = 16 << 20
 const spacing = 4096
@@ -10,12 +11,6 @@ const most_passes = 20
 
 fn break_bits(edit heap: Heap) {
   for address in size / 8..size * 3 / 4 by spacing { heap.simulate_fault(address, 0, :one) }
-}
-
-fn time_of<E>(work: fn() fails E) -> Duration {
-  start = Clock.monotonic()
-  work()
-  Clock.monotonic() - start
 }
 
 fn time_of_pass() -> Duration {
