@@ -1,25 +1,73 @@
-// Getting a small tolerant block past a failed bank that nobody has tested should take at most
-// three times as long as a whole pass and then the same call.
+// Getting a tolerant block past a failed bank that nobody has tested should take at most three
+// times as long as a whole pass and then the same call. The largest region has 32 MiB, unless an
+// argument gives another size.
 import badheap { Heap, Region }
 import ./timing { Times, check_at_most_triple, time_of }
 
-const size = 32 << 20
+type Call = allocate | relocate
 
-fn time_of_placing(block_size: Int, passes: Int) -> Duration {
-  var heap = Heap(Region(size))
-  for address in 0..size / 2 by 4 { heap.simulate_fault(address, 0, :one) }
-  time_of(() => {
-    while heap.passes() < passes { _ = heap.test_step() }
-    block = heap.allocate(block_size, :tolerates(3))
-    if heap.address(block) != size / 2 { panic("the block should land right after the bank") }
+// The bank is the lower half of the region, with a stuck bit in every `spacing` bytes. If it
+// `is_mostly_known`, only its last part has failed since the last pass.
+data Trial {
+  size: Int,
+  call: Call = :allocate,
+  block_size: Int,
+  spacing: Int = 4,
+  is_mostly_known: Bool = false,
+}
+
+fn finish_pass(edit heap: Heap) {
+  pass = heap.passes()
+  while heap.passes() == pass { _ = heap.test_step() }
+}
+
+fn Trial.break_bits(self, edit heap: Heap, start: Int, end: Int) {
+  for n in start / @spacing..end / @spacing { heap.simulate_fault(n * @spacing, 0, :one) }
+}
+
+fn Trial.time(self, with_pass: Bool) -> Duration {
+  var heap = Heap(Region(@size))
+  var block = heap.allocate(@block_size, :tolerates(3))
+  _ = heap.relocate(block, @size * 5 / 8)
+  if @call is :allocate { heap.free(block) }
+
+  bank = @size / 2
+  known = if @is_mostly_known { bank - bank / 64 } else { 0 }
+  @break_bits(edit heap, 0, known)
+  if @is_mostly_known { finish_pass(edit heap) }
+  @break_bits(edit heap, known, bank)
+
+  taken = time_of(() => {
+    if with_pass { finish_pass(edit heap) }
+    match @call {
+      :allocate => block = heap.allocate(@block_size, :tolerates(3))
+      :relocate => _ = heap.relocate(block)
+    }
+  })
+
+  if heap.address(block) != (bank - 4 * @spacing + 1).round_up(16) {
+    panic("the block should get past all but the last three flaws")
+  }
+
+  taken
+}
+
+fn Trial.check(self) {
+  check_at_most_triple("{self}", () => Times {
+    taken: @time(with_pass: false),
+    baseline: @time(with_pass: true),
   })
 }
 
 fn main() {
-  for block_size in [64, 16] {
-    check_at_most_triple("{block_size} bytes", () => Times {
-      taken: time_of_placing(block_size, passes: 0),
-      baseline: time_of_placing(block_size, passes: 1),
-    })
+  size = Env.args().first()?.to_int() else (32 << 20)
+  for call in Call.all {
+    for (block_size, spacing) in [(16, 1), (64, 16), (512, 64)] {
+      for is_mostly_known in [false, true] {
+        Trial { size: size / 4, call, block_size, spacing, is_mostly_known }.check()
+      }
+    }
   }
+
+  for block_size in [64, 16] { Trial { size, block_size }.check() }
 }
