@@ -41,7 +41,7 @@
 - A stuck bit that disagrees with a write is reported by that write. Later calls don't count that damage again if the write was of the whole block, or if it found a new fault and no other byte had changed unnoticed.
 - A step records its faults as it ends, so one that fails with `BookkeepingLost` may not have recorded them.
 - A step that has faults to record, or bookkeeping to move, also marches the places for those pages, beyond its budget. Each search stops after eight bad places a page.
-- Filling a block's new place may uncover faults. If that makes a tolerant block turn down two places or more, the call also marches the free space around them, which can cost as much as a few passes.
+- Filling a block's new place may uncover faults. If that makes a tolerant block turn down two places or more, the call also marches the free space around them, further each time, and further if many cells are flawed. Getting a small one past an untested failed bank takes at most three times as long as a pass and then the same call.
 - A flaw that's found as a block is allocated or resized is in the next report's `new_faults`, but doesn't list the block. `flaws` shows it.
 - Bookkeeping whose memory fails stays there if it has nowhere to go, and tries again at each free, shrink, move, step and reported fault. It also gets any place that's found for fault details, so a write, an allocation or a growth that meets a fault may move it.
 - Proposed homes aren't reserved, so those of different reports may overlap. `relocate` takes any proposed address that's aligned, free and within the block's allowance, unless it's perfect and a flawed hole suits the block.

@@ -27,6 +27,7 @@ pub type Arena {
   pub readonly blamed: Map<Int, u16> = Map(),
   // Where the last failed search for such a page gave up, or none if it ran out of room.
   gave_up_at: Int? = none,
+  flawed_cells: Int = 0,
 }
 
 pub spec fn Arena.map(self) -> CellMap { @space.map(@ledger) }
@@ -537,6 +538,7 @@ fn Arena.mark(edit self, addresses: [Int]) -> List<CellFlaws> {
     known = flaws.of_cell(@space, @ledger, group.cell)
     if known == 0 {
       @space.mark_flawed(edit @ledger, group.cell)
+      @flawed_cells += 1
       proof if applies { only_cell_marked(earlier, self, group.cell) }
     }
 
@@ -934,7 +936,7 @@ pub fn Arena.claim_home(
   }
 
   var first_choice = if proposed is some(address) { @home_at(address, request) } else { none }
-  var misses = 0
+  var has_missed = false, reach = 0
   loop {
     invariant if applies { @spares(before) and @has_taken_or_rescued(before) }
     invariant if applies and first_choice is some(cells) {
@@ -967,10 +969,21 @@ pub fn Arena.claim_home(
     @release(cells)
 
     // A tolerant block's next place may be just one flaw further on, so it would creep through a
-    // failed bank. Testing further around each miss keeps the work in proportion to the bank.
-    if request.allowance > 0 and misses > 0 { @test_around(cells, misses * cells.count()) }
-    misses += 1
+    // failed bank if nothing around it were tested.
+    if request.allowance > 0 and has_missed {
+      reach = @next_reach(reach, cells.count())
+      @test_around(cells, reach)
+    }
+
+    has_missed = true
   }
+}
+
+// How many cells to test on each side of a block's next miss. The search after each miss may go
+// over every flawed cell, so the reach keeps up with their number, and soon grows by a quarter each
+// time. All the searches together then cost about as much as the testing.
+fn Arena.next_reach(self, reach: Int, cell_count: Int) -> Int {
+  max(reach + max(cell_count, reach / 4), @flawed_cells / 16)
 }
 
 // Claims a home for a block that's moving. Fault details can have the room that it tried and
