@@ -13,7 +13,7 @@ pub data Times { taken: Duration, baseline: Duration }
 pub fn check_at_most_triple<E>(name: Str, measure: fn() -> Times fails E) {
   for _ in 0..5 {
     Times { taken, baseline } = measure()
-    Console.print("{name}: {taken.ms()} ms, against {baseline.ms()} ms")
+    Console.print("{name}: {taken}, against {baseline}")
     if taken <= baseline * 3 { return }
   }
 
