@@ -698,10 +698,15 @@ pub fn Arena.rescue_pages(edit self) {
   claim if before.stranded.is_empty() { identical(self, before) }
 
   if @stranded.is_empty() { return }
-  for page in @stranded.keys() {
+  var moved = 0
+  while not @stranded.is_empty() {
     invariant if applies {
       @spares(before) and @has_held_flaws_of(before, []) and @serves_stranded(before)
     }
+
+    // This keeps to the set's first order without copying it, which would slow every step. Each
+    // page that moves is replaced by the last, so the later half then come off the end.
+    page = @stranded.key_at(min(moved, @stranded.size - 1))
 
     // Recording a place's faults may move the page too.
     var misses = 0
@@ -717,6 +722,8 @@ pub fn Arena.rescue_pages(edit self) {
         misses += 1
       }
     }
+
+    moved += 1
   }
 }
 

@@ -86,6 +86,20 @@ test "a page with nowhere to go waits for room" {
   expect arena.stranded.is_empty() and not arena.has_page_on(1860)
 }
 
+test "stranded pages get room in the order in which they failed" {
+  var arena = arena_with(32_768, stuck: [])
+  rest = Cells.starting(0, arena.space.free_cells)
+  arena.occupy(rest)
+  pages = [5, 0, 3, 6, 1, 4, 2].first_items(each(1..8))
+  for page in pages {
+    arena.record_anywhere([arena.ledger.page_address(page) else panic("the map has this page")])
+  }
+
+  arena.release(rest)
+  arena.rescue_pages()
+  for turn, page in pages { expect arena.page_home(page)?.end == rest.end - turn * 12 }
+}
+
 test "a stranded page gets past a failed bank a few places at a time" {
   var arena = arena_with(8192, stuck: [])
   for address in 2048..arena.space.free_cells * 16 { arena.ledger.region.stick(address, 0, :one) }

@@ -62,7 +62,7 @@ type Planner {
   request: Request,
   purpose: Purpose,
   // Where the stranded pages are before any move, in the arena's order.
-  stranded: Set<Cells>,
+  stranded: List<Cells>,
   // The free space as the heap would have it.
   actual: Sketch,
   // The same, but with none of the site free.
@@ -71,9 +71,9 @@ type Planner {
 
 fn Planner.new(arena: Arena, request: Request, purpose: Purpose) -> Planner {
   actual = Sketch(arena.space, arena.ledger)
-  homes =
+  stranded =
     arena.stranded.map(page => arena.page_home(page) else panic("a stranded page has a place"))
-  Planner { request, purpose, stranded: Set.of(homes), actual, outside: actual }
+  Planner { request, purpose, stranded, actual, outside: actual }
 }
 
 fn Planner.make_room(edit self, arena: Arena, table: Table, staying: [Block]) -> List<Move>? {
@@ -117,29 +117,34 @@ fn Planner.clear(edit self, site: Cells, tenants: [Tenant]) -> List<Move>? {
   }
 
   @outside.occupy(site)
-  var moves = List<Move>(), waiting = copy @stranded
+
+  // The stranded pages are only copied once one has room, since they and the sites may be many.
+  var moves = List<Move>(), waiting: Set<Cells>? = none
   for tenant in tenants {
     home = try @home_for(tenant.request())
     @shift(tenant.cells, home, site)
     moves.push(Move { block: tenant.block, address: home.address() })
-    if not waiting.is_empty() and @actual.lowest_perfect(page_cells) is not none {
+    if not @stranded.is_empty() and @actual.lowest_perfect(page_cells) is not none {
       if @purpose is not :stranded_page { return none }
-      @rescue_pages(edit waiting, site)
+      waiting = @rescue_pages(waiting.take() else Set.of(@stranded), site)
     }
   }
 
-  is_page_rescued = waiting.size < @stranded.size
+  is_page_rescued = waiting is not none
   if is_page_rescued or @has_room() { moves } else { none }
 }
 
 // A page may get room before the site is clear, and later moves have to allow for where it goes and
-// what it leaves. So this takes the pages in just the order that Arena.rescue_pages does.
-fn Planner.rescue_pages(edit self, edit waiting: Set<Cells>, site: Cells) {
+// what it leaves. So this takes the pages in just the order that Arena.rescue_pages does. It
+// returns those that still wait.
+fn Planner.rescue_pages(edit self, take waiting: Set<Cells>, site: Cells) -> Set<Cells> {
   for page in waiting.keys() {
-    home = @actual.for_page(page_cells) else return
+    home = @actual.for_page(page_cells) else break
     @shift(page, home, site)
     waiting.swap_remove(page)
   }
+
+  waiting
 }
 
 // The best place outside the site, unless it's perfect and relocating would pass it over for a
