@@ -1,8 +1,8 @@
 # Notes
 
 ## Open questions
-- **May a block grow over known bad bytes?** The ticket has it grow whenever the cells are free, but rules 1 and 2 come first. So it's `no_room` if the added bytes have a known flaw, and the block would then have more than it allows. That includes a flaw that shows as they're zeroed. Nothing else is refused: a block that already has too many flaws can grow over sound bytes, and a flaw past the new size doesn't count, even in a further cell.
-- **What if several bytes of a block changed unnoticed before it shrinks?** Its checksum can't say which, so they may be among those that are kept. We don't risk hiding that, and the next pass makes the block suspect, even if they were all cut off. A block that shrinks to nothing is spared.
+- **Is a fault new to a write if an allocation or a growth found it, and the write's report is the first to give it?** We say no, or a log that's grown and written a line at a time would be read whole at each flaw. So if another bit of that very byte sticks in between, a partial write may leave the block to be listed again.
+- **Is the place that a block moves from room for the details of a fault in its new one?** We say no, since the call didn't only try it. So a move that takes the last room, and puts up with a whole cell there, leaves all 16 bytes counted as bad.
 
 ## Rules that must always hold
 1. Bookkeeping and strict blocks are never placed on known bad bytes.
@@ -19,7 +19,7 @@
 12. No plan moves a block that must stay, or moves one twice.
 13. Planning changes nothing that a caller can see, including later reports and the progress of testing.
 14. A resize never moves the block, and changes neither the bytes that it keeps nor any other block.
-15. A refused resize leaves the block's size and contents as they were.
+15. A refused resize leaves the block's size and contents as they were. One that fails with `BookkeepingLost` isn't refused, and may have happened.
 16. A call that stops the heap leaves every readable block readable, apart from one that it was freeing. A read never gives another block's bytes.
 17. No sound byte counts as bad for want of room that the call tried and then gave back.
 18. A write never hides damage in the bytes that it doesn't write.
@@ -44,8 +44,10 @@
 - Filling a block's new place may uncover faults. If that makes a tolerant block turn down two places or more, the call also marches the free space around them, further each time, and further if many cells are flawed. Getting a small one past an untested failed bank takes at most three times as long as a pass and then the same call.
 - A flaw that's found as a block is allocated or resized is in the next report's `new_faults`, but doesn't list the block. `flaws` shows it.
 - Bookkeeping whose memory fails stays there if it has nowhere to go, and tries again at each free, shrink, move, step and reported fault. It also gets any place that's found for fault details, so a write, an allocation or a growth that meets a fault may move it.
+- However many pages are stranded, a pass that finds nothing new and lists no block takes at most three times as long as before they failed.
 - Proposed homes aren't reserved, so those of different reports may overlap. `relocate` takes any proposed address that's aligned, free and within the block's allowance, unless it's perfect and a flawed hole suits the block.
 - A new home never overlaps the old one, so a block needs as much room again to move.
+- A block that already has too many flaws can grow over sound bytes, and a flaw past its new size doesn't count, even in a further cell.
 - A resize isn't damage, and hides none in the bytes that are kept, which testing reports as usual. If just one byte had changed and a shrink cuts it off, it becomes a known fault, and the block isn't listed for it.
 - If a resize finds a fault in the block's last cell and there's no page for its details, the bytes that it keeps there count as bad too. Testing then lists the block if it has to move.
 - The details of a fault that a growing block finds may take the further cells, if it's in the block's own last cell, or if the block can't put up with the whole cell. The resize is then `no_room`.

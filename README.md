@@ -121,6 +121,8 @@ A `Report` has the `new_faults` and the `affected` blocks, each with the advice 
 
 Freeing and allocating a block takes 1 to 2 µs in a region of 1 MiB, and about 9 µs in one of 4 GiB. A default test step takes about 2 µs. A tolerant request may have to try every free flaw, at up to 0.5 µs each. To measure these, build bench/main.stet and give it a size in bytes.
 
+A tolerant block that meets a failed bank which hasn't been tested has to test its way past. That takes up to about twice as long as a whole pass and then the same call. test/failed_bank.stet measures that.
+
 With 2,000 blocks and 500 known faults in 1 MiB, a plan takes a few milliseconds if one of the first stretches works. In heaps that were built to make thousands of them fail late, it took up to 0.5 s. test/planning_time.stet measures that.
 
 ## Limits
@@ -139,7 +141,7 @@ With 2,000 blocks and 500 known faults in 1 MiB, a plan takes a few milliseconds
 - **A suspect block's old place is free at once.** Until testing marches it, a strict block may land on its unlocated faults.
 
 ## What's proved
-The claims are in badheap.stet, and their lemmas are in src/proofs/. They're about a *sound* heap: its bookkeeping reads as it was written or not at all, no byte has two owners, and none is wasted. A new heap is sound, and every call keeps it so, with two exceptions. One is a call that fails with `BookkeepingLost`. The other is a new fault that makes a word of bookkeeping pass for another. Nothing is proved after either, or about a call that panics or never ends.
+The claims are in badheap.stet, and their lemmas are in src/proofs/. They're about a *sound* heap: its bookkeeping reads as it was written or not at all, no byte has two owners, and none is wasted. A new heap is sound, and every call keeps it so, with two exceptions. One is a call that fails with `BookkeepingLost`. The other is a new fault that makes a word of bookkeeping pass for another. Nothing is proved of the heap after either, or about a call that panics or never ends.
 
 A call is *refused* if it fails with a `Problem`. One that fails with `BookkeepingLost` may be half done, so a block may already have its new size. A byte is *known* to be bad if the heap has it on record. That it really is bad isn't proved, and the record can take in the other 15 bytes of a bad byte's cell. A page is *stranded* if its memory has failed and it has yet to move.
 
@@ -159,15 +161,18 @@ A call is *refused* if it fails with a `Problem`. One that fails with `Bookkeepi
 - **No plan moves a block that must stay, or moves one twice.** It only moves live blocks, and a live block's plan ends with a move of that block.
 - **Planning changes nothing.** `plan_room` is only given the heap to read, which the compiler enforces.
 - **A bad byte isn't forgotten.** Those in `known_bad` or given to `report_faults` become known, a known one stays so, and `known_faults` and `flaws` list them.
+- **A write to a word of bookkeeping that doesn't hold leaves that word as it was.** That a call which stops the heap leaves its blocks readable is only tested.
 - **A march finds exactly the stuck bits** in the stretch that it's given, and changes no byte outside it.
 
 **Checked on every call,** even in a heap that isn't sound: a stretch that's marched as free is free in the map, no cell is handed out twice, a block's new place has no more flaws on record than it allows, and a word of bookkeeping reads back as it was written.
 
 **Only tested:**
 - That steps are small, that a pass ends and covers the region, and that the faults which a march, a write or a checksum finds are recorded, and no sound cell is blamed.
+- That no sound byte is blamed for want of room that a call only tried.
+- That a write hides no damage in the bytes that it doesn't write, and when the damage that it reports isn't counted again.
 - That `free`, `read`, `write`, `relocate` and `report_faults` only refuse what they should.
 - The reports, their proposed homes, and that `relocate` takes a proposal that suits.
-- That a block takes the lowest place, how long finding it takes, and that stranded bookkeeping moves once there's room.
+- That a block takes the lowest place, how long finding it takes, and that stranded bookkeeping moves once there's room and doesn't slow other calls meanwhile.
 - That a plan works when it's carried out, that it's the one that the rules choose, and that there's only `no_room` if no stretch works.
 - What a block holds after it's allocated, written or moved, and in the bytes that a resize adds.
 - That a resize doesn't count as damage or hide any, and that a suspect block stays so.
