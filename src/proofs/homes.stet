@@ -262,6 +262,7 @@ pub proof fn gives_back(
   claim after.spares(before)
 }
 
+// A hole that was known to be flawed when the call began still was when the place was chosen.
 pub proof fn was_flawed_first(
   before: CellMap,
   chosen_in: CellMap,
@@ -280,10 +281,12 @@ pub proof fn was_flawed_first(
   if placement.took_flawed_first(chosen_in, after, home, request) {
     flaws.counts_grow(before, chosen_in)
   } else {
+    // It took the proposed place, which had been weighed against the flawed holes.
     placement.best_is_flawed_first(before, chosen_in, after, home, request)
   }
 }
 
+// A home was claimed, blame was lifted, and then the home was given back.
 proof fn starts_again(
   start: Arena,
   chosen_in: Arena,

@@ -358,9 +358,6 @@ proof fn ends_filing(before: Arena, after: Arena, items: [CellFlaws]) {
   claim after.has_filed(before, items)
 
   unfold after.is_filing(before, items, [])
-  prove every address: Int {
-    if will_be_bad(after.map(), [], address) { flaws.is_known_bad(after.map(), address) }
-  }
 }
 
 // Nothing was blamed at the start, so lifting blame forgets nothing that was known then.
