@@ -621,7 +621,7 @@ fn Heap.write_block(edit self, block: Block, bytes: [u8], offset: Int) -> Report
 // Whether just one of the block's bytes has changed unnoticed, and it's among those that a write is
 // about to report. That takes a read of the whole block, so it only looks if one of them is new.
 fn Heap.is_damage_among(self, failed: [Int], record: Record) -> Bool {
-  if failed.all(address => @arena.is_known_bad(address)) { return false }
+  if @arena.are_known_bad(failed) { return false }
 
   found = Checksum.of(@arena.bytes(record.address, record.size))
   diagnose(found, record.checksum, record.size) is :one_byte(offset)

@@ -257,9 +257,19 @@ pub fn Arena.has_room_at(self, cells: Cells) -> Bool {
 
 pub fn Arena.flaw_count(self, cells: Cells) -> Int { flaws.count(@space, @ledger, cells) }
 
-pub fn Arena.is_known_bad(self, address: Int) -> Bool {
-  bad_bytes = flaws.of_cell(@space, @ledger, address / cell_bytes)
-  ((bad_bytes >> (address % cell_bytes)) & 1) == 1
+// A write may meet thousands of known flaws, so those in one cell share a look at the bookkeeping.
+pub fn Arena.are_known_bad(self, addresses: [Int]) -> Bool {
+  var known = CellFlaws { cell: -1, bad_bytes: 0 }
+  for address in addresses {
+    cell = address / cell_bytes
+    if cell != known.cell {
+      known = CellFlaws { cell, bad_bytes: flaws.of_cell(@space, @ledger, cell) }
+    }
+
+    if ((known.bad_bytes >> (address % cell_bytes)) & 1) == 0 { return false }
+  }
+
+  true
 }
 
 // The known bad bytes of a stretch, as offsets from its start.
