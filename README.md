@@ -121,9 +121,9 @@ A `Report` has the `new_faults` and the `affected` blocks, each with the advice 
 
 Freeing and allocating a block takes 1 to 2 µs in a region of 1 MiB, and about 9 µs in one of 4 GiB. A default test step takes about 2 µs. A tolerant request may have to try every free flaw, at up to 0.5 µs each. To measure these, build bench/main.stet and give it a size in bytes.
 
-A tolerant block that meets a failed bank which hasn't been tested has to test its way past. That takes up to about twice as long as a whole pass and then the same call. test/failed_bank.stet measures that.
+A tolerant block that meets a failed bank which hasn't been tested has to test its way past. That takes up to about twice as long as a whole pass and then the same call. test/speed.sh measures that.
 
-With 2,000 blocks and 500 known faults in 1 MiB, a plan takes a few milliseconds if one of the first stretches works. In heaps that were built to make thousands of them fail late, it took up to 0.5 s. test/planning_time.stet measures that.
+With 2,000 blocks and 500 known faults in 1 MiB, a plan takes a few milliseconds if one of the first stretches works. In heaps that were built to make thousands of them fail late, it took up to 0.5 s. test/speed.sh measures that too.
 
 ## Limits
 - **One live block may keep a whole page of records,** since records don't move between pages. So a block's bookkeeping costs 64 bytes at best, and 192 at worst.

@@ -35,7 +35,7 @@ fn time_of_placing(call: Call, block_size: Int, allowance: Int) -> Duration {
   })
 }
 
-fn main() {
+pub fn check() {
   limit = time_of_pass() * most_passes
   for call in Call.all {
     for flaws in [512, 32, 4] {

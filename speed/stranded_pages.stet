@@ -61,7 +61,7 @@ fn time_of_calls(call: Call, is_all_stranded: Bool) -> Duration {
   taken
 }
 
-fn main() {
+pub fn check() {
   for call in Call.all {
     check_at_most_triple(call.name, () => Times {
       taken: time_of_calls(call, is_all_stranded: true),

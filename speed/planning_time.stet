@@ -62,7 +62,7 @@ fn check_time(name: Str, heap: Heap, goal: Goal) {
   panic("that's too slow")
 }
 
-fn main() {
+pub fn check() {
   for needs in Needs.all {
     for faults in Faults.all {
       for largest_gap in [0, 96] {

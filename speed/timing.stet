@@ -1,4 +1,4 @@
-// What the scripts that compare times share.
+// What the checks that compare times share.
 
 pub fn time_of<E>(work: fn() fails E) -> Duration {
   start = Clock.monotonic()

@@ -59,7 +59,7 @@ fn Trial.check(self) {
   })
 }
 
-fn main() {
+pub fn check() {
   size = Env.args().first()?.to_int() else (32 << 20)
   for call in Call.all {
     for (block_size, spacing) in [(16, 1), (64, 16), (512, 64)] {

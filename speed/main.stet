@@ -1,0 +1,14 @@
+// Runs the timed checks one after another, so that they don't slow each other.
+import ./failed_bank
+import ./planning_time
+import ./stranded_pages
+import ./untested_faults
+
+fn main() {
+  failed_bank.check()
+  stranded_pages.check()
+  untested_faults.check()
+
+  // This has a fixed limit and not a ratio, so it waits until the other scripts are likely done.
+  planning_time.check()
+}
