@@ -1327,6 +1327,10 @@ fn Heap.pages_in(self, first: Int, end: Int) -> List<Int> {
 fn Heap.detail_pages(self) -> List<Int> { @pages_in(@arena.space.pages, @table.first_page) }
 fn Heap.record_pages(self) -> List<Int> { @pages_in(@table.first_page, @arena.ledger.page_limit()) }
 
+fn Heap.has_details_in(self, start: Int, size: Int) -> Bool {
+  @detail_pages().any(page => overlap((page, 192), (start, footprint(size))))
+}
+
 // A page holds three records, and no new one is due until they're all in use.
 fn Model.needs_page(self, heap: Heap) -> Bool { @owned.size == 3 * heap.record_pages().size }
 
@@ -1369,9 +1373,8 @@ fn Model.allocate(edit self, edit heap: Heap, size: Int, allowance: Int) {
   // The best place is only given up if it turned out to have too many flaws, or to leave no room
   // for the record's page, or if it has gone to their details.
   start = first_choice else panic("the heap found room where there's none")
-  has_details = heap.detail_pages().any(page => overlap((page, 192), (start, footprint(size))))
   if address != start
-      and not has_details
+      and not heap.has_details_in(start, size)
       and count_in(now_known, start, footprint(size)) <= allowance {
     new_page = heap.record_pages().filter(page => not pages.has(page)).first()
     taken = @taken(heap).filter(place => place.0 != new_page)
@@ -1488,7 +1491,11 @@ fn Model.relocate(edit self, edit heap: Heap, index: Int, proposed: Int?) {
   known = heap.known_faults()
   start = expected else panic("the heap found room where there's none")
   expect count_in(known, address, size) <= allowance
-  expect address == start or count_in(known, start, footprint(size)) > allowance
+  expect address == start
+    or count_in(known, start, footprint(size)) > allowance
+    or (heap.has_details_in(start, size)
+      and count_in(known, start, footprint(size))
+        > count_in(earlier_faults, start, footprint(size)))
   @check_report(heap, outcome, moved_from)
   @owned[index].is_in_doubt = false
   @check_rescue(heap, earlier_faults)
