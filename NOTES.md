@@ -1,9 +1,5 @@
 # Notes
 
-## Open questions
-- **Is a fault new to a write if an allocation or a growth found it, and the write's report is the first to give it?** We say no, or a log that's grown and written a line at a time would be read whole at each flaw. So if another bit of that very byte sticks in between, a partial write may leave the block to be listed again.
-- **Is the place that a block moves from room for the details of a fault in its new one?** We say no, since the call didn't only try it. So a move that takes the last room, and puts up with a whole cell there, leaves all 16 bytes counted as bad.
-
 ## Rules that must always hold
 1. Bookkeeping and strict blocks are never placed on known bad bytes.
 2. A tolerant block receives no more known flaws than it allowed.
@@ -34,11 +30,11 @@
 - Placement counts the flaws in all of a block's cells. After that, only those inside its size affect it.
 - A byte that's known to be bad stays so, even if it later passes a march.
 - If no page can be found to record which byte of a cell failed, all 16 count as bad and are reported. A failing page gets room first, and where there's room for both, only the bad byte counts.
-- Room that an allocation, a growth or a move only tried is room for details, once the block and its record have what they keep. If details get some, a new or moving block's place is chosen again. A search for a page that gave up is only made again if that room is above the last place that it tried.
+- Room that an allocation, a growth or a move only tried is room for details, once the block and its record have what they keep. The place that a block moves from isn't. If details get some, a new or moving block's place is chosen again. A search for a page that gave up is only made again if that room is above the last place that it tried.
 - Each bad byte is in one report's `new_faults`, apart from those in `known_bad`. One that's found by a call that returns no report is in the next.
 - A stuck bit in a live block isn't noticed while it agrees with the data.
 - A suspect block stays so until it moves, even if it's resized or all of it is written again.
-- A stuck bit that disagrees with a write is reported by that write. Later calls don't count that damage again if the write was of the whole block, or if it found a new fault and no other byte had changed unnoticed.
+- A stuck bit that disagrees with a write is reported by that write. Later calls don't count that damage again if the write was of the whole block, or if it found a new fault and no other byte had changed unnoticed. A fault that an allocation or a growth found isn't new to a write, even if the write's report is the first to give it.
 - A step records its faults as it ends, so one that fails with `BookkeepingLost` may not have recorded them.
 - A step that has faults to record, or bookkeeping to move, also marches the places for those pages, beyond its budget. Each search stops after eight bad places a page.
 - Filling a block's new place may uncover faults. If that makes a tolerant block turn down two places or more, the call also marches the free space around them, further each time, and further if many cells are flawed. Getting a small one past an untested failed bank takes at most three times as long as a pass and then the same call.
