@@ -1251,6 +1251,87 @@ test "damage that a partial write has reported doesn't help to make a block susp
     == Report { new_faults: [50], affected: [affected(block, [5, 50], :stay)] }
 }
 
+test "a new block is placed again once only the bad byte of a cell that it tried counts" {
+  var heap = Heap(Region(2048), known_bad: [1030])
+  owned = [64, 752, 432].map(size => heap.allocate(size))
+  expect owned.map(block => heap.address(block)) == [0, 64, 1040]
+  heap.free(owned[0])
+  heap.simulate_fault(1010, 0, :one)
+  expect heap.address(heap.allocate(64, :tolerates(1))) == 0
+  expect heap.page_addresses().has(816) and heap.known_faults() == [1010, 1030]
+}
+
+test "the search for a page of details starts afresh after it has moved a stranded page" {
+  var heap = Heap(Region(4096))
+  banks = List.filled_by(960, n => 1792 + n) + List.filled_by(960, n => 2944 + n)
+  for address in banks { heap.simulate_fault(address, 0, :one) }
+  expect heap.report_faults([4000]).new_faults == banks + [4000]
+  expect heap.page_addresses().sorted() == [1600, 2752] and not heap.has_stranded_bookkeeping()
+}
+
+test "a planned move may take the flawed hole that an earlier one left" {
+  var heap = Heap(Region(2048), known_bad: [0])
+  (a, b) = (heap.allocate(32, :tolerates(1)), heap.allocate(16, :tolerates(1)))
+  (c, d) = (heap.allocate(64), heap.allocate(1136))
+  expect [a, b, c, d].map(block => heap.address(block)) == [0, 32, 48, 112]
+  heap.free(c)
+  heap.follow(strict(96), [(a, 1248), (b, 0)])
+  expect heap.address(heap.allocate(96)) == 16
+}
+
+test "a fault that a growth found isn't new to the write that first reports it" {
+  var heap = Heap(Region(2048))
+  block = heap.allocate(10, :tolerates(3))
+  heap.simulate_fault(50, 0, :one)
+  heap.resize(block, 100)
+  heap.simulate_fault(50, 3, :one)
+  listed = [affected(block, [50], :stay)].list()
+  expect heap.write(block, sevens(99)) == Report { new_faults: [50], affected: listed }
+  expect heap.finish_pass() == Report { affected: listed }
+  expect heap.finish_pass() == Report {}
+}
+
+test "the place that a block moves from isn't room for the details of a fault in its new one" {
+  var heap = Heap(Region(2048))
+  block = heap.allocate(832, :tolerates(16))
+  heap.simulate_fault(1000, 0, :one)
+  _ = heap.relocate(block)
+  expect heap.address(block) == 832
+  expect heap.known_faults() == whole_cell(992) and heap.free_bytes() == 832
+}
+
+test "a changed byte that the caller has reported still counts as damage at the next move" {
+  var heap = Heap(Region(2048))
+  block = heap.allocate(100)
+  heap.simulate_fault(5, 3, :one)
+  expect heap.report_faults([5]).affected == [affected(block, [5], :move_to(112))]
+  expect heap.relocate(block) == Report { affected: [affected(block, [], :stay)] }
+  expect heap.finish_pass() == Report {}
+}
+
+test "a move can add to a tolerant block's damage, past what it allows" {
+  var heap = Heap(Region(4096))
+  for address in [100, 101, 102, 1100, 1101, 1102] { heap.simulate_fault(address, 0, :zero) }
+  _ = heap.finish_pass()
+  block = heap.allocate(208, :tolerates(3))
+  expect heap.address(block) == 0
+  _ = heap.write(block, sevens(208))
+  expect heap.relocate(block).affected == [affected(block, [204, 205, 206], :stay)]
+  expect heap.address(block) == 896
+  expect heap.read(block) == sevens(100) + [6, 6, 6] + sevens(101) + [6, 6, 6] + sevens(1)
+}
+
+test "with no room for details, a refused growth blames the bytes that it keeps in its last cell" {
+  var heap = Heap(Region(2048))
+  block = heap.allocate(1655)
+  heap.simulate_fault(1660, 0, :one)
+  expect heap.resize(block, 1664) fails :no_room
+  expect heap.finish_pass() == Report {
+    new_faults: whole_cell(1648),
+    affected: [affected(block, whole_cell(1648).first_items(7).list(), :no_room)],
+  }
+}
+
 // A plain account of what the heap's users should see, to be checked after each random action.
 type Model {
   size: Int,
