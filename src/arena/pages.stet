@@ -1,12 +1,81 @@
 // Finding places for pages of bookkeeping, testing them, and moving those whose memory has failed.
 part of arena
 
-// A page's place is tested before it's used. The search stops once this many have failed, or one
-// small step could go on to test a whole failed bank.
+// The search for a stranded page's place, or for a page of details, gives up once this many places
+// have failed for each page. Otherwise one small step could go on to test a whole failed bank.
 const max_misses = 8
 
-// Finds a place for a page, tests it and occupies it. It gives up if a stranded page moves
-// meanwhile, so that the caller can take account of the hole that this leaves.
+// A free place for a page, which can be used if its march found no faults.
+data TriedPlace { home: Cells, faults: List<Int> }
+
+// Marches the highest place for a page. The caller has to mark its faults before it tries another.
+fn Arena.try_page_place(edit self) -> TriedPlace? {
+  spec before = old self
+  claim if succeeds and before.is_valid() {
+    if result is some(tried) {
+      tried.home.end == tried.home.start + 12
+        and before.map().has_cells(tried.home)
+        and before.map().is_run(:perfect, tried.home.start, tried.home.end)
+        and are_in(tried.faults, tried.home.start * 16, tried.home.end * 16)
+        and tried.home.end * 16 <= @ledger.region.bytes.size
+        and @has_only_written(before, tried.home.start, tried.home.end)
+        and @spares(before)
+    } else {
+      identical(self, before)
+    }
+  }
+
+  home = try placement.for_page(@space, @ledger, page_cells)
+  proof if before.is_valid() { is_sound_place(self, home) }
+  TriedPlace { home, faults: @march_free(home) }
+}
+
+// What a place is wanted for: a new page of records, or this stranded page.
+type Purpose = records | rescue(Int)
+
+// Tries places until one passes, and records the faults of the others. That one is still free.
+fn Arena.find_page_home(edit self, purpose: Purpose) -> Cells? {
+  spec before = old self
+  spec applies = before.is_valid()
+  claim if succeeds and applies {
+    @spares(before) and @has_taken_or_rescued(before) and @has_held_flaws_of(before, [])
+  }
+
+  claim if succeeds and applies and result is some(home) {
+    home.end == home.start + 12
+      and @map().has_cells(home)
+      and @map().is_run(:perfect, home.start, home.end)
+      and @is_still_waiting(before, purpose)
+  }
+
+  waiting = @stranded.size
+  var misses = 0
+  loop {
+    invariant if applies {
+      @spares(before)
+        and @has_taken_or_rescued(before)
+        and @has_held_flaws_of(before, [])
+        and @is_still_waiting(before, purpose)
+    }
+
+    TriedPlace { home, faults } = try @try_page_place()
+    if faults.is_empty() { return home }
+
+    // This may move stranded pages.
+    @record(faults)
+    misses += 1
+    gives_up = match purpose {
+      // There's no limit, since a block mustn't be refused while there's room. But its place has to
+      // be chosen again if a page has left a flawed hole.
+      :records => @stranded.size != waiting
+      :rescue(page) => misses == max_misses or not @stranded.has(page)
+    }
+
+    if gives_up { return none }
+  }
+}
+
+// Finds a place for a page of records, and occupies it.
 pub fn Arena.claim_page(edit self) -> Int? {
   spec before = old self
   spec applies = before.is_valid()
@@ -16,28 +85,13 @@ pub fn Arena.claim_page(edit self) -> Int? {
       and if result is some(address) { @has_claimed_page(before, address) } else { @spares(before) }
   }
 
-  waiting = @stranded.size
-  while @stranded.size == waiting {
-    invariant if applies {
-      @spares(before) and @has_taken_or_rescued(before) and @has_held_flaws_of(before, [])
-    }
-
-    home = try placement.for_page(@space, @ledger, page_cells)
-    proof if applies { is_sound_place(self, home) }
-    faults = @march_free(home)
-    if faults.is_empty() {
-      @occupy(home)
-      return home.address()
-    }
-
-    @record(faults)
-  }
-
-  none
+  home = try @find_page_home(:records)
+  @occupy(home)
+  home.address()
 }
 
-// Places this page if it can, once each stranded page has had one of the places that it finds. It
-// returns the faults that it met, which are marked but not filed.
+// Places this page if it can, once each stranded page has had one of the places that it finds. It's
+// called while faults are being filed, so it only marks those that it meets, and returns them.
 fn Arena.place_detail_page(edit self, page: Size, edit misses_left: Int) -> List<CellFlaws> {
   spec before = old self
   spec applies = before.is_valid()
@@ -52,13 +106,11 @@ fn Arena.place_detail_page(edit self, page: Size, edit misses_left: Int) -> List
       @has_searched_for_page(before, unfiled) and not @ledger.is_placed(page)
     }
 
-    home = placement.for_page(@space, @ledger, page_cells) else {
+    TriedPlace { home, faults } = @try_page_place() else {
       @gave_up_at = none
       break
     }
 
-    proof if applies { is_sound_place(self, home) }
-    faults = @march_free(home)
     if not faults.is_empty() {
       unfiled.extend(@mark(faults))
       misses_left -= 1
@@ -100,22 +152,8 @@ pub fn Arena.rescue_pages(edit self) {
     // This keeps to the set's first order without copying it, which would slow every step. Each
     // page that moves is replaced by the last, so the later half then come off the end.
     page = @stranded.key_at(min(moved, @stranded.size - 1))
-
-    // Recording a place's faults may move the page too.
-    var misses = 0
-    while @stranded.has(page) {
-      if misses == max_misses { return }
-      home = placement.for_page(@space, @ledger, page_cells) else return
-      proof if applies { is_sound_place(self, home) }
-      faults = @march_free(home)
-      if faults.is_empty() {
-        @move_page(page, home)
-      } else {
-        @record(faults)
-        misses += 1
-      }
-    }
-
+    if @find_page_home(:rescue(page)) is some(home) { @move_page(page, home) }
+    if @stranded.has(page) { return }
     moved += 1
   }
 }

@@ -97,6 +97,14 @@ spec fn Arena.has_searched_for_page(self, before: Arena, found: [CellFlaws]) -> 
     }
 }
 
+// Whether nothing has moved that would end a search with this purpose.
+spec fn Arena.is_still_waiting(self, before: Arena, purpose: Purpose) -> Bool {
+  match purpose {
+    :records => @stranded.size == before.stranded.size
+    :rescue(page) => @stranded.has(page) or not before.stranded.has(page)
+  }
+}
+
 spec fn Arena.could_take_page(self, cell: Int) -> Bool {
   0 <= cell < @space.rows * 64 and not @map().is_flawed(cell) and not @is_held(cell)
 }
