@@ -1,0 +1,250 @@
+// Giving a new block its cells and its record, and taking them back.
+part of badheap
+
+fn Heap.add_block(edit self, size: Size, allowance: Size) -> Block {
+  spec before = old self
+  spec applies = before.is_valid()
+  claim if applies and not fails BookkeepingLost {
+    @follows(before, none) and @arena.puts_stranded_first(before.arena)
+  }
+
+  claim if applies and fails Problem { @has_no_room_for(request_for(size, allowance)) }
+  claim if applies and succeeds {
+    @has(result)
+      and not before.has(result)
+      and @size_of(result) == size
+      and @allowance_of(result) == allowance
+      and @is_within_allowance(result)
+      and placement.took_flawed_first(
+        before.arena.map(),
+        @arena.map(),
+        @cells_of(result),
+        request_for(size, allowance),
+      )
+  }
+
+  // Fault details only get the room that's left once the block and its record have theirs. They may
+  // show that a place suits after all, so the block is then placed again.
+  @arena.confirm_blame()
+  spec start = self
+  proof if applies { only_spared(before, self) }
+  loop {
+    invariant if applies { @is_trying_room(before, start.arena) }
+
+    spec earlier = self
+    block = @place_block(size, allowance) catch Problem(problem) {
+      spec refused = self
+      proof if applies { follows_in_turn(before, start.arena, earlier, self, none) }
+      if not @arena.lift_blame() { fail problem }
+      proof if applies { only_blame_lifted(before, start.arena, refused, self) }
+      continue
+    }
+
+    spec placed = self
+    proof if applies {
+      follows_in_turn(before, start.arena, earlier, self, none)
+      arenas.was_flawed_first(
+        before.arena.map(),
+        earlier.arena.map(),
+        @arena.map(),
+        @cells_of(block),
+        request_for(size, allowance),
+        none,
+      )
+    }
+
+    if not @arena.lift_blame() { return block }
+    proof if applies { only_blame_lifted(before, start.arena, placed, self) }
+    spec lifted = self
+    @remove_block(block)
+    proof if applies { follows_in_turn(before, start.arena, lifted, self, block) }
+  }
+}
+
+fn Heap.place_block(edit self, size: Size, allowance: Size) -> Block {
+  spec before = old self
+  spec applies = before.is_valid()
+  claim if applies and not fails BookkeepingLost {
+    @follows(before, none) and @arena.follows(before.arena) and @arena.serves_stranded(before.arena)
+  }
+
+  claim if applies and fails Problem { @has_no_room_for(request_for(size, allowance)) }
+  claim if applies and succeeds {
+    @has(result)
+      and not before.has(result)
+      and @size_of(result) == size
+      and @allowance_of(result) == allowance
+      and @is_within_allowance(result)
+      and placement.took_flawed_first(
+        before.arena.map(),
+        @arena.map(),
+        @cells_of(result),
+        request_for(size, allowance),
+      )
+  }
+
+  request = Request { cell_count: blocks.cells_for(0, size).count(), allowance }
+  prove request == request_for(size, allowance)
+  var proposed: Cells? = none
+  loop {
+    invariant identical(@table, before.table)
+    invariant if applies { @arena.spares(before.arena) and @follows(before, none) }
+    invariant if applies { @arena.serves_stranded(before.arena) }
+    invariant if applies and proposed is not none {
+      @table.is_full() and arenas.is_best_beside_page(@arena.map(), proposed, request)
+    }
+
+    spec chosen_in = @arena
+    record = @place_zeros(size, request, proposed?.address()) catch Problem(problem) {
+      proof if applies { only_spared(before, self) }
+      fail problem
+    }
+
+    spec placed = self
+    proof if applies {
+      blocks.entries_stay(@table, before.arena.ledger, @arena.ledger)
+    }
+
+    if @make_room_for_record() {
+      spec ready = self
+      block = @table.insert(edit @arena.ledger, record)
+      proof if applies {
+        arenas.only_table_changed(ready.arena, @arena)
+        only_block_added(before, placed, ready, self, block)
+        stays_within_allowance(placed.arena.map(), self, block)
+        arenas.keeps_page(placed.arena.map(), ready.arena.map(), @arena.map())
+        arenas.stays_flawed_first(
+          before.arena.map(),
+          chosen_in.map(),
+          placed.arena.map(),
+          @arena.map(),
+          @cells_of(block),
+          request,
+          proposed,
+        )
+      }
+
+      return block
+    }
+
+    // The block may be in the way of its own record, or a page that moved may have left it a flawed
+    // hole. The place that's proposed now is only given up for a new fault, so this ends.
+    spec refused = @arena
+    @arena.release(record.cells())
+    spec released = @arena
+    proposed = @arena.home_beside_page(request)
+    proof if applies {
+      arenas.gives_back(chosen_in, placed.arena, refused, released, record.cells(), request)
+      arenas.spares_in_turn(before.arena, chosen_in, released)
+      only_spared(before, self)
+    }
+
+    if proposed is none { fail Problem.no_room }
+  }
+}
+
+fn Heap.place_zeros(edit self, size: Size, request: Request, proposed: Int?) -> Record {
+  spec before = old @arena
+  spec applies =
+    before.is_valid() and request.cell_count == (max(size, 1) + 15) / 16 and request.allowance >= 0
+  claim if applies and fails Problem {
+    @arena.spares(before) and placement.is_best(@arena.map(), none, request)
+  }
+
+  claim if applies and succeeds {
+    result.address == result.cells().start * 16
+      and result.size == size
+      and result.allowance == request.allowance
+      and @arena.has_taken_or_rescued(before)
+      and @arena.has_claimed(before, result.cells(), request)
+      and ((proposed == result.address and @arena.has_freed_nothing(before))
+        or placement.took_flawed_first(before.map(), @arena.map(), result.cells(), request))
+  }
+
+  home = @arena.claim_home(request, proposed, Contents { size }) else fail Problem.no_room
+  address = home.cells.address()
+  checksum = if home.is_intact { Checksum {} } else { Checksum.of(@arena.bytes(address, size)) }
+  Record { address, size, allowance: request.allowance, checksum }
+}
+
+// Returns false if the table is full, and it got no place for another page.
+fn Heap.make_room_for_record(edit self) -> Bool {
+  spec before = old self
+  spec applies = before.has_valid_parts()
+  claim if succeeds and applies {
+    @arena.has_taken_or_rescued(before.arena)
+      and @arena.has_held_flaws_of(before.arena, [])
+      and if result {
+        @has_only_grown_table(before) and @arena.has_freed_nothing(before.arena)
+      } else {
+        identical(@table, before.table) and @arena.spares(before.arena)
+      }
+  }
+
+  claim if succeeds and applies {
+    if result {
+      not before.table.is_full() or arenas.took_a_page(before.arena.map(), @arena.map())
+    } else {
+      @table.is_full()
+    }
+  }
+
+  if not @table.is_full() { return true }
+  page = @arena.claim_page() else return false
+  spec claimed = self
+  proof if applies {
+    blocks.entries_stay(@table, before.arena.ledger, @arena.ledger)
+    arenas.held_cells_are_clear(@arena, page)
+  }
+
+  @table.add_page(edit @arena.ledger, page)
+  proof if applies {
+    arenas.only_table_grew(claimed.arena, @arena, @table.open_page(), page)
+    arenas.took_this_page(before.arena.map(), @arena.map(), page / 16)
+  }
+
+  true
+}
+
+fn Heap.remove_block(edit self, block: Block) {
+  spec before = old self
+  spec applies = before.is_valid()
+  claim if applies and not fails BookkeepingLost {
+    @follows(before, block)
+      and @arena.follows(before.arena)
+      and @arena.serves_stranded(before.arena)
+  }
+
+  claim if applies and fails Problem(_) { not before.has(block) and @keeps_blocks_of(before, none) }
+  claim if applies and succeeds { before.has(block) and @has_freed(block) }
+
+  record = @record(block)
+  emptied = @table.remove(edit @arena.ledger, block)
+  proof if applies { arenas.only_table_changed(before.arena, @arena) }
+  spec vacated = self
+  if emptied is some(page) { @give_back(page) }
+  spec removed = self
+  @arena.release(record.cells())
+  @patrol.forget(block)
+  @arena.rescue_pages()
+  proof if applies { only_block_removed(before, vacated, removed, self, block) }
+}
+
+fn Heap.give_back(edit self, empty_page: u32) {
+  spec before = old self
+  spec gone = before.table.first_page + empty_page
+  spec applies = before.has_valid_parts()
+    and before.arena.ledger.is_placed(gone)
+    and not before.table.uses_page(before.arena.ledger, empty_page)
+  claim if succeeds and applies {
+    @has_only_shrunk_table(before, gone) and @arena.serves_stranded(before.arena)
+  }
+
+  page = @table.drop_page(edit @arena.ledger, empty_page)
+  spec dropped = @arena
+  proof if applies { arenas.only_table_changed(before.arena, dropped) }
+  @arena.free_page(page)
+  proof if applies {
+    blocks.entries_outlast_empty_page(@table, dropped.ledger, @arena.ledger, empty_page)
+  }
+}

@@ -1,0 +1,93 @@
+// Moving a block to a new home.
+part of badheap
+
+fn Heap.move_block(edit self, block: Block, proposed: Int?) -> Report {
+  spec before = old self
+  spec applies = before.is_valid()
+  claim if applies and not fails BookkeepingLost {
+    @follows(before, block) and @arena.puts_stranded_first(before.arena)
+  }
+
+  claim if applies and fails Problem { @keeps_blocks_of(before, none) }
+  claim if applies and succeeds {
+    before.has(block)
+      and @has(block)
+      and @size_of(block) == before.size_of(block)
+      and @allowance_of(block) == before.allowance_of(block)
+      and @is_within_allowance(block)
+      and @moved_to_flawed_first(before, block)
+  }
+
+  record = @record(block)
+  contents = Contents { size: record.size, source: record.address }
+  home = @arena.claim_next_home(record.request(), proposed, contents) else {
+    proof if applies { only_spared(before, self) }
+    fail Problem.no_room
+  }
+
+  spec copied = self
+  address = home.cells.address()
+  checksum = Checksum.of(@arena.bytes(address, record.size))
+  left_behind = Checksum.of(@arena.bytes(record.address, record.size))
+  @table.update(edit @arena.ledger, block, Record {
+    ..record,
+    address,
+    checksum,
+    is_suspect: false,
+  })
+
+  spec updated = self
+  proof if applies { arenas.only_table_changed(copied.arena, @arena) }
+  prove if applies {
+    before.is_live(blocks.slot_of(block)) and @arena.holds(record.cells())
+  }
+
+  leave_home(edit @arena, record, left_behind)
+  @patrol.forget(block)
+  outcome = if checksum == record.checksum { @report([]) } else { @report([block]) }
+  proof if applies {
+    only_block_moved(before, copied, updated, self, block, home.cells)
+    stays_within_allowance(copied.arena.map(), self, block)
+    if not before.has_stranded_bookkeeping() {
+      arenas.moves_flawed_first(
+        before.arena.map(),
+        copied.arena.map(),
+        @arena.map(),
+        home.cells,
+        record.request(),
+      )
+    }
+  }
+
+  outcome
+}
+
+// Frees the place that a block has moved from, whose bytes have this checksum.
+fn leave_home(edit arena: Arena, record: Record, found: Checksum) {
+  spec before = old arena
+  spec cells = record.cells()
+  spec applies = before.is_valid()
+    and before.holds(cells)
+    and record.address + record.size <= before.ledger.region.bytes.size
+  claim if succeeds and applies {
+    arena.spares_all_but(before, cells.start, cells.end)
+      and arena.serves_stranded(before)
+      and arena.holds_none_of(cells.start, cells.end)
+      and arena.has_held_flaws_outside(before, cells)
+  }
+
+  claim if succeeds and applies and before.stranded.is_empty() {
+    every cell: Int {
+      before.map().is_free(cell) or cells.has(cell) or not arena.map().is_free(cell)
+    }
+  }
+
+  arena.release(record.cells())
+
+  // This is the last chance to notice damage that testing hadn't reached.
+  if diagnose(found, record.checksum, record.size) is :one_byte(offset) {
+    arena.record([record.address + offset])
+  }
+
+  arena.rescue_pages()
+}

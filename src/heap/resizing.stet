@@ -1,0 +1,148 @@
+// Growing and shrinking a block where it is.
+part of badheap
+
+fn Heap.grow(edit self, block: Block, record: Record, size: Size) {
+  spec before = old self
+  spec applies = before.is_valid() and before.has_record(block, record) and size > record.size
+  claim if applies and not fails BookkeepingLost {
+    @follows(before, block) and @arena.puts_stranded_first(before.arena)
+  }
+
+  claim if applies and fails Problem {
+    @keeps_blocks_of(before, none)
+      and (not before.has_cells_for(block, size) or @gains_flaw(before, block, size))
+  }
+
+  claim if applies and succeeds {
+    @has_resized(before, block, size)
+      and (not @gains_flaw(before, block, size) or @flaws_within(block, size) <= record.allowance)
+  }
+
+  var grown = Record { ..record, size }
+  further = grown.cells_beyond(record)
+  (end, added) = (record.address + record.size, size - record.size)
+  prove if applies {
+    before.is_live(blocks.slot_of(block)) and @arena.holds(record.cells())
+  }
+
+  @arena.confirm_blame()
+  spec start = @arena
+
+  // The rest of its last cell goes first, while there's room for a fault's details. Without those,
+  // the whole cell would count as bad, and so would bytes that the block keeps.
+  if further.count() > 0 and @arena.has_room_at(further) {
+    _ = @arena.clear(end, further.address() - end)
+  }
+
+  spec checked = @arena.map()
+  if not @arena.has_room_at(further) or @gains_too_many_flaws(record, size) {
+    proof if applies {
+      only_tail_written(before, self, block)
+      flaws.counts_each_bad(checked, end, end + added)
+    }
+
+    fail Problem.no_room
+  }
+
+  if further.count() > 0 { @arena.occupy(further) }
+  proof if applies { flaws.bad_counts_stay(checked, @arena.map()) }
+
+  if not @arena.clear(end, added) {
+    if @gains_too_many_flaws(record, size) {
+      if further.count() > 0 { @arena.release(further) }
+      spec tried = @arena
+      prove if applies {
+        tried.spares_all_but(start, record.cells().start, record.cells().end)
+      }
+
+      _ = @arena.lift_blame()
+      proof if applies {
+        arenas.still_follows(start, tried, @arena)
+        only_tail_written(before, self, block)
+        flaws.counts_each_bad(@arena.map(), end, end + added)
+      }
+
+      fail Problem.no_room
+    }
+
+    grown.checksum = record.checksum.plus(Checksum.of(@arena.bytes(end, added), record.size))
+  }
+
+  spec cleared = self
+  @table.update(edit @arena.ledger, block, grown)
+  proof if applies {
+    arenas.only_table_changed(cleared.arena, @arena)
+    blocks.entries_stay(@table, before.arena.ledger, cleared.arena.ledger)
+    only_block_resized(before, self, block, size)
+  }
+
+  @patrol.after_resize(@arena, block, grown, record.size)
+}
+
+// Whether growing to this size would give a block a known flaw, and leave it more than it allows.
+fn Heap.gains_too_many_flaws(self, record: Record, size: Size) -> Bool {
+  spec map = @arena.map()
+  spec start = record.address
+  spec end = record.address + record.size
+  spec applies = @arena.is_valid() and size >= record.size and start + size <= map.rows * 1024
+  claim if succeeds and applies {
+    if flaws.bad_between(map, end, start + size) > 0 {
+      result or flaws.bad_between(map, start, start + size) <= record.allowance
+    } else {
+      not result
+    }
+  }
+
+  gained = @arena.flaws_in(record.address + record.size, size - record.size)
+  proof if applies { flaws.counts_listed(map, end, size - record.size, gained) }
+  if gained.is_empty() { return false }
+
+  kept = @arena.flaws_in(record.address, record.size)
+  proof if applies {
+    flaws.counts_listed(map, start, record.size, kept)
+    flaws.bad_splits(map, start, end, start + size)
+    prove gained.has(gained[0])
+  }
+
+  kept.size + gained.size > record.allowance
+}
+
+fn Heap.shrink(edit self, block: Block, record: Record, size: Size) {
+  spec before = old self
+  spec applies = before.is_valid() and before.has_record(block, record) and size < record.size
+  claim if applies and succeeds {
+    @follows(before, block)
+      and @arena.puts_stranded_first(before.arena)
+      and @has_resized(before, block, size)
+  }
+
+  bytes = @arena.bytes(record.address, record.size)
+  (kept, cut) = (Checksum.of(bytes[..size]), Checksum.of(bytes[size..], size))
+
+  // Damage that testing hasn't reached stays in the checksum, unless it's sure to be cut off.
+  var shrunk = Record { ..record, size, checksum: record.checksum.minus(cut) }
+  var cut_faults = List<Int>()
+  if diagnose(kept.plus(cut), record.checksum, record.size) is :one_byte(offset)
+      and offset >= size {
+    cut_faults.push(record.address + offset)
+  }
+
+  if size == 0 or not cut_faults.is_empty() { shrunk.checksum = kept }
+  @table.update(edit @arena.ledger, block, shrunk)
+  spec updated = self
+  proof if applies { arenas.only_table_changed(before.arena, @arena) }
+  prove if applies {
+    before.is_live(blocks.slot_of(block)) and @arena.holds(record.cells())
+  }
+
+  spare = record.cells_beyond(shrunk)
+  if spare.count() > 0 { @arena.release(spare) }
+  @arena.record(cut_faults)
+  @arena.rescue_pages()
+  proof if applies {
+    blocks.entries_stay(@table, updated.arena.ledger, @arena.ledger)
+    only_block_resized(before, self, block, size)
+  }
+
+  @patrol.after_resize(@arena, block, shrunk, size)
+}
