@@ -211,11 +211,7 @@ pub fn Heap.resize(edit self, block: Block, size: Size) fails Problem | Bookkeep
     identical(self, before)
   }
 
-  @change((edit heap) => {
-    record = heap.record(block)
-    if size < record.size { heap.shrink(block, record, size) }
-    if size > record.size { heap.grow(block, record, size) }
-  })
+  @change((edit heap) => heap.resize_block(block, size))
 }
 
 // Tests up to `budget` more bytes. It marches free space and bookkeeping, and only reads live
@@ -225,19 +221,7 @@ pub fn Heap.test_step(edit self, budget: Budget = 1024) -> Report fails Bookkeep
   // Testing leaves every byte of every live block as it was.
   claim if (old self).is_sound() and succeeds { @keeps_blocks_of(old self, none) }
 
-  spec before = self
-  @change((edit heap) => {
-    damaged = heap.patrol.step(edit heap.arena, heap.table, budget)
-    spec tested = heap.arena.ledger
-    heap.arena.rescue_pages()
-    outcome = heap.report(damaged)
-    proof if before.is_sound() {
-      blocks.entries_stay(heap.table, tested, heap.arena.ledger)
-      only_tested(before, heap)
-    }
-
-    outcome
-  })
+  @change((edit heap) => heap.take_step(budget))
 }
 
 // How many times `test_step` has been through the whole region.
@@ -254,19 +238,7 @@ pub fn Heap.report_faults(edit self, addresses: [Int]) -> Report fails Problem |
   }
 
   check_addresses(@arena.ledger.region, addresses)
-  @change((edit heap) => {
-    earlier = heap.arena.unreported.size
-    heap.arena.record_anywhere(addresses)
-    heap.arena.rescue_pages()
-    new_faults = heap.arena.unreported[earlier..].sorted()
-    owners = heap.table.blocks_where(
-      heap.arena.ledger,
-      record => has_any(record.address, record.size, new_faults),
-    )
-    outcome = heap.report(owners)
-    proof if before.is_sound() { only_spared(before, heap) }
-    outcome
-  })
+  @change((edit heap) => heap.learn_faults(addresses))
 }
 
 // Lists every block that should move and hasn't yet, with homes that are free now.
@@ -274,13 +246,7 @@ pub fn Heap.plan_moves(edit self) -> Report fails BookkeepingLost {
   spec before = old self
   claim if before.is_sound() and not fails BookkeepingLost { @keeps_blocks_of(before, none) }
 
-  @change((edit heap) => {
-    unfit =
-      heap.table.blocks_where(heap.arena.ledger, record => report.is_unfit(heap.arena, record))
-    outcome = heap.report(unfit)
-    proof if before.is_sound() { only_spared(before, heap) }
-    outcome
-  })
+  @change((edit heap) => heap.report_unfit())
 }
 
 // Lists the moves that make room, without moving any of the `staying` blocks. A live block's plan

@@ -1,6 +1,12 @@
 // Growing and shrinking a block where it is.
 part of badheap
 
+fn Heap.resize_block(edit self, block: Block, size: Size) {
+  record = @record(block)
+  if size < record.size { @shrink(block, record, size) }
+  if size > record.size { @grow(block, record, size) }
+}
+
 fn Heap.grow(edit self, block: Block, record: Record, size: Size) {
   spec before = old self
   spec applies = before.is_valid() and before.has_record(block, record) and size > record.size
