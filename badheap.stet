@@ -362,10 +362,23 @@ fn Heap.record(self, block: Block) -> Record {
 // no other is allowed after it. Blocks can still be read, so that their owners can save them.
 fn Heap.change<R, E>(edit self, work: fn(edit Heap) -> R fails E | BookkeepingLost) -> R {
   if @lost is some(loss) { fail loss }
-  work(edit self) catch BookkeepingLost(loss) {
-    @lost = loss
-    fail loss
+  outcome = work(edit self) catch failure {
+    if failure is BookkeepingLost(loss) { @lost = loss }
+    @confirm_blame()
+    fail failure
   }
+
+  @confirm_blame()
+  outcome
+}
+
+fn Heap.confirm_blame(edit self) {
+  spec before = old self
+  claim @arena.blamed.is_empty(), not before.arena.blamed.is_empty() or identical(self, before)
+  claim if before.is_valid() { @is_valid() }
+
+  @arena.confirm_blame()
+  proof if before.is_valid() { only_spared(before, self) }
 }
 
 fn check_addresses(region: Region, addresses: [Int]) {

@@ -3,7 +3,7 @@
 //
 // This file has the state, and the plain ways to take, test and write cells. Each larger job has a
 // part in arena/.
-part arena/setup, arena/faults, arena/pages, arena/homes
+part arena/setup, arena/faults, arena/blame, arena/pages, arena/homes
 part proofs/arena, proofs/recording, proofs/homes
 
 import ./cells { Cells, cell_bytes, has_any, row_cells }
@@ -22,8 +22,8 @@ pub type Arena {
   pub readonly unreported: List<Int> = [],
   // Pages whose memory has failed under them, and which are waiting for room to move.
   pub readonly stranded: Set<Int> = Set(),
-  // The cells that count as wholly bad for want of a page, each with the bytes that really failed.
-  // They only matter until the call ends, since it may yet give back room that it has tried.
+  // The cells that this call has counted as wholly bad for want of a page, each with the bytes that
+  // really failed. It's empty between calls.
   pub readonly blamed: Map<Int, u16> = Map(),
   // Where the last failed search for such a page gave up, or none if it ran out of room.
   gave_up_at: Int? = none,

@@ -119,8 +119,10 @@ pub fn Arena.claim_next_home(
   contents: Contents,
 ) -> Home? {
   spec before = old self
-  spec applies =
-    before.is_valid() and request.is_valid() and contents.size <= request.cell_count * 16
+  spec applies = before.is_valid()
+    and before.blamed.is_empty()
+    and request.is_valid()
+    and contents.size <= request.cell_count * 16
   claim if succeeds and applies {
     @has_taken_or_rescued(before)
       and if result is some(home) {
@@ -131,30 +133,28 @@ pub fn Arena.claim_next_home(
       }
   }
 
-  @confirm_blame()
-  spec start = self
   loop {
-    invariant if applies { @spares(start) and @has_taken_or_rescued(start) }
+    invariant if applies { @spares(before) and @has_taken_or_rescued(before) }
 
     spec chosen_in = self
     first_choice = @weigh_proposal(proposed, request)
     home = @claim_home(request, first_choice?.address(), contents)
     spec tried = self
-    prove if applies { tried.follows(start) }
+    prove if applies { tried.follows(before) }
     if not @lift_blame() {
       proof if applies and home is some(kept) {
-        was_flawed_first(start.map(), chosen_in.map(), @map(), kept.cells, request, first_choice)
+        was_flawed_first(before.map(), chosen_in.map(), @map(), kept.cells, request, first_choice)
       }
 
       return home
     }
 
-    proof if applies { still_follows(start, tried, self) }
+    proof if applies { still_follows(before, tried, self) }
     spec lifted = self
     if home is some(kept) {
       @release(kept.cells)
       proof if applies {
-        starts_again(start, chosen_in, tried, lifted, self, kept.cells, request)
+        starts_again(before, chosen_in, tried, lifted, self, kept.cells, request)
       }
     }
   }

@@ -5,6 +5,7 @@ part of arena
 pub fn Arena.set_up(take region: Region, known_bad: [Int]) -> Arena? {
   claim if succeeds and result is some(arena) and are_in(known_bad, 0, region.bytes.size) {
     arena.is_valid()
+      and arena.blamed.is_empty()
       and arena.has_no_table()
       and arena.holds_none_of(0, region.bytes.size / 16)
       and arena.ledger.region.bytes.size == region.bytes.size
@@ -22,6 +23,7 @@ pub fn Arena.set_up(take region: Region, known_bad: [Int]) -> Arena? {
   homes = try arena.find_map_homes(usable, known_bad, edit found)
   arena.place_map(usable, homes)
   arena.record(known_bad + found)
+  arena.confirm_blame()
   given = Set.of(known_bad)
   arena.unreported.retain(address => not given.has(address))
   arena

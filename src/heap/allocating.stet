@@ -3,7 +3,7 @@ part of badheap
 
 fn Heap.add_block(edit self, size: Size, allowance: Size) -> Block {
   spec before = old self
-  spec applies = before.is_valid()
+  spec applies = before.is_sound()
   claim if applies and not fails BookkeepingLost {
     @follows(before, none) and @arena.puts_stranded_first(before.arena)
   }
@@ -25,24 +25,21 @@ fn Heap.add_block(edit self, size: Size, allowance: Size) -> Block {
 
   // Fault details only get the room that's left once the block and its record have theirs. They may
   // show that a place suits after all, so the block is then placed again.
-  @arena.confirm_blame()
-  spec start = self
-  proof if applies { only_spared(before, self) }
   loop {
-    invariant if applies { @is_trying_room(before, start.arena) }
+    invariant if applies { @is_trying_room(before) }
 
     spec earlier = self
     block = @place_block(size, allowance) catch Problem(problem) {
       spec refused = self
-      proof if applies { follows_in_turn(before, start.arena, earlier, self, none) }
+      proof if applies { follows_in_turn(before, earlier, self, none) }
       if not @arena.lift_blame() { fail problem }
-      proof if applies { only_blame_lifted(before, start.arena, refused, self) }
+      proof if applies { only_blame_lifted(before, refused, self) }
       continue
     }
 
     spec placed = self
     proof if applies {
-      follows_in_turn(before, start.arena, earlier, self, none)
+      follows_in_turn(before, earlier, self, none)
       arenas.was_flawed_first(
         before.arena.map(),
         earlier.arena.map(),
@@ -54,10 +51,10 @@ fn Heap.add_block(edit self, size: Size, allowance: Size) -> Block {
     }
 
     if not @arena.lift_blame() { return block }
-    proof if applies { only_blame_lifted(before, start.arena, placed, self) }
+    proof if applies { only_blame_lifted(before, placed, self) }
     spec lifted = self
     @remove_block(block)
-    proof if applies { follows_in_turn(before, start.arena, lifted, self, block) }
+    proof if applies { follows_in_turn(before, lifted, self, block) }
   }
 }
 

@@ -3,7 +3,7 @@ part of badheap
 
 fn Heap.move_block(edit self, block: Block, proposed: Int?) -> Report {
   spec before = old self
-  spec applies = before.is_valid()
+  spec applies = before.is_sound()
   claim if applies and not fails BookkeepingLost {
     @follows(before, block) and @arena.puts_stranded_first(before.arena)
   }

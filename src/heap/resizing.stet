@@ -9,7 +9,7 @@ fn Heap.resize_block(edit self, block: Block, size: Size) {
 
 fn Heap.grow(edit self, block: Block, record: Record, size: Size) {
   spec before = old self
-  spec applies = before.is_valid() and before.has_record(block, record) and size > record.size
+  spec applies = before.is_sound() and before.has_record(block, record) and size > record.size
   claim if applies and not fails BookkeepingLost {
     @follows(before, block) and @arena.puts_stranded_first(before.arena)
   }
@@ -30,9 +30,6 @@ fn Heap.grow(edit self, block: Block, record: Record, size: Size) {
   prove if applies {
     before.is_live(blocks.slot_of(block)) and @arena.holds(record.cells())
   }
-
-  @arena.confirm_blame()
-  spec start = @arena
 
   // The rest of its last cell goes first, while there's room for a fault's details. Without those,
   // the whole cell would count as bad, and so would bytes that the block keeps.
@@ -58,12 +55,12 @@ fn Heap.grow(edit self, block: Block, record: Record, size: Size) {
       if further.count() > 0 { @arena.release(further) }
       spec tried = @arena
       prove if applies {
-        tried.spares_all_but(start, record.cells().start, record.cells().end)
+        tried.spares_all_but(before.arena, record.cells().start, record.cells().end)
       }
 
       _ = @arena.lift_blame()
       proof if applies {
-        arenas.still_follows(start, tried, @arena)
+        arenas.still_follows(before.arena, tried, @arena)
         only_tail_written(before, self, block)
         flaws.counts_each_bad(@arena.map(), end, end + added)
       }

@@ -4,7 +4,9 @@ part of badheap
 // The claims are about a sound heap. Its bookkeeping reads true, and no two of its blocks and pages
 // share a byte with each other or with its free space. Nothing is wasted: every usable byte is one
 // of those three, and every page of records has a live block's.
-pub spec fn Heap.is_sound(self) -> Bool { @lost is none and @is_valid() }
+pub spec fn Heap.is_sound(self) -> Bool {
+  @lost is none and @is_valid() and @arena.blamed.is_empty()
+}
 
 pub spec fn Heap.is_known_bad(self, address: Int) -> Bool {
   flaws.is_known_bad(@arena.map(), address)
