@@ -80,8 +80,8 @@ fn Arena.mark(edit self, addresses: [Int]) -> List<CellFlaws> {
     known = flaws.of_cell(@space, @ledger, group.cell)
     if known == 0 {
       @space.mark_flawed(edit @ledger, group.cell)
-      @flawed_cells += 1
       proof if applies { only_cell_marked(earlier, self, group.cell) }
+      @flawed_cells += 1
     }
 
     add_if_blamed(edit @blamed, group)
@@ -157,8 +157,8 @@ fn Arena.file(edit self, found: CellFlaws) {
     proof if applies { filed_without_page(before, self, found) }
   } else {
     flaws.add_detail(@space, edit @ledger, found)
-    found.add_addresses(edit @unreported)
     proof if applies { only_words_changed(before, self) }
+    found.add_addresses(edit @unreported)
   }
 }
 

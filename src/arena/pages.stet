@@ -193,8 +193,8 @@ pub fn Arena.free_page(edit self, page: Size) {
   home = @page_home(page) else panic("a page that's freed has a place")
   proof if applies { page_is_paged(before, page) }
   @ledger.remove_page(page)
-  @stranded.swap_remove(page)
   proof if applies { only_page_removed(before, self, page) }
+  @stranded.swap_remove(page)
   @release(home)
 }
 

@@ -23,6 +23,17 @@ pub spec fn Arena.has_shape_of(self, before: Arena) -> Bool {
     and @ledger.region.bytes.size == before.ledger.region.bytes.size
 }
 
+// Whether every field but the ledger is as it was.
+pub spec fn Arena.differs_only_in_ledger(self, before: Arena) -> Bool {
+  identical(self, Arena { ..before, ledger: @ledger })
+}
+
+// Whether every field but the ledger and the space is as it was, and the map has the same layout.
+spec fn Arena.differs_only_in_map(self, before: Arena) -> Bool {
+  identical(self, Arena { ..before, ledger: @ledger, space: @space })
+    and @map().has_layout_of(before.map())
+}
+
 // The table's pages come after the map's and the flaws'.
 pub spec fn Arena.first_table_page(self) -> Int { @space.pages + @space.rows }
 
@@ -102,10 +113,7 @@ proof fn same_pages(before: Arena, after: Arena) {
 
 // Words of bookkeeping were written, and no cell of a page was freed.
 pub proof fn only_words_changed(before: Arena, after: Arena) {
-  require identical(after.blamed, before.blamed)
-  require before.is_valid(),
-    after.space.is_valid(after.ledger),
-    after.map().has_layout_of(before.map())
+  require before.is_valid(), after.differs_only_in_map(before), after.space.is_valid(after.ledger)
   require after.ledger.is_rewrite_of(before.ledger)
   require every cell: Int { not (after.map().is_free(cell) and before.is_paged(cell)) }
   claim after.is_valid(), after.has_shape_of(before), after.has_pages_of(before)
@@ -113,8 +121,7 @@ pub proof fn only_words_changed(before: Arena, after: Arena) {
 }
 
 proof fn only_map_changed(before: Arena, after: Arena, cells: Cells, is_free: Bool) {
-  require identical(after.blamed, before.blamed)
-  require before.is_valid(), after.map().has_layout_of(before.map())
+  require before.is_valid(), after.differs_only_in_map(before)
   require after.space.only_changed_map(before.ledger, after.ledger),
     not is_free or before.holds(cells)
   require every cell: Int {
@@ -130,8 +137,7 @@ proof fn only_map_changed(before: Arena, after: Arena, cells: Cells, is_free: Bo
 }
 
 proof fn only_bytes_changed(before: Arena, after: Arena, start: Int, end: Int) {
-  require identical(after.blamed, before.blamed)
-  require before.is_valid(), identical(after.space, before.space)
+  require before.is_valid(), after.differs_only_in_ledger(before)
   require identical(after.ledger.words, before.ledger.words),
     after.ledger.directory == before.ledger.directory
   require after.ledger.has_bytes_of(before.ledger, start * 16, end * 16)
@@ -157,9 +163,8 @@ pub proof fn page_is_paged(arena: Arena, page: Int) {
 pub proof fn only_page_placed(before: Arena, after: Arena, page: Size, address: Int) {
   spec was = before.ledger.start(page)
 
-  require identical(after.blamed, before.blamed)
   require before.is_valid(),
-    identical(after.space, before.space),
+    after.differs_only_in_ledger(before),
     after.ledger.has_placed(before.ledger, page, address)
   require address % 16 == 0
   require address == was or every cell in address / 16..address / 16 + 12 { before.is_held(cell) }
@@ -259,9 +264,8 @@ pub spec fn Arena.has_table_without(self, before: Arena, gone: Int) -> Bool {
 }
 
 proof fn only_page_removed(before: Arena, after: Arena, page: Size) {
-  require identical(after.blamed, before.blamed)
-  require before.is_valid(), page >= before.first_table_page(), before.ledger.is_placed(page)
-  require identical(after.space, before.space)
+  require before.is_valid(), after.differs_only_in_ledger(before)
+  require page >= before.first_table_page(), before.ledger.is_placed(page)
   require after.ledger.is_valid(), after.ledger.has_removed(before.ledger, page)
   claim after.follows(before), is_alike(after.map(), before.map())
   claim every cell: Int {
@@ -274,8 +278,7 @@ proof fn only_page_removed(before: Arena, after: Arena, page: Size) {
 }
 
 pub proof fn only_table_changed(before: Arena, after: Arena) {
-  require identical(after.blamed, before.blamed)
-  require before.is_valid(), identical(after.space, before.space)
+  require before.is_valid(), after.differs_only_in_ledger(before)
   require after.ledger.differs_only_in(before.ledger, before.first_table_page() * 16, 1 << 60)
   claim after.spares_cells(before), after.has_pages_of(before), is_alike(after.map(), before.map())
 
@@ -316,8 +319,7 @@ pub proof fn only_table_grew(before: Arena, after: Arena, page: Size, address: I
       after.is_paged(cell) == (page_has(address, cell) or before.is_paged(cell))
     }
 
-  require identical(after.blamed, before.blamed)
-  require before.is_valid(), identical(after.space, before.space), not before.ledger.is_placed(page)
+  require before.is_valid(), after.differs_only_in_ledger(before), not before.ledger.is_placed(page)
   require after.ledger.has_placed_and_written(
     before.ledger,
     page,
@@ -342,8 +344,7 @@ pub proof fn only_table_grew(before: Arena, after: Arena, page: Size, address: I
 
 // A bit got stuck, and the bookkeeping still reads true.
 pub proof fn only_region_changed(before: Arena, after: Arena) {
-  require identical(after.blamed, before.blamed)
-  require before.is_valid(), after.ledger.is_valid(), identical(after.space, before.space)
+  require before.is_valid(), after.ledger.is_valid(), after.differs_only_in_ledger(before)
   require identical(after.ledger.words, before.ledger.words),
     after.ledger.directory == before.ledger.directory
   require after.ledger.region.bytes.size == before.ledger.region.bytes.size

@@ -186,8 +186,7 @@ proof fn only_bit_stuck(before: Heap, after: Heap, address: Int) {
 
   require before.is_valid(),
     identical(after.table, before.table),
-    identical(after.arena.space, before.arena.space)
-  require identical(after.arena.blamed, before.arena.blamed)
+    after.arena.differs_only_in_ledger(before.arena)
   require identical(now.words, was.words),
     now.directory == was.directory,
     now.has_bytes_of(was, address, address + 1)

@@ -185,9 +185,8 @@ spec fn has_marked(
 }
 
 proof fn only_cell_marked(before: Arena, after: Arena, cell: Int) {
-  require before.is_valid(), after.map().has_layout_of(before.map())
+  require before.is_valid(), after.differs_only_in_map(before)
   require after.space.only_changed_map(before.ledger, after.ledger)
-  require identical(after.stranded, before.stranded), identical(after.blamed, before.blamed)
   require every other: Int {
     after.map().is_free(other) == before.map().is_free(other)
       and after.map().is_flawed(other) == (before.map().is_flawed(other) or other == cell)
@@ -285,12 +284,11 @@ proof fn is_sound_place(arena: Arena, home: Cells) {
 }
 
 pub proof fn only_page_added(occupied: Arena, after: Arena, page: Size, home: Cells) {
-  require identical(after.blamed, occupied.blamed)
   require occupied.is_valid(),
     occupied.holds(home),
     home.end == home.start + 12,
     not occupied.ledger.is_placed(page)
-  require identical(after.space, occupied.space),
+  require after.differs_only_in_ledger(occupied),
     after.ledger.has_placed(occupied.ledger, page, home.start * 16)
   claim after.is_valid(), identical(after.map(), occupied.map()), after.has_shape_of(occupied)
   claim after.has_held_bytes_of(occupied, home.start, home.end)
