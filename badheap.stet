@@ -7,9 +7,9 @@
 pub module
 
 part src/heap/terms, src/heap/allocating, src/heap/writing, src/heap/resizing, src/heap/moving
-part src/heap/reporting, src/proofs/heap
+part src/heap/trying, src/heap/reporting, src/proofs/heap, src/proofs/trying
 
-import ./src/arena as arenas { Arena, Contents }
+import ./src/arena as arenas { Arena, Contents, Home }
 import ./src/blocks { Record, Table }
 import ./src/cells { Cells, cell_bytes, has_any }
 import ./src/checksum { Checksum, diagnose }
@@ -149,7 +149,7 @@ pub fn Heap.allocate(edit self, size: Size, need: Need = :perfect) -> Block
     @has_no_room_for(request_for(size, allowance_for(need)))
   }
 
-  @change((edit heap) => heap.add_block(size, need.allowance()))
+  @change((edit heap) => heap.allocate_block(size, need.allowance()))
 }
 
 // Frees the block, and its page of records if no other block uses that.
@@ -370,15 +370,6 @@ fn Heap.change<R, E>(edit self, work: fn(edit Heap) -> R fails E | BookkeepingLo
 
   @confirm_blame()
   outcome
-}
-
-fn Heap.confirm_blame(edit self) {
-  spec before = old self
-  claim @arena.blamed.is_empty(), not before.arena.blamed.is_empty() or identical(self, before)
-  claim if before.is_valid() { @is_valid() }
-
-  @arena.confirm_blame()
-  proof if before.is_valid() { only_spared(before, self) }
 }
 
 fn check_addresses(region: Region, addresses: [Int]) {

@@ -2,7 +2,7 @@
 // that it's only trying, so the blame can be lifted until that call ends.
 part of arena
 
-// The cells that are still blamed stay wholly bad for good. Each call ends with this.
+// Makes the blame that's left permanent.
 pub fn Arena.confirm_blame(edit self) {
   spec before = old self
   claim @blamed.is_empty(), not before.blamed.is_empty() or identical(self, before)

@@ -110,8 +110,7 @@ fn Arena.test_free(edit self, cells: Cells) {
   @record(@march_free(cells))
 }
 
-// Claims a home for a block that's moving. Fault details can have the room that it tried and
-// doesn't keep. They may show that a place suits after all, so the home is then chosen again.
+// Like `claim_home`, for a block that's moving. Its proposal is weighed against the flawed holes.
 pub fn Arena.claim_next_home(
   edit self,
   request: placement.Request,
@@ -119,45 +118,17 @@ pub fn Arena.claim_next_home(
   contents: Contents,
 ) -> Home? {
   spec before = old self
-  spec applies = before.is_valid()
-    and before.blamed.is_empty()
-    and request.is_valid()
-    and contents.size <= request.cell_count * 16
-  claim if succeeds and applies {
-    @has_taken_or_rescued(before)
-      and if result is some(home) {
-        @has_claimed(before, home.cells, request)
-          and placement.took_flawed_first(before.map(), @map(), home.cells, request)
-      } else {
-        @spares(before)
-      }
+  spec applies =
+    before.is_valid() and request.is_valid() and contents.size <= request.cell_count * 16
+  claim if succeeds and applies { @has_claimed_next(before, result, request) }
+
+  first_choice = @weigh_proposal(proposed, request)
+  home = @claim_home(request, first_choice?.address(), contents)
+  proof if applies and home is some(kept) {
+    was_flawed_first(before.map(), before.map(), @map(), kept.cells, request, first_choice)
   }
 
-  loop {
-    invariant if applies { @spares(before) and @has_taken_or_rescued(before) }
-
-    spec chosen_in = self
-    first_choice = @weigh_proposal(proposed, request)
-    home = @claim_home(request, first_choice?.address(), contents)
-    spec tried = self
-    prove if applies { tried.follows(before) }
-    if not @lift_blame() {
-      proof if applies and home is some(kept) {
-        was_flawed_first(before.map(), chosen_in.map(), @map(), kept.cells, request, first_choice)
-      }
-
-      return home
-    }
-
-    proof if applies { still_follows(before, tried, self) }
-    spec lifted = self
-    if home is some(kept) {
-      @release(kept.cells)
-      proof if applies {
-        starts_again(before, chosen_in, tried, lifted, self, kept.cells, request)
-      }
-    }
-  }
+  home
 }
 
 // The cells at an address that a caller gave, if they're free and suit the request.

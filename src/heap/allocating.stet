@@ -1,83 +1,46 @@
 // Giving a new block its cells and its record, and taking them back.
 part of badheap
 
-fn Heap.add_block(edit self, size: Size, allowance: Size) -> Block {
+fn Heap.allocate_block(edit self, size: Size, allowance: Size) -> Block {
   spec before = old self
   spec applies = before.is_sound()
   claim if applies and not fails BookkeepingLost {
-    @follows(before, none) and @arena.puts_stranded_first(before.arena)
+    @is_trying_room(before)
+      and @has_answered(before, size, allowance, if succeeds { result } else { none })
   }
 
-  claim if applies and fails Problem { @has_no_room_for(request_for(size, allowance)) }
-  claim if applies and succeeds {
-    @has(result)
-      and not before.has(result)
-      and @size_of(result) == size
-      and @allowance_of(result) == allowance
-      and @is_within_allowance(result)
-      and placement.took_flawed_first(
-        before.arena.map(),
-        @arena.map(),
-        @cells_of(result),
-        request_for(size, allowance),
-      )
-  }
+  // An attempt makes a whole block, so that its record gets room ahead of any details. Freeing the
+  // block then gives back both.
+  block = @try_room(
+    (edit heap) => {
+      spec earlier = heap
+      added = heap.try_to_add_block(size, allowance)
+      proof if applies {
+        answers_in_turn(before, earlier, heap, size, allowance, added)
+      }
 
-  // Fault details only get the room that's left once the block and its record have theirs. They may
-  // show that a place suits after all, so the block is then placed again.
-  loop {
-    invariant if applies { @is_trying_room(before) }
+      added
+    },
+    (edit heap, added) => heap.remove_block(added),
+  )
 
-    spec earlier = self
-    block = @place_block(size, allowance) catch Problem(problem) {
-      spec refused = self
-      proof if applies { follows_in_turn(before, earlier, self, none) }
-      if not @arena.lift_blame() { fail problem }
-      proof if applies { only_blame_lifted(before, refused, self) }
-      continue
-    }
-
-    spec placed = self
-    proof if applies {
-      follows_in_turn(before, earlier, self, none)
-      arenas.was_flawed_first(
-        before.arena.map(),
-        earlier.arena.map(),
-        @arena.map(),
-        @cells_of(block),
-        request_for(size, allowance),
-        none,
-      )
-    }
-
-    if not @arena.lift_blame() { return block }
-    proof if applies { only_blame_lifted(before, placed, self) }
-    spec lifted = self
-    @remove_block(block)
-    proof if applies { follows_in_turn(before, lifted, self, block) }
-  }
+  block else fail Problem.no_room
 }
 
-fn Heap.place_block(edit self, size: Size, allowance: Size) -> Block {
+// One attempt at adding a block, in which a blamed cell counts as wholly bad. It returns none if
+// there's no room for the block and its record.
+fn Heap.try_to_add_block(edit self, size: Size, allowance: Size) -> Block? {
   spec before = old self
   spec applies = before.is_valid()
-  claim if applies and not fails BookkeepingLost {
-    @follows(before, none) and @arena.follows(before.arena) and @arena.serves_stranded(before.arena)
+  claim if succeeds and applies {
+    @follows(before, none)
+      and @arena.follows(before.arena)
+      and @arena.serves_stranded(before.arena)
+      and @has_answered(before, size, allowance, result)
   }
 
-  claim if applies and fails Problem { @has_no_room_for(request_for(size, allowance)) }
-  claim if applies and succeeds {
-    @has(result)
-      and not before.has(result)
-      and @size_of(result) == size
-      and @allowance_of(result) == allowance
-      and @is_within_allowance(result)
-      and placement.took_flawed_first(
-        before.arena.map(),
-        @arena.map(),
-        @cells_of(result),
-        request_for(size, allowance),
-      )
+  claim if succeeds and applies {
+    if result is none { @has_only_tried_cells(before) } else { @has_made_block(before) }
   }
 
   request = Request { cell_count: blocks.cells_for(0, size).count(), allowance }
@@ -86,15 +49,15 @@ fn Heap.place_block(edit self, size: Size, allowance: Size) -> Block {
   loop {
     invariant identical(@table, before.table)
     invariant if applies { @arena.spares(before.arena) and @follows(before, none) }
-    invariant if applies { @arena.serves_stranded(before.arena) }
+    invariant if applies { @arena.has_taken_or_rescued(before.arena) }
     invariant if applies and proposed is not none {
       @table.is_full() and arenas.is_best_beside_page(@arena.map(), proposed, request)
     }
 
     spec chosen_in = @arena
-    record = @place_zeros(size, request, proposed?.address()) catch Problem(problem) {
+    record = @place_zeros(size, request, proposed?.address()) else {
       proof if applies { only_spared(before, self) }
-      fail problem
+      return none
     }
 
     spec placed = self
@@ -136,29 +99,29 @@ fn Heap.place_block(edit self, size: Size, allowance: Size) -> Block {
       only_spared(before, self)
     }
 
-    if proposed is none { fail Problem.no_room }
+    if proposed is none { return none }
   }
 }
 
-fn Heap.place_zeros(edit self, size: Size, request: Request, proposed: Int?) -> Record {
+fn Heap.place_zeros(edit self, size: Size, request: Request, proposed: Int?) -> Record? {
   spec before = old @arena
   spec applies =
     before.is_valid() and request.cell_count == (max(size, 1) + 15) / 16 and request.allowance >= 0
-  claim if applies and fails Problem {
-    @arena.spares(before) and placement.is_best(@arena.map(), none, request)
-  }
-
   claim if applies and succeeds {
-    result.address == result.cells().start * 16
-      and result.size == size
-      and result.allowance == request.allowance
-      and @arena.has_taken_or_rescued(before)
-      and @arena.has_claimed(before, result.cells(), request)
-      and ((proposed == result.address and @arena.has_freed_nothing(before))
-        or placement.took_flawed_first(before.map(), @arena.map(), result.cells(), request))
+    @arena.has_taken_or_rescued(before)
+      and if result is some(record) {
+        record.address == record.cells().start * 16
+          and record.size == size
+          and record.allowance == request.allowance
+          and @arena.has_claimed(before, record.cells(), request)
+          and ((proposed == record.address and @arena.has_freed_nothing(before))
+            or placement.took_flawed_first(before.map(), @arena.map(), record.cells(), request))
+      } else {
+        @arena.spares(before) and placement.is_best(@arena.map(), none, request)
+      }
   }
 
-  home = @arena.claim_home(request, proposed, Contents { size }) else fail Problem.no_room
+  home = try @arena.claim_home(request, proposed, Contents { size })
   address = home.cells.address()
   checksum = if home.is_intact { Checksum {} } else { Checksum.of(@arena.bytes(address, size)) }
   Record { address, size, allowance: request.allowance, checksum }
@@ -214,6 +177,7 @@ fn Heap.remove_block(edit self, block: Block) {
 
   claim if applies and fails Problem(_) { not before.has(block) and @keeps_blocks_of(before, none) }
   claim if applies and succeeds { before.has(block) and @has_freed(block) }
+  claim if applies and succeeds { @table.last_serial == before.table.last_serial }
 
   record = @record(block)
   emptied = @table.remove(edit @arena.ledger, block)

@@ -19,8 +19,7 @@ fn Heap.move_block(edit self, block: Block, proposed: Int?) -> Report {
   }
 
   record = @record(block)
-  contents = Contents { size: record.size, source: record.address }
-  home = @arena.claim_next_home(record.request(), proposed, contents) else {
+  home = @copy_to_next_home(record, proposed) else {
     proof if applies { only_spared(before, self) }
     fail Problem.no_room
   }
@@ -60,6 +59,30 @@ fn Heap.move_block(edit self, block: Block, proposed: Int?) -> Report {
   }
 
   outcome
+}
+
+// Claims a new home for a block, and copies its bytes there.
+fn Heap.copy_to_next_home(edit self, record: Record, proposed: Int?) -> Home? {
+  spec before = old self
+  spec applies = before.is_sound()
+  claim if succeeds and applies {
+    identical(@table, before.table)
+      and @arena.has_claimed_next(before.arena, result, record.request())
+  }
+
+  @try_room(
+    (edit heap) => {
+      spec earlier = heap.arena
+      contents = Contents { size: record.size, source: record.address }
+      home = heap.arena.claim_next_home(record.request(), proposed, contents)
+      proof if applies {
+        arenas.claims_in_turn(before.arena, earlier, heap.arena, home, record.request())
+      }
+
+      home
+    },
+    (edit heap, home) => heap.arena.release(home.cells),
+  )
 }
 
 // Frees the place that a block has moved from, whose bytes have this checksum.

@@ -154,33 +154,6 @@ proof fn only_spared(before: Heap, after: Heap) {
   only_tested(before, after)
 }
 
-// Whether it follows, and has only been trying room since the call began.
-spec fn Heap.is_trying_room(self, before: Heap) -> Bool {
-  before.arena.blamed.is_empty()
-    and @follows(before, none)
-    and @arena.follows(before.arena)
-    and @arena.serves_stranded(before.arena)
-}
-
-proof fn follows_in_turn(before: Heap, earlier: Heap, after: Heap, but: Block?) {
-  require earlier.is_trying_room(before), after.follows(earlier, but)
-  require after.arena.follows(earlier.arena), after.arena.serves_stranded(earlier.arena)
-  require not (but is some(block) and before.has(block))
-  claim after.is_trying_room(before)
-}
-
-proof fn only_blame_lifted(before: Heap, tried: Heap, after: Heap) {
-  require tried.is_trying_room(before), identical(after.table, tried.table)
-  require after.arena.has_only_lifted_blame(tried.arena)
-  claim after.is_trying_room(before), after.keeps_blocks_of(tried, none)
-
-  arenas.still_follows(before.arena, tried.arena, after.arena)
-  blocks.entries_stay(after.table, tried.arena.ledger, after.arena.ledger)
-  others_stay(tried, after, -1, none, 0, 0)
-  still_wastes_nothing(tried, after, -1)
-  prove after.is_valid()
-}
-
 proof fn only_bit_stuck(before: Heap, after: Heap, address: Int) {
   spec (was, now) = (before.arena.ledger, after.arena.ledger)
 

@@ -286,19 +286,34 @@ pub proof fn was_flawed_first(
   }
 }
 
-// A home was claimed, blame was lifted, and then the home was given back.
-proof fn starts_again(
-  start: Arena,
-  chosen_in: Arena,
-  claimed: Arena,
-  lifted: Arena,
+// Whether it has claimed the best home for a block that's moving, or else holds nothing more.
+pub spec fn Arena.has_claimed_next(
+  self,
+  before: Arena,
+  found: Home?,
+  request: placement.Request,
+) -> Bool {
+  @has_taken_or_rescued(before)
+    and if found is some(home) {
+      @has_claimed(before, home.cells, request)
+        and placement.took_flawed_first(before.map(), @map(), home.cells, request)
+    } else {
+      @spares(before)
+    }
+}
+
+pub proof fn claims_in_turn(
+  before: Arena,
+  earlier: Arena,
   after: Arena,
-  cells: Cells,
+  found: Home?,
   request: placement.Request,
 ) {
-  require chosen_in.spares(start), claimed.has_claimed(chosen_in, cells, request)
-  require lifted.has_only_lifted_blame(claimed),
-    lifted.follows(start),
-    after.has_only_set(lifted, cells, true)
-  claim after.spares(start)
+  require before.is_valid(), earlier.spares(before), earlier.has_taken_or_rescued(before)
+  require after.has_claimed_next(earlier, found, request)
+  claim after.has_claimed_next(before, found, request)
+
+  if found is some(home) {
+    was_flawed_first(before.map(), earlier.map(), after.map(), home.cells, request, none)
+  }
 }
