@@ -12,7 +12,7 @@ part src/heap/trying, src/heap/reporting, src/proofs/heap, src/proofs/trying
 import ./src/arena as arenas { Arena, Contents, Home }
 import ./src/blocks { Record, Table }
 import ./src/cells { Cells, cell_bytes, has_any }
-import ./src/checksum { Checksum, diagnose }
+import ./src/checksum { Checksum }
 import ./src/flaws
 import ./src/ledger
 import ./src/patrol { Patrol }
@@ -21,6 +21,7 @@ import ./src/planner
 import ./src/region
 import ./src/report
 import ./src/space as spaces
+import ./src/upkeep { Change }
 
 pub type Region = region.Region
 pub type RegionSize = region.RegionSize

@@ -58,6 +58,25 @@ pub fn Checksum.minus(self, other: Checksum) -> Checksum {
   }
 }
 
+// The checksum of a block's first `size` bytes.
+pub data Tally { size: Int = 0, checksum: Checksum = Checksum {} }
+
+// Takes out the bytes at this offset, which are about to be written over. If they're all of its
+// bytes, any damage that it showed goes with them.
+pub fn Tally.remove(edit self, bytes: [u8], offset: Size) {
+  if offset >= @size { return }
+  replaces_all = offset == 0 and bytes.size >= @size
+  @checksum = if replaces_all { Checksum {} } else { @checksum.minus(@share_of(bytes, offset)) }
+}
+
+pub fn Tally.add(edit self, bytes: [u8], offset: Size) {
+  if offset < @size { @checksum = @checksum.plus(@share_of(bytes, offset)) }
+}
+
+fn Tally.share_of(self, bytes: [u8], offset: Size) -> Checksum {
+  Checksum.of(bytes.first_items(@size - offset), offset)
+}
+
 pub type Damage = intact | one_byte(Int) | several_bytes
 
 // Compares what a block of this size holds with what was stored in it.

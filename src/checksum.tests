@@ -48,3 +48,16 @@ test "changes that cancel in the other two sums still show in the hashed one" (b
 test "a long run of the largest bytes is weighed exactly" {
   expect Checksum.of([u8(255); 20_000]).weighted == 255 * (19_999 * 20_000 / 2)
 }
+
+test "a tally keeps up with a write, however much of that it covers" (
+  before: [u8; 8],
+  bytes: [u8; 3],
+) {
+  (size, offset) = (each(0..9), each(0..6))
+  var after = before
+  after[offset..offset + 3].copy_from(bytes)
+  var tally = Tally { size, checksum: Checksum.of(before[..size]) }
+  tally.remove(before[offset..offset + 3], offset)
+  tally.add(bytes, offset)
+  expect tally.checksum == Checksum.of(after[..size])
+}

@@ -4,7 +4,7 @@
 import ./arena as arenas { Arena }
 import ./blocks { Block, Record, Table }
 import ./cells { Cells, cell_bytes, row_cells }
-import ./checksum { Checksum, diagnose }
+import ./checksum { Checksum, Tally, diagnose }
 import ./ledger { page_bytes }
 import ./space { next_free_in_row }
 
@@ -214,35 +214,17 @@ pub fn Patrol.after_resize(edit self, arena: Arena, block: Block, record: Record
   }
 }
 
+// The part of this block that its scan has read, which is empty if it has no scan.
+pub fn Patrol.scanned(self, block: Block) -> Tally {
+  if @scan is some(scan) and scan.block == block {
+    Tally { size: scan.offset, checksum: scan.seen }
+  } else {
+    Tally {}
+  }
+}
+
 // A scan keeps up with writes to the part that it has read, since if it started again, a busy block
-// would never be finished. Give these two the bytes at that offset before and after a write.
-
-pub fn Patrol.before_write(edit self, block: Block, bytes: [u8], offset: Int) {
-  if edit @scan is some(scan) {
-    // Bits may have stuck since it read them, and that damage goes when all of them are replaced.
-    replaces_all = block == scan.block and offset == 0 and bytes.size >= scan.offset
-    scan.seen = if replaces_all {
-      Checksum {}
-    } else {
-      scan.seen.minus(scan.share_of(block, bytes, offset))
-    }
-  }
-}
-
-pub fn Patrol.after_write(edit self, block: Block, bytes: [u8], offset: Int) {
-  if edit @scan is some(scan) {
-    scan.seen = scan.seen.plus(scan.share_of(block, bytes, offset))
-  }
-}
-
-// When a block's checksum starts afresh from these bytes, so does the part that a scan has read.
-pub fn Patrol.reread(edit self, block: Block, bytes: [u8]) {
-  if edit @scan is some(scan) and scan.block == block {
-    scan.seen = Checksum.of(bytes[..scan.offset])
-  }
-}
-
-fn Scan.share_of(self, block: Block, bytes: [u8], offset: Int) -> Checksum {
-  if block != @block or offset >= @offset { return Checksum {} }
-  Checksum.of(bytes.first_items(@offset - offset), offset)
+// would never be finished.
+pub fn Patrol.after_write(edit self, block: Block, scanned: Tally) {
+  if edit @scan is some(scan) and scan.block == block { scan.seen = scanned.checksum }
 }

@@ -122,9 +122,14 @@ fn Heap.place_zeros(edit self, size: Size, request: Request, proposed: Int?) -> 
   }
 
   home = try @arena.claim_home(request, proposed, Contents { size })
-  address = home.cells.address()
-  checksum = if home.is_intact { Checksum {} } else { Checksum.of(@arena.bytes(address, size)) }
-  Record { address, size, allowance: request.allowance, checksum }
+  empty = Record {
+    address: home.cells.address(),
+    size: 0,
+    allowance: request.allowance,
+    checksum: Checksum {},
+  }
+
+  upkeep.grown(@arena, empty, size, home.is_intact)
 }
 
 // Returns false if the table is full, and it got no place for another page.

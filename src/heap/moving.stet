@@ -25,25 +25,17 @@ fn Heap.move_block(edit self, block: Block, proposed: Int?) -> Report {
   }
 
   spec copied = self
-  address = home.cells.address()
-  checksum = Checksum.of(@arena.bytes(address, record.size))
-  left_behind = Checksum.of(@arena.bytes(record.address, record.size))
-  @table.update(edit @arena.ledger, block, Record {
-    ..record,
-    address,
-    checksum,
-    is_suspect: false,
-  })
-
+  Change { record: moved, faults } = upkeep.moved(@arena, record, home.cells.address())
+  @table.update(edit @arena.ledger, block, moved)
   spec updated = self
   proof if applies { arenas.only_table_changed(copied.arena, @arena) }
   prove if applies {
     before.is_live(blocks.slot_of(block)) and @arena.holds(record.cells())
   }
 
-  leave_home(edit @arena, record, left_behind)
+  leave_home(edit @arena, record.cells(), faults)
   @patrol.forget(block)
-  outcome = if checksum == record.checksum { @report([]) } else { @report([block]) }
+  outcome = if moved.checksum == record.checksum { @report([]) } else { @report([block]) }
   proof if applies {
     only_block_moved(before, copied, updated, self, block, home.cells)
     stays_within_allowance(copied.arena.map(), self, block)
@@ -85,13 +77,13 @@ fn Heap.copy_to_next_home(edit self, record: Record, proposed: Int?) -> Home? {
   )
 }
 
-// Frees the place that a block has moved from, whose bytes have this checksum.
-fn leave_home(edit arena: Arena, record: Record, found: Checksum) {
+// Frees the place that a block has moved from, and records the faults that were found there.
+fn leave_home(edit arena: Arena, cells: Cells, faults: [Int]) {
   spec before = old arena
-  spec cells = record.cells()
   spec applies = before.is_valid()
     and before.holds(cells)
-    and record.address + record.size <= before.ledger.region.bytes.size
+    and arenas.are_in(faults, cells.start * 16, cells.end * 16)
+    and arenas.are_in(faults, 0, before.ledger.region.bytes.size)
   claim if succeeds and applies {
     arena.spares_all_but(before, cells.start, cells.end)
       and arena.serves_stranded(before)
@@ -105,12 +97,7 @@ fn leave_home(edit arena: Arena, record: Record, found: Checksum) {
     }
   }
 
-  arena.release(record.cells())
-
-  // This is the last chance to notice damage that testing hadn't reached.
-  if diagnose(found, record.checksum, record.size) is :one_byte(offset) {
-    arena.record([record.address + offset])
-  }
-
+  arena.release(cells)
+  arena.record(faults)
   arena.rescue_pages()
 }

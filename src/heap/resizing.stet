@@ -24,8 +24,7 @@ fn Heap.grow(edit self, block: Block, record: Record, size: Size) {
       and (not @gains_flaw(before, block, size) or @flaws_within(block, size) <= record.allowance)
   }
 
-  var grown = Record { ..record, size }
-  further = grown.cells_beyond(record)
+  further = Record { ..record, size }.cells_beyond(record)
   (end, added) = (record.address + record.size, size - record.size)
   prove if applies {
     before.is_live(blocks.slot_of(block)) and @arena.holds(record.cells())
@@ -50,27 +49,26 @@ fn Heap.grow(edit self, block: Block, record: Record, size: Size) {
   if further.count() > 0 { @arena.occupy(further) }
   proof if applies { flaws.bad_counts_stay(checked, @arena.map()) }
 
-  if not @arena.clear(end, added) {
-    if @gains_too_many_flaws(record, size) {
-      if further.count() > 0 { @arena.release(further) }
-      spec tried = @arena
-      prove if applies {
-        tried.spares_all_but(before.arena, record.cells().start, record.cells().end)
-      }
-
-      _ = @arena.lift_blame()
-      proof if applies {
-        arenas.still_follows(before.arena, tried, @arena)
-        only_tail_written(before, self, block)
-        flaws.counts_each_bad(@arena.map(), end, end + added)
-      }
-
-      fail Problem.no_room
+  are_zeros = @arena.clear(end, added)
+  if not are_zeros and @gains_too_many_flaws(record, size) {
+    if further.count() > 0 { @arena.release(further) }
+    spec tried = @arena
+    prove if applies {
+      tried.spares_all_but(before.arena, record.cells().start, record.cells().end)
     }
 
-    grown.checksum = record.checksum.plus(Checksum.of(@arena.bytes(end, added), record.size))
+    // As in `try_room`, details get the room that was tried. There's no other place to try again.
+    _ = @arena.lift_blame()
+    proof if applies {
+      arenas.still_follows(before.arena, tried, @arena)
+      only_tail_written(before, self, block)
+      flaws.counts_each_bad(@arena.map(), end, end + added)
+    }
+
+    fail Problem.no_room
   }
 
+  grown = upkeep.grown(@arena, record, size, are_zeros)
   spec cleared = self
   @table.update(edit @arena.ledger, block, grown)
   proof if applies {
@@ -119,18 +117,7 @@ fn Heap.shrink(edit self, block: Block, record: Record, size: Size) {
       and @has_resized(before, block, size)
   }
 
-  bytes = @arena.bytes(record.address, record.size)
-  (kept, cut) = (Checksum.of(bytes[..size]), Checksum.of(bytes[size..], size))
-
-  // Damage that testing hasn't reached stays in the checksum, unless it's sure to be cut off.
-  var shrunk = Record { ..record, size, checksum: record.checksum.minus(cut) }
-  var cut_faults = List<Int>()
-  if diagnose(kept.plus(cut), record.checksum, record.size) is :one_byte(offset)
-      and offset >= size {
-    cut_faults.push(record.address + offset)
-  }
-
-  if size == 0 or not cut_faults.is_empty() { shrunk.checksum = kept }
+  Change { record: shrunk, faults } = upkeep.shrunk(@arena, record, size)
   @table.update(edit @arena.ledger, block, shrunk)
   spec updated = self
   proof if applies { arenas.only_table_changed(before.arena, @arena) }
@@ -140,7 +127,7 @@ fn Heap.shrink(edit self, block: Block, record: Record, size: Size) {
 
   spare = record.cells_beyond(shrunk)
   if spare.count() > 0 { @arena.release(spare) }
-  @arena.record(cut_faults)
+  @arena.record(faults)
   @arena.rescue_pages()
   proof if applies {
     blocks.entries_stay(@table, updated.arena.ledger, @arena.ledger)
