@@ -1,5 +1,6 @@
 import random
 import ./src/codeword
+import ./src/samples { is_on_page }
 
 test "a strict block steps over a known bad byte" {
   var heap = Heap(Region(4096), known_bad: [40])
@@ -105,12 +106,17 @@ test "a heap needs room for its bookkeeping, and faults that are in its region" 
   expect Heap(Region(1000), known_bad: [999]).known_faults() == [999]
 }
 
+// Sticks every bit of the word of bookkeeping at this address.
+fn Heap.kill_word(edit self, address: Int) {
+  for at in address..address + 12 {
+    for bit in 0..8 { @simulate_fault(at, bit, :zero) }
+  }
+}
+
 test "once bookkeeping is lost, nothing changes, but blocks can still be read" {
   var heap = Heap(Region(1024))
   block = heap.allocate(8)
-  for address in 832..844 {
-    for bit in 0..8 { heap.simulate_fault(address, bit, :zero) }
-  }
+  heap.kill_word(832)
 
   expect heap.allocate(8) fails BookkeepingLost { address: 832 }
   expect heap.free(block) fails BookkeepingLost { address: 832 }
@@ -218,13 +224,13 @@ test "the step that finds a fault under a page moves that page" {
   var heap = Heap(Region(4096))
   heap.simulate_fault(4000, 3, each(StuckAt.all))
   while heap.known_faults().is_empty() { _ = heap.test_step(192) }
-  expect not heap.has_stranded_bookkeeping() and not heap.has_page_on(4000)
+  expect not heap.has_stranded_bookkeeping() and not is_on_page(4000, heap.page_addresses())
 }
 
 test "reporting a fault under a page moves that page" {
   var heap = Heap(Region(4096))
   _ = heap.report_faults([4000])
-  expect not heap.has_stranded_bookkeeping() and not heap.has_page_on(4000)
+  expect not heap.has_stranded_bookkeeping() and not is_on_page(4000, heap.page_addresses())
 }
 
 test "stranded bookkeeping takes the room that a move leaves" {
@@ -234,11 +240,7 @@ test "stranded bookkeeping takes the room that a move leaves" {
   expect heap.has_stranded_bookkeeping()
 
   _ = heap.relocate(block, 304)
-  expect not heap.has_stranded_bookkeeping() and not heap.has_page_on(1000)
-}
-
-fn Heap.has_page_on(self, address: Int) -> Bool {
-  @page_addresses().any(start => start <= address < start + 192)
+  expect not heap.has_stranded_bookkeeping() and not is_on_page(1000, heap.page_addresses())
 }
 
 test "a block moves to its proposed home, and keeps its bytes and its handle" {
@@ -844,10 +846,7 @@ test "planning doesn't stop a heap with a dead word, and one that has stopped ge
   (block, other) = (heap.allocate(16), heap.allocate(16))
 
   // This is the other block's address and size.
-  word = heap.page_addresses()[1] + 6 * 12
-  for address in word..word + 12 {
-    for bit in 0..8 { heap.simulate_fault(address, bit, :zero) }
-  }
+  heap.kill_word(heap.page_addresses()[1] + 6 * 12)
 
   expect heap.plan_room(:live_block(other)) fails BookkeepingLost { .. }
   heap.follow(:live_block(block), [(block, 32)])
@@ -1069,9 +1068,7 @@ test "a block that's cut and regrown between every two steps is still tested" {
 
 test "a heap that has stopped resizes nothing" {
   var (heap, a, _, _) = heap_of_sevens()
-  for address in 1856..1868 {
-    for bit in 0..8 { heap.simulate_fault(address, bit, :zero) }
-  }
+  heap.kill_word(1856)
 
   expect heap.allocate(8) fails BookkeepingLost { .. }
   expect heap.resize(a, each(0, 100, 112)) fails BookkeepingLost { .. }
@@ -1336,9 +1333,11 @@ test "with no room for details, a refused growth blames the bytes that it keeps 
 type Model {
   size: Int,
   owned: List<Owned> = [],
-  stuck: Map<(Int, Int), StuckAt> = Map(),
+  stuck: Map<Bit, StuckAt> = Map(),
   reported: List<Int> = [],
 }
+
+data Bit { address: Int, number: Int }
 
 // `bytes` is what its memory should hold. `unwarned` has the offsets that a fault has changed, if
 // no report has said so yet. A block `is_suspect` from the report that says so until it moves. It
@@ -1359,34 +1358,48 @@ fn count_in(addresses: [Int], start: Int, size: Int) -> Int {
   addresses.count(address => start <= address < start + size)
 }
 
+// A stretch of the region, in bytes.
+data Place { start: Int, size: Int }
+
+fn Place.of_block(address: Int, size: Int) -> Place {
+  Place { start: address, size: footprint(size) }
+}
+
+fn Place.of_page(address: Int) -> Place { Place { start: address, size: 192 } }
+
+fn Place.end(self) -> Int { @start + @size }
+fn Place.has(self, address: Int) -> Bool { @start <= address < @end() }
+fn Place.count(self, addresses: [Int]) -> Int { count_in(addresses, @start, @size) }
+fn Place.overlaps(self, other: Place) -> Bool { @start < other.end() and other.start < @end() }
+
+fn Owned.place(self) -> Place { Place.of_block(@address, @bytes.size) }
+
+fn Heap.pages(self) -> List<Place> { @page_addresses().map(address => Place.of_page(address)) }
+
 // What memory holds once these bytes are written to it.
 fn Model.as_stored(self, address: Int, bytes: [u8]) -> List<u8> {
   var stored = copy bytes
-  for (at, bit), value in @stuck {
-    if edit stored.get(at - address) is some(byte) {
-      byte = if value is :one { byte | (u8(1) << bit) } else { byte & ~(u8(1) << bit) }
+  for bit, value in @stuck {
+    if edit stored.get(bit.address - address) is some(byte) {
+      mask = u8(1) << bit.number
+      byte = if value is :one { byte | mask } else { byte & ~mask }
     }
   }
 
   stored
 }
 
-// The start and size of every block and page.
-fn Model.taken(self, heap: Heap) -> List<(Int, Int)> {
-  @owned.map(one => (one.address, footprint(one.bytes.size)))
-    + heap.page_addresses().map(address => (address, 192))
-}
+// The place of every block and page.
+fn Model.taken(self, heap: Heap) -> List<Place> { @owned.map(one => one.place()) + heap.pages() }
 
 // Tries every address, and lists those that suit a block, with the flawed ones first.
-fn Model.homes(self, taken: [(Int, Int)], known: [Int], size: Int, allowance: Int) -> List<Int> {
+fn Model.homes(self, taken: [Place], known: [Int], size: Int, allowance: Int) -> List<Int> {
   var flawed = List<Int>(), perfect = List<Int>()
-  length = footprint(size)
-  for start in 0..=@size - length by 16 {
-    if taken.any(((other, other_size)) => other < start + length and start < other + other_size) {
-      continue
-    }
+  for start in 0..=@size - footprint(size) by 16 {
+    home = Place.of_block(start, size)
+    if taken.any(other => other.overlaps(home)) { continue }
 
-    flaw_count = count_in(known, start, length)
+    flaw_count = home.count(known)
     if 1 <= flaw_count <= allowance { flawed.push(start) }
     if flaw_count == 0 { perfect.push(start) }
   }
@@ -1394,7 +1407,7 @@ fn Model.homes(self, taken: [(Int, Int)], known: [Int], size: Int, allowance: In
   flawed + perfect
 }
 
-fn Model.best_home(self, taken: [(Int, Int)], known: [Int], size: Int, allowance: Int) -> Int? {
+fn Model.best_home(self, taken: [Place], known: [Int], size: Int, allowance: Int) -> Int? {
   @homes(taken, known, size, allowance).first()
 }
 
@@ -1408,29 +1421,39 @@ fn Heap.pages_in(self, first: Int, end: Int) -> List<Int> {
 fn Heap.detail_pages(self) -> List<Int> { @pages_in(@arena.space.pages, @table.first_page) }
 fn Heap.record_pages(self) -> List<Int> { @pages_in(@table.first_page, @arena.ledger.page_limit()) }
 
-fn Heap.has_details_in(self, start: Int, size: Int) -> Bool {
-  @detail_pages().any(page => overlap((page, 192), (start, footprint(size))))
+fn Heap.has_details_in(self, place: Place) -> Bool {
+  @detail_pages().any(page => Place.of_page(page).overlaps(place))
 }
 
 // A page holds three records, and no new one is due until they're all in use.
 fn Model.needs_page(self, heap: Heap) -> Bool { @owned.size == 3 * heap.record_pages().size }
 
-// If a new block's record needs a page, this tries every place for that beside each of its own.
+// What room is wanted for: a block, whose record may need a page too, or a page by itself.
+data Wanted { size: Int, allowance: Int = 0, needs_page: Bool = false, is_page: Bool = false }
+
+// If a record needs a page, this tries every place for that beside each of the block's own.
+fn Model.home_for(self, taken: [Place], known: [Int], wanted: Wanted) -> Int? {
+  pages = @homes(taken, known, 192, 0)
+  @homes(taken, known, wanted.size, wanted.allowance).first_where(start => {
+    not wanted.needs_page
+      or pages.any(page => not Place.of_page(page).overlaps(Place.of_block(start, wanted.size)))
+  })
+}
+
 fn Model.best_new_home(self, heap: Heap, size: Int, allowance: Int) -> Int? {
-  (taken, known) = (@taken(heap), heap.known_faults())
-  (homes, pages) = (@homes(taken, known, size, allowance), @homes(taken, known, 192, 0))
-  homes.first_where(start => {
-    not @needs_page(heap)
-      or pages.any(page => page + 192 <= start or start + footprint(size) <= page)
+  @home_for(@taken(heap), heap.known_faults(), Wanted {
+    size,
+    allowance,
+    needs_page: @needs_page(heap),
   })
 }
 
 // A sound byte is only blamed if its details have no place, or if eight have failed their test.
 // `vacated` is room that was in use until after the faults were found.
-fn Model.check_blame(self, heap: Heap, earlier_faults: [Int], vacated: [(Int, Int)] = []) {
+fn Model.check_blame(self, heap: Heap, earlier_faults: [Int], vacated: [Place] = []) {
   known = heap.known_faults()
   found = known.filter(address => not earlier_faults.has(address))
-  blamed = found.filter(address => not @stuck.any((place, _) => place.0 == address))
+  blamed = found.filter(address => not @stuck.any((bit, _) => bit.address == address))
   if blamed.is_empty() or Set.of(found.map(address => address / 16)).size >= 8 { return }
   expect @best_home(@taken(heap) + vacated, known, 192, 0) is none
 }
@@ -1447,19 +1470,19 @@ fn Model.allocate(edit self, edit heap: Heap, size: Int, allowance: Int) {
   }
 
   (address, now_known) = (heap.address(block), heap.known_faults())
-  expect count_in(now_known, address, footprint(size)) <= allowance
+  expect Place.of_block(address, size).count(now_known) <= allowance
   expect heap.record_pages().size == pages.size + Int(needs_page)
   if now_known == known { expect address == expected }
 
   // The best place is only given up if it turned out to have too many flaws, or to leave no room
   // for the record's page, or if it has gone to their details.
-  start = first_choice else panic("the heap found room where there's none")
-  if address != start
-      and not heap.has_details_in(start, size)
-      and count_in(now_known, start, footprint(size)) <= allowance {
+  best = Place.of_block(first_choice else panic("the heap found room where there's none"), size)
+  if address != best.start
+      and not heap.has_details_in(best)
+      and best.count(now_known) <= allowance {
     new_page = heap.record_pages().filter(page => not pages.has(page)).first()
-    taken = @taken(heap).filter(place => place.0 != new_page)
-    expect needs_page and @best_home(taken + [(start, footprint(size))], now_known, 192, 0) is none
+    taken = @taken(heap).filter(place => place.start != new_page)
+    expect needs_page and @best_home(taken + [best], now_known, 192, 0) is none
   }
 
   @owned.push(Owned {
@@ -1502,8 +1525,8 @@ fn Owned.is_too_flawed_at(self, size: Int, known: [Int]) -> Bool {
 }
 
 fn Model.has_cells_for(self, heap: Heap, one: Owned, size: Int) -> Bool {
-  one.address + footprint(size) <= @size
-    and @taken(heap).count(place => overlap(place, (one.address, footprint(size)))) == 1
+  resized = Place.of_block(one.address, size)
+  resized.end() <= @size and @taken(heap).count(place => place.overlaps(resized)) == 1
 }
 
 fn Model.resize(edit self, edit heap: Heap, index: Int, size: Int) {
@@ -1511,9 +1534,8 @@ fn Model.resize(edit self, edit heap: Heap, index: Int, size: Int) {
   fits = @has_cells_for(heap, one, size)
   heap.resize(one.block, size) catch :no_room {
     // The details of a fault that it has just met may have taken the cells.
-    now_known = heap.known_faults()
-    met_fault = count_in(now_known, one.address, footprint(size))
-      > count_in(known, one.address, footprint(size))
+    (now_known, tried) = (heap.known_faults(), Place.of_block(one.address, size))
+    met_fault = tried.count(now_known) > tried.count(known)
     expect not fits
       or one.is_too_flawed_at(size, now_known)
       or (met_fault and not @has_cells_for(heap, one, size))
@@ -1530,7 +1552,7 @@ fn Model.resize(edit self, edit heap: Heap, index: Int, size: Int) {
   @owned[index].unwarned.retain(offset => offset < size)
   @check_blame(heap, known)
   if size < one.bytes.size {
-    stuck = Set.of(@stuck.keys().map(place => place.0)).keys()
+    stuck = Set.of(@stuck.keys().map(bit => bit.address)).keys()
     (had, has) = (count_in(stuck, one.address, one.bytes.size), count_in(stuck, one.address, size))
     if had > 1 and has < had { @owned[index].is_in_doubt = true }
 
@@ -1544,9 +1566,9 @@ fn other_size(size: Int, edit rng: random.Rng) -> Int {
 }
 
 // Where relocating should put a block.
-fn Model.landing(self, taken: [(Int, Int)], known: [Int], one: Owned, proposed: Int?) -> Int? {
+fn Model.landing(self, taken: [Place], known: [Int], one: Owned, proposed: Int?) -> Int? {
   homes = @homes(taken, known, one.bytes.size, one.allowance)
-  flawed = homes.filter(home => count_in(known, home, footprint(one.bytes.size)) > 0)
+  flawed = homes.filter(home => Place.of_block(home, one.bytes.size).count(known) > 0)
   best = if flawed.is_empty() { homes } else { flawed }
   best.first_where(home => home == proposed) else best.first()
 }
@@ -1570,13 +1592,11 @@ fn Model.relocate(edit self, edit heap: Heap, index: Int, proposed: Int?) {
   }
 
   known = heap.known_faults()
-  start = expected else panic("the heap found room where there's none")
+  best = Place.of_block(expected else panic("the heap found room where there's none"), size)
   expect count_in(known, address, size) <= allowance
-  expect address == start
-    or count_in(known, start, footprint(size)) > allowance
-    or (heap.has_details_in(start, size)
-      and count_in(known, start, footprint(size))
-        > count_in(earlier_faults, start, footprint(size)))
+  expect address == best.start
+    or best.count(known) > allowance
+    or (heap.has_details_in(best) and best.count(known) > best.count(earlier_faults))
   @check_report(heap, outcome, moved_from)
   @owned[index].is_in_doubt = false
   @check_rescue(heap, earlier_faults)
@@ -1584,9 +1604,9 @@ fn Model.relocate(edit self, edit heap: Heap, index: Int, proposed: Int?) {
 }
 
 fn Model.break_bit(edit self, edit heap: Heap, address: Int, bit: Int, value: StuckAt) {
-  if @stuck.has((address, bit)) { return }
+  if @stuck.has(Bit { address, number: bit }) { return }
   heap.simulate_fault(address, bit, value)
-  @stuck[(address, bit)] = value
+  @stuck[Bit { address, number: bit }] = value
   for index in 0..@owned.size {
     bytes = @as_stored(@owned[index].address, @owned[index].bytes)
     if bytes != @owned[index].bytes {
@@ -1611,15 +1631,15 @@ fn Model.check_report(edit self, heap: Heap, outcome: Report, moved_from: Int? =
     @owned[index].unwarned.clear()
     (address, size, allowance) =
       (@owned[index].address, @owned[index].bytes.size, @owned[index].allowance)
-    homes = [address, moved_from else address]
-    expect @stuck.any((place, _) => homes.any(home => home <= place.0 < home + footprint(size)))
+    homes = [address, moved_from else address].map(home => Place.of_block(home, size))
+    expect @stuck.any((bit, _) => homes.any(home => home.has(bit.address)))
       or (@owned[index].is_in_doubt and (entry.is_suspect or moved_from is not none))
     expect entry.flaws == known.map(bad => bad - address).filter(offset => 0 <= offset < size)
     if entry.flaws.size <= allowance and not entry.is_suspect {
       expect entry.advice == :stay
     } else if @best_home(taken, known, size, allowance) is some(home) {
       expect entry.advice == :move_to(home)
-      taken.push((home, footprint(size)))
+      taken.push(Place.of_block(home, size))
     } else {
       expect entry.advice == :no_room
     }
@@ -1628,17 +1648,17 @@ fn Model.check_report(edit self, heap: Heap, outcome: Report, moved_from: Int? =
 
 fn Model.check(self, heap: Heap, earlier_pages: [Int]) {
   known = heap.known_faults()
-  taken = @taken(heap).sorted()
-  for at in 1..taken.size { expect taken[at - 1].0 + taken[at - 1].1 <= taken[at].0 }
-  expect heap.free_bytes() + taken.sum(place => place.1) == @size - @size % 16
+  taken = @taken(heap).sorted_by(place => place.start)
+  for at in 1..taken.size { expect taken[at - 1].end() <= taken[at].start }
+  expect heap.free_bytes() + taken.sum(place => place.size) == @size - @size % 16
   expect heap.record_pages().size <= @owned.size
   for one in @owned {
     bytes = heap.read(one.block)
     expect bytes == one.bytes
   }
 
-  flawed_pages = heap.page_addresses().filter(address => count_in(known, address, 192) > 0)
-  expect flawed_pages.all(address => earlier_pages.has(address))
+  flawed_pages = heap.pages().filter(page => page.count(known) > 0)
+  expect flawed_pages.all(page => earlier_pages.has(page.start))
   expect heap.has_stranded_bookkeeping() == not flawed_pages.is_empty()
 }
 
@@ -1720,16 +1740,15 @@ fn Model.check_whole_pass(edit self, edit heap: Heap) {
   while heap.passes() < goal { @test_step(edit heap, 700) }
   known = heap.known_faults()
   expect @owned.all(one => one.unwarned.is_empty())
-  expect known.all(address => @stuck.any((place, _) => place.0 / 16 == address / 16))
-  for (address, _), _ in @stuck {
-    is_in_block =
-      @owned.any(one => count_in([address], one.address, footprint(one.bytes.size)) == 1)
+  expect known.all(address => @stuck.any((bit, _) => bit.address / 16 == address / 16))
+  for Bit { address, .. }, _ in @stuck {
+    is_in_block = @owned.any(one => one.place().has(address))
     expect known.has(address) or is_in_block or address >= @size - @size % 16
   }
 }
 
 fn Model.check_loss(self, loss: BookkeepingLost) {
-  expect @stuck.count((place, _) => loss.address <= place.0 < loss.address + 12) >= 3
+  expect @stuck.count((bit, _) => loss.address <= bit.address < loss.address + 12) >= 3
 }
 
 fn run_model(seed: Int) {
@@ -1853,7 +1872,7 @@ fn crowded_model(edit rng: random.Rng) -> (Heap, Model) {
 // later.
 fn Model.break_several(edit self, edit heap: Heap, edit rng: random.Rng) {
   var addresses = List<Int>()
-  for (start, size) in @taken(heap) + [(0, @size)] {
+  for Place { start, size } in @taken(heap) + [Place { start: 0, size: @size }] {
     if rng.below(5) == 0 { addresses.push(start + rng.below(size)) }
   }
 
@@ -1900,7 +1919,7 @@ fn model_with_holes(edit rng: random.Rng) -> (Heap, Model) {
   for _ in 0..rng.below(2) { model.allocate(edit heap, 16, 0) }
   model.allocate(edit heap, heap.free_bytes(), 0)
   for index in [3, 1] {
-    (start, size) = model.owned[index].place()
+    Place { start, size } = model.owned[index].place()
     model.free(edit heap, index)
     for _ in 0..rng.below(4) {
       model.break_bit(edit heap, start + rng.below(size), rng.below(8), StuckAt.all[rng.below(2)])
@@ -1947,10 +1966,10 @@ fn Model.freeze_bytes(edit self, edit heap: Heap, edit rng: random.Rng) {
 
 // The block that the failed call was given may have its new place or size.
 fn Model.check_saved(self, heap: Heap, given: Block) {
-  places = @owned.map(one => (heap.address(one.block), footprint(heap.read(one.block).size)))
+  places = @owned.map(one => Place.of_block(heap.address(one.block), heap.read(one.block).size))
   for one in @owned {
     (address, bytes) = (heap.address(one.block), heap.read(one.block))
-    expect places.count(place => overlap(place, (address, footprint(bytes.size)))) == 1
+    expect places.count(place => place.overlaps(Place.of_block(address, bytes.size))) == 1
     expect one.block == given or (address == one.address and bytes.size == one.bytes.size)
     expect bytes.starts_with(@as_stored(address, one.bytes.first_items(bytes.size)))
   }
@@ -1969,7 +1988,7 @@ test "whichever call stops the heap, each block that it wasn't freeing can be sa
       model.freeze_bytes(edit heap, edit rng)
       index = rng.below(model.owned.size)
       one = model.owned[index]
-      fault = one.address + rng.below(footprint(one.bytes.size))
+      fault = one.address + rng.below(one.place().size)
       if rng.below(3) == 0 { model.break_bit(edit heap, fault, rng.below(8), :one) }
       model.check(heap, heap.page_addresses())
 
@@ -1980,7 +1999,10 @@ test "whichever call stops the heap, each block that it wasn't freeing can be sa
           2 => model.write(edit heap, index, 0, rng.bytes(rng.below(one.bytes.size + 1)))
           3 => model.resize(edit heap, index, other_size(one.bytes.size, edit rng))
           4 => model.relocate(edit heap, index, model.propose(heap, edit rng))
-          5 => model.report_fault(edit heap, model.stuck.keys()[rng.below(model.stuck.size)].0)
+          5 => model.report_fault(
+            edit heap,
+            model.stuck.keys()[rng.below(model.stuck.size)].address,
+          )
           6 => model.plan_moves(edit heap)
           else => model.test_step(edit heap, 2048)
         }
@@ -1994,16 +2016,9 @@ test "whichever call stops the heap, each block that it wasn't freeing can be sa
   }
 }
 
-// What a plan has to make room for, in bytes.
-data Wanted { size: Int, allowance: Int = 0, needs_page: Bool = false, is_page: Bool = false }
-
 // The heap as it would be after some moves. `stranded` has the addresses of the pages that still
 // wait for room.
-data Outlook { taken: List<(Int, Int)>, stranded: Set<Int>, moves: List<Move> = [] }
-
-fn overlap(a: (Int, Int), b: (Int, Int)) -> Bool { a.0 < b.0 + b.1 and b.0 < a.0 + a.1 }
-
-fn Owned.place(self) -> (Int, Int) { (@address, footprint(@bytes.size)) }
+data Outlook { taken: List<Place>, stranded: Set<Int>, moves: List<Move> = [] }
 
 // The plain version of planning, which tries every site, and every address for each move.
 fn Model.plan_room(self, heap: Heap, goal: Goal, staying: [Block]) -> List<Move>? {
@@ -2035,45 +2050,41 @@ fn Model.make_room(self, heap: Heap, wanted: Wanted, staying: [Block]) -> Outloo
   known = heap.known_faults()
   stranded = heap.arena.stranded.filter_map(page => heap.arena.ledger.page_address(page))
   now = Outlook { taken: @taken(heap), stranded: Set.of(stranded) }
-  if @has_room(now.taken, known, wanted) { return now }
+  if @home_for(now.taken, known, wanted) is not none { return now }
 
   working =
     @sites(heap, wanted, staying).filter(site => @clear(now, known, wanted, site) is not none)
   best = try working.min_by(site => {
-    (@owned.filter(one => overlap(one.place(), site)).sum(one => one.place().1), site.0, site.1)
+    (
+      @owned.filter(one => one.place().overlaps(site)).sum(one => one.place().size),
+      site.start,
+      site.size,
+    )
   })
 
   @clear(now, known, wanted, best)
 }
 
-fn Model.has_room(self, taken: [(Int, Int)], known: [Int], wanted: Wanted) -> Bool {
-  pages = @homes(taken, known, 192, 0)
-  @homes(taken, known, wanted.size, wanted.allowance).any(home => {
-    not wanted.needs_page
-      or pages.any(page => not overlap((page, 192), (home, footprint(wanted.size))))
-  })
-}
-
-fn Model.sites(self, heap: Heap, wanted: Wanted, staying: [Block]) -> List<(Int, Int)> {
+fn Model.sites(self, heap: Heap, wanted: Wanted, staying: [Block]) -> List<Place> {
   (known, length) = (heap.known_faults(), footprint(wanted.size))
-  starts = @taken(heap).map(place => place.0 + place.1) + known.map(bad => bad / 16 * 16 + 16) + [0]
-  var sites = List<(Int, Int)>()
+  starts = @taken(heap).map(place => place.end()) + known.map(bad => bad / 16 * 16 + 16) + [0]
+  var sites = List<Place>()
   for start in Set.of(starts) {
     if count_in(known, start, length) > wanted.allowance { continue }
-    sites.push((start, length))
+    sites.push(Place { start, size: length })
     if wanted.needs_page and count_in(known, start + length, 192) == 0 {
-      sites.push((start, length + 192))
+      sites.push(Place { start, size: length + 192 })
     }
   }
 
   fixed = @owned.filter(one => one.is_suspect or staying.has(one.block)).map(one => one.place())
-    + heap.page_addresses().map(address => (address, 192))
-  sites.filter(site => site.0 + site.1 <= @size and not fixed.any(place => overlap(place, site)))
+    + heap.pages()
+  sites.filter(site => site.end() <= @size and not fixed.any(place => place.overlaps(site)))
 }
 
-fn Model.clear(self, now: Outlook, known: [Int], wanted: Wanted, site: (Int, Int)) -> Outlook? {
+fn Model.clear(self, now: Outlook, known: [Int], wanted: Wanted, site: Place) -> Outlook? {
   var after = now
-  leaving = @owned.filter(one => overlap(one.place(), site))
+  leaving = @owned.filter(one => one.place().overlaps(site))
   for one in leaving.sorted_by(one => (one.allowance, -one.bytes.size, one.address)) {
     address = try @best_home(after.taken + [site], known, one.bytes.size, one.allowance)
     if @landing(after.taken, known, one, address) != address { return none }
@@ -2090,14 +2101,16 @@ fn Model.clear(self, now: Outlook, known: [Int], wanted: Wanted, site: (Int, Int
   works = if wanted.is_page {
     after.stranded != now.stranded
   } else {
-    @has_room(after.taken, known, wanted)
+    @home_for(after.taken, known, wanted) is not none
   }
 
   if works { after } else { none }
 }
 
 fn Outlook.shift(edit self, from: Int, to: Int) {
-  @taken = @taken.map(((start, size)) => (if start == from { to } else { start }, size))
+  for edit place in @taken {
+    if place.start == from { place.start = to }
+  }
 }
 
 // Compares the plan with the plain one, and then carries it out.

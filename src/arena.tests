@@ -1,16 +1,14 @@
+import ./samples { is_on_page }
+
 fn arena_with(size: Int, stuck: [Int], known_bad: [Int] = []) -> Arena {
   var region = Region(size)
   for address in stuck { region.stick(address, 2, :one) }
   Arena.set_up(region, known_bad) else panic("the region has room")
 }
 
-fn Arena.has_page_on(self, address: Int) -> Bool {
-  @ledger.page_addresses().any(start => start <= address < start + page_bytes)
-}
-
 test "bookkeeping avoids the faults that it's told of, and those that it finds" {
   var arena = arena_with(4096, stuck: [4090, 3500], known_bad: [3900, 7])
-  expect not arena.has_page_on(each(4090, 3900, 3500, 7))
+  expect not is_on_page(each(4090, 3900, 3500, 7), arena.ledger.page_addresses())
   expect arena.flaws_in(0, 4096) == [7, 3500, 3900, 4090]
   expect arena.take_new_faults() == [3500, 4090]
   expect arena.space.free_cells == 256 - 3 * 12
@@ -67,7 +65,8 @@ test "a page moves away from a fault in any of its bytes" {
   arena.ledger.region.stick(address, address % 8, each(:zero, :one))
   arena.record(arena.march_page(0) else panic("the map has a page"))
   arena.rescue_pages()
-  expect arena.take_new_faults() == [address] and not arena.has_page_on(address)
+  expect arena.take_new_faults() == [address]
+    and not is_on_page(address, arena.ledger.page_addresses())
   expect arena.space.free_cells == 128 - 2 * 12
     and arena.space.are_free(arena.ledger, Cells.covering(address, 1))
 }
@@ -83,7 +82,7 @@ test "a page with nowhere to go waits for room" {
 
   arena.release(rest)
   arena.rescue_pages()
-  expect arena.stranded.is_empty() and not arena.has_page_on(1860)
+  expect arena.stranded.is_empty() and not is_on_page(1860, arena.ledger.page_addresses())
 }
 
 test "stranded pages get room in the order in which they failed" {

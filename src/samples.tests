@@ -11,3 +11,8 @@ pub fn free_space(cell_count: Int, spare_pages: Int = 0) -> (Space, Ledger) {
   space.release(edit ledger, Cells.starting(0, cell_count))
   (space, ledger)
 }
+
+// Whether this byte is under one of the pages that start at these addresses.
+pub fn is_on_page(address: Int, pages: [Int]) -> Bool {
+  pages.any(start => start <= address < start + 192)
+}
