@@ -2,6 +2,28 @@ import random
 import ./src/codeword
 import ./src/samples { is_on_page }
 
+// The addresses of the pages that the ledger numbers first..end.
+fn Heap.pages_in(self, first: Int, end: Int) -> List<Int> {
+  List
+    .filled_by(max(end - first, 0), n => first + n)
+    .filter_map(page => @arena.ledger.page_address(page))
+}
+
+pub fn detail_pages(heap: Heap) -> List<Int> {
+  heap.pages_in(heap.arena.space.pages, heap.table.first_page)
+}
+
+pub fn record_pages(heap: Heap) -> List<Int> {
+  heap.pages_in(heap.table.first_page, heap.arena.ledger.page_limit())
+}
+
+// These are in the order in which they would get room.
+pub fn stranded_pages(heap: Heap) -> List<Int> {
+  heap.arena.stranded.filter_map(page => heap.arena.ledger.page_address(page))
+}
+
+pub fn region_bytes(heap: Heap) -> [u8] { heap.arena.ledger.region.bytes }
+
 test "a strict block steps over a known bad byte" {
   var heap = Heap(Region(4096), known_bad: [40])
   expect heap.address(heap.allocate(33)) == 48
@@ -1329,473 +1351,6 @@ test "with no room for details, a refused growth blames the bytes that it keeps 
   }
 }
 
-// A plain account of what the heap's users should see, to be checked after each random action.
-type Model {
-  size: Int,
-  owned: List<Owned> = [],
-  stuck: Map<Bit, StuckAt> = Map(),
-  reported: List<Int> = [],
-}
-
-data Bit { address: Int, number: Int }
-
-// `bytes` is what its memory should hold. `unwarned` has the offsets that a fault has changed, if
-// no report has said so yet. A block `is_suspect` from the report that says so until it moves. It
-// `is_in_doubt` from a shrink that cuts off any of its several stuck bytes until it moves.
-data Owned {
-  block: Block,
-  allowance: Int,
-  address: Int,
-  bytes: List<u8>,
-  unwarned: List<Int> = [],
-  is_suspect: Bool = false,
-  is_in_doubt: Bool = false,
-}
-
-fn footprint(size: Int) -> Int { max(size, 1).round_up(16) }
-
-fn count_in(addresses: [Int], start: Int, size: Int) -> Int {
-  addresses.count(address => start <= address < start + size)
-}
-
-// A stretch of the region, in bytes.
-data Place { start: Int, size: Int }
-
-fn Place.of_block(address: Int, size: Int) -> Place {
-  Place { start: address, size: footprint(size) }
-}
-
-fn Place.of_page(address: Int) -> Place { Place { start: address, size: 192 } }
-
-fn Place.end(self) -> Int { @start + @size }
-fn Place.has(self, address: Int) -> Bool { @start <= address < @end() }
-fn Place.count(self, addresses: [Int]) -> Int { count_in(addresses, @start, @size) }
-fn Place.overlaps(self, other: Place) -> Bool { @start < other.end() and other.start < @end() }
-
-fn Owned.place(self) -> Place { Place.of_block(@address, @bytes.size) }
-
-fn Heap.pages(self) -> List<Place> { @page_addresses().map(address => Place.of_page(address)) }
-
-// What memory holds once these bytes are written to it.
-fn Model.as_stored(self, address: Int, bytes: [u8]) -> List<u8> {
-  var stored = copy bytes
-  for bit, value in @stuck {
-    if edit stored.get(bit.address - address) is some(byte) {
-      mask = u8(1) << bit.number
-      byte = if value is :one { byte | mask } else { byte & ~mask }
-    }
-  }
-
-  stored
-}
-
-// The place of every block and page.
-fn Model.taken(self, heap: Heap) -> List<Place> { @owned.map(one => one.place()) + heap.pages() }
-
-// Tries every address, and lists those that suit a block, with the flawed ones first.
-fn Model.homes(self, taken: [Place], known: [Int], size: Int, allowance: Int) -> List<Int> {
-  var flawed = List<Int>(), perfect = List<Int>()
-  for start in 0..=@size - footprint(size) by 16 {
-    home = Place.of_block(start, size)
-    if taken.any(other => other.overlaps(home)) { continue }
-
-    flaw_count = home.count(known)
-    if 1 <= flaw_count <= allowance { flawed.push(start) }
-    if flaw_count == 0 { perfect.push(start) }
-  }
-
-  flawed + perfect
-}
-
-fn Model.best_home(self, taken: [Place], known: [Int], size: Int, allowance: Int) -> Int? {
-  @homes(taken, known, size, allowance).first()
-}
-
-// The addresses of the pages that the ledger numbers first..end.
-fn Heap.pages_in(self, first: Int, end: Int) -> List<Int> {
-  List
-    .filled_by(max(end - first, 0), n => first + n)
-    .filter_map(page => @arena.ledger.page_address(page))
-}
-
-fn Heap.detail_pages(self) -> List<Int> { @pages_in(@arena.space.pages, @table.first_page) }
-fn Heap.record_pages(self) -> List<Int> { @pages_in(@table.first_page, @arena.ledger.page_limit()) }
-
-fn Heap.has_details_in(self, place: Place) -> Bool {
-  @detail_pages().any(page => Place.of_page(page).overlaps(place))
-}
-
-// A page holds three records, and no new one is due until they're all in use.
-fn Model.needs_page(self, heap: Heap) -> Bool { @owned.size == 3 * heap.record_pages().size }
-
-// What room is wanted for: a block, whose record may need a page too, or a page by itself.
-data Wanted { size: Int, allowance: Int = 0, needs_page: Bool = false, is_page: Bool = false }
-
-// If a record needs a page, this tries every place for that beside each of the block's own.
-fn Model.home_for(self, taken: [Place], known: [Int], wanted: Wanted) -> Int? {
-  pages = @homes(taken, known, 192, 0)
-  @homes(taken, known, wanted.size, wanted.allowance).first_where(start => {
-    not wanted.needs_page
-      or pages.any(page => not Place.of_page(page).overlaps(Place.of_block(start, wanted.size)))
-  })
-}
-
-fn Model.best_new_home(self, heap: Heap, size: Int, allowance: Int) -> Int? {
-  @home_for(@taken(heap), heap.known_faults(), Wanted {
-    size,
-    allowance,
-    needs_page: @needs_page(heap),
-  })
-}
-
-// A sound byte is only blamed if its details have no place, or if eight have failed their test.
-// `vacated` is room that was in use until after the faults were found.
-fn Model.check_blame(self, heap: Heap, earlier_faults: [Int], vacated: [Place] = []) {
-  known = heap.known_faults()
-  found = known.filter(address => not earlier_faults.has(address))
-  blamed = found.filter(address => not @stuck.any((bit, _) => bit.address == address))
-  if blamed.is_empty() or Set.of(found.map(address => address / 16)).size >= 8 { return }
-  expect @best_home(@taken(heap) + vacated, known, 192, 0) is none
-}
-
-fn Model.allocate(edit self, edit heap: Heap, size: Int, allowance: Int) {
-  (known, needs_page, pages) = (heap.known_faults(), @needs_page(heap), heap.record_pages())
-  first_choice = @best_home(@taken(heap), known, size, allowance)
-  expected = @best_new_home(heap, size, allowance)
-  block = heap.allocate(size, :tolerates(allowance)) catch :no_room {
-    expect @best_new_home(heap, size, allowance) is none
-    expect expected is none or heap.known_faults() != known
-    @check_blame(heap, known)
-    return
-  }
-
-  (address, now_known) = (heap.address(block), heap.known_faults())
-  expect Place.of_block(address, size).count(now_known) <= allowance
-  expect heap.record_pages().size == pages.size + Int(needs_page)
-  if now_known == known { expect address == expected }
-
-  // The best place is only given up if it turned out to have too many flaws, or to leave no room
-  // for the record's page, or if it has gone to their details.
-  best = Place.of_block(first_choice else panic("the heap found room where there's none"), size)
-  if address != best.start
-      and not heap.has_details_in(best)
-      and best.count(now_known) <= allowance {
-    new_page = heap.record_pages().filter(page => not pages.has(page)).first()
-    taken = @taken(heap).filter(place => place.start != new_page)
-    expect needs_page and @best_home(taken + [best], now_known, 192, 0) is none
-  }
-
-  @owned.push(Owned {
-    block,
-    allowance,
-    address,
-    bytes: @as_stored(address, List.filled(size, u8(0))),
-  })
-
-  @check_blame(heap, known)
-}
-
-fn Model.write(edit self, edit heap: Heap, index: Int, offset: Int, bytes: [u8]) {
-  block = @owned[index].block
-  stored = @as_stored(@owned[index].address + offset, bytes)
-  @owned[index].bytes[offset..offset + bytes.size].copy_from(stored)
-  if bytes.size == @owned[index].bytes.size { @owned[index].unwarned.clear() }
-  outcome = heap.write(block, bytes, offset)
-  expect outcome.affected.is_empty() == (stored == bytes)
-  @check_report(heap, outcome)
-}
-
-// After a free, a shrink, a move, a step or a reported fault, a page only stays on a bad byte if it
-// has nowhere to go, or if eight places have just failed their test.
-fn Model.check_rescue(self, heap: Heap, earlier_faults: [Int]) {
-  if not heap.has_stranded_bookkeeping() { return }
-  known = heap.known_faults()
-  expect @best_home(@taken(heap), known, 192, 0) is none or known.size >= earlier_faults.size + 8
-}
-
-fn Model.free(edit self, edit heap: Heap, index: Int) {
-  known = heap.known_faults()
-  heap.free(@owned.remove(index).block)
-  @check_rescue(heap, known)
-}
-
-// Whether a block of this size would have a flaw that it hasn't now, and more than it allows.
-fn Owned.is_too_flawed_at(self, size: Int, known: [Int]) -> Bool {
-  count_in(known, @address, size) > max(@allowance, count_in(known, @address, @bytes.size))
-}
-
-fn Model.has_cells_for(self, heap: Heap, one: Owned, size: Int) -> Bool {
-  resized = Place.of_block(one.address, size)
-  resized.end() <= @size and @taken(heap).count(place => place.overlaps(resized)) == 1
-}
-
-fn Model.resize(edit self, edit heap: Heap, index: Int, size: Int) {
-  (one, known) = (@owned[index], heap.known_faults())
-  fits = @has_cells_for(heap, one, size)
-  heap.resize(one.block, size) catch :no_room {
-    // The details of a fault that it has just met may have taken the cells.
-    (now_known, tried) = (heap.known_faults(), Place.of_block(one.address, size))
-    met_fault = tried.count(now_known) > tried.count(known)
-    expect not fits
-      or one.is_too_flawed_at(size, now_known)
-      or (met_fault and not @has_cells_for(heap, one, size))
-    @check_blame(heap, known)
-    return
-  }
-
-  expect fits and not one.is_too_flawed_at(size, heap.known_faults())
-  expect heap.address(one.block) == one.address
-  if size == one.bytes.size { expect heap.known_faults() == known }
-
-  added = List.filled(max(size - one.bytes.size, 0), u8(0))
-  @owned[index].bytes = @as_stored(one.address, one.bytes.first_items(size) + added)
-  @owned[index].unwarned.retain(offset => offset < size)
-  @check_blame(heap, known)
-  if size < one.bytes.size {
-    stuck = Set.of(@stuck.keys().map(bit => bit.address)).keys()
-    (had, has) = (count_in(stuck, one.address, one.bytes.size), count_in(stuck, one.address, size))
-    if had > 1 and has < had { @owned[index].is_in_doubt = true }
-
-    @check_rescue(heap, known)
-  }
-}
-
-// A size that's within two cells of this one, or any up to three times it.
-fn other_size(size: Int, edit rng: random.Rng) -> Int {
-  if rng.below(2) == 0 { max(size + rng.below(65) - 32, 0) } else { rng.below(3 * size + 1) }
-}
-
-// Where relocating should put a block.
-fn Model.landing(self, taken: [Place], known: [Int], one: Owned, proposed: Int?) -> Int? {
-  homes = @homes(taken, known, one.bytes.size, one.allowance)
-  flawed = homes.filter(home => Place.of_block(home, one.bytes.size).count(known) > 0)
-  best = if flawed.is_empty() { homes } else { flawed }
-  best.first_where(home => home == proposed) else best.first()
-}
-
-fn Model.relocate(edit self, edit heap: Heap, index: Int, proposed: Int?) {
-  (earlier_faults, taken) = (heap.known_faults(), @taken(heap))
-  (size, allowance) = (@owned[index].bytes.size, @owned[index].allowance)
-  expected = @landing(taken, earlier_faults, @owned[index], proposed)
-  outcome = heap.relocate(@owned[index].block, proposed) catch :no_room {
-    expect @best_home(@taken(heap), heap.known_faults(), size, allowance) is none
-    @check_blame(heap, earlier_faults)
-    return
-  }
-
-  (moved_from, address) = (@owned[index].address, heap.address(@owned[index].block))
-  @owned[index] = Owned {
-    ..@owned[index],
-    address,
-    bytes: @as_stored(address, @owned[index].bytes),
-    is_suspect: false,
-  }
-
-  known = heap.known_faults()
-  best = Place.of_block(expected else panic("the heap found room where there's none"), size)
-  expect count_in(known, address, size) <= allowance
-  expect address == best.start
-    or best.count(known) > allowance
-    or (heap.has_details_in(best) and best.count(known) > best.count(earlier_faults))
-  @check_report(heap, outcome, moved_from)
-  @owned[index].is_in_doubt = false
-  @check_rescue(heap, earlier_faults)
-  @check_blame(heap, earlier_faults, vacated: taken)
-}
-
-fn Model.break_bit(edit self, edit heap: Heap, address: Int, bit: Int, value: StuckAt) {
-  if @stuck.has(Bit { address, number: bit }) { return }
-  heap.simulate_fault(address, bit, value)
-  @stuck[Bit { address, number: bit }] = value
-  for index in 0..@owned.size {
-    bytes = @as_stored(@owned[index].address, @owned[index].bytes)
-    if bytes != @owned[index].bytes {
-      @owned[index].bytes = bytes
-      @owned[index].unwarned.push(address - @owned[index].address)
-    }
-  }
-}
-
-// A block that has just moved may be listed for a fault in the home that it left.
-fn Model.check_report(edit self, heap: Heap, outcome: Report, moved_from: Int? = none) {
-  known = heap.known_faults()
-  @reported += outcome.new_faults
-  expect @reported.sorted() == known
-
-  var taken = @taken(heap)
-  for entry in outcome.affected {
-    index =
-      @owned.find_where(one => one.block == entry.block) else panic("a reported block is live")
-    expect entry.is_suspect or not @owned[index].is_suspect
-    @owned[index].is_suspect = entry.is_suspect
-    @owned[index].unwarned.clear()
-    (address, size, allowance) =
-      (@owned[index].address, @owned[index].bytes.size, @owned[index].allowance)
-    homes = [address, moved_from else address].map(home => Place.of_block(home, size))
-    expect @stuck.any((bit, _) => homes.any(home => home.has(bit.address)))
-      or (@owned[index].is_in_doubt and (entry.is_suspect or moved_from is not none))
-    expect entry.flaws == known.map(bad => bad - address).filter(offset => 0 <= offset < size)
-    if entry.flaws.size <= allowance and not entry.is_suspect {
-      expect entry.advice == :stay
-    } else if @best_home(taken, known, size, allowance) is some(home) {
-      expect entry.advice == :move_to(home)
-      taken.push(Place.of_block(home, size))
-    } else {
-      expect entry.advice == :no_room
-    }
-  }
-}
-
-fn Model.check(self, heap: Heap, earlier_pages: [Int]) {
-  known = heap.known_faults()
-  taken = @taken(heap).sorted_by(place => place.start)
-  for at in 1..taken.size { expect taken[at - 1].end() <= taken[at].start }
-  expect heap.free_bytes() + taken.sum(place => place.size) == @size - @size % 16
-  expect heap.record_pages().size <= @owned.size
-  for one in @owned {
-    bytes = heap.read(one.block)
-    expect bytes == one.bytes
-  }
-
-  flawed_pages = heap.pages().filter(page => page.count(known) > 0)
-  expect flawed_pages.all(page => earlier_pages.has(page.start))
-  expect heap.has_stranded_bookkeeping() == not flawed_pages.is_empty()
-}
-
-fn Model.act(edit self, edit heap: Heap, edit rng: random.Rng) {
-  action = if @owned.is_empty() { 0 } else { rng.below(15) }
-  index = rng.below(max(@owned.size, 1))
-  match action {
-    0..=2 => @allocate(
-      edit heap,
-      rng.below(32 << rng.below(7)),
-      rng.below(2) * rng.below(2 << rng.below(5)),
-    )
-    3 | 4 => @free(edit heap, index)
-    5 | 6 => {
-      size = @owned[index].bytes.size
-      count = if action == 5 { size } else { rng.below(size + 1) }
-      @write(edit heap, index, rng.below(size - count + 1), rng.bytes(count))
-    }
-    7 => @relocate(edit heap, index, @propose(heap, edit rng))
-    8 | 9 => {
-      address = rng.below(@size)
-      @break_bit(edit heap, address, rng.below(8), StuckAt.all[rng.below(2)])
-      if rng.below(3) == 0 { @report_fault(edit heap, address) }
-    }
-    10 => @plan_moves(edit heap)
-    11 | 12 => @resize(edit heap, index, other_size(@owned[index].bytes.size, edit rng))
-    else => @test_step(edit heap, 192 + rng.below(1500))
-  }
-}
-
-// No address, any cell's, or one that's on or just before a known fault.
-fn Model.propose(self, heap: Heap, edit rng: random.Rng) -> Int? {
-  known = heap.known_faults()
-  match rng.below(3) {
-    0 => none
-    1 => rng.below(@size / 16) * 16
-    else => ((try rng.choice(known)) / 16 - rng.below(3)) * 16
-  }
-}
-
-fn Model.report_fault(edit self, edit heap: Heap, address: Int) {
-  earlier_faults = heap.known_faults()
-  is_new = not earlier_faults.has(address)
-  outcome = heap.report_faults([address])
-  known = heap.known_faults()
-  expect known.has(address)
-  for one in @owned {
-    if is_new and count_in([address], one.address, one.bytes.size) == 1 {
-      expect outcome.affected.map(entry => entry.block) == [one.block]
-    }
-  }
-
-  @check_report(heap, outcome)
-  @check_rescue(heap, earlier_faults)
-}
-
-// The plan has just the blocks that are suspect, or have more flaws than they allow.
-fn Model.plan_moves(edit self, edit heap: Heap) {
-  (known, plan) = (heap.known_faults(), heap.plan_moves())
-  for one in @owned {
-    is_unfit = one.is_suspect or count_in(known, one.address, one.bytes.size) > one.allowance
-    expect plan.affected.count(entry => entry.block == one.block) == Int(is_unfit)
-  }
-
-  @check_report(heap, plan)
-}
-
-fn Model.test_step(edit self, edit heap: Heap, budget: Int) {
-  known = heap.known_faults()
-  outcome = heap.test_step(budget)
-  @check_report(heap, outcome)
-  @check_rescue(heap, known)
-}
-
-// After a whole quiet pass, every changed block has been reported, and every fault outside the
-// blocks is known. No sound cell is ever blamed.
-fn Model.check_whole_pass(edit self, edit heap: Heap) {
-  goal = heap.passes() + 2
-  while heap.passes() < goal { @test_step(edit heap, 700) }
-  known = heap.known_faults()
-  expect @owned.all(one => one.unwarned.is_empty())
-  expect known.all(address => @stuck.any((bit, _) => bit.address / 16 == address / 16))
-  for Bit { address, .. }, _ in @stuck {
-    is_in_block = @owned.any(one => one.place().has(address))
-    expect known.has(address) or is_in_block or address >= @size - @size % 16
-  }
-}
-
-fn Model.check_loss(self, loss: BookkeepingLost) {
-  expect @stuck.count((bit, _) => loss.address <= bit.address < loss.address + 12) >= 3
-}
-
-fn run_model(seed: Int) {
-  var rng = random.new(seed)
-  size = rng.between(400, 7000)
-  var heap = Heap(Region(size)), model = Model { size }
-  {
-    for _ in 0..150 {
-      pages = heap.page_addresses()
-      model.act(edit heap, edit rng)
-      model.check(heap, pages)
-    }
-
-    model.check_whole_pass(edit heap)
-    model.plan_moves(edit heap)
-  } catch BookkeepingLost(loss) {
-    model.check_loss(loss)
-  }
-}
-
-test "a heap keeps its rules while its memory fails" (seed: u32) { run_model(seed) }
-
-test "blocks keep their rules when they're resized among faults, and between steps" (seed: u32) {
-  var rng = random.new(seed), heap = Heap(Region(4096)), model = Model { size: 4096 }
-  for allowance in [0, 2, 20] { model.allocate(edit heap, 600, allowance) }
-
-  {
-    for _ in 0..100 {
-      (pages, index) = (heap.page_addresses(), rng.below(3))
-      one = model.owned[index]
-      match rng.below(12) {
-        0 => model.break_bit(edit heap, rng.below(2400), rng.below(8), StuckAt.all[rng.below(2)])
-        1 | 2 => model.write(edit heap, index, 0, rng.bytes(rng.below(one.bytes.size + 1)))
-        3..=6 => model.resize(edit heap, index, rng.below(700))
-        else => model.test_step(edit heap, 192)
-      }
-
-      model.check(heap, pages)
-    }
-
-    model.check_whole_pass(edit heap)
-    model.plan_moves(edit heap)
-  } catch BookkeepingLost(loss) {
-    model.check_loss(loss)
-  }
-}
-
 test "wherever testing has got to, resizing neither hides nor invents a changed byte" (seed: u32) {
   for steps in 0..30 {
     var heap = Heap(Region(4096)), rng = random.new(seed)
@@ -1813,381 +1368,6 @@ test "wherever testing has got to, resizing neither hides nor invents a changed 
     expect first.new_faults + second.new_faults == [fault]
     expect first.affected + second.affected
       == if is_kept { [affected(block, [fault], :stay)].list() } else { [] }
-  }
-}
-
-test "a crowded heap only refuses a block that has no room beside its record" (seed: u32) {
-  var rng = random.new(seed)
-  for _ in 0..20 {
-    known_bad = List.filled_by(rng.below(7), _ => rng.below(640))
-    var heap = Heap(Region(1024), known_bad), model = Model { size: 1024 }
-    for _ in 0..rng.below(3) { model.break_bit(edit heap, rng.below(640), 0, :one) }
-    for _ in 0..4 {
-      pages = heap.page_addresses()
-      model.allocate(edit heap, rng.below(32 << rng.below(5)), rng.below(3))
-      model.check(heap, pages)
-    }
-  }
-}
-
-test "pages of records come and go with their blocks, in any order" (seed: u32) {
-  var rng = random.new(seed), heap = Heap(Region(4096)), model = Model { size: 4096 }
-  free = heap.free_bytes()
-  for goal in List.filled_by(6, _ => rng.below(40)) + [0] {
-    while model.owned.size != goal {
-      pages = heap.page_addresses()
-      if model.owned.size < goal {
-        model.allocate(edit heap, rng.below(17), 0)
-      } else {
-        model.free(edit heap, rng.below(model.owned.size))
-      }
-
-      expect heap.test_step(192) == Report {}
-      model.check(heap, pages)
-    }
-  }
-
-  expect heap.free_bytes() == free
-}
-
-// A heap with room for three pages at most. That may be below a bank of places that fail their
-// test.
-fn crowded_model(edit rng: random.Rng) -> (Heap, Model) {
-  var heap = Heap(Region(6144)), model = Model { size: 6144 }
-  for _ in 0..4 {
-    model.allocate(edit heap, rng.below(260), rng.below(2) * rng.below(40))
-  }
-
-  (top, bad_places) = (6144 - heap.page_addresses().size * 192, rng.below(2) * rng.below(20))
-  model.allocate(edit heap, heap.free_bytes() - bad_places * 192 - rng.below(600), 0)
-  dead_bytes = if rng.below(2) == 0 { 1 } else { 16 }
-  for place in 1..=bad_places {
-    for at in 0..dead_bytes { model.break_bit(edit heap, top - place * 192 + at, 0, :one) }
-  }
-
-  (heap, model)
-}
-
-// Breaks bits under a page, in a block and anywhere, and has them found in one call or left for
-// later.
-fn Model.break_several(edit self, edit heap: Heap, edit rng: random.Rng) {
-  var addresses = List<Int>()
-  for Place { start, size } in @taken(heap) + [Place { start: 0, size: @size }] {
-    if rng.below(5) == 0 { addresses.push(start + rng.below(size)) }
-  }
-
-  for address in addresses { @break_bit(edit heap, address, rng.below(8), :one) }
-  earlier_faults = heap.known_faults()
-  outcome = match rng.below(3) {
-    0 => heap.report_faults(addresses)
-    1 => heap.test_step(8192)
-    else => return
-  }
-
-  @check_report(heap, outcome)
-  @check_rescue(heap, earlier_faults)
-  @check_blame(heap, earlier_faults)
-}
-
-test "however a fault is found, its details get no room while a page is stranded" (seed: u32) {
-  var rng = random.new(seed)
-  var (heap, model) = crowded_model(edit rng)
-  {
-    for turn in 0..16 {
-      (pages, details) = (heap.page_addresses(), heap.detail_pages().size)
-      if turn % 4 == 0 {
-        model.break_several(edit heap, edit rng)
-      } else {
-        model.act(edit heap, edit rng)
-      }
-
-      model.check(heap, pages)
-      expect heap.detail_pages().size == details or not heap.has_stranded_bookkeeping()
-    }
-  } catch BookkeepingLost(loss) {
-    model.check_loss(loss)
-  }
-}
-
-// A heap with two holes, which may be too small for a page, and a few faults that nobody has found.
-fn model_with_holes(edit rng: random.Rng) -> (Heap, Model) {
-  var heap = Heap(Region(4096)), model = Model { size: 4096 }
-  for largest in [1000, 250, 500, 700] {
-    model.allocate(edit heap, rng.below(largest), [0, 3, 20][rng.below(3)])
-  }
-
-  for _ in 0..rng.below(2) { model.allocate(edit heap, 16, 0) }
-  model.allocate(edit heap, heap.free_bytes(), 0)
-  for index in [3, 1] {
-    Place { start, size } = model.owned[index].place()
-    model.free(edit heap, index)
-    for _ in 0..rng.below(4) {
-      model.break_bit(edit heap, start + rng.below(size), rng.below(8), StuckAt.all[rng.below(2)])
-    }
-  }
-
-  // With two of these, the table may be full.
-  for _ in 0..rng.below(3) { model.allocate(edit heap, 16, rng.below(3)) }
-  (heap, model)
-}
-
-test "no sound byte is blamed for want of room that a call only tried" (seed: u32) {
-  var rng = random.new(seed)
-  for _ in 0..20 {
-    var (heap, model) = model_with_holes(edit rng)
-    for _ in 0..4 {
-      (pages, index) = (heap.page_addresses(), rng.below(model.owned.size))
-      room = max(heap.free_bytes() - rng.below(500), 0)
-      match rng.below(3) {
-        0 => model.allocate(edit heap, room, [0, 3, 20][rng.below(3)])
-        1 => model.resize(edit heap, index, model.owned[index].bytes.size + room)
-        else => model.relocate(edit heap, index, model.propose(heap, edit rng))
-      }
-
-      model.check(heap, pages)
-    }
-
-    model.plan_moves(edit heap)
-  }
-}
-
-// Sticks a few bytes of a page as they are, so their word reads well until it has to change.
-fn Model.freeze_bytes(edit self, edit heap: Heap, edit rng: random.Rng) {
-  pages = heap.page_addresses()
-  word = pages[rng.below(pages.size)] + rng.below(16) * 12
-  for _ in 0..rng.between(1, 12) {
-    address = word + rng.below(12)
-    byte = heap.arena.bytes(address, 1)[0]
-    for bit in 0..8 {
-      @break_bit(edit heap, address, bit, StuckAt.all[(byte >> bit) & 1])
-    }
-  }
-}
-
-// The block that the failed call was given may have its new place or size.
-fn Model.check_saved(self, heap: Heap, given: Block) {
-  places = @owned.map(one => Place.of_block(heap.address(one.block), heap.read(one.block).size))
-  for one in @owned {
-    (address, bytes) = (heap.address(one.block), heap.read(one.block))
-    expect places.count(place => place.overlaps(Place.of_block(address, bytes.size))) == 1
-    expect one.block == given or (address == one.address and bytes.size == one.bytes.size)
-    expect bytes.starts_with(@as_stored(address, one.bytes.first_items(bytes.size)))
-  }
-}
-
-test "whichever call stops the heap, each block that it wasn't freeing can be saved" (seed: u32) {
-  var rng = random.new(seed)
-  for _ in 0..10 {
-    var heap = Heap(Region(4096)), model = Model { size: 4096 }
-    for _ in 0..5 { model.allocate(edit heap, rng.between(1, 300), rng.below(3)) }
-    for index in 0..5 {
-      model.write(edit heap, index, 0, rng.bytes(model.owned[index].bytes.size))
-    }
-
-    while not model.owned.is_empty() {
-      model.freeze_bytes(edit heap, edit rng)
-      index = rng.below(model.owned.size)
-      one = model.owned[index]
-      fault = one.address + rng.below(one.place().size)
-      if rng.below(3) == 0 { model.break_bit(edit heap, fault, rng.below(8), :one) }
-      model.check(heap, heap.page_addresses())
-
-      {
-        match rng.below(8) {
-          0 => model.allocate(edit heap, rng.below(300), rng.below(3))
-          1 => model.free(edit heap, index)
-          2 => model.write(edit heap, index, 0, rng.bytes(rng.below(one.bytes.size + 1)))
-          3 => model.resize(edit heap, index, other_size(one.bytes.size, edit rng))
-          4 => model.relocate(edit heap, index, model.propose(heap, edit rng))
-          5 => model.report_fault(
-            edit heap,
-            model.stuck.keys()[rng.below(model.stuck.size)].address,
-          )
-          6 => model.plan_moves(edit heap)
-          else => model.test_step(edit heap, 2048)
-        }
-      } catch BookkeepingLost(loss) {
-        model.check_loss(loss)
-        model.check_saved(heap, one.block)
-        expect heap.plan_moves() fails BookkeepingLost { .. }
-        break
-      }
-    }
-  }
-}
-
-// The heap as it would be after some moves. `stranded` has the addresses of the pages that still
-// wait for room.
-data Outlook { taken: List<Place>, stranded: Set<Int>, moves: List<Move> = [] }
-
-// The plain version of planning, which tries every site, and every address for each move.
-fn Model.plan_room(self, heap: Heap, goal: Goal, staying: [Block]) -> List<Move>? {
-  match goal {
-    :new_block(size, need) => {
-      allowance = if need is :tolerates(count) { count } else { 0 }
-      @make_room(heap, Wanted { size, allowance, needs_page: @needs_page(heap) }, staying)?.moves
-    }
-    :live_block(block) => {
-      if staying.has(block) { return none }
-      one = @owned[@index_of(block)]
-      (size, allowance) = (one.bytes.size, one.allowance)
-      after = try @make_room(heap, Wanted { size, allowance }, staying + [block])
-      address = try @best_home(after.taken, heap.known_faults(), size, allowance)
-      after.moves + [Move { block, address }]
-    }
-    :bookkeeping => {
-      if not heap.has_stranded_bookkeeping() { return [] }
-      @make_room(heap, Wanted { size: 192, is_page: true }, staying)?.moves
-    }
-  }
-}
-
-fn Model.index_of(self, block: Block) -> Int {
-  @owned.find_where(one => one.block == block) else panic("the block is live")
-}
-
-fn Model.make_room(self, heap: Heap, wanted: Wanted, staying: [Block]) -> Outlook? {
-  known = heap.known_faults()
-  stranded = heap.arena.stranded.filter_map(page => heap.arena.ledger.page_address(page))
-  now = Outlook { taken: @taken(heap), stranded: Set.of(stranded) }
-  if @home_for(now.taken, known, wanted) is not none { return now }
-
-  working =
-    @sites(heap, wanted, staying).filter(site => @clear(now, known, wanted, site) is not none)
-  best = try working.min_by(site => {
-    (
-      @owned.filter(one => one.place().overlaps(site)).sum(one => one.place().size),
-      site.start,
-      site.size,
-    )
-  })
-
-  @clear(now, known, wanted, best)
-}
-
-fn Model.sites(self, heap: Heap, wanted: Wanted, staying: [Block]) -> List<Place> {
-  (known, length) = (heap.known_faults(), footprint(wanted.size))
-  starts = @taken(heap).map(place => place.end()) + known.map(bad => bad / 16 * 16 + 16) + [0]
-  var sites = List<Place>()
-  for start in Set.of(starts) {
-    if count_in(known, start, length) > wanted.allowance { continue }
-    sites.push(Place { start, size: length })
-    if wanted.needs_page and count_in(known, start + length, 192) == 0 {
-      sites.push(Place { start, size: length + 192 })
-    }
-  }
-
-  fixed = @owned.filter(one => one.is_suspect or staying.has(one.block)).map(one => one.place())
-    + heap.pages()
-  sites.filter(site => site.end() <= @size and not fixed.any(place => place.overlaps(site)))
-}
-
-fn Model.clear(self, now: Outlook, known: [Int], wanted: Wanted, site: Place) -> Outlook? {
-  var after = now
-  leaving = @owned.filter(one => one.place().overlaps(site))
-  for one in leaving.sorted_by(one => (one.allowance, -one.bytes.size, one.address)) {
-    address = try @best_home(after.taken + [site], known, one.bytes.size, one.allowance)
-    if @landing(after.taken, known, one, address) != address { return none }
-    after.shift(one.address, address)
-    after.moves.push(Move { block: one.block, address })
-    for page in after.stranded.keys() {
-      home = @homes(after.taken, known, 192, 0).last() else break
-      if not wanted.is_page { return none }
-      after.shift(page, home)
-      after.stranded.swap_remove(page)
-    }
-  }
-
-  works = if wanted.is_page {
-    after.stranded != now.stranded
-  } else {
-    @home_for(after.taken, known, wanted) is not none
-  }
-
-  if works { after } else { none }
-}
-
-fn Outlook.shift(edit self, from: Int, to: Int) {
-  for edit place in @taken {
-    if place.start == from { place.start = to }
-  }
-}
-
-// Compares the plan with the plain one, and then carries it out.
-fn Model.check_plan(edit self, edit heap: Heap, goal: Goal, staying: [Block]) {
-  expected = @plan_room(heap, goal, staying)
-  plan = heap.plan_room(goal, staying) catch :no_room {
-    expect expected is none
-    return
-  }
-
-  expect plan == expected
-  moved = Set.of(plan.map(move => move.block))
-  expect moved.size == plan.size and not staying.any(block => moved.has(block))
-
-  (known, pages) = (heap.known_faults(), heap.page_addresses())
-  for move in plan {
-    @relocate(edit heap, @index_of(move.block), move.address)
-    if heap.known_faults() != known { return }
-    expect heap.address(move.block) == move.address
-  }
-
-  if goal is :bookkeeping { expect plan.is_empty() or heap.page_addresses() != pages }
-  if goal is :new_block(size, :tolerates(allowance)) {
-    count = heap.block_count()
-    @allocate(edit heap, size, allowance)
-    expect heap.block_count() == count + 1 or heap.known_faults() != known
-    if heap.block_count() > count { @free(edit heap, count) }
-  }
-}
-
-// Fills the heap, with faults before and after it's full, and then frees some of its blocks.
-fn Model.fragment(edit self, edit heap: Heap, edit rng: random.Rng) {
-  (largest, tolerance) = (64 << rng.below(4), rng.below(4))
-  for turn in 0..50 {
-    allowance = if rng.below(3) < tolerance { rng.below(2 << rng.below(6)) } else { 0 }
-    @allocate(edit heap, rng.below(largest), allowance)
-    if turn is 2 | 49 and rng.below(3) > 0 {
-      for _ in 0..rng.below(12) {
-        address = rng.below(@size)
-        @break_bit(edit heap, address, 0, :zero)
-        @report_fault(edit heap, address)
-      }
-    }
-  }
-
-  for _ in 0..rng.below(@owned.size / 2 + 1) { @free(edit heap, rng.below(@owned.size)) }
-
-  // This fills the table, so that a new block needs a page.
-  if rng.below(3) == 0 {
-    for _ in @owned.size..3 * heap.record_pages().size { @allocate(edit heap, 1, 0) }
-  }
-}
-
-fn Model.any_goal(self, heap: Heap, edit rng: random.Rng) -> Goal {
-  if rng.below(8) == 0 { return :bookkeeping }
-  if rng.below(3) == 0 and rng.choice(@owned) is some(one) { return :live_block(one.block) }
-  :new_block(
-    rng.below(heap.free_bytes() + 1),
-    :tolerates(rng.below(2) * rng.below(2 << rng.below(6))),
-  )
-}
-
-test "a plan is the one that trying every site gives, and it works" (seed: u32) {
-  var rng = random.new(seed)
-  size = rng.between(1500, 5000)
-  var heap = Heap(Region(size)), model = Model { size }
-  {
-    model.fragment(edit heap, edit rng)
-    for _ in 0..12 {
-      pages = heap.page_addresses()
-      staying = model.owned.filter(_ => rng.below(12) == 0).map(one => one.block)
-      model.check_plan(edit heap, model.any_goal(heap, edit rng), staying)
-      model.check(heap, pages)
-      if rng.below(3) == 0 { model.act(edit heap, edit rng) }
-    }
-  } catch BookkeepingLost(loss) {
-    model.check_loss(loss)
   }
 }
 
