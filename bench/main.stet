@@ -2,6 +2,7 @@
 // argument is the region's size in bytes.
 import badheap { Block, Heap, Need, Problem, Region, RegionSize, StuckAt }
 import random
+import ../support/scripts { region_size, watch_pass }
 
 fn timed<E>(name: Str, work: fn() -> Int fails E) {
   start = Clock.monotonic()
@@ -37,7 +38,7 @@ fn churn(edit heap: Heap, edit rng: random.Rng, name: Str, need: Need) {
 }
 
 fn main() -> u8 {
-  size = Env.args().first()?.to_int() else 0
+  size = region_size(default: 0)
   if size < 65_536 or RegionSize.of(size) is none {
     Log.line("give the region's size in bytes, from 65536 to 4294967295")
     return 2
@@ -52,11 +53,7 @@ fn main() -> u8 {
   var heap = Heap(region)
   timed("test step of 1 KiB", () => {
     var steps = 0
-    while heap.passes() == 0 {
-      _ = heap.test_step()
-      steps += 1
-    }
-
+    watch_pass(edit heap, 1024, _ => { steps += 1 })
     steps
   })
 

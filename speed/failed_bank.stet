@@ -2,6 +2,7 @@
 // times as long as a whole pass and then the same call. The largest region has 32 MiB, unless an
 // argument gives another size.
 import badheap { Heap, Region }
+import ../support/scripts { finish_pass, region_size }
 import ./timing { Times, check_at_most_triple, time_of }
 
 type Call = allocate | relocate
@@ -14,11 +15,6 @@ data Trial {
   block_size: Int,
   spacing: Int = 4,
   is_mostly_known: Bool = false,
-}
-
-fn finish_pass(edit heap: Heap) {
-  pass = heap.passes()
-  while heap.passes() == pass { _ = heap.test_step() }
 }
 
 fn Trial.break_bits(self, edit heap: Heap, start: Int, end: Int) {
@@ -60,7 +56,7 @@ fn Trial.check(self) {
 }
 
 pub fn check() {
-  size = Env.args().first()?.to_int() else (32 << 20)
+  size = region_size(default: 32 << 20)
   for call in Call.all {
     for (block_size, spacing) in [(16, 1), (64, 16), (512, 64)] {
       for is_mostly_known in [false, true] {

@@ -2,17 +2,15 @@
 // stranded. Nor should any other call that looks for room for those pages slow down with their
 // number.
 import badheap { Heap, Problem, Report, Region, page_bytes }
+import ../support/scripts { finish_pass, watch_pass }
 import ./timing { Times, check_at_most_triple, time_of }
 
 const size = 256 << 20
 
 fn time_of_quiet_pass(edit heap: Heap) -> Duration {
-  pass = heap.passes()
-  time_of(() => {
-    while heap.passes() == pass {
-      if heap.test_step() != Report {} { panic("the pass should report nothing") }
-    }
-  })
+  time_of(() => watch_pass(edit heap, 1024, report => {
+    if report != Report {} { panic("the pass should report nothing") }
+  }))
 }
 
 fn times_of_passes() -> Times {
@@ -20,7 +18,7 @@ fn times_of_passes() -> Times {
   _ = heap.allocate(heap.free_bytes() - page_bytes)
   baseline = time_of_quiet_pass(edit heap)
   for page in heap.page_addresses() { heap.simulate_fault(page, 0, :one) }
-  while heap.passes() == 1 { _ = heap.test_step() }
+  finish_pass(edit heap)
   Times { taken: time_of_quiet_pass(edit heap), baseline }
 }
 

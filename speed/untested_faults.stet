@@ -1,6 +1,7 @@
 // Placing a block among faults that nobody has found yet should cost a few passes of testing at
 // most.
 import badheap { Heap, Region }
+import ../support/scripts { finish_pass }
 import ./timing { time_of }
 
 const size = 16 << 20
@@ -16,9 +17,7 @@ fn break_bits(edit heap: Heap) {
 fn time_of_pass() -> Duration {
   var heap = Heap(Region(size))
   break_bits(edit heap)
-  time_of(() => {
-    while heap.passes() == 0 { _ = heap.test_step() }
-  })
+  time_of(() => finish_pass(edit heap))
 }
 
 type Call = allocate | relocate

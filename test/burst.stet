@@ -2,9 +2,10 @@
 // the records for each page would take hours. The size is 32 MiB, unless an argument gives another.
 import badheap { Block, Heap, Problem, Region }
 import random
+import ../support/scripts { check, region_size }
 
 fn main() {
-  size = Env.args().first()?.to_int() else (32 << 20)
+  size = region_size(default: 32 << 20)
   var heap = Heap(Region(size)), rng = random.new(1)
   (free, pages) = (heap.free_bytes(), heap.page_addresses())
   for _ in 0..2 {
@@ -14,11 +15,9 @@ fn main() {
       burst.push(block)
     }
 
-    if burst.size < free / 240 * 3 { panic("three blocks should take 240 bytes with their page") }
+    check(burst.size >= free / 240 * 3, "three blocks take 240 bytes with their page")
     rng.shuffle(edit burst)
     for block in burst { heap.free(block) }
-    if heap.free_bytes() != free or heap.page_addresses() != pages {
-      panic("the heap should be as it was when new")
-    }
+    check(heap.free_bytes() == free and heap.page_addresses() == pages, "the heap is as new")
   }
 }

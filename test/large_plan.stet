@@ -1,6 +1,7 @@
 // Plans in a large region that's full of small blocks and gaps. The size is 32 MiB, unless
 // an argument gives another.
 import badheap { Block, Heap, Problem, Region }
+import ../support/scripts { check, region_size }
 
 fn check_refused(heap: Heap, size: Size) {
   _ = heap.plan_room(:new_block(size, :perfect)) catch Problem.no_room { return }
@@ -8,7 +9,7 @@ fn check_refused(heap: Heap, size: Size) {
 }
 
 fn main() {
-  size = Env.args().first()?.to_int() else (32 << 20)
+  size = region_size(default: 32 << 20)
   var heap = Heap(Region(size)), gaps = List<Block>(), small = List<Block>()
   while heap.free_bytes() >= 1024 {
     gaps.push(heap.allocate(240))
@@ -24,7 +25,7 @@ fn main() {
   for block in small { heap.free(block) }
   for move in heap.plan_room(:new_block(size / 4, :perfect)) {
     _ = heap.relocate(move.block, move.address)
-    if heap.address(move.block) != move.address { panic("a block should land as planned") }
+    check(heap.address(move.block) == move.address, "a block lands as planned")
   }
 
   _ = heap.allocate(size / 4)

@@ -1,13 +1,10 @@
 // Runs each call on a large region, with blocks that take almost half of it. The size is 96 MiB,
 // unless an argument gives another.
 import badheap { Heap, Region, page_bytes }
-
-fn check(holds: Bool, what: Str) {
-  if not holds { panic("expected that {what}") }
-}
+import ../support/scripts { check, faults_of_pass, region_size }
 
 fn main() {
-  size = Env.args().first()?.to_int() else (96 << 20)
+  size = region_size(default: 96 << 20)
   block_size = size / 1600 * 720
   var heap = Heap(Region(size), known_bad: [5])
   log = heap.allocate(block_size)
@@ -16,9 +13,7 @@ fn main() {
 
   fault = block_size - 100
   heap.simulate_fault(fault, 0, :one)
-  var found = List<Int>()
-  while heap.passes() == 0 { found += heap.test_step(65_536).new_faults }
-  check(found == [fault], "a pass locates the fault in the block")
+  check(faults_of_pass(edit heap) == [fault], "a pass locates the fault in the block")
   check(heap.plan_moves().affected[0].advice == :move_to(16 + block_size), "a home is proposed")
 
   _ = heap.relocate(log)

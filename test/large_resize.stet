@@ -1,15 +1,12 @@
 // Grows a log a line at a time until it fills a large region, and then cuts it back. Reading all of
 // the log for each line would take hours. The size is 96 MiB, unless an argument gives another.
 import badheap { Heap, Problem, Region }
+import ../support/scripts { check, faults_of_pass, region_size }
 
 const line_size = 100
 
-fn check(holds: Bool, what: Str) {
-  if not holds { panic("expected that {what}") }
-}
-
 fn main() {
-  size = Env.args().first()?.to_int() else (96 << 20)
+  size = region_size(default: 96 << 20)
   var heap = Heap(Region(size))
   log = heap.allocate(0)
   free = heap.free_bytes()
@@ -32,7 +29,7 @@ fn main() {
   heap.simulate_fault(fault, 0, :one)
   heap.resize(log, length - line_size)
   var found = List<Int>()
-  while heap.passes() < 2 { found += heap.test_step(65_536).new_faults }
+  while heap.passes() < 2 { found += faults_of_pass(edit heap) }
   check(found.has(fault), "testing finds the fault in the last byte that was kept")
 
   heap.resize(log, 6)
