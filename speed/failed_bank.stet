@@ -3,7 +3,7 @@
 // argument gives another size.
 import badheap { Heap, Region }
 import ../support/scripts { finish_pass, region_size }
-import ./timing { Times, check_at_most_triple, time_of }
+import ./timing { Timing, check_time, time_of }
 
 type Call = allocate | relocate
 
@@ -49,9 +49,9 @@ fn Trial.time(self, with_pass: Bool) -> Duration {
 }
 
 fn Trial.check(self) {
-  check_at_most_triple("{self}", () => Times {
+  check_time("{self}", () => Timing {
     taken: @time(with_pass: false),
-    baseline: @time(with_pass: true),
+    limit: @time(with_pass: true) * 3,
   })
 }
 

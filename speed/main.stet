@@ -8,7 +8,5 @@ fn main() {
   failed_bank.check()
   stranded_pages.check()
   untested_faults.check()
-
-  // This has a fixed limit and not a ratio, so it waits until the other scripts are likely done.
   planning_time.check()
 }

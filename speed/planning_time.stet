@@ -2,6 +2,7 @@
 // these heaps, thousands of sites each move hundreds of blocks, and only then fail.
 import badheap { Block, Goal, Heap, Need, Problem, Region }
 import random
+import ./timing { Timing, check_time, time_of }
 
 const size = 1 << 20
 
@@ -49,17 +50,28 @@ fn crowded_heap(needs: Needs, faults: Faults, largest_gap: Int) -> (Heap, Block)
   (heap, large)
 }
 
-// Takes the best of three tries if it has to, since other scripts run at the same time.
-fn check_time(name: Str, heap: Heap, goal: Goal) {
-  for _ in 0..3 {
-    start = Clock.monotonic()
-    outcome = ("{heap.plan_room(goal).size} moves") catch Problem.no_room { "no room" }
-    taken = Clock.monotonic() - start
-    Console.print("{name}: {outcome} in {taken.ms()} ms")
-    if taken < 1s { return }
-  }
+// Work that's about as branchy as planning, and uses none of the heap's code.
+fn time_of_yardstick() -> Duration {
+  var rng = random.new(1)
+  time_of(
+    () => for _ in 0..400 {
+      var pairs = List.filled_by(4000, _ => (rng.below(8), rng.below(1000)))
+      pairs.sort()
+      if not pairs.is_sorted() { panic("the pairs should be in order") }
+    }
+  )
+}
 
-  panic("that's too slow")
+// The slowest plans take about nine yardsticks, so this notices if they take twice as long.
+const most_yardsticks = 13
+
+fn check_plan(name: Str, heap: Heap, goal: Goal) {
+  check_time(name, () => Timing {
+    taken: time_of(() => {
+      _ = heap.plan_room(goal) catch Problem.no_room { [] }
+    }),
+    limit: min(time_of_yardstick() * most_yardsticks, 1s),
+  })
 }
 
 pub fn check() {
@@ -68,8 +80,8 @@ pub fn check() {
       for largest_gap in [0, 96] {
         (heap, large) = crowded_heap(needs, faults, largest_gap)
         name = "{needs}, faults {faults}, gaps up to {largest_gap}"
-        check_time("{name}, new block", heap, :new_block(heap.free_bytes() - 192, :tolerates(500)))
-        check_time("{name}, live block", heap, :live_block(large))
+        check_plan("{name}, new block", heap, :new_block(heap.free_bytes() - 192, :tolerates(500)))
+        check_plan("{name}, live block", heap, :live_block(large))
       }
     }
   }

@@ -3,7 +3,7 @@
 // number.
 import badheap { Heap, Problem, Report, Region, page_bytes }
 import ../support/scripts { finish_pass, watch_pass }
-import ./timing { Times, check_at_most_triple, time_of }
+import ./timing { Timing, check_time, time_of }
 
 const size = 256 << 20
 
@@ -13,13 +13,13 @@ fn time_of_quiet_pass(edit heap: Heap) -> Duration {
   }))
 }
 
-fn times_of_passes() -> Times {
+fn timing_of_passes() -> Timing {
   var heap = Heap(Region(size))
   _ = heap.allocate(heap.free_bytes() - page_bytes)
   baseline = time_of_quiet_pass(edit heap)
   for page in heap.page_addresses() { heap.simulate_fault(page, 0, :one) }
   finish_pass(edit heap)
-  Times { taken: time_of_quiet_pass(edit heap), baseline }
+  Timing { taken: time_of_quiet_pass(edit heap), limit: baseline * 3 }
 }
 
 // Only the last of these makes room, for one page at a time.
@@ -61,11 +61,11 @@ fn time_of_calls(call: Call, is_all_stranded: Bool) -> Duration {
 
 pub fn check() {
   for call in Call.all {
-    check_at_most_triple(call.name, () => Times {
+    check_time(call.name, () => Timing {
       taken: time_of_calls(call, is_all_stranded: true),
-      baseline: time_of_calls(call, is_all_stranded: false),
+      limit: time_of_calls(call, is_all_stranded: false) * 3,
     })
   }
 
-  check_at_most_triple("a pass", () => times_of_passes())
+  check_time("a pass", () => timing_of_passes())
 }

@@ -2,13 +2,12 @@
 // most.
 import badheap { Heap, Region }
 import ../support/scripts { finish_pass }
-import ./timing { time_of }
+import ./timing { Timing, check_time, time_of }
 
 const size = 16 << 20
 const spacing = 4096
 
-// The limit leaves a wide margin for a noisy machine.
-const most_passes = 20
+const most_passes = 10
 
 fn break_bits(edit heap: Heap) {
   for address in size / 8..size * 3 / 4 by spacing { heap.simulate_fault(address, 0, :one) }
@@ -35,13 +34,13 @@ fn time_of_placing(call: Call, block_size: Int, allowance: Int) -> Duration {
 }
 
 pub fn check() {
-  limit = time_of_pass() * most_passes
   for call in Call.all {
     for flaws in [512, 32, 4] {
       for allowance in [0, 1, flaws - 1] {
-        taken = time_of_placing(call, flaws * spacing, allowance)
-        Console.print("{call}, allowing {allowance} of {flaws} flaws: {taken}")
-        if taken > limit { panic("that's more than {limit}") }
+        check_time("{call}, allowing {allowance} of {flaws} flaws", () => Timing {
+          taken: time_of_placing(call, flaws * spacing, allowance),
+          limit: time_of_pass() * most_passes,
+        })
       }
     }
   }
