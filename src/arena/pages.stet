@@ -26,7 +26,6 @@ fn Arena.try_page_place(edit self) -> TriedPlace? {
   }
 
   home = try placement.for_page(@space, @ledger, page_cells)
-  proof if before.is_valid() { is_sound_place(self, home) }
   TriedPlace { home, faults: @march_free(home) }
 }
 

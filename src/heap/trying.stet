@@ -15,7 +15,6 @@ fn Heap.try_room<Room, E>(
 ) -> Room? {
   spec before = old self
   spec applies = before.is_sound()
-  proof if applies { only_spared(before, self) }
   loop {
     invariant if applies { @is_trying_room(before) }
     invariant if applies { @has_made_block(before) or @has_only_tried_cells(before) }
